@@ -1,0 +1,1 @@
+// Draws grayscale glyphs from untrusted fonts, for the C firmware of an electronic paper reader.
