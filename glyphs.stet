@@ -1,1 +1,5 @@
 // Draws grayscale glyphs from untrusted fonts, for the C firmware of an electronic paper reader.
+
+must not panic
+
+import ./src/font

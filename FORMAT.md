@@ -1,0 +1,31 @@
+# The font format
+Numbers are big-endian. Lengths are in font units, with 2,048 to the em. x runs right from the pen, and y runs up from the baseline. Checksums are the CRC-32 of zip and PNG.
+
+A font is a header, a directory straight after it, and a record for each glyph.
+
+## Header (30 bytes)
+| Field | Type | |
+|-|-|-|
+| magic | 4 bytes | `EPF1` |
+| glyph count | u16 | |
+| ascent, descent, line gap | 3 × u16 | The room that a line needs above and below its baseline, and between lines |
+| upright stem, level stem | 2 × u16 | The usual thickness of vertical and of horizontal strokes, or 0 |
+| overshoot | u16 | How far round letters reach past a guide |
+| guides | 4 × i16 | The heights that letters share besides the baseline: x-height, capitals, ascenders and descenders. Use 0 for one that the font lacks |
+| checksum | u32 | Of the 26 bytes before it |
+
+## Directory (10 bytes for each glyph)
+| Field | Type | |
+|-|-|-|
+| code point | u32 | Rising order makes a lookup faster, but isn't required |
+| offset | u32 | Of the glyph's record, from the start of the font |
+| size | u16 | Of the record |
+
+A glyph's number is its position in the directory, from 0.
+
+## Record
+| Field | Type | |
+|-|-|-|
+| checksum | u32 | Of the rest of the record |
+| code point | u32 | The same as in the directory, so that a damaged entry can't pass for another glyph's |
+| body | | |

@@ -1,0 +1,121 @@
+// Reads a font's header and directory, as FORMAT.md describes them. A glyph's record is only
+// checked when it's used, so a bad one can't affect the others.
+
+import crc
+import ./problem { Problem }
+
+const header_size = 30
+const entry_size = 10
+
+// A record begins with its checksum and its code point.
+const record_prefix_size = 8
+
+// What a font's glyphs have in common, in font units.
+pub data Style {
+  ascent: u16,
+  descent: u16,
+  line_gap: u16,
+  upright_stem: u16,
+  level_stem: u16,
+  overshoot: u16,
+  guides: [i16; 4],
+}
+
+// An open font. It borrows the bytes, so keep them for as long as you use it.
+pub data Font { bytes: [u8], glyph_count: u16, style: Style }
+
+// Checks a font's header. Each glyph is checked when it's measured or drawn.
+export fn Font.open(bytes: [u8]) -> Font fails Problem {
+  claim terminates
+  claim never allocates
+
+  if not bytes.starts_with("EPF1") { fail :not_a_font }
+  if bytes.size < header_size or crc.crc32(0, bytes[..26]) != bytes.load_be32(26) {
+    fail :damaged_font
+  }
+
+  glyph_count = bytes.load_be16(4)
+  if bytes.size < header_size + entry_size * Int(glyph_count) { fail :damaged_font }
+
+  var guides = [i16(0); 4]
+  for i in 0..4 { guides[i] = i16.wrap(bytes.load_be16(18 + 2 * i)) }
+  style = Style {
+    ascent: bytes.load_be16(6),
+    descent: bytes.load_be16(8),
+    line_gap: bytes.load_be16(10),
+    upright_stem: bytes.load_be16(12),
+    level_stem: bytes.load_be16(14),
+    overshoot: bytes.load_be16(16),
+    guides,
+  }
+
+  Font { bytes, glyph_count, style }
+}
+
+data Entry { code_point: u32, offset: u32, size: u16 }
+
+fn Font.entry(self, glyph: u16) -> Entry? {
+  if glyph >= @glyph_count { return none }
+  at = header_size + entry_size * Int(glyph)
+  Entry {
+    code_point: try @bytes.be32(at),
+    offset: try @bytes.be32(at + 4),
+    size: try @bytes.be16(at + 8),
+  }
+}
+
+// Returns true if the directory and the glyph's own record agree that it's for this code point.
+fn Font.is_for(self, glyph: u16, code_point: u32) -> Bool {
+  entry = @entry(glyph) else return false
+  entry.code_point == code_point and @bytes.be32(Int(entry.offset) + 4) == code_point
+}
+
+// Returns the number of the glyph for a Unicode code point, or none if the font has no such glyph.
+export fn Font.find(self, code_point: u32) -> u16? {
+  claim terminates
+  claim never allocates
+
+  // A glyph whose own entry and record are intact is found, whatever the other entries hold.
+  claim match result {
+    some(glyph) => @is_for(glyph, code_point)
+    none => every glyph in 0..Int(@glyph_count) { not @is_for(u16(glyph), code_point) }
+  }
+
+  likely = @bisect(code_point)
+  if @is_for(likely, code_point) { return likely }
+
+  // One damaged entry can send a binary search the wrong way.
+  for glyph in 0..Int(@glyph_count) {
+    if @is_for(u16(glyph), code_point) { return u16(glyph) }
+  }
+
+  none
+}
+
+// Returns where a code point would be in a directory that's in order.
+fn Font.bisect(self, code_point: u32) -> u16 {
+  var low: u16 = 0, high = @glyph_count
+  while low < high {
+    middle = low + (high - low) / 2
+    if @entry(middle) is some(entry) and entry.code_point < code_point {
+      low = middle + 1
+    } else {
+      high = middle
+    }
+  }
+
+  low
+}
+
+// Returns the body of a glyph's record, if its checksum is right.
+pub fn Font.body(self, glyph: u16) -> [u8] fails Problem {
+  entry = @entry(glyph) else fail :no_such_glyph
+  record = @bytes.slice(entry.offset, Int(entry.offset) + entry.size) else fail :damaged_glyph
+  if record.size < record_prefix_size
+      or record.load_be32(0) != crc.crc32(0, record[4..])
+      or record.load_be32(4) != entry.code_point {
+    fail :damaged_glyph
+  }
+
+  record[record_prefix_size..]
+}
