@@ -28,4 +28,15 @@ A glyph's number is its position in the directory, from 0.
 |-|-|-|
 | checksum | u32 | Of the rest of the record |
 | code point | u32 | The same as in the directory, so that a damaged entry can't pass for another glyph's |
-| body | | |
+| advance | u16 | How far the pen moves |
+| contour count | u8 | The contours follow |
+
+A **contour** is a starting point, a u16 count of pieces, and the pieces. A point is x and then y, each an i16. A piece is either the byte 0 and the end of a straight line, or the byte 1 and the control point and end of a quadratic curve. The last piece has to end at the starting point.
+
+Contours are filled by the nonzero rule, so a hole runs the opposite way to the contour around it.
+
+## Limits
+A glyph is refused if it has:
+- a point more than 4 ems from the pen on either axis
+- more than 1,024 pieces or 256 contours
+- more than 256 ems of outline, measured along the axes from point to point

@@ -3,3 +3,4 @@
 must not panic
 
 import ./src/font
+import ./src/outline

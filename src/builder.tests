@@ -25,3 +25,50 @@ pub fn font_of_bodies(bodies: [List<u8>]) -> List<u8> {
 
   font + records
 }
+
+pub type Piece = line(Int, Int) | curve(Int, Int, Int, Int)
+pub data Contour { start: (Int, Int), pieces: List<Piece> }
+pub data Glyph { contours: List<Contour> = [], advance: Int = 1200 }
+
+pub fn Glyph.body(self) -> List<u8> {
+  var body = List<u8>()
+  put_numbers(edit body, [@advance])
+  body.push(u8(@contours.size))
+  for contour in @contours {
+    put_numbers(edit body, [contour.start.0, contour.start.1, contour.pieces.size])
+    for piece in contour.pieces {
+      body.push(u8(piece is :curve(_, _, _, _)))
+      match piece {
+        :line(x, y) => put_numbers(edit body, [x, y])
+        :curve(control_x, control_y, x, y) => put_numbers(edit body, [control_x, control_y, x, y])
+      }
+    }
+  }
+
+  body
+}
+
+pub fn font_of(glyphs: [Glyph]) -> List<u8> { font_of_bodies(glyphs.map(glyph => glyph.body())) }
+
+pub fn polygon(corners: [(Int, Int)]) -> Contour {
+  Contour { start: corners[corners.size - 1], pieces: corners.map(((x, y)) => Piece.line(x, y)) }
+}
+
+// This runs counterclockwise. Swap left and right to make a hole.
+pub fn box(left: Int, bottom: Int, right: Int, top: Int) -> Contour {
+  polygon([(left, bottom), (right, bottom), (right, top), (left, top)])
+}
+
+// Four curves that fill a box, and run the same way as it does.
+pub fn oval(left: Int, bottom: Int, right: Int, top: Int) -> Contour {
+  (x, y) = ((left + right) / 2, (bottom + top) / 2)
+  Contour {
+    start: (x, bottom),
+    pieces: [
+      :curve(right, bottom, right, y),
+      :curve(right, top, x, top),
+      :curve(left, top, left, y),
+      :curve(left, bottom, x, bottom),
+    ],
+  }
+}

@@ -8,3 +8,11 @@ pub type Problem =
   | no_such_glyph
   // The glyph's record, or a component's, is cut off or fails its checksum.
   | damaged_glyph
+  // A record has the right checksum, but its contents don't follow the format.
+  | malformed_glyph
+  // A contour doesn't end where it began.
+  | open_contour
+  // The glyph reaches more than 4 ems from the pen.
+  | out_of_bounds
+  // The glyph is over one of the limits in FORMAT.md.
+  | too_complex

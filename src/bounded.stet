@@ -1,0 +1,28 @@
+// A list with room for n items, stored in place, since the library has no heap.
+pub type Bounded<T: Plain, n> { slots: [T; n], pub readonly size: Int } where 0 <= size <= n
+
+// `blank` only fills the slots that aren't in use.
+pub fn Bounded.new(blank: T) -> Bounded<T, n> { Bounded { slots: [blank; n], size: 0 } }
+
+pub fn Bounded.items(self) -> edit [T] { @slots[..@size] }
+
+pub fn Bounded.clear(edit self) { @size = 0 }
+
+// Adds an item at the end. Returns false, and changes nothing, if there's no room.
+pub fn Bounded.push(edit self, item: T) -> Bool {
+  claim result == (old @size < n)
+  claim @size == old @size + Int(result)
+
+  if @size == n { return false }
+  @slots[@size] = item
+  @size += 1
+  true
+}
+
+test "a full list refuses more, until it's cleared" {
+  var list = Bounded<Int, 2>.new(0)
+  expect list.push(4) and list.push(5) and not list.push(6)
+  expect list.items() == [4, 5]
+  list.clear()
+  expect list.push(6) and list.items() == [6]
+}
