@@ -30,13 +30,17 @@ A glyph's number is its position in the directory, from 0.
 | code point | u32 | The same as in the directory, so that a damaged entry can't pass for another glyph's |
 | advance | u16 | How far the pen moves |
 | contour count | u8 | The contours follow |
+| component count | u8 | The components follow |
 
 A **contour** is a starting point, a u16 count of pieces, and the pieces. A point is x and then y, each an i16. A piece is either the byte 0 and the end of a straight line, or the byte 1 and the control point and end of a quadratic curve. The last piece has to end at the starting point.
 
 Contours are filled by the nonzero rule, so a hole runs the opposite way to the contour around it.
 
+A **component** is a glyph's number (u16), an offset (a point), and a matrix of four i16s in 4,096ths: xx, xy, yx and yy. It draws that glyph with (x, y) moved to (xx·x + xy·y, yx·x + yy·y), plus the offset. Components may have components. Each is filled by itself, and the glyph has ink wherever any of them does, so it doesn't matter which way their contours run.
+
 ## Limits
-A glyph is refused if it has:
-- a point more than 4 ems from the pen on either axis
+A glyph is refused if it contains itself, or if with all of its components it has:
+- more than 63 components, or one whose matrices multiply to an entry outside an i16
+- a point or an offset more than 4 ems from the pen on either axis
 - more than 1,024 pieces or 256 contours
 - more than 256 ems of outline, measured along the axes from point to point

@@ -28,7 +28,13 @@ pub fn font_of_bodies(bodies: [List<u8>]) -> List<u8> {
 
 pub type Piece = line(Int, Int) | curve(Int, Int, Int, Int)
 pub data Contour { start: (Int, Int), pieces: List<Piece> }
-pub data Glyph { contours: List<Contour> = [], advance: Int = 1200 }
+pub data Component { glyph: Int, x: Int = 0, y: Int = 0, matrix: [Int; 4] = [4096, 0, 0, 4096] }
+
+pub data Glyph {
+  contours: List<Contour> = [],
+  components: List<Component> = [],
+  advance: Int = 1200,
+}
 
 pub fn Glyph.body(self) -> List<u8> {
   var body = List<u8>()
@@ -43,6 +49,12 @@ pub fn Glyph.body(self) -> List<u8> {
         :curve(control_x, control_y, x, y) => put_numbers(edit body, [control_x, control_y, x, y])
       }
     }
+  }
+
+  body.push(u8(@components.size))
+  for component in @components {
+    put_numbers(edit body, [component.glyph, component.x, component.y])
+    put_numbers(edit body, component.matrix)
   }
 
   body

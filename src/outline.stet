@@ -1,22 +1,32 @@
-// Reads a glyph's contours, and checks that they're safe to draw.
+// Assembles a glyph from its contours and components, and checks that it's safe to draw.
 
 import cursor { Cursor }
 import ./bounded { Bounded }
 import ./curve { Curve }
 import ./font { Font }
-import ./geometry { Bounds, Coordinate, Point, em, font_unit }
+import ./geometry { Bounds, Point, em }
 import ./problem { Problem }
+import ./transform { Transform }
 
 // These keep the memory and the time that a glyph takes within fixed limits.
+pub const max_parts = 64
 pub const max_curves = 1024
 const max_contours = 256
 const max_length = 256 * em
 
+pub type PartIndex = u8 where it < max_parts
+
+// The glyph itself, which is the first part, or one use of a component in it.
+data Part { glyph: u16 = 0, parent: PartIndex = 0, transform: Transform = Transform {} }
+
+pub data PartCurve { curve: Curve = Curve {}, part: PartIndex = 0 }
+
 pub type Outline {
-  pub readonly curves: Bounded<Curve, max_curves> = Bounded.new(Curve {}),
+  pub readonly curves: Bounded<PartCurve, max_curves> = Bounded.new(PartCurve {}),
   pub readonly contours: Bounded<Bounds, max_contours> = Bounded.new(Bounds {}),
   // How far the pen moves, in font units.
   pub readonly advance: u16 = 0,
+  parts: Bounded<Part, max_parts> = Bounded.new(Part {}),
   length: Int where 0 <= it <= max_length = 0,
 }
 
@@ -33,25 +43,66 @@ pub fn Outline.bounds(self) -> Bounds? {
 pub fn Outline.load(edit self, font: Font, glyph: u16) fails Problem {
   @curves.clear()
   @contours.clear()
+  @parts.clear()
   @length = 0
 
-  var body = cursor.new(font.body(glyph))
-  @read_body(edit body) catch cursor.Error(_) { fail :malformed_glyph }
+  // Reading a part queues its components, so no font can make this recurse or go on for long.
+  @add_part(Part { glyph })
+  for index in 0..max_parts {
+    part = @parts.items().get(index) else break
+    var body = cursor.new(font.body(part.glyph))
+    @read_part(edit body, PartIndex(index), part.transform) catch cursor.Error(_) {
+      fail :malformed_glyph
+    }
+  }
 }
 
-fn Outline.read_body(edit self, edit body: Cursor) {
-  @advance = body.be16()
-  for _ in 0..Int(body.u8()) { @read_contour(edit body) }
+fn Outline.add_part(edit self, part: Part) {
+  if not @parts.push(part) { fail Problem.too_complex }
+}
+
+fn Outline.read_part(edit self, edit body: Cursor, part: PartIndex, transform: Transform) {
+  advance = body.be16()
+  if part == 0 { @advance = advance }
+  for _ in 0..Int(body.u8()) { @read_contour(edit body, part, transform) }
+  for _ in 0..Int(body.u8()) { @read_component(edit body, part, transform) }
   if not body.is_at_end() { fail Problem.malformed_glyph }
 }
 
-fn Outline.read_contour(edit self, edit body: Cursor) {
-  start = read_point(edit body)
+fn Outline.read_component(edit self, edit body: Cursor, parent: PartIndex, transform: Transform) {
+  glyph = body.be16()
+  if @is_inside(parent, glyph) { fail Problem.contains_itself }
+
+  x = read_signed(edit body)
+  y = read_signed(edit body)
+  var matrix = [i16(0); 4]
+  for edit entry in matrix { entry = read_signed(edit body) }
+  @add_part(Part { glyph, parent, transform: transform.nested(matrix, x, y) })
+}
+
+// Returns true if a part is this glyph, or is a component of it at any depth.
+fn Outline.is_inside(self, part: PartIndex, glyph: u16) -> Bool {
+  // A part comes after its parent, so one pass backward meets all of its ancestors.
+  var ancestor = part
+  for index, each in reverse @parts.items() {
+    if index != ancestor { continue }
+    if each.glyph == glyph { return true }
+    ancestor = each.parent
+  }
+
+  false
+}
+
+fn Outline.read_contour(edit self, edit body: Cursor, part: PartIndex, transform: Transform) {
+  start = read_point(edit body, transform)
   var pen = start, bounds = Curve.line(start, start).bounds()
   for _ in 0..Int(body.be16()) {
-    curve = read_curve(edit body, pen)
+    curve = read_curve(edit body, pen, transform)
     length = @length + curve.length()
-    if length > max_length or not @curves.push(curve) { fail Problem.too_complex }
+    if length > max_length or not @curves.push(PartCurve { curve, part }) {
+      fail Problem.too_complex
+    }
+
     @length = length
     bounds = bounds.joined(curve.bounds())
     pen = curve.to
@@ -61,20 +112,22 @@ fn Outline.read_contour(edit self, edit body: Cursor) {
   if not @contours.push(bounds) { fail Problem.too_complex }
 }
 
-fn read_curve(edit body: Cursor, from: Point) -> Curve {
+fn read_curve(edit body: Cursor, from: Point, transform: Transform) -> Curve {
   match body.u8() {
-    0 => Curve.line(from, read_point(edit body))
-    1 => Curve { from, control: read_point(edit body), to: read_point(edit body) }
+    0 => Curve.line(from, read_point(edit body, transform))
+    1 => Curve {
+      from,
+      control: read_point(edit body, transform),
+      to: read_point(edit body, transform),
+    }
     else => fail Problem.malformed_glyph
   }
 }
 
-fn read_point(edit body: Cursor) -> Point {
+fn read_point(edit body: Cursor, transform: Transform) -> Point {
   x = read_signed(edit body)
   y = read_signed(edit body)
-  Point { x: within_reach(Int(x) * font_unit), y: within_reach(Int(y) * font_unit) }
+  transform.apply(x, y)
 }
 
 fn read_signed(edit body: Cursor) -> i16 { i16.wrap(body.be16()) }
-
-fn within_reach(number: Int) -> Coordinate { Coordinate.of(number) else fail Problem.out_of_bounds }

@@ -4,7 +4,7 @@ pub type Problem =
   | not_a_font
   // The header fails its checksum, or the font ends inside its header or directory.
   | damaged_font
-  // The font has no glyph with this number.
+  // The font has no glyph with this number, or with a component's.
   | no_such_glyph
   // The glyph's record, or a component's, is cut off or fails its checksum.
   | damaged_glyph
@@ -12,7 +12,9 @@ pub type Problem =
   | malformed_glyph
   // A contour doesn't end where it began.
   | open_contour
-  // The glyph reaches more than 4 ems from the pen.
+  // A glyph is a component of itself, directly or through others.
+  | contains_itself
+  // The glyph reaches more than 4 ems from the pen, or enlarges a component 8 times or more.
   | out_of_bounds
   // The glyph is over one of the limits in FORMAT.md.
   | too_complex
