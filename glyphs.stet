@@ -4,3 +4,4 @@ must not panic
 
 import ./src/font
 import ./src/outline
+import ./src/sweep

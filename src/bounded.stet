@@ -8,14 +8,21 @@ pub fn Bounded.items(self) -> edit [T] { @slots[..@size] }
 
 pub fn Bounded.clear(edit self) { @size = 0 }
 
+pub fn Bounded.add(edit self, item: T) {
+  require @size < n
+  claim @size == old @size + 1
+
+  @slots[@size] = item
+  @size += 1
+}
+
 // Adds an item at the end. Returns false, and changes nothing, if there's no room.
 pub fn Bounded.push(edit self, item: T) -> Bool {
   claim result == (old @size < n)
   claim @size == old @size + Int(result)
 
   if @size == n { return false }
-  @slots[@size] = item
-  @size += 1
+  @add(item)
   true
 }
 

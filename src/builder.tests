@@ -84,3 +84,9 @@ pub fn oval(left: Int, bottom: Int, right: Int, top: Int) -> Contour {
     ],
   }
 }
+
+// Returns a font whose first glyph has a component for each of these lists of contours.
+pub fn font_of_parts(parts: [List<Contour>]) -> List<u8> {
+  whole = Glyph { components: List.filled_by(parts.size, part => Component { glyph: part + 1 }) }
+  font_of([whole] + parts.map(contours => Glyph { contours }))
+}
