@@ -26,9 +26,21 @@ pub fn Bounded.push(edit self, item: T) -> Bool {
   true
 }
 
+// Moves the items from `index` on to make way. Returns false, and changes nothing, if there's no
+// room.
+pub fn Bounded.insert(edit self, index: Int, item: T) -> Bool {
+  require 0 <= index <= @size
+
+  if @size == n { return false }
+  @slots.copy_items(index, index + 1, @size - index)
+  @slots[index] = item
+  @size += 1
+  true
+}
+
 test "a full list refuses more, until it's cleared" {
   var list = Bounded<Int, 2>.new(0)
-  expect list.push(4) and list.push(5) and not list.push(6)
+  expect list.push(5) and list.insert(0, 4) and not list.push(6) and not list.insert(1, 6)
   expect list.items() == [4, 5]
   list.clear()
   expect list.push(6) and list.items() == [6]

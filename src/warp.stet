@@ -1,0 +1,84 @@
+// Maps one axis of a glyph's design to the pixel grid. Pins fix chosen coordinates, such as the
+// sides of a stem, and everything between them stretches evenly.
+//
+// Snapping moves the grid's lines over the design, and never the outline's points. So parts that
+// overlap or touch still do, however the pins are placed.
+
+import ./bounded { Bounded }
+import ./geometry { Coordinate, Moderate, Span, between, em }
+
+// Positions on the grid are in 256ths of a pixel.
+pub const pixel = 256
+pub type Position = Int where -(1 << 23) <= it <= 1 << 23
+
+// Sizes are in 64ths of a pixel to the em.
+pub const min_size = 64
+pub const max_size = 1024 * 64
+pub type FontSize = Int where min_size <= it <= max_size
+
+const scale_divisor = em * 64 / pixel
+const max_pins = 96
+
+// Returns a length of the design in 256ths of a pixel, rounded down.
+pub fn scaled(length: Moderate, size: FontSize) -> Int { (length * size).floor_div(scale_divisor) }
+
+fn unscaled(length: i32, size: FontSize) -> Int { (Int(length) * scale_divisor).floor_div(size) }
+
+// Returns the nearest whole number of pixels.
+pub fn nearest_pixel(position: i32) -> Int { (Int(position) + pixel / 2).floor_div(pixel) }
+
+data Pin { at: Coordinate = 0, to: Position = 0 }
+
+// The pins are in order, both in the design and on the grid.
+pub type Warp { pub readonly size: FontSize, pins: Bounded<Pin, max_pins> }
+
+// Returns a warp that only scales.
+pub fn Warp.new(size: FontSize) -> Warp { Warp { size, pins: Bounded.new(Pin {}) } }
+
+// Fixes where a coordinate goes. Returns false, and changes nothing, if that would contradict
+// another pin or there's no room. Two pins may meet on the grid, which hides what's between them.
+pub fn Warp.pin(edit self, at: Coordinate, to: Position) -> Bool {
+  index = @pins_up_to(at)
+  if @pins.items().get(index - 1) is some(below) {
+    if below.at == at { return below.to == to }
+    if below.to > to { return false }
+  }
+
+  if @pins.items().get(index) is some(above) and above.to < to { return false }
+  @pins.insert(index, Pin { at, to })
+}
+
+// Returns how many pins are at or below a coordinate.
+fn Warp.pins_up_to(self, at: Coordinate) -> Int {
+  @pins.items().find_where(pin => pin.at > at) else @pins.size
+}
+
+// Returns where a coordinate of the design is on the grid.
+pub fn Warp.position(self, at: Coordinate) -> Moderate {
+  pins = @pins.items()
+  index = @pins_up_to(at)
+  if 0 < index < pins.size {
+    (below, above) = (pins[index - 1], pins[index])
+    return between(below.to, above.to, Int(at) - below.at, Int(above.at) - below.at)
+  }
+
+  // What's beyond the pins keeps its size, and moves with the nearest one.
+  nearest = pins.get(max(index - 1, 0)) else Pin {}
+  nearest.to + scaled(Int(at) - nearest.at, @size)
+}
+
+// Returns the coordinate of the design that's at a position on the grid.
+pub fn Warp.coordinate(self, position: Moderate) -> Int {
+  pins = @pins.items()
+  index = pins.find_where(pin => pin.to > position) else pins.size
+  if 0 < index < pins.size {
+    (below, above) = (pins[index - 1], pins[index])
+    return between(below.at, above.at, position - below.to, above.to - below.to)
+  }
+
+  nearest = pins.get(max(index - 1, 0)) else Pin {}
+  nearest.at + unscaled(i32(position - nearest.to), @size)
+}
+
+// Returns how wide a span of the design is on the grid.
+pub fn Warp.width(self, span: Span) -> Int { @position(span.high) - @position(span.low) }

@@ -1,0 +1,34 @@
+const ten_pixels = 640
+
+test "without pins, an em is the size in pixels" {
+  warp = Warp.new(ten_pixels)
+  expect warp.position(em) == 10 * pixel and warp.position(-em / 2) == -5 * pixel
+  expect warp.coordinate(10 * pixel) == em
+}
+
+test "what's between pins stretches, and what's beyond them moves" {
+  var warp = Warp.new(ten_pixels)
+  expect warp.pin(em, 21 * pixel) and warp.pin(0, pixel)
+  expect warp.position(em / 2) == 11 * pixel and warp.coordinate(11 * pixel) == em / 2
+  expect warp.position(2 * em) == 31 * pixel and warp.coordinate(31 * pixel) == 2 * em
+  expect warp.position(-em) == -9 * pixel and warp.coordinate(-9 * pixel) == -em
+}
+
+test "a pin that contradicts another is refused" {
+  var warp = Warp.new(ten_pixels)
+  expect warp.pin(100, 50) and warp.pin(100, 50) and warp.pin(110, 50)
+  expect not warp.pin(100, 51) and not warp.pin(90, 51) and not warp.pin(120, 49)
+}
+
+test "pins hold, and nothing changes places" (pins: [(i8, i8)], size: FontSize) {
+  var warp = Warp.new(size), accepted = List<(i8, i8)>()
+  for (at, to) in pins {
+    if warp.pin(at, to) { accepted.push((at, to)) }
+  }
+
+  for (at, to) in accepted { expect warp.position(at) == to }
+  for n in -130..130 {
+    expect warp.position(Coordinate(n)) <= warp.position(Coordinate(n + 1))
+    expect warp.coordinate(n) <= warp.coordinate(n + 1)
+  }
+}
