@@ -2,6 +2,111 @@
 
 must not panic
 
-import ./src/font
-import ./src/outline
-import ./src/sweep
+import ./src/font { Font }
+import ./src/geometry { font_unit }
+import ./src/outline { Outline }
+import ./src/problem { Problem }
+import ./src/raster { Frame, Grid }
+import ./src/sweep { Sweep }
+import ./src/warp { FontSize, Warp, nearest_pixel, pixel, scaled }
+
+pub data Request {
+  // The number that `Font.find` gave.
+  glyph: u16,
+  // In 64ths of a pixel to the em.
+  size: Int,
+}
+
+// A glyph's bitmap and spacing, in pixels.
+pub data Metrics {
+  width: Int,
+  height: Int,
+  // How far the bitmap's left side is to the right of the pen.
+  left: Int,
+  // How far its top is above the baseline.
+  top: Int,
+  // How far to move the pen.
+  advance: Int,
+  // The same in 64ths of a pixel, for layout that shouldn't depend on the size.
+  exact_advance: Int,
+}
+
+// The spacing of lines of text, in pixels.
+pub data LineMetrics {
+  ascent: Int,
+  descent: Int,
+  // The distance from one baseline to the next.
+  height: Int,
+}
+
+export fn line_metrics(font: Font, size: Int) -> LineMetrics fails Problem {
+  claim terminates
+  claim never allocates
+
+  checked = font_size(size)
+  ascent = scaled_units(font.style.ascent, checked).ceil_div(pixel)
+  descent = scaled_units(font.style.descent, checked).ceil_div(pixel)
+  gap = nearest_pixel(scaled_units(font.style.line_gap, checked))
+  LineMetrics { ascent, descent, height: ascent + descent + gap }
+}
+
+// Working space, which serves any number of fonts, one call at a time. No call depends on an
+// earlier one.
+pub type Renderer { outline: Outline, sweep: Sweep }
+
+export fn Renderer.new() -> Renderer {
+  claim never allocates
+
+  Renderer { outline: Outline.new(), sweep: Sweep.new() }
+}
+
+// Checks a glyph, and returns the metrics that `draw` would.
+export fn Renderer.measure(edit self, font: Font, request: Request) -> Metrics fails Problem {
+  claim terminates
+  claim never allocates
+
+  @place(font, request).metrics()
+}
+
+// Draws a glyph in the first width × height bytes of `pixels`, with the top row first. 0 is bare
+// paper, and 255 is full ink.
+export fn Renderer.draw(edit self, font: Font, request: Request, edit pixels: [u8]) -> Metrics
+    fails Problem {
+  claim terminates
+  claim never allocates
+
+  // A glyph that's refused leaves no mark.
+  claim if fails { pixels == old pixels }
+
+  placed = @place(font, request)
+  area = placed.frame.width() * placed.frame.height()
+  if area > pixels.size { fail :buffer_too_small }
+  raster.fill(@outline, placed.grid, placed.frame, edit @sweep, edit pixels[..area])
+  placed.metrics()
+}
+
+// A glyph's place on the grid. The advance is in 256ths of a pixel.
+data Placed { grid: Grid, frame: Frame, advance: i32 }
+
+fn Renderer.place(edit self, font: Font, request: Request) -> Placed {
+  size = font_size(request.size)
+  @outline.load(font, request.glyph)
+  grid = Grid { x: Warp.new(size), y: Warp.new(size) }
+  frame = @outline.bounds().map(bounds => grid.frame(bounds)) else Frame {}
+  Placed { grid, frame, advance: scaled_units(@outline.advance, size) }
+}
+
+fn Placed.metrics(self) -> Metrics {
+  Metrics {
+    width: @frame.width(),
+    height: @frame.height(),
+    left: @frame.left,
+    top: @frame.top,
+    advance: nearest_pixel(@advance),
+    exact_advance: (Int(@advance) * 64 + pixel / 2) / pixel,
+  }
+}
+
+fn font_size(size: Int) -> FontSize { FontSize.of(size) else fail Problem.bad_size }
+
+fn scaled_units(length: u16, size: FontSize) -> i32 { i32(scaled(Int(length) * font_unit, size)) }

@@ -1,4 +1,4 @@
-// Why a font or a glyph was refused.
+// Why a font, a glyph or a request was refused.
 pub type Problem =
   // The bytes don't begin as a font does.
   | not_a_font
@@ -18,3 +18,7 @@ pub type Problem =
   | out_of_bounds
   // The glyph is over one of the limits in FORMAT.md.
   | too_complex
+  // The size isn't between `min_size` and `max_size`.
+  | bad_size
+  // The bitmap doesn't fit in the caller's buffer. `measure` says how large it is.
+  | buffer_too_small

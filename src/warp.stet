@@ -11,9 +11,14 @@ import ./geometry { Coordinate, Moderate, Span, between, em }
 pub const pixel = 256
 pub type Position = Int where -(1 << 23) <= it <= 1 << 23
 
-// Sizes are in 64ths of a pixel to the em.
-pub const min_size = 64
-pub const max_size = 1024 * 64
+// A pin's position leaves room for what's beyond the last pin.
+pub type Target = Int where -(1 << 22) <= it <= 1 << 22
+
+// The smallest size. Sizes are in 64ths of a pixel to the em.
+export const min_size = 64
+
+// The largest size, which is 1,024 pixels to the em.
+export const max_size = 1024 * 64
 pub type FontSize = Int where min_size <= it <= max_size
 
 const scale_divisor = em * 64 / pixel
@@ -27,7 +32,7 @@ fn unscaled(length: i32, size: FontSize) -> Int { (Int(length) * scale_divisor).
 // Returns the nearest whole number of pixels.
 pub fn nearest_pixel(position: i32) -> Int { (Int(position) + pixel / 2).floor_div(pixel) }
 
-data Pin { at: Coordinate = 0, to: Position = 0 }
+data Pin { at: Coordinate = 0, to: Target = 0 }
 
 // The pins are in order, both in the design and on the grid.
 pub type Warp { pub readonly size: FontSize, pins: Bounded<Pin, max_pins> }
@@ -37,7 +42,7 @@ pub fn Warp.new(size: FontSize) -> Warp { Warp { size, pins: Bounded.new(Pin {})
 
 // Fixes where a coordinate goes. Returns false, and changes nothing, if that would contradict
 // another pin or there's no room. Two pins may meet on the grid, which hides what's between them.
-pub fn Warp.pin(edit self, at: Coordinate, to: Position) -> Bool {
+pub fn Warp.pin(edit self, at: Coordinate, to: Target) -> Bool {
   index = @pins_up_to(at)
   if @pins.items().get(index - 1) is some(below) {
     if below.at == at { return below.to == to }
@@ -54,7 +59,7 @@ fn Warp.pins_up_to(self, at: Coordinate) -> Int {
 }
 
 // Returns where a coordinate of the design is on the grid.
-pub fn Warp.position(self, at: Coordinate) -> Moderate {
+pub fn Warp.position(self, at: Coordinate) -> Position {
   pins = @pins.items()
   index = @pins_up_to(at)
   if 0 < index < pins.size {

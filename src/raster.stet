@@ -1,0 +1,101 @@
+// Works out how much of each pixel an outline covers. Each row of pixels is measured along 16
+// lines, and each line's runs of ink to a 256th of a pixel.
+
+import ./geometry { Bounds, em }
+import ./outline { Outline }
+import ./sweep { Sweep, Tolerance }
+import ./warp { FontSize, Position, Warp, pixel }
+
+const lines_per_row = 16
+pub const line_spacing = pixel / lines_per_row
+const full_coverage = pixel * lines_per_row
+
+// A wider glyph is drawn in several bands, side by side.
+const band_width = 2048
+
+pub type Pixels = Int where -(1 << 15) <= it <= 1 << 15
+
+// The pixels that a bitmap holds, counted right from the pen and up from the baseline.
+pub data Frame { left: Pixels = 0, right: Pixels = 0, bottom: Pixels = 0, top: Pixels = 0 }
+  where left <= right and bottom <= top
+
+pub fn Frame.width(self) -> Int { @right - @left }
+pub fn Frame.height(self) -> Int { @top - @bottom }
+
+// Where the pixels lie on a glyph's design.
+pub data Grid { x: Warp, y: Warp }
+
+// Returns the smallest frame that holds a part of the design.
+pub fn Grid.frame(self, bounds: Bounds) -> Frame {
+  (left, right) = pixels_touched(@x.position(bounds.x.low), @x.position(bounds.x.high))
+  (bottom, top) = pixels_touched(@y.position(bounds.y.low), @y.position(bounds.y.high))
+  Frame { left, right, bottom, top }
+}
+
+fn pixels_touched(from: Position, to: Position) -> (Pixels, Pixels) {
+  (min(from, to).floor_div(pixel), max(from, to).ceil_div(pixel))
+}
+
+// Sets every pixel of the frame, from 0 for paper to 255 for ink, with the top row first.
+pub fn fill(outline: Outline, grid: Grid, frame: Frame, edit sweep: Sweep, edit pixels: [u8]) {
+  require pixels.size == frame.width() * frame.height()
+
+  width = frame.width()
+  var row = Row {}
+  for start in 0..width by band_width {
+    end = min(start + band_width, width)
+    sweep.start(outline, :x, tolerance(grid.x.size))
+    for y in frame.bottom..frame.top {
+      for line in 0..lines_per_row {
+        height = y * pixel + line * line_spacing + line_spacing / 2
+        origin = (frame.left + start) * pixel
+        sweep.each_run(grid.y.coordinate(height), run => {
+          row.add(
+            grid.x.position(run.low) - origin,
+            grid.x.position(run.high) - origin,
+            end - start,
+          )
+        })
+      }
+
+      row_start = (frame.top - 1 - y) * width
+      row.drain(edit pixels[row_start + start..row_start + end])
+    }
+  }
+}
+
+// Curves are followed to within a 32nd of a pixel.
+fn tolerance(size: FontSize) -> Tolerance { em * 64 / size / 32 }
+
+// The coverage of a row of pixels, kept as the change from each pixel to the next, so that a long
+// run costs no more than a short one. A change may be negative, so these numbers wrap.
+type Row { changes: [u16; band_width + 2] = [0; band_width + 2] }
+
+// Adds the part of a run of ink that's in the first `width` pixels.
+fn Row.add(edit self, from: Int, to: Int, width: Int) {
+  require 0 <= width <= band_width
+
+  @add_edge(from.clamp(0, width * pixel), 1)
+  @add_edge(to.clamp(0, width * pixel), -1)
+}
+
+inline fn Row.add_edge(edit self, position: Int, direction: i8) {
+  require 0 <= position <= band_width * pixel
+
+  (column, fraction) = (position / pixel, position % pixel)
+  @changes[column] +%= u16.wrap((pixel - fraction) * direction)
+  @changes[column + 1] +%= u16.wrap(fraction * direction)
+}
+
+// Writes the row out, and leaves it blank.
+fn Row.drain(edit self, edit pixels: [u8]) {
+  require pixels.size <= band_width
+
+  var coverage: u16 = 0
+  for column, edit gray in pixels {
+    coverage +%= @changes[column]
+    gray = u8((min(Int(coverage), full_coverage) * 255 + full_coverage / 2) / full_coverage)
+  }
+
+  @changes[..pixels.size + 2].fill(0)
+}
