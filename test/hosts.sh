@@ -8,7 +8,8 @@ stet build --lib c glyphs.stet --freestanding -o $out
 compile() {
   program=$1
   shift
-  cc -O2 -Wall -Wextra -Werror -iquote $out -iquote demo "$@" demo/font_writer.c \
+  cc -O2 -Wall -Wextra -Werror -iquote $out -iquote demo "$@" \
+    demo/font_writer.c demo/sample_font.c \
     $out/glyphs_rt.c $out/libglyphs.a -lm -o "$out/$program"
 }
 
