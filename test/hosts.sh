@@ -1,5 +1,5 @@
 #!/bin/sh
-# Builds the library as firmware would use it, and runs the C tests against it.
+# Builds the library as firmware would use it, and runs the C tests and the demo against it.
 set -eu
 
 out=tmp/hosts
@@ -18,3 +18,15 @@ for source in test/c/*.c; do
   compile "$name" "$source"
   "$out/$name"
 done
+
+compile reader demo/reader.c demo/screen.c
+cd $out
+rm -f ./*.png
+./reader > printed
+diff - printed <<END
+page.png: 0 of 72 glyphs are bad
+damaged.png: 4 of 72 glyphs are bad
+hostile.png: 5 of 72 glyphs are bad
+headless.png: not saved, since the font was refused
+END
+test "$(echo ./*.png)" = "./damaged.png ./hostile.png ./page.png"

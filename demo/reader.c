@@ -1,0 +1,140 @@
+// A pretend reader. It lays out pages in the sample font and in corrupted copies of it, and saves
+// them in the current folder.
+#include <stdio.h>
+#include <stdlib.h>
+#include <uchar.h>
+
+#include "font_writer.h"
+#include "sample_font.h"
+#include "screen.h"
+
+enum { MARGIN = 40 };
+
+static const char32_t story[] =
+    U"Chloë left the café at dusk, with a crêpe in one hand and a naïve map in the other. "
+    U"Past the façade of the old mill, a quick brown fox jumped over Señor Brontë, "
+    U"who was dozing by the Ångström Bridge. Élan, she thought. Déjà vu!";
+
+static glyphs_Renderer renderer;
+static uint8_t pixels[256 * 256];
+
+typedef struct { glyphs_Font font; int size; } Type;
+
+// Draws a letter into `pixels`, or else the font's empty box, or else nothing.
+static glyphs_Metrics draw_letter(const Type *type, char32_t letter) {
+  glyphs_U16OrNone glyph = glyphs_Font_find(&type->font, letter);
+  if (glyph.is_some) {
+    glyphs_Request request = {.glyph = glyph.value, .size = type->size};
+    glyphs_MetricsOrProblem drawn = glyphs_Renderer_draw(&renderer, &type->font, &request,
+                                                         (glyphs_MutableBytes){pixels, sizeof pixels});
+    if (drawn.kind == glyphs_MetricsOrProblem_ok) return drawn.ok;
+  }
+  if (letter != REPLACEMENT) return draw_letter(type, REPLACEMENT);
+  return (glyphs_Metrics){.advance = type->size / 128};
+}
+
+// Real firmware would keep each bitmap in a cache, and not draw it again here.
+static int64_t word_width(const Type *type, const char32_t *word) {
+  int64_t width = 0;
+  for (; *word && *word != ' '; word++) width += draw_letter(type, *word).advance;
+  return width;
+}
+
+// Shows a letter, and returns how far to move the pen.
+static int64_t show_letter(const Type *type, char32_t letter, int64_t pen, int64_t baseline) {
+  glyphs_Metrics metrics = draw_letter(type, letter);
+  for (int64_t y = 0; y < metrics.height; y++)
+    for (int64_t x = 0; x < metrics.width; x++)
+      screen_add_ink(pen + metrics.left + x, baseline - metrics.top + y, pixels[y * metrics.width + x]);
+  return metrics.advance;
+}
+
+// Shows a paragraph that starts at `top`, and returns where the next one can.
+static int64_t show_paragraph(Type type, const char32_t *text, int64_t top) {
+  glyphs_LineMetricsOrProblem measured = glyphs_line_metrics(&type.font, type.size);
+  if (measured.kind != glyphs_LineMetricsOrProblem_ok) return top;
+  glyphs_LineMetrics line = measured.ok;
+
+  int64_t pen = MARGIN, baseline = top + line.ascent;
+  for (const char32_t *at = text; *at; at++) {
+    if (at > text && at[-1] == ' ' && pen + word_width(&type, at) > SCREEN_WIDTH - MARGIN) {
+      pen = MARGIN;
+      baseline += line.height;
+    }
+    pen += show_letter(&type, *at, pen, baseline);
+  }
+  return baseline + line.descent + line.height / 2;
+}
+
+static void save(const char *name) {
+  if (!screen_save(name)) {
+    perror(name);
+    exit(1);
+  }
+  screen_clear();
+}
+
+static int count_bad_glyphs(const glyphs_Font *font) {
+  int count = 0;
+  for (int glyph = 0; glyph < font->glyph_count; glyph++) {
+    glyphs_Request request = {.glyph = glyph, .size = 16 * 64};
+    count += glyphs_Renderer_measure(&renderer, font, &request).kind != glyphs_MetricsOrProblem_ok;
+  }
+  return count;
+}
+
+// Saves a page of the story at several sizes, and frees the font.
+static void save_story(const char *name, glyphs_MutableBytes bytes) {
+  glyphs_FontOrProblem opened = glyphs_Font_open((glyphs_Bytes){bytes.data, bytes.size});
+  if (opened.kind == glyphs_FontOrProblem_ok) {
+    static const int sizes[] = {10, 12, 14, 17, 21, 27, 36};
+    int64_t top = show_paragraph((Type){opened.ok, 76 * 64}, U"Chapitre Été", MARGIN - 10);
+    for (size_t i = 0; i < sizeof sizes / sizeof *sizes; i++)
+      top = show_paragraph((Type){opened.ok, sizes[i] * 64}, story, top);
+    save(name);
+    printf("%s: %d of %d glyphs are bad\n", name, count_bad_glyphs(&opened.ok), opened.ok.glyph_count);
+  } else {
+    printf("%s: not saved, since the font was refused\n", name);
+  }
+  free(bytes.data);
+}
+
+// One byte is wrong in each of two letters.
+static glyphs_MutableBytes damaged_font(void) {
+  glyphs_MutableBytes font = sample_font();
+  font_record(font, glyph_number('k')).data[20] ^= 0x10;
+  font_record(font, glyph_number('u')).data[31] ^= 0x01;
+  return font;
+}
+
+// Overwrites a u16 of a glyph's record, and gives it a checksum that passes.
+static void forge(glyphs_MutableBytes font, char32_t letter, int at, int number) {
+  glyphs_MutableBytes record = font_record(font, glyph_number(letter));
+  store_number(record.data + at, number, 2);
+  seal_record(record);
+}
+
+static glyphs_MutableBytes hostile_font(void) {
+  enum { FIRST_POINT = 11, FIRST_COMPONENT = 12, FIRST_PIECE_COUNT = 15 };
+  glyphs_MutableBytes font = sample_font();
+  forge(font, U'é', FIRST_COMPONENT, glyph_number(U'é'));  // It contains itself.
+  forge(font, U'ê', FIRST_COMPONENT, glyph_number(U'ë'));  // These contain each other.
+  forge(font, U'ë', FIRST_COMPONENT, glyph_number(U'ê'));
+  forge(font, 'x', FIRST_POINT, 32000);
+  forge(font, 'z', FIRST_PIECE_COUNT, 65535);
+  return font;
+}
+
+static glyphs_MutableBytes headless_font(void) {
+  glyphs_MutableBytes font = sample_font();
+  font.data[5] ^= 0x80;
+  return font;
+}
+
+int main(void) {
+  glyphs_Renderer_new(&renderer);
+  save_story("page.png", sample_font());
+  save_story("damaged.png", damaged_font());
+  save_story("hostile.png", hostile_font());
+  save_story("headless.png", headless_font());
+}
