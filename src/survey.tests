@@ -1,0 +1,48 @@
+import ./builder { Contour, box, font_of_parts, oval, polygon }
+import ./font { Font }
+
+fn survey(parts: [List<Contour>], axis: Axis) -> Survey? {
+  bytes = font_of_parts(parts)
+  var outline = Outline.new(), sweep = Sweep.new()
+  outline.load(Font.open(bytes), 0)
+  Survey.of(outline, axis, edit sweep)
+}
+
+// These are in font units, to the nearest one.
+fn units(at: Coordinate) -> Int { (Int(at) + 16).floor_div(32) }
+fn sides(span: Span) -> (Int, Int) { (units(span.low), units(span.high)) }
+
+fn strokes(parts: [List<Contour>], axis: Axis) -> List<(Int, Int)>? {
+  (try survey(parts, axis)).strokes.items().map(stroke => sides(stroke.span)).sorted()
+}
+
+fn letter_h() -> List<List<Contour>> {
+  [[box(0, 0, 180, 1400)], [box(980, 0, 800, 1400)], [box(90, 600, 900, 760)]]
+}
+
+test "an H has two stems and a bar, and the ends that are buried in them don't count" {
+  expect strokes(letter_h(), :x) == [(0, 180), (800, 980)]
+  expect strokes(letter_h(), :y) == [(600, 760)]
+  ends = (try survey(letter_h(), :y)).ends.items().map(end => (units(end.at), end.is_high))
+  expect ends == [(0, false), (1400, true)]
+}
+
+test "an o's strokes are measured at its extremes" {
+  letter = [oval(0, 0, 1000, 1100), oval(810, 160, 190, 940)]
+  expect strokes([letter], :x) == [(0, 190), (810, 1000)]
+  expect strokes([letter], :y) == [(0, 160), (940, 1100)]
+}
+
+test "two halves that touch are one stroke" {
+  expect strokes([[box(0, 0, 90, 900)], [box(90, 0, 180, 900)]], :x) == [(0, 180)]
+}
+
+test "a diagonal isn't a stroke on either axis" {
+  expect strokes([[polygon([(0, 0), (180, 0), (480, 1400), (300, 1400)])]], each(Axis.all)) == []
+}
+
+test "a glyph with too many strokes isn't surveyed" {
+  comb = List.filled_by(33, i => box(i * 100, 0, i * 100 + 50, 600))
+  expect (try strokes([comb[..32].list()], :x)).size == 32
+  expect survey([comb], :x) is none
+}
