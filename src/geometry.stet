@@ -30,6 +30,13 @@ pub data Span { low: Coordinate = 0, high: Coordinate = 0 }
 
 pub fn Span.width(self) -> Int { Int(@high) - @low }
 
+pub fn Span.overlaps(self, other: Span) -> Bool { @distance_to(other) < 0 }
+
+// This is negative if they overlap.
+pub fn Span.distance_to(self, other: Span) -> Int {
+  Int(max(@low, other.low)) - min(@high, other.high)
+}
+
 pub fn Span.joined(self, other: Span) -> Span {
   Span { low: min(@low, other.low), high: max(@high, other.high) }
 }

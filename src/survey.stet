@@ -3,6 +3,7 @@
 // and the size plays no part.
 
 import ./bounded { Bounded }
+import ./gaps { Gaps }
 import ./geometry { Axis, Coordinate, Span, em }
 import ./outline { Outline }
 import ./sweep { Sweep }
@@ -36,6 +37,7 @@ pub data End { at: Coordinate = 0, is_high: Bool = false }
 pub data Survey {
   strokes: Bounded<Stroke, max_strokes> = Bounded.new(Stroke {}),
   ends: Bounded<End, max_ends> = Bounded.new(End {}),
+  gaps: Gaps = Bounded.new(Span {}),
 }
 
 // The runs of ink along one line.
@@ -58,11 +60,16 @@ pub fn Survey.of(outline: Outline, axis: Axis, edit sweep: Sweep) -> Survey? {
     })
 
     if not has_room { return none }
+    if not gaps.add_between_runs(edit survey.gaps, before.items(), probe.items(), after.items()) {
+      return none
+    }
+
     for run in probe.items() {
       if not survey.note_ink(run, before.items(), after.items()) { return none }
     }
   }
 
+  if not gaps.add_between_contours(edit survey.gaps, outline.contours.items(), axis) { return none }
   survey
 }
 

@@ -46,3 +46,34 @@ test "a glyph with too many strokes isn't surveyed" {
   expect (try strokes([comb[..32].list()], :x)).size == 32
   expect survey([comb], :x) is none
 }
+
+fn gaps_of(parts: [List<Contour>], axis: Axis) -> List<(Int, Int)>? {
+  (try survey(parts, axis)).gaps.items().map(gap => sides(gap)).sorted()
+}
+
+test "a round hole is one gap, at its widest" {
+  letter = [oval(0, 0, 1000, 1100), oval(810, 160, 190, 940)]
+  expect gaps_of([letter], :y) == [(160, 940)]
+}
+
+test "a hole between overlapping parts is a gap, though no contour goes around it" {
+  bars = [box(0, 0, 900, 160), box(0, 400, 900, 560)]
+  expect gaps_of([bars, [box(0, 0, 180, 560), box(720, 0, 900, 560)]], :y) == [(160, 400)]
+}
+
+test "the space under an accent is a gap, even where the letter is taller" {
+  letter = polygon([(0, 0), (900, 0), (900, 1000), (180, 1000), (180, 1500), (0, 1500)])
+  accent = polygon([(504, 1100), (800, 1400), (400, 1400)])
+  expect (try gaps_of([[letter], [accent]], :y)).has((1000, 1100))
+}
+
+test "a dot that's diagonally off a stem has a gap, on the axis that separates them most" {
+  parts: List<List<Contour>> = [[box(0, 0, 180, 1000)], [box(200, 1100, 400, 1300)]]
+  expect gaps_of(parts, :y) == [(1000, 1100)] and gaps_of(parts, :x) == []
+}
+
+test "the crotch of a v isn't a gap" {
+  letter =
+    polygon([(400, 0), (600, 0), (1000, 1000), (800, 1000), (500, 200), (200, 1000), (0, 1000)])
+  expect (try gaps_of([[letter]], :x)).all(((low, high)) => high - low > 550)
+}
