@@ -1,0 +1,94 @@
+// Judges which strokes are stems, which of those match, and how thick they should be.
+
+import sorted
+import ./bounded { Bounded }
+import ./geometry { Moderate, Span }
+import ./raster { line_spacing }
+import ./survey { Stroke, max_strokes }
+import ./warp { FontSize, nearest_pixel, pixel, scaled }
+
+// Stems of one family match. Family 0 is for those near the font's usual width.
+pub type Family = u8 where it <= max_strokes
+
+pub data Stem {
+  span: Span = Span {},
+  family: Family = 0,
+  // The width that the family is judged by.
+  usual_width: Moderate = 0,
+  // The width of its thinnest stem.
+  least_width: Moderate = 0,
+}
+
+pub type Stems = Bounded<Stem, max_strokes>
+
+pub data Judgment {
+  // These don't overlap on the axis, and are in order along it.
+  stems: Stems = Bounded.new(Stem {}),
+  // Strokes that overlap a longer one on the axis, such as the smaller bowl of a B. One warp can't
+  // always serve both, so these are only snapped where they happen to fit.
+  others: Stems = Bounded.new(Stem {}),
+}
+
+// `usual_width` is the font's own for this axis, or 0.
+pub fn judge(strokes: Bounded<Stroke, max_strokes>, usual_width: Moderate) -> Judgment {
+  var longest_first = copy strokes
+  sorted.sort_unstable(
+    edit longest_first.items(),
+    (a, b) => (a.length, b.span.low) > (b.length, a.span.low),
+  )
+
+  var all = Stems.new(Stem {})
+  for index, Stroke { span, .. } in longest_first.items() {
+    invariant all.size == index
+
+    width = span.width()
+    if is_near(width, usual_width) {
+      all.add(Stem { span, family: 0, usual_width, least_width: width })
+    } else if all.items().first_where(stem => is_near(width, stem.usual_width)) is some(relative) {
+      all.add(Stem { ..relative, span, least_width: width })
+    } else {
+      all.add(Stem { span, family: Family(index + 1), usual_width: width, least_width: width })
+    }
+  }
+
+  var judgment = Judgment {}
+  for index, each in all.items() {
+    invariant judgment.stems.size + judgment.others.size <= index
+
+    stem = Stem { ..each, least_width: least_width(all.items(), each) }
+    if judgment.stems.items().any(longer => longer.span.distance_to(stem.span) <= 0) {
+      judgment.others.add(stem)
+    } else {
+      judgment.stems.add(stem)
+    }
+  }
+
+  sorted.sort_unstable(edit judgment.stems.items(), (a, b) => a.span.low < b.span.low)
+  judgment
+}
+
+// Designers make round strokes up to about a tenth thicker, so that they look the same as straight
+// ones.
+fn is_near(width: Moderate, usual_width: Moderate) -> Bool {
+  8 * (width - usual_width).abs() <= usual_width
+}
+
+fn least_width(stems: [Stem], stem: Stem) -> Moderate {
+  var least = stem.least_width
+  for other in stems {
+    if other.family == stem.family { least = min(least, other.least_width) }
+  }
+
+  least
+}
+
+// Returns the thickness of a snapped stem on the grid. It's never less than a pixel.
+pub fn Stem.whole_thickness(self, size: FontSize) -> Int {
+  max(nearest_pixel(i32(scaled(@usual_width, size))), 1) * pixel
+}
+
+// Returns the thickness of a stem whose family skips snapping. No stem grows by it, unless it's a
+// hairline. It's a whole number of the raster's lines, so stems get equal ink wherever they fall.
+pub fn Stem.fine_thickness(self, size: FontSize) -> Int {
+  max(scaled(@least_width, size).round_down(line_spacing), line_spacing)
+}

@@ -1,0 +1,43 @@
+import ./geometry { Coordinate }
+
+// Each stroke is its low side, its width and its length. The font's usual width is 5,760.
+fn judged(strokes: [(Int, Int, u16)]) -> Judgment {
+  var list = Bounded<Stroke, max_strokes>.new(Stroke {})
+  for (low, width, length) in strokes {
+    list.add(Stroke { span: Span { low: Coordinate(low), high: Coordinate(low + width) }, length })
+  }
+
+  judge(list, 5760)
+}
+
+test "stems match if they're within an eighth of the font's width, or else of the longest one's" {
+  stems = judged([
+    (0, 5040, 9),
+    (10_000, 6480, 9),
+    (20_000, 9000, 5),
+    (30_000, 8000, 20),
+    (40_000, 5039, 9),
+  ]).stems
+
+  [a, b, c, d, e] = stems.items() else panic("five stems")
+  expect a.family == b.family and c.family == d.family
+  expect a.family != c.family and a.family != e.family and c.family != e.family
+  expect b.usual_width == 5760 and b.least_width == 5040 and c.usual_width == 8000
+}
+
+test "of two strokes that overlap, the longer is the stem" {
+  judgment = judged([(0, 5760, 3), (2000, 5760, 40)])
+  expect judgment.stems.items().map(stem => stem.span.low) == [2000]
+  expect judgment.others.items().map(stem => stem.span.low) == [0]
+}
+
+test "matching stems have one thickness, even when they'd round apart" {
+  // At 17 pixels to the em, these are 1.35 and 1.66 pixels wide.
+  for stem in judged([(0, 5200, 9), (20_000, 6400, 9)]).stems.items() {
+    expect stem.whole_thickness(17 * 64) == pixel and stem.fine_thickness(17 * 64) == 336
+  }
+}
+
+test "a hairline snaps to a whole pixel" {
+  expect judged([(0, 100, 9)]).stems.items()[0].whole_thickness(640) == pixel
+}
