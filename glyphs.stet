@@ -2,11 +2,14 @@
 
 must not panic
 
-import ./src/font { Font }
-import ./src/geometry { font_unit }
+import ./src/fit { Subject }
+import ./src/font { Font, Style }
+import ./src/geometry { Axis, font_unit }
 import ./src/outline { Outline }
 import ./src/problem { Problem }
 import ./src/raster { Frame, Grid }
+import ./src/stems
+import ./src/survey { Survey }
 import ./src/sweep { Sweep }
 import ./src/warp { FontSize, Warp, nearest_pixel, pixel, scaled }
 
@@ -15,6 +18,8 @@ pub data Request {
   glyph: u16,
   // In 64ths of a pixel to the em.
   size: Int,
+  // Whether to fit stems to the pixel grid.
+  snap: Bool,
 }
 
 // A glyph's bitmap and spacing, in pixels.
@@ -91,9 +96,22 @@ data Placed { grid: Grid, frame: Frame, advance: i32 }
 fn Renderer.place(edit self, font: Font, request: Request) -> Placed {
   size = font_size(request.size)
   @outline.load(font, request.glyph)
-  grid = Grid { x: Warp.new(size), y: Warp.new(size) }
+  var grid = Grid { x: Warp.new(size), y: Warp.new(size) }
+  if request.snap {
+    if @snapped(:x, font.style, size) is some(warp) { grid.x = warp }
+    if @snapped(:y, font.style, size) is some(warp) { grid.y = warp }
+  }
+
   frame = @outline.bounds().map(bounds => grid.frame(bounds)) else Frame {}
   Placed { grid, frame, advance: scaled_units(@outline.advance, size) }
+}
+
+// Returns the warp that snaps one axis of the loaded glyph, or none if that has to be skipped.
+fn Renderer.snapped(edit self, axis: Axis, style: Style, size: FontSize) -> Warp? {
+  survey = try Survey.of(@outline, axis, edit @sweep)
+  usual_width = if axis is :x { style.upright_stem } else { style.level_stem }
+  judgment = stems.judge(survey.strokes, Int(usual_width) * font_unit)
+  fit.fit(Subject { survey, judgment, size })
 }
 
 fn Placed.metrics(self) -> Metrics {

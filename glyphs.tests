@@ -15,7 +15,7 @@ fn render(bytes: [u8], request: Request) -> Bitmap {
 
 // By default, a pixel is 128 font units.
 fn plain(parts: [List<Contour>], pixels_per_em: Int = 16) -> Bitmap {
-  render(font_of_parts(parts), Request { glyph: 0, size: pixels_per_em * 64 })
+  render(font_of_parts(parts), Request { glyph: 0, size: pixels_per_em * 64, snap: false })
 }
 
 test "a pixel is as dark as the share of it that's covered" {
@@ -65,8 +65,8 @@ test "a part that's drawn twice, or over its mirror image, is no darker or light
   ring = Glyph { contours: [oval(-300, 0, 300, 600), oval(200, 100, -200, 500)] }
   second = Component { glyph: 1, matrix: [each(4096, -4096), 0, 0, 4096] }
   bytes = font_of([Glyph { components: [Component { glyph: 1 }, second] }, ring])
-  twice = render(bytes, Request { glyph: 0, size: 1024 })
-  once = render(bytes, Request { glyph: 1, size: 1024 })
+  twice = render(bytes, Request { glyph: 0, size: 1024, snap: false })
+  once = render(bytes, Request { glyph: 1, size: 1024, snap: false })
   expect twice == once
 }
 
@@ -78,13 +78,13 @@ test "the bands of a very wide glyph join without a seam" {
 test "a size out of range is refused" {
   bytes = font_of([Glyph {}])
   size = each(Int.min_value(), 0, 63, 65537, Int.max_value())
-  expect render(bytes, Request { glyph: 0, size }) fails :bad_size
+  expect render(bytes, Request { glyph: 0, size, snap: false }) fails :bad_size
   expect line_metrics(Font.open(bytes), size) fails :bad_size
 }
 
 test "a buffer may be too large, but not too small" {
   bytes = font_of([Glyph { contours: [box(0, 0, 256, 128)] }])
-  (font, request) = (Font.open(bytes), Request { glyph: 0, size: 1024 })
+  (font, request) = (Font.open(bytes), Request { glyph: 0, size: 1024, snap: false })
   var renderer = Renderer.new(), pixels = [u8(7); 3]
   expect renderer.draw(font, request, edit pixels[..1]) fails :buffer_too_small
   expect renderer.draw(font, request, edit pixels).width == 2
@@ -94,4 +94,108 @@ test "a buffer may be too large, but not too small" {
 test "lines have room for the ascent and the descent" {
   bytes = font_of([])
   expect line_metrics(Font.open(bytes), 1024) == LineMetrics { ascent: 15, descent: 4, height: 20 }
+}
+
+type ReadingSize = Int where 5 * 64 <= it <= 40 * 64
+
+fn drawn(parts: [List<Contour>], size: Int, snap: Bool = true) -> Bitmap {
+  render(font_of_parts(parts), Request { glyph: 0, size, snap })
+}
+
+// Returns the pixel that a point in font units is in, without snapping.
+fn Bitmap.gray_at(self, x: Int, y: Int, size: Int) -> u8 {
+  (column, row) = (x * size / 64 / 2048 - @metrics.left, @metrics.top - 1 - y * size / 64 / 2048)
+  @pixels[row * @metrics.width + column]
+}
+
+// These return the pixels along a line, which is given in font units.
+fn Bitmap.row_at(self, y: Int, size: Int) -> List<u8> {
+  @rows()[@metrics.top - 1 - y * size / 64 / 2048]
+}
+
+fn Bitmap.column_at(self, x: Int, size: Int) -> List<u8> {
+  @rows().map(row => row[x * size / 64 / 2048 - @metrics.left])
+}
+
+// Returns the ink in each stroke that a line of pixels crosses.
+fn stroke_inks(line: [u8]) -> List<Int> {
+  line
+    .split_where(gray => gray == 0)
+    .filter(run => run.size > 0)
+    .map(run => run.sum(gray => Int(gray)))
+}
+
+// Within an eighth of the test font's usual widths, which are 180 and 160.
+type StemWidth = Int where 158 <= it <= 180
+type Nudge = Int where 0 <= it <= 300
+
+test "matching stems are equally thick, and solid" (
+  stems: [(StemWidth, Nudge); 3],
+  size: ReadingSize,
+  is_level: Bool,
+) {
+  contours = List.filled_by(3, i => {
+    (width, nudge) = stems[i]
+    low = 1500 * i + nudge
+    if is_level { box(0, low, 1400, low + width) } else { box(low, 0, low + width, 1400) }
+  })
+
+  bitmap = drawn([contours], size)
+  line = if is_level { bitmap.column_at(700, size) } else { bitmap.row_at(700, size) }
+  usual_pixels = F64(if is_level { 160 } else { 180 }) * F64(size) / 64.0 / 2048.0
+  expect stroke_inks(line) == List.filled(3, 255 * max(usual_pixels.round().to_int(0, 9) else 0, 1))
+  expect line.all(gray => gray == 0 or gray == 255)
+}
+
+// A squared e, with bars at 0, `middle` and 890.
+fn letter_e(middle: Int) -> List<List<Contour>> {
+  bars = [0, middle, 890].map(y => box(0, y, 1200, y + 160))
+  [bars, [box(0, 0, 180, 1050), box(1020, middle, 1200, 1050)]]
+}
+
+test "an e is snapped when there's room" {
+  expect drawn(letter_e(450), 640).column_at(600, 640) == [255, 0, 255, 0, 255]
+}
+
+test "stems that are too crowded to snap keep their gaps, and stay equal" {
+  // At 6 pixels to the em, they're a pixel apart, so whole stems would leave no white.
+  comb = List.filled_by(6, i => box(i * 341, 0, i * 341 + 160 + i * 4, 1400))
+  expect drawn([comb], 384).row_at(700, 384) == List.filled(6, u8(112))
+}
+
+// Returns the lightest pixel between the first and last that have ink.
+fn lightest_inside(line: [u8]) -> Int {
+  first = line.find_where(gray => gray > 0) else panic("there's ink")
+  last = line.find_last_where(gray => gray > 0) else panic("there's ink")
+  line[first..last + 1].min() else panic("there's ink")
+}
+
+type Lift = Int where 10 <= it <= 500
+
+test "an accent that's clear of its letter stays clear" (
+  lift: Lift,
+  nudge: Nudge,
+  size: ReadingSize,
+) {
+  letter = [
+    box(0, nudge, 1400, nudge + 160),
+    box(0, nudge + 700, 1400, nudge + 860),
+    box(600, nudge, 1400, nudge + 860),
+  ]
+  accent = [box(600, nudge + 860 + lift, 1400, nudge + 1020 + lift)]
+  parts: List<List<Contour>> = [letter, accent]
+  if lightest_inside(drawn(parts, size, false).column_at(1000, size)) == 0 {
+    expect lightest_inside(drawn(parts, size).column_at(1000, size)) <= 32
+  }
+}
+
+test "snapping opens no seam" (top: Cut, bottom: Cut, size: ReadingSize) {
+  // The stems make the grid move, and the other two parts meet along a diagonal.
+  stems = [box(200, 2500, 380, 3500), box(2500, 250, 3500, 410)]
+  left = polygon([(-1000, -1000), (bottom, -1000), (top, 1600), (-1000, 1600)])
+  right = polygon([(bottom, -1000), (1600, -1000), (1600, 1600), (top, 1600)])
+  bitmap = drawn([stems, [left], [right]], size)
+  for y in 0..=600 by 200 {
+    for x in 0..=600 by 50 { expect bitmap.gray_at(x, y, size) == 255 }
+  }
 }

@@ -24,7 +24,7 @@ typedef struct { glyphs_Font font; int size; } Type;
 static glyphs_Metrics draw_letter(const Type *type, char32_t letter) {
   glyphs_U16OrNone glyph = glyphs_Font_find(&type->font, letter);
   if (glyph.is_some) {
-    glyphs_Request request = {.glyph = glyph.value, .size = type->size};
+    glyphs_Request request = {.glyph = glyph.value, .size = type->size, .snap = true};
     glyphs_MetricsOrProblem drawn = glyphs_Renderer_draw(&renderer, &type->font, &request,
                                                          (glyphs_MutableBytes){pixels, sizeof pixels});
     if (drawn.kind == glyphs_MetricsOrProblem_ok) return drawn.ok;

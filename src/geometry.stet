@@ -10,6 +10,9 @@ pub const reach = 4 * em
 
 pub type Coordinate = i32 where -reach <= it <= reach
 
+// The difference between two coordinates, or a length from a font's header.
+pub type Length = Int where -32 * em <= it <= 32 * em
+
 // A number that's small enough to multiply by another without overflow.
 pub type Moderate = Int where -(1 << 24) <= it <= 1 << 24
 
@@ -31,6 +34,8 @@ pub data Span { low: Coordinate = 0, high: Coordinate = 0 }
 pub fn Span.width(self) -> Int { Int(@high) - @low }
 
 pub fn Span.overlaps(self, other: Span) -> Bool { @distance_to(other) < 0 }
+
+pub fn Span.surrounds(self, other: Span) -> Bool { @low < other.low and other.high < @high }
 
 // This is negative if they overlap.
 pub fn Span.distance_to(self, other: Span) -> Int {

@@ -2,7 +2,7 @@
 
 import sorted
 import ./bounded { Bounded }
-import ./geometry { Moderate, Span }
+import ./geometry { Length, Span }
 import ./raster { line_spacing }
 import ./survey { Stroke, max_strokes }
 import ./warp { FontSize, nearest_pixel, pixel, scaled }
@@ -14,9 +14,9 @@ pub data Stem {
   span: Span = Span {},
   family: Family = 0,
   // The width that the family is judged by.
-  usual_width: Moderate = 0,
+  usual_width: Length = 0,
   // The width of its thinnest stem.
-  least_width: Moderate = 0,
+  least_width: Length = 0,
 }
 
 pub type Stems = Bounded<Stem, max_strokes>
@@ -30,7 +30,7 @@ pub data Judgment {
 }
 
 // `usual_width` is the font's own for this axis, or 0.
-pub fn judge(strokes: Bounded<Stroke, max_strokes>, usual_width: Moderate) -> Judgment {
+pub fn judge(strokes: Bounded<Stroke, max_strokes>, usual_width: Length) -> Judgment {
   var longest_first = copy strokes
   sorted.sort_unstable(
     edit longest_first.items(),
@@ -69,11 +69,11 @@ pub fn judge(strokes: Bounded<Stroke, max_strokes>, usual_width: Moderate) -> Ju
 
 // Designers make round strokes up to about a tenth thicker, so that they look the same as straight
 // ones.
-fn is_near(width: Moderate, usual_width: Moderate) -> Bool {
+fn is_near(width: Length, usual_width: Length) -> Bool {
   8 * (width - usual_width).abs() <= usual_width
 }
 
-fn least_width(stems: [Stem], stem: Stem) -> Moderate {
+fn least_width(stems: [Stem], stem: Stem) -> Length {
   var least = stem.least_width
   for other in stems {
     if other.family == stem.family { least = min(least, other.least_width) }

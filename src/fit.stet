@@ -1,0 +1,143 @@
+// Fits a glyph's stems to the pixel grid on one axis. A search proposes pins, and `is_sound`
+// decides whether they may be used, so the search can change without putting the rules at risk.
+
+import ./bounded { Bounded }
+import ./gaps { stays_open }
+import ./geometry { Span }
+import ./marks { Mark, Skipped, family_bit }
+import ./stems { Family, Judgment, Stem }
+import ./survey { Survey, max_strokes }
+import ./warp { FontSize, Warp, pixel, scaled }
+
+// These limit the time that the search takes, whatever the glyph.
+const max_families_skipped = 3
+const max_steps = 160
+
+const max_marks = max_strokes
+
+// What's being fitted.
+pub data Subject { survey: Survey, judgment: Judgment, size: FontSize }
+
+// Returns none if the axis has to be left as it was designed.
+pub fn fit(subject: Subject) -> Warp? {
+  claim if result is some(warp) { is_sound(subject, warp) }
+
+  // A family gives up snapping as a whole, so that its stems stay equal.
+  var skipped: Skipped = 0
+  for _ in 0..max_families_skipped {
+    match search(subject, skipped) {
+      :found(warp) => return refined(subject, skipped, warp)
+      :stuck(some(family)) => skipped |= family_bit(family)
+      :stuck(none) => break
+    }
+  }
+
+  :found(warp) = search(subject, u64.max_value()) else return none
+  warp
+}
+
+// Gaps stay open, matching stems are equally thick, and no stroke fades away.
+fn is_sound(subject: Subject, warp: Warp) -> Bool {
+  stems = subject.judgment.stems.items()
+  warp.size == subject.size
+    and subject.survey.gaps.items().all(gap => stays_open(gap, warp))
+    and stems.all(
+      a => stems.all(b => a.family != b.family or warp.width(a.span) == warp.width(b.span))
+    )
+    and subject.survey.strokes.items().all(stroke => stays_visible(stroke.span, warp))
+}
+
+// Ink stays visible if it keeps half of its width, counting no more than a pixel.
+fn stays_visible(ink: Span, warp: Warp) -> Bool {
+  2 * warp.width(ink) >= min(scaled(ink.width(), warp.size), pixel)
+}
+
+// A search that's stuck names the family that's most likely in the way.
+type Outcome = found(Warp) | stuck(Family?)
+
+// Places the marks from the lowest up, and goes back to try another place when one doesn't fit.
+fn search(subject: Subject, skipped: Skipped) -> Outcome {
+  claim if result is :found(warp) { is_sound(subject, warp) }
+
+  list = marks_for(subject, skipped)
+  marks = list.items()
+  var choices = [u8(0); max_marks + 1], depth = 0, deepest = 0
+  for _ in 0..max_steps {
+    invariant 0 <= depth <= deepest <= marks.size
+
+    if depth < marks.size and choices[depth] >= marks[depth].places.size {
+      if depth == 0 { break }
+      depth -= 1
+    } else if arrange(marks.first_items(depth + 1), choices, subject.size) is some(warp) {
+      if depth + 1 >= marks.size {
+        if is_sound(subject, warp) { return :found(warp) }
+      } else if keeps_gaps_below(marks[depth].span, subject, warp) {
+        depth += 1
+        deepest = max(deepest, depth)
+        choices[depth] = 0
+        continue
+      }
+    }
+
+    choices[depth] = choices[depth].checked_add(1) else break
+  }
+
+  culprit = marks.first_items(deepest + 1).last_where(mark => mark.snapped_family is not none)
+  :stuck(culprit?.snapped_family)
+}
+
+fn marks_for(subject: Subject, skipped: Skipped) -> Bounded<Mark, max_marks> {
+  var marks = Bounded<Mark, max_marks>.new(Mark {})
+  for index, stem in subject.judgment.stems.items() {
+    invariant marks.size == index
+
+    marks.add(Mark.of_stem(stem, skipped, subject.size))
+  }
+
+  marks
+}
+
+// Pins each mark at its chosen place. Returns none if that puts them out of order.
+fn arrange(marks: [Mark], choices: [u8], size: FontSize) -> Warp? {
+  require marks.size <= choices.size
+
+  var warp = Warp.new(size)
+  for index, mark in marks {
+    if not mark.pin(try mark.places.items().get(choices[index]), edit warp) { return none }
+  }
+
+  warp
+}
+
+// Later marks can't move these gaps, so there's no use in going on if one has closed.
+fn keeps_gaps_below(mark: Span, subject: Subject, warp: Warp) -> Bool {
+  subject.survey.gaps.items().all(gap => gap.high > mark.high or stays_open(gap, warp))
+}
+
+// Snaps the strokes that aren't stems, wherever that does no harm.
+fn refined(subject: Subject, skipped: Skipped, warp: Warp) -> Warp {
+  proved require is_sound(subject, warp)
+  claim is_sound(subject, result)
+
+  var best = warp
+  for other in subject.judgment.others.items() {
+    // One that's around a stem, as the dot of an i is, would often end up off center.
+    if subject.judgment.stems.items().any(stem => other.span.surrounds(stem.span)) { continue }
+    best = with_mark(subject, Mark.of_stem(other, skipped, subject.size), best)
+  }
+
+  best
+}
+
+// Adds a mark at the first of its places that's sound, if any is.
+fn with_mark(subject: Subject, mark: Mark, warp: Warp) -> Warp {
+  proved require is_sound(subject, warp)
+  claim is_sound(subject, result)
+
+  for place in mark.places.items() {
+    var trial = copy warp
+    if mark.pin(place, edit trial) and is_sound(subject, trial) { return trial }
+  }
+
+  warp
+}
