@@ -111,7 +111,7 @@ fn Renderer.snapped(edit self, axis: Axis, style: Style, size: FontSize) -> Warp
   survey = try Survey.of(@outline, axis, edit @sweep)
   usual_width = if axis is :x { style.upright_stem } else { style.level_stem }
   judgment = stems.judge(survey.strokes, Int(usual_width) * font_unit)
-  fit.fit(Subject { survey, judgment, size })
+  fit.fit(Subject { survey, judgment, style: if axis is :y { style } else { none }, size })
 }
 
 fn Placed.metrics(self) -> Metrics {

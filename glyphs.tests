@@ -157,6 +157,25 @@ test "an e is snapped when there's room" {
   expect drawn(letter_e(450), 640).column_at(600, 640) == [255, 0, 255, 0, 255]
 }
 
+test "an e that's too small to snap keeps its hole and its height, and its bars stay equal" {
+  // Three whole bars would fill all of its 3 pixels, and each bar is really 7/16 of one.
+  expect drawn(letter_e(450), 384).column_at(600, 384) == [112, 112, 112]
+}
+
+test "flat and round letters share their rows, and flat ends are sharp" (size: ReadingSize) {
+  flat = drawn([[box(0, 0, 180, 1050)]], size)
+  round = drawn([[oval(0, -24, 1100, 1074), oval(920, 136, 180, 914)]], size)
+  expect (flat.metrics.top, flat.metrics.height) == (round.metrics.top, round.metrics.height)
+  expect flat.metrics.top == flat.metrics.height and flat.pixels.all(gray => gray == 255)
+}
+
+test "the dot of an i moves up to stay clear" {
+  // At 9 pixels to the em, the stem's top snaps up from 4.6 to 5, which is where the dot is
+  // nearest.
+  expect drawn([[box(0, 0, 180, 1050), box(0, 1180, 180, 1340)]], 576).pixels
+    == [255, 0, 255, 255, 255, 255, 255]
+}
+
 test "stems that are too crowded to snap keep their gaps, and stay equal" {
   // At 6 pixels to the em, they're a pixel apart, so whole stems would leave no white.
   comb = List.filled_by(6, i => box(i * 341, 0, i * 341 + 160 + i * 4, 1400))

@@ -8,6 +8,9 @@ pub fn Bounded.items(self) -> edit [T] { @slots[..@size] }
 
 pub fn Bounded.clear(edit self) { @size = 0 }
 
+// Keeps at most the first `size` items.
+pub fn Bounded.truncate(edit self, size: Size) { @size = min(@size, size) }
+
 pub fn Bounded.add(edit self, item: T) {
   require @size < n
   claim @size == old @size + 1

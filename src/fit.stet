@@ -1,22 +1,25 @@
 // Fits a glyph's stems to the pixel grid on one axis. A search proposes pins, and `is_sound`
 // decides whether they may be used, so the search can change without putting the rules at risk.
 
+import sorted
 import ./bounded { Bounded }
+import ./font { Style }
 import ./gaps { stays_open }
 import ./geometry { Span }
-import ./marks { Mark, Skipped, family_bit }
+import ./marks { Mark, Skipped, all_skipped, family_bit }
 import ./stems { Family, Judgment, Stem }
-import ./survey { Survey, max_strokes }
+import ./survey { Survey, max_ends, max_strokes }
 import ./warp { FontSize, Warp, pixel, scaled }
 
 // These limit the time that the search takes, whatever the glyph.
 const max_families_skipped = 3
 const max_steps = 160
 
-const max_marks = max_strokes
+const max_marks = max_strokes + max_ends
 
-// What's being fitted.
-pub data Subject { survey: Survey, judgment: Judgment, size: FontSize }
+// What's being fitted. `style` is none on the x axis, which has no guides. Its ends aren't snapped
+// either, since that would make the arms of a T unequal.
+pub data Subject { survey: Survey, judgment: Judgment, style: Style?, size: FontSize }
 
 // Returns none if the axis has to be left as it was designed.
 pub fn fit(subject: Subject) -> Warp? {
@@ -32,8 +35,8 @@ pub fn fit(subject: Subject) -> Warp? {
     }
   }
 
-  :found(warp) = search(subject, u64.max_value()) else return none
-  warp
+  :found(warp) = search(subject, all_skipped) else return none
+  refined(subject, all_skipped, warp)
 }
 
 // Gaps stay open, matching stems are equally thick, and no stroke fades away.
@@ -91,7 +94,25 @@ fn marks_for(subject: Subject, skipped: Skipped) -> Bounded<Mark, max_marks> {
   for index, stem in subject.judgment.stems.items() {
     invariant marks.size == index
 
-    marks.add(Mark.of_stem(stem, skipped, subject.size))
+    marks.add(Mark.of_stem(stem, skipped, subject.style, subject.size))
+  }
+
+  style = subject.style else return marks
+  for index, end in subject.survey.ends.items() {
+    invariant marks.size <= max_strokes + index
+
+    mark = Mark.of_end(end, scaled(end.at, subject.size), style, subject.size)
+    is_apart = subject.judgment.stems.items().all(stem => stem.span.distance_to(mark.span) > 0)
+    if is_apart and mark.guide is not none { marks.add(mark) }
+  }
+
+  sorted.sort_unstable(edit marks.items(), (a, b) => a.span.low < b.span.low)
+
+  // A letter keeps its baseline and its height. What's above it, such as an accent, may move to
+  // keep clear.
+  for edit mark in marks.items() {
+    if mark.guide is some(:baseline | :top) { mark.hold_to_guide(skipped == all_skipped) }
+    if mark.guide is some(:top) { break }
   }
 
   marks
@@ -114,7 +135,7 @@ fn keeps_gaps_below(mark: Span, subject: Subject, warp: Warp) -> Bool {
   subject.survey.gaps.items().all(gap => gap.high > mark.high or stays_open(gap, warp))
 }
 
-// Snaps the strokes that aren't stems, wherever that does no harm.
+// Snaps the other strokes and ends, wherever that does no harm.
 fn refined(subject: Subject, skipped: Skipped, warp: Warp) -> Warp {
   proved require is_sound(subject, warp)
   claim is_sound(subject, result)
@@ -123,7 +144,12 @@ fn refined(subject: Subject, skipped: Skipped, warp: Warp) -> Warp {
   for other in subject.judgment.others.items() {
     // One that's around a stem, as the dot of an i is, would often end up off center.
     if subject.judgment.stems.items().any(stem => other.span.surrounds(stem.span)) { continue }
-    best = with_mark(subject, Mark.of_stem(other, skipped, subject.size), best)
+    best = with_mark(subject, Mark.of_stem(other, skipped, subject.style, subject.size), best)
+  }
+
+  style = subject.style else return best
+  for end in subject.survey.ends.items() {
+    best = with_mark(subject, Mark.of_end(end, best.position(end.at), style, subject.size), best)
   }
 
   best

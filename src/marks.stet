@@ -1,49 +1,90 @@
-// Lists the places on the grid where each stem could go, best first.
+// Lists the places on the grid where each stem or square end could go, best first.
 
 import ./bounded { Bounded }
+import ./font { Style }
 import ./geometry { Moderate, Span }
+import ./guides { GuideKind, guided }
 import ./stems { Family, Stem }
-import ./warp { FontSize, Target, Warp, pixel, scaled }
+import ./survey { End }
+import ./warp { FontSize, Position, Target, Warp, pixel, scaled }
 
 // A bit for each family of stems that skips snapping.
 pub type Skipped = u64
+pub const all_skipped = u64.max_value()
 
 pub fn family_bit(family: Family) -> Skipped { u64(1) << family }
 
-// Something to be pinned at both of its sides.
+// Something to be pinned at both of its sides. An end has no thickness, so its sides are the same.
 pub data Mark {
   span: Span = Span {},
-  thickness: Moderate = 0,
+  thickness: Position = 0,
   // Where its low side could go.
   places: Bounded<Moderate, 4> = Bounded.new(0),
   // The family that could make way for it, by skipping snapping.
   snapped_family: Family? = none,
+  // The kind of guide that its first place is on.
+  guide: GuideKind? = none,
 }
 
-pub fn Mark.of_stem(stem: Stem, skipped: Skipped, size: FontSize) -> Mark {
+// `style` is none on the axis that has no guides.
+pub fn Mark.of_stem(stem: Stem, skipped: Skipped, style: Style?, size: FontSize) -> Mark {
   is_snapped = (skipped & family_bit(stem.family)) == 0
   thickness = if is_snapped { stem.whole_thickness(size) } else { stem.fine_thickness(size) }
-  centered = (scaled(stem.span.low, size) + scaled(stem.span.high, size) - thickness).floor_div(2)
-
-  // One side goes on the grid, which puts the other there too if the stem is snapped.
-  low_first = centered.round_down(pixel)
-  high_first = (centered + thickness).round_up(pixel) - thickness
-  (nearer, farther) = if centered - low_first <= high_first - centered {
-    (low_first, high_first)
-  } else {
-    (high_first, low_first)
-  }
-
   var mark = Mark {
     span: stem.span,
     thickness,
     snapped_family: if is_snapped { stem.family } else { none },
   }
 
+  if style is some(guides) {
+    if guided(guides, stem.span.low, false, size) is some(bottom) {
+      mark.places.add(bottom.position)
+      mark.guide = bottom.kind
+    } else if guided(guides, stem.span.high, true, size) is some(top) {
+      mark.places.add(top.position - thickness)
+      mark.guide = top.kind
+    }
+  }
+
+  centered = (scaled(stem.span.low, size) + scaled(stem.span.high, size) - thickness).floor_div(2)
+  (nearer, farther) = on_grid(centered, thickness)
   mark.places.add(nearer)
   mark.places.add(farther)
   if not is_snapped { mark.places.add(centered) }
   mark
+}
+
+// `position` is where the end is if it isn't snapped.
+pub fn Mark.of_end(end: End, position: Position, style: Style, size: FontSize) -> Mark {
+  var mark = Mark { span: Span { low: end.at, high: end.at } }
+  if guided(style, end.at, end.is_high, size) is some(guide) {
+    mark.places.add(guide.position)
+    mark.guide = guide.kind
+  }
+
+  (nearer, farther) = on_grid(position, 0)
+  mark.places.add(nearer)
+  mark.places.add(farther)
+  mark.places.add(position)
+  mark
+}
+
+// Leaves only the first place, and as a last resort the unsnapped one.
+pub fn Mark.hold_to_guide(edit self, is_last_resort: Bool) {
+  if is_last_resort and @places.size >= 2 {
+    @places.items().swap(1, @places.size - 1)
+    @places.truncate(2)
+  } else {
+    @places.truncate(1)
+  }
+}
+
+// Returns the places below and above `low` that put a side on the grid, with the nearer one first.
+// If the thickness is whole, the other side is on the grid too.
+fn on_grid(low: Position, thickness: Position) -> (Moderate, Moderate) {
+  below = low.round_down(pixel)
+  above = (low + thickness).round_up(pixel) - thickness
+  if low - below <= above - low { (below, above) } else { (above, below) }
 }
 
 // Returns false if the pins contradict those that the warp has. It may then have one of the two.

@@ -4,7 +4,7 @@
 import ./geometry { Bounds, em }
 import ./outline { Outline }
 import ./sweep { Sweep, Tolerance }
-import ./warp { FontSize, Position, Warp, pixel }
+import ./warp { FontSize, Warp, pixel }
 
 const lines_per_row = 16
 pub const line_spacing = pixel / lines_per_row
@@ -13,7 +13,7 @@ const full_coverage = pixel * lines_per_row
 // A wider glyph is drawn in several bands, side by side.
 const band_width = 2048
 
-pub type Pixels = Int where -(1 << 15) <= it <= 1 << 15
+pub type Pixels = Int where -(1 << 16) <= it <= 1 << 16
 
 // The pixels that a bitmap holds, counted right from the pen and up from the baseline.
 pub data Frame { left: Pixels = 0, right: Pixels = 0, bottom: Pixels = 0, top: Pixels = 0 }
@@ -25,15 +25,15 @@ pub fn Frame.height(self) -> Int { @top - @bottom }
 // Where the pixels lie on a glyph's design.
 pub data Grid { x: Warp, y: Warp }
 
-// Returns the smallest frame that holds a part of the design.
+// Returns the frame that holds a part of the design.
 pub fn Grid.frame(self, bounds: Bounds) -> Frame {
-  (left, right) = pixels_touched(@x.position(bounds.x.low), @x.position(bounds.x.high))
-  (bottom, top) = pixels_touched(@y.position(bounds.y.low), @y.position(bounds.y.high))
-  Frame { left, right, bottom, top }
-}
+  left = @x.position(bounds.x.low).floor_div(pixel)
+  right = @x.position(bounds.x.high).ceil_div(pixel)
 
-fn pixels_touched(from: Position, to: Position) -> (Pixels, Pixels) {
-  (min(from, to).floor_div(pixel), max(from, to).ceil_div(pixel))
+  // A row is blank unless the design reaches one of its lines.
+  bottom = (@y.position(bounds.y.low) + line_spacing / 2 - 1).floor_div(pixel)
+  top = (@y.position(bounds.y.high) - line_spacing / 2).ceil_div(pixel)
+  if left < right and bottom < top { Frame { left, right, bottom, top } } else { Frame {} }
 }
 
 // Sets every pixel of the frame, from 0 for paper to 255 for ink, with the top row first.

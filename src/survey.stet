@@ -20,7 +20,7 @@ const same_place = em / 100
 // A glyph with more than these is too intricate to snap.
 const max_runs = 32
 pub const max_strokes = 32
-const max_ends = 32
+pub const max_ends = 32
 
 // A stroke that crosses the axis squarely, such as the side of an o or the bar of an e.
 pub data Stroke {
