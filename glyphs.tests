@@ -218,3 +218,10 @@ test "snapping opens no seam" (top: Cut, bottom: Cut, size: ReadingSize) {
     for x in 0..=600 by 50 { expect bitmap.gray_at(x, y, size) == 255 }
   }
 }
+
+test "snapping never flattens a small accent to nothing" (lift: Lift, size: ReadingSize) {
+  // Its flat top and bottom are often nearest to the same row, and it's too slanted to be a stroke.
+  (bottom, top) = (1600 + lift, 1750 + lift)
+  accent = polygon([(2000, bottom), (2100, bottom), (2300, top), (2200, top)])
+  expect drawn([[accent]], size).pixels.any(gray => gray > 0)
+}

@@ -39,7 +39,7 @@ pub fn fit(subject: Subject) -> Warp? {
   refined(subject, all_skipped, warp)
 }
 
-// Gaps stay open, matching stems are equally thick, and no stroke fades away.
+// Gaps stay open, matching stems are equally thick, and no stroke or contour fades away.
 fn is_sound(subject: Subject, warp: Warp) -> Bool {
   stems = subject.judgment.stems.items()
   warp.size == subject.size
@@ -48,6 +48,7 @@ fn is_sound(subject: Subject, warp: Warp) -> Bool {
       a => stems.all(b => a.family != b.family or warp.width(a.span) == warp.width(b.span))
     )
     and subject.survey.strokes.items().all(stroke => stays_visible(stroke.span, warp))
+    and subject.survey.extents.items().all(extent => stays_visible(extent, warp))
 }
 
 // Ink stays visible if it keeps half of its width, counting no more than a pixel.

@@ -11,7 +11,7 @@ import ./transform { Transform }
 // These keep the memory and the time that a glyph takes within fixed limits.
 pub const max_parts = 64
 pub const max_curves = 1024
-const max_contours = 256
+pub const max_contours = 256
 const max_length = 256 * em
 
 pub type PartIndex = u8 where it < max_parts

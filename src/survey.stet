@@ -5,7 +5,7 @@
 import ./bounded { Bounded }
 import ./gaps { Gaps }
 import ./geometry { Axis, Coordinate, Span, em }
-import ./outline { Outline }
+import ./outline { Outline, max_contours }
 import ./sweep { Sweep }
 
 const probe_spacing = em / 128
@@ -38,6 +38,8 @@ pub data Survey {
   strokes: Bounded<Stroke, max_strokes> = Bounded.new(Stroke {}),
   ends: Bounded<End, max_ends> = Bounded.new(End {}),
   gaps: Gaps = Bounded.new(Span {}),
+  // How far each contour reaches.
+  extents: Bounded<Span, max_contours> = Bounded.new(Span {}),
 }
 
 // The runs of ink along one line.
@@ -49,6 +51,12 @@ pub fn Survey.of(outline: Outline, axis: Axis, edit sweep: Sweep) -> Survey? {
   sweep.start(outline, axis, curve_tolerance)
 
   var survey = Survey {}
+  for index, contour in outline.contours.items() {
+    invariant survey.extents.size == index
+
+    survey.extents.add(contour.on(axis))
+  }
+
   var before = Probe.new(Span {}), probe = Probe.new(Span {}), after = Probe.new(Span {})
   for step in Int(across.low).floor_div(probe_spacing)
       ..Int(across.high).ceil_div(probe_spacing) + 1 {
