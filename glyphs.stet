@@ -83,6 +83,14 @@ export fn Renderer.draw(edit self, font: Font, request: Request, edit pixels: [u
   // A glyph that's refused leaves no mark.
   claim if fails { pixels == old pixels }
 
+  // One that's drawn fits in the buffer, and leaves the rest of it alone.
+  claim if succeeds {
+    result.width >= 0
+      and result.height >= 0
+      and result.width * result.height <= pixels.size
+      and pixels[result.width * result.height..] == (old pixels)[result.width * result.height..]
+  }
+
   placed = @place(font, request)
   area = placed.frame.width() * placed.frame.height()
   if area > pixels.size { fail :buffer_too_small }

@@ -4,7 +4,7 @@
 import sorted
 import ./bounded { Bounded }
 import ./font { Style }
-import ./gaps { stays_open }
+import ./gaps { is_unharmed, stays_open }
 import ./geometry { Span }
 import ./marks { Mark, Skipped, all_skipped, family_bit }
 import ./stems { Family, Judgment, Stem }
@@ -24,6 +24,27 @@ pub data Subject { survey: Survey, judgment: Judgment, style: Style?, size: Font
 // Returns none if the axis has to be left as it was designed.
 pub fn fit(subject: Subject) -> Warp? {
   claim if result is some(warp) { is_sound(subject, warp) }
+
+  // Matching stems are equally thick.
+  claim if result is some(warp) {
+    every a in subject.judgment.stems.items() {
+      every b in subject.judgment.stems.items() {
+        if a.family == b.family { warp.width(a.span) == warp.width(b.span) }
+      }
+    }
+  }
+
+  // No gap is shut, and none that had a clear pixel is left without one that's nearly clear.
+  claim if result is some(warp) {
+    every gap in subject.survey.gaps.items() {
+      is_unharmed(
+        scaled(gap.low, subject.size),
+        scaled(gap.high, subject.size),
+        warp.position(gap.low),
+        warp.position(gap.high),
+      )
+    }
+  }
 
   // A family gives up snapping as a whole, so that its stems stay equal.
   var skipped: Skipped = 0

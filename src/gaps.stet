@@ -60,7 +60,7 @@ pub fn add_between_contours(edit gaps: Gaps, contours: [Bounds], axis: Axis) -> 
 fn add(edit gaps: Gaps, gap: Span) -> Bool { gaps.items().has(gap) or gaps.push(gap) }
 
 // How much of a pixel lies between two positions.
-pub spec fn share(low: Int, high: Int, column: Int) -> Int {
+spec fn share(low: Int, high: Int, column: Int) -> Int {
   max(min(high, (column + 1) * pixel) - max(low, column * pixel), 0)
 }
 
@@ -72,6 +72,15 @@ fn lightest(low: Position, high: Position) -> Int {
 
   boundary = low.round_down(pixel) + pixel
   max(max(min(high, boundary) - low, 0), min(high - boundary, pixel))
+}
+
+// What a reader needs of a gap that snapping has moved: it isn't shut, and if it had a clear pixel,
+// it still has one that's at least 7/8 clear.
+pub spec fn is_unharmed(plain_low: Int, plain_high: Int, low: Int, high: Int) -> Bool {
+  had_clear_pixel = plain_low.round_up(pixel) + pixel <= plain_high
+  first = low.floor_div(pixel)
+  (plain_low >= plain_high or low < high)
+    and (not had_clear_pixel or max(share(low, high, first), share(low, high, first + 1)) >= 224)
 }
 
 // A gap stays open if it keeps 7/8 of what it has without snapping: of its width, counting no more

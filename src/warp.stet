@@ -36,6 +36,11 @@ data Pin { at: Coordinate = 0, to: Target = 0 }
 
 // The pins are in order, both in the design and on the grid.
 pub type Warp { pub readonly size: FontSize, pins: Bounded<Pin, max_pins> }
+  claim every j in 0..@pins.size {
+    every i in 0..j {
+      @pins.items()[i].at < @pins.items()[j].at and @pins.items()[i].to <= @pins.items()[j].to
+    }
+  }
 
 // Returns a warp that only scales.
 pub fn Warp.new(size: FontSize) -> Warp { Warp { size, pins: Bounded.new(Pin {}) } }
@@ -83,6 +88,12 @@ pub fn Warp.coordinate(self, position: Moderate) -> Int {
 
   nearest = pins.get(max(index - 1, 0)) else Pin {}
   nearest.at + unscaled(i32(position - nearest.to), @size)
+}
+
+// However the pins are placed, nothing changes places, so a run of ink can't be turned inside out.
+pub proof fn keeps_order(warp: Warp, a: Coordinate, b: Coordinate) {
+  require a <= b
+  claim warp.position(a) <= warp.position(b)
 }
 
 // Returns how wide a span of the design is on the grid.
