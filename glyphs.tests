@@ -1,4 +1,6 @@
-import ./src/builder { Component, Contour, Glyph, box, font_of, font_of_parts, oval, polygon }
+import ./src/builder {
+  Component, Contour, Glyph, Shapes, box, font_of, font_of_parts, is_wound, oval, polygon,
+}
 
 data Bitmap { metrics: Metrics, pixels: List<u8> }
 
@@ -40,6 +42,30 @@ test "a curved shape has the right amount of ink" {
   ink = plain([[oval(30, 50, 1054, 562)]], size).pixels.sum(gray => F64(gray) / 255.0)
   area = F64(size * size) / 8.0 * 5.0 / 6.0
   expect (ink - area).abs() <= F64(size) * 1.5 / 32.0  // That's its edge, moved a 32nd of a pixel.
+}
+
+test "each pixel is as dark as a grid of points in it says" (shapes: Shapes) {
+  // A cell is half a pixel.
+  bitmap =
+    plain(shapes.map(corners => List.filled(1, polygon(corners.map(((x, y)) => (x * 64, y * 64))))))
+  var page = [[0; 3]; 3]
+  for index, gray in bitmap.pixels {
+    Metrics { left, top, width, .. } = bitmap.metrics
+    page[top - 1 - index / width][left + index % width] = gray
+  }
+
+  for cell in 0..9 {
+    (row, column) = (cell / 3, cell % 3)
+    var inside = 0
+    for point in 0..256 {
+      x = F64(column) + (F64(point % 16) + 0.499) / 16.0
+      y = F64(row) + (F64(point / 16) + 0.5) / 16.0
+      inside += Int(shapes.any(corners => is_wound(corners, 2.0 * x, 2.0 * y)))
+    }
+
+    // The points only place an edge to the nearest 16th of a pixel.
+    expect (inside - page[row][column]).abs() <= 16
+  }
 }
 
 type Cut = Int where 11 <= it <= 589
@@ -160,6 +186,27 @@ test "an e is snapped when there's room" {
 test "an e that's too small to snap keeps its hole and its height, and its bars stay equal" {
   // Three whole bars would fill all of its 3 pixels, and each bar is really 7/16 of one.
   expect drawn(letter_e(450), 384).column_at(600, 384) == [112, 112, 112]
+}
+
+test "one crowded family of stems doesn't stop another from snapping" {
+  thin = List.filled_by(6, i => box(i * 341, 0, i * 341 + 170, 1400))
+  row = drawn([thin, [box(3000, 0, 3420, 1400)]], 384).row_at(700, 384)
+  expect row == [112, 112, 112, 112, 112, 112, 0, 0, 0, 255]
+}
+
+test "a stroke that overlaps a stem on the axis is snapped like it" (size: ReadingSize) {
+  bitmap = drawn([[box(100, 0, 280, 1400), box(190, 2500, 370, 3500)]], size)
+  expect stroke_inks(bitmap.row_at(3000, size)) == stroke_inks(bitmap.row_at(700, size))
+}
+
+test "a glyph that's too intricate to snap is drawn as it was designed" {
+  comb = List.filled_by(40, i => box(i * 200, 0, i * 200 + 90, 1300))
+  expect drawn([comb], 1500).row_at(700, 1500) == drawn([comb], 1500, false).row_at(700, 1500)
+}
+
+test "the dot of an i stays centered on its stem" (size: ReadingSize) {
+  dot = drawn([[box(100, 0, 280, 1050), box(70, 2500, 310, 3000)]], size).row_at(2750, size)
+  for i, gray in dot { expect (Int(gray) - dot[dot.size - 1 - i]).abs() <= 1 }
 }
 
 test "flat and round letters share their rows, and flat ends are sharp" (size: ReadingSize) {

@@ -1,4 +1,4 @@
-// Writes fonts for the tests, from FORMAT.md alone.
+// Writes fonts for the tests, from FORMAT.md alone, and has a plain model of where their ink is.
 
 import crc
 
@@ -89,4 +89,22 @@ pub fn oval(left: Int, bottom: Int, right: Int, top: Int) -> Contour {
 pub fn font_of_parts(parts: [List<Contour>]) -> List<u8> {
   whole = Glyph { components: List.filled_by(parts.size, part => Component { glyph: part + 1 }) }
   font_of([whole] + parts.map(contours => Glyph { contours }))
+}
+
+// The corners are on a coarse grid, so that they often coincide.
+pub type Cell = Int where 0 <= it <= 6
+pub type Corners = List<(Cell, Cell)> where 3 <= it.size <= 7
+pub type Shapes = List<Corners> where it.size <= 4
+
+// The textbook test of whether a polygon winds around a point.
+pub fn is_wound(corners: Corners, x: F64, y: F64) -> Bool {
+  var winding = 0
+  for i, (x0, y0) in corners {
+    (x1, y1) = corners[(i + 1) % corners.size]
+    side = F64(x1 - x0) * (y - F64(y0)) - (x - F64(x0)) * F64(y1 - y0)
+    if F64(y0) <= y < F64(y1) and side > 0.0 { winding += 1 }
+    if F64(y1) <= y < F64(y0) and side < 0.0 { winding -= 1 }
+  }
+
+  winding != 0
 }

@@ -1,4 +1,4 @@
-import ./builder { Contour, box, font_of_parts, oval, polygon }
+import ./builder { Contour, Shapes, box, font_of_parts, is_wound, oval, polygon }
 import ./font { Font }
 
 // Returns the runs of ink along each line, which is given in font units.
@@ -58,24 +58,6 @@ test "the most curves that a glyph may have all get their edges" {
   ovals = List.filled_by(128, i => oval(i * 60, 0, i * 60 + 50, 50))
   expect runs_along([ovals, ovals], :x, [25])
     == [List.filled_by(128, i => span(i * 60, i * 60 + 50))]
-}
-
-// The corners are on a coarse grid, so that they often coincide.
-type Cell = Int where 0 <= it <= 6
-type Corners = List<(Cell, Cell)> where 3 <= it.size <= 7
-type Shapes = List<Corners> where it.size <= 4
-
-// The textbook test of whether a polygon winds around a point.
-fn is_wound(corners: Corners, x: F64, y: F64) -> Bool {
-  var winding = 0
-  for i, (x0, y0) in corners {
-    (x1, y1) = corners[(i + 1) % corners.size]
-    side = F64(x1 - x0) * (y - F64(y0)) - (x - F64(x0)) * F64(y1 - y0)
-    if F64(y0) <= y < F64(y1) and side > 0.0 { winding += 1 }
-    if F64(y1) <= y < F64(y0) and side < 0.0 { winding -= 1 }
-  }
-
-  winding != 0
 }
 
 test "there's ink just where some part winds around" (shapes: Shapes) {
