@@ -1,5 +1,6 @@
 // A pretend reader. It lays out pages in the sample font and in corrupted copies of it, and saves
 // them in the current folder.
+#include <assert.h>
 #include <stdio.h>
 #include <stdlib.h>
 #include <uchar.h>
@@ -18,13 +19,14 @@ static const char32_t story[] =
 static glyphs_Renderer renderer;
 static uint8_t pixels[256 * 256];
 
-typedef struct { glyphs_Font font; int size; } Type;
+// Each pixel of a glyph is shown as a square of `zoom` by `zoom`.
+typedef struct { glyphs_Font font; int size; bool snap; int zoom; } Type;
 
 // Draws a letter into `pixels`, or else the font's empty box, or else nothing.
 static glyphs_Metrics draw_letter(const Type *type, char32_t letter) {
   glyphs_U16OrNone glyph = glyphs_Font_find(&type->font, letter);
   if (glyph.is_some) {
-    glyphs_Request request = {.glyph = glyph.value, .size = type->size, .snap = true};
+    glyphs_Request request = {.glyph = glyph.value, .size = type->size, .snap = type->snap};
     glyphs_MetricsOrProblem drawn = glyphs_Renderer_draw(&renderer, &type->font, &request,
                                                          (glyphs_MutableBytes){pixels, sizeof pixels});
     if (drawn.kind == glyphs_MetricsOrProblem_ok) return drawn.ok;
@@ -37,16 +39,18 @@ static glyphs_Metrics draw_letter(const Type *type, char32_t letter) {
 static int64_t word_width(const Type *type, const char32_t *word) {
   int64_t width = 0;
   for (; *word && *word != ' '; word++) width += draw_letter(type, *word).advance;
-  return width;
+  return width * type->zoom;
 }
 
 // Shows a letter, and returns how far to move the pen.
 static int64_t show_letter(const Type *type, char32_t letter, int64_t pen, int64_t baseline) {
   glyphs_Metrics metrics = draw_letter(type, letter);
-  for (int64_t y = 0; y < metrics.height; y++)
-    for (int64_t x = 0; x < metrics.width; x++)
-      screen_add_ink(pen + metrics.left + x, baseline - metrics.top + y, pixels[y * metrics.width + x]);
-  return metrics.advance;
+  int zoom = type->zoom;
+  int64_t left = pen + metrics.left * zoom, top = baseline - metrics.top * zoom;
+  for (int64_t y = 0; y < metrics.height * zoom; y++)
+    for (int64_t x = 0; x < metrics.width * zoom; x++)
+      screen_add_ink(left + x, top + y, pixels[y / zoom * metrics.width + x / zoom]);
+  return metrics.advance * zoom;
 }
 
 // Shows a paragraph that starts at `top`, and returns where the next one can.
@@ -55,15 +59,15 @@ static int64_t show_paragraph(Type type, const char32_t *text, int64_t top) {
   if (measured.kind != glyphs_LineMetricsOrProblem_ok) return top;
   glyphs_LineMetrics line = measured.ok;
 
-  int64_t pen = MARGIN, baseline = top + line.ascent;
+  int64_t pen = MARGIN, baseline = top + line.ascent * type.zoom;
   for (const char32_t *at = text; *at; at++) {
     if (at > text && at[-1] == ' ' && pen + word_width(&type, at) > SCREEN_WIDTH - MARGIN) {
       pen = MARGIN;
-      baseline += line.height;
+      baseline += line.height * type.zoom;
     }
     pen += show_letter(&type, *at, pen, baseline);
   }
-  return baseline + line.descent + line.height / 2;
+  return baseline + line.descent * type.zoom + line.height / 2;
 }
 
 static void save(const char *name) {
@@ -88,14 +92,27 @@ static void save_story(const char *name, glyphs_MutableBytes bytes) {
   glyphs_FontOrProblem opened = glyphs_Font_open((glyphs_Bytes){bytes.data, bytes.size});
   if (opened.kind == glyphs_FontOrProblem_ok) {
     static const int sizes[] = {10, 12, 14, 17, 21, 27, 36};
-    int64_t top = show_paragraph((Type){opened.ok, 76 * 64}, U"Chapitre Été", MARGIN - 10);
+    int64_t top = show_paragraph((Type){opened.ok, 76 * 64, true, 1}, U"Chapitre Été", MARGIN - 10);
     for (size_t i = 0; i < sizeof sizes / sizeof *sizes; i++)
-      top = show_paragraph((Type){opened.ok, sizes[i] * 64}, story, top);
+      top = show_paragraph((Type){opened.ok, sizes[i] * 64, true, 1}, story, top);
     save(name);
     printf("%s: %d of %d glyphs are bad\n", name, count_bad_glyphs(&opened.ok), opened.ok.glyph_count);
   } else {
     printf("%s: not saved, since the font was refused\n", name);
   }
+  free(bytes.data);
+}
+
+// Saves small text, magnified, with each size first as it was designed and then snapped.
+static void save_close_up(const char *name, glyphs_MutableBytes bytes) {
+  glyphs_FontOrProblem opened = glyphs_Font_open((glyphs_Bytes){bytes.data, bytes.size});
+  assert(opened.kind == glyphs_FontOrProblem_ok);
+  static const int sizes[] = {7, 9, 11, 13, 16};
+  int64_t top = MARGIN;
+  for (size_t i = 0; i < sizeof sizes / sizeof *sizes; i++)
+    for (int snap = 0; snap <= 1; snap++)
+      top = show_paragraph((Type){opened.ok, sizes[i] * 64, snap, 5}, U"Élan même naïf", top);
+  save(name);
   free(bytes.data);
 }
 
@@ -134,6 +151,7 @@ static glyphs_MutableBytes headless_font(void) {
 int main(void) {
   glyphs_Renderer_new(&renderer);
   save_story("page.png", sample_font());
+  save_close_up("close-up.png", sample_font());
   save_story("damaged.png", damaged_font());
   save_story("hostile.png", hostile_font());
   save_story("headless.png", headless_font());

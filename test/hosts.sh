@@ -29,4 +29,4 @@ damaged.png: 4 of 72 glyphs are bad
 hostile.png: 5 of 72 glyphs are bad
 headless.png: not saved, since the font was refused
 END
-test "$(echo ./*.png)" = "./damaged.png ./hostile.png ./page.png"
+test "$(echo ./*.png)" = "./close-up.png ./damaged.png ./hostile.png ./page.png"
