@@ -209,6 +209,18 @@ test "the dot of an i stays centered on its stem" (size: ReadingSize) {
   for i, gray in dot { expect (Int(gray) - dot[dot.size - 1 - i]).abs() <= 1 }
 }
 
+test "the arches of an m are equally wide" (nudge: Nudge, size: ReadingSize) {
+  legs = [0, 900, 1810].map(x => box(x + nudge, 0, x + nudge + 180, 1050))
+  [left, right] = drawn([legs], size)
+      .row_at(500, size)
+      .split_where(gray => gray > 0)
+      .filter(run => run.size > 0)
+      .map(run => run.size)
+    else panic("two arches")
+
+  expect left == right
+}
+
 test "flat and round letters share their rows, and flat ends are sharp" (size: ReadingSize) {
   flat = drawn([[box(0, 0, 180, 1050)]], size)
   round = drawn([[oval(0, -24, 1100, 1074), oval(920, 136, 180, 914)]], size)

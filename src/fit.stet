@@ -6,7 +6,7 @@ import ./bounded { Bounded }
 import ./font { Style }
 import ./gaps { is_unharmed, stays_open }
 import ./geometry { Span }
-import ./marks { Mark, Skipped, all_skipped, family_bit }
+import ./marks { Mark, Skipped, all_skipped, family_bit, space_evenly }
 import ./stems { Family, Judgment, Stem }
 import ./survey { Survey, max_ends, max_strokes }
 import ./warp { FontSize, Warp, pixel, scaled }
@@ -119,7 +119,11 @@ fn marks_for(subject: Subject, skipped: Skipped) -> Bounded<Mark, max_marks> {
     marks.add(Mark.of_stem(stem, skipped, subject.style, subject.size))
   }
 
-  style = subject.style else return marks
+  style = subject.style else {
+    if marks.size == 3 { space_evenly(edit marks.items(), subject.size) }
+    return marks
+  }
+
   for index, end in subject.survey.ends.items() {
     invariant marks.size <= max_strokes + index
 

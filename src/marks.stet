@@ -6,7 +6,7 @@ import ./geometry { Moderate, Span }
 import ./guides { GuideKind, guided }
 import ./stems { Family, Stem }
 import ./survey { End }
-import ./warp { FontSize, Position, Target, Warp, pixel, scaled }
+import ./warp { FontSize, Position, Target, Warp, nearest_pixel, pixel, scaled }
 
 // A bit for each family of stems that skips snapping.
 pub type Skipped = u64
@@ -77,6 +77,27 @@ pub fn Mark.hold_to_guide(edit self, is_last_resort: Bool) {
   } else {
     @places.truncate(1)
   }
+}
+
+// Gives three evenly spaced stems first places that keep them so. Rounding each by itself would
+// often make one arch of an m a pixel wider than the other.
+pub fn space_evenly(edit marks: [Mark], size: FontSize) {
+  require marks.size == 3
+
+  left_pitch = Int(marks[1].span.low) - marks[0].span.low
+  right_pitch = Int(marks[2].span.low) - marks[1].span.low
+  is_even = 16 * (left_pitch - right_pitch).abs() <= left_pitch
+  if not is_even or marks.any(mark => mark.thickness != marks[1].thickness) { return }
+
+  middle = marks[1].places.items().first() else return
+  pitch = nearest_pixel(i32(scaled((left_pitch + right_pitch) / 2, size))) * pixel
+  marks[0].prefer(middle - pitch)
+  marks[2].prefer(middle + pitch)
+}
+
+// Puts a place before the others, if it's one that can be pinned.
+fn Mark.prefer(edit self, place: Int) {
+  if Target.of(place) is some(target) { _ = @places.insert(0, target) }
 }
 
 // Returns the places below and above `low` that put a side on the grid, with the nearer one first.
