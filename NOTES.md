@@ -2,8 +2,9 @@
 
 ## Open questions
 - **What if equal stems and an open hole can't both be had?** The hole wins. Matching stems first give up whole pixels together, and stay equal. If even that would close a gap, no strokes are judged to match in that direction, and the glyph keeps its designed shape there.
+- **When is a hole closed, in grayscale?** Here, when it loses more than an eighth of its light, measured across or up and down. A slanting gap about a pixel wide, as between the strokes of ő's accent, can pass both ways and still come out darker at an odd size. Ruling that out would mean drawing each glyph twice and comparing the pixels.
 - **Do stems match across glyphs?** A font names its usual stem widths, and stems near those get the same number of pixels in every glyph. But a glyph that has to skip snapping does so alone, so at tiny sizes its stems can be lighter than its neighbors'.
-- **Is "whatever size" unlimited?** The library has no heap, so it needs a limit. Sizes run from 1 to 1,024 pixels to the em, which is 245 points at 300 dpi.
+- **Is "whatever size" unlimited?** A glyph's time and bitmap need a limit, so sizes run from 1 to 1,024 pixels to the em. That's 245 points at 300 dpi.
 
 ## Rules that must always hold
 1. No font can crash my reader.
@@ -12,3 +13,16 @@
 4. Strokes judged to be matching stems come out equally thick.
 5. Snapping never closes the hole in an e, or merges an accent with its letter.
 6. Overlapping parts join without seams.
+
+## Other rules
+- A glyph with a bad component is refused too. The library draws nothing in its place, and leaves that to the caller.
+- A font with a damaged header is refused whole.
+- A stem is a vertical or horizontal stroke up to a quarter of an em thick. Diagonals and italic stems aren't snapped.
+- Stems match if they run the same way, and are within an eighth of the font's usual width, or else of a longer stem's. That holds at every size.
+- If two strokes would claim the same columns or rows, as the bowls of a B do, only the longer is judged a stem. The other is snapped where it fits.
+- A snapped stem is at least one pixel thick, and snapping never makes a stroke or an accent vanish.
+- Three evenly spaced vertical stems, as in an m, stay evenly spaced where they fit.
+- Letters share their rows at the font's guides. An overshoot of under half a pixel is dropped, and heights round up from a quarter of a pixel.
+- A glyph with more than 32 strokes, 32 square ends or 256 gaps on an axis isn't snapped on that axis.
+- Snapping doesn't change a glyph's advance. There's no kerning.
+- Grays are linear in the area covered. Any correction for the screen is the caller's.

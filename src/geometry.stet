@@ -1,5 +1,5 @@
 // Points and spans of a glyph's design. They're whole numbers, so that every reader draws the same
-// pixels, with or without a floating-point unit.
+// pixels.
 
 // A coordinate is finer than a font unit, so that scaled parts and curves keep their shapes.
 pub const font_unit = 32
