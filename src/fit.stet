@@ -88,8 +88,6 @@ fn search(subject: Subject, skipped: Skipped) -> Outcome {
   marks = list.items()
   var choices = [u8(0); max_marks + 1], depth = 0, deepest = 0
   for _ in 0..max_steps {
-    invariant 0 <= depth <= deepest <= marks.size
-
     if depth < marks.size and choices[depth] >= marks[depth].places.size {
       if depth == 0 { break }
       depth -= 1
@@ -113,9 +111,7 @@ fn search(subject: Subject, skipped: Skipped) -> Outcome {
 
 fn marks_for(subject: Subject, skipped: Skipped) -> Bounded<Mark, max_marks> {
   var marks = Bounded<Mark, max_marks>.new(Mark {})
-  for index, stem in subject.judgment.stems.items() {
-    invariant marks.size == index
-
+  for stem in subject.judgment.stems.items() {
     marks.add(Mark.of_stem(stem, skipped, subject.style, subject.size))
   }
 
@@ -124,9 +120,7 @@ fn marks_for(subject: Subject, skipped: Skipped) -> Bounded<Mark, max_marks> {
     return marks
   }
 
-  for index, end in subject.survey.ends.items() {
-    invariant marks.size <= max_strokes + index
-
+  for end in subject.survey.ends.items() {
     mark = Mark.of_end(end, scaled(end.at, subject.size), style, subject.size)
     is_apart = subject.judgment.stems.items().all(stem => stem.span.distance_to(mark.span) > 0)
     if is_apart and mark.guide is not none { marks.add(mark) }

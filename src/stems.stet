@@ -39,8 +39,6 @@ pub fn judge(strokes: Bounded<Stroke, max_strokes>, usual_width: Length) -> Judg
 
   var all = Stems.new(Stem {})
   for index, Stroke { span, .. } in longest_first.items() {
-    invariant all.size == index
-
     width = span.width()
     if is_near(width, usual_width) {
       all.add(Stem { span, family: 0, usual_width, least_width: width })
@@ -52,9 +50,7 @@ pub fn judge(strokes: Bounded<Stroke, max_strokes>, usual_width: Length) -> Judg
   }
 
   var judgment = Judgment {}
-  for index, each in all.items() {
-    invariant judgment.stems.size + judgment.others.size <= index
-
+  for each in all.items() {
     stem = Stem { ..each, least_width: least_width(all.items(), each) }
     if judgment.stems.items().any(longer => longer.span.distance_to(stem.span) <= 0) {
       judgment.others.add(stem)

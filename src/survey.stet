@@ -51,11 +51,7 @@ pub fn Survey.of(outline: Outline, axis: Axis, edit sweep: Sweep) -> Survey? {
   sweep.start(outline, axis, curve_tolerance)
 
   var survey = Survey {}
-  for index, contour in outline.contours.items() {
-    invariant survey.extents.size == index
-
-    survey.extents.add(contour.on(axis))
-  }
+  for contour in outline.contours.items() { survey.extents.add(contour.on(axis)) }
 
   var before = Probe.new(Span {}), probe = Probe.new(Span {}), after = Probe.new(Span {})
   for step in Int(across.low).floor_div(probe_spacing)

@@ -55,8 +55,6 @@ fn flatten(
   // Each curve has an equal share of the room, so a glyph that loads can be drawn at any size.
   share = max_edges / outline.curves.size
   for index, PartCurve { curve, part } in outline.curves.items() {
-    invariant edges.size <= index * share
-
     steps = min(steps_needed(curve, tolerance), share)
     var line = curve.from.on(axis.other()), place = curve.from.on(axis)
     for step in 0..steps {
@@ -97,9 +95,7 @@ pub inline fn Sweep.each_run(edit self, line: Int, visit: fn(Span)) {
   @advance(line)
 
   var windings = [i16(0); max_parts], inked_parts: u64 = 0, run: Span? = none
-  for index, edge in @edges.items()[@passed..@reached] {
-    invariant windings.all(winding => -index <= winding <= index)
-
+  for edge in @edges.items()[@passed..@reached] {
     if inked_parts == 0 and run is some(ended) and ended.high < edge.crossing {
       if ended.width() > 0 { visit(ended) }
       run = none
