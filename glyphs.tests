@@ -1,5 +1,5 @@
 import ./src/builder {
-  Component, Contour, Glyph, Shapes, box, font_of, font_of_parts, is_wound, oval, polygon,
+  Component, Contour, Face, Glyph, Shapes, box, font_of, font_of_parts, is_wound, oval, polygon,
 }
 
 data Bitmap { metrics: Metrics, pixels: List<u8> }
@@ -283,4 +283,60 @@ test "snapping never flattens a small accent to nothing" (lift: Lift, size: Read
   (bottom, top) = (1600 + lift, 1750 + lift)
   accent = polygon([(2000, bottom), (2100, bottom), (2300, top), (2200, top)])
   expect drawn([[accent]], size).pixels.any(gray => gray > 0)
+}
+
+const serif = Face {
+  upright_stem: 184,
+  level_stem: 120,
+  overshoot: 29,
+  guides: [1063, 1493, 1556, -426],
+}
+
+fn Face.draw(self, contours: List<Contour>, size: Int, snap: Bool = true) -> Bitmap {
+  render(font_of([Glyph { contours }], self), Request { glyph: 0, size, snap })
+}
+
+// Checks that a line of pixels crosses `count` solid strokes, each as thick as `units` rounds to.
+fn expect_solid(line: [u8], count: Int, units: Int, size: Int) {
+  thickness = max((units * size + 64 * 1024) / (64 * 2048), 1)
+  expect stroke_inks(line) == List.filled(count, 255 * thickness)
+  expect line.all(gray => gray == 0 or gray == 255)
+}
+
+fn serif_e(serif_thickness: Int, is_mirrored: Bool = false) -> List<Contour> {
+  [
+    (300, 0, 484, 1493),
+    (300, 0, 1300, 120),
+    (300, 750, 1100, 870),
+    (300, 1373, 1300, 1493),
+    (110, 0, 300, serif_thickness),
+    (110, 1493 - serif_thickness, 300, 1493),
+  ].map(((left, bottom, right, top)) => {
+    if is_mirrored {
+      box(1410 - left, bottom, 1410 - right, top)
+    } else {
+      box(left, bottom, right, top)
+    }
+  })
+}
+
+test "a serif E's bars are equal and solid" {
+  size = each(20, 29, 36) * 64
+  expect_solid(serif.draw(serif_e(102), size).column_at(800, size), 3, 120, size)
+}
+
+test "a serif E's bars keep their own width, even if its serifs have the font's usual one" {
+  bitmap = Face { ..serif, level_stem: 100 }.draw(serif_e(102), 29 * 64)
+  expect_solid(bitmap.column_at(800, 29 * 64), 3, 120, 29 * 64)
+}
+
+test "an E and its mirror image have the same bars, with any serifs and at any size" {
+  is_mirrored = each(false, true)
+  for serif_thickness in 60..=180 {
+    letter = serif_e(serif_thickness, is_mirrored)
+    for size in 12 * 64..=96 * 64 by 64 {
+      column = serif.draw(letter, size).column_at(if is_mirrored { 610 } else { 800 }, size)
+      expect_solid(column, 3, 120, size)
+    }
+  }
 }

@@ -6,11 +6,19 @@ fn put_numbers(edit out: List<u8>, numbers: [Int]) {
   for number in numbers { out.put_be16(u16.wrap(number)) }
 }
 
-// Returns a font whose glyphs are for the code points from 'a' on. Its usual stems are 180 and 160
-// thick, its x-height is 1,050 and its overshoot is 24.
-pub fn font_of_bodies(bodies: [List<u8>]) -> List<u8> {
+pub data Face {
+  upright_stem: Int = 180,
+  level_stem: Int = 160,
+  overshoot: Int = 24,
+  guides: [Int; 4] = [1050, 1450, 1550, -420],
+}
+
+// Returns a font whose glyphs are for the code points from 'a' on.
+pub fn font_of_bodies(bodies: [List<u8>], face: Face = Face {}) -> List<u8> {
   var font = copy "EPF1".bytes, records = List<u8>()
-  put_numbers(edit font, [bodies.size, 1900, 500, 100, 180, 160, 24, 1050, 1450, 1550, -420])
+  put_numbers(edit font, [bodies.size, 1900, 500, 100])
+  put_numbers(edit font, [face.upright_stem, face.level_stem, face.overshoot])
+  put_numbers(edit font, face.guides)
   font.put_be32(crc.crc32(0, font))
 
   for glyph, body in bodies {
@@ -60,7 +68,9 @@ pub fn Glyph.body(self) -> List<u8> {
   body
 }
 
-pub fn font_of(glyphs: [Glyph]) -> List<u8> { font_of_bodies(glyphs.map(glyph => glyph.body())) }
+pub fn font_of(glyphs: [Glyph], face: Face = Face {}) -> List<u8> {
+  font_of_bodies(glyphs.map(glyph => glyph.body()), face)
+}
 
 pub fn polygon(corners: [(Int, Int)]) -> Contour {
   Contour { start: corners[corners.size - 1], pieces: corners.map(((x, y)) => Piece.line(x, y)) }
