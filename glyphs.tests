@@ -340,3 +340,53 @@ test "an E and its mirror image have the same bars, with any serifs and at any s
     }
   }
 }
+
+// A serif's length, and how far it sticks out past each side of its stroke.
+data Serif { length: Int where 0 <= it <= 400, low: Flare, high: Flare }
+type Flare = Int where -30 <= it <= 30
+type TextSize = Int where 12 * 64 <= it <= 96 * 64
+
+test "no serif changes how thick its stroke is" (
+  strokes: [(Nudge, Serif, Serif); 2],
+  width: StemWidth,
+  size: TextSize,
+) {
+  (is_level, usual) = (each(true, false), each(0, 170))
+  var boxes = List<(Int, Int, Int, Int)>()
+  for i, (nudge, first, last) in strokes {
+    low = 1100 * i + nudge
+    boxes.push((400 - first.length, low - first.low, 400, low + width + first.high))
+    boxes.push((400, low, 1000, low + width))
+    boxes.push((1000, low - last.low, 1000 + last.length, low + width + last.high))
+  }
+
+  contours = boxes.map(((a, b, c, d)) => if is_level { box(a, b, c, d) } else { box(b, a, d, c) })
+  bitmap = Face { upright_stem: usual, level_stem: usual }.draw(contours, size)
+  line = if is_level { bitmap.column_at(700, size) } else { bitmap.row_at(700, size) }
+  expect_solid(line, 2, if usual == 0 { width } else { usual }, size)
+}
+
+test "matching strokes that are nearly in line are equally thick, and solid" (
+  widths: [StemWidth; 2],
+  nudge: Nudge,
+  offset: Flare,
+  size: TextSize,
+) {
+  bars = [
+    box(0, nudge, 900, nudge + widths[0]),
+    box(1200, nudge + offset, 2000, nudge + offset + widths[1]),
+  ]
+
+  bitmap = drawn([bars], size)
+  for x in [450, 1600] { expect_solid(bitmap.column_at(x, size), 1, 160, size) }
+}
+
+test "no serif changes a round stroke that it's in line with" (flare: Flare, size: TextSize) {
+  bowl: List<Contour> = [oval(0, 0, 1400, 1400), oval(1220, 160, 180, 1240)]
+  left = each(-800, 1600)
+  serifed = drawn([bowl, [box(left, 0, left + 150, 160 + flare)]], size).column_at(700, size)
+  [top, bottom] = stroke_inks(serifed) else panic("two strokes")
+
+  // The two are mirror images, but the serif's pins may stretch the curve around one's peak.
+  expect (top - bottom).abs() <= 16
+}
