@@ -10,7 +10,7 @@
 1. No font can crash my reader.
 2. No font can freeze my reader, even with glyphs that contain themselves.
 3. One bad glyph leaves the rest usable.
-4. Strokes judged to be matching stems come out equally thick.
+4. Strokes judged to be matching stems come out equally thick in the bitmap, with or without serifs.
 5. Snapping never closes the hole in an e, or merges an accent with its letter.
 6. Overlapping parts join without seams.
 
@@ -20,9 +20,10 @@
 - A stem is a vertical or horizontal stroke up to a quarter of an em thick. Diagonals and italic stems aren't snapped.
 - Stems match if they run the same way, and are within an eighth of the font's usual width, or else of a longer stem's. That holds at every size.
 - If two strokes would claim the same columns or rows, as the bowls of a B do, only the longer is judged a stem. The other is snapped where it fits.
+- A serif is a stroke of its own, however close it is to its bar's thickness. It's snapped where it fits, and if it matches the bar, it comes out as thick.
 - A snapped stem is at least one pixel thick, and snapping never makes a stroke or an accent vanish.
 - Three evenly spaced vertical stems, as in an m, stay evenly spaced where they fit.
 - Letters share their rows at the font's guides. An overshoot of under half a pixel is dropped, and heights round up from a quarter of a pixel.
-- A glyph with more than 32 strokes, 32 square ends or 256 gaps on an axis isn't snapped on that axis.
+- A glyph with more than 32 strokes, 32 square ends or 256 gaps on an axis isn't snapped on that axis. Strokes whose sides are within a hundredth of an em count as one for this.
 - Snapping doesn't change a glyph's advance. There's no kerning.
 - Grays are linear in the area covered. Any correction for the screen is the caller's.

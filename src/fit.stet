@@ -162,8 +162,7 @@ fn refined(subject: Subject, skipped: Skipped, warp: Warp) -> Warp {
 
   var best = warp
   for other in subject.judgment.others.items() {
-    // One that's around a stem, as the dot of an i is, would often end up off center.
-    if subject.judgment.stems.items().any(stem => other.span.surrounds(stem.span)) { continue }
+    if subject.judgment.stems.items().any(stem => follows(other, stem)) { continue }
     best = with_mark(subject, Mark.of_stem(other, skipped, subject.style, subject.size), best)
   }
 
@@ -173,6 +172,12 @@ fn refined(subject: Subject, skipped: Skipped, warp: Warp) -> Warp {
   }
 
   best
+}
+
+// What's around a stem, as the dot of an i is, just moves with it, or it would often end up off
+// center. But a stroke that matches the stem has to be as thick.
+fn follows(other: Stem, stem: Stem) -> Bool {
+  other.span.surrounds(stem.span) and (other.is_dot or other.family != stem.family)
 }
 
 // Adds a mark at the first of its places that's sound, if any is.

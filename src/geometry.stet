@@ -35,6 +35,8 @@ pub fn Span.width(self) -> Int { Int(@high) - @low }
 
 pub fn Span.overlaps(self, other: Span) -> Bool { @distance_to(other) < 0 }
 
+pub fn Span.contains(self, other: Span) -> Bool { @low <= other.low and other.high <= @high }
+
 pub fn Span.surrounds(self, other: Span) -> Bool { @low < other.low and other.high < @high }
 
 // This is negative if they overlap.

@@ -17,6 +17,7 @@ pub data Stem {
   usual_width: Length = 0,
   // The width of its thinnest stem.
   least_width: Length = 0,
+  is_dot: Bool = false,
 }
 
 pub type Stems = Bounded<Stem, max_strokes>
@@ -38,14 +39,15 @@ pub fn judge(strokes: Bounded<Stroke, max_strokes>, usual_width: Length) -> Judg
   )
 
   var all = Stems.new(Stem {})
-  for index, Stroke { span, .. } in longest_first.items() {
-    width = span.width()
+  for index, stroke in longest_first.items() {
+    width = stroke.span.width()
+    stem = Stem { span: stroke.span, least_width: width, is_dot: stroke.is_dot() }
     if is_near(width, usual_width) {
-      all.add(Stem { span, family: 0, usual_width, least_width: width })
-    } else if all.items().first_where(stem => is_near(width, stem.usual_width)) is some(relative) {
-      all.add(Stem { ..relative, span, least_width: width })
+      all.add(Stem { ..stem, family: 0, usual_width })
+    } else if all.items().first_where(each => is_near(width, each.usual_width)) is some(relative) {
+      all.add(Stem { ..stem, family: relative.family, usual_width: relative.usual_width })
     } else {
-      all.add(Stem { span, family: Family(index + 1), usual_width: width, least_width: width })
+      all.add(Stem { ..stem, family: Family(index + 1), usual_width: width })
     }
   }
 
@@ -69,10 +71,14 @@ fn is_near(width: Length, usual_width: Length) -> Bool {
   8 * (width - usual_width).abs() <= usual_width
 }
 
+// A serif, which lies within a longer stroke's sides, doesn't make its family thinner.
 fn least_width(stems: [Stem], stem: Stem) -> Length {
   var least = stem.least_width
-  for other in stems {
-    if other.family == stem.family { least = min(least, other.least_width) }
+  for index, other in stems {
+    if other.family != stem.family or other.least_width >= least { continue }
+    if not stems[..index].any(longer => longer.span.contains(other.span)) {
+      least = other.least_width
+    }
   }
 
   least

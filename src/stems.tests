@@ -41,3 +41,7 @@ test "matching stems have one thickness, even when they'd round apart" {
 test "a hairline snaps to a whole pixel" {
   expect judged([(0, 100, 9)]).stems.items()[0].whole_thickness(640) == pixel
 }
+
+test "a serif doesn't thin a stem that skips snapping" {
+  expect judged([(0, 5760, 40), (0, 5200, 9)]).stems.items()[0].least_width == 5760
+}

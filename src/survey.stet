@@ -14,7 +14,7 @@ const curve_tolerance = em / 2048
 // Anything thicker is a stroke's length, or a solid shape.
 const max_stroke_width = em / 4
 
-// Runs whose sides are this close are taken for one stroke.
+// A stroke's sides may drift this far as it curves or tapers.
 const same_place = em / 100
 
 // A glyph with more than these is too intricate to snap.
@@ -31,6 +31,25 @@ pub data Stroke {
   tilt: Int = 0,
 }
 
+// A dot is no longer than it's thick.
+pub fn Stroke.is_dot(self) -> Bool { Int(@length) * probe_spacing <= @span.width() }
+
+// Returns true if what the next probe met is more of this stroke. If both are straight, even a
+// small step between them begins another, such as a serif.
+fn Stroke.leads_to(self, next: Stroke) -> Bool {
+  if @tilt == 0 and next.tilt == 0 { @span == next.span } else { is_same_place(@span, next.span) }
+}
+
+// Returns true if two strokes have the same sides, as nearly as a curve's can be measured.
+fn Stroke.is_in_line_with(self, other: Stroke) -> Bool {
+  drift(@span, other.span) < curve_tolerance
+}
+
+fn Stroke.joined(self, later: Stroke) -> Stroke? {
+  squarest = if later.tilt < @tilt { later } else { self }
+  Stroke { ..squarest, length: try @length.checked_add(later.length) }
+}
+
 // A square end that isn't a stroke's side, such as the top of an l.
 pub data End { at: Coordinate = 0, is_high: Bool = false }
 
@@ -45,6 +64,9 @@ pub data Survey {
 // The runs of ink along one line.
 type Probe = Bounded<Span, max_runs>
 
+// The strokes that one probe meets, each as far as it has been followed.
+type Met = Bounded<Stroke, max_runs>
+
 // Returns none if the glyph is blank, or too intricate to snap.
 pub fn Survey.of(outline: Outline, axis: Axis, edit sweep: Sweep) -> Survey? {
   across = (try outline.bounds()).on(axis.other())
@@ -54,6 +76,7 @@ pub fn Survey.of(outline: Outline, axis: Axis, edit sweep: Sweep) -> Survey? {
   for contour in outline.contours.items() { survey.extents.add(contour.on(axis)) }
 
   var before = Probe.new(Span {}), probe = Probe.new(Span {}), after = Probe.new(Span {})
+  var met_before = Met.new(Stroke {}), met = Met.new(Stroke {})
   for step in Int(across.low).floor_div(probe_spacing)
       ..Int(across.high).ceil_div(probe_spacing) + 1 {
     (before, probe) = (probe, after)
@@ -68,9 +91,23 @@ pub fn Survey.of(outline: Outline, axis: Axis, edit sweep: Sweep) -> Survey? {
       return none
     }
 
+    met.clear()
     for run in probe.items() {
-      if not survey.note_ink(run, before.items(), after.items()) { return none }
+      if not survey.note_ink(run, before.items(), after.items(), edit met) { return none }
     }
+
+    // The last probe has no ink after it, so it meets no stroke, and they've all been added by
+    // then.
+    for stroke in met_before.items() {
+      if edit met.items().first_where(each => stroke.leads_to(each)) is some(next) {
+        next = try stroke.joined(next)
+      } else if not survey.add_stroke(stroke) {
+        return none
+      }
+    }
+
+    met_before.clear()
+    for stroke in met.items() { met_before.add(stroke) }
   }
 
   if not gaps.add_between_contours(edit survey.gaps, outline.contours.items(), axis) { return none }
@@ -78,11 +115,11 @@ pub fn Survey.of(outline: Outline, axis: Axis, edit sweep: Sweep) -> Survey? {
 }
 
 // Returns false if there's no room for what it found.
-fn Survey.note_ink(edit self, run: Span, before: [Span], after: [Span]) -> Bool {
+fn Survey.note_ink(edit self, run: Span, before: [Span], after: [Span], edit met: Met) -> Bool {
   low = square_side(run, false, before, after)
   high = square_side(run, true, before, after)
   if low is some(low_side) and high is some(high_side) and run.width() <= max_stroke_width {
-    return @add_stroke(run, Int(low_side.tilt) + high_side.tilt)
+    return met.push(Stroke { span: run, tilt: Int(low_side.tilt) + high_side.tilt })
   }
 
   (low?.is_turning != true or @add_end(End { at: run.low, is_high: false }))
@@ -112,17 +149,48 @@ fn shift(run: Span, is_high: Bool, neighbor: [Span]) -> i16? {
   none
 }
 
-fn Survey.add_stroke(edit self, span: Span, tilt: Int) -> Bool {
-  edit known = @strokes.items().first_where(stroke => is_same_place(stroke.span, span))
-    else return @strokes.push(Stroke { span, tilt })
+// Strokes that are in line count as one, as a stem does above and below the bar of an H. But two
+// serifs don't join across their stroke, or they could seem longer than it. Returns false if
+// there's no room.
+fn Survey.add_stroke(edit self, stroke: Stroke) -> Bool {
+  for edit known in reverse @strokes.items() {
+    if known.is_in_line_with(stroke) {
+      known = known.joined(stroke) else return false
+      return true
+    }
 
-  known.length = known.length.checked_add(1) else return false
-  if tilt < known.tilt { (known.span, known.tilt) = (span, tilt) }
-  true
+    if known.length > stroke.length and known.span.overlaps(stroke.span) { break }
+  }
+
+  @strokes.push(stroke) or @crowd_out_serif(stroke)
 }
 
-fn is_same_place(a: Span, b: Span) -> Bool {
-  (Int(a.low) - b.low).abs() <= same_place and (Int(a.high) - b.high).abs() <= same_place
+// Makes room by dropping the shorter of two strokes in the same place, which may be the new one. So
+// serifs never make a glyph too intricate to snap.
+fn Survey.crowd_out_serif(edit self, stroke: Stroke) -> Bool {
+  for index in 0..@strokes.size {
+    known = @strokes.items()[index]
+    if known.stands_for(stroke) { return true }
+
+    // Each stands for itself.
+    if stroke.stands_for(known) or @strokes.items().count(other => other.stands_for(known)) > 1 {
+      @strokes.items()[index] = stroke
+      return true
+    }
+  }
+
+  false
+}
+
+fn Stroke.stands_for(self, other: Stroke) -> Bool {
+  @length >= other.length and is_same_place(@span, other.span)
+}
+
+fn is_same_place(a: Span, b: Span) -> Bool { drift(a, b) <= same_place }
+
+// Returns how far either side has moved from one span to another.
+fn drift(a: Span, b: Span) -> Int {
+  max((Int(a.low) - b.low).abs(), (Int(a.high) - b.high).abs())
 }
 
 fn Survey.add_end(edit self, end: End) -> Bool { @ends.items().has(end) or @ends.push(end) }

@@ -77,3 +77,17 @@ test "the crotch of a v isn't a gap" {
     polygon([(400, 0), (600, 0), (1000, 1000), (800, 1000), (500, 200), (200, 1000), (0, 1000)])
   expect (try gaps_of([[letter]], :x)).all(((low, high)) => high - low > 550)
 }
+
+test "a serif is a stroke of its own, however like its bar it is" {
+  thickness = each(102, 119, 121)
+  left = each(-190, 900)
+  expect strokes([[box(0, 0, 900, 120)], [box(left, 0, left + 190, thickness)]], :y)
+    == [(0, min(thickness, 120)), (0, max(thickness, 120))]
+}
+
+test "serifs don't count toward too many strokes" {
+  teeth = List.filled_by(32, i => box(i * 100, 0, i * 100 + 50, 600))
+  feet = List.filled_by(32, i => box(i * 100, -100, i * 100 + 45, 0))
+  heads = List.filled_by(32, i => box(i * 100, 600, i * 100 + 55, 700))
+  expect strokes([teeth, feet, heads], :x) == List.filled_by(32, i => (i * 100, i * 100 + 50))
+}
