@@ -390,3 +390,39 @@ test "no serif changes a round stroke that it's in line with" (flare: Flare, siz
   // The two are mirror images, but the serif's pins may stretch the curve around one's peak.
   expect (top - bottom).abs() <= 16
 }
+
+const bold_serif = Face { ..serif, upright_stem: 354 }
+
+fn bold_u() -> List<Contour> {
+  [
+    box(200, 0, 554, 1063),
+    box(914, 0, 1268, 1063),
+    box(200, 0, 1268, 120),
+    box(48, 942, 554, 1063),
+    box(784, 942, 1268, 1063),
+  ]
+}
+
+fn bold_dots() -> List<Contour> { [oval(330, 1320, 620, 1610), oval(780, 1320, 1070, 1610)] }
+
+// Returns the ink in each column, in the rows from one height to another, in font units.
+fn Bitmap.column_inks(self, bottom: Int, top: Int, size: Int) -> List<Int> {
+  var inks = List.filled(@metrics.width, 0)
+  for index, gray in @pixels {
+    middle = (2 * (@metrics.top - index / @metrics.width) - 1) * 1024 * 64 / size
+    if bottom <= middle <= top { inks[index % @metrics.width] += gray }
+  }
+
+  inks
+}
+
+// Returns the ink in each run of columns that has any.
+fn piece_inks(columns: [Int]) -> List<Int> {
+  columns.split_where(ink => ink == 0).filter(run => run.size > 0).map(run => run.sum())
+}
+
+test "both dots of a bold ü show" {
+  // Each has about 420 without snapping.
+  inks = piece_inks(bold_serif.draw(bold_u() + bold_dots(), 640).column_inks(1200, 2000, 640))
+  expect inks.size == 2 and inks.all(ink => ink >= 100)
+}
