@@ -1,5 +1,6 @@
 import ./src/builder {
-  Component, Contour, Face, Glyph, Shapes, box, font_of, font_of_parts, is_wound, oval, polygon,
+  Component, Contour, Face, Glyph, Piece, Shapes, box, font_of, font_of_parts, is_wound, oval,
+  polygon,
 }
 
 data Bitmap { metrics: Metrics, pixels: List<u8> }
@@ -425,4 +426,46 @@ test "both dots of a bold ü show" {
   // Each has about 420 without snapping.
   inks = piece_inks(bold_serif.draw(bold_u() + bold_dots(), 640).column_inks(1200, 2000, 640))
   expect inks.size == 2 and inks.all(ink => ink >= 100)
+}
+
+type Shape = dot | square | diamond | acute | wedge
+
+fn Shape.at(self, left: Int, bottom: Int, width: Int, height: Int) -> Contour {
+  (right, top) = (left + width, bottom + height)
+  (x, y) = (left + width / 2, bottom + height / 2)
+  match self {
+    :dot => oval(left, bottom, right, top)
+    :square => box(left, bottom, right, top)
+    :diamond => polygon([(x, bottom), (right, y), (x, top), (left, y)])
+    :acute => polygon([(left, bottom), (x, bottom), (right, top), (x, top)])
+    :wedge => polygon([(left, bottom), (right, bottom), (left, top)])
+  }
+}
+
+// Swaps x and y.
+fn transposed(contour: Contour) -> Contour {
+  pieces = contour.pieces.map(piece => match piece {
+    :line(x, y) => Piece.line(y, x)
+    :curve(control_x, control_y, x, y) => Piece.curve(control_y, control_x, y, x)
+  })
+
+  Contour { start: (contour.start.1, contour.start.0), pieces }
+}
+
+test "a piece of an accent keeps an eighth of its ink, wherever it is along its letter" {
+  (shape, is_beside) = (each(Shape.all), each(false, true))
+  face = Face { ..bold_serif, level_stem: if is_beside { 354 } else { 120 } }
+  for left in 0..1200 by 10 {
+    upright = bold_u() + [shape.at(left, 2200, 290, 290)]
+    contours = if is_beside { upright.map(transposed) } else { upright }
+    for size in 8 * 64..=16 * 64 by 64 {
+      [plain_ink, ink] = [false, true].map(snap => {
+        bitmap = face.draw(contours, size, snap)
+        if not is_beside { return bitmap.column_inks(1700, 4000, size).sum() }
+        bitmap.column_inks(-1000, 4000, size)[1700 * size / 64 / 2048 - bitmap.metrics.left..].sum()
+      }) else panic("two drawings")
+
+      expect 8 * ink >= min(plain_ink, 255)
+    }
+  }
 }
