@@ -1,6 +1,8 @@
 # Notes
 
 ## Open questions
+- **Which part of a glyph is the letter?** A font doesn't say. Here it's the tallest band of ink. All that's above it counts as one accent, and all that's below it as another.
+- **Does an accent that's snapped by itself still match its letter's stems?** Only through the font's usual width, as another glyph would.
 - **What if equal stems and an open hole can't both be had?** The hole wins. Matching stems first give up whole pixels together, and stay equal. If even that would close a gap, no strokes are judged to match in that direction, and the glyph keeps its designed shape there.
 - **When is a hole closed, in grayscale?** Here, when it loses more than an eighth of its light, measured across or up and down. A slanting gap about a pixel wide, as between the strokes of ő's accent, can pass both ways and still come out darker at an odd size. Ruling that out would mean drawing each glyph twice and comparing the pixels.
 - **Do stems match across glyphs?** A font names its usual stem widths, and stems near those get the same number of pixels in every glyph. But a glyph that has to skip snapping does so alone, so at tiny sizes its stems can be lighter than its neighbors'.
@@ -13,6 +15,7 @@
 4. Strokes judged to be matching stems come out equally thick in the bitmap, with or without serifs.
 5. Snapping never closes the hole in an e, or merges an accent with its letter.
 6. Overlapping parts join without seams.
+7. Snapping never loses a piece of an accent.
 
 ## Other rules
 - A glyph with a bad component is refused too. The library draws nothing in its place, and leaves that to the caller.
@@ -22,6 +25,7 @@
 - If two strokes would claim the same columns or rows, as the bowls of a B do, only the longer is judged a stem. The other is snapped where it fits.
 - A serif is a stroke of its own, however close it is to its bar's thickness. It's snapped where it fits, and if it matches the bar, it comes out as thick.
 - A snapped stem is at least one pixel thick, and snapping never makes a stroke or an accent vanish.
+- If a letter's snapping would spoil an accent that's wholly above or below it, the accent is snapped by itself, or else keeps its designed widths. It may move up to a pixel sideways to stay clear.
 - Three evenly spaced vertical stems, as in an m, stay evenly spaced where they fit.
 - Letters share their rows at the font's guides. An overshoot of under half a pixel is dropped, and heights round up from a quarter of a pixel.
 - A glyph with more than 32 strokes, 32 square ends or 256 gaps on an axis isn't snapped on that axis. Strokes whose sides are within a hundredth of an em count as one for this.

@@ -2,13 +2,13 @@
 
 must not panic
 
+import ./src/accents
 import ./src/fit { Subject }
 import ./src/font { Font, Style }
 import ./src/geometry { Axis, font_unit }
 import ./src/outline { Outline }
 import ./src/problem { Problem }
 import ./src/raster { Frame, Grid }
-import ./src/stems
 import ./src/survey { Survey }
 import ./src/sweep { Sweep }
 import ./src/warp { FontSize, Warp, nearest_pixel, pixel, scaled }
@@ -108,18 +108,16 @@ fn Renderer.place(edit self, font: Font, request: Request) -> Placed {
   if request.snap {
     if @snapped(:x, font.style, size) is some(warp) { grid.x = warp }
     if @snapped(:y, font.style, size) is some(warp) { grid.y = warp }
+    accents.protect(@outline, font.style, edit grid, edit @sweep)
   }
 
-  frame = @outline.bounds().map(bounds => grid.frame(bounds)) else Frame {}
+  frame = grid.frame(@outline)
   Placed { grid, frame, advance: scaled_units(@outline.advance, size) }
 }
 
 // Returns the warp that snaps one axis of the loaded glyph, or none if that has to be skipped.
 fn Renderer.snapped(edit self, axis: Axis, style: Style, size: FontSize) -> Warp? {
-  survey = try Survey.of(@outline, axis, edit @sweep)
-  usual_width = if axis is :x { style.upright_stem } else { style.level_stem }
-  judgment = stems.judge(survey.strokes, Int(usual_width) * font_unit)
-  fit.fit(Subject { survey, judgment, style: if axis is :y { style } else { none }, size })
+  fit.fit(Subject.of(try Survey.of(@outline, axis, edit @sweep), axis, style, size))
 }
 
 fn Placed.metrics(self) -> Metrics {

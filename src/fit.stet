@@ -5,9 +5,9 @@ import sorted
 import ./bounded { Bounded }
 import ./font { Style }
 import ./gaps { is_unharmed, stays_open }
-import ./geometry { Span }
+import ./geometry { Axis, Span, font_unit }
 import ./marks { Mark, Skipped, all_skipped, family_bit, space_evenly }
-import ./stems { Family, Judgment, Stem }
+import ./stems { Family, Judgment, Stem, judge }
 import ./survey { Survey, max_ends, max_strokes }
 import ./warp { FontSize, Warp, pixel, scaled }
 
@@ -20,6 +20,12 @@ const max_marks = max_strokes + max_ends
 // What's being fitted. `style` is none on the x axis, which has no guides. Its ends aren't snapped
 // either, since that would make the arms of a T unequal.
 pub data Subject { survey: Survey, judgment: Judgment, style: Style?, size: FontSize }
+
+pub fn Subject.of(take survey: Survey, axis: Axis, style: Style, size: FontSize) -> Subject {
+  usual_width = if axis is :x { style.upright_stem } else { style.level_stem }
+  judgment = judge(survey.strokes, Int(usual_width) * font_unit)
+  Subject { survey, judgment, style: if axis is :y { style } else { none }, size }
+}
 
 // Returns none if the axis has to be left as it was designed.
 pub fn fit(subject: Subject) -> Warp? {
@@ -70,10 +76,17 @@ fn is_sound(subject: Subject, warp: Warp) -> Bool {
     )
     and subject.survey.strokes.items().all(stroke => stays_visible(stroke.span, warp))
     and subject.survey.extents.items().all(extent => stays_visible(extent, warp))
+    and not subject.survey.middles.items().any(middle => is_flattened(middle, warp))
+}
+
+// A contour's edges may have next to no ink, however far they're stretched. So its middle has to
+// keep a quarter of its width too.
+fn is_flattened(middle: Span, warp: Warp) -> Bool {
+  4 * warp.width(middle) < min(scaled(middle.width(), warp.size), pixel)
 }
 
 // Ink stays visible if it keeps half of its width, counting no more than a pixel.
-fn stays_visible(ink: Span, warp: Warp) -> Bool {
+pub fn stays_visible(ink: Span, warp: Warp) -> Bool {
   2 * warp.width(ink) >= min(scaled(ink.width(), warp.size), pixel)
 }
 

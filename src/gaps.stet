@@ -38,12 +38,14 @@ fn widest_beside(gap: Span, runs: [Span]) -> Int {
 }
 
 // Adds the space from each contour down to the nearest one that this axis separates it from more
-// than the other axis does. No probe need cross both, as with the dots and the stem of an ï.
-// Returns false if there's no room.
-pub fn add_between_contours(edit gaps: Gaps, contours: [Bounds], axis: Axis) -> Bool {
+// than the other axis does. No probe need cross both, as with the dots and the stem of an ï. Only
+// the contours within `across` on the other axis count. Returns false if there's no room.
+pub fn add_between_contours(edit gaps: Gaps, contours: [Bounds], axis: Axis, across: Span) -> Bool {
   for upper in contours {
+    if not across.contains(upper.on(axis.other())) { continue }
     var nearest: Span? = none
     for lower in contours {
+      if not across.contains(lower.on(axis.other())) { continue }
       gap = Span { low: lower.on(axis).high, high: upper.on(axis).low }
       sideways = lower.on(axis.other()).distance_to(upper.on(axis.other()))
       if gap.width() <= 0 or gap.width() < sideways { continue }
@@ -65,7 +67,7 @@ spec fn share(low: Int, high: Int, column: Int) -> Int {
 }
 
 // Returns the most that any one pixel has of a gap, which is how light the gap looks.
-fn lightest(low: Position, high: Position) -> Int {
+pub fn lightest(low: Position, high: Position) -> Int {
   claim every column: Int { share(low, high, column) <= result }
   claim result
     == max(share(low, high, low.floor_div(pixel)), share(low, high, low.floor_div(pixel) + 1))

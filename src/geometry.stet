@@ -48,6 +48,10 @@ pub fn Span.joined(self, other: Span) -> Span {
   Span { low: min(@low, other.low), high: max(@high, other.high) }
 }
 
+pub fn Span.middle_half(self) -> Span {
+  Span { low: Coordinate(between(@low, @high, 1, 4)), high: Coordinate(between(@low, @high, 3, 4)) }
+}
+
 pub data Bounds { x: Span = Span {}, y: Span = Span {} }
 
 pub fn Bounds.on(self, axis: Axis) -> Span {

@@ -1,7 +1,7 @@
 // Works out how much of each pixel an outline covers. Each row of pixels is measured along 16
 // lines, and each line's runs of ink to a 256th of a pixel.
 
-import ./geometry { Bounds, em }
+import ./geometry { Span, em }
 import ./outline { Outline }
 import ./sweep { Sweep, Tolerance }
 import ./warp { FontSize, Warp, pixel }
@@ -22,13 +22,32 @@ pub data Frame { left: Pixels = 0, right: Pixels = 0, bottom: Pixels = 0, top: P
 pub fn Frame.width(self) -> Int { @right - @left }
 pub fn Frame.height(self) -> Int { @top - @bottom }
 
-// Where the pixels lie on a glyph's design.
-pub data Grid { x: Warp, y: Warp }
+// An accent that has its own warp across.
+pub data Accent { heights: Span, x: Warp }
 
-// Returns the frame that holds a part of the design.
-pub fn Grid.frame(self, bounds: Bounds) -> Frame {
-  left = @x.position(bounds.x.low).floor_div(pixel)
-  right = @x.position(bounds.x.high).ceil_div(pixel)
+// Where the pixels lie on a glyph's design.
+pub data Grid { x: Warp, y: Warp, accents: [Accent?; 2] = [none, none] }
+
+// Returns the warp across the design at a height.
+fn Grid.x_at(self, height: Int) -> read Warp {
+  for each in @accents {
+    if each is some(accent) and accent.heights.low <= height <= accent.heights.high {
+      return accent.x
+    }
+  }
+
+  @x
+}
+
+// Returns the frame that holds an outline.
+pub fn Grid.frame(self, outline: Outline) -> Frame {
+  bounds = outline.bounds() else return Frame {}
+  var left: Pixels = 1 << 16, right: Pixels = -(1 << 16)
+  for contour in outline.contours.items() {
+    x = @x_at(contour.y.low)
+    left = min(left, x.position(contour.x.low).floor_div(pixel))
+    right = max(right, x.position(contour.x.high).ceil_div(pixel))
+  }
 
   // A row is blank unless the design reaches one of its lines.
   bottom = (@y.position(bounds.y.low) + line_spacing / 2 - 1).floor_div(pixel)
@@ -47,14 +66,11 @@ pub fn fill(outline: Outline, grid: Grid, frame: Frame, edit sweep: Sweep, edit 
     sweep.start(outline, :x, tolerance(grid.x.size))
     for y in frame.bottom..frame.top {
       for line in 0..lines_per_row {
-        height = y * pixel + line * line_spacing + line_spacing / 2
+        height = grid.y.coordinate(y * pixel + line * line_spacing + line_spacing / 2)
         origin = (frame.left + start) * pixel
-        sweep.each_run(grid.y.coordinate(height), run => {
-          row.add(
-            grid.x.position(run.low) - origin,
-            grid.x.position(run.high) - origin,
-            end - start,
-          )
+        x = grid.x_at(height)
+        sweep.each_run(height, run => {
+          row.add(x.position(run.low) - origin, x.position(run.high) - origin, end - start)
         })
       }
 

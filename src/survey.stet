@@ -2,6 +2,7 @@
 // with evenly spaced lines. It only sees ink, so it doesn't matter how the glyph was put together,
 // and the size plays no part.
 
+import ./bands
 import ./bounded { Bounded }
 import ./gaps { Gaps }
 import ./geometry { Axis, Coordinate, Span, em }
@@ -59,6 +60,8 @@ pub data Survey {
   gaps: Gaps = Bounded.new(Span {}),
   // How far each contour reaches.
   extents: Bounded<Span, max_contours> = Bounded.new(Span {}),
+  // The middle half of each that has to share this axis's warp.
+  middles: Bounded<Span, max_contours> = Bounded.new(Span {}),
 }
 
 // The runs of ink along one line.
@@ -67,13 +70,20 @@ type Probe = Bounded<Span, max_runs>
 // The strokes that one probe meets, each as far as it has been followed.
 type Met = Bounded<Stroke, max_runs>
 
-// Returns none if the glyph is blank, or too intricate to snap.
-pub fn Survey.of(outline: Outline, axis: Axis, edit sweep: Sweep) -> Survey? {
-  across = (try outline.bounds()).on(axis.other())
+// Returns none if the glyph is blank, or too intricate to snap. `only` limits it to a stretch of
+// the other axis.
+pub fn Survey.of(outline: Outline, axis: Axis, edit sweep: Sweep, only: Span? = none) -> Survey? {
+  across = only else (try outline.bounds()).on(axis.other())
   sweep.start(outline, axis, curve_tolerance)
 
   var survey = Survey {}
-  for contour in outline.contours.items() { survey.extents.add(contour.on(axis)) }
+  accents = bands.accents(outline)
+  for contour in outline.contours.items() {
+    if not across.contains(contour.on(axis.other())) { continue }
+    survey.extents.add(contour.on(axis))
+    if axis is :x and accents.items().any(heights => heights.contains(contour.y)) { continue }
+    survey.middles.add(contour.on(axis).middle_half())
+  }
 
   var before = Probe.new(Span {}), probe = Probe.new(Span {}), after = Probe.new(Span {})
   var met_before = Met.new(Stroke {}), met = Met.new(Stroke {})
@@ -110,7 +120,10 @@ pub fn Survey.of(outline: Outline, axis: Axis, edit sweep: Sweep) -> Survey? {
     for stroke in met.items() { met_before.add(stroke) }
   }
 
-  if not gaps.add_between_contours(edit survey.gaps, outline.contours.items(), axis) { return none }
+  if not gaps.add_between_contours(edit survey.gaps, outline.contours.items(), axis, across) {
+    return none
+  }
+
   survey
 }
 

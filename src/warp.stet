@@ -45,6 +45,13 @@ pub type Warp { pub readonly size: FontSize, pins: Bounded<Pin, max_pins> }
 // Returns a warp that only scales.
 pub fn Warp.new(size: FontSize) -> Warp { Warp { size, pins: Bounded.new(Pin {}) } }
 
+// Returns a warp that scales, and then moves everything alike.
+pub fn Warp.shifted(size: FontSize, distance: Target) -> Warp {
+  var warp = Warp.new(size)
+  _ = warp.pin(0, distance)
+  warp
+}
+
 // Fixes where a coordinate goes. Returns false, and changes nothing, if that would contradict
 // another pin or there's no room. Two pins may meet on the grid, which hides what's between them.
 pub fn Warp.pin(edit self, at: Coordinate, to: Target) -> Bool {

@@ -1,0 +1,108 @@
+// Looks after accents that are wholly above or below their letter. The pins for a letter's stems
+// stretch whatever is in the same columns, so an accent that they'd spoil gets a warp of its own.
+// The letter's stays as it was, and the bare paper between them means that there's no seam.
+
+import ./bands
+import ./bounded { Bounded }
+import ./fit { Subject, stays_visible }
+import ./font { Style }
+import ./gaps { lightest, stays_open }
+import ./geometry { Bounds, Span }
+import ./outline { Outline, max_contours }
+import ./raster { Accent, Grid }
+import ./survey { Survey }
+import ./sweep { Sweep }
+import ./warp { Position, Warp, pixel }
+
+// How far an accent that isn't snapped may move to keep clear of its letter, in quarters of a
+// pixel.
+const shifts: [i8; 9] = [0, -1, 1, -2, 2, -3, 3, -4, 4]
+
+// `grid` has been fitted to the whole glyph.
+pub fn protect(outline: Outline, style: Style, edit grid: Grid, edit sweep: Sweep) {
+  all = bands.accents(outline)
+  for index, heights in all.items() {
+    if keeps_pieces(outline, heights, grid.x) { continue }
+    if own_warp(outline, heights, style, grid, edit sweep) is some(x) {
+      grid.accents[index] = Accent { heights, x }
+    } else {
+      // Only the design has every piece and keeps them clear.
+      grid.x = Warp.new(grid.x.size)
+      grid.accents = [none, none]
+      return
+    }
+  }
+}
+
+// Snaps an accent by itself, or else keeps its designed widths. Returns none if either would crowd
+// its letter.
+fn own_warp(outline: Outline, heights: Span, style: Style, grid: Grid, edit sweep: Sweep) -> Warp? {
+  plain = Warp.new(grid.x.size)
+  needed = min(
+    (7 * clearance(outline, heights, plain, plain, plain)).ceil_div(8),
+    clearance(outline, heights, grid.x, grid.x, grid.y),
+  )
+
+  subject = Subject.of(try Survey.of(outline, :x, edit sweep, heights), :x, style, grid.x.size)
+  if fit.fit(subject) is some(snapped)
+      and keeps_pieces(outline, heights, snapped)
+      and clearance(outline, heights, snapped, grid.x, grid.y) >= needed {
+    return snapped
+  }
+
+  for quarters in shifts {
+    shifted = Warp.shifted(grid.x.size, Int(quarters) * pixel / 4)
+    if subject.survey.gaps.items().all(gap => stays_open(gap, shifted))
+        and clearance(outline, heights, shifted, grid.x, grid.y) >= needed {
+      return shifted
+    }
+  }
+
+  none
+}
+
+fn keeps_pieces(outline: Outline, heights: Span, x: Warp) -> Bool {
+  outline.contours.items()
+    .all(contour => not heights.contains(contour.y) or stays_visible(contour.x.middle_half(), x))
+}
+
+// Returns how light the space between an accent and the rest of its glyph is, where they're
+// closest. That may be sideways, as between the dots and the stem of an ï.
+fn clearance(outline: Outline, heights: Span, accent_x: Warp, letter_x: Warp, y: Warp) -> Int {
+  claim 0 <= result <= pixel
+
+  var pieces = Bounded<Area, max_contours>.new(Area {})
+  for contour in outline.contours.items() {
+    if heights.contains(contour.y) { pieces.add(Area.of(contour, accent_x, y)) }
+  }
+
+  var least = pixel
+  for each in outline.curves.items() {
+    bounds = each.curve.bounds()
+    if heights.contains(bounds.y) { continue }
+    area = Area.of(bounds, letter_x, y)
+    for piece in pieces.items() { least = min(least, piece.light_between(area)) }
+  }
+
+  least
+}
+
+// A box on the grid.
+data Area { left: Side = 0, right: Side = 0, bottom: Side = 0, top: Side = 0 }
+type Side = i32 where -(1 << 23) <= it <= 1 << 23
+
+fn Area.of(bounds: Bounds, x: Warp, y: Warp) -> Area {
+  Area {
+    left: Side(x.position(bounds.x.low)),
+    right: Side(x.position(bounds.x.high)),
+    bottom: Side(y.position(bounds.y.low)),
+    top: Side(y.position(bounds.y.high)),
+  }
+}
+
+fn Area.light_between(self, other: Area) -> Int {
+  max(
+    lightest(min(@right, other.right), max(@left, other.left)),
+    lightest(min(@top, other.top), max(@bottom, other.bottom)),
+  )
+}
