@@ -469,3 +469,38 @@ test "a piece of an accent keeps an eighth of its ink, wherever it is along its 
     }
   }
 }
+
+fn expect_twins(inks: [Int]) {
+  expect inks.size == 2
+  expect 8 * min(inks[0], inks[1]) >= 7 * max(inks[0], inks[1])
+}
+
+fn serif_o() -> List<Contour> { [oval(102, -28, 1130, 1092), oval(916, 92, 316, 972)] }
+fn serif_dots() -> List<Contour> { [oval(304, 1336, 538, 1570), oval(694, 1336, 928, 1570)] }
+
+test "the dots of an ö are alike" {
+  size = each(17, 19, 24, 36) * 64
+  expect_twins(piece_inks(serif.draw(serif_o() + serif_dots(), size).column_inks(1250, 2000, size)))
+}
+
+test "the sides of an ö still fill whole columns" {
+  row = serif.draw(serif_o() + serif_dots(), 19 * 64).row_at(532, 19 * 64)
+  expect row.split_where(gray => gray < 240).filter(run => run.size > 0).map(run => run.size)
+    == [2, 2]
+  expect row.all(gray => gray <= 15 or gray >= 240)
+}
+
+test "the dots of a bold ü are alike, and its stems are solid" {
+  size = each(8..=96) * 64
+  bitmap = bold_serif.draw(bold_u() + bold_dots(), size)
+  expect_twins(piece_inks(bitmap.column_inks(1200, 2000, size)))
+  expect_solid(bitmap.row_at(532, size), 2, 354, size)
+}
+
+test "dots look the same as a glyph's own contours, or as a component" {
+  (face, letter, dots) = each((serif, serif_o(), serif_dots()), (bold_serif, bold_u(), bold_dots()))
+  size = each(10, 17, 19, 24, 36) * 64
+  whole = Glyph { contours: letter, components: [Component { glyph: 1 }] }
+  bytes = font_of([whole, Glyph { contours: dots }], face)
+  expect render(bytes, Request { glyph: 0, size, snap: true }) == face.draw(letter + dots, size)
+}
