@@ -504,3 +504,43 @@ test "dots look the same as a glyph's own contours, or as a component" {
   bytes = font_of([whole, Glyph { contours: dots }], face)
   expect render(bytes, Request { glyph: 0, size, snap: true }) == face.draw(letter + dots, size)
 }
+
+// A stem with a serif at its top left.
+data Leg { nudge: Nudge, width: Int where 120 <= it <= 360, serif_length: Int where 0 <= it <= 170 }
+
+data Twins {
+  shape: Shape,
+  width: Int where 150 <= it <= 330,
+  height: Int where 150 <= it <= 330,
+  left: Int where 0 <= it <= 600,
+  spread: Nudge,
+  is_below: Bool,
+}
+
+type AccentSize = Int where 8 * 64 <= it <= 96 * 64
+
+test "twin pieces of an accent have nearly the same ink, over any stems" (
+  legs: [Leg; 2],
+  twins: Twins,
+  size: AccentSize,
+) {
+  var contours = List<Contour>()
+  for i, leg in legs {
+    left = 100 + 800 * i + leg.nudge
+    contours.push(box(left, 0, left + leg.width, 1063))
+    contours.push(box(left - leg.serif_length, 942, left + leg.width, 1063))
+  }
+
+  // They're at least two pixels apart, so that their ink can be told apart.
+  pitch = twins.width + 2 * 2048 * 64 / size + twins.spread
+  bottom = if twins.is_below { -1100 } else { 1800 }
+  for i in 0..2 {
+    contours.push(twins.shape.at(twins.left + i * pitch, bottom, twins.width, twins.height))
+  }
+
+  columns = serif.draw(contours, size).column_inks(bottom - 400, bottom + 800, size)
+  first = try columns.find_where(ink => ink > 0)
+  last = try columns.find_last_where(ink => ink > 0)
+  parting = first + 1 + try columns[first + 1..last].find_min_by(ink => ink)
+  expect_twins([columns[..parting].sum(), columns[parting..].sum()])
+}
