@@ -15,7 +15,7 @@
 4. Strokes judged to be matching stems come out equally thick in the bitmap, with or without serifs.
 5. Snapping never closes the hole in an e, or merges an accent with its letter.
 6. Overlapping parts join without seams.
-7. Snapping never loses a piece of an accent.
+7. Snapping never loses a piece of an accent, or makes twin dots lopsided. An open hole wins over equal dots.
 
 ## Other rules
 - A glyph with a bad component is refused too. The library draws nothing in its place, and leaves that to the caller.
@@ -25,6 +25,7 @@
 - If two strokes would claim the same columns or rows, as the bowls of a B do, only the longer is judged a stem. The other is snapped where it fits.
 - A serif is a stroke of its own, however close it is to its bar's thickness. It's snapped where it fits, and if it matches the bar, it comes out as thick.
 - A snapped stem is at least one pixel thick, and snapping never makes a stroke or an accent vanish.
+- Twins are separate pieces of an accent that stand side by side, wholly above or below their letter, with heights and areas within an eighth. If their designs are the same, the lighter has at least 7/8 of the other's ink, from 8 pixels up.
 - If a letter's snapping would spoil an accent that's wholly above or below it, the accent is snapped by itself, or else keeps its designed widths. It may move up to a pixel sideways to stay clear.
 - Three evenly spaced vertical stems, as in an m, stay evenly spaced where they fit.
 - Letters share their rows at the font's guides. An overshoot of under half a pixel is dropped, and heights round up from a quarter of a pixel.

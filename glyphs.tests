@@ -542,5 +542,17 @@ test "twin pieces of an accent have nearly the same ink, over any stems" (
   first = try columns.find_where(ink => ink > 0)
   last = try columns.find_last_where(ink => ink > 0)
   parting = first + 1 + try columns[first + 1..last].find_min_by(ink => ink)
-  expect_twins([columns[..parting].sum(), columns[parting..].sum()])
+  (left, right) = (columns[..parting].sum(), columns[parting + 1..].sum())
+
+  // Any ink in the column between them could be either's.
+  expect 8 * (min(left, right) + columns[parting]) >= 7 * max(left, right)
+}
+
+test "the strokes of a double acute are twins, though they overlap in their columns" {
+  // Across any row, the two are equally wide in the design.
+  strokes =
+    [300, 640].map(x => polygon([(x, 1300), (x + 150, 1300), (x + 400, 1700), (x + 250, 1700)]))
+  size = each(36..=60) * 64
+  rows = serif.draw(serif_o() + strokes, size).rows()[1..size / 64 / 6].map(row => stroke_inks(row))
+  expect_twins([rows.sum(inks => inks[0]), rows.sum(inks => inks[1])])
 }

@@ -12,7 +12,8 @@ import ./outline { Outline, max_contours }
 import ./raster { Accent, Grid }
 import ./survey { Survey }
 import ./sweep { Sweep }
-import ./warp { Position, Warp, pixel }
+import ./twins
+import ./warp { Warp, pixel }
 
 // How far an accent that isn't snapped may move to keep clear of its letter, in quarters of a
 // pixel.
@@ -22,10 +23,10 @@ const shifts: [i8; 9] = [0, -1, 1, -2, 2, -3, 3, -4, 4]
 pub fn protect(outline: Outline, style: Style, edit grid: Grid, edit sweep: Sweep) {
   all = bands.accents(outline)
   for index, heights in all.items() {
-    if keeps_pieces(outline, heights, grid.x) { continue }
+    if is_intact(outline, heights, grid.x, grid.y, edit sweep) { continue }
     if own_warp(outline, heights, style, grid, edit sweep) is some(x) {
       grid.accents[index] = Accent { heights, x }
-    } else {
+    } else if not keeps_pieces(outline, heights, grid.x) {
       // Only the design has every piece and keeps them clear.
       grid.x = Warp.new(grid.x.size)
       grid.accents = [none, none]
@@ -45,7 +46,7 @@ fn own_warp(outline: Outline, heights: Span, style: Style, grid: Grid, edit swee
 
   subject = Subject.of(try Survey.of(outline, :x, edit sweep, heights), :x, style, grid.x.size)
   if fit.fit(subject) is some(snapped)
-      and keeps_pieces(outline, heights, snapped)
+      and is_intact(outline, heights, snapped, grid.y, edit sweep)
       and clearance(outline, heights, snapped, grid.x, grid.y) >= needed {
     return snapped
   }
@@ -59,6 +60,10 @@ fn own_warp(outline: Outline, heights: Span, style: Style, grid: Grid, edit swee
   }
 
   none
+}
+
+fn is_intact(outline: Outline, heights: Span, x: Warp, y: Warp, edit sweep: Sweep) -> Bool {
+  keeps_pieces(outline, heights, x) and twins.are_even(outline, heights, x, y, edit sweep)
 }
 
 fn keeps_pieces(outline: Outline, heights: Span, x: Warp) -> Bool {

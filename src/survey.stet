@@ -10,7 +10,7 @@ import ./outline { Outline, max_contours }
 import ./sweep { Sweep }
 
 const probe_spacing = em / 128
-const curve_tolerance = em / 2048
+pub const curve_tolerance = em / 2048
 
 // Anything thicker is a stroke's length, or a solid shape.
 const max_stroke_width = em / 4
@@ -19,7 +19,7 @@ const max_stroke_width = em / 4
 const same_place = em / 100
 
 // A glyph with more than these is too intricate to snap.
-const max_runs = 32
+pub const max_runs = 32
 pub const max_strokes = 32
 pub const max_ends = 32
 
