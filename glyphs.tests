@@ -556,3 +556,11 @@ test "the strokes of a double acute are twins, though they overlap in their colu
   rows = serif.draw(serif_o() + strokes, size).rows()[1..size / 64 / 6].map(row => stroke_inks(row))
   expect_twins([rows.sum(inks => inks[0]), rows.sum(inks => inks[1])])
 }
+
+test "a dot that's clear of a stem only sideways stays clear, even if its twin isn't" {
+  // Snapping the dots by themselves would put the right one against the stem's corner.
+  letter: List<Contour> = [box(200, 0, 384, 1063), box(1350, 0, 1534, 1063), box(200, 0, 1534, 120)]
+  bitmap = serif.draw(letter + [oval(320, 1070, 620, 1370), oval(830, 1070, 1130, 1370)], 11 * 64)
+  expect bitmap.row_at(1000, 11 * 64).last_items(2) == [0, 255]
+  expect bitmap.column_inks(1150, 2000, 11 * 64).last_items(2).sum() <= 32
+}

@@ -39,22 +39,21 @@ pub fn protect(outline: Outline, style: Style, edit grid: Grid, edit sweep: Swee
 // its letter.
 fn own_warp(outline: Outline, heights: Span, style: Style, grid: Grid, edit sweep: Sweep) -> Warp? {
   plain = Warp.new(grid.x.size)
-  needed = min(
-    (7 * clearance(outline, heights, plain, plain, plain)).ceil_div(8),
-    clearance(outline, heights, grid.x, grid.x, grid.y),
-  )
+  designed = clearances(outline, heights, plain, plain, plain)
+  var needed = clearances(outline, heights, grid.x, grid.x, grid.y)
+  for index, edit light in needed { light = min(light, designed[index] - designed[index] / 8) }
 
   subject = Subject.of(try Survey.of(outline, :x, edit sweep, heights), :x, style, grid.x.size)
   if fit.fit(subject) is some(snapped)
       and is_intact(outline, heights, snapped, grid.y, edit sweep)
-      and clearance(outline, heights, snapped, grid.x, grid.y) >= needed {
+      and meets(clearances(outline, heights, snapped, grid.x, grid.y), needed) {
     return snapped
   }
 
   for quarters in shifts {
     shifted = Warp.shifted(grid.x.size, Int(quarters) * pixel / 4)
     if subject.survey.gaps.items().all(gap => stays_open(gap, shifted))
-        and clearance(outline, heights, shifted, grid.x, grid.y) >= needed {
+        and meets(clearances(outline, heights, shifted, grid.x, grid.y), needed) {
       return shifted
     }
   }
@@ -71,22 +70,38 @@ fn keeps_pieces(outline: Outline, heights: Span, x: Warp) -> Bool {
     .all(contour => not heights.contains(contour.y) or stays_visible(contour.x.middle_half(), x))
 }
 
-// Returns how light the space between an accent and the rest of its glyph is, where they're
-// closest. That may be sideways, as between the dots and the stem of an ï.
-fn clearance(outline: Outline, heights: Span, accent_x: Warp, letter_x: Warp, y: Warp) -> Int {
-  claim 0 <= result <= pixel
+// For each contour of an accent, how light the space is between it and the rest of its glyph, where
+// they're closest. That may be sideways, as between the dots and the stem of an ï.
+type Clearances = [u16; max_contours]
 
+fn meets(actual: Clearances, needed: Clearances) -> Bool {
+  for index, light in actual {
+    if light < needed[index] { return false }
+  }
+
+  true
+}
+
+fn clearances(
+  outline: Outline,
+  heights: Span,
+  accent_x: Warp,
+  letter_x: Warp,
+  y: Warp,
+) -> Clearances {
   var pieces = Bounded<Area, max_contours>.new(Area {})
   for contour in outline.contours.items() {
     if heights.contains(contour.y) { pieces.add(Area.of(contour, accent_x, y)) }
   }
 
-  var least = pixel
+  var least = [u16(pixel); max_contours]
   for each in outline.curves.items() {
     bounds = each.curve.bounds()
     if heights.contains(bounds.y) { continue }
     area = Area.of(bounds, letter_x, y)
-    for piece in pieces.items() { least = min(least, piece.light_between(area)) }
+    for index, piece in pieces.items() {
+      least[index] = u16(min(Int(least[index]), piece.light_between(area)))
+    }
   }
 
   least
