@@ -26,7 +26,7 @@
 - A serif is a stroke of its own, however close it is to its bar's thickness. It's snapped where it fits, and if it matches the bar, it comes out as thick.
 - A snapped stem is at least one pixel thick, and snapping never makes a stroke or an accent vanish.
 - Twins are separate pieces of an accent that stand side by side, wholly above or below their letter, with heights and areas within an eighth. If their designs are the same, the lighter has at least 7/8 of the other's ink, from 8 pixels up.
-- If a letter's snapping would spoil an accent that's wholly above or below it, the accent is snapped by itself, or else keeps its designed widths. It may move up to a pixel sideways to stay clear.
+- If a letter's snapping would spoil an accent that's wholly above or below it, the accent is snapped by itself, or else keeps its designed widths. It may move up to a pixel sideways to stay clear. If its twins stand at different heights, it may skip snapping up and down too.
 - Three evenly spaced vertical stems, as in an m, stay evenly spaced where they fit.
 - Letters share their rows at the font's guides. An overshoot of under half a pixel is dropped, and heights round up from a quarter of a pixel.
 - A glyph with more than 32 strokes, 32 square ends or 256 gaps on an axis isn't snapped on that axis. Strokes whose sides are within a hundredth of an em count as one for this.

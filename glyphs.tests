@@ -505,6 +505,17 @@ test "dots look the same as a glyph's own contours, or as a component" {
   expect render(bytes, Request { glyph: 0, size, snap: true }) == face.draw(letter + dots, size)
 }
 
+// Parts two pieces at the lightest column between them.
+fn expect_twins_across(columns: [Int]) {
+  first = columns.find_where(ink => ink > 0) else panic("there's ink")
+  last = columns.find_last_where(ink => ink > 0) else panic("there's ink")
+  parting = first + 1 + (columns[first + 1..last].find_min_by(ink => ink) else panic("a gap"))
+  (left, right) = (columns[..parting].sum(), columns[parting + 1..].sum())
+
+  // Any ink in the column between them could be either's.
+  expect 8 * (min(left, right) + columns[parting]) >= 7 * max(left, right)
+}
+
 // A stem with a serif at its top left.
 data Leg { nudge: Nudge, width: Int where 120 <= it <= 360, serif_length: Int where 0 <= it <= 170 }
 
@@ -539,13 +550,7 @@ test "twin pieces of an accent have nearly the same ink, over any stems" (
   }
 
   columns = serif.draw(contours, size).column_inks(bottom - 400, bottom + 800, size)
-  first = try columns.find_where(ink => ink > 0)
-  last = try columns.find_last_where(ink => ink > 0)
-  parting = first + 1 + try columns[first + 1..last].find_min_by(ink => ink)
-  (left, right) = (columns[..parting].sum(), columns[parting + 1..].sum())
-
-  // Any ink in the column between them could be either's.
-  expect 8 * (min(left, right) + columns[parting]) >= 7 * max(left, right)
+  expect_twins_across(columns)
 }
 
 test "the strokes of a double acute are twins, though they overlap in their columns" {
@@ -563,4 +568,10 @@ test "a dot that's clear of a stem only sideways stays clear, even if its twin i
   bitmap = serif.draw(letter + [oval(320, 1070, 620, 1370), oval(830, 1070, 1130, 1370)], 11 * 64)
   expect bitmap.row_at(1000, 11 * 64).last_items(2) == [0, 255]
   expect bitmap.column_inks(1150, 2000, 11 * 64).last_items(2).sum() <= 32
+}
+
+test "twin dots are alike even if one stands a little higher" {
+  (rise, size) = (each(-60, -25, -3, 1, 10, 40, 90), each(8..=40) * 64)
+  dots: List<Contour> = [oval(100, 1636, 334, 1870), oval(900, 1636 + rise, 1134, 1870 + rise)]
+  expect_twins_across(serif.draw(serif_o() + dots, size).column_inks(1300, 2400, size))
 }

@@ -24,6 +24,11 @@ pub fn protect(outline: Outline, style: Style, edit grid: Grid, edit sweep: Swee
   all = bands.accents(outline)
   for index, heights in all.items() {
     if is_intact(outline, heights, grid.x, grid.y, edit sweep) { continue }
+    if not twins.are_even(outline, heights, Warp.new(grid.x.size), grid.y, edit sweep)
+        and evened(outline, heights, grid.y, edit sweep) is some(y) {
+      grid.y = y
+    }
+
     if own_warp(outline, heights, style, grid, edit sweep) is some(x) {
       grid.accents[index] = Accent { heights, x }
     } else if not keeps_pieces(outline, heights, grid.x) {
@@ -33,6 +38,19 @@ pub fn protect(outline: Outline, style: Style, edit grid: Grid, edit sweep: Swee
       return
     }
   }
+}
+
+// Twins at different heights can be lopsided by the pins on the y axis. So this stretches each band
+// of an accent evenly. Returns none if that would close a gap.
+fn evened(outline: Outline, heights: Span, y: Warp, edit sweep: Sweep) -> Warp? {
+  var warp = y
+  all = bands.of(outline)
+  for band in all.items() {
+    if heights.contains(band) { warp = try warp.evened(band) }
+  }
+
+  survey = try Survey.of(outline, :y, edit sweep)
+  if survey.gaps.items().all(gap => stays_open(gap, warp)) { warp } else { none }
 }
 
 // Snaps an accent by itself, or else keeps its designed widths. Returns none if either would crowd

@@ -65,6 +65,20 @@ pub fn Warp.pin(edit self, at: Coordinate, to: Target) -> Bool {
   @pins.insert(index, Pin { at, to })
 }
 
+// Returns a warp that stretches a span evenly, and keeps its ends where they are.
+pub fn Warp.evened(self, span: Span) -> Warp? {
+  var warp = Warp.new(@size)
+  for pin in @pins.items() {
+    if not span.low <= pin.at <= span.high and not warp.pin(pin.at, pin.to) { return none }
+  }
+
+  for end in [span.low, span.high] {
+    if not warp.pin(end, try Target.of(@position(end))) { return none }
+  }
+
+  warp
+}
+
 // Returns how many pins are at or below a coordinate.
 fn Warp.pins_up_to(self, at: Coordinate) -> Int {
   @pins.items().find_where(pin => pin.at > at) else @pins.size

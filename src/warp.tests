@@ -32,3 +32,11 @@ test "pins hold, and nothing changes places" (pins: [(i8, i8)], size: FontSize) 
     expect warp.coordinate(n) <= warp.coordinate(n + 1)
   }
 }
+
+test "an evened span loses its pins, and nothing outside it moves" {
+  var warp = Warp.new(ten_pixels)
+  expect warp.pin(0, 0) and warp.pin(200, 400) and warp.pin(400, 400)
+  evened = try warp.evened(Span { low: 100, high: 300 })
+  expect [0, 100, 200, 300, 400].map(at => evened.position(Coordinate(at)))
+    == [0, 200, 300, 400, 400]
+}
