@@ -32,7 +32,9 @@ fn unscaled(length: i32, size: FontSize) -> Int { (Int(length) * scale_divisor).
 // Returns the nearest whole number of pixels.
 pub fn nearest_pixel(position: i32) -> Int { (Int(position) + pixel / 2).floor_div(pixel) }
 
-data Pin { at: Coordinate = 0, to: Target = 0 }
+// A target in half the room, since a call has several warps on its stack.
+type Pinned = i32 where -(1 << 22) <= it <= 1 << 22
+data Pin { at: Coordinate = 0, to: Pinned = 0 }
 
 // The pins are in order, both in the design and on the grid.
 pub type Warp { pub readonly size: FontSize, pins: Bounded<Pin, max_pins> }
@@ -62,7 +64,7 @@ pub fn Warp.pin(edit self, at: Coordinate, to: Target) -> Bool {
   }
 
   if @pins.items().get(index) is some(above) and above.to < to { return false }
-  @pins.insert(index, Pin { at, to })
+  @pins.insert(index, Pin { at, to: Pinned(to) })
 }
 
 // Returns a warp that stretches a span evenly, and keeps its ends where they are.

@@ -49,6 +49,20 @@ static void crowded_stems(void) {
   }
 }
 
+// Many twins above and below a letter of many curves, which all have to be weighed, fitted again
+// and kept clear of it.
+static void crowded_accents(void) {
+  for (int i = 0; i < 30; i++) box(i * 260, 0, i * 260 + 60 + 5 * i, 1500);
+  for (int i = 0; i < 60; i++) {
+    int x = i / 2 * 250, y = i % 2 * 700 + i % 7;
+    box(x, 1510 + y, x + 150, 2100 + y);
+    box(x, -600 - y, x + 150, -10 - y);
+  }
+  move_to(-400, 0);
+  for (int i = 1; i < 420; i++) line_to(-400 + i * 31 % 200, i % 2 * 250);
+  line_to(-400, 0);
+}
+
 static double time_draw(const glyphs_Font *font, int glyph, int size) {
   glyphs_Request request = {.glyph = glyph, .size = size, .snap = true};
   clock_t start = clock();
@@ -112,6 +126,7 @@ int main(void) {
   time_glyph("a tall zigzag", tall_zigzag);
   time_glyph("a tangle", tangle);
   time_glyph("crowded stems", crowded_stems);
+  time_glyph("crowded accents", crowded_accents);
   time_largest_font();
   time_sample_font(16);
   time_sample_font(48);
