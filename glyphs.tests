@@ -343,7 +343,7 @@ test "an E and its mirror image have the same bars, with any serifs and at any s
 }
 
 // A serif's length, and how far it sticks out past each side of its stroke.
-data Serif { length: Int where 0 <= it <= 400, low: Flare, high: Flare }
+data Serif { length: Int where 0 <= it <= 900, low: Flare, high: Flare }
 type Flare = Int where -30 <= it <= 30
 type TextSize = Int where 12 * 64 <= it <= 96 * 64
 
@@ -357,13 +357,13 @@ test "no serif changes how thick its stroke is" (
   for i, (nudge, first, last) in strokes {
     low = 1100 * i + nudge
     boxes.push((400 - first.length, low - first.low, 400, low + width + first.high))
-    boxes.push((400, low, 1000, low + width))
-    boxes.push((1000, low - last.low, 1000 + last.length, low + width + last.high))
+    boxes.push((400, low, 1800, low + width))
+    boxes.push((1800, low - last.low, 1800 + last.length, low + width + last.high))
   }
 
   contours = boxes.map(((a, b, c, d)) => if is_level { box(a, b, c, d) } else { box(b, a, d, c) })
   bitmap = Face { upright_stem: usual, level_stem: usual }.draw(contours, size)
-  line = if is_level { bitmap.column_at(700, size) } else { bitmap.row_at(700, size) }
+  line = if is_level { bitmap.column_at(1100, size) } else { bitmap.row_at(1100, size) }
   expect_solid(line, 2, if usual == 0 { width } else { usual }, size)
 }
 
@@ -380,6 +380,11 @@ test "matching strokes that are nearly in line are equally thick, and solid" (
 
   bitmap = drawn([bars], size)
   for x in [450, 1600] { expect_solid(bitmap.column_at(x, size), 1, 160, size) }
+}
+
+test "a bar is snapped with a longer one that a guide has pulled aside" {
+  bitmap = drawn([[box(0, 3, 900, 180), box(1200, 20, 2000, 180)]], 5900)
+  expect_solid(bitmap.column_at(1600, 5900), 1, 160, 5900)
 }
 
 test "no serif changes a round stroke that it's in line with" (flare: Flare, size: TextSize) {

@@ -176,7 +176,12 @@ fn refined(subject: Subject, skipped: Skipped, warp: Warp) -> Warp {
   var best = warp
   for other in subject.judgment.others.items() {
     if subject.judgment.stems.items().any(stem => follows(other, stem)) { continue }
-    best = with_mark(subject, Mark.of_stem(other, skipped, subject.style, subject.size), best)
+    var mark = Mark.of_stem(other, skipped, subject.style, subject.size)
+    for stem in subject.judgment.stems.items() {
+      if stem.family == other.family { mark.allow_flush(stem.span, best) }
+    }
+
+    best = with_mark(subject, mark, best)
   }
 
   style = subject.style else return best

@@ -5,7 +5,7 @@ import ./font { Style }
 import ./geometry { Moderate, Span }
 import ./guides { GuideKind, guided }
 import ./stems { Family, Stem }
-import ./survey { End }
+import ./survey { End, same_place }
 import ./warp { FontSize, Position, Target, Warp, nearest_pixel, pixel, scaled }
 
 // A bit for each family of stems that skips snapping.
@@ -76,6 +76,16 @@ pub fn Mark.hold_to_guide(edit self, is_last_resort: Bool) {
     @places.truncate(2)
   } else {
     @places.truncate(1)
+  }
+}
+
+// Adds a last place, flush with a stem that has been pinned, if the two nearly share a side. A
+// guide may have pulled that stem past all of the mark's own places.
+pub fn Mark.allow_flush(edit self, stem: Span, warp: Warp) {
+  if (Int(@span.low) - stem.low).abs() <= same_place {
+    _ = @places.push(warp.position(stem.low))
+  } else if (Int(@span.high) - stem.high).abs() <= same_place {
+    _ = @places.push(warp.position(stem.high) - @thickness)
   }
 }
 

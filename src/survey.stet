@@ -16,7 +16,7 @@ pub const curve_tolerance = em / 2048
 const max_stroke_width = em / 4
 
 // A stroke's sides may drift this far as it curves or tapers.
-const same_place = em / 100
+pub const same_place = em / 100
 
 // A glyph with more than these is too intricate to snap.
 pub const max_runs = 32
