@@ -3,10 +3,6 @@
 ## Open questions
 - **Which part of a glyph is the letter?** A font doesn't say. Here it's the tallest band of ink. All that's above it counts as one accent, and all that's below it as another.
 - **Does an accent that's snapped by itself still match its letter's stems?** Only through the font's usual width, as another glyph would.
-- **What if equal stems and an open hole can't both be had?** The hole wins. Matching stems first give up whole pixels together, and stay equal. If even that would close a gap, no strokes are judged to match in that direction, and the glyph keeps its designed shape there.
-- **When is a hole closed, in grayscale?** Here, when it loses more than an eighth of its light, measured across or up and down. A slanting gap about a pixel wide, as between the strokes of ő's accent, can pass both ways and still come out darker at an odd size. Ruling that out would mean drawing each glyph twice and comparing the pixels.
-- **Do stems match across glyphs?** A font names its usual stem widths, and stems near those get the same number of pixels in every glyph. But a glyph that has to skip snapping does so alone, so at tiny sizes its stems can be lighter than its neighbors'.
-- **Is "whatever size" unlimited?** A glyph's time and bitmap need a limit, so sizes run from 1 to 1,024 pixels to the em. That's 245 points at 300 dpi.
 
 ## Rules that must always hold
 1. No font can crash my reader.
@@ -18,6 +14,8 @@
 7. Snapping never loses a piece of an accent, or makes twin dots lopsided. An open hole wins over equal dots.
 
 ## Other rules
+- An open hole wins over equal stems. Matching stems first give up whole pixels together, and stay equal. If even that would close a gap, the glyph keeps its designed shape on that axis.
+- Stems near the font's usual width get the same number of pixels in every glyph. But a glyph that has to skip snapping does so alone, so at tiny sizes it can be lighter than its neighbors.
 - A glyph with a bad component is refused too. The library draws nothing in its place, and leaves that to the caller.
 - A font with a damaged header is refused whole.
 - A stem is a vertical or horizontal stroke up to a quarter of an em thick. Diagonals and italic stems aren't snapped.

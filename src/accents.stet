@@ -34,7 +34,7 @@ pub fn protect(outline: Outline, style: Style, edit grid: Grid, edit sweep: Swee
     if own_warp(outline, heights, style, grid, edit sweep) is some(x) {
       grid.accents[index] = Accent { heights, x }
     } else if not keeps_pieces(outline, heights, grid.x) {
-      // Only the design has every piece and keeps them clear.
+      // An open gap wins over equal twins. But a piece can't be lost, so the glyph skips snapping.
       grid.x = Warp.new(grid.x.size)
       grid.accents = [none, none]
       return
