@@ -2,7 +2,6 @@
 // stretch whatever is in the same columns, so an accent that they'd spoil gets a warp of its own.
 // The letter's stays as it was, and the bare paper between them means that there's no seam.
 
-import hint
 import ./bands
 import ./bounded { Bounded }
 import ./fit { Subject, stays_visible }
@@ -22,7 +21,6 @@ const shifts: [i8; 9] = [0, -1, 1, -2, 2, -3, 3, -4, 4]
 
 // `grid` has been fitted to the whole glyph.
 pub fn protect(outline: Outline, style: Style, edit grid: Grid, edit sweep: Sweep) {
-  hint.no_inline()  // Here and below, this keeps large frames from adding up on the stack.
   all = bands.accents(outline)
   for index, heights in all.items() {
     if is_intact(outline, heights, grid.x, grid.y, edit sweep) { continue }
@@ -45,7 +43,6 @@ pub fn protect(outline: Outline, style: Style, edit grid: Grid, edit sweep: Swee
 // Twins at different heights can be lopsided by the pins on the y axis. So this stretches each band
 // of an accent evenly. Returns none if that would close a gap.
 fn evened(outline: Outline, heights: Span, y: Warp, edit sweep: Sweep) -> Warp? {
-  hint.no_inline()
   var warp = y
   all = bands.of(outline)
   for band in all.items() {
@@ -59,7 +56,6 @@ fn evened(outline: Outline, heights: Span, y: Warp, edit sweep: Sweep) -> Warp? 
 // Snaps an accent by itself, or else keeps its designed widths. Returns none if either would crowd
 // its letter.
 fn own_warp(outline: Outline, heights: Span, style: Style, grid: Grid, edit sweep: Sweep) -> Warp? {
-  hint.no_inline()
   plain = Warp.new(grid.x.size)
   designed = clearances(outline, heights, plain, plain, plain)
   var needed = clearances(outline, heights, grid.x, grid.x, grid.y)
