@@ -18,7 +18,10 @@ type Weight = Int where -(1 << 48) <= it <= 1 << 48
 // Its weights are its areas in the design and on the grid.
 data Piece { heights: Span = Span {}, designed: Weight = 0, snapped: Weight = 0 }
 
+// A piece with no weight has no heights either. That's what a ring finds where it closes, since it
+// stands on itself twice.
 fn Piece.joined(self, other: Piece) -> Piece? {
+  if other.designed == 0 { return self }
   Piece {
     heights: @heights.joined(other.heights),
     designed: try Weight.of(@designed + other.designed),

@@ -34,3 +34,15 @@ test "strokes that meet, at the top or the bottom, are one piece" {
     (-50, together),
   ])))
 }
+
+fn ring(left: Int, bottom: Int) -> List<Contour> {
+  [
+    oval(left, bottom, left + 200, bottom + 200),
+    oval(left + 150, bottom + 50, left + 50, bottom + 150),
+  ]
+}
+
+test "rings are twins if they're side by side, even at different heights" {
+  rise = each(0, 60, 180, 210)
+  expect are_even_when_stretched(ring(-300, 100) + ring(100, 100 + rise)) == (rise > 200)
+}
