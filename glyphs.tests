@@ -580,3 +580,61 @@ test "twin dots are alike even if one stands a little higher" {
   dots: List<Contour> = [oval(100, 1636, 334, 1870), oval(900, 1636 + rise, 1134, 1870 + rise)]
   expect_twins_across(serif.draw(serif_o() + dots, size).column_inks(1300, 2400, size))
 }
+
+data Rings {
+  is_round: Bool,
+  width: Int where 150 <= it <= 500,
+  height: Int where 150 <= it <= 500,
+  wall: Int where 20 <= it <= 200,
+  // How much higher the right one stands, as a percentage of its height.
+  rise: Int where -90 <= it <= 90,
+  left: Int where 0 <= it <= 600,
+  lift: Nudge,
+  is_below: Bool,
+}
+
+// Returns how thick the walls are, which leaves room for a hole.
+fn Rings.thickness(self) -> Int { min(@wall, min(@width, @height) / 2 - 10) }
+
+// Draws two rings with a squared o, and returns the ink in each.
+fn Rings.inks(self, size: Int) -> List<Int> {
+  shape: Shape = if @is_round { :dot } else { :square }
+  wall = @thickness()
+  var contours: List<Contour> = [box(200, 0, 1084, 1063), box(900, 120, 384, 943)]
+  (pitch, base) = (@width + 5 * 2048 * 64 / size, @lift + if @is_below { -2200 } else { 2200 })
+  for i in 0..2 {
+    (left, bottom) = (@left + i * pitch, base + i * @rise * @height / 100)
+    contours.push(shape.at(left, bottom, @width, @height))
+    contours.push(
+      shape.at(left + @width - wall, bottom + wall, 2 * wall - @width, @height - 2 * wall)
+    )
+  }
+
+  bitmap = serif.draw(contours, size)
+  columns = bitmap.column_inks(base - 1000, base + 1600, size)
+  parting = (@left + (@width + pitch) / 2) * size / 64 / 2048 - bitmap.metrics.left
+  [columns[..parting].sum(), columns[parting..].sum()]
+}
+
+test "twin rings are alike, at any heights" (rings: Rings, size: AccentSize) {
+  // Walls under half a pixel thick meet too few of the raster's lines, even without snapping.
+  if rings.rise != 0 and rings.thickness() * size < 1024 * 64 { return }
+
+  expect_twins(rings.inks(size))
+}
+
+test "twin rings that once came out lopsided are alike" {
+  (is_round, width, height, wall, rise, left, lift, size) = each(
+    (false, 266, 255, 79, 87, 0, 0, 1918),
+    // Stretching these evenly would shut their holes.
+    (true, 255, 181, 68, 87, 363, 0, 1088),
+    // These have walls that are only a few slices thick.
+    (false, 150, 150, 21, 58, 0, 267, 3170),
+    // A sliver of these is stretched over a whole pixel.
+    (true, 340, 284, 132, -10, 0, 0, 925),
+    (true, 498, 210, 21, 10, 6, 0, 4981),
+  )
+
+  rings = Rings { is_round, width, height, wall, rise, left, lift, is_below: each(false, true) }
+  expect_twins(rings.inks(size))
+}

@@ -19,13 +19,16 @@ import ./warp { Warp, pixel }
 // pixel.
 const shifts: [i8; 9] = [0, -1, 1, -2, 2, -3, 3, -4, 4]
 
+// How far it may move up or down, away from its letter, in pixels.
+const max_lift = 2
+
 // `grid` has been fitted to the whole glyph.
 pub fn protect(outline: Outline, style: Style, edit grid: Grid, edit sweep: Sweep) {
   all = bands.accents(outline)
   for index, heights in all.items() {
     if is_intact(outline, heights, grid.x, grid.y, edit sweep) { continue }
     if not twins.are_even(outline, heights, Warp.new(grid.x.size), grid.y, edit sweep)
-        and evened(outline, heights, grid.y, edit sweep) is some(y) {
+        and unpinned(outline, heights, style, grid.y, edit sweep) is some(y) {
       grid.y = y
     }
 
@@ -40,17 +43,38 @@ pub fn protect(outline: Outline, style: Style, edit grid: Grid, edit sweep: Swee
   }
 }
 
-// Twins at different heights can be lopsided by the pins on the y axis. So this stretches each band
-// of an accent evenly. Returns none if that would close a gap.
-fn evened(outline: Outline, heights: Span, y: Warp, edit sweep: Sweep) -> Warp? {
+// Twins at different heights can be lopsided by the pins on the y axis, so this takes an accent's
+// pins away. Returns none if that would close a gap, or do any other harm.
+fn unpinned(outline: Outline, heights: Span, style: Style, y: Warp, edit sweep: Sweep) -> Warp? {
+  subject = Subject.of(try Survey.of(outline, :y, edit sweep), :y, style, y.size)
+  letter = try bands.letter(outline)
+  if evened(outline, heights, y) is some(warp) and fit.is_sound_within(subject, warp, letter) {
+    return warp
+  }
+
+  // Whole pixels from where it was designed, an accent has the gaps that it has without snapping.
+  // The letter's side is pinned first, so that it doesn't follow.
+  (side, away) = if heights.low > letter.high { (letter.high, pixel) } else { (letter.low, -pixel) }
+  held = try y.evened(Span { low: side, high: side })
+  for lift in 0..=max_lift {
+    if held.released(heights, lift * away) is some(warp)
+        and fit.is_sound_within(subject, warp, letter) {
+      return warp
+    }
+  }
+
+  none
+}
+
+// Stretches each band of an accent evenly.
+fn evened(outline: Outline, heights: Span, y: Warp) -> Warp? {
   var warp = y
   all = bands.of(outline)
   for band in all.items() {
     if heights.contains(band) { warp = try warp.evened(band) }
   }
 
-  survey = try Survey.of(outline, :y, edit sweep)
-  if survey.gaps.items().all(gap => stays_open(gap, warp)) { warp } else { none }
+  warp
 }
 
 // Snaps an accent by itself, or else keeps its designed widths. Returns none if either would crowd

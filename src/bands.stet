@@ -23,14 +23,16 @@ pub fn of(outline: Outline) -> Bounded<Span, max_contours> {
   bands
 }
 
-// Returns the heights of all that's below the letter, and of all that's above it. The letter is the
-// tallest band.
+// Returns the letter's heights, or none if the glyph is blank. The letter is the tallest band.
+pub fn letter(outline: Outline) -> Span? { of(outline).items().max_by(band => band.width()) }
+
+// Returns the heights of all that's below the letter, and of all that's above it.
 pub fn accents(outline: Outline) -> Bounded<Span, 2> {
   list = of(outline)
   bands = list.items()
   var found = Bounded<Span, 2>.new(Span {})
-  letter = bands.find_max_by(band => band.width()) else return found
-  if letter > 0 { found.add(bands[0].joined(bands[letter - 1])) }
-  if letter + 1 < bands.size { found.add(bands[letter + 1].joined(bands[bands.size - 1])) }
+  tallest = bands.find_max_by(band => band.width()) else return found
+  if tallest > 0 { found.add(bands[0].joined(bands[tallest - 1])) }
+  if tallest + 1 < bands.size { found.add(bands[tallest + 1].joined(bands[bands.size - 1])) }
   found
 }

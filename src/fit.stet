@@ -5,7 +5,7 @@ import sorted
 import ./bounded { Bounded }
 import ./font { Style }
 import ./gaps { is_unharmed, stays_open }
-import ./geometry { Axis, Span, font_unit }
+import ./geometry { Axis, Span, font_unit, reach }
 import ./marks { Mark, Skipped, all_skipped, family_bit, space_evenly }
 import ./stems { Family, Judgment, Stem, judge }
 import ./survey { Survey, max_ends, max_strokes }
@@ -68,12 +68,19 @@ pub fn fit(subject: Subject) -> Warp? {
 
 // Gaps stay open, matching stems are equally thick, and no stroke or contour fades away.
 fn is_sound(subject: Subject, warp: Warp) -> Bool {
+  is_sound_within(subject, warp, Span { low: -reach, high: reach })
+}
+
+// The same, except that only the stems within `stretch` have to be equally thick.
+pub fn is_sound_within(subject: Subject, warp: Warp, stretch: Span) -> Bool {
   stems = subject.judgment.stems.items()
   warp.size == subject.size
     and subject.survey.gaps.items().all(gap => stays_open(gap, warp))
-    and stems.all(
-      a => stems.all(b => a.family != b.family or warp.width(a.span) == warp.width(b.span))
-    )
+    and stems.all(a => stems.all(b => {
+      a.family != b.family
+        or not (stretch.contains(a.span) and stretch.contains(b.span))
+        or warp.width(a.span) == warp.width(b.span)
+    }))
     and subject.survey.strokes.items().all(stroke => stays_visible(stroke.span, warp))
     and subject.survey.extents.items().all(extent => stays_visible(extent, warp))
     and not subject.survey.middles.items().any(middle => is_flattened(middle, warp))

@@ -81,7 +81,7 @@ pub fn fill(outline: Outline, grid: Grid, frame: Frame, edit sweep: Sweep, edit 
 }
 
 // Curves are followed to within a 32nd of a pixel.
-fn tolerance(size: FontSize) -> Tolerance { em * 64 / size / 32 }
+pub fn tolerance(size: FontSize) -> Tolerance { em * 64 / size / 32 }
 
 // The coverage of a row of pixels, kept as the change from each pixel to the next, so that a long
 // run costs no more than a short one. A change may be negative, so these numbers wrap.

@@ -4,7 +4,8 @@
 import ./bounded { Bounded }
 import ./geometry { Coordinate, Span, em }
 import ./outline { Outline }
-import ./survey { curve_tolerance, max_runs }
+import ./raster { tolerance }
+import ./survey { max_runs }
 import ./sweep { Sweep }
 import ./warp { Warp }
 
@@ -63,16 +64,20 @@ fn weigh(
   y: Warp,
   edit sweep: Sweep,
 ) -> [Piece; max_pieces]? {
-  sweep.start(outline, :x, curve_tolerance)
+  // These are the edges that will be drawn. A finer curve can weigh much more once it's stretched.
+  sweep.start(outline, :x, tolerance(x.size))
 
   var pieces = [Piece {}; max_pieces], used: u8 = 0
   var below = Runs.new(Run {}), runs = Runs.new(Run {})
-  for low in Int(heights.low)..heights.high by slice_height {
-    slice = Span { low: Coordinate(low), high: Coordinate(min(low + slice_height, heights.high)) }
+  var low = heights.low, limit = heights.low
+  while low < heights.high {
+    if limit <= low { limit = next_break(outline, y, low, heights.high) }
+    slice = Span { low, high: Coordinate(min(Int(low) + slice_height, limit)) }
+    low = slice.high
     below = copy runs
     runs.clear()
     var has_room = true
-    sweep.each_run(low + slice.width() / 2, span => {
+    sweep.each_run(slice.low + slice.width() / 2, span => {
       if not runs.push(Run { span }) { has_room = false }
     })
 
@@ -103,6 +108,22 @@ fn weigh(
   }
 
   pieces
+}
+
+// Returns the next height at which a contour begins or ends, or there's a pin. No slice crosses
+// one, since pins may stretch a thin wall, or a sliver of a curve, over a whole pixel.
+fn next_break(outline: Outline, y: Warp, low: Coordinate, top: Coordinate) -> Coordinate {
+  require low < top
+  claim low < result <= top
+
+  var next = top
+  if y.pin_above(low) is some(pin) and pin < next { next = pin }
+  for contour in outline.contours.items() {
+    if low < contour.y.low < next { next = contour.y.low }
+    if low < contour.y.high < next { next = contour.y.high }
+  }
+
+  next
 }
 
 fn rename(edit runs: [Run], from: PieceIndex, to: PieceIndex) {

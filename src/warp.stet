@@ -69,21 +69,34 @@ pub fn Warp.pin(edit self, at: Coordinate, to: Target) -> Bool {
 
 // Returns a warp that stretches a span evenly, and keeps its ends where they are.
 pub fn Warp.evened(self, span: Span) -> Warp? {
+  @with_ends(span, @position(span.low), @position(span.high))
+}
+
+// Returns a warp that puts a span where it is without snapping, and then moves it.
+pub fn Warp.released(self, span: Span, distance: Target) -> Warp? {
+  @with_ends(span, scaled(span.low, @size) + distance, scaled(span.high, @size) + distance)
+}
+
+// Replaces the pins in a span with one at each of its ends.
+fn Warp.with_ends(self, span: Span, low: Int, high: Int) -> Warp? {
   var warp = Warp.new(@size)
   for pin in @pins.items() {
     if not span.low <= pin.at <= span.high and not warp.pin(pin.at, pin.to) { return none }
   }
 
-  for end in [span.low, span.high] {
-    if not warp.pin(end, try Target.of(@position(end))) { return none }
-  }
-
+  if not warp.pin(span.low, try Target.of(low)) { return none }
+  if not warp.pin(span.high, try Target.of(high)) { return none }
   warp
 }
 
 // Returns how many pins are at or below a coordinate.
 fn Warp.pins_up_to(self, at: Coordinate) -> Int {
   @pins.items().find_where(pin => pin.at > at) else @pins.size
+}
+
+// Returns the nearest coordinate above this one that's pinned.
+pub fn Warp.pin_above(self, at: Coordinate) -> Coordinate? {
+  @pins.items().first_where(pin => pin.at > at)?.at
 }
 
 // Returns where a coordinate of the design is on the grid.

@@ -40,3 +40,12 @@ test "an evened span loses its pins, and nothing outside it moves" {
   expect [0, 100, 200, 300, 400].map(at => evened.position(Coordinate(at)))
     == [0, 200, 300, 400, 400]
 }
+
+test "a released span has its designed width, and the other pins hold" {
+  var warp = Warp.new(ten_pixels)
+  expect warp.pin(0, 100) and warp.pin(3 * em / 2, 11 * pixel)
+  released = try warp.released(Span { low: em, high: 2 * em }, pixel)
+  expect [0, em, 3 * em / 2, 2 * em].map(at => released.position(Coordinate(at)))
+    == [100, 11 * pixel, 16 * pixel, 21 * pixel]
+  expect warp.released(Span { low: em, high: 2 * em }, -10 * pixel) is none
+}
