@@ -638,3 +638,95 @@ test "twin rings that once came out lopsided are alike" {
   rings = Rings { is_round, width, height, wall, rise, left, lift, is_below: each(false, true) }
   expect_twins(rings.inks(size))
 }
+
+// A u whose right leg may be shorter, with two pieces just above its left leg's top.
+data Crowded {
+  nudge: Nudge,
+  width: Int where 100 <= it <= 350,
+  right: Int where 900 <= it <= 1200,
+  right_top: Int where 700 <= it <= 1063,
+  is_round: Bool,
+  piece_width: Int where 150 <= it <= 350,
+  piece_height: Int where 150 <= it <= 350,
+  left: Int where -300 <= it <= 600,
+  lift: Int where 2 <= it <= 200,
+  spread: Int where 80 <= it <= 580,
+}
+
+fn Crowded.contours(self) -> List<Contour> {
+  (inner, outer) = (@nudge + @width, @right + @width)
+  letter = polygon([
+    (@nudge, 0),
+    (outer, 0),
+    (outer, @right_top),
+    (@right, @right_top),
+    (@right, 120),
+    (inner, 120),
+    (inner, 1063),
+    (@nudge, 1063),
+  ])
+  shape: Shape = if @is_round { :dot } else { :square }
+  [letter] + [@left, @left + @piece_width + @spread].map(
+    left => shape.at(left, 1063 + @lift, @piece_width, @piece_height)
+  )
+}
+
+// Returns the most separate pieces, at any level of gray, that stand out from it by `contrast`.
+fn Bitmap.piece_count(self, contrast: Int, steps: [(Int, Int)]) -> Int {
+  Metrics { width, height, .. } = @metrics
+  var most = 0
+  for level in 1..=255 - contrast by 8 {
+    var seen = List.filled(@pixels.size, false), count = 0
+    for start in 0..@pixels.size {
+      var pending: List<(Int, Int)> = [(start % width, start / width)], darkest = 0
+      while pending.pop() is some((x, y)) {
+        if not (0 <= x < width and 0 <= y < height) { continue }
+        index = y * width + x
+        if replace(edit seen[index], true) or @pixels[index] < level { continue }
+        darkest = max(darkest, Int(@pixels[index]))
+        for (right, down) in steps { pending.push((x + right, y + down)) }
+      }
+
+      count += Int(darkest >= level + contrast)
+    }
+
+    most = max(most, count)
+  }
+
+  most
+}
+
+const sides: List<(Int, Int)> = [(1, 0), (-1, 0), (0, 1), (0, -1)]
+const sides_and_corners = sides + [(1, 1), (-1, 1), (1, -1), (-1, -1)]
+
+fn Crowded.expect_apart(self, size: Int, steps: [(Int, Int)]) {
+  expect serif.draw(@contours(), size).piece_count(64, steps)
+    >= serif.draw(@contours(), size, false).piece_count(192, sides_and_corners)
+}
+
+type SmallSize = Int where 6 * 64 <= it <= 24 * 64
+
+test "a piece that's plainly apart from its letter stays apart" (
+  crowded: Crowded,
+  size: SmallSize,
+) {
+  // Gaps are kept open along each axis, so the slanting one at a round piece's corner may darken.
+  crowded.expect_apart(size, if crowded.is_round { sides } else { sides_and_corners })
+}
+
+test "a piece stays apart from a short leg, though the letter's box is nearer to it" {
+  crowded = Crowded {
+    nudge: 0,
+    width: 100,
+    right: 905,
+    right_top: 1012,
+    is_round: true,
+    piece_width: 166,
+    piece_height: 192,
+    left: 500,
+    lift: 2,
+    spread: 80,
+  }
+
+  crowded.expect_apart(1196, sides_and_corners)
+}

@@ -3,12 +3,12 @@
 // The letter's stays as it was, and the bare paper between them means that there's no seam.
 
 import ./bands
-import ./bounded { Bounded }
+import ./clearance
 import ./fit { Subject, stays_visible }
 import ./font { Style }
-import ./gaps { lightest, stays_open }
-import ./geometry { Bounds, Span }
-import ./outline { Outline, max_contours }
+import ./gaps { stays_open }
+import ./geometry { Span }
+import ./outline { Outline }
 import ./raster { Accent, Grid }
 import ./survey { Survey }
 import ./sweep { Sweep }
@@ -25,22 +25,47 @@ const max_lift = 2
 // `grid` has been fitted to the whole glyph.
 pub fn protect(outline: Outline, style: Style, edit grid: Grid, edit sweep: Sweep) {
   all = bands.accents(outline)
-  for index, heights in all.items() {
-    if is_intact(outline, heights, grid.x, grid.y, edit sweep) { continue }
-    if not twins.are_even(outline, heights, Warp.new(grid.x.size), grid.y, edit sweep)
+  if all.items().all(heights => suits(outline, heights, grid.x, grid, edit sweep)) { return }
+
+  plain = Warp.new(grid.x.size)
+  for heights in all.items() {
+    if not twins.are_even(outline, heights, plain, grid.y, edit sweep)
         and unpinned(outline, heights, style, grid.y, edit sweep) is some(y) {
       grid.y = y
     }
+  }
 
-    if own_warp(outline, heights, style, grid, edit sweep) is some(x) {
+  for index, heights in all.items() {
+    if not suits(outline, heights, grid.x, grid, edit sweep)
+        and own_warp(outline, heights, style, grid, edit sweep) is some(x) {
       grid.accents[index] = Accent { heights, x }
-    } else if not keeps_pieces(outline, heights, grid.x) {
-      // An open gap wins over equal twins. But a piece can't be lost, so the glyph skips snapping.
-      grid.x = Warp.new(grid.x.size)
-      grid.accents = [none, none]
-      return
     }
   }
+
+  // An open gap wins over equal twins. But a piece can't be lost or merge with its letter, so the
+  // glyph skips snapping across, and then up and down if that isn't enough.
+  if are_safe(outline, all.items(), grid) { return }
+  grid.x = plain
+  grid.accents = [none, none]
+  if not are_safe(outline, all.items(), grid) { grid.y = plain }
+}
+
+fn are_safe(outline: Outline, accents: [Span], grid: Grid) -> Bool {
+  accents.all(heights => is_safe(outline, heights, grid.x_at(heights.low), grid))
+}
+
+// Returns true if the accent at `heights` may be drawn with `x` as its warp across.
+fn is_safe(outline: Outline, heights: Span, x: Warp, grid: Grid) -> Bool {
+  keeps_pieces(outline, heights, x) and clearance.is_kept(outline, heights, x, grid.x, grid.y)
+}
+
+fn suits(outline: Outline, heights: Span, x: Warp, grid: Grid, edit sweep: Sweep) -> Bool {
+  is_safe(outline, heights, x, grid) and twins.are_even(outline, heights, x, grid.y, edit sweep)
+}
+
+fn keeps_pieces(outline: Outline, heights: Span, x: Warp) -> Bool {
+  outline.contours.items()
+    .all(contour => not heights.contains(contour.y) or stays_visible(contour.x.middle_half(), x))
 }
 
 // Twins at different heights can be lopsided by the pins on the y axis, so this takes an accent's
@@ -80,91 +105,18 @@ fn evened(outline: Outline, heights: Span, y: Warp) -> Warp? {
 // Snaps an accent by itself, or else keeps its designed widths. Returns none if either would crowd
 // its letter.
 fn own_warp(outline: Outline, heights: Span, style: Style, grid: Grid, edit sweep: Sweep) -> Warp? {
-  plain = Warp.new(grid.x.size)
-  designed = clearances(outline, heights, plain, plain, plain)
-  var needed = clearances(outline, heights, grid.x, grid.x, grid.y)
-  for index, edit light in needed { light = min(light, designed[index] - designed[index] / 8) }
-
   subject = Subject.of(try Survey.of(outline, :x, edit sweep, heights), :x, style, grid.x.size)
-  if fit.fit(subject) is some(snapped)
-      and is_intact(outline, heights, snapped, grid.y, edit sweep)
-      and meets(clearances(outline, heights, snapped, grid.x, grid.y), needed) {
+  if fit.fit(subject) is some(snapped) and suits(outline, heights, snapped, grid, edit sweep) {
     return snapped
   }
 
   for quarters in shifts {
     shifted = Warp.shifted(grid.x.size, Int(quarters) * pixel / 4)
     if subject.survey.gaps.items().all(gap => stays_open(gap, shifted))
-        and meets(clearances(outline, heights, shifted, grid.x, grid.y), needed) {
+        and is_safe(outline, heights, shifted, grid) {
       return shifted
     }
   }
 
   none
-}
-
-fn is_intact(outline: Outline, heights: Span, x: Warp, y: Warp, edit sweep: Sweep) -> Bool {
-  keeps_pieces(outline, heights, x) and twins.are_even(outline, heights, x, y, edit sweep)
-}
-
-fn keeps_pieces(outline: Outline, heights: Span, x: Warp) -> Bool {
-  outline.contours.items()
-    .all(contour => not heights.contains(contour.y) or stays_visible(contour.x.middle_half(), x))
-}
-
-// For each contour of an accent, how light the space is between it and the rest of its glyph, where
-// they're closest. That may be sideways, as between the dots and the stem of an ï.
-type Clearances = [u16; max_contours]
-
-fn meets(actual: Clearances, needed: Clearances) -> Bool {
-  for index, light in actual {
-    if light < needed[index] { return false }
-  }
-
-  true
-}
-
-fn clearances(
-  outline: Outline,
-  heights: Span,
-  accent_x: Warp,
-  letter_x: Warp,
-  y: Warp,
-) -> Clearances {
-  var pieces = Bounded<Area, max_contours>.new(Area {})
-  for contour in outline.contours.items() {
-    if heights.contains(contour.y) { pieces.add(Area.of(contour, accent_x, y)) }
-  }
-
-  var least = [u16(pixel); max_contours]
-  for each in outline.curves.items() {
-    bounds = each.curve.bounds()
-    if heights.contains(bounds.y) { continue }
-    area = Area.of(bounds, letter_x, y)
-    for index, piece in pieces.items() {
-      least[index] = u16(min(Int(least[index]), piece.light_between(area)))
-    }
-  }
-
-  least
-}
-
-// A box on the grid.
-data Area { left: Side = 0, right: Side = 0, bottom: Side = 0, top: Side = 0 }
-type Side = i32 where -(1 << 23) <= it <= 1 << 23
-
-fn Area.of(bounds: Bounds, x: Warp, y: Warp) -> Area {
-  Area {
-    left: Side(x.position(bounds.x.low)),
-    right: Side(x.position(bounds.x.high)),
-    bottom: Side(y.position(bounds.y.low)),
-    top: Side(y.position(bounds.y.high)),
-  }
-}
-
-fn Area.light_between(self, other: Area) -> Int {
-  max(
-    lightest(min(@right, other.right), max(@left, other.left)),
-    lightest(min(@top, other.top), max(@bottom, other.bottom)),
-  )
 }

@@ -29,7 +29,7 @@ pub data Accent { heights: Span, x: Warp }
 pub data Grid { x: Warp, y: Warp, accents: [Accent?; 2] = [none, none] }
 
 // Returns the warp across the design at a height.
-fn Grid.x_at(self, height: Int) -> read Warp {
+pub fn Grid.x_at(self, height: Int) -> read Warp {
   for each in @accents {
     if each is some(accent) and accent.heights.low <= height <= accent.heights.high {
       return accent.x
