@@ -2,16 +2,14 @@
 
 must not panic
 
-import ./src/accents
-import ./src/fit { Subject }
-import ./src/font { Font, Style }
-import ./src/geometry { Axis, font_unit }
+import ./src/font { Font }
+import ./src/geometry { font_unit }
 import ./src/outline { Outline }
 import ./src/problem { Problem }
 import ./src/raster { Frame, Grid }
-import ./src/survey { Survey }
+import ./src/snapping
 import ./src/sweep { Sweep }
-import ./src/warp { FontSize, Warp, nearest_pixel, pixel, scaled }
+import ./src/warp { FontSize, nearest_pixel, pixel, scaled }
 
 pub data Request {
   // The number that `Font.find` gave.
@@ -70,6 +68,10 @@ export fn Renderer.measure(edit self, font: Font, request: Request) -> Metrics f
   claim terminates
   claim never allocates
 
+  // Its answer depends only on the font and the request.
+  claim if succeeds { result == placement(font, request).metrics() }
+  claim if fails problem { placement(font, request) fails problem }
+
   @place(font, request).metrics()
 }
 
@@ -79,6 +81,16 @@ export fn Renderer.draw(edit self, font: Font, request: Request, edit pixels: [u
     fails Problem {
   claim terminates
   claim never allocates
+
+  // It refuses just what `measure` does, and a buffer that's too small for what `measure` says.
+  claim if placement(font, request) fails problem { fails problem }
+  claim if placement(font, request) returns placed {
+    if placed.metrics().width * placed.metrics().height > pixels.size {
+      fails :buffer_too_small
+    } else {
+      succeeds and result == placed.metrics()
+    }
+  }
 
   // A glyph that's refused leaves no mark.
   claim if fails { pixels == old pixels }
@@ -101,23 +113,34 @@ export fn Renderer.draw(edit self, font: Font, request: Request, edit pixels: [u
 // A glyph's place on the grid. The advance is in 256ths of a pixel.
 data Placed { grid: Grid, frame: Frame, advance: i32 }
 
-fn Renderer.place(edit self, font: Font, request: Request) -> Placed {
-  size = font_size(request.size)
-  @outline.load(font, request.glyph)
-  var grid = Grid { x: Warp.new(size), y: Warp.new(size) }
-  if request.snap {
-    if @snapped(:x, font.style, size) is some(warp) { grid.x = warp }
-    if @snapped(:y, font.style, size) is some(warp) { grid.y = warp }
-    accents.protect(@outline, font.style, edit grid, edit @sweep)
+// What a request comes to. This has no renderer, so no earlier call can affect it.
+spec fn placement(font: Font, request: Request) -> Placed fails Problem {
+  size = FontSize.of(request.size) else fail :bad_size
+  outline = Outline.of(font, request.glyph)
+  grid = if request.snap {
+    snapping.snap_afresh(outline, font.style, size)
+  } else {
+    Grid.plain(size)
   }
 
-  frame = grid.frame(@outline)
-  Placed { grid, frame, advance: scaled_units(@outline.advance, size) }
+  Placed { grid, frame: grid.frame(outline), advance: scaled_units(outline.advance, size) }
 }
 
-// Returns the warp that snaps one axis of the loaded glyph, or none if that has to be skipped.
-fn Renderer.snapped(edit self, axis: Axis, style: Style, size: FontSize) -> Warp? {
-  fit.fit(Subject.of(try Survey.of(@outline, axis, edit @sweep), axis, style, size))
+fn Renderer.place(edit self, font: Font, request: Request) -> Placed {
+  claim if succeeds { identical(result, placement(font, request)) }
+  claim if succeeds { identical(@outline, Outline.of(font, request.glyph)) }
+  claim if fails problem { placement(font, request) fails problem }
+
+  size = font_size(request.size)
+  @outline.load(font, request.glyph)
+  @sweep.wipe()
+  grid = if request.snap {
+    snapping.snap(@outline, font.style, size, edit @sweep)
+  } else {
+    Grid.plain(size)
+  }
+
+  Placed { grid, frame: grid.frame(@outline), advance: scaled_units(@outline.advance, size) }
 }
 
 fn Placed.metrics(self) -> Metrics {

@@ -730,3 +730,35 @@ test "a piece stays apart from a short leg, though the letter's box is nearer to
 
   crowded.expect_apart(1196, sides_and_corners)
 }
+
+// The last glyphs are refused, one of them after some of it has been read.
+fn mixed_font() -> List<u8> {
+  font_of(
+    [
+      Glyph { contours: serif_o() + serif_dots() },
+      Glyph { contours: serif_e(102) },
+      Glyph {},
+      Glyph { contours: bold_u(), components: [Component { glyph: 3 }] },
+    ],
+    serif,
+  )
+}
+
+data Call { glyph: u16 where it <= 4, size: ReadingSize, snap: Bool }
+type Calls = List<Call> where it.size <= 6
+
+test "a renderer that has been used draws what a new one does" (calls: Calls) {
+  bytes = mixed_font()
+  var renderer = Renderer.new(), pixels = [u8(99); 2048]
+  for Call { glyph, size, snap } in calls {
+    request = Request { glyph, size, snap }
+    metrics = renderer.draw(Font.open(bytes), request, edit pixels) catch problem {
+      expect problem == if glyph == 3 { Problem.contains_itself } else { :no_such_glyph }
+      expect glyph >= 3
+      continue
+    }
+
+    expect Bitmap { metrics, pixels: pixels[..metrics.width * metrics.height] }
+      == render(bytes, request)
+  }
+}

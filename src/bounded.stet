@@ -8,6 +8,20 @@ pub fn Bounded.items(self) -> edit [T] { @slots[..@size] }
 
 pub fn Bounded.clear(edit self) { @size = 0 }
 
+// Says that no slot past the items holds anything but `blank`.
+pub spec fn Bounded.is_tidy(self, blank: T) -> Bool {
+  every i in @size..n { identical(@slots[i], blank) }
+}
+
+// Clears the list, and leaves no trace of its items.
+pub fn Bounded.wipe(edit self, blank: T) {
+  claim @size == 0
+  claim if (old self).is_tidy(blank) { identical(self, Bounded<T, n>.new(blank)) }
+
+  @slots[..@size].fill(blank)
+  @size = 0
+}
+
 // Keeps at most the first `size` items.
 pub fn Bounded.truncate(edit self, size: Size) { @size = min(@size, size) }
 

@@ -29,6 +29,7 @@ pub type Outline {
   parts: Bounded<Part, max_parts> = Bounded.new(Part {}),
   length: Int where 0 <= it <= max_length = 0,
 }
+  claim @curves.is_tidy(PartCurve {}) and @contours.is_tidy(Bounds {}) and @parts.is_tidy(Part {})
 
 pub fn Outline.new() -> Outline { Outline {} }
 
@@ -39,13 +40,34 @@ pub fn Outline.bounds(self) -> Bounds? {
   bounds
 }
 
+// Returns a glyph's outline. Only claims use this, since an outline is too large for the stack.
+pub fn Outline.of(font: Font, glyph: u16) -> Outline fails Problem {
+  var outline = Outline.new()
+  outline.assemble(font, glyph)
+  outline
+}
+
 // Replaces the outline with a glyph's.
 pub fn Outline.load(edit self, font: Font, glyph: u16) fails Problem {
-  @curves.clear()
-  @contours.clear()
-  @parts.clear()
-  @length = 0
+  // What it held before makes no difference.
+  claim if succeeds { identical(self, Outline.of(font, glyph)) }
+  claim if fails problem { Outline.of(font, glyph) fails problem }
 
+  @wipe()
+  @assemble(font, glyph)
+}
+
+fn Outline.wipe(edit self) {
+  claim identical(self, Outline.new())
+
+  @curves.wipe(PartCurve {})
+  @contours.wipe(Bounds {})
+  @parts.wipe(Part {})
+  @advance = 0
+  @length = 0
+}
+
+fn Outline.assemble(edit self, font: Font, glyph: u16) fails Problem {
   // Reading a part queues its components, so no font can make this recurse or go on for long.
   @add_part(Part { glyph })
   for index in 0..max_parts {

@@ -28,6 +28,9 @@ pub data Accent { heights: Span, x: Warp }
 // Where the pixels lie on a glyph's design.
 pub data Grid { x: Warp, y: Warp, accents: [Accent?; 2] = [none, none] }
 
+// Returns the grid that only scales.
+pub fn Grid.plain(size: FontSize) -> Grid { Grid { x: Warp.new(size), y: Warp.new(size) } }
+
 // Returns the warp across the design at a height.
 pub fn Grid.x_at(self, height: Int) -> read Warp {
   for each in @accents {

@@ -31,13 +31,22 @@ pub type Sweep {
   passed: Int = 0,
   reached: Int = 0,
 } where 0 <= passed <= reached <= edges.size
+  claim @edges.is_tidy(Edge {})
 
 pub fn Sweep.new() -> Sweep { Sweep {} }
 
-// Gets ready for lines that run along `axis`.
-pub fn Sweep.start(edit self, outline: Outline, axis: Axis, tolerance: Tolerance) {
+// Forgets all that it has been used for.
+pub fn Sweep.wipe(edit self) {
+  claim identical(self, Sweep.new())
+
   @passed = 0
   @reached = 0
+  @edges.wipe(Edge {})
+}
+
+// Gets ready for lines that run along `axis`.
+pub fn Sweep.start(edit self, outline: Outline, axis: Axis, tolerance: Tolerance) {
+  @wipe()
   flatten(outline, axis, tolerance, edit @edges)
   sorted.sort_unstable(edit @edges.items(), (a, b) => a.first_line < b.first_line)
 }
@@ -49,7 +58,8 @@ fn flatten(
   tolerance: Tolerance,
   edit edges: Bounded<Edge, max_edges>,
 ) {
-  edges.clear()
+  require edges.size == 0
+
   if outline.curves.size == 0 { return }
 
   // Each curve has an equal share of the room, so a glyph that loads can be drawn at any size.
