@@ -4,9 +4,10 @@
 import sorted
 import ./bounded { Bounded }
 import ./font { Style }
-import ./gaps { is_unharmed, stays_open }
-import ./geometry { Axis, Span, font_unit, reach }
+import ./gaps { stays_open }
+import ./geometry { Axis, Span, everywhere, font_unit }
 import ./marks { Mark, Skipped, all_skipped, family_bit, space_evenly }
+import ./rules
 import ./stems { Family, Judgment, Stem, judge }
 import ./survey { Survey, max_ends, max_strokes }
 import ./warp { FontSize, Warp, pixel, scaled }
@@ -40,10 +41,17 @@ pub fn fit(subject: Subject) -> Warp? {
     }
   }
 
+  // Each gap keeps 7/8 of its light, and no stroke or contour fades away.
+  claim if result is some(warp) {
+    warp.size == subject.size
+      and rules.keeps_gaps(subject.survey, warp, subject.size)
+      and rules.keeps_ink(subject.survey, warp, subject.size)
+  }
+
   // No gap is shut, and none that had a clear pixel is left without one that's nearly clear.
   claim if result is some(warp) {
     every gap in subject.survey.gaps.items() {
-      is_unharmed(
+      rules.is_unharmed(
         scaled(gap.low, subject.size),
         scaled(gap.high, subject.size),
         warp.position(gap.low),
@@ -67,12 +75,17 @@ pub fn fit(subject: Subject) -> Warp? {
 }
 
 // Gaps stay open, matching stems are equally thick, and no stroke or contour fades away.
-fn is_sound(subject: Subject, warp: Warp) -> Bool {
-  is_sound_within(subject, warp, Span { low: -reach, high: reach })
-}
+fn is_sound(subject: Subject, warp: Warp) -> Bool { is_sound_within(subject, warp, everywhere) }
 
 // The same, except that only the stems within `stretch` have to be equally thick.
 pub fn is_sound_within(subject: Subject, warp: Warp, stretch: Span) -> Bool {
+  // It asks for all that the rules do, and for no more.
+  claim result
+    == (warp.size == subject.size
+      and rules.keeps_gaps(subject.survey, warp, subject.size)
+      and rules.stems_match(subject.judgment, warp, stretch)
+      and rules.keeps_ink(subject.survey, warp, subject.size))
+
   stems = subject.judgment.stems.items()
   warp.size == subject.size
     and subject.survey.gaps.items().all(gap => stays_open(gap, warp))

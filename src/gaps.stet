@@ -3,6 +3,7 @@
 
 import ./bounded { Bounded }
 import ./geometry { Axis, Bounds, Span }
+import ./rules
 import ./warp { Position, Warp, pixel, scaled }
 
 pub type Gaps = Bounded<Span, 256>
@@ -61,33 +62,19 @@ pub fn add_between_contours(edit gaps: Gaps, contours: [Bounds], axis: Axis, acr
 
 fn add(edit gaps: Gaps, gap: Span) -> Bool { gaps.items().has(gap) or gaps.push(gap) }
 
-// How much of a pixel lies between two positions.
-spec fn share(low: Int, high: Int, column: Int) -> Int {
-  max(min(high, (column + 1) * pixel) - max(low, column * pixel), 0)
-}
-
 // Returns the most that any one pixel has of a gap, which is how light the gap looks.
 pub fn lightest(low: Position, high: Position) -> Int {
-  claim every column: Int { share(low, high, column) <= result }
-  claim result
-    == max(share(low, high, low.floor_div(pixel)), share(low, high, low.floor_div(pixel) + 1))
+  claim result == rules.light(low, high)
 
   boundary = low.round_down(pixel) + pixel
   max(max(min(high, boundary) - low, 0), min(high - boundary, pixel))
 }
 
-// What a reader needs of a gap that snapping has moved: it isn't shut, and if it had a clear pixel,
-// it still has one that's at least 7/8 clear.
-pub spec fn is_unharmed(plain_low: Int, plain_high: Int, low: Int, high: Int) -> Bool {
-  had_clear_pixel = plain_low.round_up(pixel) + pixel <= plain_high
-  first = low.floor_div(pixel)
-  (plain_low >= plain_high or low < high)
-    and (not had_clear_pixel or max(share(low, high, first), share(low, high, first + 1)) >= 224)
-}
-
 // A gap stays open if it keeps 7/8 of what it has without snapping: of its width, counting no more
 // than a pixel, and of its lightest pixel. The last eighth allows for rounding.
 pub fn stays_open(gap: Span, warp: Warp) -> Bool {
+  claim result == rules.is_open(gap, warp, warp.size)
+
   (low, high) = (warp.position(gap.low), warp.position(gap.high))
   (plain_low, plain_high) = (scaled(gap.low, warp.size), scaled(gap.high, warp.size))
   8 * (high - low) >= 7 * min(plain_high - plain_low, pixel)

@@ -31,6 +31,8 @@ pub fn Point.on(self, axis: Axis) -> Coordinate {
 // A stretch of one axis.
 pub data Span { low: Coordinate = 0, high: Coordinate = 0 }
 
+pub const everywhere = Span { low: -reach, high: reach }
+
 pub fn Span.width(self) -> Int { Int(@high) - @low }
 
 pub fn Span.overlaps(self, other: Span) -> Bool { @distance_to(other) < 0 }
