@@ -30,7 +30,9 @@ pub type Outline {
   length: Int where 0 <= it <= max_length = 0,
 }
   claim @curves.is_tidy(PartCurve {}) and @contours.is_tidy(Bounds {}) and @parts.is_tidy(Part {})
-  claim every contour in @contours.items() { contour.y.low <= contour.y.high }
+  claim every contour in @contours.items() {
+    contour.x.low <= contour.x.high and contour.y.low <= contour.y.high
+  }
 
 pub fn Outline.new() -> Outline { Outline {} }
 

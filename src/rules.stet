@@ -1,9 +1,11 @@
 // What snapping promises, in terms that only claims use. The code has its own versions of these
 // checks. Don't merge the two, or loosening a check would loosen its promise too.
 
-import ./geometry { Span }
+import ./geometry { Bounds, Coordinate, Span }
+import ./outline { Outline, PartCurve }
 import ./stems { Judgment }
 import ./survey { Survey }
+import ./twins { Piece }
 import ./warp { FontSize, Warp, pixel, scaled }
 
 // How much of a pixel lies between two positions.
@@ -60,4 +62,83 @@ pub spec fn keeps_ink(survey: Survey, warp: Warp, size: FontSize) -> Bool {
   (every stroke in survey.strokes.items() { keeps_share(stroke.span, 2, warp, size) })
     and (every extent in survey.extents.items() { keeps_share(extent, 2, warp, size) })
     and (every middle in survey.middles.items() { keeps_share(middle, 4, warp, size) })
+}
+
+// The glyph keeps its designed shape on an axis, apart from moving by up to a pixel.
+pub spec fn is_rigid(warp: Warp, size: FontSize) -> Bool {
+  -pixel <= warp.position(0) <= pixel
+    and every at: Coordinate { warp.position(at) == warp.position(0) + scaled(at, size) }
+}
+
+// The middle half of each contour in the accent at `heights` keeps half of its width.
+pub spec fn keeps_pieces(outline: Outline, heights: Span, x: Warp, size: FontSize) -> Bool {
+  every contour in outline.contours.items() {
+    if heights.contains(contour.y) { keeps_share(contour.x.middle_half(), 2, x, size) }
+  }
+}
+
+// The light between two stretches of an axis, each with its own warp.
+pub spec fn light_along(a: Span, a_warp: Warp, b: Span, b_warp: Warp) -> Int {
+  light(
+    min(a_warp.position(a.high), b_warp.position(b.high)),
+    max(a_warp.position(a.low), b_warp.position(b.low)),
+  )
+}
+
+// The least light between a piece of the accent at `heights` and any curve that's outside it. Two
+// boxes are as far apart as they are on the axis that separates them best.
+pub spec fn clearance(
+  piece: Bounds,
+  heights: Span,
+  curves: [PartCurve],
+  accent_x: Warp,
+  letter_x: Warp,
+  y: Warp,
+) -> Int {
+  claim 0 <= result <= pixel
+
+  last = curves.last() else return pixel
+  others = clearance(piece, heights, curves[..curves.size - 1], accent_x, letter_x, y)
+  box = last.curve.bounds()
+  if heights.contains(box.y) { return others }
+  min(
+    others,
+    max(light_along(piece.x, accent_x, box.x, letter_x), light_along(piece.y, y, box.y, y)),
+  )
+}
+
+// Each contour of the accent at `heights` keeps 7/8 of the clearance that it has without snapping.
+pub spec fn stays_clear(
+  outline: Outline,
+  heights: Span,
+  accent_x: Warp,
+  letter_x: Warp,
+  y: Warp,
+  size: FontSize,
+) -> Bool {
+  (curves, plain) = (outline.curves.items(), Warp.new(size))
+  every piece in outline.contours.items() {
+    if heights.contains(piece.y) {
+      8 * clearance(piece, heights, curves, accent_x, letter_x, y)
+        >= 7 * clearance(piece, heights, curves, plain, plain, plain)
+    }
+  }
+}
+
+// No twin in the accent at `heights` falls a sixteenth behind another, as `twins` weighs them.
+pub spec fn twins_match(outline: Outline, heights: Span, x: Warp, y: Warp) -> Bool {
+  if outline.contours.items().count(contour => heights.contains(contour.y)) < 2 { return true }
+  pieces = twins.weigh_afresh(outline, heights, x, y) else return false
+  every a in pieces {
+    every b in pieces {
+      if are_twins(a, b) { 16 * a.snapped * b.designed >= 15 * b.snapped * a.designed }
+    }
+  }
+}
+
+spec fn are_twins(a: Piece, b: Piece) -> Bool {
+  a.designed > 0
+    and a.heights.overlaps(b.heights)
+    and 7 * a.heights.width() <= 8 * b.heights.width() <= 9 * a.heights.width()
+    and 7 * a.designed <= 8 * b.designed <= 9 * a.designed
 }

@@ -5,6 +5,7 @@ import ./bounded { Bounded }
 import ./geometry { Coordinate, Span, em }
 import ./outline { Outline }
 import ./raster { tolerance }
+import ./rules
 import ./survey { max_runs }
 import ./sweep { Sweep }
 import ./warp { Warp }
@@ -14,10 +15,10 @@ const slice_height = em / 256
 const max_pieces = 64
 
 type PieceIndex = u8 where it < max_pieces
-type Weight = Int where -(1 << 48) <= it <= 1 << 48
+pub type Weight = Int where -(1 << 48) <= it <= 1 << 48
 
 // Its weights are its areas in the design and on the grid.
-data Piece { heights: Span = Span {}, designed: Weight = 0, snapped: Weight = 0 }
+pub data Piece { heights: Span = Span {}, designed: Weight = 0, snapped: Weight = 0 }
 
 // A piece with no weight has no heights either. That's what a ring finds where it closes, since it
 // stands on itself twice.
@@ -46,10 +47,22 @@ fn Piece.falls_behind(self, other: Piece) -> Bool {
 // Returns true if these warps leave no twins lopsided in the accent at `heights`. One that's too
 // intricate to weigh doesn't pass.
 pub fn are_even(outline: Outline, heights: Span, x: Warp, y: Warp, edit sweep: Sweep) -> Bool {
+  claim result == rules.twins_match(outline, heights, x, y)
+
   if outline.contours.items().count(contour => heights.contains(contour.y)) < 2 { return true }
 
+  sweep.wipe()
   pieces = weigh(outline, heights, x, y, edit sweep) else return false
   not pieces.any(a => a.designed > 0 and pieces.any(b => a.is_twin_of(b) and a.falls_behind(b)))
+}
+
+// `weigh` with a sweep of its own, for claims.
+pub fn weigh_afresh(outline: Outline, heights: Span, x: Warp, y: Warp) -> [Piece; max_pieces]? {
+  claim terminates
+  claim never panics
+
+  var sweep = Sweep.new()
+  weigh(outline, heights, x, y, edit sweep)
 }
 
 // A run of ink in a slice, and the piece that it's part of.
