@@ -10,6 +10,7 @@ import ./gaps { stays_open }
 import ./geometry { Span }
 import ./outline { Outline }
 import ./raster { Accent, Grid }
+import ./rules
 import ./survey { Survey }
 import ./sweep { Sweep }
 import ./twins
@@ -22,40 +23,86 @@ const shifts: [i8; 9] = [0, -1, 1, -2, 2, -3, 3, -4, 4]
 // How far it may move up or down, away from its letter, in pixels.
 const max_lift = 2
 
-// `grid` has been fitted to the whole glyph.
-pub fn protect(outline: Outline, style: Style, edit grid: Grid, edit sweep: Sweep) {
-  all = bands.accents(outline)
-  if all.items().all(heights => suits(outline, heights, grid.x, grid, edit sweep)) { return }
-
-  plain = Warp.new(grid.x.size)
-  for heights in all.items() {
-    if not twins.are_even(outline, heights, plain, grid.y, edit sweep)
-        and unpinned(outline, heights, style, grid.y, edit sweep) is some(y) {
-      grid.y = y
-    }
+// Returns true if the warps that were fitted to the whole glyph spoil none of its accents.
+pub fn are_suited(outline: Outline, accents: [Span], grid: Grid, edit sweep: Sweep) -> Bool {
+  proved require grid.x.size == grid.y.size
+  claim result == every heights in accents {
+    rules.is_suited(outline, heights, grid.x, grid.y, grid.x.size)
   }
 
-  for index, heights in all.items() {
-    if not suits(outline, heights, grid.x, grid, edit sweep)
-        and own_warp(outline, heights, style, grid, edit sweep) is some(x) {
-      grid.accents[index] = Accent { heights, x }
+  for index, heights in accents {
+    invariant every i in 0..index {
+      rules.is_suited(outline, accents[i], grid.x, grid.y, grid.x.size)
     }
+
+    if not suits(outline, heights, grid.x, grid, edit sweep) { return false }
   }
 
-  // An open gap wins over equal twins. But a piece can't be lost or merge with its letter, so the
-  // glyph skips snapping across, and then up and down if that isn't enough.
-  if are_safe(outline, all.items(), grid) { return }
-  grid.x = plain
-  grid.accents = [none, none]
-  if not are_safe(outline, all.items(), grid) { grid.y = plain }
+  true
 }
 
-fn are_safe(outline: Outline, accents: [Span], grid: Grid) -> Bool {
+// Unpins each accent whose twins are lopsided by the warp on the y axis, if it can.
+pub fn level(outline: Outline, style: Style, accents: [Span], edit y: Warp, edit sweep: Sweep) {
+  claim y.size == (old y).size
+  claim identical(y, old y) or rules.is_unpinned(outline, style, accents, old y, y, y.size)
+
+  for heights in accents {
+    invariant y.size == (old y).size
+    invariant identical(y, old y) or rules.is_unpinned(outline, style, accents, old y, y, y.size)
+
+    if not twins.are_even(outline, heights, Warp.new(y.size), y, edit sweep)
+        and unpinned(outline, heights, style, y, edit sweep) is some(warp) {
+      // This shows that some twins were lopsided at the start.
+      prove any each in accents {
+        not rules.twins_match(outline, each, Warp.new(y.size), old y)
+      }
+
+      y = warp
+    }
+  }
+}
+
+// Returns a warp across for an accent that its letter's would spoil, if it can have one.
+pub fn refit(
+  outline: Outline,
+  heights: Span,
+  style: Style,
+  grid: Grid,
+  edit sweep: Sweep,
+) -> Accent? {
+  spec size = grid.x.size
+
+  proved require grid.x.size == grid.y.size
+  claim match result {
+    some(own) => own.heights == heights
+      and own.x.size == size
+      and rules.is_fitted_apart(outline, style, heights, own.x, size)
+      and rules.serves_twins(outline, heights, own.x, grid.x, grid.y, size)
+    none => rules.serves_twins(outline, heights, grid.x, grid.x, grid.y, size)
+  }
+
+  if suits(outline, heights, grid.x, grid, edit sweep) { return none }
+  Accent { heights, x: try own_warp(outline, heights, style, grid, edit sweep) }
+}
+
+// Returns true if no accent loses a piece or is crowded against its letter.
+pub fn are_safe(outline: Outline, accents: [Span], grid: Grid) -> Bool {
+  spec size = grid.y.size
+
+  proved require every heights in accents { grid.x_at(heights.low).size == size }
+  claim result == every heights in accents {
+    rules.is_spared(outline, heights, grid.x_at(heights.low), grid.x, grid.y, size)
+  }
+
   accents.all(heights => is_safe(outline, heights, grid.x_at(heights.low), grid))
 }
 
 // Returns true if the accent at `heights` may be drawn with `x` as its warp across.
 fn is_safe(outline: Outline, heights: Span, x: Warp, grid: Grid) -> Bool {
+  claim if x.size == grid.y.size {
+    result == rules.is_spared(outline, heights, x, grid.x, grid.y, x.size)
+  }
+
   keeps_pieces(outline, heights, x) and clearance.is_kept(outline, heights, x, grid.x, grid.y)
 }
 
@@ -71,6 +118,11 @@ fn keeps_pieces(outline: Outline, heights: Span, x: Warp) -> Bool {
 // Twins at different heights can be lopsided by the pins on the y axis, so this takes an accent's
 // pins away. Returns none if that would close a gap, or do any other harm.
 fn unpinned(outline: Outline, heights: Span, style: Style, y: Warp, edit sweep: Sweep) -> Warp? {
+  claim if result is some(warp) {
+    bands.letter(outline) is some(letter)
+      and rules.honors(outline, style, :y, warp, y.size, letter, none)
+  }
+
   subject = Subject.of(try Survey.of(outline, :y, edit sweep), :y, style, y.size)
   letter = try bands.letter(outline)
   if evened(outline, heights, y) is some(warp) and fit.is_sound_within(subject, warp, letter) {
@@ -105,17 +157,37 @@ fn evened(outline: Outline, heights: Span, y: Warp) -> Warp? {
 // Snaps an accent by itself, or else keeps its designed widths. Returns none if either would crowd
 // its letter.
 fn own_warp(outline: Outline, heights: Span, style: Style, grid: Grid, edit sweep: Sweep) -> Warp? {
+  spec size = grid.x.size
+
+  proved require grid.y.size == grid.x.size
+  claim match result {
+    some(x) => x.size == size
+      and rules.is_fitted_apart(outline, style, heights, x, size)
+      and (rules.twins_match(outline, heights, x, grid.y) or rules.is_rigid(x, size))
+    none => rules.is_hemmed_in(outline, heights, grid.x, grid.y, size)
+  }
+
   subject = Subject.of(try Survey.of(outline, :x, edit sweep, heights), :x, style, grid.x.size)
   if fit.fit(subject) is some(snapped) and suits(outline, heights, snapped, grid, edit sweep) {
     return snapped
   }
 
-  for quarters in shifts {
+  for index, quarters in shifts {
+    invariant every i in 0..index {
+      rules.is_blocked(outline, heights, subject.survey, shifts[i], grid.x, grid.y, size)
+    }
+
     shifted = Warp.shifted(grid.x.size, Int(quarters) * pixel / 4)
     if subject.survey.gaps.items().all(gap => stays_open(gap, shifted))
         and is_safe(outline, heights, shifted, grid) {
       return shifted
     }
+  }
+
+  prove every quarters in -4..=4 {
+    rules.is_blocked(outline, heights, subject.survey, quarters, grid.x, grid.y, size)
+  } by {
+    prove shifts[if quarters < 0 { -2 * quarters - 1 } else { 2 * quarters }] == quarters
   }
 
   none

@@ -23,6 +23,9 @@ const max_marks = max_strokes + max_ends
 pub data Subject { survey: Survey, judgment: Judgment, style: Style?, size: FontSize }
 
 pub fn Subject.of(take survey: Survey, axis: Axis, style: Style, size: FontSize) -> Subject {
+  claim terminates
+  claim never panics
+
   usual_width = if axis is :x { style.upright_stem } else { style.level_stem }
   judgment = judge(survey.strokes, Int(usual_width) * font_unit)
   Subject { survey, judgment, style: if axis is :y { style } else { none }, size }
@@ -30,6 +33,8 @@ pub fn Subject.of(take survey: Survey, axis: Axis, style: Style, size: FontSize)
 
 // Returns none if the axis has to be left as it was designed.
 pub fn fit(subject: Subject) -> Warp? {
+  claim terminates
+  claim never panics
   claim if result is some(warp) { is_sound(subject, warp) }
 
   // Matching stems are equally thick.

@@ -38,6 +38,10 @@ pub fn Outline.new() -> Outline { Outline {} }
 
 // Returns the box around the ink, or none if the glyph is blank.
 pub fn Outline.bounds(self) -> Bounds? {
+  claim every contour in @contours.items() {
+    result is some(all) and all.x.contains(contour.x) and all.y.contains(contour.y)
+  }
+
   var bounds: Bounds = try @contours.items().first()
   for contour in @contours.items() { bounds = bounds.joined(contour) }
   bounds

@@ -1,7 +1,10 @@
 // What snapping promises, in terms that only claims use. The code has its own versions of these
 // checks. Don't merge the two, or loosening a check would loosen its promise too.
 
-import ./geometry { Bounds, Coordinate, Span }
+import ./bands
+import ./fit { Subject }
+import ./font { Style }
+import ./geometry { Axis, Bounds, Coordinate, Span, everywhere }
 import ./outline { Outline, PartCurve }
 import ./stems { Judgment }
 import ./survey { Survey }
@@ -77,6 +80,15 @@ pub spec fn keeps_pieces(outline: Outline, heights: Span, x: Warp, size: FontSiz
   }
 }
 
+// Each contour keeps half of its height, and its middle half keeps a quarter.
+pub spec fn keeps_heights(outline: Outline, y: Warp, size: FontSize) -> Bool {
+  opaque
+
+  every contour in outline.contours.items() {
+    keeps_share(contour.y, 2, y, size) and keeps_share(contour.y.middle_half(), 4, y, size)
+  }
+}
+
 // The light between two stretches of an axis, each with its own warp.
 pub spec fn light_along(a: Span, a_warp: Warp, b: Span, b_warp: Warp) -> Int {
   light(
@@ -116,6 +128,8 @@ pub spec fn stays_clear(
   y: Warp,
   size: FontSize,
 ) -> Bool {
+  opaque
+
   (curves, plain) = (outline.curves.items(), Warp.new(size))
   every piece in outline.contours.items() {
     if heights.contains(piece.y) {
@@ -127,6 +141,8 @@ pub spec fn stays_clear(
 
 // No twin in the accent at `heights` falls a sixteenth behind another, as `twins` weighs them.
 pub spec fn twins_match(outline: Outline, heights: Span, x: Warp, y: Warp) -> Bool {
+  opaque
+
   if outline.contours.items().count(contour => heights.contains(contour.y)) < 2 { return true }
   pieces = twins.weigh_afresh(outline, heights, x, y) else return false
   every a in pieces {
@@ -141,4 +157,141 @@ spec fn are_twins(a: Piece, b: Piece) -> Bool {
     and a.heights.overlaps(b.heights)
     and 7 * a.heights.width() <= 8 * b.heights.width() <= 9 * a.heights.width()
     and 7 * a.designed <= 8 * b.designed <= 9 * a.designed
+}
+
+pub spec fn is_plain(warp: Warp, size: FontSize) -> Bool { identical(warp, Warp.new(size)) }
+
+// A warp keeps all that's found on an axis, though only the stems within `stretch` have to match.
+// `only` limits the survey to a stretch of the other axis.
+pub spec fn honors(
+  outline: Outline,
+  style: Style,
+  axis: Axis,
+  warp: Warp,
+  size: FontSize,
+  stretch: Span,
+  only: Span?,
+) -> Bool {
+  opaque
+
+  Survey.afresh(outline, axis, only) is some(survey)
+    and warp.size == size
+    and keeps_gaps(survey, warp, size)
+    and keeps_ink(survey, warp, size)
+    and stems_match(Subject.of(survey, axis, style, size).judgment, warp, stretch)
+}
+
+// An accent's own warp is snapped by the same rules as a letter's, or else keeps its designed
+// widths and its gaps.
+pub spec fn is_fitted_apart(
+  outline: Outline,
+  style: Style,
+  heights: Span,
+  x: Warp,
+  size: FontSize,
+) -> Bool {
+  opaque
+
+  honors(outline, style, :x, x, size, everywhere, heights)
+    or (is_rigid(x, size)
+      and Survey.afresh(outline, :x, heights) is some(survey)
+      and keeps_gaps(survey, x, size))
+}
+
+// With `x` as its warp across, an accent loses no piece and stays clear of its letter.
+pub spec fn is_spared(
+  outline: Outline,
+  heights: Span,
+  x: Warp,
+  letter_x: Warp,
+  y: Warp,
+  size: FontSize,
+) -> Bool {
+  keeps_pieces(outline, heights, x, size) and stays_clear(outline, heights, x, letter_x, y, size)
+}
+
+// An accent can't keep its designed widths, since each move of up to a pixel, in quarters, would
+// close a gap or crowd its letter. Or else it's too intricate to tell.
+pub spec fn is_hemmed_in(
+  outline: Outline,
+  heights: Span,
+  letter_x: Warp,
+  y: Warp,
+  size: FontSize,
+) -> Bool {
+  opaque
+
+  survey = Survey.afresh(outline, :x, heights) else return true
+  every quarters in -4..=4 {
+    is_blocked(outline, heights, survey, quarters, letter_x, y, size)
+  }
+}
+
+pub spec fn is_blocked(
+  outline: Outline,
+  heights: Span,
+  survey: Survey,
+  quarters: Int,
+  letter_x: Warp,
+  y: Warp,
+  size: FontSize,
+) -> Bool {
+  opaque
+
+  require -4 <= quarters <= 4
+
+  shifted = Warp.shifted(size, quarters * pixel / 4)
+  not (keeps_gaps(survey, shifted, size)
+    and is_spared(outline, heights, shifted, letter_x, y, size))
+}
+
+// Twins are alike, or have their designed widths, unless an open gap wins over them.
+pub spec fn serves_twins(
+  outline: Outline,
+  heights: Span,
+  x: Warp,
+  letter_x: Warp,
+  y: Warp,
+  size: FontSize,
+) -> Bool {
+  twins_match(outline, heights, x, y)
+    or is_rigid(x, size)
+    or is_hemmed_in(outline, heights, letter_x, y, size)
+}
+
+// An accent has no need of a warp of its own.
+pub spec fn is_suited(outline: Outline, heights: Span, x: Warp, y: Warp, size: FontSize) -> Bool {
+  is_spared(outline, heights, x, x, y, size) and twins_match(outline, heights, x, y)
+}
+
+// Some twins were lopsided by `fitted` on the y axis. `y` keeps all that it did, except that only
+// the letter's stems have to match.
+pub spec fn is_unpinned(
+  outline: Outline,
+  style: Style,
+  accents: [Span],
+  fitted: Warp,
+  y: Warp,
+  size: FontSize,
+) -> Bool {
+  (any heights in accents { not twins_match(outline, heights, Warp.new(size), fitted) })
+    and bands.letter(outline) is some(letter)
+    and honors(outline, style, :y, y, size, letter, none)
+}
+
+// Without snapping, the rules hold by themselves.
+pub proof fn plain_spares(outline: Outline, heights: Span, size: FontSize) {
+  claim is_spared(outline, heights, Warp.new(size), Warp.new(size), Warp.new(size), size)
+}
+
+// A survey of the y axis leaves out no contour.
+pub proof fn heights_are_kept(
+  outline: Outline,
+  style: Style,
+  y: Warp,
+  size: FontSize,
+  stretch: Span,
+) {
+  claim if is_plain(y, size) { keeps_heights(outline, y, size) }
+  claim if honors(outline, style, :y, y, size, stretch, none) { keeps_heights(outline, y, size) }
 }

@@ -1,21 +1,98 @@
-// Lays the pixel grid over a glyph, with snapping. This is the grid that's drawn.
+// Lays the pixel grid over a glyph, with snapping. This is the grid that's drawn, so snapping's
+// rules are claimed here.
 
 import ./accents
+import ./bands
 import ./fit { Subject }
 import ./font { Style }
-import ./geometry { Axis }
+import ./geometry { Axis, everywhere }
 import ./outline { Outline }
 import ./raster { Grid }
+import ./rules { honors, is_plain }
 import ./survey { Survey }
 import ./sweep { Sweep }
 import ./warp { FontSize, Warp }
 
 pub fn snap(outline: Outline, style: Style, size: FontSize, edit sweep: Sweep) -> Grid {
-  var grid = Grid.plain(size)
-  if fitted(outline, :x, style, size, edit sweep) is some(warp) { grid.x = warp }
-  if fitted(outline, :y, style, size, edit sweep) is some(warp) { grid.y = warp }
-  accents.protect(outline, style, edit grid, edit sweep)
-  grid
+  spec accent_heights = bands.accents(outline).items()
+  spec fitted_x = best_fit(outline, style, :x, size)
+  spec fitted_y = best_fit(outline, style, :y, size)
+
+  // An axis is drawn as it was designed, or else its gaps stay open, no ink fades away, and its
+  // matching stems are equally thick. Those of an accent are let off only for its twins' sake.
+  claim is_plain(result.x, size) or honors(outline, style, :x, result.x, size, everywhere, none)
+  claim is_plain(result.y, size)
+    or honors(outline, style, :y, result.y, size, everywhere, none)
+    or rules.is_unpinned(outline, style, accent_heights, fitted_y, result.y, size)
+
+  // Only an accent has a warp of its own, and that keeps the accent's gaps and stems.
+  claim every index, each in result.accents {
+    if each is some(own) {
+      accent_heights.get(index) == own.heights
+        and rules.is_fitted_apart(outline, style, own.heights, own.x, size)
+    }
+  }
+
+  // A contour has one warp across at all of its heights, so parts that touch have the same one.
+  claim every contour in outline.contours.items() {
+    every height in Int(contour.y.low)..=contour.y.high {
+      identical(result.x_at(height), result.x_at(contour.y.low))
+    }
+  }
+
+  // No contour is flattened.
+  claim rules.keeps_heights(outline, result.y, size)
+
+  // No accent loses a piece, or merges with its letter.
+  claim every heights in accent_heights {
+    rules.is_spared(outline, heights, result.x_at(heights.low), result.x, result.y, size)
+  }
+
+  // Twins are alike, or have their designed widths, unless an open gap wins over them.
+  claim every heights in accent_heights {
+    rules.serves_twins(outline, heights, result.x_at(heights.low), result.x, result.y, size)
+  }
+
+  // The fits are only given up for an accent that they'd spoil.
+  claim if every heights in accent_heights {
+    rules.is_suited(outline, heights, fitted_x, fitted_y, size)
+  } {
+    identical(result, Grid { x: fitted_x, y: fitted_y })
+  }
+
+  var grid = Grid {
+    x: fitted(outline, style, :x, size, edit sweep),
+    y: fitted(outline, style, :y, size, edit sweep),
+  }
+
+  proof rules.heights_are_kept(outline, style, grid.y, size, everywhere)
+  all = bands.accents(outline)
+  if accents.are_suited(outline, all.items(), grid, edit sweep) { return grid }
+
+  accents.level(outline, style, all.items(), edit grid.y, edit sweep)
+  proof rules.heights_are_kept(outline, style, grid.y, size, bands.letter(outline) else everywhere)
+  if all.size > 0 {
+    grid.accents[0] = accents.refit(outline, all.items()[0], style, grid, edit sweep)
+  }
+
+  if all.size > 1 {
+    grid.accents[1] = accents.refit(outline, all.items()[1], style, grid, edit sweep)
+  }
+
+  // An open gap wins over equal twins. But a piece can't be lost or merge with its letter, so the
+  // glyph skips snapping across, and then up and down if that isn't enough.
+  if accents.are_safe(outline, all.items(), grid) { return grid }
+  grid = Grid { x: Warp.new(size), y: grid.y }
+  if accents.are_safe(outline, all.items(), grid) { return grid }
+
+  prove every heights in accent_heights {
+    rules.is_spared(outline, heights, grid.x, grid.x, grid.x, size)
+  } by {
+    rules.plain_spares(outline, heights, size)
+  }
+
+  proof rules.heights_are_kept(outline, style, grid.x, size, everywhere)
+  Grid.plain(size)
 }
 
 // The same with a sweep of its own, for claims.
@@ -27,7 +104,17 @@ pub fn snap_afresh(outline: Outline, style: Style, size: FontSize) -> Grid {
   snap(outline, style, size, edit sweep)
 }
 
-// Returns the warp that snaps one axis, or none if that has to be skipped.
-fn fitted(outline: Outline, axis: Axis, style: Style, size: FontSize, edit sweep: Sweep) -> Warp? {
-  fit.fit(Subject.of(try Survey.of(outline, axis, edit sweep), axis, style, size))
+// Returns the warp that snaps one axis of the whole glyph, or a plain one if that has to be
+// skipped.
+fn fitted(outline: Outline, style: Style, axis: Axis, size: FontSize, edit sweep: Sweep) -> Warp {
+  claim identical(result, best_fit(outline, style, axis, size)) and result.size == size
+  claim is_plain(result, size) or honors(outline, style, axis, result, size, everywhere, none)
+
+  survey = Survey.of(outline, axis, edit sweep) else return Warp.new(size)
+  fit.fit(Subject.of(survey, axis, style, size)) else Warp.new(size)
+}
+
+spec fn best_fit(outline: Outline, style: Style, axis: Axis, size: FontSize) -> Warp {
+  survey = Survey.afresh(outline, axis) else return Warp.new(size)
+  fit.fit(Subject.of(survey, axis, style, size)) else Warp.new(size)
 }

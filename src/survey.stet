@@ -5,7 +5,7 @@
 import ./bands
 import ./bounded { Bounded }
 import ./gaps { Gaps }
-import ./geometry { Axis, Coordinate, Span, em }
+import ./geometry { Axis, Bounds, Coordinate, Span, em }
 import ./outline { Outline, max_contours }
 import ./sweep { Sweep }
 
@@ -64,6 +64,13 @@ pub data Survey {
   middles: Bounded<Span, max_contours> = Bounded.new(Span {}),
 }
 
+// Says that a contour's ink is among what snapping has to keep. An accent's middle is left to
+// `accents` on the x axis.
+spec fn Survey.watches(self, contour: Bounds, axis: Axis) -> Bool {
+  @extents.items().has(contour.on(axis))
+    and (axis is :x or @middles.items().has(contour.y.middle_half()))
+}
+
 // The runs of ink along one line.
 type Probe = Bounded<Span, max_runs>
 
@@ -73,12 +80,39 @@ type Met = Bounded<Stroke, max_runs>
 // Returns none if the glyph is blank, or too intricate to snap. `only` limits it to a stretch of
 // the other axis.
 pub fn Survey.of(outline: Outline, axis: Axis, edit sweep: Sweep, only: Span? = none) -> Survey? {
+  claim identical(result, Survey.afresh(outline, axis, only))
+
+  sweep.wipe()
+  take_survey(outline, axis, edit sweep, only)
+}
+
+// The same with a sweep of its own, for claims.
+pub fn Survey.afresh(outline: Outline, axis: Axis, only: Span? = none) -> Survey? {
+  claim terminates
+  claim never panics
+  claim if only is none and result is some(survey) {
+    every contour in outline.contours.items() { survey.watches(contour, axis) }
+  }
+
+  var sweep = Sweep.new()
+  take_survey(outline, axis, edit sweep, only)
+}
+
+fn take_survey(outline: Outline, axis: Axis, edit sweep: Sweep, only: Span?) -> Survey? {
+  claim if only is none and result is some(survey) {
+    every contour in outline.contours.items() { survey.watches(contour, axis) }
+  }
+
   across = only else (try outline.bounds()).on(axis.other())
   sweep.start(outline, axis, curve_tolerance)
 
   var survey = Survey {}
   accents = bands.accents(outline)
-  for contour in outline.contours.items() {
+  for index, contour in outline.contours.items() {
+    invariant if only is none {
+      every i in 0..index { survey.watches(outline.contours.items()[i], axis) }
+    }
+
     if not across.contains(contour.on(axis.other())) { continue }
     survey.extents.add(contour.on(axis))
     if axis is :x and accents.items().any(heights => heights.contains(contour.y)) { continue }

@@ -49,6 +49,9 @@ pub fn Warp.new(size: FontSize) -> Warp { Warp { size, pins: Bounded.new(Pin {})
 
 // Returns a warp that scales, and then moves everything alike.
 pub fn Warp.shifted(size: FontSize, distance: Target) -> Warp {
+  claim result.size == size
+  claim every at: Coordinate { result.position(at) == scaled(at, size) + distance }
+
   var warp = Warp.new(size)
   _ = warp.pin(0, distance)
   warp
