@@ -1,6 +1,6 @@
 // The pieces that outlines are made of.
 
-import ./geometry { Axis, Bounds, Coordinate, Moderate, Point, Span, between }
+import ./geometry { Axis, Bounds, Coordinate, Moderate, Point, Span, between, goes_both_ways }
 
 // A quadratic Bézier curve. A straight line is one whose control point is at its middle.
 pub data Curve { from: Point = Point {}, control: Point = Point {}, to: Point = Point {} }
@@ -21,6 +21,17 @@ pub fn Curve.at(self, axis: Axis, step: Moderate, steps: Moderate) -> Coordinate
   first = between(@from.on(axis), @control.on(axis), step, steps)
   second = between(@control.on(axis), @to.on(axis), step, steps)
   Coordinate(between(first, second, step, steps))
+}
+
+pub spec fn Curve.reversed(self) -> Curve { Curve { from: @to, control: @control, to: @from } }
+
+// Rounding gives a curve the same points in either direction.
+pub proof fn is_reversible(curve: Curve, step: Moderate, steps: Moderate) {
+  require 0 <= step <= steps, steps > 0
+  claim curve.reversed().at(:x, step, steps) == curve.at(:x, steps - step, steps)
+  claim curve.reversed().at(:y, step, steps) == curve.at(:y, steps - step, steps)
+
+  goes_both_ways(step, steps)
 }
 
 // Returns an upper limit on the curve's length.

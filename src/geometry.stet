@@ -73,6 +73,15 @@ pub fn between(from: Moderate, to: Moderate, step: Moderate, steps: Moderate) ->
   from + ((to - from) * step).floor_div(steps)
 }
 
+pub proof fn goes_both_ways(step: Moderate, steps: Moderate) {
+  require 0 <= step <= steps, steps > 0
+  claim every from: Moderate {
+    every to: Moderate {
+      between(from, to, step, steps) == between(to, from, steps - step, steps)
+    }
+  }
+}
+
 test "both directions give the same numbers" (from: i16, to: i16, before: u8, after: u8) {
   steps = Int(before) + after + 1
   expect between(from, to, before, steps) == between(to, from, steps - before, steps)

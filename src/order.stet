@@ -1,9 +1,19 @@
-// An insertion sort. `sorted.sort_unstable` is faster, but doesn't claim to put items in order.
+// A Shell sort. std's sorts allocate, and `sorted.sort_unstable` doesn't claim to put items in
+// order.
+
+// Passes with these strides leave each item near its place.
+const strides: [u8; 3] = [109, 23, 5]
 
 pub fn sort_by<T: Plain>(edit items: [T], key: pure fn(T) -> Int) {
   claim is_permutation(items, old items)
   claim every j in 0..items.size {
     every i in 0..j { key(items[i]) <= key(items[j]) }
+  }
+
+  for stride in strides {
+    invariant is_permutation(items, old items)
+
+    sort_roughly(edit items, max(Int(stride), 1), key)
   }
 
   for done in 0..items.size {
@@ -21,6 +31,23 @@ pub fn sort_by<T: Plain>(edit items: [T], key: pure fn(T) -> Int) {
 
       items.swap(at - 1, at)
       at -= 1
+    }
+  }
+}
+
+fn sort_roughly<T: Plain>(edit items: [T], stride: Int, key: pure fn(T) -> Int) {
+  require stride > 0
+  claim is_permutation(items, old items)
+
+  for next in stride..items.size {
+    invariant is_permutation(items, old items)
+
+    var at = next
+    while at >= stride and key(items[at]) < key(items[at - stride]) {
+      invariant 0 <= at <= next and is_permutation(items, old items)
+
+      items.swap(at - stride, at)
+      at -= stride
     }
   }
 }

@@ -4,7 +4,7 @@ import cursor { Cursor }
 import ./bounded { Bounded }
 import ./curve { Curve }
 import ./font { Font }
-import ./geometry { Bounds, Point, em }
+import ./geometry { Axis, Bounds, Point, em }
 import ./problem { Problem }
 import ./transform { Transform }
 
@@ -36,6 +36,26 @@ pub type Outline {
 
 pub fn Outline.new() -> Outline { Outline {} }
 
+// A line across an axis, for one part.
+pub data Level { part: PartIndex, axis: Axis, line: Int }
+
+pub spec fn Level.rise(self, from: Point, to: Point) -> Int {
+  Int(to.on(@axis) > @line) - Int(from.on(@axis) > @line)
+}
+
+pub spec fn net_rise(curves: [PartCurve], level: Level) -> Int {
+  curves.sum(each => if each.part == level.part {
+    level.rise(each.curve.from, each.curve.to)
+  } else {
+    0
+  })
+}
+
+// Each part comes back across a line as often as it crosses it.
+pub spec fn Outline.is_closed(self) -> Bool {
+  every level: Level { net_rise(@curves.items(), level) == 0 }
+}
+
 // Returns the box around the ink, or none if the glyph is blank.
 pub fn Outline.bounds(self) -> Bounds? {
   claim every contour in @contours.items() {
@@ -49,6 +69,8 @@ pub fn Outline.bounds(self) -> Bounds? {
 
 // Returns a glyph's outline. Only claims use this, since an outline is too large for the stack.
 pub fn Outline.of(font: Font, glyph: u16) -> Outline fails Problem {
+  claim if succeeds { result.is_closed() }
+
   var outline = Outline.new()
   outline.assemble(font, glyph)
   outline
@@ -75,6 +97,8 @@ fn Outline.wipe(edit self) {
 }
 
 fn Outline.assemble(edit self, font: Font, glyph: u16) fails Problem {
+  claim if succeeds and (old self).is_closed() { @is_closed() }
+
   // Reading a part queues its components, so no font can make this recurse or go on for long.
   @add_part(Part { glyph })
   for index in 0..max_parts {
@@ -91,6 +115,8 @@ fn Outline.add_part(edit self, part: Part) {
 }
 
 fn Outline.read_part(edit self, edit body: Cursor, part: PartIndex, transform: Transform) {
+  claim if succeeds and (old self).is_closed() { @is_closed() }
+
   advance = body.be16()
   if part == 0 { @advance = advance }
   for _ in 0..Int(body.u8()) { @read_contour(edit body, part, transform) }
@@ -123,9 +149,17 @@ fn Outline.is_inside(self, part: PartIndex, glyph: u16) -> Bool {
 }
 
 fn Outline.read_contour(edit self, edit body: Cursor, part: PartIndex, transform: Transform) {
+  claim if succeeds and (old self).is_closed() { @is_closed() }
+
   start = read_point(edit body, transform)
   var pen = start, bounds = Curve.line(start, start).bounds()
   for _ in 0..Int(body.be16()) {
+    invariant every level: Level {
+      net_rise(@curves.items(), level)
+        == net_rise((old self).curves.items(), level)
+          + if part == level.part { level.rise(start, pen) } else { 0 }
+    }
+
     curve = read_curve(edit body, pen, transform)
     length = @length + curve.length()
     if length > max_length or not @curves.push(PartCurve { curve, part }) {

@@ -1,9 +1,10 @@
 // Works out how much of each pixel an outline covers. Each row of pixels is measured along 16
 // lines, and each line's runs of ink to a 256th of a pixel.
 
+import ./edges { Tolerance }
 import ./geometry { Span, em }
 import ./outline { Outline }
-import ./sweep { Sweep, Tolerance }
+import ./sweep { Sweep }
 import ./warp { FontSize, Warp, pixel }
 
 const lines_per_row = 16

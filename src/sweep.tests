@@ -1,5 +1,6 @@
 import ./builder { Contour, Shapes, box, font_of_parts, is_wound, oval, polygon }
 import ./font { Font }
+import ./geometry { Coordinate }
 
 // Returns the runs of ink along each line, which is given in font units.
 fn runs_along(parts: [List<Contour>], axis: Axis, lines: [Int]) -> List<List<Span>> {
