@@ -7,6 +7,7 @@ import ./src/geometry { font_unit }
 import ./src/outline { Outline }
 import ./src/problem { Problem }
 import ./src/raster { Frame, Grid }
+import ./src/shading
 import ./src/snapping
 import ./src/sweep { Sweep }
 import ./src/warp { FontSize, nearest_pixel, pixel, scaled }
@@ -90,6 +91,16 @@ export fn Renderer.draw(edit self, font: Font, request: Request, edit pixels: [u
     } else {
       succeeds and result == placed.metrics()
     }
+  }
+
+  // Each pixel is as gray as the glyph's ink makes it, whatever the renderer or the buffer held.
+  claim if succeeds {
+    shading.is_drawn(
+      pixels[..result.width * result.height],
+      Outline.of(font, request.glyph),
+      placement(font, request).grid,
+      placement(font, request).frame,
+    )
   }
 
   // A glyph that's refused leaves no mark.

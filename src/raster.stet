@@ -2,17 +2,15 @@
 // lines, and each line's runs of ink to a 256th of a pixel.
 
 import ./edges { Tolerance }
-import ./geometry { Span, em }
+import ./geometry { Span, em, reach }
 import ./outline { Outline }
-import ./sweep { Sweep }
-import ./warp { FontSize, Warp, pixel }
+import ./row { Row, band_width, lines_per_row }
+import ./runs { Runs }
+import ./shading
+import ./sweep { Sweep, follows_outline }
+import ./warp { FontSize, Warp, keeps_lines_in_order, keeps_order, pixel }
 
-const lines_per_row = 16
 pub const line_spacing = pixel / lines_per_row
-const full_coverage = pixel * lines_per_row
-
-// A wider glyph is drawn in several bands, side by side.
-const band_width = 2048
 
 pub type Pixels = Int where -(1 << 16) <= it <= 1 << 16
 
@@ -45,12 +43,27 @@ pub fn Grid.x_at(self, height: Int) -> read Warp {
 
 // Returns the frame that holds an outline.
 pub fn Grid.frame(self, outline: Outline) -> Frame {
+  claim every contour in outline.contours.items() { shading.is_framed(contour, self, result) }
+
   bounds = outline.bounds() else return Frame {}
   var left: Pixels = 1 << 16, right: Pixels = -(1 << 16)
-  for contour in outline.contours.items() {
+  for index, contour in outline.contours.items() {
+    invariant every done in outline.contours.items()[..index] {
+      left * pixel <= @x_at(done.y.low).position(done.x.low)
+        and right * pixel >= @x_at(done.y.low).position(done.x.high)
+    }
+
     x = @x_at(contour.y.low)
     left = min(left, x.position(contour.x.low).floor_div(pixel))
     right = max(right, x.position(contour.x.high).ceil_div(pixel))
+  }
+
+  prove every contour in outline.contours.items() {
+    @y.position(bounds.y.low) <= @y.position(contour.y.low)
+      and @y.position(contour.y.high) <= @y.position(bounds.y.high)
+  } by {
+    keeps_order(@y, bounds.y.low, contour.y.low)
+    keeps_order(@y, contour.y.high, bounds.y.high)
   }
 
   // A row is blank unless the design reaches one of its lines.
@@ -62,60 +75,152 @@ pub fn Grid.frame(self, outline: Outline) -> Frame {
 // Sets every pixel of the frame, from 0 for paper to 255 for ink, with the top row first.
 pub fn fill(outline: Outline, grid: Grid, frame: Frame, edit sweep: Sweep, edit pixels: [u8]) {
   require pixels.size == frame.width() * frame.height()
+  proved require outline.is_closed()
+  claim shading.is_drawn(pixels, outline, grid, frame)
 
-  width = frame.width()
-  var row = Row {}
-  for start in 0..width by band_width {
-    end = min(start + band_width, width)
-    sweep.start(outline, :x, tolerance(grid.x.size))
-    for y in frame.bottom..frame.top {
-      for line in 0..lines_per_row {
-        height = grid.y.coordinate(y * pixel + line * line_spacing + line_spacing / 2)
-        origin = (frame.left + start) * pixel
-        x = grid.x_at(height)
-        sweep.each_run(height, run => {
-          row.add(x.position(run.low) - origin, x.position(run.high) - origin, end - start)
-        })
-      }
+  var left = frame.left
+  while left < frame.right {
+    invariant frame.left <= left <= frame.right
+    invariant is_filled(pixels, outline, grid, frame, left, left, frame.bottom)
 
-      row_start = (frame.top - 1 - y) * width
-      row.drain(edit pixels[row_start + start..row_start + end])
+    band = Band { left, width: min(frame.right - left, band_width) }
+    fill_band(outline, grid, frame, band, edit sweep, edit pixels)
+    left += band.width
+  }
+}
+
+data Band { left: Pixels, width: Int where 0 <= it <= band_width }
+
+// All columns before `left` are done, and so are those before `right` in the rows below `top`.
+spec fn is_filled(
+  pixels: [u8],
+  outline: Outline,
+  grid: Grid,
+  frame: Frame,
+  left: Int,
+  right: Int,
+  top: Int,
+) -> Bool {
+  every y in frame.bottom..frame.top {
+    every x in frame.left..frame.right {
+      if x < left or (x < right and y < top) { shading.shows(pixels, outline, grid, frame, x, y) }
     }
   }
+}
+
+fn fill_band(
+  outline: Outline,
+  grid: Grid,
+  frame: Frame,
+  band: Band,
+  edit sweep: Sweep,
+  edit pixels: [u8],
+) {
+  spec right = band.left + band.width
+
+  require pixels.size == frame.width() * frame.height()
+  require frame.left <= band.left and band.left + band.width <= frame.right
+  proved require outline.is_closed()
+  proved require is_filled(pixels, outline, grid, frame, band.left, band.left, frame.bottom)
+  claim is_filled(pixels, outline, grid, frame, right, right, frame.bottom)
+
+  sweep.start(outline, :x, tolerance(grid.x.size))
+  var row = Row.new()
+  for y in frame.bottom..frame.top {
+    invariant is_filled(pixels, outline, grid, frame, band.left, right, y)
+    invariant row.is_blank(band.width) and is_ready(sweep, outline, grid, y, 0)
+
+    start = (frame.top - 1 - y) * frame.width() + band.left - frame.left
+    measure(edit row, outline, grid, band, y, edit sweep)
+    row.drain(edit pixels[start..start + band.width])
+  }
+}
+
+spec fn is_ready(sweep: Sweep, outline: Outline, grid: Grid, y: Int, line: Int) -> Bool {
+  sweep.is_ready(outline, shading.view_of(grid), shading.height_of(grid, y, line))
 }
 
 // Curves are followed to within a 32nd of a pixel.
 pub fn tolerance(size: FontSize) -> Tolerance { em * 64 / size / 32 }
 
-// The coverage of a row of pixels, kept as the change from each pixel to the next, so that a long
-// run costs no more than a short one. A change may be negative, so these numbers wrap.
-type Row { changes: [u16; band_width + 2] = [0; band_width + 2] }
-
-// Adds the part of a run of ink that's in the first `width` pixels.
-fn Row.add(edit self, from: Int, to: Int, width: Int) {
-  require 0 <= width <= band_width
-
-  @add_edge(from.clamp(0, width * pixel), 1)
-  @add_edge(to.clamp(0, width * pixel), -1)
-}
-
-inline fn Row.add_edge(edit self, position: Int, direction: i8) {
-  require 0 <= position <= band_width * pixel
-
-  (column, fraction) = (position / pixel, position % pixel)
-  @changes[column] +%= u16.wrap((pixel - fraction) * direction)
-  @changes[column + 1] +%= u16.wrap(fraction * direction)
-}
-
-// Writes the row out, and leaves it blank.
-fn Row.drain(edit self, edit pixels: [u8]) {
-  require pixels.size <= band_width
-
-  var coverage: u16 = 0
-  for column, edit gray in pixels {
-    coverage +%= @changes[column]
-    gray = u8((min(Int(coverage), full_coverage) * 255 + full_coverage / 2) / full_coverage)
+// Adds the ink along each of a row's lines.
+inline fn measure(
+  edit row: Row,
+  outline: Outline,
+  grid: Grid,
+  band: Band,
+  y: Pixels,
+  edit sweep: Sweep,
+) {
+  require y < 1 << 16
+  proved require outline.is_closed()
+    and row.is_blank(band.width)
+    and is_ready(sweep, outline, grid, y, 0)
+  claim is_ready(sweep, outline, grid, y + 1, 0)
+  claim every i in 0..band.width {
+    row.coverage(i) == shading.coverage(outline, grid, band.left + i, y, 16)
   }
 
-  @changes[..pixels.size + 2].fill(0)
+  for line in 0..lines_per_row {
+    invariant is_ready(sweep, outline, grid, y, line)
+    invariant every i in 0..band.width {
+      row.coverage(i) == shading.coverage(outline, grid, band.left + i, y, line)
+    }
+
+    position = y * pixel + line * line_spacing + line_spacing / 2
+    height = grid.y.coordinate(position)
+    spec before = sweep
+    sweep.advance(height)
+    proof follows_outline(before, sweep, outline, shading.view_of(grid), height)
+    proof keeps_lines_in_order(grid.y, position, min(position + line_spacing, 1 << 24))
+    add_line(edit row, sweep.runs(), outline, grid, band, height)
+  }
+}
+
+// Adds the ink along one line. The outline is only for the claims.
+inline fn add_line(
+  edit row: Row,
+  runs: Runs,
+  outline: Outline,
+  grid: Grid,
+  band: Band,
+  height: Int,
+) {
+  proved require runs.is_sound()
+  proved require every at: Int {
+    runs.is_inked(at) == shading.is_inked(outline, grid, at, height)
+  }
+
+  claim every i in 0..band.width {
+    row.coverage(i)
+      == ((old row).coverage(i) + shading.ink_before(outline, grid, band.left + i, height, reach))
+        % 65536
+  }
+
+  x = grid.x_at(height)
+  var rest = runs
+  spec var done: Int = -reach
+  while rest.next() is some(run) {
+    decreases rest.edges.size
+    invariant rest.is_sound() and -reach <= done <= reach
+    invariant every at: Int {
+      rest.is_inked(at) == (at >= done and shading.is_inked(outline, grid, at, height))
+    }
+
+    invariant every i in 0..band.width {
+      row.coverage(i)
+        == ((old row).coverage(i) + shading.ink_before(outline, grid, band.left + i, height, done))
+          % 65536
+    }
+
+    if run.width() == 0 { continue }
+    prove done <= run.low
+    proof shading.across(outline, grid, height, done, run.low, false)
+    proof shading.across(outline, grid, height, run.low, run.high, true)
+    spec done = run.high
+    origin = band.left * pixel
+    row.add(x.position(run.low) - origin, x.position(run.high) - origin, band.width)
+  }
+
+  proof shading.across(outline, grid, height, done, reach, false)
 }

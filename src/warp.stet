@@ -135,5 +135,18 @@ pub proof fn keeps_order(warp: Warp, a: Coordinate, b: Coordinate) {
   claim warp.position(a) <= warp.position(b)
 }
 
+// Nor do the lines of the grid change places on the design.
+pub proof fn keeps_lines_in_order(warp: Warp, a: Moderate, b: Moderate) {
+  require a <= b
+  claim warp.coordinate(a) <= warp.coordinate(b)
+}
+
+// Snapping's rules speak of positions, and rows are drawn by coordinates. The two agree on which
+// side of a line each point is.
+pub proof fn goes_back(warp: Warp, at: Coordinate, line: Moderate) {
+  claim if warp.position(at) < line { at <= warp.coordinate(line) }
+  claim if warp.position(at) > line { at > warp.coordinate(line) }
+}
+
 // Returns how wide a span of the design is on the grid.
 pub fn Warp.width(self, span: Span) -> Int { @position(span.high) - @position(span.low) }
