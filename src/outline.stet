@@ -1,10 +1,12 @@
 // Assembles a glyph from its contours and components, and checks that it's safe to draw.
 
 import cursor { Cursor }
+import ./assembly { Assembly, Level, has_room, lineage, net_rise }
 import ./bounded { Bounded }
 import ./curve { Curve }
 import ./font { Font }
-import ./geometry { Axis, Bounds, Point, em }
+import ./format
+import ./geometry { Bounds, Point, em }
 import ./problem { Problem }
 import ./transform { Transform }
 
@@ -17,7 +19,7 @@ const max_length = 256 * em
 pub type PartIndex = u8 where it < max_parts
 
 // The glyph itself, which is the first part, or one use of a component in it.
-data Part { glyph: u16 = 0, parent: PartIndex = 0, transform: Transform = Transform {} }
+pub data Part { glyph: u16 = 0, parent: PartIndex = 0, transform: Transform = Transform {} }
 
 pub data PartCurve { curve: Curve = Curve {}, part: PartIndex = 0 }
 
@@ -30,26 +32,12 @@ pub type Outline {
   length: Int where 0 <= it <= max_length = 0,
 }
   claim @curves.is_tidy(PartCurve {}) and @contours.is_tidy(Bounds {}) and @parts.is_tidy(Part {})
+  claim @length == @curves.items().sum(each => each.curve.length())
   claim every contour in @contours.items() {
     contour.x.low <= contour.x.high and contour.y.low <= contour.y.high
   }
 
 pub fn Outline.new() -> Outline { Outline {} }
-
-// A line across an axis, for one part.
-pub data Level { part: PartIndex, axis: Axis, line: Int }
-
-pub spec fn Level.rise(self, from: Point, to: Point) -> Int {
-  Int(to.on(@axis) > @line) - Int(from.on(@axis) > @line)
-}
-
-pub spec fn net_rise(curves: [PartCurve], level: Level) -> Int {
-  curves.sum(each => if each.part == level.part {
-    level.rise(each.curve.from, each.curve.to)
-  } else {
-    0
-  })
-}
 
 // Each part comes back across a line as often as it crosses it.
 pub spec fn Outline.is_closed(self) -> Bool {
@@ -67,12 +55,31 @@ pub fn Outline.bounds(self) -> Bounds? {
   bounds
 }
 
+pub spec fn Outline.contents(self) -> Assembly {
+  Assembly {
+    advance: @advance,
+    parts: @parts.items(),
+    curves: @curves.items(),
+    contours: @contours.items(),
+  }
+}
+
 // Returns a glyph's outline. Only claims use this, since an outline is too large for the stack.
 pub fn Outline.of(font: Font, glyph: u16) -> Outline fails Problem {
   claim if succeeds { result.is_closed() }
 
+  // A glyph is only refused for one of FORMAT.md's reasons, and has just what its records hold.
+  claim match assembly.of(font, glyph) {
+    some(whole) => succeeds and result.contents() == whole
+    none => fails
+  }
+
   var outline = Outline.new()
   outline.assemble(font, glyph)
+  prove every level: Level { net_rise(outline.curves.items(), level) == 0 } by {
+    assembly.is_closed(font, glyph, max_parts, level)
+  }
+
   outline
 }
 
@@ -97,14 +104,19 @@ fn Outline.wipe(edit self) {
 }
 
 fn Outline.assemble(edit self, font: Font, glyph: u16) fails Problem {
-  claim if succeeds and (old self).is_closed() { @is_closed() }
+  proved require identical(self, Outline.new())
+  claim if succeeds { assembly.of(font, glyph) == @contents() }
+  claim if fails { assembly.of(font, glyph) is none }
 
   // Reading a part queues its components, so no font can make this recurse or go on for long.
   @add_part(Part { glyph })
   for index in 0..max_parts {
+    invariant assembly.first(font, glyph, index) == @contents()
+
+    proof assembly.settles(font, glyph, index, max_parts)
+    proof assembly.settles(font, glyph, index + 1, max_parts)
     part = @parts.items().get(index) else break
-    var body = cursor.new(font.body(part.glyph))
-    @read_part(edit body, PartIndex(index), part.transform) catch cursor.Error(_) {
+    @read_part(font.body(part.glyph), PartIndex(index)) catch cursor.Error(_) {
       fail :malformed_glyph
     }
   }
@@ -114,32 +126,149 @@ fn Outline.add_part(edit self, part: Part) {
   if not @parts.push(part) { fail Problem.too_complex }
 }
 
-fn Outline.read_part(edit self, edit body: Cursor, part: PartIndex, transform: Transform) {
-  claim if succeeds and (old self).is_closed() { @is_closed() }
+fn Outline.read_part(edit self, bytes: [u8], part: PartIndex) {
+  require part < @parts.size
+  claim if succeeds { (old self).contents().with_body(bytes, part) == @contents() }
+  claim if fails { (old self).contents().with_body(bytes, part) is none }
 
+  transform = copy @parts.items()[part].transform
+  var body = cursor.new(bytes)
   advance = body.be16()
   if part == 0 { @advance = advance }
-  for _ in 0..Int(body.u8()) { @read_contour(edit body, part, transform) }
-  for _ in 0..Int(body.u8()) { @read_component(edit body, part, transform) }
+  @read_contours(edit body, bytes, part, transform)
+  @read_components(edit body, bytes, part, transform)
   if not body.is_at_end() { fail Problem.malformed_glyph }
 }
 
+// Here and below, `bytes` is the whole body, for the claims.
+fn Outline.read_contours(
+  edit self,
+  edit body: Cursor,
+  bytes: [u8],
+  part: PartIndex,
+  transform: Transform,
+) {
+  spec count = format.contour_count(bytes)
+  spec curves = assembly.with_contours((old self).curves.items(), bytes, count, part, transform)
+  spec boxes = assembly.boxes(bytes, transform)
+
+  proved require bytes.size >= 2 and body.rest == bytes[2..]
+  claim succeeds
+    == (bytes.size >= 3
+      and has_room(curves)
+      and old @contours.size + count <= 256
+      and every index in 0..count { format.is_contour(format.contour(bytes, index), transform) })
+  claim if succeeds {
+    body.rest == format.tail(bytes)
+      and @curves.items() == curves
+      and @contours.items() == (old self).contours.items() + boxes
+  }
+
+  claim @parts == old @parts and @advance == old @advance
+
+  for index in 0..Int(body.u8()) {
+    invariant body.rest == format.contour(bytes, index)
+    invariant every done in 0..index { format.is_contour(format.contour(bytes, done), transform) }
+    invariant @curves.items()
+      == assembly.with_contours((old self).curves.items(), bytes, index, part, transform)
+    invariant @contours.items() == (old self).contours.items() + boxes[..index]
+
+    proof assembly.contours_grow(
+      (old self).curves.items(),
+      bytes,
+      index + 1,
+      count,
+      part,
+      transform,
+    )
+    @read_contour(edit body, part, transform)
+  }
+}
+
+fn Outline.read_components(
+  edit self,
+  edit body: Cursor,
+  bytes: [u8],
+  part: PartIndex,
+  transform: Transform,
+) {
+  spec count = format.component_count(bytes)
+  spec added = assembly.parts_of(bytes, part, transform)
+  spec outer = lineage((old self).parts.items()[..part + 1])
+
+  require part < @parts.size
+  proved require body.rest == format.tail(bytes)
+  claim succeeds
+    == (format.tail(bytes).size >= 1 + 14 * count
+      and old @parts.size + count <= 64
+      and every index in 0..count {
+        format.placed(format.component(bytes, index), transform) is not none
+          and not outer.has(added[index].glyph)
+      })
+
+  claim if succeeds {
+    body.rest == format.component(bytes, count)
+      and @parts.items() == (old self).parts.items() + added
+  }
+
+  claim @curves == old @curves and @contours == old @contours and @advance == old @advance
+
+  for index in 0..Int(body.u8()) {
+    invariant body.rest == format.component(bytes, index)
+      and format.tail(bytes).size >= 1 + 14 * index
+    invariant every done in 0..index {
+      format.placed(format.component(bytes, done), transform) is not none
+        and not outer.has(added[done].glyph)
+    }
+
+    invariant @parts.items() == (old self).parts.items() + added[..index]
+
+    prove @parts.items()[..part + 1] == (old self).parts.items()[..part + 1]
+    prove added[index] == assembly.part_of(body.rest, part, transform)
+    @read_component(edit body, part, transform)
+  }
+}
+
 fn Outline.read_component(edit self, edit body: Cursor, parent: PartIndex, transform: Transform) {
+  spec bytes = (old body).rest
+  spec component = assembly.part_of(bytes, parent, transform)
+
+  require parent < @parts.size
+  claim succeeds
+    == (format.placed(bytes, transform) is not none
+      and not lineage((old self).parts.items()[..parent + 1]).has(component.glyph)
+      and old @parts.size < 64)
+  claim if succeeds {
+    body.rest == bytes[14..] and @parts.items() == (old self).parts.items() + [component]
+  }
+
+  claim @curves == old @curves and @contours == old @contours and @advance == old @advance
+
   glyph = body.be16()
   if @is_inside(parent, glyph) { fail Problem.contains_itself }
 
   x = read_signed(edit body)
   y = read_signed(edit body)
-  var matrix = [i16(0); 4]
-  for edit entry in matrix { entry = read_signed(edit body) }
+  matrix = [
+    read_signed(edit body),
+    read_signed(edit body),
+    read_signed(edit body),
+    read_signed(edit body),
+  ]
   @add_part(Part { glyph, parent, transform: transform.nested(matrix, x, y) })
 }
 
 // Returns true if a part is this glyph, or is a component of it at any depth.
 fn Outline.is_inside(self, part: PartIndex, glyph: u16) -> Bool {
+  require part < @parts.size
+  claim result == lineage(@parts.items()[..part + 1]).has(glyph)
+
   // A part comes after its parent, so one pass backward meets all of its ancestors.
   var ancestor = part
   for index, each in reverse @parts.items() {
+    invariant lineage(@parts.items()[..part + 1]).has(glyph)
+      == (ancestor < index and lineage(@parts.items()[..ancestor + 1]).has(glyph))
+
     if index != ancestor { continue }
     if each.glyph == glyph { return true }
     ancestor = each.parent
@@ -149,24 +278,35 @@ fn Outline.is_inside(self, part: PartIndex, glyph: u16) -> Bool {
 }
 
 fn Outline.read_contour(edit self, edit body: Cursor, part: PartIndex, transform: Transform) {
-  claim if succeeds and (old self).is_closed() { @is_closed() }
+  spec bytes = (old body).rest
+  spec count = format.piece_count(bytes)
+  spec curves = assembly.with_pieces((old self).curves.items(), bytes, count, part, transform)
+
+  claim succeeds
+    == (format.is_contour(bytes, transform) and has_room(curves) and old @contours.size < 256)
+  claim if succeeds {
+    body.rest == format.piece(bytes, count)
+      and @curves.items() == curves
+      and @contours.items() == (old self).contours.items() + [assembly.box_of(bytes, transform)]
+  }
+
+  claim @parts == old @parts and @advance == old @advance
 
   start = read_point(edit body, transform)
   var pen = start, bounds = Curve.line(start, start).bounds()
-  for _ in 0..Int(body.be16()) {
-    invariant every level: Level {
-      net_rise(@curves.items(), level)
-        == net_rise((old self).curves.items(), level)
-          + if part == level.part { level.rise(start, pen) } else { 0 }
-    }
+  piece_count = body.be16()
+  prove piece_count == count
+  for index in 0..Int(piece_count) {
+    invariant @parts == old @parts and @contours == old @contours and @advance == old @advance
+    invariant body.rest == format.piece(bytes, index) and format.pen(bytes, index, transform) == pen
+    invariant every done in 0..index { format.curve_at(bytes, done, transform) is not none }
+    invariant @curves.items()
+      == assembly.with_pieces((old self).curves.items(), bytes, index, part, transform)
+    invariant bounds == format.box(bytes, index, transform)
 
     curve = read_curve(edit body, pen, transform)
-    length = @length + curve.length()
-    if length > max_length or not @curves.push(PartCurve { curve, part }) {
-      fail Problem.too_complex
-    }
-
-    @length = length
+    proof assembly.pieces_grow((old self).curves.items(), bytes, index + 1, count, part, transform)
+    @add_curve(PartCurve { curve, part })
     bounds = bounds.joined(curve.bounds())
     pen = curve.to
   }
@@ -175,7 +315,25 @@ fn Outline.read_contour(edit self, edit body: Cursor, part: PartIndex, transform
   if not @contours.push(bounds) { fail Problem.too_complex }
 }
 
+fn Outline.add_curve(edit self, added: PartCurve) {
+  claim succeeds == has_room((old self).curves.items() + [added])
+  claim if succeeds { @curves.items() == (old self).curves.items() + [added] }
+  claim @parts == old @parts and @contours == old @contours and @advance == old @advance
+
+  length = @length + added.curve.length()
+  if length > max_length or not @curves.push(added) { fail Problem.too_complex }
+  @length = length
+}
+
 fn read_curve(edit body: Cursor, from: Point, transform: Transform) -> Curve {
+  spec bytes = (old body).rest
+
+  claim succeeds == (format.curve(bytes, from, transform) is not none)
+  claim if succeeds {
+    format.curve(bytes, from, transform) == result
+      and body.rest == bytes[format.piece_size(bytes)..]
+  }
+
   match body.u8() {
     0 => Curve.line(from, read_point(edit body, transform))
     1 => Curve {

@@ -1,9 +1,10 @@
 // Where an outline has ink, by the nonzero rule. Only claims use this.
 
+import ./assembly { Level, net_rise }
 import ./curve { Curve, is_reversible }
 import ./edges { Tolerance, step_count }
 import ./geometry { Axis, between, reach }
-import ./outline { Level, Outline, PartCurve, PartIndex, net_rise }
+import ./outline { Outline, PartCurve, PartIndex }
 
 // An outline, as it's seen by lines that run along an axis.
 pub data View { axis: Axis, tolerance: Tolerance }
