@@ -2,9 +2,11 @@
 
 must not panic
 
+import ./src/assembly
+import ./src/damage
 import ./src/font { Font }
 import ./src/geometry { font_unit }
-import ./src/outline { Outline }
+import ./src/outline { Outline, is_its_contents }
 import ./src/problem { Problem }
 import ./src/raster { Frame, Grid }
 import ./src/shading
@@ -73,6 +75,9 @@ export fn Renderer.measure(edit self, font: Font, request: Request) -> Metrics f
   claim if succeeds { result == placement(font, request).metrics() }
   claim if fails problem { placement(font, request) fails problem }
 
+  // It accepts every glyph that FORMAT.md does, at any size from 1 to 1,024 pixels.
+  claim succeeds == (64 <= request.size <= 65536 and assembly.of(font, request.glyph) is not none)
+
   @place(font, request).metrics()
 }
 
@@ -135,6 +140,23 @@ spec fn placement(font: Font, request: Request) -> Placed fails Problem {
   }
 
   Placed { grid, frame: grid.frame(outline), advance: scaled_units(outline.advance, size) }
+}
+
+// One bad glyph leaves the rest usable. If a glyph and its components are untouched, it has the
+// same outline and the same place, and so the same metrics and pixels, whatever has become of the
+// others.
+pub proof fn outlives_damage(font: Font, damaged: Font, untouched: [u16], request: Request) {
+  require damaged.style == font.style
+  require damage.are_kept(font, damaged, untouched) and untouched.has(request.glyph)
+  claim if placement(font, request) returns placed {
+    identical(placement(damaged, request), placed)
+      and identical(Outline.of(damaged, request.glyph), Outline.of(font, request.glyph))
+  }
+
+  damage.others_are_ignored(font, damaged, untouched, request.glyph, 64)
+  if assembly.of(font, request.glyph) is not none {
+    is_its_contents(Outline.of(damaged, request.glyph), Outline.of(font, request.glyph))
+  }
 }
 
 fn Renderer.place(edit self, font: Font, request: Request) -> Placed {

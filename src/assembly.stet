@@ -1,7 +1,7 @@
 // What a glyph comes to with all of its components, or that it's refused. Only claims use this.
 
 import ./curve { Curve }
-import ./font { Font }
+import ./font { Font, intact_body }
 import ./format
 import ./geometry { Axis, Bounds, Point, em }
 import ./outline { Part, PartCurve, PartIndex }
@@ -104,7 +104,7 @@ pub spec fn Assembly.with_body(self, body: [u8], index: PartIndex) -> Assembly? 
 
 // Returns none if a glyph's entry or record is missing or damaged.
 pub spec fn body_of(font: Font, glyph: u16) -> [u8]? {
-  font.body(glyph) catch _ { none }
+  intact_body(font.entry_bytes(glyph), font.record_bytes(glyph))
 }
 
 // What a glyph's first few parts come to.

@@ -29,6 +29,18 @@ export fn Font.open(bytes: [u8]) -> Font fails Problem {
   claim terminates
   claim never allocates
 
+  // Only the header has to be intact, with room after it for the directory.
+  claim succeeds
+    == (bytes.size >= 30
+      and bytes[..4] == "EPF1".bytes
+      and crc.crc32(0, bytes[..26]) == bytes.load_be32(26)
+      and bytes.size >= 30 + 10 * Int(bytes.load_be16(4)))
+  claim if succeeds {
+    result.bytes == bytes
+      and result.glyph_count == bytes.load_be16(4)
+      and result.style == style_of(bytes[..30])
+  }
+
   if not bytes.starts_with("EPF1") { fail :not_a_font }
   if bytes.size < header_size or crc.crc32(0, bytes[..26]) != bytes.load_be32(26) {
     fail :damaged_font
@@ -37,19 +49,23 @@ export fn Font.open(bytes: [u8]) -> Font fails Problem {
   glyph_count = bytes.load_be16(4)
   if bytes.size < header_size + entry_size * Int(glyph_count) { fail :damaged_font }
 
+  Font { bytes, glyph_count, style: style_of(bytes[..header_size]) }
+}
+
+fn style_of(header: [u8]) -> Style {
+  require header.size == header_size
+
   var guides = [i16(0); 4]
-  for i in 0..4 { guides[i] = i16.wrap(bytes.load_be16(18 + 2 * i)) }
-  style = Style {
-    ascent: bytes.load_be16(6),
-    descent: bytes.load_be16(8),
-    line_gap: bytes.load_be16(10),
-    upright_stem: bytes.load_be16(12),
-    level_stem: bytes.load_be16(14),
-    overshoot: bytes.load_be16(16),
+  for i in 0..4 { guides[i] = i16.wrap(header.load_be16(18 + 2 * i)) }
+  Style {
+    ascent: header.load_be16(6),
+    descent: header.load_be16(8),
+    line_gap: header.load_be16(10),
+    upright_stem: header.load_be16(12),
+    level_stem: header.load_be16(14),
+    overshoot: header.load_be16(16),
     guides,
   }
-
-  Font { bytes, glyph_count, style }
 }
 
 data Entry { code_point: u32, offset: u32, size: u16 }
@@ -109,6 +125,12 @@ fn Font.bisect(self, code_point: u32) -> u16 {
 
 // Returns the body of a glyph's record, if its checksum is right.
 pub fn Font.body(self, glyph: u16) -> [u8] fails Problem {
+  // This depends on the glyph's own entry and record, and on no other bytes.
+  claim match intact_body(@entry_bytes(glyph), @record_bytes(glyph)) {
+    some(body) => succeeds and result == body
+    none => fails
+  }
+
   entry = @entry(glyph) else fail :no_such_glyph
   record = @bytes.slice(entry.offset, Int(entry.offset) + entry.size) else fail :damaged_glyph
   if record.size < record_prefix_size
@@ -118,4 +140,24 @@ pub fn Font.body(self, glyph: u16) -> [u8] fails Problem {
   }
 
   record[record_prefix_size..]
+}
+
+// These two are empty if the font doesn't have all of their bytes.
+pub spec fn Font.entry_bytes(self, glyph: u16) -> [u8] {
+  if glyph >= @glyph_count { return [] }
+  @bytes.slice(30 + 10 * Int(glyph), 40 + 10 * Int(glyph)) else []
+}
+
+pub spec fn Font.record_bytes(self, glyph: u16) -> [u8] {
+  entry = @entry_bytes(glyph)
+  if entry.size < 10 { return [] }
+  @bytes.slice(entry.load_be32(4), Int(entry.load_be32(4)) + entry.load_be16(8)) else []
+}
+
+pub spec fn intact_body(entry: [u8], record: [u8]) -> [u8]? {
+  is_intact = entry.size == 10
+    and 8 <= record.size <= 65535
+    and record.load_be32(0) == crc.crc32(0, record[4..])
+    and record.load_be32(4) == entry.load_be32(0)
+  if is_intact { record[8..] } else { none }
 }

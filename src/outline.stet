@@ -66,6 +66,8 @@ pub spec fn Outline.contents(self) -> Assembly {
 
 // Returns a glyph's outline. Only claims use this, since an outline is too large for the stack.
 pub fn Outline.of(font: Font, glyph: u16) -> Outline fails Problem {
+  claim terminates
+  claim never panics
   claim if succeeds { result.is_closed() }
 
   // A glyph is only refused for one of FORMAT.md's reasons, and has just what its records hold.
@@ -81,6 +83,11 @@ pub fn Outline.of(font: Font, glyph: u16) -> Outline fails Problem {
   }
 
   outline
+}
+
+// An outline has nothing in it but its contents.
+pub proof fn is_its_contents(a: Outline, b: Outline) {
+  claim if a.contents() == b.contents() { identical(a, b) }
 }
 
 // Replaces the outline with a glyph's.

@@ -108,3 +108,35 @@ test "scales can't multiply without limit" {
   expect assemble(tripling + [block()], 1) succeeds
   expect assemble(tripling + [block()], 0) fails :out_of_bounds
 }
+
+// Each glyph's components, in a font of six. A seventh is missing.
+type Uses = List<GlyphNumber> where it.size <= 2
+type GlyphNumber = Int where 0 <= it <= 6
+
+// Counts a glyph and its components by plain recursion, or returns none if that finds a bad one.
+fn part_count(font: [Uses], glyph: Int, outer: List<Int>) -> Int? {
+  if outer.has(glyph) { return none }
+  var count = 1
+  for inner in try font.get(glyph) { count += try part_count(font, inner, outer + [glyph]) }
+  count
+}
+
+test "a glyph is refused just if it leads to a loop or a missing glyph" (font: [Uses; 6]) {
+  glyphs = font.map(uses => Glyph { ..made_of(uses), contours: block().contours })
+  for glyph in 0..6 {
+    match part_count(font, glyph, []) {
+      some(count) => expect assemble(glyphs, u16(glyph)).contours.size == count
+      none => expect assemble(glyphs, u16(glyph)) fails
+    }
+  }
+}
+
+test "a loop of any length is refused" {
+  length = each(1..=70)
+  ring = List.filled_by(length, glyph => made_of([(glyph + 1) % length]))
+  if length <= 64 {
+    expect assemble(ring) fails :contains_itself
+  } else {
+    expect assemble(ring) fails :too_complex
+  }
+}
