@@ -457,7 +457,19 @@ fn transposed(contour: Contour) -> Contour {
   Contour { start: (contour.start.1, contour.start.0), pieces }
 }
 
-test "a piece of an accent keeps an eighth of its ink, wherever it is along its letter" {
+// The percentage of a pixel that a piece keeps at worst. A pointed one keeps less, since its thick
+// end can be squeezed.
+fn Shape.least_ink(self, is_beside: Bool) -> Int {
+  match self {
+    :square => 100
+    :dot => 66
+    :diamond => if is_beside { 33 } else { 50 }
+    :acute => 33
+    :wedge => if is_beside { 15 } else { 25 }
+  }
+}
+
+test "a piece of an accent keeps its ink, wherever it is along its letter" {
   (shape, is_beside) = (each(Shape.all), each(false, true))
   face = Face { ..bold_serif, level_stem: if is_beside { 354 } else { 120 } }
   for left in 0..1200 by 10 {
@@ -470,7 +482,7 @@ test "a piece of an accent keeps an eighth of its ink, wherever it is along its 
         bitmap.column_inks(-1000, 4000, size)[1700 * size / 64 / 2048 - bitmap.metrics.left..].sum()
       }) else panic("two drawings")
 
-      expect 8 * ink >= min(plain_ink, 255)
+      expect 100 * ink >= shape.least_ink(is_beside) * min(plain_ink, 255)
     }
   }
 }
@@ -524,6 +536,17 @@ fn expect_twins_across(columns: [Int]) {
 // A stem with a serif at its top left.
 data Leg { nudge: Nudge, width: Int where 120 <= it <= 360, serif_length: Int where 0 <= it <= 170 }
 
+fn legs_of(legs: [Leg]) -> List<Contour> {
+  var contours = List<Contour>()
+  for i, leg in legs {
+    left = 100 + 800 * i + leg.nudge
+    contours.push(box(left, 0, left + leg.width, 1063))
+    contours.push(box(left - leg.serif_length, 942, left + leg.width, 1063))
+  }
+
+  contours
+}
+
 data Twins {
   shape: Shape,
   width: Int where 150 <= it <= 330,
@@ -540,12 +563,7 @@ test "twin pieces of an accent have nearly the same ink, over any stems" (
   twins: Twins,
   size: AccentSize,
 ) {
-  var contours = List<Contour>()
-  for i, leg in legs {
-    left = 100 + 800 * i + leg.nudge
-    contours.push(box(left, 0, left + leg.width, 1063))
-    contours.push(box(left - leg.serif_length, 942, left + leg.width, 1063))
-  }
+  var contours = legs_of(legs)
 
   // They're at least two pixels apart, so that their ink can be told apart.
   pitch = twins.width + 2 * 2048 * 64 / size + twins.spread
@@ -556,6 +574,27 @@ test "twin pieces of an accent have nearly the same ink, over any stems" (
 
   columns = serif.draw(contours, size).column_inks(bottom - 400, bottom + 800, size)
   expect_twins_across(columns)
+}
+
+test "a dot keeps half of its ink, over any stems" (
+  legs: [Leg; 2],
+  twins: Twins,
+  size: AccentSize,
+) {
+  bottom = if twins.is_below { -1100 } else { 1800 }
+  dot = oval(
+    twins.left + twins.spread,
+    bottom,
+    twins.left + twins.spread + twins.width,
+    bottom + twins.height,
+  )
+  [plain_ink, ink] = [false, true].map(snap => {
+    serif.draw(legs_of(legs) + [dot], size, snap)
+      .column_inks(bottom - 400, bottom + 800, size)
+      .sum()
+  }) else panic("two drawings")
+
+  expect 2 * ink >= min(plain_ink, 255)
 }
 
 test "the strokes of a double acute are twins, though they overlap in their columns" {
@@ -729,6 +768,237 @@ test "a piece stays apart from a short leg, though the letter's box is nearer to
   }
 
   crowded.expect_apart(1196, sides_and_corners)
+}
+
+// An o, whose walls are near the test font's usual widths.
+data Bowl {
+  left: Nudge,
+  width: Int where 800 <= it <= 1400,
+  bottom: Int where -40 <= it <= 200,
+  height: Int where 900 <= it <= 1500,
+  sides: [StemWidth; 2],
+  ends: [StemWidth; 2],
+}
+
+fn Bowl.contours(self) -> List<Contour> {
+  (right, top) = (@left + @width, @bottom + @height)
+  [
+    oval(@left, @bottom, right, top),
+    oval(right - @sides[1], @bottom + @ends[0], @left + @sides[0], top - @ends[1]),
+  ]
+}
+
+// A curve is measured to about a font unit on each side, so a wall that's right at the limit may
+// not be judged to match.
+fn are_plainly_matched(walls: [Int; 2]) -> Bool { walls.all(wall => 160 <= wall <= 178) }
+
+// Checks the ink in the two walls that a line of pixels crosses.
+fn expect_equal_walls(line: [u8], walls: [Int; 2]) {
+  if not are_plainly_matched(walls) { return }
+
+  first = line.find_where(gray => gray > 0) else panic("there's ink")
+  last = line.find_last_where(gray => gray > 0) else panic("there's ink")
+  half = (last + 1 - first) / 2
+  inks = [first, last + 1 - half].map(start => line[start..start + half].sum(gray => Int(gray)))
+
+  // A pixel that a wall curves through is a little lighter than one at its peak.
+  expect inks[0] >= 128 and (inks[0] - inks[1]).abs() <= 32
+}
+
+fn Bowl.expect_even(self, size: Int) {
+  bitmap = drawn([@contours()], size)
+  expect_equal_walls(bitmap.row_at(@bottom + @height / 2, size), [@sides[0], @sides[1]])
+  expect_equal_walls(bitmap.column_at(@left + @width / 2, size), [@ends[0], @ends[1]])
+}
+
+test "the opposite walls of a round letter are equally thick" (bowl: Bowl, size: TextSize) {
+  bowl.expect_even(size)
+}
+
+test "round letters that once had a spike on top are even" {
+  Bowl {
+    left: 209,
+    width: 1200,
+    bottom: 5,
+    height: 1410,
+    sides: [158, 171],
+    ends: [177, 173],
+  }.expect_even(1086)
+
+  Bowl {
+    left: 29,
+    width: 1320,
+    bottom: 18,
+    height: 926,
+    sides: [178, 158],
+    ends: [178, 178],
+  }.expect_even(768)
+}
+
+test "a bowl's walls fill as many rows, beside another that's nearly in line" (
+  bowl: Bowl,
+  steps: [Flare; 2],
+  size: TextSize,
+) {
+  if not are_plainly_matched([bowl.ends[0], bowl.ends[1]]) { return }
+
+  // The other is smaller, so the bowl's walls are the stems.
+  (low, high) = (bowl.bottom + steps[0] / 3, bowl.bottom + bowl.height + steps[1] / 3)
+  other: List<Contour> = [oval(2400, low, 3000, high), oval(2830, low + 170, 2570, high - 170)]
+  column = drawn([bowl.contours(), other], size).column_at(bowl.left + bowl.width / 2, size)
+  [top, bottom] = column
+      .split_where(gray => gray < 128)
+      .filter(run => run.size > 0)
+      .map(run => run.size)
+    else panic("two walls")
+  expect top == bottom
+}
+
+test "a bowl that's nearly in line puts no bump on another" {
+  bowl = Bowl { left: 0, width: 800, bottom: 3, height: 1159, sides: [158, 158], ends: [175, 160] }
+  other: List<Contour> = [oval(2400, 12, 3200, 1166), oval(3030, 182, 2570, 996)]
+  inks = drawn([bowl.contours(), other], 4042).rows().map(row => row.sum(gray => Int(gray)))
+  expect_twins([inks[0], inks[inks.size - 1]])
+}
+
+// Its level is a percentage of its letter's height.
+data Bar { level: Int where 35 <= it <= 55, slant: Int where -100 <= it <= 100 }
+
+// Returns an e that fits the bowl, as a curved stroke and a bar. So its eye has no contour of its
+// own.
+fn Bowl.as_e(self, bar: Bar) -> List<List<Contour>> {
+  (right, top, middle) = (@left + @width, @bottom + @height, @left + @width / 2)
+  (inner_left, inner_right) = (@left + @sides[0], right - @sides[1])
+  (inner_bottom, inner_top) = (@bottom + @ends[0], top - @ends[1])
+  start = @bottom + @height * bar.level / 100 - 80
+  end = start + bar.slant
+  curved = Contour {
+    start: (right, end),
+    pieces: [
+      :curve(right, top, middle, top),
+      :curve(@left, top, @left, start),
+      :curve(@left, @bottom, middle, @bottom),
+      :line(inner_right, @bottom),
+      :line(inner_right, inner_bottom),
+      :line(middle, inner_bottom),
+      :curve(inner_left, inner_bottom, inner_left, start),
+      :curve(inner_left, inner_top, middle, inner_top),
+      :curve(inner_right, inner_top, inner_right, end),
+      :line(right, end),
+    ],
+  }
+
+  (from, to) = (inner_left - 60, inner_right + 60)
+  [[curved], [polygon([(from, start), (to, end), (to, end + 160), (from, start + 160)])]]
+}
+
+// Returns the lightest pixel that's between two darker ones in its row, with ink above and below. A
+// thin bar may spread over two rows, so that ink needn't be darker.
+fn Bitmap.lightest_enclosed(self) -> Int {
+  rows = @rows()
+  var lightest = 255
+  for y, row in rows {
+    for x, gray in row {
+      if is_dip(row, x)
+          and rows[..y].any(other => other[x] > 0)
+          and rows[y + 1..].any(other => other[x] > 0) {
+        lightest = min(lightest, Int(gray))
+      }
+    }
+  }
+
+  lightest
+}
+
+fn is_dip(line: [u8], at: Int) -> Bool {
+  (line[..at].last_where(gray => gray != line[at]) else 0) > line[at]
+    and (line[at + 1..].first_where(gray => gray != line[at]) else 0) > line[at]
+}
+
+test "only the eye of a round e is enclosed" {
+  bowl = Bowl { left: 0, width: 1000, bottom: 0, height: 1050, sides: [180, 180], ends: [160, 160] }
+  var letter = bowl.as_e(Bar { level: 50, slant: 0 })
+  expect drawn(letter, 1536, false).lightest_enclosed() == 0
+  letter.push([box(100, 450, 900, 950)])
+  expect drawn(letter, 1536, false).lightest_enclosed() == 255
+}
+
+test "the eye of a round e stays open, though its bar may slant" (bowl: Bowl, bar: Bar) {
+  letter = bowl.as_e(Bar { ..bar, slant: bar.slant * each(0, 1) })
+  (x, y) = (bowl.left + bowl.width / 2, bowl.bottom + bowl.height * (100 + bar.level) / 200 - 40)
+  for size in 6 * 64..=24 * 64 by 16 {
+    // If its middle is clear without snapping, it's never half dark with it. An eye that's snapped
+    // to one pixel has ink in that pixel's corners, so it needn't stay quite clear.
+    if drawn(letter, size, false).gray_at(x, y, size) <= 32 {
+      expect drawn(letter, size).lightest_enclosed() < 128
+    }
+  }
+}
+
+test "the stems of an N are equally thick and solid, beside its diagonal" (
+  widths: [StemWidth; 2],
+  nudges: [Nudge; 2],
+  size: TextSize,
+) {
+  (left, right) = (nudges[0], 1500 + nudges[1])
+  stems = [box(left, 0, left + widths[0], 1450), box(right - widths[1], 0, right, 1450)]
+  diagonal = polygon([(left, 1450), (right - 220, 0), (right, 0), (left + 220, 1450)])
+  [first, _, last] = drawn([stems, [diagonal]], size)
+      .row_at(725, size)
+      .split_where(gray => gray == 0)
+      .filter(run => run.size > 0)
+      .map(run => copy run)
+    else panic("three strokes")
+  expect_solid(first + [0] + last, 2, 180, size)
+}
+
+type Bulge = Int where -400 <= it <= 1000
+
+test "snapping opens no seam along a curve" (
+  top: Cut,
+  bottom: Cut,
+  bulge: Bulge,
+  is_reversed: Bool,
+  size: ReadingSize,
+) {
+  // These stems make the grid move.
+  others = [box(200, 2500, 380, 4500), box(2500, 250, 3500, 410)]
+  left = Contour {
+    start: (bottom, -1000),
+    pieces: [
+      :curve(bulge, 300, top, 1600),
+      :line(-1000, 1600),
+      :line(-1000, -1000),
+      :line(bottom, -1000),
+    ],
+  }
+
+  right = if is_reversed {
+    Contour {
+      start: (bottom, -1000),
+      pieces: [
+        :curve(bulge, 300, top, 1600),
+        :line(1600, 1600),
+        :line(1600, -1000),
+        :line(bottom, -1000),
+      ],
+    }
+  } else {
+    Contour {
+      start: (bottom, -1000),
+      pieces: [
+        :line(1600, -1000),
+        :line(1600, 1600),
+        :line(top, 1600),
+        :curve(bulge, 300, bottom, -1000),
+      ],
+    }
+  }
+
+  bitmap = drawn([others, [left], [right]], size)
+  for y in 0..=600 by 200 {
+    for x in 0..=600 by 50 { expect bitmap.gray_at(x, y, size) == 255 }
+  }
 }
 
 // The last glyphs are refused, one of them after some of it has been read.

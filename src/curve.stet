@@ -56,3 +56,13 @@ test "a curve's bounds reach where it turns, and not its control point" {
   arch = Curve { from: Point {}, control: Point { x: 50, y: 200 }, to: Point { x: 100 } }
   expect arch.bounds() == Bounds { x: Span { high: 100 }, y: Span { high: 100 } }
 }
+
+test "no step strays out of a curve's bounds, except by rounding" (
+  curve: Curve,
+  before: u8,
+  after: u8,
+) {
+  axis = each(Axis.all)
+  (at, extent) = (curve.at(axis, before, Int(before) + after + 1), curve.bounds().on(axis))
+  expect extent.low - 2 <= at <= extent.high + 2
+}

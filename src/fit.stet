@@ -203,7 +203,7 @@ fn refined(subject: Subject, skipped: Skipped, warp: Warp) -> Warp {
     if subject.judgment.stems.items().any(stem => follows(other, stem)) { continue }
     var mark = Mark.of_stem(other, skipped, subject.style, subject.size)
     for stem in subject.judgment.stems.items() {
-      if stem.family == other.family { mark.allow_flush(stem.span, best) }
+      if stem.family == other.family { mark.allow_flush(stem.span, stem.is_curved, best) }
     }
 
     best = with_mark(subject, mark, best)

@@ -79,13 +79,23 @@ pub fn Mark.hold_to_guide(edit self, is_last_resort: Bool) {
   }
 }
 
-// Adds a last place, flush with a stem that has been pinned, if the two nearly share a side. A
+// Adds a place that's flush with a stem that has been pinned, if the two nearly share a side. A
 // guide may have pulled that stem past all of the mark's own places.
-pub fn Mark.allow_flush(edit self, stem: Span, warp: Warp) {
-  if (Int(@span.low) - stem.low).abs() <= same_place {
-    _ = @places.push(warp.position(stem.low))
-  } else if (Int(@span.high) - stem.high).abs() <= same_place {
-    _ = @places.push(warp.position(stem.high) - @thickness)
+pub fn Mark.allow_flush(edit self, stem: Span, is_curved: Bool, warp: Warp) {
+  (low_step, high_step) = ((Int(@span.low) - stem.low).abs(), (Int(@span.high) - stem.high).abs())
+  step = min(low_step, high_step)
+  if step > same_place { return }
+  place = if low_step <= same_place {
+    warp.position(stem.low)
+  } else {
+    warp.position(stem.high) - @thickness
+  }
+
+  // Any other place would stretch a small step to a whole pixel, and put a bump on the curve.
+  if is_curved and scaled(step, warp.size) < pixel / 2 {
+    @prefer(place)
+  } else {
+    _ = @places.push(place)
   }
 }
 

@@ -18,6 +18,7 @@ pub data Stem {
   // The width of its thinnest stem.
   least_width: Length = 0,
   is_dot: Bool = false,
+  is_curved: Bool = false,
 }
 
 pub type Stems = Bounded<Stem, max_strokes>
@@ -40,8 +41,15 @@ pub fn judge(strokes: Bounded<Stroke, max_strokes>, usual_width: Length) -> Judg
 
   var all = Stems.new(Stem {})
   for index, stroke in longest_first.items() {
+    if longest_first.items()[..index].any(peak => stroke.is_flank_of(peak)) { continue }
     width = stroke.span.width()
-    stem = Stem { span: stroke.span, least_width: width, is_dot: stroke.is_dot() }
+    stem = Stem {
+      span: stroke.span,
+      least_width: width,
+      is_dot: stroke.is_dot(),
+      is_curved: stroke.is_curved,
+    }
+
     if is_near(width, usual_width) {
       all.add(Stem { ..stem, family: 0, usual_width })
     } else if all.items().first_where(each => is_near(width, each.usual_width)) is some(relative) {

@@ -29,11 +29,18 @@ pub data Stroke {
   // How many probes met it.
   length: u16 = 1,
   // How far its sides slope where `span` was measured, which is where they slope least.
-  tilt: Int = 0,
+  tilt: i32 = 0,
+  // Whether they slope anywhere along it.
+  is_curved: Bool = false,
 }
 
 // A dot is no longer than it's thick.
 pub fn Stroke.is_dot(self) -> Bool { Int(@length) * probe_spacing <= @span.width() }
+
+// A curve's slope is measured unevenly, so a bit of its flank can be cut off from its peak.
+pub fn Stroke.is_flank_of(self, peak: Stroke) -> Bool {
+  @tilt >= probe_spacing / 8 and peak.tilt < @tilt and peak.stands_for(self)
+}
 
 // Returns true if what the next probe met is more of this stroke. If both are straight, even a
 // small step between them begins another, such as a serif.
@@ -48,7 +55,11 @@ fn Stroke.is_in_line_with(self, other: Stroke) -> Bool {
 
 fn Stroke.joined(self, later: Stroke) -> Stroke? {
   squarest = if later.tilt < @tilt { later } else { self }
-  Stroke { ..squarest, length: try @length.checked_add(later.length) }
+  Stroke {
+    ..squarest,
+    length: try @length.checked_add(later.length),
+    is_curved: @is_curved or later.is_curved,
+  }
 }
 
 // A square end that isn't a stroke's side, such as the top of an l.
@@ -166,7 +177,8 @@ fn Survey.note_ink(edit self, run: Span, before: [Span], after: [Span], edit met
   low = square_side(run, false, before, after)
   high = square_side(run, true, before, after)
   if low is some(low_side) and high is some(high_side) and run.width() <= max_stroke_width {
-    return met.push(Stroke { span: run, tilt: Int(low_side.tilt) + high_side.tilt })
+    tilt = i32(low_side.tilt) + high_side.tilt
+    return met.push(Stroke { span: run, tilt, is_curved: tilt > 0 })
   }
 
   (low?.is_turning != true or @add_end(End { at: run.low, is_high: false }))
