@@ -108,6 +108,16 @@ export fn Renderer.draw(edit self, font: Font, request: Request, edit pixels: [u
     )
   }
 
+  // Its metrics put those pixels where they belong.
+  claim if succeeds {
+    placement(font, request).frame == Frame {
+      left: result.left,
+      right: result.left + result.width,
+      bottom: result.top - result.height,
+      top: result.top,
+    }
+  }
+
   // A glyph that's refused leaves no mark.
   claim if fails { pixels == old pixels }
 
