@@ -1,6 +1,8 @@
 # Notes
 
 ## Open questions
+- **Do twins at different heights have to be alike even if they're very thin?** Rule 7 says so, but if they or their walls are under half a pixel thick, or they're under a pixel tall, they can miss 7/8 with or without snapping. They meet different lines of the raster, and more lines would slow every glyph. Here that's left as an exception.
+- **Which wins when rules 4 and 7 conflict?** Snapping the level stems of twins at different heights can make them lopsided. Here the twins win, so those stems may not match the letter's.
 - **Which part of a glyph is the letter?** A font doesn't say. Here it's the tallest band of ink. All that's above it counts as one accent, and all that's below it as another.
 - **Does an accent that's snapped by itself still match its letter's stems?** Only through the font's usual width, as another glyph would.
 
@@ -19,12 +21,13 @@
 - A glyph with a bad component is refused too. The library draws nothing in its place, and leaves that to the caller.
 - A font with a damaged header is refused whole.
 - A stem is a vertical or horizontal stroke up to a quarter of an em thick. Diagonals and italic stems aren't snapped.
-- Stems match if they run the same way, and are within an eighth of the font's usual width, or else of a longer stem's. That holds at every size.
-- If two strokes would claim the same columns or rows, as the bowls of a B do, only the longer is judged a stem. The other is snapped where it fits.
+- Stems match if they run the same way, and are within an eighth of the font's usual width, or else of a longer stem's. That holds at every size. A curved stroke is measured to about two font units, so one that's right at that limit may not match.
+- If two strokes would claim the same columns or rows, as the bowls of a B do, only the longer is judged a stem. The other is snapped where it fits, and flush with a matching curved stem that's nearly in line.
 - A serif is a stroke of its own, however close it is to its bar's thickness. It's snapped where it fits, and if it matches the bar, it comes out as thick.
 - A snapped stem is at least one pixel thick, and snapping never makes a stroke or an accent vanish.
-- Twins are separate pieces of an accent that stand side by side, wholly above or below their letter, with heights and areas within an eighth. If their designs are the same, the lighter has at least 7/8 of the other's ink, from 8 pixels up.
-- If a letter's snapping would spoil an accent that's wholly above or below it, the accent is snapped by itself, or else keeps its designed widths. It may move up to a pixel sideways to stay clear. If its twins stand at different heights, it may skip snapping up and down too.
+- Twins are separate pieces of an accent that stand side by side, wholly above or below their letter, with heights and areas within an eighth. If their designs are the same, the lighter has at least 7/8 of the other's ink, from 8 pixels up. That includes rings, and twins at different heights, unless an open gap wins or they're as thin as in the first open question.
+- If a letter's snapping would spoil an accent that's wholly above or below it, the accent is snapped by itself, or else keeps its designed widths. It may move up to a pixel sideways to stay clear. If its twins stand at different heights, it may skip snapping up and down too, and move up to two pixels away from its letter.
+- If an accent would still lose a piece, or an eighth of its clearance from its letter, the whole glyph skips snapping across, and then up and down if that isn't enough.
 - Three evenly spaced vertical stems, as in an m, stay evenly spaced where they fit.
 - Letters share their rows at the font's guides. An overshoot of under half a pixel is dropped, and heights round up from a quarter of a pixel.
 - A glyph with more than 32 strokes, 32 square ends or 256 gaps on an axis isn't snapped on that axis. Strokes whose sides are within a hundredth of an em count as one for this.
