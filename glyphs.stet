@@ -6,7 +6,7 @@ import ./src/assembly
 import ./src/damage
 import ./src/font { Font }
 import ./src/geometry { font_unit }
-import ./src/outline { Outline, is_its_contents }
+import ./src/outline { Outline }
 import ./src/problem { Problem }
 import ./src/raster { Frame, Grid }
 import ./src/shading
@@ -164,9 +164,6 @@ pub proof fn outlives_damage(font: Font, damaged: Font, untouched: [u16], reques
   }
 
   damage.others_are_ignored(font, damaged, untouched, request.glyph, 64)
-  if assembly.of(font, request.glyph) is not none {
-    is_its_contents(Outline.of(damaged, request.glyph), Outline.of(font, request.glyph))
-  }
 }
 
 fn Renderer.place(edit self, font: Font, request: Request) -> Placed {

@@ -231,7 +231,6 @@ pub proof fn pieces_grow(
 
   if fewer < count {
     pieces_grow(curves, contour, fewer, count - 1, part, transform)
-    room_shrinks(with_pieces(curves, contour, count - 1, part, transform))
   }
 }
 
@@ -254,11 +253,5 @@ pub proof fn contours_grow(
     contour = format.contour(body, count - 1)
     before = with_contours(curves, body, count - 1, part, transform)
     pieces_grow(before, contour, 0, format.piece_count(contour), part, transform)
-  }
-}
-
-proof fn room_shrinks(curves: [PartCurve]) {
-  claim every added: PartCurve {
-    if has_room(curves + [added]) { has_room(curves) }
   }
 }

@@ -29,11 +29,7 @@ pub fn of(outline: Outline) -> Bounded<Span, max_contours> {
     spans.add(contour.y)
   }
 
-  spec unsorted = spans.items()
   order.sort_by(edit spans.items(), span => Int(span.low))
-  prove every i, contour in outline.contours.items() {
-    unsorted[i] == contour.y and spans.items().has(contour.y)
-  }
 
   merged(spans.items())
 }
@@ -49,8 +45,6 @@ fn merged(spans: [Span]) -> Bounded<Span, max_contours> {
 
   var bands = Bounded<Span, max_contours>.new(Span {})
   for index, span in spans {
-    invariant are_apart(bands.items())
-    invariant every i in 0..index { is_in_a_band(spans[i], bands.items()) }
     invariant bands.size == 0
       or (index > 0 and bands.items()[bands.size - 1].low <= spans[index - 1].low)
 

@@ -25,6 +25,8 @@ pub proof fn loops_are_refused(font: Font, chain: [u16], earlier: Int, later: In
 
   if assembly.of(font, chain[0]) is some(whole) {
     queues_components(font, chain[0], 64)
+
+    // Each glyph of the chain is last used after the one before, so none can come twice.
     descends(font, whole.parts, chain, 0, earlier)
     descends(font, whole.parts, chain, earlier, later)
   }
@@ -83,16 +85,6 @@ proof fn adds_components(font: Font, before: Assembly, after: Assembly, index: I
   require body_of(font, before.parts[index].glyph) is some(body)
     and before.with_body(body, u8(index)) == after
   claim are_read(font, after.parts, index + 1)
-
-  prove every inner: u16 {
-    last_use(after.parts, inner) >= last_use(before.parts, inner)
-  }
-
-  prove every inner: u16 {
-    if uses(font, before.parts[index].glyph, inner) {
-      last_use(after.parts, inner) >= before.parts.size
-    }
-  }
 }
 
 proof fn descends(font: Font, parts: [Part], chain: [u16], from: Int, to: Int) {

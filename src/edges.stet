@@ -45,18 +45,6 @@ spec fn Edge.turn(self, ray: Ray) -> Int {
   if is_met { @direction() } else { 0 }
 }
 
-proof fn order_is_ignored(a: [Edge], b: [Edge]) {
-  claim if is_permutation(a, b) {
-    every ray: Ray { wound(a, ray) == wound(b, ray) }
-  }
-
-  prove every ray: Ray {
-    if is_permutation(a, b) { wound(a, ray) == wound(b, ray) }
-  } by {
-    permutation_sum(a, b, edge => edge.turn(ray))
-  }
-}
-
 // Turns the curves into edges, leaving out those that are parallel to the lines.
 pub fn flatten(
   outline: Outline,
@@ -94,7 +82,6 @@ fn add_edges(each: PartCurve, axis: Axis, steps: Int, edit edges: Bounded<Edge, 
   PartCurve { curve, part } = each
   var line = curve.from.on(axis.other()), place = curve.from.on(axis)
   for step in 0..steps {
-    invariant edges.size <= old edges.size + step
     invariant line == curve.at(axis.other(), step, steps) and place == curve.at(axis, step, steps)
     invariant every ray: Ray {
       wound(edges.items(), ray)
@@ -148,7 +135,6 @@ pub fn queue(edit edges: [Edge]) {
   claim every ray: Ray { wound(edges, ray) == wound(old edges, ray) }
 
   order.sort_by(edit edges, edge => Int(edge.first_line))
-  proof order_is_ignored(edges, old edges)
 }
 
 pub spec fn are_in_order(edges: [Edge]) -> Bool {
@@ -172,9 +158,9 @@ pub inline fn pack(edit edges: [Edge], line: Int) -> Int {
 
   var kept = edges.size
   for index in reverse 0..edges.size {
+    // Those before `index` are untouched, and those that have been kept are in order.
     invariant index <= kept <= edges.size and edges[..index] == (old edges)[..index]
     invariant are_in_order(edges[kept..])
-    invariant every edge in edges[kept..] { edge.is_on(line) }
     invariant if every edge in old edges { edge.first_line <= line } {
       every ray: Ray {
         if ray.line >= line {
@@ -212,17 +198,9 @@ inline fn sink(edit edges: [Edge]) {
   edge = copy edges[0]
   var at = 0
   while at + 1 < edges.size and edges[at + 1].crossing < edge.crossing {
-    invariant 0 <= at < edges.size and is_permutation(edges.with_item_at(at, edge), old edges)
-    invariant every i in 0..at {
-      edges[i] == (old edges)[i + 1] and edges[i].crossing < edge.crossing
-    }
-
-    invariant every i in at + 1..edges.size { edges[i] == (old edges)[i] }
-
     edges[at] = edges[at + 1]
     at += 1
   }
 
   edges[at] = edge
-  proof order_is_ignored(edges, old edges)
 }

@@ -10,21 +10,11 @@ pub fn sort_by<T: Plain>(edit items: [T], key: pure fn(T) -> Int) {
     every i in 0..j { key(items[i]) <= key(items[j]) }
   }
 
-  for stride in strides {
-    invariant is_permutation(items, old items)
-
-    sort_roughly(edit items, max(Int(stride), 1), key)
-  }
+  for stride in strides { sort_roughly(edit items, max(Int(stride), 1), key) }
 
   for done in 0..items.size {
-    invariant is_permutation(items, old items)
-    invariant every j in 0..done {
-      every i in 0..j { key(items[i]) <= key(items[j]) }
-    }
-
     var at = done
     while at > 0 and key(items[at]) < key(items[at - 1]) {
-      invariant 0 <= at <= done and is_permutation(items, old items)
       invariant every j in 0..done + 1 {
         every i in 0..j { j == at or key(items[i]) <= key(items[j]) }
       }
@@ -40,12 +30,8 @@ fn sort_roughly<T: Plain>(edit items: [T], stride: Int, key: pure fn(T) -> Int) 
   claim is_permutation(items, old items)
 
   for next in stride..items.size {
-    invariant is_permutation(items, old items)
-
     var at = next
     while at >= stride and key(items[at]) < key(items[at - stride]) {
-      invariant 0 <= at <= next and is_permutation(items, old items)
-
       items.swap(at - stride, at)
       at -= stride
     }

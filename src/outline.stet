@@ -85,11 +85,6 @@ pub fn Outline.of(font: Font, glyph: u16) -> Outline fails Problem {
   outline
 }
 
-// An outline has nothing in it but its contents.
-pub proof fn is_its_contents(a: Outline, b: Outline) {
-  claim if a.contents() == b.contents() { identical(a, b) }
-}
-
 // Replaces the outline with a glyph's.
 pub fn Outline.load(edit self, font: Font, glyph: u16) fails Problem {
   // What it held before makes no difference.
@@ -120,7 +115,6 @@ fn Outline.assemble(edit self, font: Font, glyph: u16) fails Problem {
   for index in 0..max_parts {
     invariant assembly.first(font, glyph, index) == @contents()
 
-    proof assembly.settles(font, glyph, index, max_parts)
     proof assembly.settles(font, glyph, index + 1, max_parts)
     part = @parts.items().get(index) else break
     @read_part(font.body(part.glyph), PartIndex(index)) catch cursor.Error(_) {
@@ -230,7 +224,6 @@ fn Outline.read_components(
 
     invariant @parts.items() == (old self).parts.items() + added[..index]
 
-    prove @parts.items()[..part + 1] == (old self).parts.items()[..part + 1]
     prove added[index] == assembly.part_of(body.rest, part, transform)
     @read_component(edit body, part, transform)
   }
@@ -306,7 +299,6 @@ fn Outline.read_contour(edit self, edit body: Cursor, part: PartIndex, transform
   for index in 0..Int(piece_count) {
     invariant @parts == old @parts and @contours == old @contours and @advance == old @advance
     invariant body.rest == format.piece(bytes, index) and format.pen(bytes, index, transform) == pen
-    invariant every done in 0..index { format.curve_at(bytes, done, transform) is not none }
     invariant @curves.items()
       == assembly.with_pieces((old self).curves.items(), bytes, index, part, transform)
     invariant bounds == format.box(bytes, index, transform)

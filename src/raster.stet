@@ -80,7 +80,7 @@ pub fn fill(outline: Outline, grid: Grid, frame: Frame, edit sweep: Sweep, edit 
 
   var left = frame.left
   while left < frame.right {
-    invariant frame.left <= left <= frame.right
+    // The bands so far are done, from top to bottom.
     invariant is_filled(pixels, outline, grid, frame, left, left, frame.bottom)
 
     band = Band { left, width: min(frame.right - left, band_width) }
@@ -128,7 +128,6 @@ fn fill_band(
   var row = Row.new()
   for y in frame.bottom..frame.top {
     invariant is_filled(pixels, outline, grid, frame, band.left, right, y)
-    invariant row.is_blank(band.width) and is_ready(sweep, outline, grid, y, 0)
 
     start = (frame.top - 1 - y) * frame.width() + band.left - frame.left
     measure(edit row, outline, grid, band, y, edit sweep)
@@ -202,7 +201,6 @@ inline fn add_line(
   spec var done: Int = -reach
   while rest.next() is some(run) {
     decreases rest.edges.size
-    invariant rest.is_sound() and -reach <= done <= reach
     invariant every at: Int {
       rest.is_inked(at) == (at >= done and shading.is_inked(outline, grid, at, height))
     }
@@ -214,7 +212,6 @@ inline fn add_line(
     }
 
     if run.width() == 0 { continue }
-    prove done <= run.low
     proof shading.across(outline, grid, height, done, run.low, false)
     proof shading.across(outline, grid, height, run.low, run.high, true)
     spec done = run.high

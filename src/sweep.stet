@@ -99,10 +99,4 @@ pub proof fn follows_outline(before: Sweep, after: Sweep, outline: Outline, view
   claim after.runs().is_sound()
 
   winding.ink_ends(outline, view, line)
-  prove every part: PartIndex {
-    every at: Int {
-      crossed(after.runs().edges, part, at)
-        == winding.winding(outline, view, Ray { part, line, at })
-    }
-  }
 }
