@@ -710,26 +710,31 @@ fn Crowded.contours(self) -> List<Contour> {
   )
 }
 
-// Returns the most separate pieces, at any level of gray, that stand out from it by `contrast`.
-fn Bitmap.piece_count(self, contrast: Int, steps: [(Int, Int)]) -> Int {
+// Returns the darkest gray of each separate piece that the pixels from `level` up make.
+fn Bitmap.pieces_at(self, level: Int, steps: [(Int, Int)]) -> List<Int> {
   Metrics { width, height, .. } = @metrics
-  var most = 0
-  for level in 1..=255 - contrast by 8 {
-    var seen = List.filled(@pixels.size, false), count = 0
-    for start in 0..@pixels.size {
-      var pending: List<(Int, Int)> = [(start % width, start / width)], darkest = 0
-      while pending.pop() is some((x, y)) {
-        if not (0 <= x < width and 0 <= y < height) { continue }
-        index = y * width + x
-        if replace(edit seen[index], true) or @pixels[index] < level { continue }
-        darkest = max(darkest, Int(@pixels[index]))
-        for (right, down) in steps { pending.push((x + right, y + down)) }
-      }
-
-      count += Int(darkest >= level + contrast)
+  var seen = List.filled(@pixels.size, false), pieces = List<Int>()
+  for start in 0..@pixels.size {
+    var pending: List<(Int, Int)> = [(start % width, start / width)], darkest = 0
+    while pending.pop() is some((x, y)) {
+      if not (0 <= x < width and 0 <= y < height) { continue }
+      index = y * width + x
+      if replace(edit seen[index], true) or @pixels[index] < level { continue }
+      darkest = max(darkest, Int(@pixels[index]))
+      for (right, down) in steps { pending.push((x + right, y + down)) }
     }
 
-    most = max(most, count)
+    if darkest > 0 { pieces.push(darkest) }
+  }
+
+  pieces
+}
+
+// Returns the most separate pieces, at any level of gray, that stand out from it by `contrast`.
+fn Bitmap.piece_count(self, contrast: Int, steps: [(Int, Int)]) -> Int {
+  var most = 0
+  for level in 1..=255 - contrast by 8 {
+    most = max(most, @pieces_at(level, steps).count(darkest => darkest >= level + contrast))
   }
 
   most
@@ -999,6 +1004,31 @@ test "snapping opens no seam along a curve" (
   for y in 0..=600 by 200 {
     for x in 0..=600 by 50 { expect bitmap.gray_at(x, y, size) == 255 }
   }
+}
+
+test "the thin arm of a serif ÿ stays joined to the rest" {
+  letter = polygon([
+    (461, -18),
+    (104, 956),
+    (-5, 956),
+    (-5, 1063),
+    (435, 1063),
+    (435, 956),
+    (282, 956),
+    (551, 225),
+    (820, 956),
+    (677, 956),
+    (677, 1063),
+    (1036, 1063),
+    (1036, 956),
+    (929, 956),
+    (420, -430),
+    (310, -430),
+  ])
+  dots: List<Contour> = [oval(242, 1335, 452, 1569), oval(592, 1335, 802, 1569)]
+  (size, snap) = (each(10..=24) * 64, each(false, true))
+  bitmap = Face { ..serif, upright_stem: 166 }.draw([letter] + dots, size, snap)
+  expect bitmap.pieces_at(24, sides_and_corners).count(darkest => darkest >= 96) <= 3
 }
 
 // The last glyphs are refused, one of them after some of it has been read.
