@@ -1031,6 +1031,54 @@ test "the thin arm of a serif ÿ stays joined to the rest" {
   expect bitmap.pieces_at(24, sides_and_corners).count(darkest => darkest >= 96) <= 3
 }
 
+// A thin stroke from one block to another, and two stems that stand in its columns.
+data Link {
+  thickness: Int where 60 <= it <= 200,
+  // How far it goes sideways, and how far it bows out.
+  lean: Int where 300 <= it <= 1500,
+  bow: Int where -300 <= it <= 300,
+  left: Nudge,
+  stem_width: Int where 80 <= it <= 300,
+  spread: Int where 20 <= it <= 300,
+}
+
+fn Link.stroke(self) -> List<Contour> {
+  middle = @lean / 2 + @bow * @lean / 1500
+  stroke = Contour {
+    start: (0, 0),
+    pieces: [
+      :line(@thickness, 0),
+      :curve(middle + @thickness, 600, @lean + @thickness, 1200),
+      :line(@lean, 1200),
+      :curve(middle, 600, 0, 0),
+    ],
+  }
+
+  [stroke, box(-400, -600, 300, 0), box(@lean - 100, 1200, @lean + 600, 1800)]
+}
+
+// Returns a bar along the top, and the stems, which stand on it or float above it as an accent.
+fn Link.stems(self, is_accent: Bool) -> List<Contour> {
+  bottom = if is_accent { 2400 } else { 1800 }
+  [box(-400, 1600, 1600, 1800)] + [@left, @left + @stem_width + @spread].map(
+    left => box(left, bottom, left + @stem_width, bottom + 500)
+  )
+}
+
+test "snapping breaks no stroke, however it slants or curves" (link: Link, usual: StemWidth) {
+  (is_accent, is_level) = (each(false, true), each(false, true))
+  upright = link.stroke() + link.stems(is_accent)
+  contours = if is_level { upright.map(transposed) } else { upright }
+  face = Face { upright_stem: usual, level_stem: usual }
+  for size in 8 * 64..=24 * 64 by 128 {
+    // Snapping may halve the stroke on each axis, and it may fall between two pixels.
+    least =
+      255 * min(link.thickness * min(link.lean, 1200) / link.lean * size / 64, 2048) / 2048 / 8
+    solid = face.draw(contours, size).pieces_at(least, sides_and_corners).count(gray => gray == 255)
+    expect solid <= if is_accent { 3 } else { 1 }
+  }
+}
+
 // The last glyphs are refused, one of them after some of it has been read.
 fn mixed_font() -> List<u8> {
   font_of(
