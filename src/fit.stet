@@ -100,6 +100,7 @@ pub fn is_sound_within(subject: Subject, warp: Warp, stretch: Span) -> Bool {
         or warp.width(a.span) == warp.width(b.span)
     }))
     and subject.survey.strokes.items().all(stroke => stays_visible(stroke.span, warp))
+    and subject.survey.slants.all(run => run.width() == 0 or stays_visible(run, warp))
     and subject.survey.extents.items().all(extent => stays_visible(extent, warp))
     and not subject.survey.middles.items().any(middle => is_flattened(middle, warp))
 }

@@ -63,6 +63,7 @@ pub spec fn keeps_share(ink: Span, parts: Int, warp: Warp, size: FontSize) -> Bo
 // No stroke or contour fades away.
 pub spec fn keeps_ink(survey: Survey, warp: Warp, size: FontSize) -> Bool {
   (every stroke in survey.strokes.items() { keeps_share(stroke.span, 2, warp, size) })
+    and (every run in survey.slants { keeps_share(run, 2, warp, size) })
     and (every extent in survey.extents.items() { keeps_share(extent, 2, warp, size) })
     and (every middle in survey.middles.items() { keeps_share(middle, 4, warp, size) })
 }

@@ -7,6 +7,7 @@ import ./bounded { Bounded }
 import ./gaps { Gaps }
 import ./geometry { Axis, Bounds, Coordinate, Span, em }
 import ./outline { Outline, max_contours }
+import ./slants { Slants, no_slants }
 import ./sweep { Sweep }
 
 const probe_spacing = em / 128
@@ -69,6 +70,7 @@ pub data Survey {
   strokes: Bounded<Stroke, max_strokes> = Bounded.new(Stroke {}),
   ends: Bounded<End, max_ends> = Bounded.new(End {}),
   gaps: Gaps = Bounded.new(Span {}),
+  slants: Slants = no_slants,
   // How far each contour reaches.
   extents: Bounded<Span, max_contours> = Bounded.new(Span {}),
   // The middle half of each that has to share this axis's warp.
@@ -114,7 +116,8 @@ fn take_survey(outline: Outline, axis: Axis, edit sweep: Sweep, only: Span?) -> 
     every contour in outline.contours.items() { survey.watches(contour, axis) }
   }
 
-  across = only else (try outline.bounds()).on(axis.other())
+  bounds = try outline.bounds()
+  across = only else bounds.on(axis.other())
   sweep.start(outline, axis, curve_tolerance)
 
   var survey = Survey {}
@@ -146,6 +149,7 @@ fn take_survey(outline: Outline, axis: Axis, edit sweep: Sweep, only: Span?) -> 
       return none
     }
 
+    slants.add(edit survey.slants, bounds.on(axis), before.items(), probe.items(), after.items())
     met.clear()
     for run in probe.items() {
       if not survey.note_ink(run, before.items(), after.items(), edit met) { return none }

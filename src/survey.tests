@@ -91,3 +91,14 @@ test "serifs don't count toward too many strokes" {
   heads = List.filled_by(32, i => box(i * 100, 600, i * 100 + 55, 700))
   expect strokes([teeth, feet, heads], :x) == List.filled_by(32, i => (i * 100, i * 100 + 50))
 }
+
+test "a diagonal is watched all along its length, but the tip of a wedge isn't" {
+  diagonal = polygon([(0, 0), (100, 0), (1100, 1400), (1000, 1400)])
+  wedge = polygon([(1200, 0), (1600, 0), (1400, 400)])
+  runs = (try survey([[diagonal, wedge]], :x)).slants.filter(run => run.width() > 0).map(sides)
+  for x in 50..=1050 by 50 {
+    expect runs.any(((low, high)) => low < x < high and high - low <= 101)
+  }
+
+  expect runs.all(((low, high)) => high - low >= 99)
+}
