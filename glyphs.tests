@@ -1079,6 +1079,33 @@ test "snapping breaks no stroke, however it slants or curves" (link: Link, usual
   }
 }
 
+// Checks that the rows which show a bar at one place show it all the way to another.
+fn Bitmap.expect_level(self, from: Int, to: Int, bottom: Int, top: Int, size: Int) {
+  [first, last] = [from, to].map(x => x * size / 64 / 2048 - @metrics.left) else panic("two")
+  for index, row in @rows() {
+    middle = (2 * (@metrics.top - index) - 1) * 1024 * 64 / size
+    if not bottom <= middle <= top { continue }
+    expect row[first..=last].all(gray => Int(gray) + 64 >= row[first])
+  }
+}
+
+test "the bar of an e reaches its right side, though it's a unit out of level" {
+  letter = polygon([
+    (84, -29),
+    (1500, -29),
+    (1500, 322),
+    (1330, 322),
+    (1330, 84),
+    (438, 84),
+    (438, 481),
+    (1600, 482),
+    (1600, 1092),
+    (84, 1092),
+  ])
+  size = each(10..=16) * 64
+  bold_serif.draw([letter, box(1250, 600, 438, 979)], size).expect_level(750, 1400, 500, 700, size)
+}
+
 // The last glyphs are refused, one of them after some of it has been read.
 fn mixed_font() -> List<u8> {
   font_of(
