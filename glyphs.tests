@@ -1106,6 +1106,35 @@ test "the bar of an e reaches its right side, though it's a unit out of level" {
   bold_serif.draw([letter, box(1250, 600, 438, 979)], size).expect_level(750, 1400, 500, 700, size)
 }
 
+// A bar with a block on its right half. The side that they share is a little out of level.
+data Ledge {
+  bottom: Int where 0 <= it <= 1200,
+  thickness: Int where 100 <= it <= 200,
+  slope: Int where -8 <= it <= 8,
+}
+
+test "a side that's nearly level gets no step in it" (ledge: Ledge, is_crowded: Bool) {
+  Ledge { bottom, thickness, slope } = ledge
+  shape = polygon([
+    (0, bottom),
+    (2400, bottom + slope),
+    (2400, bottom + 800),
+    (1200, bottom + 800),
+    (1200, bottom + thickness),
+    (0, bottom + thickness),
+  ])
+
+  // These match the bar, and are too close for it to snap at small sizes.
+  comb = List.filled_by(if is_crowded { 6 } else { 0 }, i => {
+    low = 2200 + i * (thickness + 60)
+    box(3000, low, 4000, low + thickness)
+  })
+
+  for size in 8 * 64..=24 * 64 by 64 {
+    drawn([[shape], comb], size).expect_level(400, 2000, bottom - 400, bottom + 600, size)
+  }
+}
+
 // The last glyphs are refused, one of them after some of it has been read.
 fn mixed_font() -> List<u8> {
   font_of(
