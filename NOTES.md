@@ -23,6 +23,7 @@
 - A stem is a vertical or horizontal stroke up to a quarter of an em thick. Diagonals and italic stems aren't snapped.
 - Stems match if they run the same way, and are within an eighth of the font's usual width, or else of a longer stem's. That holds at every size. A curved stroke is measured to about two font units, so one that's right at that limit may not match.
 - If two strokes would claim the same columns or rows, as the bowls of a B do, only the longer is judged a stem. The other is snapped where it fits, and flush with a matching curved stem that's nearly in line.
+- A square end that's within a hundredth of an em and half a pixel of a snapped side is flush with it, or else isn't snapped.
 - A serif is a stroke of its own, however close it is to its bar's thickness. It's snapped where it fits, and if it matches the bar, it comes out as thick.
 - A snapped stem is at least one pixel thick, and snapping never makes a stroke or an accent vanish. A stroke that slants or curves keeps half of its thickness on each axis, counting up to a pixel, even if stems have to skip snapping for it.
 - Twins are separate pieces of an accent that stand side by side, wholly above or below their letter, with heights and areas within an eighth. If their designs are the same, the lighter has at least 7/8 of the other's ink, from 8 pixels up. That includes rings, and twins at different heights, unless an open gap wins or they're as thin as in the first open question.

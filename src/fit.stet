@@ -212,7 +212,9 @@ fn refined(subject: Subject, skipped: Skipped, warp: Warp) -> Warp {
 
   style = subject.style else return best
   for end in subject.survey.ends.items() {
-    best = with_mark(subject, Mark.of_end(end, best.position(end.at), style, subject.size), best)
+    var mark = Mark.of_end(end, best.position(end.at), style, subject.size)
+    mark.hold_flush(best)
+    best = with_mark(subject, mark, best)
   }
 
   best

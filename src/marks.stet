@@ -2,7 +2,7 @@
 
 import ./bounded { Bounded }
 import ./font { Style }
-import ./geometry { Moderate, Span }
+import ./geometry { Coordinate, Moderate, Span, reach }
 import ./guides { GuideKind, guided }
 import ./stems { Family, Stem }
 import ./survey { End, same_place }
@@ -92,11 +92,21 @@ pub fn Mark.allow_flush(edit self, stem: Span, is_curved: Bool, warp: Warp) {
   }
 
   // Any other place would stretch a small step to a whole pixel, and put a bump on the curve.
-  if is_curved and scaled(step, warp.size) < pixel / 2 {
-    @prefer(place)
-  } else {
-    _ = @places.push(place)
-  }
+  if is_curved and is_sliver(step, warp.size) { @prefer(place) } else { _ = @places.push(place) }
+}
+
+// Leaves an end only the place of a pin that it's nearly in line with, if there is one. Any other
+// would put a step in a side that's a little out of level.
+pub fn Mark.hold_flush(edit self, warp: Warp) {
+  pin = warp.pin_above(Coordinate(max(Int(@span.low) - same_place, -reach))) else return
+  if not is_sliver((Int(pin) - @span.low).abs(), warp.size) { return }
+  @places.clear()
+  @places.add(warp.position(pin))
+}
+
+// Returns true if a step between two sides is too small to be stretched to a whole pixel.
+fn is_sliver(step: Moderate, size: FontSize) -> Bool {
+  step <= same_place and scaled(step, size) < pixel / 2
 }
 
 // Gives three evenly spaced stems first places that keep them so. Rounding each by itself would
