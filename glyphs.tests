@@ -1135,6 +1135,62 @@ test "a side that's nearly level gets no step in it" (ledge: Ledge, is_crowded: 
   }
 }
 
+// Returns how far the middle of the ink in a column rises and falls, in hundredths of a pixel. Only
+// the rows above `bottom` count.
+fn Bitmap.sway(self, bottom: Int, size: Int) -> Int {
+  rows = @rows().first_items(@metrics.top - bottom * size / 64 / 2048).list()
+  var middles = List<Int>()
+  for x in 0..@metrics.width {
+    var ink = 0, moment = 0
+    for y, row in rows { (ink, moment) = (ink + row[x], moment + y * row[x]) }
+    if ink >= 32 { middles.push(100 * moment / ink) }
+  }
+
+  (middles.max() else 0) - (middles.min() else 0)
+}
+
+type Bent = tilde | breve | caron | circumflex | acute
+
+// Its stroke is `thickness` tall, and the whole is `depth` taller than that.
+fn Bent.at(self, bottom: Int, width: Int, depth: Int, thickness: Int) -> Contour {
+  (low, high, step) = (bottom, bottom + depth, width / 4)
+  under: List<(Int, Int)> = match self {
+    :tilde => [
+      (0, low),
+      (step / 2, high),
+      (3 * step / 2, high),
+      (5 * step / 2, low),
+      (7 * step / 2, low),
+      (width, high),
+    ]
+    :breve => [(0, high), (step, low), (3 * step, low), (width, high)]
+    :caron => [(0, high), (2 * step, low), (width, high)]
+    :circumflex => [(0, low), (2 * step, high), (width, low)]
+    :acute => [(0, low), (width, high)]
+  }
+
+  polygon(under + under.reversed().map(((x, y)) => (x, y + thickness)))
+}
+
+test "the tilde of an õ isn't flattened into a macron" {
+  size = each(12..=24) * 64
+  tilde = Bent.tilde.at(1668, 720, 100, 120)
+  expect serif.draw(serif_o() + [tilde], size).sway(1400, size) >= 25
+}
+
+test "a caron isn't flattened into a macron" {
+  caron = polygon([
+    (300, 1920),
+    (440, 1920),
+    (600, 1730),
+    (760, 1920),
+    (900, 1920),
+    (690, 1620),
+    (510, 1620),
+  ])
+  expect serif.draw(serif_o() + [caron], 11 * 64).sway(1400, 11 * 64) >= 25
+}
+
 // The last glyphs are refused, one of them after some of it has been read.
 fn mixed_font() -> List<u8> {
   font_of(
