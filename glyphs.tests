@@ -1191,6 +1191,26 @@ test "a caron isn't flattened into a macron" {
   expect serif.draw(serif_o() + [caron], 11 * 64).sway(1400, 11 * 64) >= 25
 }
 
+data Bend {
+  shape: Bent,
+  lift: Nudge,
+  width: Int where 700 <= it <= 1100,
+  depth: Int where 80 <= it <= 300,
+  thickness: Int where 80 <= it <= 240,
+}
+
+test "no accent that bends or slants comes out flat" (bend: Bend) {
+  accent = bend.shape.at(1600 + bend.lift, bend.width, bend.depth, bend.thickness)
+  for size in 10 * 64..=32 * 64 by 64 {
+    // One that's at most a pixel and a half tall may be rounded to a single row.
+    if (bend.depth + bend.thickness) * size <= 3 * 1024 * 64 + 4096 { continue }
+    [plain_sway, sway] = [false, true].map(
+      snap => serif.draw(serif_o() + [accent], size, snap).sway(1400, size)
+    ) else panic("two drawings")
+    expect 4 * sway >= min(plain_sway, 100)
+  }
+}
+
 // The last glyphs are refused, one of them after some of it has been read.
 fn mixed_font() -> List<u8> {
   font_of(
