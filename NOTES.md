@@ -26,11 +26,12 @@
 - A square end that's within a hundredth of an em and half a pixel of a snapped side is flush with it, or else isn't snapped.
 - A serif is a stroke of its own, however close it is to its bar's thickness. It's snapped where it fits, and if it matches the bar, it comes out as thick.
 - A snapped stem is at least one pixel thick, and snapping never makes a stroke or an accent vanish. A stroke that slants or curves keeps half of its thickness on each axis, counting up to a pixel, even if stems have to skip snapping for it.
+- An accent that bends or slants, such as a tilde or a caron, isn't snapped into a flat bar. It gets at least two rows if it's over a pixel and a half tall. That goes for any band of ink up to a third of an em tall, such as a ~.
 - Twins are separate pieces of an accent that stand side by side, wholly above or below their letter, with heights and areas within an eighth. If their designs are the same, the lighter has at least 7/8 of the other's ink, from 8 pixels up. That includes rings, and twins at different heights, unless an open gap wins or they're as thin as in the first open question.
 - If a letter's snapping would spoil an accent that's wholly above or below it, the accent is snapped by itself, or else keeps its designed widths. It may move up to a pixel sideways to stay clear. If its twins stand at different heights, it may skip snapping up and down too, and move up to two pixels away from its letter.
 - If an accent would still lose a piece, or an eighth of its clearance from its letter, the whole glyph skips snapping across, and then up and down if that isn't enough.
 - Three evenly spaced vertical stems, as in an m, stay evenly spaced where they fit.
 - Letters share their rows at the font's guides. An overshoot of under half a pixel is dropped, and heights round up from a quarter of a pixel.
-- A glyph with more than 32 strokes, 32 square ends or 256 gaps on an axis isn't snapped on that axis. Strokes whose sides are within a hundredth of an em count as one for this.
+- A glyph with more than 32 strokes, 32 square ends, 32 accents that bend or 256 gaps on an axis isn't snapped on that axis. Strokes whose sides are within a hundredth of an em count as one for this.
 - Snapping doesn't change a glyph's advance. There's no kerning.
 - Grays are linear in the area covered. Any correction for the screen is the caller's.

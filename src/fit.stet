@@ -46,11 +46,12 @@ pub fn fit(subject: Subject) -> Warp? {
     }
   }
 
-  // Each gap keeps 7/8 of its light, and no stroke or contour fades away.
+  // Each gap keeps 7/8 of its light, no stroke or contour fades away, and no bend is flattened.
   claim if result is some(warp) {
     warp.size == subject.size
       and rules.keeps_gaps(subject.survey, warp, subject.size)
       and rules.keeps_ink(subject.survey, warp, subject.size)
+      and rules.keeps_bends(subject.survey, warp, subject.size)
   }
 
   // No gap is shut, and none that had a clear pixel is left without one that's nearly clear.
@@ -79,7 +80,8 @@ pub fn fit(subject: Subject) -> Warp? {
   refined(subject, all_skipped, warp)
 }
 
-// Gaps stay open, matching stems are equally thick, and no stroke or contour fades away.
+// Gaps stay open, matching stems are equally thick, no stroke or contour fades away, and no bend is
+// flattened.
 fn is_sound(subject: Subject, warp: Warp) -> Bool { is_sound_within(subject, warp, everywhere) }
 
 // The same, except that only the stems within `stretch` have to be equally thick.
@@ -89,7 +91,8 @@ pub fn is_sound_within(subject: Subject, warp: Warp, stretch: Span) -> Bool {
     == (warp.size == subject.size
       and rules.keeps_gaps(subject.survey, warp, subject.size)
       and rules.stems_match(subject.judgment, warp, stretch)
-      and rules.keeps_ink(subject.survey, warp, subject.size))
+      and rules.keeps_ink(subject.survey, warp, subject.size)
+      and rules.keeps_bends(subject.survey, warp, subject.size))
 
   stems = subject.judgment.stems.items()
   warp.size == subject.size
@@ -103,6 +106,13 @@ pub fn is_sound_within(subject: Subject, warp: Warp, stretch: Span) -> Bool {
     and subject.survey.slants.all(run => run.width() == 0 or stays_visible(run, warp))
     and subject.survey.extents.items().all(extent => stays_visible(extent, warp))
     and not subject.survey.middles.items().any(middle => is_flattened(middle, warp))
+    and subject.survey.bends.hollows.items().all(hollow => stays_visible(hollow, warp))
+    and subject.survey.bends.heights.items().all(heights => stays_tall(heights, warp))
+}
+
+// One row can't show a bend, so what's nearer to two rows tall isn't rounded to one.
+fn stays_tall(heights: Span, warp: Warp) -> Bool {
+  3 * warp.width(heights) >= 2 * min(scaled(heights.width(), warp.size), 2 * pixel)
 }
 
 // A contour's edges may have next to no ink, however far they're stretched. So its middle has to

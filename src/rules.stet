@@ -68,6 +68,15 @@ pub spec fn keeps_ink(survey: Survey, warp: Warp, size: FontSize) -> Bool {
     and (every middle in survey.middles.items() { keeps_share(middle, 4, warp, size) })
 }
 
+// An accent that bends or slants keeps half of each hollow, counting up to a pixel, and two thirds
+// of its height, counting up to two.
+pub spec fn keeps_bends(survey: Survey, warp: Warp, size: FontSize) -> Bool {
+  (every hollow in survey.bends.hollows.items() { keeps_share(hollow, 2, warp, size) })
+    and every heights in survey.bends.heights.items() {
+      3 * warp.width(heights) >= 2 * min(scaled(heights.width(), size), 2 * pixel)
+    }
+}
+
 // The glyph keeps its designed shape on an axis, apart from moving by up to a pixel.
 pub spec fn is_rigid(warp: Warp, size: FontSize) -> Bool {
   -pixel <= warp.position(0) <= pixel
@@ -179,6 +188,7 @@ pub spec fn honors(
     and warp.size == size
     and keeps_gaps(survey, warp, size)
     and keeps_ink(survey, warp, size)
+    and keeps_bends(survey, warp, size)
     and stems_match(Subject.of(survey, axis, style, size).judgment, warp, stretch)
 }
 

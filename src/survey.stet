@@ -3,6 +3,7 @@
 // and the size plays no part.
 
 import ./bands
+import ./bends { Bends }
 import ./bounded { Bounded }
 import ./gaps { Gaps }
 import ./geometry { Axis, Bounds, Coordinate, Span, em }
@@ -71,6 +72,8 @@ pub data Survey {
   ends: Bounded<End, max_ends> = Bounded.new(End {}),
   gaps: Gaps = Bounded.new(Span {}),
   slants: Slants = no_slants,
+  // Only the y axis has any.
+  bends: Bends = Bends {},
   // How far each contour reaches.
   extents: Bounded<Span, max_contours> = Bounded.new(Span {}),
   // The middle half of each that has to share this axis's warp.
@@ -133,6 +136,7 @@ fn take_survey(outline: Outline, axis: Axis, edit sweep: Sweep, only: Span?) -> 
     survey.middles.add(contour.on(axis).middle_half())
   }
 
+  all_bands = bands.of(outline)
   var before = Probe.new(Span {}), probe = Probe.new(Span {}), after = Probe.new(Span {})
   var met_before = Met.new(Stroke {}), met = Met.new(Stroke {})
   for step in Int(across.low).floor_div(probe_spacing)
@@ -153,6 +157,7 @@ fn take_survey(outline: Outline, axis: Axis, edit sweep: Sweep, only: Span?) -> 
     met.clear()
     for run in probe.items() {
       if not survey.note_ink(run, before.items(), after.items(), edit met) { return none }
+      if axis is :y and not survey.bends.note_run(run, all_bands.items()) { return none }
     }
 
     // The last probe has no ink after it, so it meets no stroke, and they've all been added by
@@ -173,7 +178,22 @@ fn take_survey(outline: Outline, axis: Axis, edit sweep: Sweep, only: Span?) -> 
     return none
   }
 
+  if not survey.add_hollows() { return none }
   survey
+}
+
+// Returns false if there's no room.
+fn Survey.add_hollows(edit self) -> Bool {
+  for stroke in @strokes.items() {
+    if not @bends.note_side(stroke.span.low, false) { return false }
+    if not @bends.note_side(stroke.span.high, true) { return false }
+  }
+
+  for end in @ends.items() {
+    if not @bends.note_side(end.at, end.is_high) { return false }
+  }
+
+  true
 }
 
 // Returns false if there's no room for what it found.

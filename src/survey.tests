@@ -102,3 +102,11 @@ test "a diagonal is watched all along its length, but the tip of a wedge isn't" 
 
   expect runs.all(((low, high)) => high - low >= 99)
 }
+
+test "a breve bends and has a hollow, but a letter, a dot and a macron have neither" {
+  breve = [box(0, 1600, 600, 1700), box(0, 1600, 100, 1900), box(500, 1600, 600, 1900)]
+  others: List<Contour> = [oval(200, 2000, 400, 2200), box(0, 2300, 600, 2400)]
+  bends = (try survey(letter_h() + [breve, others], :y)).bends
+  expect bends.heights.items().map(sides) == [(1600, 1900)]
+  expect bends.hollows.items().map(sides) == [(1700, 1900)]
+}
