@@ -1211,6 +1211,32 @@ test "no accent that bends or slants comes out flat" (bend: Bend) {
   }
 }
 
+// Small squares, all inside the box from (0, 0) to (640, 640).
+fn ornaments(count: Int) -> List<Contour> {
+  List.filled_by(count, i => box(i % 16 * 40, i / 16 * 40, i % 16 * 40 + 20, i / 16 * 40 + 20))
+}
+
+test "parts that overlap along a curve have no seam, in a glyph of many pieces" {
+  left = Contour {
+    start: (0, 0),
+    pieces: [:line(640, 0), :curve(1440, 640, 640, 1280), :line(0, 1280), :line(0, 0)],
+  }
+
+  // This follows the same curve in two halves, 20 units inside it.
+  right = Contour {
+    start: (620, 0),
+    pieces: [
+      :line(1536, 0),
+      :line(1536, 1280),
+      :line(620, 1280),
+      :curve(1020, 960, 1020, 640),
+      :curve(1020, 320, 620, 0),
+    ],
+  }
+
+  expect plain([[left], [right], ornaments(180)], 48).pixels.min() == 255
+}
+
 // The last glyphs are refused, one of them after some of it has been read.
 fn mixed_font() -> List<u8> {
   font_of(
