@@ -1237,6 +1237,17 @@ test "parts that overlap along a curve have no seam, in a glyph of many pieces" 
   expect plain([[left], [right], ornaments(180)], 48).pixels.min() == 255
 }
 
+type OrnamentCount = Int where 0 <= it <= 250
+
+test "pieces that are buried in a glyph don't change its curves" (
+  bowl: Bowl,
+  count: OrnamentCount,
+  size: TextSize,
+) {
+  letter: List<List<Contour>> = [bowl.contours(), [box(0, 0, 640, 640)]]
+  expect drawn(letter + [ornaments(count)], size, false) == drawn(letter, size, false)
+}
+
 // The last glyphs are refused, one of them after some of it has been read.
 fn mixed_font() -> List<u8> {
   font_of(
