@@ -34,4 +34,5 @@
 - Letters share their rows at the font's guides. An overshoot of under half a pixel is dropped, and heights round up from a quarter of a pixel.
 - A glyph with more than 32 strokes, 32 square ends, 32 accents that bend or 256 gaps on an axis isn't snapped on that axis. Strokes whose sides are within a hundredth of an em count as one for this.
 - Snapping doesn't change a glyph's advance. There's no kerning.
+- Curves are drawn to within a 32nd of a pixel, as long as that takes at most 2,048 straight steps for the whole glyph. Past that, they're all drawn more coarsely.
 - Grays are linear in the area covered. Any correction for the screen is the caller's.

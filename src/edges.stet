@@ -3,7 +3,7 @@
 
 import ./bounded { Bounded }
 import ./curve { Curve }
-import ./geometry { Axis, Coordinate, between }
+import ./geometry { Axis, Coordinate, between, reach }
 import ./order
 import ./outline { Outline, PartCurve, PartIndex, max_curves }
 import ./winding { Ray, View, turns }
@@ -58,14 +58,15 @@ pub fn flatten(
     wound(edges.items(), ray) == winding.winding(outline, View { axis, tolerance }, ray)
   }
 
+  afforded = affordable(outline, tolerance)
   for index, each in outline.curves.items() {
-    invariant edges.size <= index * (max_edges / max(outline.curves.size, 1))
+    invariant edges.size <= total_steps(outline.curves.items()[..index], afforded)
     invariant every ray: Ray {
       wound(edges.items(), ray)
         == winding.wound_by(outline.curves.items()[..index], outline, View { axis, tolerance }, ray)
     }
 
-    add_edges(each, axis, step_count(outline, each.curve, tolerance), edit edges)
+    add_edges(each, axis, steps_needed(each.curve, afforded), edit edges)
   }
 }
 
@@ -108,12 +109,37 @@ fn add_edges(each: PartCurve, axis: Axis, steps: Int, edit edges: Bounded<Edge, 
   }
 }
 
-// Returns how many straight steps stand for one of an outline's curves. Each has an equal share of
-// the room, so a glyph that loads can be drawn at any size.
-pub fn step_count(outline: Outline, curve: Curve, tolerance: Tolerance) -> Int {
-  claim 0 < result <= max_edges / max(outline.curves.size, 1) and result <= max_edges
+// Returns how many straight steps stand for one of an outline's curves.
+pub spec fn step_count(outline: Outline, curve: Curve, tolerance: Tolerance) -> Int {
+  claim 0 < result <= max_edges
 
-  min(steps_needed(curve, tolerance), max_edges / max(outline.curves.size, 1))
+  steps_needed(curve, affordable(outline, tolerance))
+}
+
+// No curve strays this far from a single step.
+const coarsest = 4 * reach
+
+// Returns the tolerance, doubled as often as it takes to leave room for all of an outline's edges.
+// So a glyph that loads can be drawn at any size.
+fn affordable(outline: Outline, wanted: Tolerance) -> Tolerance {
+  claim total_steps(outline.curves.items(), result) <= max_edges
+  claim if total_steps(outline.curves.items(), wanted) <= max_edges { result == wanted }
+
+  var tolerance = wanted
+  while total_steps(outline.curves.items(), tolerance) > max_edges {
+    decreases coarsest - tolerance
+
+    tolerance *= 2
+  }
+
+  tolerance
+}
+
+fn total_steps(curves: [PartCurve], tolerance: Tolerance) -> Int {
+  require curves.size <= max_curves
+  claim if tolerance >= coarsest { result == curves.size }
+
+  curves.sum(each => steps_needed(each.curve, tolerance))
 }
 
 // A curve that's cut into n equal steps strays from them by bend / 4n².

@@ -75,3 +75,9 @@ test "there's ink just where some part winds around" (shapes: Shapes) {
     }
   }
 }
+
+test "curves that need more edges than there's room for keep as many as fit" {
+  // There's room for two steps to each quarter, which meet three quarters of the way out.
+  ovals = List.filled(128, oval(-200, -200, 200, 200))
+  expect runs_along([ovals, ovals], :x, [150]) == [[span(-150, 150)]]
+}
