@@ -457,15 +457,14 @@ fn transposed(contour: Contour) -> Contour {
   Contour { start: (contour.start.1, contour.start.0), pieces }
 }
 
-// The percentage of a pixel that a piece keeps at worst. A pointed one keeps less, since its thick
-// end can be squeezed.
+// The percentage of a pixel that a piece keeps at worst. A pointed one keeps less, since its tips
+// can be squeezed.
 fn Shape.least_ink(self, is_beside: Bool) -> Int {
   match self {
     :square => 100
     :dot => 66
     :diamond => if is_beside { 33 } else { 50 }
-    :acute => 33
-    :wedge => if is_beside { 15 } else { 25 }
+    :acute | :wedge => 50
   }
 }
 
