@@ -1,6 +1,10 @@
 # Notes
 
 ## Open questions
+- **Should two strokes match if they're nearly alike, but only one is near the font's usual width?** Here they don't. So a D whose stem is 182 units and whose bowl is 191, in a font whose usual width is 165, has 1 pixel and 2 at 17 pixels. Matching by neighbors would mend that D, but could chain quite unlike strokes together, and an O would still differ from it.
+- **May an accent touch its letter at a corner?** Gaps are kept along each axis, so a slanting one can close to dark pixels that meet diagonally, as in a condensed serif Έ at 21 pixels. Here that's allowed. Ruling it out would mean drawing each fit to check it.
+- **Should a glyph that skips snapping still sit on the guides?** Here it keeps its designed shape, so a bold e at 15 pixels can have a faint row below its neighbors' baseline.
+- **Are the dots of a colon twins?** Here only pieces that stand side by side are. So one dot of an italic colon can have a fifth less ink than the other.
 - **Do twins at different heights have to be alike even if they're very thin?** Rule 7 says so, but if they or their walls are under half a pixel thick, or they're under a pixel tall, they can miss 7/8 with or without snapping. They meet different lines of the raster, and more lines would slow every glyph. Here that's left as an exception.
 - **Which wins when rules 4 and 7 conflict?** Snapping the level stems of twins at different heights can make them lopsided. Here the twins win, so those stems may not match the letter's.
 - **Which part of a glyph is the letter?** A font doesn't say. Here it's the tallest band of ink. All that's above it counts as one accent, and all that's below it as another.
@@ -17,11 +21,11 @@
 
 ## Other rules
 - An open hole wins over equal stems. Matching stems first give up whole pixels together, and stay equal. If even that would close a gap, the glyph keeps its designed shape on that axis.
-- Stems near the font's usual width get the same number of pixels in every glyph. But a glyph that has to skip snapping does so alone, so at tiny sizes it can be lighter than its neighbors.
+- Stems near the font's usual width get the same number of pixels in every glyph. But a glyph that has to skip snapping does so alone, so at small sizes it can be lighter than its neighbors.
 - A glyph with a bad component is refused too. The library draws nothing in its place, and leaves that to the caller.
 - A font with a damaged header is refused whole.
 - A stem is a vertical or horizontal stroke up to a quarter of an em thick. Diagonals and italic stems aren't snapped.
-- Stems match if they run the same way, and are within an eighth of the font's usual width, or else of a longer stem's. That holds at every size. A curved stroke is measured to about two font units, so one that's right at that limit may not match.
+- Stems match if they run the same way, and are within an eighth of the font's usual width, or else of a longer stem that isn't matched to another width already. That holds at every size. A curved stroke is measured to about two font units, so one that's right at that limit may not match.
 - If two strokes would claim the same columns or rows, as the bowls of a B do, only the longer is judged a stem. The other is snapped where it fits, and flush with a matching curved stem that's nearly in line.
 - A square end that's within a hundredth of an em and half a pixel of a snapped side is flush with it, or else isn't snapped.
 - A serif is a stroke of its own, however close it is to its bar's thickness. It's snapped where it fits, and if it matches the bar, it comes out as thick.
@@ -31,7 +35,7 @@
 - If a letter's snapping would spoil an accent that's wholly above or below it, the accent is snapped by itself, or else keeps its designed widths. It may move up to a pixel sideways to stay clear. If its twins stand at different heights, it may skip snapping up and down too, and move up to two pixels away from its letter.
 - If an accent would still lose a piece, or an eighth of its clearance from its letter, the whole glyph skips snapping across, and then up and down if that isn't enough.
 - Three evenly spaced vertical stems, as in an m, stay evenly spaced where they fit.
-- Letters share their rows at the font's guides. An overshoot of under half a pixel is dropped, and heights round up from a quarter of a pixel.
+- Letters share their rows at the font's guides, unless they have to skip snapping up and down. An overshoot of under half a pixel is dropped, and heights round up from a quarter of a pixel.
 - A glyph with more than 32 strokes, 32 square ends, 32 accents that bend or 256 gaps on an axis isn't snapped on that axis. Strokes whose sides are within a hundredth of an em count as one for this.
 - Snapping doesn't change a glyph's advance. There's no kerning.
 - Curves are drawn to within a 32nd of a pixel, as long as that takes at most 2,048 straight steps for the whole glyph. Past that, they're all drawn more coarsely.
