@@ -184,8 +184,10 @@ pub inline fn pack(edit edges: [Edge], line: Int) -> Int {
 
   var kept = edges.size
   for index in reverse 0..edges.size {
-    // Those before `index` are untouched, and those that have been kept are in order.
+    // Those before `index` are untouched.
     invariant index <= kept <= edges.size and edges[..index] == (old edges)[..index]
+
+    // Those that have been kept are in order.
     invariant are_in_order(edges[kept..])
     invariant if every edge in old edges { edge.first_line <= line } {
       every ray: Ray {
