@@ -1278,3 +1278,72 @@ test "a renderer that has been used draws what a new one does" (calls: Calls) {
       == render(bytes, request)
   }
 }
+
+// Returns how many pixels thick each stroke is, to the nearest one, at a height in font units.
+fn Face.thicknesses(self, contours: List<Contour>, height: Int, pixels_per_em: Int) -> List<Int> {
+  size = pixels_per_em * 64
+  stroke_inks(@draw(contours, size).row_at(height, size)).map(ink => (ink + 127) / 255)
+}
+
+fn capital_d() -> List<Contour> {
+  outside = Contour {
+    start: (200, 0),
+    pieces: [
+      :line(700, 0),
+      :curve(1456, 0, 1456, 746),
+      :curve(1456, 1493, 700, 1493),
+      :line(200, 1493),
+      :line(200, 0),
+    ],
+  }
+
+  hole = Contour {
+    start: (402, 120),
+    pieces: [
+      :line(402, 1373),
+      :line(700, 1373),
+      :curve(1243, 1373, 1243, 746),
+      :curve(1243, 120, 700, 120),
+      :line(402, 120),
+    ],
+  }
+
+  [outside, hole]
+}
+
+test "the bowl of a D is as thick as its stem, until it's a pixel over the usual width" {
+  (size, stem, bowl) = each((15, 1, 1), (16, 1, 1), (26, 2, 2), (36, 3, 3), (48, 4, 4), (80, 7, 8))
+  expect serif.thicknesses(capital_d(), 746, size) == [stem, bowl]
+}
+
+test "the sides of an o are as thick as the font's stems" {
+  (size, side) = each((15, 1), (16, 1), (24, 2), (26, 2), (36, 3), (96, 10))
+  letter: List<Contour> = [oval(102, -28, 1130, 1092), oval(915, 92, 317, 972)]
+  expect serif.thicknesses(letter, 532, size) == [side, side]
+}
+
+test "a stroke keeps its own width once it's a pixel or over a third thicker than usual" {
+  (right, size, thickness) = each((416, 63, 6), (416, 64, 7), (445, 16, 1), (446, 16, 2))
+  expect serif.thicknesses([box(200, 0, right, 1493)], 500, size) == [thickness]
+}
+
+test "the longest of some matching strokes decides whether they all take the usual width" {
+  strokes: List<Contour> = [box(200, 0, 431, 1493), box(900, 0, 1129, 1063)]
+  for size in 12..=96 {
+    [long, short] = serif.thicknesses(strokes, 500, size) else panic("two strokes")
+    expect long == short
+  }
+
+  for (size, thickness) in [(16, 1), (43, 4), (44, 5), (45, 5)] {
+    expect serif.thicknesses(strokes, 500, size) == [thickness, thickness]
+  }
+}
+
+test "a dot keeps its own width, and so does a stroke in a font with no usual one" {
+  no_usual = Face { ..serif, upright_stem: 0 }
+  dot = serif.draw([oval(200, 0, 434, 234)], 16 * 64)
+  expect dot.column_inks(-500, 500, 16 * 64).count(ink => ink > 0) == 2
+  expect dot.rows().count(row => row.any(gray => gray > 0)) == 2
+  expect dot == no_usual.draw([oval(200, 0, 434, 234)], 16 * 64)
+  expect no_usual.thicknesses([box(200, 0, 416, 1493)], 500, 16) == [2]
+}
