@@ -1347,3 +1347,102 @@ test "a dot keeps its own width, and so does a stroke in a font with no usual on
   expect dot == no_usual.draw([oval(200, 0, 434, 234)], 16 * 64)
   expect no_usual.thicknesses([box(200, 0, 416, 1493)], 500, 16) == [2]
 }
+
+// A stroke by itself, or as both sides of a round or a squared letter, which may be a small one.
+type Upright = straight | round | squared
+
+data Heavy {
+  shape: Upright,
+  usual: Int where 120 <= it <= 300,
+  // How much thicker than usual it is, in hundredths.
+  excess: Int where 0 <= it <= 50,
+  left: Nudge,
+  // How wide and tall its hole is.
+  hole: Int where 200 <= it <= 1200,
+}
+
+fn Heavy.width(self) -> Int { @usual + @usual * @excess / 100 }
+
+fn Heavy.contours(self) -> List<Contour> {
+  (inner, top) = (@left + @width(), 2 * @usual + @hole)
+  if @shape is :straight { return [box(@left, 0, inner, top + 400)] }
+  shape: Shape = if @shape is :round { :dot } else { :square }
+  [shape.at(@left, 0, 2 * @width() + @hole, top), shape.at(inner + @hole, @usual, -@hole, @hole)]
+}
+
+// Returns how many pixels thick an upright stroke should be, if nothing longer matches it.
+fn due_thickness(width: Int, usual: Int, size: Int) -> Int {
+  (extra, pixels_per_unit) = (F64(width - usual), F64(size) / 64.0 / 2048.0)
+  is_alike = extra.abs() <= F64(usual) / 8.0
+  is_a_little_thicker = 0.0 < extra <= F64(usual) / 3.0 and extra * pixels_per_unit < 1.0
+  due = F64(if is_alike or is_a_little_thicker { usual } else { width }) * pixels_per_unit
+  max(due.round().to_int(0, 99) else panic("a thickness"), 1)
+}
+
+test "a stroke that's only a little thicker than the font's stems is as thick as they are" (
+  heavy: Heavy,
+) {
+  face = Face { ..serif, upright_stem: heavy.usual, level_stem: heavy.usual }
+  for size in 12 * 64..=96 * 64 by 176 {
+    // An open hole wins, and a wall can't be measured beside one that's too small.
+    if heavy.hole * size < 5 * 2048 * 64 { continue }
+    due = due_thickness(heavy.width(), heavy.usual, size)
+
+    // A curve is measured to about two font units, so one that's at a limit may go either way.
+    is_at_limit =
+      [-2, 2].any(error => due_thickness(heavy.width() + error, heavy.usual, size) != due)
+    if heavy.shape is :round and is_at_limit { continue }
+
+    // The row that's nearest to a bowl's peak has the thinnest walls.
+    walls = face.draw(heavy.contours(), size)
+      .rows()
+      .map(row => stroke_inks(row).map(ink => (ink + 127) / 255))
+    expect walls.has(List.filled(if heavy.shape is :straight { 1 } else { 2 }, due))
+  }
+}
+
+type AnyWidth = Int where 140 <= it <= 290
+
+test "strokes that match stay equal, whichever of them is past a limit" (
+  width: AnyWidth,
+  difference: Flare,
+  nudge: Nudge,
+) {
+  // One that's within an eighth of the usual width matches that instead.
+  other = width + difference * width / 240
+  if [width, other].count(each => 161 <= each <= 207) == 1 { return }
+
+  strokes: List<Contour> = [box(nudge, 0, nudge + width, 1493), box(1200, 0, 1200 + other, 1063)]
+  for size in 12 * 64..=96 * 64 by 48 {
+    expect stroke_inks(serif.draw(strokes, size).row_at(500, size))
+      == List.filled(2, 255 * due_thickness(width, 184, size))
+  }
+}
+
+type Speck = round | square | colon | comma | turned_comma | level_stroke
+type SpeckWidth = Int where 210 <= it <= 245
+type SpeckHeight = Int where 210 <= it <= 290
+
+fn Speck.contours(self, width: Int, height: Int) -> List<Contour> {
+  comma = [(0, 80), (-50, -240), (80, -240), (width, 80), (width, height), (0, height)]
+  match self {
+    :round => [oval(0, 0, width, height)]
+    :square => [box(0, 0, width, height)]
+    :colon => [box(0, 0, width, height), box(0, 800, width, 800 + height)]
+    :comma => [polygon(comma)]
+    :turned_comma => [polygon(comma.map(((x, y)) => (-x, 1200 - y)))]
+    :level_stroke => [box(0, 600, 1200, 600 + width)]
+  }
+}
+
+test "no dot or level stroke is thinned to the font's stems" (
+  width: SpeckWidth,
+  height: SpeckHeight,
+  size: ReadingSize,
+) {
+  contours = each(Speck.all).contours(width, height)
+  [with_usual, without] = [184, 0].map(
+    usual => Face { upright_stem: usual, level_stem: usual }.draw(contours, size)
+  ) else panic("two drawings")
+  expect with_usual == without
+}
