@@ -1,7 +1,7 @@
 # Notes
 
 ## Open questions
-- **Should two strokes match if they're nearly alike, but only one is near the font's usual width?** Here they don't. So a D whose stem is 182 units and whose bowl is 191, in a font whose usual width is 165, has 1 pixel and 2 at 17 pixels. Matching by neighbors would mend that D, but could chain quite unlike strokes together, and an O would still differ from it.
+- **Does a dot that matches a longer stroke follow it to the font's usual width?** Dots are judged as they were, and strokes that match stay equal. Here it follows, so the dot of an ȯ can be narrower than a period.
 - **May an accent touch its letter at a corner?** Gaps are kept along each axis, so a slanting one can close to dark pixels that meet diagonally, as in a condensed serif Έ at 21 pixels. Here that's allowed. Ruling it out would mean drawing each fit to check it.
 - **Should a glyph that skips snapping still sit on the guides?** Here it keeps its designed shape, so a bold e at 15 pixels can have a faint row below its neighbors' baseline.
 - **Are the dots of a colon twins?** Here only pieces that stand side by side are. So one dot of an italic colon can have a fifth less ink than the other.
@@ -18,6 +18,7 @@
 5. Snapping never closes the hole in an e, or merges an accent with its letter.
 6. Overlapping parts join without seams.
 7. Snapping never loses a piece of an accent, or makes twin dots lopsided. An open hole wins over equal dots.
+8. A bowl that's only a little thicker than the font's stems comes out as thick as they do, and matching strokes stay equal.
 
 ## Other rules
 - An open hole wins over equal stems. Matching stems first give up whole pixels together, and stay equal. If even that would close a gap, the glyph keeps its designed shape on that axis.
@@ -26,6 +27,8 @@
 - A font with a damaged header is refused whole.
 - A stem is a vertical or horizontal stroke up to a quarter of an em thick. Diagonals and italic stems aren't snapped.
 - Stems match if they run the same way, and are within an eighth of the font's usual width, or else of a longer stem that isn't matched to another width already. That holds at every size. A curved stroke is measured to about two font units, so one that's right at that limit may not match.
+- An upright stroke, straight or curved, also matches the font's usual width if it's thicker by at most a third of that, and by less than a pixel at the size asked for. Of strokes that match each other, the longest decides for them all. This doesn't apply to level strokes, to dots, or in a font whose usual upright width is 0.
+- A stroke is a dot if its ink ends, above or below, within three quarters of its thickness from its middle. So a period that's a little taller than it's wide is one, and so is the head of a comma, but the side of a small bowl isn't.
 - If two strokes would claim the same columns or rows, as the bowls of a B do, only the longer is judged a stem. The other is snapped where it fits, and flush with a matching curved stem that's nearly in line.
 - A square end that's within a hundredth of an em and half a pixel of a snapped side is flush with it, or else isn't snapped.
 - A serif is a stroke of its own, however close it is to its bar's thickness. It's snapped where it fits, and if it matches the bar, it comes out as thick.

@@ -27,7 +27,7 @@ pub fn Subject.of(take survey: Survey, axis: Axis, style: Style, size: FontSize)
   claim never panics
 
   usual_width = if axis is :x { style.upright_stem } else { style.level_stem }
-  judgment = judge(survey.strokes, Int(usual_width) * font_unit)
+  judgment = judge(survey.strokes, Int(usual_width) * font_unit, axis, size)
   Subject { survey, judgment, style: if axis is :y { style } else { none }, size }
 }
 
@@ -233,7 +233,7 @@ fn refined(subject: Subject, skipped: Skipped, warp: Warp) -> Warp {
 // What's around a stem, as the dot of an i is, just moves with it, or it would often end up off
 // center. But a stroke that matches the stem has to be as thick.
 fn follows(other: Stem, stem: Stem) -> Bool {
-  other.span.surrounds(stem.span) and (other.is_dot or other.family != stem.family)
+  other.span.surrounds(stem.span) and (other.is_short or other.family != stem.family)
 }
 
 // Adds a mark at the first of its places that's sound, if any is.

@@ -2,12 +2,12 @@
 
 import sorted
 import ./bounded { Bounded }
-import ./geometry { Length, Span }
+import ./geometry { Axis, Length, Span, em }
 import ./raster { line_spacing }
 import ./survey { Stroke, max_strokes }
 import ./warp { FontSize, nearest_pixel, pixel, scaled }
 
-// Stems of one family match. Family 0 is for those near the font's usual width.
+// Stems of one family match. Family 0 is for those that take the font's usual width.
 pub type Family = u8 where it <= max_strokes
 
 pub data Stem {
@@ -17,7 +17,7 @@ pub data Stem {
   usual_width: Length = 0,
   // The width of its thinnest stem.
   least_width: Length = 0,
-  is_dot: Bool = false,
+  is_short: Bool = false,
   is_curved: Bool = false,
 }
 
@@ -32,7 +32,12 @@ pub data Judgment {
 }
 
 // `usual_width` is the font's own for this axis, or 0.
-pub fn judge(strokes: Bounded<Stroke, max_strokes>, usual_width: Length) -> Judgment {
+pub fn judge(
+  strokes: Bounded<Stroke, max_strokes>,
+  usual_width: Length,
+  axis: Axis,
+  size: FontSize,
+) -> Judgment {
   var longest_first = copy strokes
   sorted.sort_unstable(
     edit longest_first.items(),
@@ -46,7 +51,7 @@ pub fn judge(strokes: Bounded<Stroke, max_strokes>, usual_width: Length) -> Judg
     stem = Stem {
       span: stroke.span,
       least_width: width,
-      is_dot: stroke.is_dot(),
+      is_short: stroke.is_short(),
       is_curved: stroke.is_curved,
     }
 
@@ -55,8 +60,16 @@ pub fn judge(strokes: Bounded<Stroke, max_strokes>, usual_width: Length) -> Judg
     } else if all.items().first_where(each => is_near(width, each.usual_width)) is some(relative) {
       all.add(Stem { ..stem, family: relative.family, usual_width: relative.usual_width })
     } else {
-      all.add(Stem { ..stem, family: Family(index + 1), usual_width: width })
+      // This is the longest of those that match it, so it decides for them all.
+      takes_usual = axis is :x and not stroke.is_dot and is_a_little_over(width, usual_width, size)
+      family = if takes_usual { 0 } else { index + 1 }
+      all.add(Stem { ..stem, family: Family(family), usual_width: width })
     }
+  }
+
+  // Until now, those that take the font's width kept their own, for others to be matched with.
+  for edit stem in all.items() {
+    if stem.family == 0 { stem.usual_width = usual_width }
   }
 
   var judgment = Judgment {}
@@ -77,6 +90,13 @@ pub fn judge(strokes: Bounded<Stroke, max_strokes>, usual_width: Length) -> Judg
 // ones.
 fn is_near(width: Length, usual_width: Length) -> Bool {
   8 * (width - usual_width).abs() <= usual_width
+}
+
+// A bowl may be thicker still, and rounding it by itself could make it twice as thick as a stem. So
+// that's only done once it's over a third thicker, or a whole pixel.
+fn is_a_little_over(width: Length, usual_width: Length, size: FontSize) -> Bool {
+  excess = width - usual_width
+  excess > 0 and 3 * excess <= usual_width and excess * size < em * 64
 }
 
 // A serif, which lies within a longer stroke's sides, doesn't make its family thinner.

@@ -7,7 +7,7 @@ fn judged(strokes: [(Int, Int, u16)]) -> Judgment {
     list.add(Stroke { span: Span { low: Coordinate(low), high: Coordinate(low + width) }, length })
   }
 
-  judge(list, 5760)
+  judge(list, 5760, :x, 17 * 64)
 }
 
 test "stems match if they're within an eighth of the font's width, or else of the longest one's" {
@@ -23,6 +23,14 @@ test "stems match if they're within an eighth of the font's width, or else of th
   expect a.family == b.family and c.family == d.family
   expect a.family != c.family and a.family != e.family and c.family != e.family
   expect b.usual_width == 5760 and b.least_width == 5040 and c.usual_width == 8000
+}
+
+test "a stroke that's a little over the font's width joins its family, with those that match it" {
+  stems = judged([(0, 5760, 9), (10_000, 7680, 20), (20_000, 8400, 9), (30_000, 9000, 30)]).stems
+  expect stems.items().map(stem => stem.family == 0) == [true, true, false, false]
+
+  followers = judged([(10_000, 7680, 20), (20_000, 8400, 9)]).stems
+  expect followers.items().all(stem => stem.family == 0 and stem.usual_width == 5760)
 }
 
 test "of two strokes that overlap, the longer is the stem" {

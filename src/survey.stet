@@ -7,6 +7,7 @@ import ./bends { Bends }
 import ./bounded { Bounded }
 import ./gaps { Gaps }
 import ./geometry { Axis, Bounds, Coordinate, Span, em }
+import ./order
 import ./outline { Outline, max_contours }
 import ./slants { Slants, no_slants }
 import ./sweep { Sweep }
@@ -25,19 +26,25 @@ pub const max_runs = 32
 pub const max_strokes = 32
 pub const max_ends = 32
 
+const max_soundings = 2 * max_strokes
+
 // A stroke that crosses the axis squarely, such as the side of an o or the bar of an e.
 pub data Stroke {
   span: Span = Span {},
   // How many probes met it.
   length: u16 = 1,
+  // Where its middle is on the other axis. If it's interrupted, that's in its longer part.
+  middle: i32 = 0,
   // How far its sides slope where `span` was measured, which is where they slope least.
   tilt: i32 = 0,
   // Whether they slope anywhere along it.
   is_curved: Bool = false,
+  // Whether it's only a dot, or the head of a comma. These are only found on the x axis.
+  is_dot: Bool = false,
 }
 
-// A dot is no longer than it's thick.
-pub fn Stroke.is_dot(self) -> Bool { Int(@length) * probe_spacing <= @span.width() }
+// A short stroke is no longer than it's thick. It may be a dot, a serif or the peak of a bowl.
+pub fn Stroke.is_short(self) -> Bool { Int(@length) * probe_spacing <= @span.width() }
 
 // A curve's slope is measured unevenly, so a bit of its flank can be cut off from its peak.
 pub fn Stroke.is_flank_of(self, peak: Stroke) -> Bool {
@@ -60,6 +67,7 @@ fn Stroke.joined(self, later: Stroke) -> Stroke? {
   Stroke {
     ..squarest,
     length: try @length.checked_add(later.length),
+    middle: if later.length > @length { later.middle } else { @middle },
     is_curved: @is_curved or later.is_curved,
   }
 }
@@ -165,8 +173,9 @@ fn take_survey(outline: Outline, axis: Axis, edit sweep: Sweep, only: Span?) -> 
     for stroke in met_before.items() {
       if edit met.items().first_where(each => stroke.leads_to(each)) is some(next) {
         next = try stroke.joined(next)
-      } else if not survey.add_stroke(stroke) {
-        return none
+      } else {
+        middle = (step - 1) * probe_spacing - Int(stroke.length) * probe_spacing / 2
+        if not survey.add_stroke(Stroke { ..stroke, middle: i32(middle) }) { return none }
       }
     }
 
@@ -179,7 +188,36 @@ fn take_survey(outline: Outline, axis: Axis, edit sweep: Sweep, only: Span?) -> 
   }
 
   if not survey.add_hollows() { return none }
+  if axis is :x { find_dots(outline, edit survey.strokes, edit sweep) }
   survey
+}
+
+// A line that should meet more of a stroke's ink.
+data Sounding { line: Int = 0, stroke: u8 where it < max_strokes = 0 }
+
+// A stroke is a dot if its ink ends, above or below, within three quarters of its thickness from
+// its middle. A small bowl is square to the probes no longer than a dot is, but its ink goes on.
+fn find_dots(outline: Outline, edit strokes: Bounded<Stroke, max_strokes>, edit sweep: Sweep) {
+  var soundings = Bounded<Sounding, max_soundings>.new(Sounding {})
+  for index, stroke in strokes.items() {
+    invariant soundings.size == 2 * index
+
+    distance = 3 * stroke.span.width() / 4
+    soundings.add(Sounding { line: stroke.middle - distance, stroke: u8(index) })
+    soundings.add(Sounding { line: stroke.middle + distance, stroke: u8(index) })
+  }
+
+  order.sort_by(edit soundings.items(), sounding => sounding.line)
+  sweep.start(outline, :x, curve_tolerance)
+  for sounding in soundings.items() {
+    edit stroke = strokes.items()[sounding.stroke]
+    var goes_on = false
+    sweep.each_run(sounding.line, run => {
+      if run.overlaps(stroke.span) { goes_on = true }
+    })
+
+    if not goes_on { stroke.is_dot = true }
+  }
 }
 
 // Returns false if there's no room.

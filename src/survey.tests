@@ -33,6 +33,14 @@ test "an o's strokes are measured at its extremes" {
   expect strokes([letter], :y) == [(0, 160), (940, 1100)]
 }
 
+test "a period is a dot, however it's put together, but the side of a small bowl isn't" {
+  halves: List<List<Contour>> = [[box(0, 0, 105, 254)], [box(105, 0, 211, 254)]]
+  bowl: List<Contour> = [oval(400, 0, 1100, 640), oval(885, 120, 615, 520)]
+  found = (try survey(halves + [bowl], :x)).strokes.items().sorted_by(stroke => stroke.span.low)
+  expect found.map(stroke => (stroke.is_dot, stroke.is_short()))
+    == [(true, false), (false, true), (false, true)]
+}
+
 test "two halves that touch are one stroke" {
   expect strokes([[box(0, 0, 90, 900)], [box(90, 0, 180, 900)]], :x) == [(0, 180)]
 }
