@@ -1446,3 +1446,47 @@ test "no dot or level stroke is thinned to the font's stems" (
   ) else panic("two drawings")
   expect with_usual == without
 }
+
+// Returns an E, and the accent that stands beside it in a Greek Έ.
+fn greek_epsilon(has_serifs: Bool) -> (List<Contour>, List<Contour>) {
+  letter: List<Contour> = [
+    box(400, 0, 584, 1493),
+    box(400, 0, 1400, 120),
+    box(400, 750, 1200, 870),
+    box(400, 1373, 1400, 1493),
+  ]
+
+  corners: List<(Int, Int)> = [(-60, 1262), (90, 1262), (420, 1638), (220, 1638)]
+  if not has_serifs { return (letter, [polygon(corners)]) }
+  serifs: List<Contour> = [box(210, 0, 400, 102), box(210, 1391, 400, 1493)]
+  (letter + serifs, [polygon(corners.map(((x, y)) => (x - 190, y)))])
+}
+
+fn Bitmap.dark_pieces(self) -> Int { @pieces_at(128, sides_and_corners).size }
+
+test "the accent of an Έ doesn't touch its letter, even at a corner" {
+  (has_serifs, sizes): (Bool, List<Int>) =
+    each((false, [9, 12, 13, 14, 18, 19, 21]), (true, [10, 11, 12, 13, 17, 21, 24, 25]))
+  (letter, accent) = greek_epsilon(has_serifs)
+  for size in sizes {
+    expect serif.draw(letter + accent, size * 64, false).dark_pieces() >= 2
+    expect serif.draw(letter + accent, size * 64).dark_pieces() == 2
+  }
+}
+
+test "the stem of a large Έ is solid" {
+  (letter, accent) = greek_epsilon(each(false, true))
+  for size in 48 * 64..=96 * 64 by 64 {
+    expect_solid(serif.draw(letter + accent, size).row_at(400, size), 1, 184, size)
+  }
+}
+
+test "the accent of an Έ looks the same as the glyph's own contour, or as a component" {
+  (letter, accent) = greek_epsilon(each(false, true))
+  whole = Glyph { contours: letter, components: [Component { glyph: 1 }] }
+  bytes = font_of([whole, Glyph { contours: accent }], serif)
+  for size in 8 * 64..=96 * 64 by 64 {
+    expect render(bytes, Request { glyph: 0, size, snap: true })
+      == serif.draw(letter + accent, size)
+  }
+}
