@@ -1,0 +1,119 @@
+import ./builder { Contour, Face, Glyph, box, font_of, oval, polygon }
+import ./font { Font }
+import ./raster { Frame }
+
+const face = Face {
+  upright_stem: 184,
+  level_stem: 120,
+  overshoot: 29,
+  guides: [1063, 1493, 1556, -426],
+}
+
+// A glyph whose letter and accent are known.
+data Accented { letter: List<Contour>, accent: List<Contour> }
+
+// Returns a font with the whole glyph, and then its letter and its accent by themselves.
+fn Accented.font(self) -> List<u8> {
+  font_of([@letter + @accent, @letter, @accent].map(contours => Glyph { contours }), face)
+}
+
+fn grid_for(font: Font, size: FontSize) -> Grid {
+  snap_afresh(Outline.of(font, 0), font.style, size)
+}
+
+// Draws all three glyphs on one grid. A dark pixel is the accent's, unless the letter has more ink
+// in it.
+fn is_joined(font: Font, grid: Grid) -> Bool {
+  frame = grid.frame(Outline.of(font, 0))
+  [whole, letter, accent] = [u16(0), 1, 2].map(glyph => {
+    var sweep = Sweep.new(), pixels = List.filled(frame.width() * frame.height(), u8(0))
+    raster.fill(Outline.of(font, glyph), grid, frame, edit sweep, edit pixels)
+    pixels
+  }) else panic("three bitmaps")
+
+  for at, gray in whole {
+    if gray < 128 or letter[at] > accent[at] { continue }
+    (x, y) = (at % frame.width(), at / frame.width())
+    for row in max(y - 1, 0)..min(y + 2, frame.height()) {
+      for column in max(x - 1, 0)..min(x + 2, frame.width()) {
+        near = row * frame.width() + column
+        if whole[near] >= 128 and letter[near] > accent[near] { return true }
+      }
+    }
+  }
+
+  false
+}
+
+type Shape = acute | grave | dot | square | ring | two_dots
+type Place = left | right | above | below | between_legs
+
+// A u or an n, with an accent near the end of a leg.
+data Layout {
+  nudge: Int where 0 <= it <= 250,
+  leg_width: Int where 130 <= it <= 300,
+  height: Int where 1000 <= it <= 1500,
+  serif_length: Int where 0 <= it <= 190,
+  shape: Shape,
+  place: Place,
+  accent_width: Int where 150 <= it <= 450,
+  accent_height: Int where 150 <= it <= 450,
+  // How far the accent's box is from the letter, and how far it's moved along it.
+  gap: Int where 3 <= it <= 200,
+  slide: Int where -250 <= it <= 250,
+}
+
+fn Shape.at(self, left: Int, bottom: Int, width: Int, height: Int) -> List<Contour> {
+  (right, top, third) = (left + width, bottom + height, width / 3)
+  match self {
+    :acute => [
+      polygon([(left, bottom), (left + third, bottom), (right, top), (right - third, top)]),
+    ]
+    :grave => [
+      polygon([(right - third, bottom), (right, bottom), (left + third, top), (left, top)]),
+    ]
+    :dot => [oval(left, bottom, right, top)]
+    :square => [box(left, bottom, right, top)]
+    :ring => [
+      oval(left, bottom, right, top),
+      oval(right - third, bottom + height / 3, left + third, top - height / 3),
+    ]
+    :two_dots => [oval(left, bottom, left + third, top), oval(right - third, bottom, right, top)]
+  }
+}
+
+fn Layout.glyph(self) -> Accented {
+  (left, right, top) = (@nudge, @nudge + 1400, @height)
+  (bar, serif) = if @place is :below { (top - 120, 0) } else { (0, top - 102) }
+  letter: List<Contour> = [
+    box(left, 0, left + @leg_width, top),
+    box(right - @leg_width, 0, right, top),
+    box(left, bar, right, bar + 120),
+    box(left - @serif_length, serif, left, serif + 102),
+  ]
+
+  beside = top - @accent_height / 2 + @slide
+  (x, y) = match @place {
+    :left => (left - @serif_length - @gap - @accent_width, beside)
+    :right => (right + @gap, beside)
+    :between_legs => (left + @leg_width + @gap, beside)
+    :above => (left + @slide, top + @gap)
+    :below => (left + @slide, -@gap - @accent_height)
+  }
+
+  Accented { letter, accent: @shape.at(x, y, @accent_width, @accent_height) }
+}
+
+// Most of these are small, since that's where an accent is nearest.
+data Sizes { small: [SmallSize; 6], large: Int where 28 * 64 <= it <= 96 * 64 }
+type SmallSize = Int where 8 * 64 <= it <= 28 * 64
+
+fn Sizes.all(self) -> List<Int> { @small.map(size => Int(size)) + [@large] }
+
+test "snapping joins no accent to its letter, even at a corner" (layout: Layout, sizes: Sizes) {
+  bytes = layout.glyph().font()
+  font = Font.open(bytes)
+  for size in sizes.all() {
+    expect is_joined(font, Grid.plain(size)) or not is_joined(font, grid_for(font, size))
+  }
+}
