@@ -5,7 +5,7 @@ import ./bounded { Bounded }
 import ./curve { Curve }
 import ./geometry { Axis, Coordinate, between, reach }
 import ./order
-import ./outline { Outline, PartCurve, PartIndex, max_curves }
+import ./outline { CurveIndex, Outline, PartCurve, PartIndex, max_curves }
 import ./winding { Ray, View, turns }
 
 pub const max_edges = 2 * max_curves
@@ -21,6 +21,8 @@ pub data Edge {
   to: Coordinate = 0,
   // Where it meets the latest line.
   crossing: Coordinate = 0,
+  // The curve that it's a step of.
+  source: CurveIndex = 0,
   part: PartIndex = 0,
   is_reversed: Bool = false,
 }
@@ -66,11 +68,17 @@ pub fn flatten(
         == winding.wound_by(outline.curves.items()[..index], outline, View { axis, tolerance }, ray)
     }
 
-    add_edges(each, axis, steps_needed(each.curve, afforded), edit edges)
+    add_edges(each, CurveIndex(index), axis, steps_needed(each.curve, afforded), edit edges)
   }
 }
 
-fn add_edges(each: PartCurve, axis: Axis, steps: Int, edit edges: Bounded<Edge, max_edges>) {
+fn add_edges(
+  each: PartCurve,
+  source: CurveIndex,
+  axis: Axis,
+  steps: Int,
+  edit edges: Bounded<Edge, max_edges>,
+) {
   require 0 < steps <= max_edges - edges.size
   claim edges.size <= old edges.size + steps
   claim if (old edges).is_tidy(Edge {}) { edges.is_tidy(Edge {}) }
@@ -93,13 +101,21 @@ fn add_edges(each: PartCurve, axis: Axis, steps: Int, edit edges: Bounded<Edge, 
     next_line = curve.at(axis.other(), step + 1, steps)
     next_place = curve.at(axis, step + 1, steps)
     if line < next_line {
-      edges.add(Edge { first_line: line, end_line: next_line, from: place, to: next_place, part })
+      edges.add(Edge {
+        first_line: line,
+        end_line: next_line,
+        from: place,
+        to: next_place,
+        source,
+        part,
+      })
     } else if next_line < line {
       edges.add(Edge {
         first_line: next_line,
         end_line: line,
         from: next_place,
         to: place,
+        source,
         part,
         is_reversed: true,
       })

@@ -17,6 +17,7 @@ pub const max_contours = 256
 const max_length = 256 * em
 
 pub type PartIndex = u8 where it < max_parts
+pub type CurveIndex = u16 where it < max_curves
 
 // The glyph itself, which is the first part, or one use of a component in it.
 pub data Part { glyph: u16 = 0, parent: PartIndex = 0, transform: Transform = Transform {} }

@@ -12,8 +12,8 @@ import ./outline { Outline, max_contours }
 import ./slants { Slants, no_slants }
 import ./sweep { Sweep }
 
-const probe_spacing = em / 128
-const curve_tolerance = em / 2048
+pub const probe_spacing = em / 128
+pub const curve_tolerance = em / 2048
 
 // Anything thicker is a stroke's length, or a solid shape.
 const max_stroke_width = em / 4

@@ -53,12 +53,20 @@ pub fn Sweep.start(edit self, outline: Outline, axis: Axis, tolerance: Tolerance
 
 // Calls `visit` on each run of ink along a line, in order. No line may be lower than the last.
 pub inline fn Sweep.each_run(edit self, line: Int, visit: fn(Span)) {
+  @trace_runs(line, (run, _) => visit(run))
+}
+
+// The same, with the edges that are at the ends of each run or buried in it.
+pub inline fn Sweep.trace_runs(edit self, line: Int, visit: fn(Span, [Edge])) {
   @advance(line)
-  var rest = @runs()
+  edges = @runs().edges
+  var rest = @runs(), taken = 0
   while rest.next() is some(run) {
     decreases rest.edges.size
+    invariant taken == edges.size - rest.edges.size
 
-    if run.width() > 0 { visit(run) }
+    if run.width() > 0 { visit(run, edges[taken..edges.size - rest.edges.size]) }
+    taken = edges.size - rest.edges.size
   }
 }
 
