@@ -62,14 +62,43 @@ pub fn level(outline: Outline, style: Style, accents: [Span], edit y: Warp, edit
   }
 }
 
+// Returns a grid with these warps for the letter, and others for the accents that they'd spoil.
+// Returns none if an accent would still lose a piece or be crowded.
+pub fn refitted(outline: Outline, style: Style, x: Warp, y: Warp, edit sweep: Sweep) -> Grid? {
+  proved require x.size == y.size
+  claim if result is some(grid) {
+    identical(grid.x, x)
+      and identical(grid.y, y)
+      and rules.keeps_accents(outline, style, grid, y.size)
+  }
+
+  all = bands.accents(outline)
+  var grid = Grid { x, y }
+  if all.size > 0 {
+    grid.accents[0] = refit(outline, all.items()[0], style, grid, edit sweep)
+  }
+
+  if all.size > 1 {
+    grid.accents[1] = refit(outline, all.items()[1], style, grid, edit sweep)
+  }
+
+  if are_safe(outline, all.items(), grid) { grid } else { none }
+}
+
+// The same for a glyph that skips snapping across. The style is only for the claim.
+pub fn unsnapped_across(outline: Outline, style: Style, y: Warp) -> Grid? {
+  claim if result is some(grid) {
+    rules.is_plain(grid.x, y.size)
+      and identical(grid.y, y)
+      and rules.keeps_accents(outline, style, grid, y.size)
+  }
+
+  grid = Grid { x: Warp.new(y.size), y }
+  if are_safe(outline, bands.accents(outline).items(), grid) { grid } else { none }
+}
+
 // Returns a warp across for an accent that its letter's would spoil, if it can have one.
-pub fn refit(
-  outline: Outline,
-  heights: Span,
-  style: Style,
-  grid: Grid,
-  edit sweep: Sweep,
-) -> Accent? {
+fn refit(outline: Outline, heights: Span, style: Style, grid: Grid, edit sweep: Sweep) -> Accent? {
   spec size = grid.x.size
 
   proved require grid.x.size == grid.y.size
@@ -86,7 +115,7 @@ pub fn refit(
 }
 
 // Returns true if no accent loses a piece or is crowded against its letter.
-pub fn are_safe(outline: Outline, accents: [Span], grid: Grid) -> Bool {
+fn are_safe(outline: Outline, accents: [Span], grid: Grid) -> Bool {
   spec size = grid.y.size
 
   proved require every heights in accents { grid.x_at(heights.low).size == size }

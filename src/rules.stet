@@ -6,6 +6,7 @@ import ./fit { Subject }
 import ./font { Style }
 import ./geometry { Axis, Bounds, Coordinate, Span, everywhere }
 import ./outline { Outline, PartCurve }
+import ./raster { Grid }
 import ./stems { Judgment }
 import ./survey { Survey }
 import ./twins { Piece }
@@ -275,6 +276,40 @@ pub spec fn is_suited(outline: Outline, heights: Span, x: Warp, y: Warp, size: F
   is_spared(outline, heights, x, x, y, size) and twins_match(outline, heights, x, y)
 }
 
+// What a grid owes to the accents that are above and below a letter.
+pub spec fn keeps_accents(outline: Outline, style: Style, grid: Grid, size: FontSize) -> Bool {
+  opaque
+
+  accents = bands.accents(outline).items()
+
+  // Only an accent has a warp of its own, and that keeps the accent's gaps and stems.
+  are_own_warps_sound = every index, each in grid.accents {
+    if each is some(own) {
+      accents.get(index) == own.heights
+        and is_fitted_apart(outline, style, own.heights, own.x, size)
+    }
+  }
+
+  // A contour has one warp across at all of its heights, so parts that touch have the same one.
+  are_contours_whole = every contour in outline.contours.items() {
+    every height in Int(contour.y.low)..=contour.y.high {
+      identical(grid.x_at(height), grid.x_at(contour.y.low))
+    }
+  }
+
+  // No accent loses a piece, or merges with its letter.
+  are_spared = every heights in accents {
+    is_spared(outline, heights, grid.x_at(heights.low), grid.x, grid.y, size)
+  }
+
+  // Twins are alike, or have their designed widths, unless an open gap wins over them.
+  are_twins_served = every heights in accents {
+    serves_twins(outline, heights, grid.x_at(heights.low), grid.x, grid.y, size)
+  }
+
+  are_own_warps_sound and are_contours_whole and are_spared and are_twins_served
+}
+
 // Some twins were lopsided by `fitted` on the y axis. `y` keeps all that it did, except that only
 // the letter's stems have to match.
 pub spec fn is_unpinned(
@@ -291,7 +326,19 @@ pub spec fn is_unpinned(
 }
 
 // Without snapping, the rules hold by themselves.
-pub proof fn plain_spares(outline: Outline, heights: Span, size: FontSize) {
+pub proof fn plain_keeps_accents(outline: Outline, style: Style, size: FontSize) {
+  spec plain = Warp.new(size)
+
+  claim keeps_accents(outline, style, Grid.plain(size), size)
+
+  prove every heights in bands.accents(outline).items() {
+    is_spared(outline, heights, plain, plain, plain, size)
+  } by {
+    plain_spares(outline, heights, size)
+  }
+}
+
+proof fn plain_spares(outline: Outline, heights: Span, size: FontSize) {
   claim is_spared(outline, heights, Warp.new(size), Warp.new(size), Warp.new(size), size)
 }
 

@@ -25,33 +25,11 @@ pub fn snap(outline: Outline, style: Style, size: FontSize, edit sweep: Sweep) -
     or honors(outline, style, :y, result.y, size, everywhere, none)
     or rules.is_unpinned(outline, style, accent_heights, fitted_y, result.y, size)
 
-  // Only an accent has a warp of its own, and that keeps the accent's gaps and stems.
-  claim every index, each in result.accents {
-    if each is some(own) {
-      accent_heights.get(index) == own.heights
-        and rules.is_fitted_apart(outline, style, own.heights, own.x, size)
-    }
-  }
-
-  // A contour has one warp across at all of its heights, so parts that touch have the same one.
-  claim every contour in outline.contours.items() {
-    every height in Int(contour.y.low)..=contour.y.high {
-      identical(result.x_at(height), result.x_at(contour.y.low))
-    }
-  }
-
   // No contour is flattened.
   claim rules.keeps_heights(outline, result.y, size)
 
-  // No accent loses a piece, or merges with its letter.
-  claim every heights in accent_heights {
-    rules.is_spared(outline, heights, result.x_at(heights.low), result.x, result.y, size)
-  }
-
-  // Twins are alike, or have their designed widths, unless an open gap wins over them.
-  claim every heights in accent_heights {
-    rules.serves_twins(outline, heights, result.x_at(heights.low), result.x, result.y, size)
-  }
+  // No accent above or below the letter loses a piece, is crowded against it, or is lopsided.
+  claim rules.keeps_accents(outline, style, result, size)
 
   // The fits are only given up for an accent that they'd spoil.
   claim if every heights in accent_heights {
@@ -71,28 +49,14 @@ pub fn snap(outline: Outline, style: Style, size: FontSize, edit sweep: Sweep) -
 
   accents.level(outline, style, all.items(), edit grid.y, edit sweep)
   proof rules.heights_are_kept(outline, style, grid.y, size, bands.letter(outline) else everywhere)
-  if all.size > 0 {
-    grid.accents[0] = accents.refit(outline, all.items()[0], style, grid, edit sweep)
-  }
-
-  if all.size > 1 {
-    grid.accents[1] = accents.refit(outline, all.items()[1], style, grid, edit sweep)
-  }
+  proof rules.heights_are_kept(outline, style, Warp.new(size), size, everywhere)
+  proof rules.plain_keeps_accents(outline, style, size)
 
   // An open gap wins over equal twins. But a piece can't be lost or merge with its letter, so the
   // glyph skips snapping across, and then up and down if that isn't enough.
-  if accents.are_safe(outline, all.items(), grid) { return grid }
-  grid = Grid { x: Warp.new(size), y: grid.y }
-  if accents.are_safe(outline, all.items(), grid) { return grid }
-
-  prove every heights in accent_heights {
-    rules.is_spared(outline, heights, grid.x, grid.x, grid.x, size)
-  } by {
-    rules.plain_spares(outline, heights, size)
-  }
-
-  proof rules.heights_are_kept(outline, style, grid.x, size, everywhere)
-  Grid.plain(size)
+  accents.refitted(outline, style, grid.x, grid.y, edit sweep)
+    else accents.unsnapped_across(outline, style, grid.y)
+    else Grid.plain(size)
 }
 
 // The same with a sweep of its own, for claims.
