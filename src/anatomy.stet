@@ -51,7 +51,7 @@ fn dissect(outline: Outline, edit sweep: Sweep) -> Anatomy {
 
   anatomy.letter = tallest
   pieces.each(curves, (first, bounds) => {
-    role = role_of(bounds, band, tallest)
+    role = role_of(bounds, outline, band, tallest)
     anatomy.add(Feature { role, bounds })
     for index in 0..curves.size {
       if pieces.firsts[index] == first { anatomy.roles[index] = role }
@@ -61,12 +61,18 @@ fn dissect(outline: Outline, edit sweep: Sweep) -> Anatomy {
   anatomy
 }
 
-// A letter may have several tall pieces, as Ы does. A short one in their band is an accent.
-fn role_of(piece: Bounds, band: Span, tallest: Bounds) -> Role {
+// A letter may have several tall pieces, as Ы does. A short one in their band is an accent, unless
+// it's in a hole, as in Θ.
+fn role_of(piece: Bounds, outline: Outline, band: Span, tallest: Bounds) -> Role {
   if piece.y.high < band.low { return :below }
   if piece.y.low > band.high { return :above }
   if 3 * piece.y.width() >= 2 * tallest.y.width() { return :letter }
-  if Int(piece.x.low) + piece.x.high < Int(tallest.x.low) + tallest.x.high { :left } else { :right }
+
+  // A hole's contour goes around it, as well as the letter's own.
+  around =
+    outline.contours.items().count(each => each.x.surrounds(piece.x) and each.y.surrounds(piece.y))
+  if around >= 2 { return :letter }
+  if piece.x.is_before(tallest.x) { :left } else { :right }
 }
 
 fn Anatomy.add(edit self, piece: Feature) {
@@ -116,7 +122,7 @@ fn Pieces.probe(
   if @is_whole(curves, band) { return }
 
   sweep.start(outline, axis, curve_tolerance)
-  for step in 0..across.width() / probe_spacing {
+  for step in 0..across.width().ceil_div(probe_spacing) {
     var has_joined = false
     sweep.trace_runs(across.low + step * probe_spacing + probe_spacing / 2, (_, edges) => {
       for i in 1..edges.size {

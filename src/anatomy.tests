@@ -36,6 +36,14 @@ test "a hole is no accent, and nor is a second tall piece of a letter" {
   expect accents_of([letter_l() + bowl + [box(1300, 0, 1484, 1063)]]) == []
 }
 
+test "a dot in a hole is the letter's, but one that's only inside its box is an accent" {
+  dot = box(550, 650, 750, 850)
+  expect accents_of([[oval(0, 0, 1300, 1493), oval(1100, 150, 200, 1340), dot]]) == []
+
+  letter = polygon([(0, 0), (1100, 0), (1100, 120), (184, 120), (184, 1493), (0, 1493)])
+  expect accents_of([[letter, dot]]) == [(:right, 550, 750)]
+}
+
 test "a ring that dips into its letter is an accent, with its hole" {
   ring: List<Contour> = [oval(500, 1380, 1000, 1900), oval(880, 1500, 620, 1780)]
   bytes = font_of_parts([letter_l(), ring])

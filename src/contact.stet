@@ -1,6 +1,7 @@
 // Draws the pixels where an accent is near its letter, to see whether their dark ones touch. Gaps
 // along the axes can't show that, since two pixels may only share a corner.
 
+import hint
 import ./anatomy { Anatomy, Feature, Role }
 import ./geometry { Bounds }
 import ./outline { Outline }
@@ -48,6 +49,7 @@ fn look(
   grid: Grid,
   edit sweep: Sweep,
 ) -> Bool {
+  hint.no_inline()  // Its rows would otherwise stay on the stack while an accent is fitted.
   window = between(accent.bounds, anatomy.letter, grid) else return false
   if window.width() > max_width { return true }
 

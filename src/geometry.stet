@@ -41,6 +41,9 @@ pub fn Span.contains(self, other: Span) -> Bool { @low <= other.low and other.hi
 
 pub fn Span.surrounds(self, other: Span) -> Bool { @low < other.low and other.high < @high }
 
+// Compares their middles.
+pub fn Span.is_before(self, other: Span) -> Bool { Int(@low) + @high < Int(other.low) + other.high }
+
 // This is negative if they overlap.
 pub fn Span.distance_to(self, other: Span) -> Int {
   Int(max(@low, other.low)) - min(@high, other.high)

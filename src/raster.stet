@@ -2,7 +2,7 @@
 // lines, and each line's runs of ink to a 256th of a pixel.
 
 import ./edges { Tolerance }
-import ./geometry { Span, em, reach }
+import ./geometry { Axis, Span, em, reach }
 import ./outline { Outline }
 import ./row { Row, band_width, lines_per_row }
 import ./runs { Runs }
@@ -29,6 +29,11 @@ pub data Grid { x: Warp, y: Warp, accents: [Accent?; 2] = [none, none] }
 
 // Returns the grid that only scales.
 pub fn Grid.plain(size: FontSize) -> Grid { Grid { x: Warp.new(size), y: Warp.new(size) } }
+
+// Returns the letter's warp on an axis.
+pub fn Grid.on(self, axis: Axis) -> read Warp {
+  if axis is :x { @x } else { @y }
+}
 
 // Returns the warp across the design at a height.
 pub fn Grid.x_at(self, height: Int) -> read Warp {

@@ -1,7 +1,9 @@
 // What snapping promises, in terms that only claims use. The code has its own versions of these
 // checks. Don't merge the two, or loosening a check would loosen its promise too.
 
+import ./anatomy { Anatomy, Feature }
 import ./bands
+import ./contact
 import ./fit { Subject }
 import ./font { Style }
 import ./geometry { Axis, Bounds, Coordinate, Span, everywhere }
@@ -308,6 +310,44 @@ pub spec fn keeps_accents(outline: Outline, style: Style, grid: Grid, size: Font
   }
 
   are_own_warps_sound and are_contours_whole and are_spared and are_twins_served
+}
+
+// An accent's dark pixels touch its letter's on this grid, though they don't without snapping.
+pub spec fn joins(
+  outline: Outline,
+  anatomy: Anatomy,
+  accent: Feature,
+  grid: Grid,
+  size: FontSize,
+) -> Bool {
+  contact.touches_afresh(outline, anatomy, accent, grid)
+    and not contact.touches_afresh(outline, anatomy, accent, Grid.plain(size))
+}
+
+// From 8 to 96 pixels, no accent is joined to its letter, even at a corner.
+pub spec fn keeps_apart(outline: Outline, grid: Grid, size: FontSize) -> Bool {
+  anatomy = Anatomy.afresh(outline)
+  if 8 * 64 <= size <= 96 * 64 {
+    every accent in anatomy.accents.items() { not joins(outline, anatomy, accent, grid, size) }
+  }
+}
+
+// `grid` may take the place of `first`. Each axis is as it was, or as it was designed, or keeps all
+// that's found on it.
+pub spec fn is_revision(
+  outline: Outline,
+  style: Style,
+  first: Grid,
+  grid: Grid,
+  size: FontSize,
+) -> Bool {
+  keeps_accents(outline, style, grid, size) and every axis: Axis {
+    warp = grid.on(axis)
+    warp.size == size
+      and (identical(warp, first.on(axis))
+        or is_plain(warp, size)
+        or honors(outline, style, axis, warp, size, everywhere, none))
+  }
 }
 
 // Some twins were lopsided by `fitted` on the y axis. `y` keeps all that it did, except that only

@@ -7,6 +7,7 @@ import ./fit { Subject }
 import ./font { Style }
 import ./geometry { Axis, everywhere }
 import ./outline { Outline }
+import ./parting
 import ./raster { Grid }
 import ./rules { honors, is_plain }
 import ./survey { Survey }
@@ -31,10 +32,14 @@ pub fn snap(outline: Outline, style: Style, size: FontSize, edit sweep: Sweep) -
   // No accent above or below the letter loses a piece, is crowded against it, or is lopsided.
   claim rules.keeps_accents(outline, style, result, size)
 
-  // The fits are only given up for an accent that they'd spoil.
-  claim if every heights in accent_heights {
-    rules.is_suited(outline, heights, fitted_x, fitted_y, size)
-  } {
+  // No accent's dark pixels touch its letter's, unless they do without snapping.
+  claim rules.keeps_apart(outline, result, size)
+
+  // The fits are only given up for an accent that they'd spoil, or join to its letter.
+  claim if rules.keeps_apart(outline, Grid { x: fitted_x, y: fitted_y }, size)
+      and every heights in accent_heights {
+        rules.is_suited(outline, heights, fitted_x, fitted_y, size)
+      } {
     identical(result, Grid { x: fitted_x, y: fitted_y })
   }
 
@@ -43,20 +48,22 @@ pub fn snap(outline: Outline, style: Style, size: FontSize, edit sweep: Sweep) -
     y: fitted(outline, style, :y, size, edit sweep),
   }
 
-  proof rules.heights_are_kept(outline, style, grid.y, size, everywhere)
   all = bands.accents(outline)
-  if accents.are_suited(outline, all.items(), grid, edit sweep) { return grid }
+  if not accents.are_suited(outline, all.items(), grid, edit sweep) {
+    accents.level(outline, style, all.items(), edit grid.y, edit sweep)
+    proof rules.plain_keeps_accents(outline, style, size)
 
-  accents.level(outline, style, all.items(), edit grid.y, edit sweep)
+    // An open gap wins over equal twins. But a piece can't be lost or merge with its letter, so the
+    // glyph skips snapping across, and then up and down if that isn't enough.
+    grid = accents.refitted(outline, style, grid.x, grid.y, edit sweep)
+      else accents.unsnapped_across(outline, style, grid.y)
+      else Grid.plain(size)
+  }
+
+  parting.part(outline, style, edit grid, edit sweep)
+  proof rules.heights_are_kept(outline, style, grid.y, size, everywhere)
   proof rules.heights_are_kept(outline, style, grid.y, size, bands.letter(outline) else everywhere)
-  proof rules.heights_are_kept(outline, style, Warp.new(size), size, everywhere)
-  proof rules.plain_keeps_accents(outline, style, size)
-
-  // An open gap wins over equal twins. But a piece can't be lost or merge with its letter, so the
-  // glyph skips snapping across, and then up and down if that isn't enough.
-  accents.refitted(outline, style, grid.x, grid.y, edit sweep)
-    else accents.unsnapped_across(outline, style, grid.y)
-    else Grid.plain(size)
+  grid
 }
 
 // The same with a sweep of its own, for claims.

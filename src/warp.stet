@@ -80,6 +80,24 @@ pub fn Warp.released(self, span: Span, distance: Target) -> Warp? {
   @with_ends(span, scaled(span.low, @size) + distance, scaled(span.high, @size) + distance)
 }
 
+// Returns a warp that moves a span along with its pins. Each end of `held` that's outside the span
+// stays where it is, as the other pins do.
+pub fn Warp.moved(self, span: Span, distance: Target, held: Span) -> Warp? {
+  claim if result is some(warp) { warp.size == @size }
+
+  var warp = Warp.new(@size)
+  ends = [span.low, span.high, held.low, held.high]
+  for index in 0..@pins.size + ends.size {
+    invariant warp.size == @size
+
+    at = @pins.items().get(index)?.at else ends[index - @pins.size]
+    to = @position(at) + if span.low <= at <= span.high { distance } else { 0 }
+    if not warp.pin(at, try Target.of(to)) { return none }
+  }
+
+  warp
+}
+
 // Replaces the pins in a span with one at each of its ends.
 fn Warp.with_ends(self, span: Span, low: Int, high: Int) -> Warp? {
   var warp = Warp.new(@size)

@@ -41,6 +41,18 @@ test "an evened span loses its pins, and nothing outside it moves" {
     == [0, 200, 300, 400, 400]
 }
 
+test "a moved span takes its pins along, and what's held stays" {
+  var warp = Warp.new(ten_pixels)
+  expect warp.pin(0, 0) and warp.pin(2 * em, 21 * pixel)
+  (span, held) = (Span { low: 3 * em / 2, high: 3 * em }, Span { high: em })
+  moved = try warp.moved(span, pixel, held)
+  expect [0, em, span.low, 2 * em, span.high].map(at => {
+    moved.position(Coordinate(at)) - warp.position(Coordinate(at))
+  }) == [0, 0, pixel, pixel, pixel]
+
+  expect warp.moved(span, -6 * pixel, held) is none
+}
+
 test "a released span has its designed width, and the other pins hold" {
   var warp = Warp.new(ten_pixels)
   expect warp.pin(0, 100) and warp.pin(3 * em / 2, 11 * pixel)

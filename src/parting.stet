@@ -1,0 +1,174 @@
+// Parts an accent from its letter, if snapping has made their dark pixels touch. The accent moves a
+// pixel away if it can, which leaves the letter crisp. If not, the glyph skips snapping.
+
+import hint
+import ./accents
+import ./anatomy { Anatomy, Feature }
+import ./contact
+import ./fit { Subject }
+import ./font { Style }
+import ./geometry { Axis, Bounds, Span, everywhere }
+import ./outline { Outline }
+import ./raster { Grid }
+import ./rules
+import ./survey { Survey }
+import ./sweep { Sweep }
+import ./warp { Warp, pixel }
+
+// The sizes of text, in 64ths of a pixel.
+const least_size = 8 * 64
+const greatest_size = 96 * 64
+
+pub fn part(outline: Outline, style: Style, edit grid: Grid, edit sweep: Sweep) {
+  spec size = (old grid).y.size
+
+  proved require grid.x.size == grid.y.size and rules.keeps_accents(outline, style, grid, size)
+  claim rules.keeps_apart(outline, grid, size)
+  claim rules.is_revision(outline, style, old grid, grid, size)
+
+  // A grid that joins nothing is left as it is.
+  claim if rules.keeps_apart(outline, old grid, size) { identical(grid, old grid) }
+
+  if not least_size <= grid.y.size <= greatest_size { return }
+  anatomy = Anatomy.of(outline, edit sweep)
+  if not joins_any(outline, anatomy, grid, edit sweep) { return }
+
+  for accent in anatomy.accents.items() {
+    invariant rules.is_revision(outline, style, old grid, grid, size)
+
+    if joins(outline, anatomy, accent, grid, edit sweep) {
+      move_away(outline, style, anatomy, accent, edit grid, edit sweep)
+    }
+  }
+
+  if joins_any(outline, anatomy, grid, edit sweep) {
+    unsnap(outline, style, anatomy, edit grid, edit sweep)
+  }
+}
+
+fn joins_any(outline: Outline, anatomy: Anatomy, grid: Grid, edit sweep: Sweep) -> Bool {
+  spec all = anatomy.accents.items()
+
+  claim result == any accent in all { rules.joins(outline, anatomy, accent, grid, grid.y.size) }
+
+  for index, accent in anatomy.accents.items() {
+    invariant every i in 0..index { not rules.joins(outline, anatomy, all[i], grid, grid.y.size) }
+
+    if joins(outline, anatomy, accent, grid, edit sweep) { return true }
+  }
+
+  false
+}
+
+fn joins(
+  outline: Outline,
+  anatomy: Anatomy,
+  accent: Feature,
+  grid: Grid,
+  edit sweep: Sweep,
+) -> Bool {
+  claim result == rules.joins(outline, anatomy, accent, grid, grid.y.size)
+
+  contact.touches(outline, anatomy, accent, grid, edit sweep)
+    and not contact.touches(outline, anatomy, accent, Grid.plain(grid.y.size), edit sweep)
+}
+
+// A move of one pixel, which keeps an accent's own stems on the grid.
+data Move { axis: Axis, is_outward: Bool }
+
+// An accent inside its letter's box, as in Ľ, may have more room toward the middle.
+const moves = [
+  Move { axis: :x, is_outward: true },
+  Move { axis: :x, is_outward: false },
+  Move { axis: :y, is_outward: true },
+]
+
+// Makes the first move that parts an accent from its letter, if any does.
+fn move_away(
+  outline: Outline,
+  style: Style,
+  anatomy: Anatomy,
+  accent: Feature,
+  edit grid: Grid,
+  edit sweep: Sweep,
+) {
+  spec size = (old grid).y.size
+
+  proved require grid.x.size == grid.y.size and rules.keeps_accents(outline, style, grid, size)
+  claim rules.is_revision(outline, style, old grid, grid, size)
+
+  hint.no_inline()  // This keeps its trial grids off the stack while `unsnap` has its own.
+  for move in moves {
+    // Sideways, this would take along the part of the letter that's in its columns.
+    if move.axis is :x and accent.role is :above | :below { continue }
+    warp = moved(grid.on(move.axis), accent.bounds, anatomy.letter, move) else continue
+    if not is_harmless(outline, style, move.axis, grid.on(move.axis), warp, edit sweep) { continue }
+    x = if move.axis is :x { warp } else { grid.x }
+    y = if move.axis is :y { warp } else { grid.y }
+    trial = accents.refitted(outline, style, x, y, edit sweep) else continue
+    if not joins(outline, anatomy, accent, trial, edit sweep) {
+      grid = trial
+      return
+    }
+  }
+}
+
+fn moved(warp: Warp, accent: Bounds, letter: Bounds, move: Move) -> Warp? {
+  (span, held) = (accent.on(move.axis), letter.on(move.axis))
+  outward = if span.is_before(held) { -pixel } else { pixel }
+  warp.moved(overhang(span, held), if move.is_outward { outward } else { -outward }, held)
+}
+
+// Of an accent that reaches over an end of its letter, only the part beyond that end moves.
+fn overhang(accent: Span, letter: Span) -> Span {
+  if accent.low < letter.low <= accent.high { return Span { ..accent, high: letter.low - 1 } }
+  if accent.low <= letter.high < accent.high { return Span { ..accent, low: letter.high + 1 } }
+  accent
+}
+
+// Returns false if a move changes a stem's thickness, closes a gap or does any other harm.
+fn is_harmless(
+  outline: Outline,
+  style: Style,
+  axis: Axis,
+  before: Warp,
+  after: Warp,
+  edit sweep: Sweep,
+) -> Bool {
+  claim if result {
+    after.size == before.size
+      and rules.honors(outline, style, axis, after, before.size, everywhere, none)
+  }
+
+  hint.no_inline()  // This keeps the survey off the stack while the accent is fitted again.
+  subject =
+    Subject.of(Survey.of(outline, axis, edit sweep) else return false, axis, style, before.size)
+  subject.judgment.stems.items().all(stem => after.width(stem.span) == before.width(stem.span))
+    and fit.is_sound_within(subject, after, everywhere)
+}
+
+// Skips snapping across, or else up and down, or else both ways.
+fn unsnap(outline: Outline, style: Style, anatomy: Anatomy, edit grid: Grid, edit sweep: Sweep) {
+  spec size = (old grid).y.size
+
+  proved require grid.x.size == grid.y.size
+  claim rules.is_revision(outline, style, old grid, grid, size)
+  claim every accent in anatomy.accents.items() {
+    not rules.joins(outline, anatomy, accent, grid, size)
+  }
+
+  for axis in Axis.all {
+    trial = match axis {
+      :x => accents.unsnapped_across(outline, style, grid.y)
+      :y => accents.refitted(outline, style, grid.x, Warp.new(grid.y.size), edit sweep)
+    }
+
+    if trial is some(found) and not joins_any(outline, anatomy, found, edit sweep) {
+      grid = found
+      return
+    }
+  }
+
+  proof rules.plain_keeps_accents(outline, style, size)
+  grid = Grid.plain(grid.y.size)
+}
