@@ -2,20 +2,14 @@
 
 ## Open questions
 - **Does a dot that matches a longer stroke follow it to the font's usual width?** Dots are judged as they were, and strokes that match stay equal. Here it follows, so the dot of an ȯ can be narrower than a period.
-- **May an accent touch its letter at a corner?** Gaps are kept along each axis, so a slanting one can close to dark pixels that meet diagonally, as in a condensed serif Έ at 21 pixels. Here that's allowed. Ruling it out would mean drawing each fit to check it.
-- **Should a glyph that skips snapping still sit on the guides?** Here it keeps its designed shape, so a bold e at 15 pixels can have a faint row below its neighbors' baseline.
-- **Are the dots of a colon twins?** Here only pieces that stand side by side are. So one dot of an italic colon can have a fifth less ink than the other.
-- **Do twins at different heights have to be alike even if they're very thin?** Rule 7 says so, but if they or their walls are under half a pixel thick, or they're under a pixel tall, they can miss 7/8 with or without snapping. They meet different lines of the raster, and more lines would slow every glyph. Here that's left as an exception.
-- **Which wins when rules 4 and 7 conflict?** Snapping the level stems of twins at different heights can make them lopsided. Here the twins win, so those stems may not match the letter's.
-- **Which part of a glyph is the letter?** A font doesn't say. Here it's the tallest band of ink. All that's above it counts as one accent, and all that's below it as another.
-- **Does an accent that's snapped by itself still match its letter's stems?** Only through the font's usual width, as another glyph would.
+- **Which pieces beside a letter are accents?** A font doesn't say. Here it's any separate piece in the letter's band that's under two thirds as tall as the tallest, and isn't in a hole. So the rings of a % are kept apart from its stroke too, but the halves of an Ы can still touch at a corner.
 
 ## Rules that must always hold
 1. No font can crash my reader.
 2. No font can freeze my reader, even with glyphs that contain themselves.
 3. One bad glyph leaves the rest usable.
 4. Strokes judged to be matching stems come out equally thick in the bitmap, with or without serifs.
-5. Snapping never closes the hole in an e, or merges an accent with its letter.
+5. Snapping never closes the hole in an e, or joins an accent to its letter, even at a corner.
 6. Overlapping parts join without seams.
 7. Snapping never loses a piece of an accent, or makes twin dots lopsided. An open hole wins over equal dots.
 8. A bowl that's only a little thicker than the font's stems comes out as thick as they do, and matching strokes stay equal.
@@ -34,9 +28,17 @@
 - A serif is a stroke of its own, however close it is to its bar's thickness. It's snapped where it fits, and if it matches the bar, it comes out as thick.
 - A snapped stem is at least one pixel thick, and snapping never makes a stroke or an accent vanish. A stroke that slants or curves keeps half of its thickness on each axis, counting up to a pixel, even if stems have to skip snapping for it.
 - An accent that bends or slants, such as a tilde or a caron, isn't snapped into a flat bar. It gets at least two rows if it's over a pixel and a half tall. That goes for any band of ink up to a third of an em tall, such as a ~.
-- Twins are separate pieces of an accent that stand side by side, wholly above or below their letter, with heights and areas within an eighth. If their designs are the same, the lighter has at least 7/8 of the other's ink, from 8 pixels up. That includes rings, and twins at different heights, unless an open gap wins or they're as thin as in the first open question.
+- The letter is the tallest band of ink. All that's above it counts as one accent, and all that's below it as another. Short, separate pieces beside it are an accent on its left or its right.
+- Twins are separate pieces of an accent that stand side by side, wholly above or below their letter, with heights and areas within an eighth. If their designs are the same, the lighter has at least 7/8 of the other's ink, from 8 pixels up. That includes rings, and twins at different heights, unless an open gap wins or they're very thin.
+- Twins at different heights may miss 7/8, with or without snapping, if they or their walls are under half a pixel thick, or they're under a pixel tall.
+- Only pieces that stand side by side are twins, so a colon's dots aren't.
+- Twins win over matching level stems. Those of twins at different heights may not match the letter's.
 - If a letter's snapping would spoil an accent that's wholly above or below it, the accent is snapped by itself, or else keeps its designed widths. It may move up to a pixel sideways to stay clear. If its twins stand at different heights, it may skip snapping up and down too, and move up to two pixels away from its letter.
+- An accent that's snapped by itself matches its letter's stems only through the font's usual width.
 - If an accent would still lose a piece, or an eighth of its clearance from its letter, the whole glyph skips snapping across, and then up and down if that isn't enough.
+- From 8 to 96 pixels, an accent's dark pixels touch its letter's only if they do without snapping. A pixel is dark from a gray of 128, and is whichever's has the most ink in it. Two pixels touch if they share a side or a corner. Two pieces of one accent only keep their gaps along each axis.
+- An accent that snapping would join to its letter moves a pixel away. If it reaches over the letter's end, only the part beyond moves. If no move will do, the glyph skips snapping across, or else up and down, or else both ways. A glyph whose accents aren't joined isn't changed by this.
+- A glyph that skips snapping keeps its designed shape, even off the guides.
 - Three evenly spaced vertical stems, as in an m, stay evenly spaced where they fit.
 - Letters share their rows at the font's guides, unless they have to skip snapping up and down. An overshoot of under half a pixel is dropped, and heights round up from a quarter of a pixel.
 - A glyph with more than 32 strokes, 32 square ends, 32 accents that bend or 256 gaps on an axis isn't snapped on that axis. Strokes whose sides are within a hundredth of an em count as one for this.
