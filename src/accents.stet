@@ -23,8 +23,42 @@ const shifts: [i8; 9] = [0, -1, 1, -2, 2, -3, 3, -4, 4]
 // How far it may move up or down, away from its letter, in pixels.
 const max_lift = 2
 
+// Returns a grid that spoils no accent, and is as near as it can be to the warps that were fitted.
+pub fn served(outline: Outline, style: Style, x: Warp, y: Warp, edit sweep: Sweep) -> Grid {
+  spec size = y.size
+  spec all_heights = bands.accents(outline).items()
+
+  proved require x.size == y.size
+  claim result.x.size == size and result.y.size == size
+  claim rules.keeps_accents(outline, style, result, size)
+  claim identical(result.x, x) or rules.is_plain(result.x, size)
+  claim identical(result.y, y)
+    or rules.is_plain(result.y, size)
+    or rules.is_unpinned(outline, style, all_heights, y, result.y, size)
+  claim if every heights in all_heights { rules.is_suited(outline, heights, x, y, size) } {
+    identical(result, Grid { x, y })
+  }
+
+  all = bands.accents(outline)
+  if are_suited(outline, all.items(), Grid { x, y }, edit sweep) {
+    proof rules.suited_keeps_accents(outline, style, x, y, size)
+    return Grid { x, y }
+  }
+
+  var leveled = copy y
+  level(outline, style, all.items(), edit leveled, edit sweep)
+
+  // An open gap wins over equal twins. But a piece can't be lost or merge with its letter, so the
+  // glyph skips snapping across, and then up and down if that isn't enough.
+  if refitted(outline, style, x, leveled, edit sweep) is some(grid) { return grid }
+  if unsnapped_across(outline, style, leveled) is some(grid) { return grid }
+
+  proof rules.plain_keeps_accents(outline, style, size)
+  Grid.plain(y.size)
+}
+
 // Returns true if the warps that were fitted to the whole glyph spoil none of its accents.
-pub fn are_suited(outline: Outline, accents: [Span], grid: Grid, edit sweep: Sweep) -> Bool {
+fn are_suited(outline: Outline, accents: [Span], grid: Grid, edit sweep: Sweep) -> Bool {
   proved require grid.x.size == grid.y.size
   claim result == every heights in accents {
     rules.is_suited(outline, heights, grid.x, grid.y, grid.x.size)
@@ -42,7 +76,7 @@ pub fn are_suited(outline: Outline, accents: [Span], grid: Grid, edit sweep: Swe
 }
 
 // Unpins each accent whose twins are lopsided by the warp on the y axis, if it can.
-pub fn level(outline: Outline, style: Style, accents: [Span], edit y: Warp, edit sweep: Sweep) {
+fn level(outline: Outline, style: Style, accents: [Span], edit y: Warp, edit sweep: Sweep) {
   claim y.size == (old y).size
   claim identical(y, old y) or rules.is_unpinned(outline, style, accents, old y, y, y.size)
 
@@ -82,7 +116,10 @@ pub fn refitted(outline: Outline, style: Style, x: Warp, y: Warp, edit sweep: Sw
     grid.accents[1] = refit(outline, all.items()[1], style, grid, edit sweep)
   }
 
-  if are_safe(outline, all.items(), grid) { grid } else { none }
+  if not are_safe(outline, all.items(), grid) { return none }
+
+  proof rules.accents_are_kept(outline, style, grid, y.size)
+  grid
 }
 
 // The same for a glyph that skips snapping across. The style is only for the claim.

@@ -36,14 +36,11 @@ pub fn part(outline: Outline, style: Style, edit grid: Grid, edit sweep: Sweep) 
   for accent in anatomy.accents.items() {
     invariant rules.is_revision(outline, style, old grid, grid, size)
 
-    if joins(outline, anatomy, accent, grid, edit sweep) {
-      move_away(outline, style, anatomy, accent, edit grid, edit sweep)
-    }
+    move_away(outline, style, anatomy, accent, edit grid, edit sweep)
   }
 
-  if joins_any(outline, anatomy, grid, edit sweep) {
-    unsnap(outline, style, anatomy, edit grid, edit sweep)
-  }
+  if not joins_any(outline, anatomy, grid, edit sweep) { return }
+  unsnap(outline, style, anatomy, edit grid, edit sweep)
 }
 
 fn joins_any(outline: Outline, anatomy: Anatomy, grid: Grid, edit sweep: Sweep) -> Bool {
@@ -83,7 +80,7 @@ const moves = [
   Move { axis: :y, is_outward: true },
 ]
 
-// Makes the first move that parts an accent from its letter, if any does.
+// If an accent is joined to its letter, this makes the first move that parts them.
 fn move_away(
   outline: Outline,
   style: Style,
@@ -98,11 +95,16 @@ fn move_away(
   claim rules.is_revision(outline, style, old grid, grid, size)
 
   hint.no_inline()  // This keeps its trial grids off the stack while `unsnap` has its own.
+  if not joins(outline, anatomy, accent, grid, edit sweep) { return }
   for move in moves {
+    invariant identical(grid.x, (old grid).x) and identical(grid.y, (old grid).y)
+    invariant rules.keeps_accents(outline, style, grid, size)
+
     // Sideways, this would take along the part of the letter that's in its columns.
     if move.axis is :x and accent.role is :above | :below { continue }
     warp = moved(grid.on(move.axis), accent.bounds, anatomy.letter, move) else continue
     if not is_harmless(outline, style, move.axis, grid.on(move.axis), warp, edit sweep) { continue }
+    prove warp.size == size
     x = if move.axis is :x { warp } else { grid.x }
     y = if move.axis is :y { warp } else { grid.y }
     trial = accents.refitted(outline, style, x, y, edit sweep) else continue
@@ -158,6 +160,8 @@ fn unsnap(outline: Outline, style: Style, anatomy: Anatomy, edit grid: Grid, edi
   }
 
   for axis in Axis.all {
+    invariant identical(grid, old grid)
+
     trial = match axis {
       :x => accents.unsnapped_across(outline, style, grid.y)
       :y => accents.refitted(outline, style, grid.x, Warp.new(grid.y.size), edit sweep)

@@ -282,34 +282,43 @@ pub spec fn is_suited(outline: Outline, heights: Span, x: Warp, y: Warp, size: F
 pub spec fn keeps_accents(outline: Outline, style: Style, grid: Grid, size: FontSize) -> Bool {
   opaque
 
-  accents = bands.accents(outline).items()
+  fits_only_accents(outline, style, grid, size)
+    and splits_no_contour(outline, grid)
+    and spares_accents(outline, grid, size)
+    and serves_all_twins(outline, grid, size)
+}
 
-  // Only an accent has a warp of its own, and that keeps the accent's gaps and stems.
-  are_own_warps_sound = every index, each in grid.accents {
+// Only an accent has a warp of its own, and that keeps the accent's gaps and stems.
+pub spec fn fits_only_accents(outline: Outline, style: Style, grid: Grid, size: FontSize) -> Bool {
+  every index, each in grid.accents {
     if each is some(own) {
-      accents.get(index) == own.heights
+      bands.accents(outline).items().get(index) == own.heights
         and is_fitted_apart(outline, style, own.heights, own.x, size)
     }
   }
+}
 
-  // A contour has one warp across at all of its heights, so parts that touch have the same one.
-  are_contours_whole = every contour in outline.contours.items() {
+// A contour has one warp across at all of its heights, so parts that touch have the same one.
+pub spec fn splits_no_contour(outline: Outline, grid: Grid) -> Bool {
+  every contour in outline.contours.items() {
     every height in Int(contour.y.low)..=contour.y.high {
       identical(grid.x_at(height), grid.x_at(contour.y.low))
     }
   }
+}
 
-  // No accent loses a piece, or merges with its letter.
-  are_spared = every heights in accents {
+// No accent loses a piece, or merges with its letter.
+pub spec fn spares_accents(outline: Outline, grid: Grid, size: FontSize) -> Bool {
+  every heights in bands.accents(outline).items() {
     is_spared(outline, heights, grid.x_at(heights.low), grid.x, grid.y, size)
   }
+}
 
-  // Twins are alike, or have their designed widths, unless an open gap wins over them.
-  are_twins_served = every heights in accents {
+// Twins are alike, or have their designed widths, unless an open gap wins over them.
+pub spec fn serves_all_twins(outline: Outline, grid: Grid, size: FontSize) -> Bool {
+  every heights in bands.accents(outline).items() {
     serves_twins(outline, heights, grid.x_at(heights.low), grid.x, grid.y, size)
   }
-
-  are_own_warps_sound and are_contours_whole and are_spared and are_twins_served
 }
 
 // An accent's dark pixels touch its letter's on this grid, though they don't without snapping.
@@ -332,8 +341,7 @@ pub spec fn keeps_apart(outline: Outline, grid: Grid, size: FontSize) -> Bool {
   }
 }
 
-// `grid` may take the place of `first`. Each axis is as it was, or as it was designed, or keeps all
-// that's found on it.
+// `grid` may take the place of `first`.
 pub spec fn is_revision(
   outline: Outline,
   style: Style,
@@ -341,13 +349,24 @@ pub spec fn is_revision(
   grid: Grid,
   size: FontSize,
 ) -> Bool {
-  keeps_accents(outline, style, grid, size) and every axis: Axis {
-    warp = grid.on(axis)
-    warp.size == size
-      and (identical(warp, first.on(axis))
-        or is_plain(warp, size)
-        or honors(outline, style, axis, warp, size, everywhere, none))
-  }
+  keeps_accents(outline, style, grid, size)
+    and may_replace(outline, style, :x, first.x, grid.x, size)
+    and may_replace(outline, style, :y, first.y, grid.y, size)
+}
+
+// An axis is as it was at first, or as it was designed, or else keeps all that's found on it.
+spec fn may_replace(
+  outline: Outline,
+  style: Style,
+  axis: Axis,
+  first: Warp,
+  warp: Warp,
+  size: FontSize,
+) -> Bool {
+  warp.size == size
+    and (identical(warp, first)
+      or is_plain(warp, size)
+      or honors(outline, style, axis, warp, size, everywhere, none))
 }
 
 // Some twins were lopsided by `fitted` on the y axis. `y` keeps all that it did, except that only
@@ -363,6 +382,32 @@ pub spec fn is_unpinned(
   (any heights in accents { not twins_match(outline, heights, Warp.new(size), fitted) })
     and bands.letter(outline) is some(letter)
     and honors(outline, style, :y, y, size, letter, none)
+}
+
+// Each of the four is quicker to prove by itself.
+pub proof fn accents_are_kept(outline: Outline, style: Style, grid: Grid, size: FontSize) {
+  require fits_only_accents(outline, style, grid, size)
+  require splits_no_contour(outline, grid)
+  require spares_accents(outline, grid, size)
+  require serves_all_twins(outline, grid, size)
+  claim keeps_accents(outline, style, grid, size)
+}
+
+// If the letter's warps suit every accent, no accent needs one of its own.
+pub proof fn suited_keeps_accents(
+  outline: Outline,
+  style: Style,
+  x: Warp,
+  y: Warp,
+  size: FontSize,
+) {
+  require every heights in bands.accents(outline).items() {
+    is_suited(outline, heights, x, y, size)
+  }
+
+  claim keeps_accents(outline, style, Grid { x, y }, size) by {
+    unfold keeps_accents(outline, style, Grid { x, y }, size)
+  }
 }
 
 // Without snapping, the rules hold by themselves.

@@ -43,23 +43,9 @@ pub fn snap(outline: Outline, style: Style, size: FontSize, edit sweep: Sweep) -
     identical(result, Grid { x: fitted_x, y: fitted_y })
   }
 
-  var grid = Grid {
-    x: fitted(outline, style, :x, size, edit sweep),
-    y: fitted(outline, style, :y, size, edit sweep),
-  }
-
-  all = bands.accents(outline)
-  if not accents.are_suited(outline, all.items(), grid, edit sweep) {
-    accents.level(outline, style, all.items(), edit grid.y, edit sweep)
-    proof rules.plain_keeps_accents(outline, style, size)
-
-    // An open gap wins over equal twins. But a piece can't be lost or merge with its letter, so the
-    // glyph skips snapping across, and then up and down if that isn't enough.
-    grid = accents.refitted(outline, style, grid.x, grid.y, edit sweep)
-      else accents.unsnapped_across(outline, style, grid.y)
-      else Grid.plain(size)
-  }
-
+  x = fitted(outline, style, :x, size, edit sweep)
+  y = fitted(outline, style, :y, size, edit sweep)
+  var grid = accents.served(outline, style, x, y, edit sweep)
   parting.part(outline, style, edit grid, edit sweep)
   proof rules.heights_are_kept(outline, style, grid.y, size, everywhere)
   proof rules.heights_are_kept(outline, style, grid.y, size, bands.letter(outline) else everywhere)

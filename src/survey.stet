@@ -26,7 +26,7 @@ pub const max_runs = 32
 pub const max_strokes = 32
 pub const max_ends = 32
 
-const max_soundings = 2 * max_strokes
+const max_dot_lines = 2 * max_strokes
 
 // A stroke that crosses the axis squarely, such as the side of an o or the bar of an e.
 pub data Stroke {
@@ -192,31 +192,32 @@ fn take_survey(outline: Outline, axis: Axis, edit sweep: Sweep, only: Span?) -> 
   survey
 }
 
-// A line that should meet more of a stroke's ink.
-data Sounding { line: Int = 0, stroke: u8 where it < max_strokes = 0 }
+// A stroke is a dot if its ink ends, above or below, within this distance of its middle. A small
+// bowl is square to the probes no longer than a dot is, but its ink goes on.
+fn Stroke.dot_reach(self) -> Int { 3 * @span.width() / 4 }
 
-// A stroke is a dot if its ink ends, above or below, within three quarters of its thickness from
-// its middle. A small bowl is square to the probes no longer than a dot is, but its ink goes on.
 fn find_dots(outline: Outline, edit strokes: Bounded<Stroke, max_strokes>, edit sweep: Sweep) {
-  var soundings = Bounded<Sounding, max_soundings>.new(Sounding {})
+  var lines = Bounded<Int, max_dot_lines>.new(0)
   for index, stroke in strokes.items() {
-    invariant soundings.size == 2 * index
+    invariant lines.size == 2 * index
 
-    distance = 3 * stroke.span.width() / 4
-    soundings.add(Sounding { line: stroke.middle - distance, stroke: u8(index) })
-    soundings.add(Sounding { line: stroke.middle + distance, stroke: u8(index) })
+    lines.add(stroke.middle - stroke.dot_reach())
+    lines.add(stroke.middle + stroke.dot_reach())
   }
 
-  order.sort_by(edit soundings.items(), sounding => sounding.line)
+  order.sort_by(edit lines.items(), line => line)
   sweep.start(outline, :x, curve_tolerance)
-  for sounding in soundings.items() {
-    edit stroke = strokes.items()[sounding.stroke]
-    var goes_on = false
-    sweep.each_run(sounding.line, run => {
-      if run.overlaps(stroke.span) { goes_on = true }
-    })
+  for line in lines.items() {
+    for edit stroke in strokes.items() {
+      reach = stroke.dot_reach()
+      if line != stroke.middle - reach and line != stroke.middle + reach { continue }
+      var goes_on = false
+      sweep.each_run(line, run => {
+        if run.overlaps(stroke.span) { goes_on = true }
+      })
 
-    if not goes_on { stroke.is_dot = true }
+      if not goes_on { stroke.is_dot = true }
+    }
   }
 }
 
