@@ -30,7 +30,7 @@ pub fn served(outline: Outline, style: Style, x: Warp, y: Warp, edit sweep: Swee
 
   proved require x.size == y.size
   claim result.x.size == size and result.y.size == size
-  claim rules.keeps_accents(outline, style, result, size)
+  claim rules.keeps_accents(outline, style, result)
   claim identical(result.x, x) or rules.is_plain(result.x, size)
   claim identical(result.y, y)
     or rules.is_plain(result.y, size)
@@ -41,7 +41,7 @@ pub fn served(outline: Outline, style: Style, x: Warp, y: Warp, edit sweep: Swee
 
   all = bands.accents(outline)
   if are_suited(outline, all.items(), Grid { x, y }, edit sweep) {
-    proof rules.suited_keeps_accents(outline, style, x, y, size)
+    proof rules.suited_keeps_accents(outline, style, x, y)
     return Grid { x, y }
   }
 
@@ -101,9 +101,7 @@ fn level(outline: Outline, style: Style, accents: [Span], edit y: Warp, edit swe
 pub fn refitted(outline: Outline, style: Style, x: Warp, y: Warp, edit sweep: Sweep) -> Grid? {
   proved require x.size == y.size
   claim if result is some(grid) {
-    identical(grid.x, x)
-      and identical(grid.y, y)
-      and rules.keeps_accents(outline, style, grid, y.size)
+    identical(grid.x, x) and identical(grid.y, y) and rules.keeps_accents(outline, style, grid)
   }
 
   all = bands.accents(outline)
@@ -118,7 +116,7 @@ pub fn refitted(outline: Outline, style: Style, x: Warp, y: Warp, edit sweep: Sw
 
   if not are_safe(outline, all.items(), grid) { return none }
 
-  proof rules.accents_are_kept(outline, style, grid, y.size)
+  proof rules.accents_are_kept(outline, style, grid)
   grid
 }
 
@@ -127,7 +125,7 @@ pub fn unsnapped_across(outline: Outline, style: Style, y: Warp) -> Grid? {
   claim if result is some(grid) {
     rules.is_plain(grid.x, y.size)
       and identical(grid.y, y)
-      and rules.keeps_accents(outline, style, grid, y.size)
+      and rules.keeps_accents(outline, style, grid)
   }
 
   grid = Grid { x: Warp.new(y.size), y }

@@ -22,7 +22,7 @@ const greatest_size = 96 * 64
 pub fn part(outline: Outline, style: Style, edit grid: Grid, edit sweep: Sweep) {
   spec size = (old grid).y.size
 
-  proved require grid.x.size == grid.y.size and rules.keeps_accents(outline, style, grid, size)
+  proved require grid.x.size == grid.y.size and rules.keeps_accents(outline, style, grid)
   claim rules.keeps_apart(outline, grid, size)
   claim rules.is_revision(outline, style, old grid, grid, size)
 
@@ -34,7 +34,9 @@ pub fn part(outline: Outline, style: Style, edit grid: Grid, edit sweep: Sweep) 
   if not joins_any(outline, anatomy, grid, edit sweep) { return }
 
   for accent in anatomy.accents.items() {
-    invariant rules.is_revision(outline, style, old grid, grid, size)
+    invariant rules.keeps_accents(outline, style, grid)
+    invariant rules.may_replace(outline, style, :x, (old grid).x, grid.x, size)
+    invariant rules.may_replace(outline, style, :y, (old grid).y, grid.y, size)
 
     move_away(outline, style, anatomy, accent, edit grid, edit sweep)
   }
@@ -91,14 +93,14 @@ fn move_away(
 ) {
   spec size = (old grid).y.size
 
-  proved require grid.x.size == grid.y.size and rules.keeps_accents(outline, style, grid, size)
+  proved require grid.x.size == grid.y.size and rules.keeps_accents(outline, style, grid)
   claim rules.is_revision(outline, style, old grid, grid, size)
 
   hint.no_inline()  // This keeps its trial grids off the stack while `unsnap` has its own.
   if not joins(outline, anatomy, accent, grid, edit sweep) { return }
   for move in moves {
     invariant identical(grid.x, (old grid).x) and identical(grid.y, (old grid).y)
-    invariant rules.keeps_accents(outline, style, grid, size)
+    invariant rules.keeps_accents(outline, style, grid)
 
     // Sideways, this would take along the part of the letter that's in its columns.
     if move.axis is :x and accent.role is :above | :below { continue }

@@ -279,13 +279,13 @@ pub spec fn is_suited(outline: Outline, heights: Span, x: Warp, y: Warp, size: F
 }
 
 // What a grid owes to the accents that are above and below a letter.
-pub spec fn keeps_accents(outline: Outline, style: Style, grid: Grid, size: FontSize) -> Bool {
+pub spec fn keeps_accents(outline: Outline, style: Style, grid: Grid) -> Bool {
   opaque
 
-  fits_only_accents(outline, style, grid, size)
+  fits_only_accents(outline, style, grid, grid.y.size)
     and splits_no_contour(outline, grid)
-    and spares_accents(outline, grid, size)
-    and serves_all_twins(outline, grid, size)
+    and spares_accents(outline, grid, grid.y.size)
+    and serves_all_twins(outline, grid, grid.y.size)
 }
 
 // Only an accent has a warp of its own, and that keeps the accent's gaps and stems.
@@ -349,13 +349,13 @@ pub spec fn is_revision(
   grid: Grid,
   size: FontSize,
 ) -> Bool {
-  keeps_accents(outline, style, grid, size)
+  keeps_accents(outline, style, grid)
     and may_replace(outline, style, :x, first.x, grid.x, size)
     and may_replace(outline, style, :y, first.y, grid.y, size)
 }
 
 // An axis is as it was at first, or as it was designed, or else keeps all that's found on it.
-spec fn may_replace(
+pub spec fn may_replace(
   outline: Outline,
   style: Style,
   axis: Axis,
@@ -385,36 +385,30 @@ pub spec fn is_unpinned(
 }
 
 // Each of the four is quicker to prove by itself.
-pub proof fn accents_are_kept(outline: Outline, style: Style, grid: Grid, size: FontSize) {
-  require fits_only_accents(outline, style, grid, size)
+pub proof fn accents_are_kept(outline: Outline, style: Style, grid: Grid) {
+  require fits_only_accents(outline, style, grid, grid.y.size)
   require splits_no_contour(outline, grid)
-  require spares_accents(outline, grid, size)
-  require serves_all_twins(outline, grid, size)
-  claim keeps_accents(outline, style, grid, size)
+  require spares_accents(outline, grid, grid.y.size)
+  require serves_all_twins(outline, grid, grid.y.size)
+  claim keeps_accents(outline, style, grid)
 }
 
 // If the letter's warps suit every accent, no accent needs one of its own.
-pub proof fn suited_keeps_accents(
-  outline: Outline,
-  style: Style,
-  x: Warp,
-  y: Warp,
-  size: FontSize,
-) {
+pub proof fn suited_keeps_accents(outline: Outline, style: Style, x: Warp, y: Warp) {
   require every heights in bands.accents(outline).items() {
-    is_suited(outline, heights, x, y, size)
+    is_suited(outline, heights, x, y, y.size)
   }
 
-  claim keeps_accents(outline, style, Grid { x, y }, size) by {
-    unfold keeps_accents(outline, style, Grid { x, y }, size)
-  }
+  claim keeps_accents(outline, style, Grid { x, y })
+
+  accents_are_kept(outline, style, Grid { x, y })
 }
 
 // Without snapping, the rules hold by themselves.
 pub proof fn plain_keeps_accents(outline: Outline, style: Style, size: FontSize) {
   spec plain = Warp.new(size)
 
-  claim keeps_accents(outline, style, Grid.plain(size), size)
+  claim keeps_accents(outline, style, Grid.plain(size))
 
   prove every heights in bands.accents(outline).items() {
     is_spared(outline, heights, plain, plain, plain, size)

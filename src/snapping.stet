@@ -30,7 +30,7 @@ pub fn snap(outline: Outline, style: Style, size: FontSize, edit sweep: Sweep) -
   claim rules.keeps_heights(outline, result.y, size)
 
   // No accent above or below the letter loses a piece, is crowded against it, or is lopsided.
-  claim rules.keeps_accents(outline, style, result, size)
+  claim result.y.size == size and rules.keeps_accents(outline, style, result)
 
   // No accent's dark pixels touch its letter's, unless they do without snapping.
   claim rules.keeps_apart(outline, result, size)
