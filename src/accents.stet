@@ -50,8 +50,15 @@ pub fn served(outline: Outline, style: Style, x: Warp, y: Warp, edit sweep: Swee
 
   // An open gap wins over equal twins. But a piece can't be lost or merge with its letter, so the
   // glyph skips snapping across, and then up and down if that isn't enough.
-  if refitted(outline, style, x, leveled, edit sweep) is some(grid) { return grid }
-  if unsnapped_across(outline, style, leveled) is some(grid) { return grid }
+  if refitted(outline, style, x, leveled, edit sweep) is some(grid) {
+    proof rules.stays_unpinned(outline, style, all_heights, y, leveled, grid.y)
+    return grid
+  }
+
+  if unsnapped_across(outline, style, leveled) is some(grid) {
+    proof rules.stays_unpinned(outline, style, all_heights, y, leveled, grid.y)
+    return grid
+  }
 
   proof rules.plain_keeps_accents(outline, style, size)
   Grid.plain(y.size)

@@ -34,15 +34,17 @@ pub fn part(outline: Outline, style: Style, edit grid: Grid, edit sweep: Sweep) 
   if not joins_any(outline, anatomy, grid, edit sweep) { return }
 
   for accent in anatomy.accents.items() {
-    invariant rules.keeps_accents(outline, style, grid)
-    invariant rules.may_replace(outline, style, :x, (old grid).x, grid.x, size)
-    invariant rules.may_replace(outline, style, :y, (old grid).y, grid.y, size)
+    invariant rules.is_revision(outline, style, old grid, grid, size)
 
+    spec before = grid
     move_away(outline, style, anatomy, accent, edit grid, edit sweep)
+    proof rules.revisions_chain(outline, style, old grid, before, grid, size)
   }
 
   if not joins_any(outline, anatomy, grid, edit sweep) { return }
+  spec moved_grid = grid
   unsnap(outline, style, anatomy, edit grid, edit sweep)
+  proof rules.revisions_chain(outline, style, old grid, moved_grid, grid, size)
 }
 
 fn joins_any(outline: Outline, anatomy: Anatomy, grid: Grid, edit sweep: Sweep) -> Bool {

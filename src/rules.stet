@@ -355,7 +355,7 @@ pub spec fn is_revision(
 }
 
 // An axis is as it was at first, or as it was designed, or else keeps all that's found on it.
-pub spec fn may_replace(
+spec fn may_replace(
   outline: Outline,
   style: Style,
   axis: Axis,
@@ -382,6 +382,54 @@ pub spec fn is_unpinned(
   (any heights in accents { not twins_match(outline, heights, Warp.new(size), fitted) })
     and bands.letter(outline) is some(letter)
     and honors(outline, style, :y, y, size, letter, none)
+}
+
+// A revision of a revision is one too.
+pub proof fn revisions_chain(
+  outline: Outline,
+  style: Style,
+  first: Grid,
+  second: Grid,
+  third: Grid,
+  size: FontSize,
+) {
+  require is_revision(outline, style, first, second, size)
+  require is_revision(outline, style, second, third, second.y.size)
+  claim is_revision(outline, style, first, third, size)
+
+  replacements_chain(outline, style, :x, first.x, second.x, third.x, size, second.y.size)
+  replacements_chain(outline, style, :y, first.y, second.y, third.y, size, second.y.size)
+}
+
+proof fn replacements_chain(
+  outline: Outline,
+  style: Style,
+  axis: Axis,
+  first: Warp,
+  second: Warp,
+  third: Warp,
+  size: FontSize,
+  later_size: FontSize,
+) {
+  require later_size == size
+  require may_replace(outline, style, axis, first, second, size)
+  require may_replace(outline, style, axis, second, third, later_size)
+  claim may_replace(outline, style, axis, first, third, size)
+}
+
+// A copy of a warp that was unpinned is unpinned too.
+pub proof fn stays_unpinned(
+  outline: Outline,
+  style: Style,
+  accents: [Span],
+  fitted: Warp,
+  y: Warp,
+  same: Warp,
+) {
+  require identical(same, y) and y.size == fitted.size
+  claim if is_unpinned(outline, style, accents, fitted, y, y.size) {
+    is_unpinned(outline, style, accents, fitted, same, fitted.size)
+  }
 }
 
 // Each of the four is quicker to prove by itself.
