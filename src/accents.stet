@@ -14,7 +14,7 @@ import ./rules
 import ./survey { Survey }
 import ./sweep { Sweep }
 import ./twins
-import ./warp { Warp, pixel }
+import ./warp { FontSize, Warp, pixel }
 
 // How far an accent that isn't snapped may move to keep clear of its letter, in quarters of a
 // pixel.
@@ -24,11 +24,17 @@ const shifts: [i8; 9] = [0, -1, 1, -2, 2, -3, 3, -4, 4]
 const max_lift = 2
 
 // Returns a grid that spoils no accent, and is as near as it can be to the warps that were fitted.
-pub fn served(outline: Outline, style: Style, x: Warp, y: Warp, edit sweep: Sweep) -> Grid {
-  spec size = y.size
+pub fn served(
+  outline: Outline,
+  style: Style,
+  x: Warp,
+  y: Warp,
+  size: FontSize,
+  edit sweep: Sweep,
+) -> Grid {
   spec all_heights = bands.accents(outline).items()
 
-  proved require x.size == y.size
+  proved require x.size == size and y.size == size
   claim result.x.size == size and result.y.size == size
   claim rules.keeps_accents(outline, style, result)
   claim identical(result.x, x) or rules.is_plain(result.x, size)
@@ -46,22 +52,19 @@ pub fn served(outline: Outline, style: Style, x: Warp, y: Warp, edit sweep: Swee
   }
 
   var leveled = copy y
-  level(outline, style, all.items(), edit leveled, edit sweep)
+  level(outline, style, all.items(), size, edit leveled, edit sweep)
 
   // An open gap wins over equal twins. But a piece can't be lost or merge with its letter, so the
   // glyph skips snapping across, and then up and down if that isn't enough.
-  if refitted(outline, style, x, leveled, edit sweep) is some(grid) {
-    proof rules.stays_unpinned(outline, style, all_heights, y, leveled, grid.y)
-    return grid
-  }
+  if refitted(outline, style, x, leveled, edit sweep) is some(grid) { return grid }
 
   if unsnapped_across(outline, style, leveled) is some(grid) {
-    proof rules.stays_unpinned(outline, style, all_heights, y, leveled, grid.y)
+    proof rules.accents_are_kept(outline, style, grid)
     return grid
   }
 
   proof rules.plain_keeps_accents(outline, style, size)
-  Grid.plain(y.size)
+  Grid.plain(size)
 }
 
 // Returns true if the warps that were fitted to the whole glyph spoil none of its accents.
@@ -83,20 +86,26 @@ fn are_suited(outline: Outline, accents: [Span], grid: Grid, edit sweep: Sweep) 
 }
 
 // Unpins each accent whose twins are lopsided by the warp on the y axis, if it can.
-fn level(outline: Outline, style: Style, accents: [Span], edit y: Warp, edit sweep: Sweep) {
-  claim y.size == (old y).size
-  claim identical(y, old y) or rules.is_unpinned(outline, style, accents, old y, y, y.size)
+fn level(
+  outline: Outline,
+  style: Style,
+  accents: [Span],
+  size: FontSize,
+  edit y: Warp,
+  edit sweep: Sweep,
+) {
+  proved require y.size == size
+  claim y.size == size
+  claim identical(y, old y) or rules.is_unpinned(outline, style, accents, old y, y, size)
 
   for heights in accents {
-    invariant y.size == (old y).size
-    invariant identical(y, old y) or rules.is_unpinned(outline, style, accents, old y, y, y.size)
+    invariant y.size == size
+    invariant identical(y, old y) or rules.is_unpinned(outline, style, accents, old y, y, size)
 
-    if not twins.are_even(outline, heights, Warp.new(y.size), y, edit sweep)
-        and unpinned(outline, heights, style, y, edit sweep) is some(warp) {
+    if not twins.are_even(outline, heights, Warp.new(size), y, edit sweep)
+        and unpinned(outline, heights, style, y, size, edit sweep) is some(warp) {
       // This shows that some twins were lopsided at the start.
-      prove any each in accents {
-        not rules.twins_match(outline, each, Warp.new(y.size), old y)
-      }
+      prove any each in accents { not rules.twins_match(outline, each, Warp.new(size), old y) }
 
       y = warp
     }
@@ -188,13 +197,20 @@ fn keeps_pieces(outline: Outline, heights: Span, x: Warp) -> Bool {
 
 // Twins at different heights can be lopsided by the pins on the y axis, so this takes an accent's
 // pins away. Returns none if that would close a gap, or do any other harm.
-fn unpinned(outline: Outline, heights: Span, style: Style, y: Warp, edit sweep: Sweep) -> Warp? {
+fn unpinned(
+  outline: Outline,
+  heights: Span,
+  style: Style,
+  y: Warp,
+  size: FontSize,
+  edit sweep: Sweep,
+) -> Warp? {
   claim if result is some(warp) {
     bands.letter(outline) is some(letter)
-      and rules.honors(outline, style, :y, warp, y.size, letter, none)
+      and rules.honors(outline, style, :y, warp, size, letter, none)
   }
 
-  subject = Subject.of(try Survey.of(outline, :y, edit sweep), :y, style, y.size)
+  subject = Subject.of(try Survey.of(outline, :y, edit sweep), :y, style, size)
   letter = try bands.letter(outline)
   if evened(outline, heights, y) is some(warp) and fit.is_sound_within(subject, warp, letter) {
     return warp

@@ -13,23 +13,23 @@ import ./raster { Grid }
 import ./rules
 import ./survey { Survey }
 import ./sweep { Sweep }
-import ./warp { Warp, pixel }
+import ./warp { FontSize, Warp, pixel }
 
 // The sizes of text, in 64ths of a pixel.
 const least_size = 8 * 64
 const greatest_size = 96 * 64
 
-pub fn part(outline: Outline, style: Style, edit grid: Grid, edit sweep: Sweep) {
-  spec size = (old grid).y.size
-
-  proved require grid.x.size == grid.y.size and rules.keeps_accents(outline, style, grid)
+pub fn part(outline: Outline, style: Style, size: FontSize, edit grid: Grid, edit sweep: Sweep) {
+  proved require grid.x.size == size
+    and grid.y.size == size
+    and rules.keeps_accents(outline, style, grid)
   claim rules.keeps_apart(outline, grid, size)
   claim rules.is_revision(outline, style, old grid, grid, size)
 
   // A grid that joins nothing is left as it is.
   claim if rules.keeps_apart(outline, old grid, size) { identical(grid, old grid) }
 
-  if not least_size <= grid.y.size <= greatest_size { return }
+  if not least_size <= size <= greatest_size { return }
   anatomy = Anatomy.of(outline, edit sweep)
   if not joins_any(outline, anatomy, grid, edit sweep) { return }
 
@@ -37,13 +37,13 @@ pub fn part(outline: Outline, style: Style, edit grid: Grid, edit sweep: Sweep) 
     invariant rules.is_revision(outline, style, old grid, grid, size)
 
     spec before = grid
-    move_away(outline, style, anatomy, accent, edit grid, edit sweep)
+    move_away(outline, style, anatomy, accent, size, edit grid, edit sweep)
     proof rules.revisions_chain(outline, style, old grid, before, grid, size)
   }
 
   if not joins_any(outline, anatomy, grid, edit sweep) { return }
   spec moved_grid = grid
-  unsnap(outline, style, anatomy, edit grid, edit sweep)
+  unsnap(outline, style, anatomy, size, edit grid, edit sweep)
   proof rules.revisions_chain(outline, style, old grid, moved_grid, grid, size)
 }
 
@@ -90,12 +90,13 @@ fn move_away(
   style: Style,
   anatomy: Anatomy,
   accent: Feature,
+  size: FontSize,
   edit grid: Grid,
   edit sweep: Sweep,
 ) {
-  spec size = (old grid).y.size
-
-  proved require grid.x.size == grid.y.size and rules.keeps_accents(outline, style, grid)
+  proved require grid.x.size == size
+    and grid.y.size == size
+    and rules.keeps_accents(outline, style, grid)
   claim rules.is_revision(outline, style, old grid, grid, size)
 
   hint.no_inline()  // This keeps its trial grids off the stack while `unsnap` has its own.
@@ -107,8 +108,10 @@ fn move_away(
     // Sideways, this would take along the part of the letter that's in its columns.
     if move.axis is :x and accent.role is :above | :below { continue }
     warp = moved(grid.on(move.axis), accent.bounds, anatomy.letter, move) else continue
-    if not is_harmless(outline, style, move.axis, grid.on(move.axis), warp, edit sweep) { continue }
-    prove warp.size == size
+    if not is_harmless(outline, style, move.axis, grid.on(move.axis), warp, size, edit sweep) {
+      continue
+    }
+
     x = if move.axis is :x { warp } else { grid.x }
     y = if move.axis is :y { warp } else { grid.y }
     trial = accents.refitted(outline, style, x, y, edit sweep) else continue
@@ -139,25 +142,29 @@ fn is_harmless(
   axis: Axis,
   before: Warp,
   after: Warp,
+  size: FontSize,
   edit sweep: Sweep,
 ) -> Bool {
   claim if result {
-    after.size == before.size
-      and rules.honors(outline, style, axis, after, before.size, everywhere, none)
+    after.size == size and rules.honors(outline, style, axis, after, size, everywhere, none)
   }
 
   hint.no_inline()  // This keeps the survey off the stack while the accent is fitted again.
-  subject =
-    Subject.of(Survey.of(outline, axis, edit sweep) else return false, axis, style, before.size)
+  subject = Subject.of(Survey.of(outline, axis, edit sweep) else return false, axis, style, size)
   subject.judgment.stems.items().all(stem => after.width(stem.span) == before.width(stem.span))
     and fit.is_sound_within(subject, after, everywhere)
 }
 
 // Skips snapping across, or else up and down, or else both ways.
-fn unsnap(outline: Outline, style: Style, anatomy: Anatomy, edit grid: Grid, edit sweep: Sweep) {
-  spec size = (old grid).y.size
-
-  proved require grid.x.size == grid.y.size
+fn unsnap(
+  outline: Outline,
+  style: Style,
+  anatomy: Anatomy,
+  size: FontSize,
+  edit grid: Grid,
+  edit sweep: Sweep,
+) {
+  proved require grid.x.size == size and grid.y.size == size
   claim rules.is_revision(outline, style, old grid, grid, size)
   claim every accent in anatomy.accents.items() {
     not rules.joins(outline, anatomy, accent, grid, size)
@@ -168,7 +175,7 @@ fn unsnap(outline: Outline, style: Style, anatomy: Anatomy, edit grid: Grid, edi
 
     trial = match axis {
       :x => accents.unsnapped_across(outline, style, grid.y)
-      :y => accents.refitted(outline, style, grid.x, Warp.new(grid.y.size), edit sweep)
+      :y => accents.refitted(outline, style, grid.x, Warp.new(size), edit sweep)
     }
 
     if trial is some(found) and not joins_any(outline, anatomy, found, edit sweep) {
@@ -178,5 +185,5 @@ fn unsnap(outline: Outline, style: Style, anatomy: Anatomy, edit grid: Grid, edi
   }
 
   proof rules.plain_keeps_accents(outline, style, size)
-  grid = Grid.plain(grid.y.size)
+  grid = Grid.plain(size)
 }

@@ -394,42 +394,8 @@ pub proof fn revisions_chain(
   size: FontSize,
 ) {
   require is_revision(outline, style, first, second, size)
-  require is_revision(outline, style, second, third, second.y.size)
+  require is_revision(outline, style, second, third, size)
   claim is_revision(outline, style, first, third, size)
-
-  replacements_chain(outline, style, :x, first.x, second.x, third.x, size, second.y.size)
-  replacements_chain(outline, style, :y, first.y, second.y, third.y, size, second.y.size)
-}
-
-proof fn replacements_chain(
-  outline: Outline,
-  style: Style,
-  axis: Axis,
-  first: Warp,
-  second: Warp,
-  third: Warp,
-  size: FontSize,
-  later_size: FontSize,
-) {
-  require later_size == size
-  require may_replace(outline, style, axis, first, second, size)
-  require may_replace(outline, style, axis, second, third, later_size)
-  claim may_replace(outline, style, axis, first, third, size)
-}
-
-// A copy of a warp that was unpinned is unpinned too.
-pub proof fn stays_unpinned(
-  outline: Outline,
-  style: Style,
-  accents: [Span],
-  fitted: Warp,
-  y: Warp,
-  same: Warp,
-) {
-  require identical(same, y) and y.size == fitted.size
-  claim if is_unpinned(outline, style, accents, fitted, y, y.size) {
-    is_unpinned(outline, style, accents, fitted, same, fitted.size)
-  }
 }
 
 // Each of the four is quicker to prove by itself.

@@ -45,8 +45,8 @@ pub fn snap(outline: Outline, style: Style, size: FontSize, edit sweep: Sweep) -
 
   x = fitted(outline, style, :x, size, edit sweep)
   y = fitted(outline, style, :y, size, edit sweep)
-  var grid = accents.served(outline, style, x, y, edit sweep)
-  parting.part(outline, style, edit grid, edit sweep)
+  var grid = accents.served(outline, style, x, y, size, edit sweep)
+  parting.part(outline, style, size, edit grid, edit sweep)
   proof rules.heights_are_kept(outline, style, grid.y, size, everywhere)
   proof rules.heights_are_kept(outline, style, grid.y, size, bands.letter(outline) else everywhere)
   grid
