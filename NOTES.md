@@ -1,18 +1,20 @@
 # Notes
 
 ## Open questions
-- **Does a dot that matches a longer stroke follow it to the font's usual width?** Dots are judged as they were, and strokes that match stay equal. Here it follows, so the dot of an ȯ can be narrower than a period.
-- **Which pieces beside a letter are accents?** A font doesn't say. Here it's any separate piece in the letter's band that's under two thirds as tall as the tallest, and isn't in a hole. So the rings of a % are kept apart from its stroke too, but the halves of an Ы can still touch at a corner.
+- **Should a TrueType glyph with exactly 256 contours of its own be drawn?** The limit is 256 with components, but one record only holds 255, and splitting it would fill a hole. Here it's refused.
+- **What if line spacing comes to 32 ems or more?** The format can't hold that, and the ticket doesn't call it damage. Here the font converts, with 65,535 units for that measure.
+- **Is a file with no `cmap` table at all damaged, or unsupported?** Both rules fit. Here it's damaged, and unsupported is for a table that only has other kinds of map.
 
 ## Rules that must always hold
-1. No font can crash my reader.
-2. No font can freeze my reader, even with glyphs that contain themselves.
+1. No font or TrueType file can crash my reader.
+2. No font or TrueType file can freeze my reader, even with glyphs that contain themselves.
 3. One bad glyph leaves the rest usable.
 4. Strokes judged to be matching stems come out equally thick in the bitmap, with or without serifs.
 5. Snapping never closes the hole in an e, or joins an accent to its letter, even at a corner.
 6. Overlapping parts join without seams.
 7. Snapping never loses a piece of an accent, or makes twin dots lopsided. An open hole wins over equal dots.
 8. A bowl that's only a little thicker than the font's stems comes out as thick as they do, and matching strokes stay equal.
+9. A converted glyph has the TrueType glyph's own shape and advance, apart from rounding.
 
 ## Other rules
 - An open hole wins over equal stems. Matching stems first give up whole pixels together, and stay equal. If even that would close a gap, the glyph keeps its designed shape on that axis.
@@ -23,12 +25,13 @@
 - Stems match if they run the same way, and are within an eighth of the font's usual width, or else of a longer stem that isn't matched to another width already. That holds at every size. A curved stroke is measured to about two font units, so one that's right at that limit may not match.
 - An upright stroke, straight or curved, also matches the font's usual width if it's thicker by at most a third of that, and by less than a pixel at the size asked for. Of strokes that match each other, the longest decides for them all. This doesn't apply to level strokes, to dots, or in a font whose usual upright width is 0.
 - A stroke is a dot if its ink ends, above or below, within three quarters of its thickness from its middle. So a period that's a little taller than it's wide is one, and so is the head of a comma, but the side of a small bowl isn't.
+- A dot that matches a longer stroke follows it to the font's usual width, so the dot of an ȯ can be narrower than a period.
 - If two strokes would claim the same columns or rows, as the bowls of a B do, only the longer is judged a stem. The other is snapped where it fits, and flush with a matching curved stem that's nearly in line.
 - A square end that's within a hundredth of an em and half a pixel of a snapped side is flush with it, or else isn't snapped.
 - A serif is a stroke of its own, however close it is to its bar's thickness. It's snapped where it fits, and if it matches the bar, it comes out as thick.
 - A snapped stem is at least one pixel thick, and snapping never makes a stroke or an accent vanish. A stroke that slants or curves keeps half of its thickness on each axis, counting up to a pixel, even if stems have to skip snapping for it.
 - An accent that bends or slants, such as a tilde or a caron, isn't snapped into a flat bar. It gets at least two rows if it's over a pixel and a half tall. That goes for any band of ink up to a third of an em tall, such as a ~.
-- The letter is the tallest band of ink. All that's above it counts as one accent, and all that's below it as another. Short, separate pieces beside it are an accent on its left or its right.
+- The letter is the tallest band of ink. All that's above it counts as one accent, and all that's below it as another. A separate piece in its band is an accent on its left or its right if it's under two thirds as tall as the tallest, and isn't in a hole. So the rings of a % are kept apart from its stroke too, but the halves of an Ы can still touch at a corner.
 - Twins are separate pieces of an accent that stand side by side, wholly above or below their letter, with heights and areas within an eighth. If their designs are the same, the lighter has at least 7/8 of the other's ink, from 8 pixels up. That includes rings, and twins at different heights, unless an open gap wins or they're very thin.
 - Twins at different heights may miss 7/8, with or without snapping, if they or their walls are under half a pixel thick, or they're under a pixel tall.
 - Only pieces that stand side by side are twins, so a colon's dots aren't.
@@ -45,3 +48,28 @@
 - Snapping doesn't change a glyph's advance. There's no kerning.
 - Curves are drawn to within a 32nd of a pixel, as long as that takes at most 2,048 straight steps for the whole glyph. Past that, they're all drawn more coarsely.
 - Grays are linear in the area covered. Any correction for the screen is the caller's.
+
+### Converting TrueType
+- A refusal leaves the buffer untouched. Neither call uses the heap, or more stack than drawing does.
+- A file that begins OTTO, ttcf, wOFF or wOF2, or has no Unicode map of format 4 or 12, is unsupported. Anything else that doesn't begin with 00 01 00 00 or "true" is not a font.
+- A font is damaged if it doesn't have 16 to 16,384 units to the em, or if `head`, `hhea`, `maxp`, `hmtx`, `loca`, `cmap` or `glyf` is missing or cut off. But a cut in `glyf` only costs the glyphs that lose bytes, even of padding. A font that lists no advances, or has an unknown kind of glyph offsets, is damaged too.
+- The result has a glyph for each character, and one for each component that they use which has no character. With over 65,535, the font is too complex. Glyphs don't keep their TrueType numbers.
+- A Unicode map is one for platform 0, or for platform 3 with encoding 1 or 10. The first of format 12 is used, or else the first of format 4.
+- Its characters are found up to U+10FFFF, even where they share a glyph, unless they're sent to glyph 0 or past the last glyph. No other number is found.
+- The font is damaged if that map's ranges overlap, run backward or are out of order, or if it points outside its table. Format 4's closing range, for U+FFFF, may point anywhere.
+- Points, offsets, advances and line spacing are scaled to 2,048 units to the em, and matrices to 4,096ths. Each is rounded once, to the nearest, with halves away from zero. So is the point implied between two control points.
+- Hinting, kerning, side bearings and checksums are ignored. So is a component's request to lend its advance to the glyph.
+- A contour of one point is ignored, and counts toward no limit.
+- A glyph is found, but refused when it's drawn, if it's cut off or malformed, breaks a limit in FORMAT.md, has a number too large for its field there, places a component by matching points or a scaled offset, or contains such a glyph. The problem is `malformed_glyph` for one that couldn't be converted at all.
+- Ascent, descent and line gap come from the horizontal header, with 0 for a wrong sign.
+- Each other measure comes from the first of its letters that can be drawn and has an outline, or else is 0. Tops, bottoms and middles count control points. A stem may be off by two units, and is 0 if its line meets no ink.
+
+| Measure | Letters (Cyrillic last) | Value |
+|-|-|-|
+| x-height | x, z, х | Top |
+| Capitals | H, T, Н | Top |
+| Ascenders | l, d | Top |
+| Descenders | p, q, р | Bottom |
+| Overshoot | o, о | Depth below the baseline, if any |
+| Upright stem | l, n, п | Leftmost run of ink, a third of the way from baseline to top |
+| Level stem | o, о | Lowest run of ink, midway across |
