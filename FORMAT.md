@@ -23,6 +23,8 @@ A font is a header, a directory straight after it, and a record for each glyph.
 
 A glyph's number is its position in the directory, from 0.
 
+A glyph that's only used as a component needn't have a character. In place of a code point, its entry then has 0xFFFE0000 plus its number, and its record has 0xFFFF0000 plus its number. No lookup finds it.
+
 ## Record
 | Field | Type | |
 |-|-|-|

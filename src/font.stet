@@ -10,6 +10,11 @@ const entry_size = 10
 // A record begins with its checksum and its code point.
 const record_prefix_size = 8
 
+// A glyph with no character has these in place of a code point, plus its number. Since its entry
+// and its record disagree, no lookup finds it.
+pub const unlisted_entry = 0xFFFE_0000
+pub const unlisted_record = 0xFFFF_0000
+
 // What a font's glyphs have in common, in font units.
 pub data Style {
   ascent: u16,
@@ -135,11 +140,18 @@ pub fn Font.body(self, glyph: u16) -> [u8] fails Problem {
   record = @bytes.slice(entry.offset, Int(entry.offset) + entry.size) else fail :damaged_glyph
   if record.size < record_prefix_size
       or record.load_be32(0) != crc.crc32(0, record[4..])
-      or record.load_be32(4) != entry.code_point {
+      or not entry.owns(record.load_be32(4)) {
     fail :damaged_glyph
   }
 
   record[record_prefix_size..]
+}
+
+// Returns true if a record with this code point is the entry's own.
+fn Entry.owns(self, code_point: u32) -> Bool {
+  code_point == @code_point
+    or (code_point >= unlisted_record
+      and Int(code_point) - unlisted_record == Int(@code_point) - unlisted_entry)
 }
 
 // These two are empty if the font doesn't have all of their bytes.
@@ -158,6 +170,8 @@ pub spec fn intact_body(entry: [u8], record: [u8]) -> [u8]? {
   is_intact = entry.size == 10
     and 8 <= record.size <= 65535
     and record.load_be32(0) == crc.crc32(0, record[4..])
-    and record.load_be32(4) == entry.load_be32(0)
+    and (record.load_be32(4) == entry.load_be32(0)
+      or (entry.load_be16(0) == 0xFFFE
+        and record.load_be32(4) == Int(entry.load_be32(0)) + 0x10000))
   if is_intact { record[8..] } else { none }
 }

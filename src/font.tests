@@ -60,3 +60,31 @@ test "a damaged entry or record loses that glyph and no other" {
     expect font.find(97 + u32(glyph)) == glyph and font.body(glyph) == [u8(glyph), 7]
   }
 }
+
+// Gives the last of the five glyphs these code points, and a checksum that passes.
+fn relabeled(in_entry: u32, in_record: u32) -> List<u8> {
+  var bytes = five_glyphs()
+  bytes.store_be32(70, in_entry)
+  bytes.store_be32(124, in_record)
+  bytes.store_be32(120, crc.crc32(0, bytes[124..]))
+  bytes
+}
+
+test "a glyph with no character can be read, but isn't found" {
+  bytes = relabeled(0xFFFE_0004, 0xFFFF_0004)
+  font = Font.open(bytes)
+  expect font.body(4) == [4, 7]
+  expect font.find(0xFFFE_0004) is none and font.find(0xFFFF_0004) is none
+}
+
+test "one glyph with no character can't pass for another" {
+  bytes = relabeled(each(0xFFFE_0003, 0xFFFD_0004, 4), 0xFFFF_0004)
+  expect Font.open(bytes).body(4) fails :damaged_glyph
+}
+
+test "any number is still a code point if the entry and the record agree on it" {
+  code_point: u32 = each(0x11_0000, 0xFFFE_0004, 0xFFFF_0004, 0xFFFF_FFFF)
+  bytes = relabeled(code_point, code_point)
+  font = Font.open(bytes)
+  expect font.find(code_point) == 4 and font.body(4) == [4, 7]
+}
