@@ -2,7 +2,7 @@
 
 import crc
 
-fn put_numbers(edit out: List<u8>, numbers: [Int]) {
+pub fn put_numbers(edit out: List<u8>, numbers: [Int]) {
   for number in numbers { out.put_be16(u16.wrap(number)) }
 }
 

@@ -2,7 +2,8 @@
 pub type Problem =
   // The bytes don't begin as a font does.
   | not_a_font
-  // The header fails its checksum, or the font ends inside its header or directory.
+  // The header fails its checksum, or the font ends inside its header or directory. Or else a
+  // TrueType file's em is out of range, or a table that's needed is missing, cut off or unsound.
   | damaged_font
   // The font has no glyph with this number, or with a component's.
   | no_such_glyph
@@ -22,3 +23,5 @@ pub type Problem =
   | bad_size
   // The bitmap doesn't fit in the caller's buffer. `measure` says how large it is.
   | buffer_too_small
+  // The file is a kind of font that can't be converted, or has no Unicode map of format 4 or 12.
+  | unsupported
