@@ -64,3 +64,50 @@ pub fn file_of(tables: Tables) -> List<u8> {
 
   directory + contents
 }
+
+// Some characters, and the glyph for the first of them. In format 4, `listed` may give a glyph for
+// each, and `glyph` is then added to those.
+pub data Run { first: Int, last: Int, glyph: Int, listed: List<Int> = [] }
+
+pub fn one(code_point: Int, glyph: Int) -> Run { Run { first: code_point, last: code_point, glyph } }
+
+pub fn format_12(runs: [Run]) -> List<u8> {
+  longs([12 << 16, 16 + 12 * runs.size, 0, runs.size])
+    + longs(runs.flat_map(run => [run.first, run.last, run.glyph]))
+}
+
+pub fn format_4(given: [Run]) -> List<u8> {
+  runs = given + [one(0xFFFF, 0)]
+  var links = List<Int>(), listed = List<Int>()
+  for index, run in runs {
+    links.push(if run.listed.is_empty() { 0 } else { 2 * (runs.size - index + listed.size) })
+    listed.extend(run.listed)
+  }
+
+  added = runs.map(run => if run.listed.is_empty() { run.glyph - run.first } else { run.glyph })
+  words([4, 16 + 8 * runs.size + 2 * listed.size, 0, 2 * runs.size, 0, 0, 0])
+    + words(runs.map(run => run.last) + [0] + runs.map(run => run.first) + added + links + listed)
+}
+
+pub data Encoding { platform: Int = 3, encoding: Int = 1, map: List<u8> }
+
+pub fn cmap_of(encodings: [Encoding]) -> List<u8> {
+  var directory = words([0, encodings.size]), maps = List<u8>()
+  for each in encodings {
+    directory.extend(words([each.platform, each.encoding]))
+    directory.extend(longs([4 + 8 * encodings.size + maps.size]))
+    maps.extend(each.map)
+  }
+
+  directory + maps
+}
+
+pub fn cmap(runs: [Run], format: Int = 12) -> List<u8> {
+  cmap_of([
+    if format == 12 {
+      Encoding { encoding: 10, map: format_12(runs) }
+    } else {
+      Encoding { map: format_4(runs) }
+    },
+  ])
+}
