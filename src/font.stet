@@ -8,7 +8,7 @@ const header_size = 30
 const entry_size = 10
 
 // A record begins with its checksum and its code point.
-const record_prefix_size = 8
+pub const record_prefix_size = 8
 
 // A glyph with no character has these in place of a code point, plus its number. Since its entry
 // and its record disagree, no lookup finds it.

@@ -5,9 +5,6 @@ import ./problem { Problem }
 
 type UnitsPerEm = Int where 16 <= it <= 16384
 
-// A length in the file's own units. A point is the sum of up to 65,536 steps.
-pub type Units = Int where -(1 << 34) <= it <= 1 << 34
-
 pub type TrueType {
   pub readonly units_per_em: UnitsPerEm,
   pub readonly glyph_count: u16,
@@ -112,11 +109,11 @@ fn TrueType.offset(self, index: u16) -> Int {
 }
 
 // Converts a length to 2,048 units to the em.
-pub fn TrueType.scaled(self, length: Units) -> Int { nearest(length * 2048, @units_per_em) }
+pub fn TrueType.scaled(self, length: i32) -> Int { nearest(Int(length) * 2048, @units_per_em) }
 
 // The same for the number that's midway between two, which is only rounded once.
-pub fn TrueType.scaled_middle(self, a: Units, b: Units) -> Int {
-  nearest((a + b) * 1024, @units_per_em)
+pub fn TrueType.scaled_middle(self, a: i32, b: i32) -> Int {
+  nearest((Int(a) + b) * 1024, @units_per_em)
 }
 
 // Divides, and rounds to the nearest whole number, with halves away from zero.
@@ -129,3 +126,6 @@ pub fn nearest(dividend: Int, divisor: Int) -> Int {
 
   (2 * dividend + if dividend < 0 { -divisor } else { divisor }) / (2 * divisor)
 }
+
+// A glyph that's cut off or malformed, or that a record can't hold.
+pub data BadGlyph {}

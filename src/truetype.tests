@@ -68,6 +68,6 @@ test "a cut in the outlines only costs the glyphs that lose bytes" {
 test "halves round away from zero, and a middle is rounded once" {
   bytes = File { units_per_em: 4096 }.bytes()
   file = TrueType.open(bytes)
-  expect [-3, -1, 0, 1, 401].map(length => file.scaled(length)) == [-2, -1, 0, 1, 201]
+  expect [-3, -1, 0, 1, 401].map(length => file.scaled(i32(length))) == [-2, -1, 0, 1, 201]
   expect file.scaled_middle(0, 1) == 0 and file.scaled_middle(-1, -1) == -1
 }

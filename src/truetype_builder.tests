@@ -111,3 +111,51 @@ pub fn cmap(runs: [Run], format: Int = 12) -> List<u8> {
     },
   ])
 }
+
+pub data Dot { x: Int, y: Int, is_on: Bool = true }
+
+// These two run clockwise, as TrueType's contours do. Swap left and right to make a hole.
+pub fn square(left: Int, bottom: Int, right: Int, top: Int) -> List<Dot> {
+  [(left, bottom), (left, top), (right, top), (right, bottom)].map(((x, y)) => Dot { x, y })
+}
+
+pub fn round(left: Int, bottom: Int, right: Int, top: Int) -> List<Dot> {
+  square(left, bottom, right, top).map(dot => Dot { ..dot, is_on: false })
+}
+
+// Packs the points as tightly as it can, after three bytes of hinting.
+pub fn simple(contours: [List<Dot>], advance: Int = 1200) -> Entry {
+  var ends = List<Int>(), flags = List<u8>(), xs = List<u8>(), ys = List<u8>()
+  var pen = Dot { x: 0, y: 0 }
+  for contour in contours {
+    for dot in contour {
+      x_flag = put_step(edit xs, dot.x - pen.x)
+      y_flag = put_step(edit ys, dot.y - pen.y)
+      flags.push(u8(dot.is_on) | x_flag | (y_flag << 1))
+      pen = dot
+    }
+
+    ends.push(flags.size - 1)
+  }
+
+  var bytes = words([contours.size, 0, 0, 0, 0] + ends + [3]) + [0xB0, 1, 0x21]
+  for same in flags.chunks_by(flag => flag) {
+    for run in same.chunks(256) {
+      if run.size == 1 { bytes.push(run[0]) } else { bytes.extend([run[0] | 8, u8(run.size - 1)]) }
+    }
+  }
+
+  Entry { bytes: bytes + xs + ys, advance }
+}
+
+// Returns the step's flags, as they are for x.
+fn put_step(edit out: List<u8>, step: Int) -> u8 {
+  if step == 0 { return 0x10 }
+  if step.abs() > 255 {
+    put_numbers(edit out, [step])
+    return 0
+  }
+
+  out.push(u8(step.abs()))
+  if step > 0 { 0x12 } else { 0x02 }
+}
