@@ -3,6 +3,7 @@
 
 import crc
 import cursor { Cursor }
+import ./components { Component, components_of }
 import ./font { record_prefix_size }
 import ./outline { max_curves }
 import ./points { Points, Vertex }
@@ -17,26 +18,40 @@ const max_record_size = record_prefix_size + 4 + 6 * max_own_contours + 9 * max_
 // A piece uses up at most two.
 const max_points = 2 * max_curves
 
-pub type Record { bytes: [u8; max_record_size], pub readonly size: Int }
-  where record_prefix_size <= size <= max_record_size
+const component_size = 14
 
-pub fn Record.new() -> Record {
-  Record { bytes: [0; max_record_size], size: record_prefix_size }
-}
+// The components come last, and have their TrueType numbers until the record is sealed.
+pub type Record {
+  bytes: [u8; max_record_size] = [0; max_record_size],
+  pub readonly size: Int = record_prefix_size,
+  component_count: u8 = 0,
+} where record_prefix_size + component_size * Int(component_count) <= size <= max_record_size
+
+pub fn Record.new() -> Record { Record {} }
 
 // Replaces the body with a glyph's. A bad glyph gets an empty one, which can't be drawn.
 pub fn Record.convert(edit self, file: TrueType, glyph: u16) {
-  @size = record_prefix_size
-  @put_glyph(file, glyph) catch _ { @size = record_prefix_size }
+  @clear()
+  @put_glyph(file, glyph) catch _ { @clear() }
 }
 
-// Copies the record out, with its code point and its checksum.
-pub fn Record.seal(self, code_point: u32, edit out: [u8]) {
+// Copies the record out, with its code point, its components' new numbers and its checksum.
+pub fn Record.seal(self, code_point: u32, number_of: fn(u16) -> u16, edit out: [u8]) {
   require out.size == @size
 
   out.copy_from(@bytes[..@size])
+  for index in 1..=Int(@component_count) {
+    at = @size - component_size * index
+    out.store_be16(at, number_of(out.load_be16(at)))
+  }
+
   out.store_be32(4, code_point)
   out.store_be32(0, crc.crc32(0, out[4..]))
+}
+
+fn Record.clear(edit self) {
+  @component_count = 0
+  @size = record_prefix_size
 }
 
 fn Record.put_glyph(edit self, file: TrueType, glyph: u16) {
@@ -50,7 +65,20 @@ fn Record.put_glyph(edit self, file: TrueType, glyph: u16) {
   }
 
   if contour_count > 0 { @put_contours(file, contour_count, edit rest) } else { @put_byte(0) }
-  @put_byte(0)
+  @put_components(components_of(file, glyph).items())
+}
+
+fn Record.put_components(edit self, components: [Component]) {
+  require components.size <= 255
+
+  @put_byte(u8(components.size))
+  for component in components {
+    @put_word(component.glyph)
+    @put_point((component.x, component.y))
+    for entry in component.matrix { @put_word(u16.wrap(entry)) }
+  }
+
+  @component_count = u8(components.size)
 }
 
 fn Record.put_contours(edit self, file: TrueType, count: Int, edit rest: Cursor) {

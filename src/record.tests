@@ -1,11 +1,14 @@
 import ./builder { Contour, Glyph, Piece }
-import ./truetype_builder { Dot, Entry, File, round, simple, square, words }
+import ./truetype_builder { Dot, Entry, File, Use, composite, round, simple, square, words }
 
+// The glyph is number 1 of 2, and each number gains 10 in the new font.
 fn body(glyph: Entry, units_per_em: Int = 2048) -> List<u8> {
   bytes = File { glyphs: [glyph], units_per_em }.bytes()
   var record = Record.new()
   record.convert(TrueType.open(bytes), 1)
-  copy record.bytes[8..record.size]
+  var sealed = List.filled(record.size, u8(0))
+  record.seal('a', number => number + 10, edit sealed)
+  copy sealed[8..]
 }
 
 fn is_bad(glyph: Entry, units_per_em: Int = 2048) -> Bool { body(glyph, units_per_em).is_empty() }
@@ -101,4 +104,45 @@ test "a record holds the largest glyph that the limits allow" {
   expect body(simple(curves + dots)).size == max_record_size - 8
   expect not is_bad(simple([List.filled_by(2048, i => Dot { x: i, y: 0, is_on: i % 2 == 0 })]))
   expect is_bad(simple(List.filled(256, square(0, 0, 9, 9))))
+}
+
+test "components keep their offsets and all three kinds of scale" {
+  uses: List<Use> = [
+    Use { glyph: 0, x: -128, y: 127 },
+    Use { glyph: 1, x: 401, y: -3, scale: [8194] },
+    Use { glyph: 0, scale: [-16386, 24577] },
+    Use { glyph: 0, scale: [4, 8, 12, -32768] },
+  ]
+  expected = Glyph {
+    components: [
+      builder.Component { glyph: 10, x: -64, y: 64 },
+      builder.Component { glyph: 11, x: 201, y: -2, matrix: [2049, 0, 0, 2049] },
+      builder.Component { glyph: 10, matrix: [-4097, 0, 0, 6144] },
+      builder.Component { glyph: 10, matrix: [1, 3, 2, -8192] },
+    ],
+    advance: 600,
+  }
+
+  expect body(composite(uses), 4096) == expected.body()
+}
+
+test "flags for hinting, metrics and overlap make no difference" {
+  flags = 2 | each(0x4, 0x100, 0x200, 0x400, 0x1000)
+  expect body(composite([Use { glyph: 0, flags }])) == body(composite([Use { glyph: 0 }]))
+}
+
+test "a component that matches points, or has a scaled offset or two kinds of scale, is bad" {
+  expect is_bad(composite([Use { glyph: 0, scale: [1, 2], flags: each(0, 0x802, 0xA) }]))
+}
+
+test "a component that's missing, cut off or too far away for its field is bad" {
+  expect is_bad(composite([Use { glyph: 2 }]))
+  expect is_bad(composite([Use { glyph: 0, x: 256 }], 1), 16)
+  whole = composite([Use { glyph: 0 }, Use { glyph: 0, scale: [1, 2, 3, 4] }]).bytes
+  expect is_bad(Entry { bytes: copy whole[..2 * each(1..whole.size / 2)] })
+}
+
+test "a glyph may have 63 components, and no more" {
+  expect not is_bad(composite(List.filled(63, Use { glyph: 0 })))
+  expect is_bad(composite(List.filled(64, Use { glyph: 0 })))
 }

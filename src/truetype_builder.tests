@@ -159,3 +159,20 @@ fn put_step(edit out: List<u8>, step: Int) -> u8 {
   out.push(u8(step.abs()))
   if step > 0 { 0x12 } else { 0x02 }
 }
+
+// The scale has up to four numbers, in 16,384ths. The flags for sizes are added to `flags`.
+pub data Use { glyph: Int, x: Int = 0, y: Int = 0, scale: List<Int> = [], flags: Int = 2 }
+
+pub fn composite(uses: [Use], advance: Int = 1200) -> Entry {
+  var bytes = words([-1, 0, 0, 0, 0])
+  for index, each in uses {
+    is_long = i8.of(each.x) is none or i8.of(each.y) is none
+    more = if index + 1 < uses.size { 0x20 } else { 0 }
+    flags = each.flags | Int(is_long) | more | [0, 0x08, 0x40, 0, 0x80][each.scale.size]
+    put_numbers(edit bytes, [flags, each.glyph])
+    bytes.extend(if is_long { words([each.x, each.y]) } else { [u8.wrap(each.x), u8.wrap(each.y)] })
+    put_numbers(edit bytes, each.scale)
+  }
+
+  Entry { bytes, advance }
+}
