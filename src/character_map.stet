@@ -67,16 +67,30 @@ table is_unicode(platform: u16, encoding: u16) -> Bool {
   _ | _       => false
 }
 
-// Calls `visit` on each character that has a glyph, in rising order.
-pub inline fn CharacterMap.each_character(self, visit: fn(u32, u16)) {
-  for index in 0..Int(@range_count) {
-    Range { first, last } = @range(index)
-    for code_point in Int(first)..=min(Int(last), last_code_point) {
-      if @glyph(index, u32(code_point)) is some(glyph) and 0 < glyph < @glyph_count {
-        visit(u32(code_point), u16(glyph))
+pub data Character { code_point: u32, glyph: u16 }
+
+// The characters that have a glyph, in rising order. Those below `floor` have been taken.
+pub type Characters { map: CharacterMap, index: u32 = 0, pub readonly floor: Int = 0 }
+  where 0 <= floor <= last_code_point + 1
+
+pub fn CharacterMap.characters(self) -> Characters { Characters { map: self } }
+
+pub fn Characters.next(edit self) -> Character? {
+  claim if result is not none { @floor > old @floor }
+
+  while @index < @map.range_count {
+    Range { first, last } = @map.range(@index)
+    for code_point in max(Int(first), @floor)..=min(Int(last), last_code_point) {
+      if @map.glyph(@index, u32(code_point)) is some(glyph) and 0 < glyph < @map.glyph_count {
+        @floor = code_point + 1
+        return Character { code_point: u32(code_point), glyph: u16(glyph) }
       }
     }
+
+    @index += 1
   }
+
+  none
 }
 
 fn CharacterMap.range(self, index: Int) -> Range {

@@ -2,8 +2,8 @@ import ./truetype_builder { Encoding, Run, cmap, cmap_of, format_12, format_4, o
 
 // The font has glyphs 0 to 3.
 fn characters(bytes: [u8]) -> List<(Int, Int)> {
-  var found = List<(Int, Int)>()
-  CharacterMap.open(bytes, 4).each_character((code_point, glyph) => found.push((code_point, glyph)))
+  var found = List<(Int, Int)>(), rest = CharacterMap.open(bytes, 4).characters()
+  while rest.next() is some(next) { found.push((next.code_point, next.glyph)) }
   found
 }
 
