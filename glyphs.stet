@@ -3,12 +3,14 @@
 must not panic
 
 import ./src/assembly
+import ./src/conversion
 import ./src/damage
 import ./src/font { Font }
 import ./src/geometry { font_unit }
 import ./src/outline { Outline }
 import ./src/problem { Problem }
 import ./src/raster { Frame, Grid }
+import ./src/roster { Roster }
 import ./src/shading
 import ./src/snapping
 import ./src/sweep { Sweep }
@@ -134,6 +136,27 @@ export fn Renderer.draw(edit self, font: Font, request: Request, edit pixels: [u
   if area > pixels.size { fail :buffer_too_small }
   raster.fill(@outline, placed.grid, placed.frame, edit @sweep, edit pixels[..area])
   placed.metrics()
+}
+
+// Returns how many bytes a TrueType file takes in FORMAT.md's format.
+export fn converted_size(truetype: [u8]) -> Int fails Problem {
+  claim terminates
+  claim never allocates
+
+  conversion.Plan.of(Roster.of(truetype)).size
+}
+
+// Converts a TrueType file into the first bytes of `font`, for `Font.open`, and returns how many it
+// took. They don't depend on `truetype` afterward. The renderer is only working space.
+export fn Renderer.convert(edit self, truetype: [u8], edit font: [u8]) -> Int fails Problem {
+  claim terminates
+  claim never allocates
+
+  roster = Roster.of(truetype)
+  plan = conversion.Plan.of(roster)
+  if plan.size > font.size { fail :buffer_too_small }
+  conversion.write(roster, plan, edit @outline, edit @sweep, edit font[..plan.size])
+  plan.size
 }
 
 // A glyph's place on the grid. The advance is in 256ths of a pixel.

@@ -6,6 +6,7 @@ import ./outline { max_parts }
 import ./truetype { BadGlyph, TrueType, nearest }
 
 const long_offset = 0x0001
+
 // Without this, the offset is the numbers of two points to match.
 const is_offset = 0x0002
 const more_follow = 0x0020

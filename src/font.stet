@@ -4,8 +4,8 @@
 import crc
 import ./problem { Problem }
 
-const header_size = 30
-const entry_size = 10
+pub const header_size = 30
+pub const entry_size = 10
 
 // A record begins with its checksum and its code point.
 pub const record_prefix_size = 8
@@ -71,6 +71,21 @@ fn style_of(header: [u8]) -> Style {
     overshoot: header.load_be16(16),
     guides,
   }
+}
+
+pub fn store_header(glyph_count: u16, style: Style, edit header: [u8]) {
+  require header.size == header_size
+
+  header[..4].copy_from("EPF1")
+  header.store_be16(4, glyph_count)
+  header.store_be16(6, style.ascent)
+  header.store_be16(8, style.descent)
+  header.store_be16(10, style.line_gap)
+  header.store_be16(12, style.upright_stem)
+  header.store_be16(14, style.level_stem)
+  header.store_be16(16, style.overshoot)
+  for i in 0..4 { header.store_be16(18 + 2 * i, u16.wrap(style.guides[i])) }
+  header.store_be32(26, crc.crc32(0, header[..26]))
 }
 
 data Entry { code_point: u32, offset: u32, size: u16 }

@@ -9,7 +9,8 @@ pub type Problem =
   | no_such_glyph
   // The glyph's record, or a component's, is cut off or fails its checksum.
   | damaged_glyph
-  // A record has the right checksum, but its contents don't follow the format.
+  // A record has the right checksum, but its contents don't follow the format. That's also what
+  // becomes of a TrueType glyph that can't be converted.
   | malformed_glyph
   // A contour doesn't end where it began.
   | open_contour
@@ -17,11 +18,13 @@ pub type Problem =
   | contains_itself
   // The glyph reaches more than 4 ems from the pen, or enlarges a component 8 times or more.
   | out_of_bounds
-  // The glyph is over one of the limits in FORMAT.md.
+  // The glyph is over one of the limits in FORMAT.md, or a TrueType file would need over 65,535
+  // glyphs.
   | too_complex
   // The size isn't between `min_size` and `max_size`.
   | bad_size
-  // The bitmap doesn't fit in the caller's buffer. `measure` says how large it is.
+  // The bitmap or the converted font doesn't fit in the caller's buffer. `measure` and
+  // `converted_size` say how large they are.
   | buffer_too_small
   // The file is a kind of font that can't be converted, or has no Unicode map of format 4 or 12.
   | unsupported

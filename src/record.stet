@@ -3,7 +3,7 @@
 
 import crc
 import cursor { Cursor }
-import ./components { Component, components_of }
+import ./components { Component, components_of, is_composite }
 import ./font { record_prefix_size }
 import ./outline { max_curves }
 import ./points { Points, Vertex }
@@ -13,7 +13,7 @@ import ./truetype { BadGlyph, TrueType }
 const max_own_contours = 255
 
 // Any glyph that's within the limits fits in this.
-const max_record_size = record_prefix_size + 4 + 6 * max_own_contours + 9 * max_curves
+pub const max_record_size = record_prefix_size + 4 + 6 * max_own_contours + 9 * max_curves
 
 // A piece uses up at most two.
 const max_points = 2 * max_curves
@@ -33,6 +33,15 @@ pub fn Record.new() -> Record { Record {} }
 pub fn Record.convert(edit self, file: TrueType, glyph: u16) {
   @clear()
   @put_glyph(file, glyph) catch _ { @clear() }
+}
+
+// The same for a glyph that has a record already. This takes the old one as its component, unless
+// it has components of its own, which might be as many as the limit.
+pub fn Record.repeat(edit self, file: TrueType, glyph: u16) {
+  if is_composite(file, glyph) { return @convert(file, glyph) }
+
+  @clear()
+  @put_reference(file, glyph) catch _ { @clear() }
 }
 
 // Copies the record out, with its code point, its components' new numbers and its checksum.
@@ -56,7 +65,7 @@ fn Record.clear(edit self) {
 
 fn Record.put_glyph(edit self, file: TrueType, glyph: u16) {
   bytes = file.glyph_bytes(glyph) else fail BadGlyph {}
-  @put_word(u16.of(file.scaled(file.advance(glyph))) else fail BadGlyph {})
+  @put_advance(file, glyph)
 
   var rest = cursor.new(bytes), contour_count = 0
   if not bytes.is_empty() {
@@ -66,6 +75,16 @@ fn Record.put_glyph(edit self, file: TrueType, glyph: u16) {
 
   if contour_count > 0 { @put_contours(file, contour_count, edit rest) } else { @put_byte(0) }
   @put_components(components_of(file, glyph).items())
+}
+
+fn Record.put_reference(edit self, file: TrueType, glyph: u16) {
+  @put_advance(file, glyph)
+  @put_byte(0)
+  @put_components([Component { glyph }])
+}
+
+fn Record.put_advance(edit self, file: TrueType, glyph: u16) {
+  @put_word(u16.of(file.scaled(file.advance(glyph))) else fail BadGlyph {})
 }
 
 fn Record.put_components(edit self, components: [Component]) {

@@ -69,7 +69,9 @@ pub fn file_of(tables: Tables) -> List<u8> {
 // each, and `glyph` is then added to those.
 pub data Run { first: Int, last: Int, glyph: Int, listed: List<Int> = [] }
 
-pub fn one(code_point: Int, glyph: Int) -> Run { Run { first: code_point, last: code_point, glyph } }
+pub fn one(code_point: Int, glyph: Int) -> Run {
+  Run { first: code_point, last: code_point, glyph }
+}
 
 pub fn format_12(runs: [Run]) -> List<u8> {
   longs([12 << 16, 16 + 12 * runs.size, 0, runs.size])

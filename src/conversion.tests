@@ -1,0 +1,228 @@
+import arrays
+import /glyphs { Metrics, Renderer, Request, converted_size }
+import ./builder { Face, Glyph, box, font_of, oval }
+import ./truetype_builder {
+  Dot, Entry, File, Run, Use, cmap, composite, file_of, one, round, simple, square, words,
+}
+
+// Also checks that every byte of the size that was given is written, and none after it.
+fn convert(truetype: [u8]) -> List<u8> {
+  size = converted_size(truetype)
+  var renderer = Renderer.new(), exact = List.filled(size, u8(0))
+  var roomy = List.filled(size + 3, u8(255))
+  expect renderer.convert(truetype, edit exact) == size
+  expect renderer.convert(truetype, edit roomy) == size and roomy == exact + [255, 255, 255]
+  exact
+}
+
+// The glyphs are for the characters from A on.
+fn lettered(glyphs: List<Entry>) -> File {
+  File { glyphs, cmap: cmap([Run { first: 'A', last: 'A' + glyphs.size - 1, glyph: 1 }]) }
+}
+
+fn render(font: Font, character: u32, size: Int = 16, snap: Bool = true) -> (Metrics, List<u8>) {
+  request = Request { glyph: font.find(character) else panic("not found"), size: size * 64, snap }
+  var renderer = Renderer.new()
+  metrics = renderer.measure(font, request)
+  var pixels = List.filled(metrics.width * metrics.height, u8(0))
+  _ = renderer.draw(font, request, edit pixels)
+  (metrics, pixels)
+}
+
+// Compares a character with an outline in a font that has the same measures.
+fn draws_as(bytes: [u8], character: u32, glyph: Glyph) -> Bool {
+  font = Font.open(bytes)
+  Style { upright_stem, level_stem, overshoot, guides, .. } = font.style
+  face = Face { upright_stem, level_stem, overshoot, guides: arrays.map(guides, at => Int(at)) }
+  plain_bytes = font_of([glyph], face)
+  plain = Font.open(plain_bytes)
+  [16, 37, 128].all(size => [false, true].all(snap => {
+    render(font, character, size, snap) == render(plain, 'a', size, snap)
+  }))
+}
+
+fn block(left: Int, bottom: Int, right: Int, top: Int, advance: Int = 1200) -> Glyph {
+  Glyph { contours: [box(left, bottom, right, top)], advance }
+}
+
+fn spacing(file: File) -> (Int, Int, Int) {
+  bytes = convert(file.bytes())
+  style = Font.open(bytes).style
+  (style.ascent, style.descent, style.line_gap)
+}
+
+test "points and advances are scaled to 2,048 units to the em" {
+  has_long_offsets = each(false, true)
+  small = lettered([simple([square(100, 0, 190, 700)], 290)])
+  grown = convert(File { ..small, units_per_em: 1000, has_long_offsets }.bytes())
+  expect draws_as(grown, 'A', block(205, 0, 389, 1434, 594))
+
+  large = lettered([simple([square(-3, -1, 401, 2001)], 801)])
+  shrunk = convert(File { ..large, units_per_em: 4096, has_long_offsets }.bytes())
+  expect draws_as(shrunk, 'A', block(-2, -1, 201, 1001, 401))
+}
+
+test spacing {
+  File { cmap: cmap([]), units_per_em: 1000, spacing: [800, -200, -50] } => (1638, 410, 0)
+  File { cmap: cmap([]), spacing: [-1, 1, 7] }                           => (0, 0, 7)
+  File { cmap: cmap([]), units_per_em: 16, spacing: [511, -32768, 512] } => (65408, 65535, 65535)
+}
+
+test "an oval of control points is drawn, and a space takes the last advance" {
+  glyph = simple([round(101, 0, 1100, 1001), [Dot { x: 3000, y: 3000 }]])
+  bytes = convert(File { ..lettered([glyph, Entry { advance: 5 }]), unlisted_advances: 1 }.bytes())
+  curves = builder.Contour {
+    start: (601, 0),
+    pieces: [
+      :curve(101, 0, 101, 501),
+      :curve(101, 1001, 601, 1001),
+      :curve(1100, 1001, 1100, 501),
+      :curve(1100, 0, 601, 0),
+    ],
+  }
+
+  expect draws_as(bytes, 'A', Glyph { contours: [curves] })
+  (space, pixels) = render(Font.open(bytes), 'B')
+  expect pixels.is_empty() and space.advance == 9
+}
+
+test "components are placed, scaled and nested, and needn't have a character" {
+  glyphs: List<Entry> = [
+    simple([square(0, 0, 800, 200)]),
+    composite([Use { glyph: 1, x: 100, y: 1200, scale: [8192] }]),
+    composite([Use { glyph: 1, x: 900, scale: [-16384, 24576] }]),
+    composite([Use { glyph: 1, x: 500, scale: [0, 16384, -16384, 0] }]),
+    composite([Use { glyph: 4, x: 100, y: 100, scale: [8192] }]),
+  ]
+  bytes = convert(File { glyphs, cmap: cmap([Run { first: 'A', last: 'D', glyph: 2 }]) }.bytes())
+  expect draws_as(bytes, 'A', block(100, 1200, 500, 1300))
+  expect draws_as(bytes, 'B', block(100, 0, 900, 300))
+  expect draws_as(bytes, 'C', block(300, 0, 500, 800))
+  expect draws_as(bytes, 'D', block(250, 100, 350, 500))
+  expect Font.open(bytes).find(each(0, 0x11_0000, 0xFFFE_0004, 0xFFFF_0004, 0xFFFF_FFFF)) is none
+}
+
+fn three_glyphs(runs: [Run], format: Int = 12) -> List<u8> {
+  glyphs = List.filled_by(3, index => simple([square(0, 0, 200 + 100 * index, 900)]))
+  File { glyphs, cmap: cmap(runs, format) }.bytes()
+}
+
+test "characters that share a glyph draw alike, and those with none aren't found" {
+  runs = [one('A', 1), one('B', 0), one('C', 4), one(0x391, 1)]
+  bytes = convert(three_glyphs(runs, each(4, 12)))
+  expect draws_as(bytes, 'A', block(0, 0, 200, 900))
+    and draws_as(bytes, 0x391, block(0, 0, 200, 900))
+  expect Font.open(bytes).find(each('B', 'C', 'D')) is none
+}
+
+test "a range that runs to 0xFFFFFFFF only gives the glyphs that there are" {
+  bytes = convert(three_glyphs([Run { first: 0x1_0000, last: 0xFFFF_FFFF, glyph: 1 }]))
+  font = Font.open(bytes)
+  expect font.glyph_count == 3
+  expect [0x1_0000, 0x1_0001, 0x1_0002].all(character => font.find(u32(character)) is not none)
+}
+
+test "a glyph with the most components can be shared too" {
+  glyphs: List<Entry> = [
+    simple([square(0, 0, 99, 99)]),
+    composite(List.filled(63, Use { glyph: 1 })),
+  ]
+  bytes = convert(File { glyphs, cmap: cmap([one('A', 2), one('B', 2)]) }.bytes())
+  expect draws_as(bytes, each('A', 'B'), block(0, 0, 99, 99))
+}
+
+// The letters come in rising order, and each has a glyph of its own.
+fn style_of(letters: [(Int, Entry)]) -> (Int, Int, Int, [i16; 4]) {
+  runs = List.filled_by(letters.size, index => one(letters[index].0, index + 1))
+  bytes = convert(File { glyphs: letters.map(letter => letter.1), cmap: cmap(runs) }.bytes())
+  style = Font.open(bytes).style
+  (style.upright_stem, style.level_stem, style.overshoot, style.guides)
+}
+
+test "a font of four Cyrillic letters is measured, unless a Latin one comes first" {
+  pe = [square(200, 0, 390, 1063), square(900, 0, 1100, 1063), square(200, 943, 1100, 1063)]
+  cyrillic: List<(Int, Entry)> = [
+    (0x43E, simple([round(102, -28, 1130, 1092), round(915, 92, 317, 952)])),
+    (0x43F, simple(pe)),
+    (0x440, simple([square(200, -426, 390, 1063)])),
+    (0x445, simple([square(100, 0, 1100, 1063)])),
+  ]
+  expect style_of(cyrillic) == (190, 120, 28, [1063, 0, 0, -426])
+  expect style_of([(Int('l'), simple([square(200, 0, 384, 1556)]))] + cyrillic)
+    == (184, 120, 28, [1063, 0, 1556, -426])
+  expect style_of([(Int('l'), composite([Use { glyph: 1 }]))] + cyrillic) == style_of(cyrillic)
+}
+
+test "the capitals' guide comes from H, T or Н" {
+  letters = [0x48, 0x54, 0x41D].map(letter => (letter, simple([square(0, 0, 99, letter)])))
+  first = each(0..3)
+  expect style_of(letters[first..]).3[1] == letters[first].0
+}
+
+test "bad glyphs are found but refused, and the rest are drawn" {
+  stem = simple([square(200, 0, 384, 1493)])
+  glyphs: List<Entry> = [
+    stem,
+    composite([Use { glyph: 2 }]),
+    composite([Use { glyph: 1 }, Use { glyph: 2 }]),
+    composite([Use { glyph: 1, flags: 0 }]),
+    Entry { bytes: words([1, 0, 0, 0, 0, 65534, 0] + List.filled(255, 0x39FF) + [0x39FE]) },
+    stem,
+  ]
+  runs = [
+    Run { first: 'A', last: 'E', glyph: 2 },
+    one('I', 1),
+    Run { first: 'a', last: 'e', glyph: 2 },
+  ]
+  whole = File { glyphs, cmap: cmap(runs) }.bytes()
+  bytes = convert(whole[..whole.size - 4])
+  for character in "ABCDEabcde".bytes { expect render(Font.open(bytes), character) fails }
+  expect draws_as(bytes, 'I', block(200, 0, 384, 1493))
+}
+
+fn expect_refused(truetype: [u8], problem: Problem) {
+  var renderer = Renderer.new(), buffer = List.filled(500, u8(7))
+  expect converted_size(truetype) fails sizing and sizing == problem
+  expect renderer.convert(truetype, edit buffer) fails writing and writing == problem
+  expect buffer.all(byte => byte == 7)
+}
+
+test "a file that's refused leaves the buffer as it was" {
+  file = lettered([simple([square(0, 0, 99, 99)])])
+  good = file.bytes()
+  for signature in ["OTTO", "ttcf", "wOFF", "wOF2"] {
+    expect_refused(concat([signature, good[4..]]), :unsupported)
+  }
+
+  expect convert(concat(["true", good[4..]])) == convert(good)
+  expect_refused([], :not_a_font)
+  expect_refused(font_of([Glyph {}]), :not_a_font)
+
+  var tables = file.tables()
+  _ = tables.swap_remove("hmtx")
+  expect_refused(file_of(tables), :damaged_font)
+  expect_refused(File { ..file, units_per_em: 15 }.bytes(), :damaged_font)
+  expect_refused(good[..40], :damaged_font)
+  overlapping = [Run { first: 'A', last: 'C', glyph: 1 }, Run { first: 'C', last: 'D', glyph: 1 }]
+  for format in [4, 12] {
+    expect_refused(three_glyphs(overlapping, format), :damaged_font)
+  }
+}
+
+test "a buffer that's a byte short is refused, and left as it was" {
+  good = three_glyphs([one('A', 1)])
+  var renderer = Renderer.new(), buffer = List.filled(converted_size(good) - 1, u8(7))
+  expect renderer.convert(good, edit buffer) fails :buffer_too_small
+  expect buffer.all(byte => byte == 7)
+}
+
+test "a font may need 65,535 glyphs, and no more" {
+  // Glyph 1 is only used as a component, and glyph 258 isn't used.
+  glyphs = [Entry {}, composite([Use { glyph: 1 }])] + List.filled(256, Entry {})
+  runs = List.filled_by(255, i => Run { first: 256 * i, last: 256 * i + 255, glyph: 2 })
+  most = runs + [Run { first: 0x1_0000, last: 0x1_0000 + 253, glyph: 2 }]
+  bytes = convert(File { glyphs, cmap: cmap(most) }.bytes())
+  expect Font.open(bytes).glyph_count == 65535
+  expect render(Font.open(bytes), 0x1_0000) succeeds
+  expect_refused(File { glyphs, cmap: cmap(most + [one(0x2_0000, 2)]) }.bytes(), :too_complex)
+}
