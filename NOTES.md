@@ -59,7 +59,8 @@
 - The font is damaged if that map's ranges overlap, run backward or are out of order, or if it points outside its table. Format 4's closing range, for U+FFFF, may point anywhere.
 - Points, offsets, advances and line spacing are scaled to 2,048 units to the em, and matrices to 4,096ths. Each is rounded once, to the nearest, with halves away from zero. So is the point implied between two control points.
 - Hinting, kerning, side bearings and checksums are ignored. So is a component's request to lend its advance to the glyph.
-- A contour of one point is ignored, and counts toward no limit.
+- A contour of one point is ignored, and counts toward no limit in FORMAT.md.
+- Glyphs may share their bytes, though TrueType forbids it. But so that this can't freeze the reader, those with over 256 bytes of contour ends and flags are refused once 8 MB more of those have been read than `glyf` holds. That can't happen unless glyphs overlap.
 - A glyph is found, but refused when it's drawn, if it's cut off or malformed, breaks a limit in FORMAT.md, has a number too large for its field there, places a component by matching points or a scaled offset, or contains such a glyph. The problem is `malformed_glyph` for one that couldn't be converted at all.
 - Ascent, descent and line gap come from the horizontal header, with 0 for a wrong sign.
 - Each other measure comes from the first of its letters that can be drawn and has an outline, or else is 0. Tops, bottoms and middles count control points. A stem may be off by two units, and is 0 if its line meets no ink.

@@ -24,7 +24,7 @@ pub data Component { glyph: u16 = 0, x: i32 = 0, y: i32 = 0, matrix: [i16; 4] = 
 
 pub type Components = Bounded<Component, max_components>
 
-pub fn is_composite(file: TrueType, glyph: u16) -> Bool {
+fn is_composite(file: TrueType, glyph: u16) -> Bool {
   // Its count of contours is negative.
   file.glyph_bytes(glyph) is some(bytes) and bytes.first() is some(high) and high >= 0x80
 }

@@ -8,7 +8,7 @@ import ./glyph_set { Ranks }
 import ./measures
 import ./outline { Outline }
 import ./problem { Problem }
-import ./record { Record }
+import ./record { Allowance, Record }
 import ./roster { Roster, Slots }
 import ./sweep { Sweep }
 import ./truetype { TrueType }
@@ -43,16 +43,21 @@ fn count_glyphs(roster: Roster) -> u16 fails Problem {
 fn records_start(glyph_count: u16) -> Int { header_size + entry_size * Int(glyph_count) }
 
 // Makes the records one at a time, in the directory's order.
-type Records { slots: Slots, latest: Record }
+type Records { slots: Slots, allowance: Allowance, latest: Record }
 
 fn Records.new(roster: Roster) -> Records {
-  Records { slots: roster.slots(), latest: Record.new() }
+  Records { slots: roster.slots(), allowance: Allowance.of(roster.file), latest: Record.new() }
 }
 
 // Makes the next record, and returns its character if it has one.
 fn Records.advance(edit self, file: TrueType) -> u32? {
   slot = try @slots.next()
-  if slot.is_repeat { @latest.repeat(file, slot.glyph) } else { @latest.convert(file, slot.glyph) }
+  if slot.is_repeat {
+    @latest.repeat(file, slot.glyph)
+  } else {
+    @latest.convert(file, slot.glyph, edit @allowance)
+  }
+
   slot.code_point
 }
 

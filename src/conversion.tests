@@ -2,7 +2,7 @@ import arrays
 import /glyphs { Metrics, Renderer, Request, converted_size }
 import ./builder { Face, Glyph, box, font_of, oval }
 import ./truetype_builder {
-  Dot, Entry, File, Run, Use, cmap, composite, file_of, one, round, simple, square, words,
+  Dot, Entry, File, Run, Use, cmap, composite, file_of, longs, one, round, simple, square, words,
 }
 
 // Also checks that every byte of the size that was given is written, and none after it.
@@ -178,6 +178,15 @@ test "bad glyphs are found but refused, and the rest are drawn" {
   bytes = convert(whole[..whole.size - 4])
   for character in "ABCDEabcde".bytes { expect render(Font.open(bytes), character) fails }
   expect draws_as(bytes, 'I', block(200, 0, 384, 1493))
+}
+
+test "a few glyphs may share an outline, even one with thousands of one-point contours" {
+  dotted = simple([square(0, 0, 99, 99)] + List.filled(5000, List.filled(1, Dot { x: 7, y: 7 })))
+  file = File { ..lettered([dotted] + List.filled(6, Entry {})), has_long_offsets: true }
+  var tables = file.tables()
+  end = tables["glyf"].size
+  tables["loca"] = longs([0, 0, end, 0, end, 0, end, 0, end])
+  expect draws_as(convert(file_of(tables)), each('A', 'G'), block(0, 0, 99, 99))
 }
 
 fn expect_refused(truetype: [u8], problem: Problem) {

@@ -3,7 +3,7 @@
 
 import crc
 import cursor { Cursor }
-import ./components { Component, components_of, is_composite }
+import ./components { Component, components_of }
 import ./font { record_prefix_size }
 import ./outline { max_curves }
 import ./points { Points, Vertex }
@@ -29,19 +29,35 @@ pub type Record {
 
 pub fn Record.new() -> Record { Record {} }
 
+// Glyphs mustn't share bytes, but nothing in the file stops them. So a small file could have its
+// most intricate outline read 65,000 times. This limits how many bytes of intricate glyphs are
+// read. It can't run out unless they overlap many times over, and other glyphs never need it.
+pub type Allowance { bytes: Int } where bytes >= 0
+
+const ordinary_bytes = 256
+const spare_bytes = 1 << 23
+
+pub fn Allowance.of(file: TrueType) -> Allowance {
+  Allowance { bytes: file.glyf.size + spare_bytes }
+}
+
+fn Allowance.spend(edit self, bytes: Int) {
+  if bytes <= ordinary_bytes { return }
+  if bytes > @bytes { fail BadGlyph {} }
+  @bytes -= bytes
+}
+
 // Replaces the body with a glyph's. A bad glyph gets an empty one, which can't be drawn.
-pub fn Record.convert(edit self, file: TrueType, glyph: u16) {
+pub fn Record.convert(edit self, file: TrueType, glyph: u16, edit allowance: Allowance) {
   @clear()
-  @put_glyph(file, glyph) catch _ { @clear() }
+  @put_glyph(file, glyph, edit allowance) catch _ { @clear() }
 }
 
 // The same for a glyph that has a record already. This takes the old one as its component, unless
 // it has components of its own, which might be as many as the limit.
 pub fn Record.repeat(edit self, file: TrueType, glyph: u16) {
-  if is_composite(file, glyph) { return @convert(file, glyph) }
-
   @clear()
-  @put_reference(file, glyph) catch _ { @clear() }
+  @put_repeat(file, glyph) catch _ { @clear() }
 }
 
 // Copies the record out, with its code point, its components' new numbers and its checksum.
@@ -63,7 +79,7 @@ fn Record.clear(edit self) {
   @size = record_prefix_size
 }
 
-fn Record.put_glyph(edit self, file: TrueType, glyph: u16) {
+fn Record.put_glyph(edit self, file: TrueType, glyph: u16, edit allowance: Allowance) {
   bytes = file.glyph_bytes(glyph) else fail BadGlyph {}
   @put_advance(file, glyph)
 
@@ -73,14 +89,24 @@ fn Record.put_glyph(edit self, file: TrueType, glyph: u16) {
     _ = rest.bytes(8)  // Its box, which the points settle anyway.
   }
 
-  if contour_count > 0 { @put_contours(file, contour_count, edit rest) } else { @put_byte(0) }
+  if contour_count > 0 {
+    @put_contours(file, contour_count, edit rest, edit allowance)
+  } else {
+    @put_byte(0)
+  }
+
   @put_components(components_of(file, glyph).items())
 }
 
-fn Record.put_reference(edit self, file: TrueType, glyph: u16) {
+fn Record.put_repeat(edit self, file: TrueType, glyph: u16) {
   @put_advance(file, glyph)
   @put_byte(0)
-  @put_components([Component { glyph }])
+  components = components_of(file, glyph)
+  if components.size > 0 {
+    @put_components(components.items())
+  } else {
+    @put_components([Component { glyph }])
+  }
 }
 
 fn Record.put_advance(edit self, file: TrueType, glyph: u16) {
@@ -100,11 +126,22 @@ fn Record.put_components(edit self, components: [Component]) {
   @component_count = u8(components.size)
 }
 
-fn Record.put_contours(edit self, file: TrueType, count: Int, edit rest: Cursor) {
+fn Record.put_contours(
+  edit self,
+  file: TrueType,
+  count: Int,
+  edit rest: Cursor,
+  edit allowance: Allowance,
+) {
   require 0 < count <= 32767
 
-  // These are checked before the points are, since a few bytes can stand for thousands of those.
   ends = rest.bytes(2 * count)
+  point_count = Int(ends.load_be16(2 * count - 2)) + 1
+
+  // The ends, and the flags at most.
+  allowance.spend(ends.size + min(point_count, rest.remaining()))
+
+  // These are checked before the points are, since a few bytes can stand for thousands of those.
   var kept_contours = 0, kept_points = 0
   for index in 0..count {
     size = contour_size(ends, index)
@@ -116,7 +153,7 @@ fn Record.put_contours(edit self, file: TrueType, count: Int, edit rest: Cursor)
   }
 
   _ = rest.bytes(Int(rest.be16()))  // Hinting.
-  var points = Points.new(rest.rest, Int(ends.load_be16(2 * count - 2)) + 1)
+  var points = Points.new(rest.rest, point_count)
   @put_byte(u8(kept_contours))
   for index in 0..count {
     size = contour_size(ends, index)

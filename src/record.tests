@@ -4,8 +4,9 @@ import ./truetype_builder { Dot, Entry, File, Use, composite, round, simple, squ
 // The glyph is number 1 of 2, and each number gains 10 in the new font.
 fn body(glyph: Entry, units_per_em: Int = 2048) -> List<u8> {
   bytes = File { glyphs: [glyph], units_per_em }.bytes()
-  var record = Record.new()
-  record.convert(TrueType.open(bytes), 1)
+  file = TrueType.open(bytes)
+  var record = Record.new(), allowance = Allowance.of(file)
+  record.convert(file, 1, edit allowance)
   var sealed = List.filled(record.size, u8(0))
   record.seal('a', number => number + 10, edit sealed)
   copy sealed[8..]
@@ -145,4 +146,16 @@ test "a component that's missing, cut off or too far away for its field is bad" 
 test "a glyph may have 63 components, and no more" {
   expect not is_bad(composite(List.filled(63, Use { glyph: 0 })))
   expect is_bad(composite(List.filled(64, Use { glyph: 0 })))
+}
+
+test "only intricate glyphs need the allowance, and no more of it than they have bytes" {
+  zigzag = simple([List.filled_by(300, i => Dot { x: 0, y: i % 2 })])
+  bytes = File { glyphs: [zigzag, simple([square(0, 0, 9, 9)])] }.bytes()
+  file = TrueType.open(bytes)
+  var record = Record.new(), allowance = Allowance { bytes: 2 * 302 }
+  expect 302 <= zigzag.bytes.size
+  for (glyph, is_kept) in [(1, true), (2, true), (1, true), (1, false), (2, true)] {
+    record.convert(file, u16(glyph), edit allowance)
+    expect (record.size > 8) == is_kept
+  }
 }

@@ -18,7 +18,7 @@ pub type TrueType {
   loca: [u8],
   has_long_offsets: Bool,
   // As much of it as the file has.
-  glyf: [u8],
+  pub readonly glyf: [u8],
 } where hmtx.size >= 4, loca.size >= (Int(glyph_count) + 1) * if has_long_offsets { 4 } else { 2 }
 
 pub fn TrueType.open(bytes: [u8]) -> TrueType fails Problem {
