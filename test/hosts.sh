@@ -5,6 +5,11 @@ set -eu
 out=tmp/hosts
 stet build --lib c glyphs.stet --freestanding -o $out
 
+# Converting may take no more stack than drawing does.
+stack() { sed -n "s|^// $1 .*frames take about \([0-9]*\) bytes.*|\1|p" $out/glyphs.h; }
+test "$(stack converted_size)" -le "$(stack Renderer.draw)"
+test "$(stack Renderer.convert)" -le "$(stack Renderer.draw)"
+
 compile() {
   program=$1
   shift
