@@ -1,5 +1,5 @@
 // A pretend reader. It lays out pages in the sample font and in corrupted copies of it, and saves
-// them in the current folder.
+// them in the current folder. Given a TrueType file, it sets one page in that instead.
 #include <assert.h>
 #include <stdio.h>
 #include <stdlib.h>
@@ -148,8 +148,56 @@ static glyphs_MutableBytes headless_font(void) {
   return font;
 }
 
-int main(void) {
+static glyphs_MutableBytes read_file(const char *name) {
+  FILE *file = fopen(name, "rb");
+  glyphs_MutableBytes bytes = {0};
+  for (size_t capacity = 4096; file && !feof(file) && !ferror(file); capacity *= 2) {
+    if (!(bytes.data = realloc(bytes.data, capacity))) break;
+    bytes.size += fread(bytes.data + bytes.size, 1, capacity - bytes.size, file);
+  }
+  if (!bytes.data || ferror(file)) {
+    perror(name);
+    exit(1);
+  }
+  fclose(file);
+  return bytes;
+}
+
+// Returns a TrueType file in the library's format, in memory that the caller frees.
+static glyphs_MutableBytes converted_font(const char *name) {
+  glyphs_MutableBytes file = read_file(name);
+  glyphs_Bytes truetype = {file.data, file.size};
+  glyphs_IntOrProblem size = glyphs_converted_size(truetype);
+  if (size.kind != glyphs_IntOrProblem_ok) {
+    fprintf(stderr, "%s: %s\n", name,
+            size.failed == glyphs_Problem_not_a_font    ? "not a TrueType font"
+            : size.failed == glyphs_Problem_unsupported ? "an unsupported kind of font"
+            : size.failed == glyphs_Problem_too_complex ? "too many glyphs"
+                                                        : "a damaged font");
+    exit(1);
+  }
+
+  glyphs_MutableBytes font = {malloc(size.ok), size.ok};
+  if (!font.data || glyphs_Renderer_convert(&renderer, truetype, font).kind != glyphs_IntOrProblem_ok) {
+    fprintf(stderr, "%s: no room for the converted font\n", name);
+    exit(1);
+  }
+  free(file.data);
+  return font;
+}
+
+int main(int argc, char **argv) {
+  if (argc > 2) {
+    fputs("usage: reader [FONT.ttf]\n", stderr);
+    return 2;
+  }
+
   glyphs_Renderer_new(&renderer);
+  if (argc == 2) {
+    save_story("truetype.png", converted_font(argv[1]));
+    return 0;
+  }
+
   save_story("page.png", sample_font());
   save_close_up("close-up.png", sample_font());
   save_story("damaged.png", damaged_font());

@@ -35,3 +35,9 @@ hostile.png: 5 of 72 glyphs are bad
 headless.png: not saved, since the font was refused
 END
 test "$(echo ./*.png)" = "./close-up.png ./damaged.png ./hostile.png ./page.png"
+
+./corrupted_truetype --print > made-up.ttf
+test "$(./reader made-up.ttf)" = "truetype.png: 0 of 52 glyphs are bad"
+test -s truetype.png
+test "$(./reader page.png 2>&1 || echo "exit $?")" = "page.png: not a TrueType font
+exit 1"

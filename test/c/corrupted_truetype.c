@@ -96,9 +96,13 @@ static void corrupt_one_glyph(glyphs_MutableBytes original, uint8_t *copy) {
   }
 }
 
-int main(void) {
-  glyphs_Renderer_new(&renderer);
+// With an argument, this only prints the file, for the demo to read.
+int main(int argc, char **argv) {
+  (void)argv;
   glyphs_MutableBytes original = made_up_file();
+  if (argc > 1) return fwrite(original.data, 1, original.size, stdout) != original.size;
+
+  glyphs_Renderer_new(&renderer);
   uint8_t *copy = malloc(original.size);
   corrupt_anything(original, copy);
   corrupt_one_glyph(original, copy);
