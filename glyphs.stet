@@ -152,6 +152,22 @@ export fn Renderer.convert(edit self, truetype: [u8], edit font: [u8]) -> Int fa
   claim terminates
   claim never allocates
 
+  // It refuses just what `converted_size` does, and a buffer that's smaller than that says.
+  claim if converted_size(truetype) fails problem { fails problem }
+  claim if converted_size(truetype) returns size {
+    if size > font.size { fails :buffer_too_small } else { succeeds and result == size }
+  }
+
+  // A refusal leaves no mark.
+  claim if fails { font == old font }
+
+  // Otherwise the font can be opened, and the rest of the buffer is left alone.
+  claim if succeeds {
+    0 <= result <= font.size
+      and font[result..] == (old font)[result..]
+      and Font.open(font[..result]) succeeds
+  }
+
   roster = Roster.of(truetype)
   plan = conversion.Plan.of(roster)
   if plan.size > font.size { fail :buffer_too_small }

@@ -8,7 +8,7 @@ import ./glyph_set { Ranks }
 import ./measures
 import ./outline { Outline }
 import ./problem { Problem }
-import ./record { Allowance, Record }
+import ./record { Allowance, Record, max_record_size }
 import ./roster { Roster, Slots }
 import ./sweep { Sweep }
 import ./truetype { TrueType }
@@ -20,10 +20,20 @@ const no_glyph = 65535
 
 pub data Plan { glyph_count: u16, size: Int }
 
+// Says that a plan has room for the header, the directory and the records, and for nothing else.
+pub spec fn Plan.is_exact(self, roster: Roster) -> Bool {
+  @size == 30 + 10 * Int(@glyph_count) + records_size(roster, @glyph_count)
+}
+
 pub fn Plan.of(roster: Roster) -> Plan fails Problem {
+  claim if succeeds { result.is_exact(roster) }
+
   glyph_count = count_glyphs(roster)
   var records = Records.new(roster), size = records_start(glyph_count)
-  for _ in 0..Int(glyph_count) {
+  for number in 0..Int(glyph_count) {
+    invariant identical(records, made(roster, number))
+    invariant size == records_start(glyph_count) + records_size(roster, number)
+
     _ = records.advance(roster.file)
     size += records.latest.size
   }
@@ -61,8 +71,45 @@ fn Records.advance(edit self, file: TrueType) -> u32? {
   slot.code_point
 }
 
+// The same on a copy, for claims.
+fn Records.advanced(self, file: TrueType) -> Records {
+  claim terminates
+  claim never panics
+
+  var next = copy self
+  _ = next.advance(file)
+  next
+}
+
+// Where things stand once some records have been made. Both passes go through just these states.
+spec fn made(roster: Roster, count: Int) -> Records {
+  decreases count
+
+  if count <= 0 { Records.new(roster) } else { made(roster, count - 1).advanced(roster.file) }
+}
+
+spec fn records_size(roster: Roster, count: Int) -> Int {
+  decreases count
+  claim 0 <= result <= max_record_size * max(count, 0)
+
+  if count <= 0 {
+    0
+  } else {
+    records_size(roster, count - 1) + made(roster, count).latest.size
+  }
+}
+
+proof fn records_grow(roster: Roster, fewer: Int, count: Int) {
+  require fewer <= count
+  decreases count - fewer
+  claim records_size(roster, fewer) <= records_size(roster, count)
+
+  if fewer < count { records_grow(roster, fewer, count - 1) }
+}
+
 pub fn write(roster: Roster, plan: Plan, edit outline: Outline, edit sweep: Sweep, edit out: [u8]) {
-  require out.size == plan.size
+  proved require plan.is_exact(roster) and out.size == plan.size
+  claim Font.open(out) succeeds
 
   // Records need a table of their components' new numbers, which is too large for the stack. So
   // it's kept in the directory's code points, which are written last.
@@ -109,9 +156,13 @@ fn write_records(
   edit out: [u8],
 ) {
   require directory.size == entry_size * Int(glyph_count)
+  proved require out.size == records_size(roster, glyph_count)
 
   var records = Records.new(roster), at = 0
   for number in 0..Int(glyph_count) {
+    invariant identical(records, made(roster, number)) and at == records_size(roster, number)
+
+    proof records_grow(roster, number + 1, glyph_count)
     code_point = records.advance(roster.file) else u32(unlisted_record + number)
     size = records.latest.size
     records.latest.seal(

@@ -75,6 +75,8 @@ fn style_of(header: [u8]) -> Style {
 
 pub fn store_header(glyph_count: u16, style: Style, edit header: [u8]) {
   require header.size == header_size
+  claim header[..4] == "EPF1".bytes and header.load_be16(4) == glyph_count
+  claim crc.crc32(0, header[..26]) == header.load_be32(26)
 
   header[..4].copy_from("EPF1")
   header.store_be16(4, glyph_count)
