@@ -131,6 +131,63 @@ test "a glyph with the most components can be shared too" {
   expect draws_as(bytes, each('A', 'B'), block(0, 0, 99, 99))
 }
 
+// A font has glyphs 0 to 5, so a sixth is missing.
+type Number = Int where 0 <= it <= 6
+type Placings = List<(Number, i8, Bool)> where 1 <= it.size <= 2
+type Design = stem(u8) | ring(u8) | parts(Placings)
+
+// Returns a design as TrueType has it, and as today's format does.
+fn both_ways(design: Design, advance: Int) -> (Entry, Glyph) {
+  match design {
+    :stem(x) => (simple([square(x, 0, 400, 1400)], advance), block(x, 0, 400, 1400, advance))
+    :ring(y) => (
+      simple([round(0, 0, 1000, 1100), round(800, 2 * Int(y), 200, 900)], advance),
+      Glyph { contours: [oval(0, 0, 1000, 1100), oval(800, 2 * Int(y), 200, 900)], advance },
+    )
+    :parts(placings) => (
+      composite(
+        placings.map(((glyph, at, is_small)) => Use {
+          glyph,
+          y: 12 * Int(at),
+          scale: if is_small { [4096] } else { [] },
+        }),
+        advance,
+      ),
+      Glyph {
+        components: placings.map(((glyph, at, is_small)) => builder.Component {
+          glyph,
+          y: 12 * Int(at),
+          matrix: if is_small { [1024, 0, 0, 1024] } else { [4096, 0, 0, 4096] },
+        }),
+        advance,
+      },
+    )
+  }
+}
+
+test "each character draws as its own glyph, however they're shared and nested" (
+  designs: [Design; 5],
+  numbers: [Number; 6],
+) {
+  pairs = List.filled_by(5, index => both_ways(designs[index], 900 + 100 * index))
+  runs = List.filled_by(6, index => one('A' + index, numbers[index]))
+  bytes = convert(File { glyphs: pairs.map(pair => pair.0), cmap: cmap(runs) }.bytes())
+  no_measures = Face { upright_stem: 0, level_stem: 0, overshoot: 0, guides: [0; 4] }
+  plain_bytes = font_of([Glyph {}] + pairs.map(pair => pair.1), no_measures)
+  (font, plain) = (Font.open(bytes), Font.open(plain_bytes))
+  for index, number in numbers {
+    character = u32('A' + index)
+    expect (font.find(character) is none) == (number is 0 | 6)
+    if number is 0 | 6 { continue }
+    expected = render(plain, u32('a' + number)) catch _ {
+      expect render(font, character) fails
+      continue
+    }
+
+    expect render(font, character) == expected
+  }
+}
+
 // The letters come in rising order, and each has a glyph of its own.
 fn style_of(letters: [(Int, Entry)]) -> (Int, Int, Int, [i16; 4]) {
   runs = List.filled_by(letters.size, index => one(letters[index].0, index + 1))
