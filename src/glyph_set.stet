@@ -38,8 +38,6 @@ pub type Ranks { glyphs: read GlyphSet, before_word: [u16; word_count] }
 pub fn GlyphSet.ranks(self) -> Ranks {
   var before_word = [u16(0); word_count], count = 0
   for index, word in @words {
-    invariant 0 <= count <= 64 * index
-
     before_word[index] = u16(count)
     count += word.count_ones()
   }

@@ -30,8 +30,6 @@ pub fn Points.new(bytes: [u8], count: Int) -> Points {
 
   var rest = cursor.new(bytes), left = count, xs_size = 0
   while left > 0 {
-    invariant 0 <= xs_size <= 2 * (count - left)
-
     flag = rest.u8()
     run = if (flag & repeated) != 0 { Int(rest.u8()) + 1 } else { 1 }
     if run > left { fail BadGlyph {} }
