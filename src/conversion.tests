@@ -1,4 +1,3 @@
-import arrays
 import /glyphs { Metrics, Renderer, Request, converted_size }
 import ./builder { Face, Glyph, box, font_of, oval }
 import ./truetype_builder {
@@ -33,7 +32,8 @@ fn render(font: Font, character: u32, size: Int = 16, snap: Bool = true) -> (Met
 fn draws_as(bytes: [u8], character: u32, glyph: Glyph) -> Bool {
   font = Font.open(bytes)
   Style { upright_stem, level_stem, overshoot, guides, .. } = font.style
-  face = Face { upright_stem, level_stem, overshoot, guides: arrays.map(guides, at => Int(at)) }
+  [a, b, c, d] = guides
+  face = Face { upright_stem, level_stem, overshoot, guides: [a, b, c, d] }
   plain_bytes = font_of([glyph], face)
   plain = Font.open(plain_bytes)
   [16, 37, 128].all(size => [false, true].all(snap => {
