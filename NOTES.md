@@ -1,9 +1,7 @@
 # Notes
 
 ## Open questions
-- **Should a TrueType glyph with exactly 256 contours of its own be drawn?** The limit is 256 with components, but one record only holds 255, and splitting it would fill a hole. Here it's refused.
-- **What if line spacing comes to 32 ems or more?** The format can't hold that, and the ticket doesn't call it damage. Here the font converts, with 65,535 units for that measure.
-- **Is a file with no `cmap` table at all damaged, or unsupported?** Both rules fit. Here it's damaged, and unsupported is for a table that only has other kinds of map.
+None.
 
 ## Rules that must always hold
 1. No font or TrueType file can crash my reader.
@@ -15,6 +13,8 @@
 7. Snapping never loses a piece of an accent, or makes twin dots lopsided. An open hole wins over equal dots.
 8. A bowl that's only a little thicker than the font's stems comes out as thick as they do, and matching strokes stay equal.
 9. A converted glyph has the TrueType glyph's own shape and advance, apart from rounding.
+10. Snapping never takes a glyph past its line's ascent or descent, if it keeps within that without snapping.
+11. A glyph that snapping leaves within those limits isn't changed for their sake.
 
 ## Other rules
 - An open hole wins over equal stems. Matching stems first give up whole pixels together, and stay equal. If even that would close a gap, the glyph keeps its designed shape on that axis.
@@ -43,15 +43,21 @@
 - An accent that snapping would join to its letter moves a pixel away. If it reaches over the letter's end, only the part beyond moves. If no move will do, the glyph skips snapping across, or else up and down, or else both ways. A glyph whose accents aren't joined isn't changed by this.
 - A glyph that skips snapping keeps its designed shape, even off the guides.
 - Three evenly spaced vertical stems, as in an m, stay evenly spaced where they fit.
-- Letters share their rows at the font's guides, unless they have to skip snapping up and down. An overshoot of under half a pixel is dropped, and heights round up from a quarter of a pixel.
+- Letters share their rows at the font's guides, unless they have to skip snapping up and down, or are made shorter to fit their line. An overshoot of under half a pixel is dropped, and heights round up from a quarter of a pixel.
 - A glyph with more than 32 strokes, 32 square ends, 32 accents that bend or 256 gaps on an axis isn't snapped on that axis. Strokes whose sides are within a hundredth of an em count as one for this.
 - Snapping doesn't change a glyph's advance. There's no kerning.
 - Curves are drawn to within a 32nd of a pixel, as long as that takes at most 2,048 straight steps for the whole glyph. Past that, they're all drawn more coarsely.
 - Grays are linear in the area covered. Any correction for the screen is the caller's.
 
+### Keeping within the line
+- The limits are the ascent and the descent that `line_metrics` gives, without the line gap. They apply to the whole bitmap, even its blank rows. A side where the unsnapped bitmap sticks out has no limit, and an empty bitmap sticks out on neither.
+- Ink is brought in, and never cropped. An accent that's wholly above or below its letter moves in by as few whole rows as it takes, and keeps its columns, unless that would break another rule, as by closing the gap to its letter.
+- Otherwise the glyph is made shorter by those rows, as near to that end as it can be. So an accent gives up height before its letter does. Level strokes keep their thickness, and what's snapped to the baseline stays there.
+- If that won't do either, the glyph skips snapping up and down, or else both ways.
+
 ### Converting TrueType
 - A refusal leaves the buffer untouched. Neither call uses the heap, or more stack than drawing does.
-- A file that begins OTTO, ttcf, wOFF or wOF2, or has no Unicode map of format 4 or 12, is unsupported. Anything else that doesn't begin with 00 01 00 00 or "true" is not a font.
+- A file that begins OTTO, ttcf, wOFF or wOF2, or whose `cmap` has no Unicode map of format 4 or 12, is unsupported. Anything else that doesn't begin with 00 01 00 00 or "true" is not a font.
 - A font is damaged if it doesn't have 16 to 16,384 units to the em, or if `head`, `hhea`, `maxp`, `hmtx`, `loca`, `cmap` or `glyf` is missing or cut off. But a cut in `glyf` only costs the glyphs that lose bytes, even of padding. A font that lists no advances, or has an unknown kind of glyph offsets, is damaged too.
 - The result has a glyph for each character, and one for each component that they use which has no character. With over 65,535, the font is too complex. Glyphs don't keep their TrueType numbers.
 - A Unicode map is one for platform 0, or for platform 3 with encoding 1 or 10. The first of format 12 is used, or else the first of format 4.
@@ -61,8 +67,8 @@
 - Hinting, kerning, side bearings and checksums are ignored. So is a component's request to lend its advance to the glyph.
 - A contour of one point is ignored, and counts toward no limit in FORMAT.md.
 - Glyphs may share their bytes, though TrueType forbids it. But so that this can't freeze the reader, those with over 256 bytes of contour ends and flags are refused once 8 MB more of those have been read than `glyf` holds. That can't happen unless glyphs overlap.
-- A glyph is found, but refused when it's drawn, if it's cut off or malformed, breaks a limit in FORMAT.md, has a number too large for its field there, places a component by matching points or a scaled offset, or contains such a glyph. The problem is `malformed_glyph` for one that couldn't be converted at all.
-- Ascent, descent and line gap come from the horizontal header, with 0 for a wrong sign.
+- A glyph is found, but refused when it's drawn, if it's cut off or malformed, breaks a limit in FORMAT.md, has over 255 contours of its own, has a number too large for its field there, places a component by matching points or a scaled offset, or contains such a glyph. The problem is `malformed_glyph` for one that couldn't be converted at all.
+- Ascent, descent and line gap come from the horizontal header, with 0 for a wrong sign, and 65,535 units for one that comes to 32 ems or more.
 - Each other measure comes from the first of its letters that can be drawn and has an outline, or else is 0. Tops, bottoms and middles count control points. A stem may be off by two units, and is 0 if its line meets no ink.
 
 | Measure | Letters (Cyrillic last) | Value |
