@@ -13,6 +13,7 @@ import ./src/raster { Frame, Grid }
 import ./src/roster { Roster }
 import ./src/shading
 import ./src/snapping
+import ./src/strip { Strip }
 import ./src/sweep { Sweep }
 import ./src/warp { FontSize, nearest_pixel, pixel, scaled }
 
@@ -52,8 +53,7 @@ export fn line_metrics(font: Font, size: Int) -> LineMetrics fails Problem {
   claim never allocates
 
   checked = font_size(size)
-  ascent = scaled_units(font.style.ascent, checked).ceil_div(pixel)
-  descent = scaled_units(font.style.descent, checked).ceil_div(pixel)
+  Strip { ascent, descent } = Strip.of(font.style, checked)
   gap = nearest_pixel(scaled_units(font.style.line_gap, checked))
   LineMetrics { ascent, descent, height: ascent + descent + gap }
 }

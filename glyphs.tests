@@ -1490,3 +1490,58 @@ test "the accent of an Έ looks the same as the glyph's own contour, or as a com
       == serif.draw(letter + accent, size)
   }
 }
+
+const sans = Face {
+  ascent: 1901,
+  descent: 483,
+  line_gap: 0,
+  upright_stem: 184,
+  level_stem: 156,
+  overshoot: 29,
+  guides: [1120, 1493, 1556, -426],
+}
+
+// Returns the same face, with lines so tall that no glyph can leave them.
+fn Face.roomy(self) -> Face { Face { ..self, ascent: 65535, descent: 65535 } }
+
+fn Face.line(self, size: Int) -> LineMetrics {
+  bytes = font_of([], self)
+  line_metrics(Font.open(bytes), size)
+}
+
+fn Bitmap.bottom(self) -> Int { @metrics.top - @metrics.height }
+
+fn capital_i() -> Contour { box(200, 0, 384, 1493) }
+
+fn high_acute() -> Contour {
+  polygon([(200, 1700), (350, 1700), (600, 1901), (400, 1901)])
+}
+
+fn capital_o() -> List<Contour> { [oval(100, -29, 1100, 1521), oval(916, 127, 284, 1365)] }
+
+test "an Í that just reaches the ascent is left alone" {
+  (size, ascent) = each((27 * 64, 26), (29 * 64, 27))
+  bitmap = sans.draw([capital_i(), high_acute()], size)
+  expect sans.line(size).ascent == ascent and bitmap.metrics.top == ascent
+  expect bitmap == sans.roomy().draw([capital_i(), high_acute()], size)
+}
+
+test "an Í that sticks out without snapping is left alone" {
+  face = each(Face { ..sans, ascent: 1800 }, Face { ..sans, ascent: 0, descent: 0 })
+  bitmap = face.draw([capital_i(), high_acute()], 28 * 64)
+  expect face.line(28 * 64).ascent == if face.ascent == 0 { 0 } else { 25 }
+  expect face.draw([capital_i(), high_acute()], 28 * 64, false).metrics.top == 26
+  expect bitmap.metrics.top == 27
+  expect bitmap == sans.roomy().draw([capital_i(), high_acute()], 28 * 64)
+}
+
+test "an O is kept out of the line gap, and is still a whole ring" {
+  (face, size) = (Face { ..sans, ascent: 1521, line_gap: 400 }, 43 * 64)
+  expect face.line(size) == LineMetrics { ascent: 32, descent: 11, height: 51 }
+  expect face.roomy().draw(capital_o(), size).metrics.top == 33
+
+  bitmap = face.draw(capital_o(), size)
+  walls = stroke_inks(bitmap.rows().map(row => row[12 - bitmap.metrics.left]))
+  expect bitmap.metrics.top == 32 and bitmap.dark_pieces() == 1 and bitmap.lightest_enclosed() == 0
+  expect walls.map(ink => (ink + 127) / 255) == [3, 3]
+}

@@ -7,6 +7,9 @@ pub fn put_numbers(edit out: List<u8>, numbers: [Int]) {
 }
 
 pub data Face {
+  ascent: Int = 1900,
+  descent: Int = 500,
+  line_gap: Int = 100,
   upright_stem: Int = 180,
   level_stem: Int = 160,
   overshoot: Int = 24,
@@ -16,7 +19,7 @@ pub data Face {
 // Returns a font whose glyphs are for the code points from 'a' on.
 pub fn font_of_bodies(bodies: [List<u8>], face: Face = Face {}) -> List<u8> {
   var font = copy "EPF1".bytes, records = List<u8>()
-  put_numbers(edit font, [bodies.size, 1900, 500, 100])
+  put_numbers(edit font, [bodies.size, face.ascent, face.descent, face.line_gap])
   put_numbers(edit font, [face.upright_stem, face.level_stem, face.overshoot])
   put_numbers(edit font, face.guides)
   font.put_be32(crc.crc32(0, font))

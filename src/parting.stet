@@ -47,6 +47,13 @@ pub fn part(outline: Outline, style: Style, size: FontSize, edit grid: Grid, edi
   proof rules.revisions_chain(outline, style, old grid, moved_grid, grid, size)
 }
 
+// Returns true if a grid leaves nothing to part.
+pub fn keeps_apart(outline: Outline, grid: Grid, edit sweep: Sweep) -> Bool {
+  if not least_size <= grid.y.size <= greatest_size { return true }
+  anatomy = Anatomy.of(outline, edit sweep)
+  not joins_any(outline, anatomy, grid, edit sweep)
+}
+
 fn joins_any(outline: Outline, anatomy: Anatomy, grid: Grid, edit sweep: Sweep) -> Bool {
   spec all = anatomy.accents.items()
 

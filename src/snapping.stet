@@ -3,6 +3,7 @@
 
 import ./accents
 import ./bands
+import ./confining
 import ./fit { Subject }
 import ./font { Style }
 import ./geometry { Axis, everywhere }
@@ -47,6 +48,7 @@ pub fn snap(outline: Outline, style: Style, size: FontSize, edit sweep: Sweep) -
   y = fitted(outline, style, :y, size, edit sweep)
   var grid = accents.served(outline, style, x, y, size, edit sweep)
   parting.part(outline, style, size, edit grid, edit sweep)
+  confining.confine(outline, style, size, edit grid, edit sweep)
   proof rules.heights_are_kept(outline, style, grid.y, size, everywhere)
   proof rules.heights_are_kept(outline, style, grid.y, size, bands.letter(outline) else everywhere)
   grid

@@ -13,8 +13,8 @@ const face = Face {
 data Accented { letter: List<Contour>, accent: List<Contour> }
 
 // Returns a font with the whole glyph, and then its letter and its accent by themselves.
-fn Accented.font(self) -> List<u8> {
-  font_of([@letter + @accent, @letter, @accent].map(contours => Glyph { contours }), face)
+fn Accented.font(self, style: Face = face) -> List<u8> {
+  font_of([@letter + @accent, @letter, @accent].map(contours => Glyph { contours }), style)
 }
 
 fn grid_for(font: Font, size: FontSize) -> Grid {
@@ -115,5 +115,31 @@ test "snapping joins no accent to its letter, even at a corner" (layout: Layout,
   font = Font.open(bytes)
   for size in sizes.all() {
     expect is_joined(font, Grid.plain(size)) or not is_joined(font, grid_for(font, size))
+  }
+}
+
+// Returns a font whose lines have just the rows that the glyph needs without snapping.
+fn Accented.tight_font(self, size: FontSize) -> List<u8> {
+  bytes = @font()
+  plain = Grid.plain(size).frame(Outline.of(Font.open(bytes), 0))
+  (above, below) = (max(plain.top, 0), max(-plain.bottom, 0))
+  @font(Face { ..face, ascent: above * 2048 * 64 / size, descent: below * 2048 * 64 / size })
+}
+
+type TinySize = Int where 64 <= it <= 8 * 64
+
+test "a glyph keeps within the tightest line, and that joins no accent to its letter" (
+  layout: Layout,
+  sizes: Sizes,
+  any_size: FontSize,
+  tiny_size: TinySize,
+) {
+  for size in sizes.all() + [any_size, tiny_size] {
+    bytes = layout.glyph().tight_font(size)
+    font = Font.open(bytes)
+    (outline, grid, plain) = (Outline.of(font, 0), grid_for(font, size), Grid.plain(size))
+    expect grid.frame(outline).top <= max(plain.frame(outline).top, 0)
+    expect grid.frame(outline).bottom >= min(plain.frame(outline).bottom, 0)
+    if 8 * 64 <= size <= 96 * 64 { expect is_joined(font, plain) or not is_joined(font, grid) }
   }
 }
