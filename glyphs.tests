@@ -1545,3 +1545,85 @@ test "an O is kept out of the line gap, and is still a whole ring" {
   expect bitmap.metrics.top == 32 and bitmap.dark_pieces() == 1 and bitmap.lightest_enclosed() == 0
   expect walls.map(ink => (ink + 127) / 255) == [3, 3]
 }
+
+// Returns the rows from one height to another, in pixels above the baseline.
+fn Bitmap.between(self, bottom: Int, top: Int) -> List<u8> {
+  copy @pixels[(@metrics.top - top) * @metrics.width..(@metrics.top - bottom) * @metrics.width]
+}
+
+// Returns the bottom and the top of each run of rows that have ink, from the lowest up.
+fn Bitmap.bands(self) -> List<(Int, Int)> {
+  var bands = List<(Int, Int)>()
+  for y in @bottom()..@metrics.top {
+    if @between(y, y + 1).all(gray => gray == 0) { continue }
+    if edit bands.last() is some(band) and band.1 == y {
+      band.1 += 1
+    } else {
+      bands.push((y, y + 1))
+    }
+  }
+
+  bands
+}
+
+// Checks that one band of ink has moved up by some rows, and that the others are just as they were.
+fn Bitmap.expect_moved(self, before: Bitmap, band: Int, rows: Int) {
+  expect Metrics { ..@metrics, top: 0, height: 0 }
+    == Metrics { ..before.metrics, top: 0, height: 0 }
+  expect @bands().size == before.bands().size
+  for index, (bottom, top) in before.bands() {
+    rise = if index == band { rows } else { 0 }
+    expect @bands()[index] == (bottom + rise, top + rise)
+    expect @between(bottom + rise, top + rise) == before.between(bottom, top)
+  }
+}
+
+test "the acute of an Í moves down into its line" {
+  (size, bottom, ascent, stem) = each((28 * 64, 23, 26, 21), (47 * 64, 39, 44, 35))
+  bitmap = sans.draw([capital_i(), high_acute()], size)
+  expect sans.line(size).ascent == ascent and bitmap.metrics.top == ascent
+  expect bitmap.bands() == [(0, stem), (bottom, ascent)]
+  bitmap.expect_moved(sans.roomy().draw([capital_i(), high_acute()], size), 1, -1)
+}
+
+test "an acute moves down, though its letter sticks out below" {
+  face = Face { ..sans, descent: 200 }
+  contours: List<Contour> = [box(200, -426, 384, 1493), high_acute()]
+  bitmap = face.draw(contours, 28 * 64)
+  expect face.line(28 * 64).descent == 3 and face.draw(contours, 28 * 64, false).bottom() == -6
+  expect bitmap.bands() == [(-6, 21), (23, 26)]
+  bitmap.expect_moved(face.roomy().draw(contours, 28 * 64), 1, -1)
+}
+
+fn low_wedge() -> Contour { polygon([(300, -483), (420, -300), (180, -300)]) }
+
+test "an accent under its letter moves up into its line" {
+  bitmap = sans.draw([capital_i(), low_wedge()], 38 * 64)
+  expect sans.line(38 * 64).descent == 9 and bitmap.bottom() == -9
+  expect bitmap.bands() == [(-9, -5), (0, 28)]
+  bitmap.expect_moved(sans.roomy().draw([capital_i(), low_wedge()], 38 * 64), 0, 1)
+}
+
+test "an accent with room moves in by just the rows it needs, and nothing else changes" (
+  twins: Twins,
+  letter_shape: Shape,
+  height: Nudge,
+  first_size: Nudge,
+) {
+  // The letter's ends may be pointed, and off the guides.
+  letter = letter_shape.at(100, -twins.spread, 900, 1000 + 2 * height)
+  bottom = if twins.is_below { -900 - twins.height } else { 2200 }
+  contours = [letter] + [twins.left, twins.left + 500].map(
+    left => twins.shape.at(left, bottom, twins.width, twins.height)
+  )
+
+  face = Face { ..sans, ascent: 2200 + twins.height, descent: 900 + twins.height }
+  for size in 20 * 64 + first_size..=60 * 64 by 211 {
+    (bitmap, free) = (face.draw(contours, size), face.roomy().draw(contours, size))
+    if twins.is_below {
+      bitmap.expect_moved(free, 0, max(-face.line(size).descent - free.bottom(), 0))
+    } else {
+      bitmap.expect_moved(free, 1, min(face.line(size).ascent - free.metrics.top, 0))
+    }
+  }
+}

@@ -148,6 +148,30 @@ pub fn unsnapped_across(outline: Outline, style: Style, y: Warp) -> Grid? {
   if are_safe(outline, bands.accents(outline).items(), grid) { grid } else { none }
 }
 
+// Returns true if the warps across still serve every accent, after a grid's rows have moved.
+pub fn are_served(outline: Outline, style: Style, grid: Grid, edit sweep: Sweep) -> Bool {
+  all = bands.accents(outline)
+  for heights in all.items() {
+    if not serves_twins(outline, heights, style, grid, edit sweep) { return false }
+  }
+
+  are_safe(outline, all.items(), grid)
+}
+
+// Returns true if an accent's twins have their designed widths, or are alike, or can be neither.
+fn serves_twins(
+  outline: Outline,
+  heights: Span,
+  style: Style,
+  grid: Grid,
+  edit sweep: Sweep,
+) -> Bool {
+  x = grid.x_at(heights.low)
+  (x.shift() is some(distance) and distance.abs() <= pixel)
+    or twins.are_even(outline, heights, x, grid.y, edit sweep)
+    or own_warp(outline, heights, style, grid, edit sweep) is none
+}
+
 // Returns a warp across for an accent that its letter's would spoil, if it can have one.
 fn refit(outline: Outline, heights: Span, style: Style, grid: Grid, edit sweep: Sweep) -> Accent? {
   spec size = grid.x.size

@@ -1,17 +1,25 @@
-// Brings a glyph back inside its line, if snapping has pushed it out. It skips snapping to do so.
+// Brings a glyph back inside its line, if snapping has pushed it out. Its accent moves in if it
+// can, which leaves it crisp. If not, it skips snapping.
 
 import ./accents
+import ./bands
+import ./fit { Subject }
 import ./font { Style }
+import ./geometry { Span, nowhere }
 import ./outline { Outline }
 import ./parting
 import ./raster { Grid }
 import ./strip { Side, Strip }
+import ./survey { Survey }
 import ./sweep { Sweep }
-import ./warp { FontSize, Warp }
+import ./warp { Distance, FontSize, Warp, pixel }
 
 pub fn confine(outline: Outline, style: Style, size: FontSize, edit grid: Grid, edit sweep: Sweep) {
   if is_within(outline, style, grid) { return }
 
+  for side in Side.all { bring_in(outline, style, side, edit grid, edit sweep) }
+
+  if is_within(outline, style, grid) { return }
   grid = unsnapped(outline, style, grid.x, size, edit sweep)
 }
 
@@ -22,6 +30,52 @@ fn is_within(outline: Outline, style: Style, grid: Grid) -> Bool {
 fn excess(outline: Outline, style: Style, side: Side, grid: Grid) -> Int {
   size = grid.y.size
   Strip.of(style, size).excess(side, Grid.plain(size).frame(outline), grid.frame(outline))
+}
+
+// If a side sticks out, this brings it in by whole rows, unless that would do harm. Nothing moves
+// sideways.
+fn bring_in(outline: Outline, style: Style, side: Side, edit grid: Grid, edit sweep: Sweep) {
+  distance = Distance.of(excess(outline, style, side, grid) * pixel) else return
+  if distance == 0 { return }
+
+  y = brought_in(outline, style, side, distance, grid.y, edit sweep) else return
+  trial = Grid { ..grid, y }
+  if accents.are_served(outline, style, trial, edit sweep)
+      and parting.keeps_apart(outline, trial, edit sweep) {
+    grid = trial
+  }
+}
+
+fn brought_in(
+  outline: Outline,
+  style: Style,
+  side: Side,
+  distance: Distance,
+  y: Warp,
+  edit sweep: Sweep,
+) -> Warp? {
+  subject = Subject.of(try Survey.of(outline, :y, edit sweep), :y, style, y.size)
+  moved = try with_accent_moved(outline, side, distance, y)
+  if is_harmless(subject, y, moved) { moved } else { none }
+}
+
+// Takes `distance` out of the bare paper between the letter and its accent, if there's that much.
+fn with_accent_moved(outline: Outline, side: Side, distance: Distance, y: Warp) -> Warp? {
+  (letter, all) = (try bands.letter(outline), bands.accents(outline))
+  gap = match side {
+    :top => Span { low: letter.high, high: (try all.items().last()).low }
+    :bottom => Span { low: (try all.items().first()).high, high: letter.low }
+  }
+
+  if y.width(gap) < distance { return none }
+  if side is :top { y.lowered_above(gap.low, distance) } else { y.raised_below(gap.high, distance) }
+}
+
+// Returns false if a change alters a stem's thickness, closes a gap or does any other harm. Stems
+// that keep their thickness match as well as they did, so none need be compared.
+fn is_harmless(subject: Subject, before: Warp, after: Warp) -> Bool {
+  subject.judgment.stems.items().all(stem => after.width(stem.span) == before.width(stem.span))
+    and fit.is_sound_within(subject, after, nowhere)
 }
 
 // Skips snapping up and down, or else both ways.

@@ -32,6 +32,7 @@ pub fn Point.on(self, axis: Axis) -> Coordinate {
 pub data Span { low: Coordinate = 0, high: Coordinate = 0 }
 
 pub const everywhere = Span { low: -reach, high: reach }
+pub const nowhere = Span { low: reach, high: -reach }
 
 pub fn Span.width(self) -> Int { Int(@high) - @low }
 

@@ -36,8 +36,19 @@ pub fn nearest_pixel(position: i32) -> Int { (Int(position) + pixel / 2).floor_d
 type Pinned = i32 where -(1 << 22) <= it <= 1 << 22
 data Pin { at: Coordinate = 0, to: Pinned = 0 }
 
+// A stretch that's taken out of the grid, so that what's beyond it comes in.
+data Drop { from: Pinned = 0, distance: Distance = 0 }
+pub type Distance = i32 where 0 <= it <= 1 << 22
+
 // The pins are in order, both in the design and on the grid.
-pub type Warp { pub readonly size: FontSize, pins: Bounded<Pin, max_pins> }
+pub type Warp {
+  pub readonly size: FontSize,
+  pins: Bounded<Pin, max_pins>,
+  // These apply after the pins, in this order. Make them last, since `evened`, `released` and
+  // `moved` don't keep them.
+  upper_drop: Drop = Drop {},
+  lower_drop: Drop = Drop {},
+}
   claim every j in 0..@pins.size {
     every i in 0..j {
       @pins.items()[i].at < @pins.items()[j].at and @pins.items()[i].to <= @pins.items()[j].to
@@ -98,6 +109,29 @@ pub fn Warp.moved(self, span: Span, distance: Target, held: Span) -> Warp? {
   warp
 }
 
+// Returns a warp that lowers all that's above a coordinate, by dropping the next stretch of the
+// grid. Unlike new pins, whose positions are rounded, that leaves the rest exactly as it was.
+pub fn Warp.lowered_above(self, at: Coordinate, distance: Distance) -> Warp? {
+  Warp { ..self, upper_drop: Drop { from: try Pinned.of(@pinned_position(at)), distance } }
+}
+
+// The same, to raise all that's below a coordinate.
+pub fn Warp.raised_below(self, at: Coordinate, distance: Distance) -> Warp? {
+  Warp { ..self, lower_drop: Drop { from: try Pinned.of(@position(at)), distance } }
+}
+
+// Returns how far a warp from `new` or `shifted` moves everything, or none for any other.
+pub fn Warp.shift(self) -> Int? {
+  claim if result is some(distance) {
+    every at: Coordinate { @position(at) == scaled(at, @size) + distance }
+  }
+
+  if @has_drops() { return none }
+  if @pins.items().all(pin => pin.at == 0) { @position(0) } else { none }
+}
+
+fn Warp.has_drops(self) -> Bool { @upper_drop.distance + @lower_drop.distance > 0 }
+
 // Replaces the pins in a span with one at each of its ends.
 fn Warp.with_ends(self, span: Span, low: Int, high: Int) -> Warp? {
   var warp = Warp.new(@size)
@@ -122,6 +156,14 @@ pub fn Warp.pin_above(self, at: Coordinate) -> Coordinate? {
 
 // Returns where a coordinate of the design is on the grid.
 pub fn Warp.position(self, at: Coordinate) -> Position {
+  pinned = @pinned_position(at)
+  if not @has_drops() { return pinned }  // This is only for speed.
+  lowered = max(pinned - @upper_drop.distance, min(pinned, @upper_drop.from))
+  min(lowered + @lower_drop.distance, max(lowered, @lower_drop.from))
+}
+
+// The same, before anything is dropped.
+fn Warp.pinned_position(self, at: Coordinate) -> Position {
   pins = @pins.items()
   index = @pins_up_to(at)
   if 0 < index < pins.size {
@@ -136,6 +178,16 @@ pub fn Warp.position(self, at: Coordinate) -> Position {
 
 // Returns the coordinate of the design that's at a position on the grid.
 pub fn Warp.coordinate(self, position: Moderate) -> Int {
+  lowered = if position < @lower_drop.from { position - @lower_drop.distance } else { position }
+  @pinned_coordinate(
+    if lowered <= @upper_drop.from { lowered } else { lowered + @upper_drop.distance }
+  )
+}
+
+// The same, before anything is dropped.
+fn Warp.pinned_coordinate(self, position: Int) -> Int {
+  require -(1 << 25) <= position <= 1 << 25
+
   pins = @pins.items()
   index = pins.find_where(pin => pin.to > position) else pins.size
   if 0 < index < pins.size {

@@ -61,3 +61,15 @@ test "a released span has its designed width, and the other pins hold" {
     == [100, 11 * pixel, 16 * pixel, 21 * pixel]
   expect warp.released(Span { low: em, high: 2 * em }, -10 * pixel) is none
 }
+
+test "a drop brings in what's beyond it, and rounds nothing" (size: FontSize, at: Coordinate) {
+  var warp = Warp.new(size)
+  expect warp.pin(-em, -7777) and warp.pin(em + 3, 9999)
+  dropped = try (try warp.lowered_above(1234, pixel)).raised_below(-567, 2 * pixel)
+  (position, low, high) = (warp.position(at), warp.position(-567), warp.position(1234))
+  rise = (low - position).clamp(0, 2 * pixel) - (position - high).clamp(0, pixel)
+  expect dropped.position(at) == position + rise
+  if not (low - 2 * pixel <= position < low or high < position <= high + pixel) {
+    expect dropped.coordinate(position + rise) == warp.coordinate(position)
+  }
+}
