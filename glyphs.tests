@@ -635,7 +635,7 @@ data Rings {
 fn Rings.thickness(self) -> Int { min(@wall, min(@width, @height) / 2 - 10) }
 
 // Draws two rings with a squared o, and returns the ink in each.
-fn Rings.inks(self, size: Int) -> List<Int> {
+fn Rings.inks(self, size: Int, is_tight: Bool = false) -> List<Int> {
   shape: Shape = if @is_round { :dot } else { :square }
   wall = @thickness()
   var contours: List<Contour> = [box(200, 0, 1084, 1063), box(900, 120, 384, 943)]
@@ -648,7 +648,8 @@ fn Rings.inks(self, size: Int) -> List<Int> {
     )
   }
 
-  bitmap = serif.draw(contours, size)
+  face = if is_tight { serif.tight(contours, size) } else { serif }
+  bitmap = face.draw(contours, size)
   columns = bitmap.column_inks(base - 1000, base + 1600, size)
   parting = (@left + (@width + pitch) / 2) * size / 64 / 2048 - bitmap.metrics.left
   [columns[..parting].sum(), columns[parting..].sum()]
@@ -659,6 +660,7 @@ test "twin rings are alike, at any heights" (rings: Rings, size: AccentSize) {
   if rings.rise != 0 and rings.thickness() * size < 1024 * 64 { return }
 
   expect_twins(rings.inks(size))
+  expect_twins(rings.inks(size, is_tight: true))
 }
 
 test "twin rings that once came out lopsided are alike" {
@@ -1504,6 +1506,13 @@ const sans = Face {
 // Returns the same face, with lines so tall that no glyph can leave them.
 fn Face.roomy(self) -> Face { Face { ..self, ascent: 65535, descent: 65535 } }
 
+// The same, with just the rows that a glyph needs without snapping.
+fn Face.tight(self, contours: List<Contour>, size: Int) -> Face {
+  bitmap = @draw(contours, size, false)
+  (above, below) = (max(bitmap.metrics.top, 0), max(-bitmap.bottom(), 0))
+  Face { ..self, ascent: above * 2048 * 64 / size, descent: below * 2048 * 64 / size }
+}
+
 fn Face.line(self, size: Int) -> LineMetrics {
   bytes = font_of([], self)
   line_metrics(Font.open(bytes), size)
@@ -1626,4 +1635,62 @@ test "an accent with room moves in by just the rows it needs, and nothing else c
       bitmap.expect_moved(free, 1, min(face.line(size).ascent - free.metrics.top, 0))
     }
   }
+}
+
+test "an accent with no room to move is made shorter, and its letter is left alone" {
+  contours: List<Contour> = [capital_i(), polygon([(200, 1640), (350, 1640), (600, 2040)])]
+  bitmap = Face { ..sans, ascent: 2040 }.draw(contours, 17 * 64)
+  free = sans.roomy().draw(contours, 17 * 64)
+  expect free.bands() == [(0, 13), (14, 18)] and bitmap.bands() == [(0, 13), (14, 17)]
+  expect bitmap.between(0, 13) == free.between(0, 13)
+}
+
+fn e_with_macron() -> List<Contour> { serif_e(120) + [box(500, 1544, 1100, 1664)] }
+
+test "a letter gives up a row for an accent that can't" {
+  expect serif.roomy().draw(e_with_macron(), 16 * 64).bands() == [(0, 12), (13, 14)]
+  expect Face { ..serif, ascent: 1664 }.draw(e_with_macron(), 16 * 64).bands()
+    == [(0, 11), (12, 13)]
+}
+
+test "in the tightest line, an Ē keeps its baseline, its gaps and its solid bars" {
+  size = each(12..=96) * 64
+  face = serif.tight(e_with_macron(), size)
+  (bitmap, free) = (face.draw(e_with_macron(), size), face.roomy().draw(e_with_macron(), size))
+  expect bitmap.metrics.top <= face.line(size).ascent and bitmap.bottom() == 0
+  if free.metrics.top <= face.line(size).ascent {
+    expect bitmap == free
+  } else {
+    expect_solid(bitmap.column_at(800, size), 4, 120, size)
+  }
+}
+
+fn tail_with_wedge() -> List<Contour> {
+  [box(300, -426, 484, 0), polygon([(400, -530), (500, -450), (300, -450)])]
+}
+
+test "a descender gives up a row, and what's above the baseline is left alone" {
+  contours = serif_e(120) + tail_with_wedge()
+  bitmap = Face { ..serif, descent: 580 }.draw(contours, 27 * 64)
+  free = serif.roomy().draw(contours, 27 * 64)
+  expect free.bands() == [(-9, -7), (-6, 20)] and bitmap.bands() == [(-8, -6), (-5, 20)]
+  expect bitmap.between(-8, -6) == free.between(-9, -7)
+  expect bitmap.between(0, 20) == free.between(0, 20)
+}
+
+test "a glyph that sticks out on both sides comes in on both" {
+  (contours, size) = (e_with_macron() + tail_with_wedge(), 27 * 64)
+  bitmap = Face { ..serif, ascent: 1664, descent: 580 }.draw(contours, size)
+  expect serif.roomy().draw(contours, size).bands() == [(-9, -7), (-6, 20), (21, 23)]
+  expect bitmap.bands() == [(-8, -6), (-5, 19), (20, 22)]
+  expect_solid(bitmap.column_at(800, size), 4, 120, size)
+}
+
+test "a glyph with no row to spare skips snapping up and down, but not across" {
+  (face, size) = (Face { ..serif, descent: 250 }, 16 * 64)
+  contours: List<Contour> = [capital_i(), box(200, -250, 384, -50)]
+  bitmap = face.draw(contours, size)
+  expect face.roomy().draw(contours, size).bottom() == -3 and bitmap.bottom() == -2
+  expect bitmap.column_at(300, size) == face.draw(contours, size, false).column_at(300, size)
+  expect_solid(bitmap.row_at(700, size), 1, 184, size)
 }

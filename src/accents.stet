@@ -148,27 +148,31 @@ pub fn unsnapped_across(outline: Outline, style: Style, y: Warp) -> Grid? {
   if are_safe(outline, bands.accents(outline).items(), grid) { grid } else { none }
 }
 
-// Returns true if the warps across still serve every accent, after a grid's rows have moved.
-pub fn are_served(outline: Outline, style: Style, grid: Grid, edit sweep: Sweep) -> Bool {
-  all = bands.accents(outline)
+// Returns a grid with another warp up and down, and the same ones across. Returns none if that
+// would spoil an accent.
+pub fn with_rows(outline: Outline, style: Style, grid: Grid, y: Warp, edit sweep: Sweep) -> Grid? {
+  (all, trial) = (bands.accents(outline), Grid { ..grid, y })
   for heights in all.items() {
-    if not serves_twins(outline, heights, style, grid, edit sweep) { return false }
+    if twins.are_even(outline, heights, trial.x_at(heights.low), y, edit sweep) { continue }
+
+    // Squeezing twins that stand at different heights can make them lopsided, at any widths.
+    is_squeezed = y.width(heights) != grid.y.width(heights)
+    if is_squeezed or not is_excused(outline, heights, style, trial, edit sweep) { return none }
   }
 
-  are_safe(outline, all.items(), grid)
+  if are_safe(outline, all.items(), trial) { trial } else { none }
 }
 
-// Returns true if an accent's twins have their designed widths, or are alike, or can be neither.
-fn serves_twins(
+// Returns true if no warp across could do more for an accent's twins, since they have their
+// designed widths, or else can't have them.
+fn is_excused(
   outline: Outline,
   heights: Span,
   style: Style,
   grid: Grid,
   edit sweep: Sweep,
 ) -> Bool {
-  x = grid.x_at(heights.low)
-  (x.shift() is some(distance) and distance.abs() <= pixel)
-    or twins.are_even(outline, heights, x, grid.y, edit sweep)
+  (grid.x_at(heights.low).shift() is some(distance) and distance.abs() <= pixel)
     or own_warp(outline, heights, style, grid, edit sweep) is none
 }
 

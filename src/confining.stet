@@ -1,5 +1,5 @@
-// Brings a glyph back inside its line, if snapping has pushed it out. Its accent moves in if it
-// can, which leaves it crisp. If not, it skips snapping.
+// Brings a glyph back inside its line, if snapping has pushed it out. Its accent moves in, or else
+// it's made shorter, and either leaves it crisp. If neither will do, it skips snapping.
 
 import ./accents
 import ./bands
@@ -32,29 +32,39 @@ fn excess(outline: Outline, style: Style, side: Side, grid: Grid) -> Int {
   Strip.of(style, size).excess(side, Grid.plain(size).frame(outline), grid.frame(outline))
 }
 
+// These are in order of preference.
+type Remedy = move_accent | shorten
+
 // If a side sticks out, this brings it in by whole rows, unless that would do harm. Nothing moves
 // sideways.
 fn bring_in(outline: Outline, style: Style, side: Side, edit grid: Grid, edit sweep: Sweep) {
   distance = Distance.of(excess(outline, style, side, grid) * pixel) else return
   if distance == 0 { return }
 
-  y = brought_in(outline, style, side, distance, grid.y, edit sweep) else return
-  trial = Grid { ..grid, y }
-  if accents.are_served(outline, style, trial, edit sweep)
-      and parting.keeps_apart(outline, trial, edit sweep) {
-    grid = trial
+  for remedy in Remedy.all {
+    y = remedied(outline, style, side, remedy, distance, grid.y, edit sweep) else continue
+    trial = accents.with_rows(outline, style, grid, y, edit sweep) else continue
+    if parting.keeps_apart(outline, trial, edit sweep) {
+      grid = trial
+      return
+    }
   }
 }
 
-fn brought_in(
+fn remedied(
   outline: Outline,
   style: Style,
   side: Side,
+  remedy: Remedy,
   distance: Distance,
   y: Warp,
   edit sweep: Sweep,
 ) -> Warp? {
   subject = Subject.of(try Survey.of(outline, :y, edit sweep), :y, style, y.size)
+  if remedy is :shorten {
+    return shortened(subject, (try outline.bounds()).y, side, distance, y)
+  }
+
   moved = try with_accent_moved(outline, side, distance, y)
   if is_harmless(subject, y, moved) { moved } else { none }
 }
@@ -69,6 +79,35 @@ fn with_accent_moved(outline: Outline, side: Side, distance: Distance, y: Warp) 
 
   if y.width(gap) < distance { return none }
   if side is :top { y.lowered_above(gap.low, distance) } else { y.raised_below(gap.high, distance) }
+}
+
+// Takes `distance` out of one stretch between pins. That's the outermost that can spare it, so as
+// much as possible stays on the font's guides.
+fn shortened(subject: Subject, heights: Span, side: Side, distance: Distance, y: Warp) -> Warp? {
+  (below, above) = if side is :top { (0, -Int(distance)) } else { (Int(distance), 0) }
+
+  // The baseline stays where it is.
+  high = if side is :top { heights.high } else { min(heights.high, 0) }
+  var low = if side is :top { max(heights.low, 0) } else { heights.low }
+  var found: Warp? = none
+  while low < high {
+    stretch = Span { low, high: min(y.pin_above(low) else high, high) }
+    low = stretch.high
+    if can_spare(subject.survey, stretch, distance, y)
+        and y.shifted_around(stretch, below, above) is some(warp)
+        and is_harmless(subject, y, warp) {
+      found = warp
+      if side is :bottom { break }
+    }
+  }
+
+  found
+}
+
+// A stretch can give up a third of its height, unless it's in a level stroke.
+fn can_spare(survey: Survey, stretch: Span, distance: Distance, y: Warp) -> Bool {
+  y.width(stretch) >= 3 * Int(distance)
+    and not survey.strokes.items().any(stroke => stroke.span.overlaps(stretch))
 }
 
 // Returns false if a change alters a stem's thickness, closes a gap or does any other harm. Stems

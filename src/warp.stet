@@ -120,6 +120,20 @@ pub fn Warp.raised_below(self, at: Coordinate, distance: Distance) -> Warp? {
   Warp { ..self, lower_drop: Drop { from: try Pinned.of(@position(at)), distance } }
 }
 
+// Returns a warp that moves all that's below a span by one distance, and all that's above it by
+// another. It's for a span with no pins inside, which stretches evenly.
+pub fn Warp.shifted_around(self, span: Span, below: Target, above: Target) -> Warp? {
+  var warp = Warp { ..self, pins: Bounded.new(Pin {}) }
+  ends = [span.low, span.high]
+  for index in 0..@pins.size + ends.size {
+    at = @pins.items().get(index)?.at else ends[index - @pins.size]
+    to = @pinned_position(at) + if at <= span.low { below } else { above }
+    if not warp.pin(at, try Target.of(to)) { return none }
+  }
+
+  warp
+}
+
 // Returns how far a warp from `new` or `shifted` moves everything, or none for any other.
 pub fn Warp.shift(self) -> Int? {
   claim if result is some(distance) {
