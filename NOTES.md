@@ -51,7 +51,7 @@ None.
 
 ### Keeping within the line
 - The limits are the ascent and the descent that `line_metrics` gives, without the line gap. They apply to the whole bitmap, even its blank rows. A side where the unsnapped bitmap sticks out has no limit, and an empty bitmap sticks out on neither.
-- Ink is brought in, and never cropped. An accent that's wholly above or below its letter moves in by as few whole rows as it takes, and keeps its columns, unless that would break another rule, as by closing the gap to its letter.
+- Ink is brought in, and never cropped. An accent that's wholly above or below its letter moves in by as few whole rows as it takes, and keeps its columns, unless that would break another rule, as by closing the gap to its letter. Stacked accents move together if they can, or else just the outer ones do.
 - Otherwise the glyph is made shorter by those rows, as near to that end as it can be. So an accent gives up height before its letter does. No part loses over a third of its height, level strokes keep their thickness, and the baseline stays where it is.
 - If that won't do either, the glyph skips snapping up and down, or else both ways.
 

@@ -1637,6 +1637,18 @@ test "an accent with room moves in by just the rows it needs, and nothing else c
   }
 }
 
+test "stacked accents move together, or else just the outer one does" {
+  (face, size) = (Face { ..sans, ascent: 2194 }, 28 * 64)
+  (macron, rows) = each((1560, 0), (1650, -1))
+  acute = polygon([(200, 1993), (350, 1993), (600, 2194), (400, 2194)])
+  contours: List<Contour> = [capital_i(), box(100, macron, 500, macron + 146), acute]
+  (bitmap, free) = (face.draw(contours, size), face.roomy().draw(contours, size))
+  bottom = if rows == 0 { 22 } else { 23 }
+  expect free.bands() == [(0, 21), (bottom, bottom + 2), (28, 31)]
+  expect bitmap.bands() == [(0, 21), (bottom + rows, bottom + rows + 2), (27, 30)]
+  expect bitmap.between(27, 30) == free.between(28, 31)
+}
+
 test "an accent with no room to move is made shorter, and its letter is left alone" {
   contours: List<Contour> = [capital_i(), polygon([(200, 1640), (350, 1640), (600, 2040)])]
   bitmap = Face { ..sans, ascent: 2040 }.draw(contours, 17 * 64)

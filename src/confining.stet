@@ -61,24 +61,35 @@ fn remedied(
   edit sweep: Sweep,
 ) -> Warp? {
   subject = Subject.of(try Survey.of(outline, :y, edit sweep), :y, style, y.size)
-  if remedy is :shorten {
-    return shortened(subject, (try outline.bounds()).y, side, distance, y)
+  match remedy {
+    :move_accent => with_accent_moved(outline, subject, side, distance, y)
+    :shorten => shortened(subject, (try outline.bounds()).y, side, distance, y)
   }
-
-  moved = try with_accent_moved(outline, side, distance, y)
-  if is_harmless(subject, y, moved) { moved } else { none }
 }
 
-// Takes `distance` out of the bare paper between the letter and its accent, if there's that much.
-fn with_accent_moved(outline: Outline, side: Side, distance: Distance, y: Warp) -> Warp? {
-  (letter, all) = (try bands.letter(outline), bands.accents(outline))
-  gap = match side {
-    :top => Span { low: letter.high, high: (try all.items().last()).low }
-    :bottom => Span { low: (try all.items().first()).high, high: letter.low }
+// Takes `distance` out of the bare paper between two bands of ink. That's the nearest to the letter
+// that can spare it, so stacked accents move together if they can.
+fn with_accent_moved(
+  outline: Outline,
+  subject: Subject,
+  side: Side,
+  distance: Distance,
+  y: Warp,
+) -> Warp? {
+  (letter, all) = (try bands.letter(outline), bands.of(outline))
+  for step in 1..all.size {
+    upper = if side is :top { step } else { all.size - step }
+    gap = Span { low: all.items()[upper - 1].high, high: all.items()[upper].low }
+    if letter.is_before(gap) != (side is :top) or y.width(gap) < distance { continue }
+    moved = match side {
+      :top => try y.lowered_above(gap.low, distance)
+      :bottom => try y.raised_below(gap.high, distance)
+    }
+
+    if is_harmless(subject, y, moved) { return moved }
   }
 
-  if y.width(gap) < distance { return none }
-  if side is :top { y.lowered_above(gap.low, distance) } else { y.raised_below(gap.high, distance) }
+  none
 }
 
 // Takes `distance` out of one stretch between pins. That's the outermost that can spare it, so as
