@@ -148,19 +148,25 @@ pub fn unsnapped_across(outline: Outline, style: Style, y: Warp) -> Grid? {
   if are_safe(outline, bands.accents(outline).items(), grid) { grid } else { none }
 }
 
-// Returns a grid with another warp up and down, and the same ones across. Returns none if that
-// would spoil an accent.
-pub fn with_rows(outline: Outline, style: Style, grid: Grid, y: Warp, edit sweep: Sweep) -> Grid? {
-  (all, trial) = (bands.accents(outline), Grid { ..grid, y })
+// Returns true if a grid's warps across still serve every accent, now that its warp up and down has
+// replaced `before`.
+pub fn are_unspoiled(
+  outline: Outline,
+  style: Style,
+  grid: Grid,
+  before: Warp,
+  edit sweep: Sweep,
+) -> Bool {
+  all = bands.accents(outline)
   for heights in all.items() {
-    if twins.are_even(outline, heights, trial.x_at(heights.low), y, edit sweep) { continue }
+    if twins.are_even(outline, heights, grid.x_at(heights.low), grid.y, edit sweep) { continue }
 
     // Squeezing twins that stand at different heights can make them lopsided, at any widths.
-    is_squeezed = y.width(heights) != grid.y.width(heights)
-    if is_squeezed or not is_excused(outline, heights, style, trial, edit sweep) { return none }
+    is_squeezed = grid.y.width(heights) != before.width(heights)
+    if is_squeezed or not is_excused(outline, heights, style, grid, edit sweep) { return false }
   }
 
-  if are_safe(outline, all.items(), trial) { trial } else { none }
+  are_safe(outline, all.items(), grid)
 }
 
 // Returns true if no warp across could do more for an accent's twins, since they have their

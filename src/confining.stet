@@ -1,6 +1,7 @@
 // Brings a glyph back inside its line, if snapping has pushed it out. Its accent moves in, or else
 // it's made shorter, and either leaves it crisp. If neither will do, it skips snapping.
 
+import hint
 import ./accents
 import ./bands
 import ./fit { Subject }
@@ -15,6 +16,7 @@ import ./sweep { Sweep }
 import ./warp { Distance, FontSize, Warp, pixel }
 
 pub fn confine(outline: Outline, style: Style, size: FontSize, edit grid: Grid, edit sweep: Sweep) {
+  hint.no_inline()  // This keeps its grids off the stack while the other steps have their own.
   if is_within(outline, style, grid) { return }
 
   for side in Side.all { bring_in(outline, style, side, edit grid, edit sweep) }
@@ -38,17 +40,21 @@ type Remedy = move_accent | shorten
 // If a side sticks out, this brings it in by whole rows, unless that would do harm. Nothing moves
 // sideways.
 fn bring_in(outline: Outline, style: Style, side: Side, edit grid: Grid, edit sweep: Sweep) {
+  hint.no_inline()  // This keeps the survey off the stack while an accent is fitted again.
   distance = Distance.of(excess(outline, style, side, grid) * pixel) else return
   if distance == 0 { return }
 
+  // Each is tried in place, since a whole grid takes a lot of stack.
+  before = copy grid.y
   for remedy in Remedy.all {
-    y = remedied(outline, style, side, remedy, distance, grid.y, edit sweep) else continue
-    trial = accents.with_rows(outline, style, grid, y, edit sweep) else continue
-    if parting.keeps_apart(outline, trial, edit sweep) {
-      grid = trial
+    grid.y = remedied(outline, style, side, remedy, distance, before, edit sweep) else continue
+    if accents.are_unspoiled(outline, style, grid, before, edit sweep)
+        and parting.keeps_apart(outline, grid, edit sweep) {
       return
     }
   }
+
+  grid.y = before
 }
 
 fn remedied(
