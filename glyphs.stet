@@ -205,6 +205,18 @@ pub proof fn outlives_damage(font: Font, damaged: Font, untouched: [u16], reques
   damage.others_are_ignored(font, damaged, untouched, request.glyph, 64)
 }
 
+// Firmware can redraw a line in a strip from its ascent to its descent. Snapping takes no bitmap
+// out of that, on a side where it's inside without snapping.
+pub proof fn stays_in_line(font: Font, request: Request) {
+  claim if line_metrics(font, request.size) returns line
+      and placement(font, Request { ..request, snap: false }) returns plain
+      and placement(font, request) returns placed {
+    (before, after) = (plain.metrics(), placed.metrics())
+    (before.top > line.ascent or after.top <= line.ascent)
+      and (before.height - before.top > line.descent or after.height - after.top <= line.descent)
+  }
+}
+
 fn Renderer.place(edit self, font: Font, request: Request) -> Placed {
   claim if succeeds { identical(result, placement(font, request)) }
   claim if succeeds { identical(@outline, Outline.of(font, request.glyph)) }

@@ -157,8 +157,20 @@ pub fn are_unspoiled(
   before: Warp,
   edit sweep: Sweep,
 ) -> Bool {
+  spec size = grid.y.size
+
+  proved require grid.x.size == size
+    and rules.keeps_accents(outline, style, Grid { ..grid, y: before })
+    and before.size == size
+  claim if result { rules.keeps_accents(outline, style, grid) }
+
+  proof rules.columns_are_kept(outline, style, grid, before)
   all = bands.accents(outline)
-  for heights in all.items() {
+  for index, heights in all.items() {
+    invariant every done in all.items()[..index] {
+      rules.serves_twins(outline, done, grid.x_at(done.low), grid.x, grid.y, size)
+    }
+
     if twins.are_even(outline, heights, grid.x_at(heights.low), grid.y, edit sweep) { continue }
 
     // Squeezing twins that stand at different heights can make them lopsided, at any widths.
@@ -166,7 +178,10 @@ pub fn are_unspoiled(
     if is_squeezed or not is_excused(outline, heights, style, grid, edit sweep) { return false }
   }
 
-  are_safe(outline, all.items(), grid)
+  if not are_safe(outline, all.items(), grid) { return false }
+
+  proof rules.accents_are_kept(outline, style, grid)
+  true
 }
 
 // Returns true if no warp across could do more for an accent's twins, since they have their
@@ -178,6 +193,14 @@ fn is_excused(
   grid: Grid,
   edit sweep: Sweep,
 ) -> Bool {
+  spec size = grid.y.size
+
+  proved require grid.x.size == size and grid.x_at(heights.low).size == size
+  claim if result {
+    rules.is_rigid(grid.x_at(heights.low), size)
+      or rules.is_hemmed_in(outline, heights, grid.x, grid.y, size)
+  }
+
   (grid.x_at(heights.low).shift() is some(distance) and distance.abs() <= pixel)
     or own_warp(outline, heights, style, grid, edit sweep) is none
 }

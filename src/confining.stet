@@ -10,22 +10,52 @@ import ./geometry { Span, nowhere }
 import ./outline { Outline }
 import ./parting
 import ./raster { Grid }
+import ./rules
 import ./strip { Side, Strip }
 import ./survey { Survey }
 import ./sweep { Sweep }
 import ./warp { Distance, FontSize, Warp, pixel }
 
 pub fn confine(outline: Outline, style: Style, size: FontSize, edit grid: Grid, edit sweep: Sweep) {
+  proved require is_legible(outline, style, grid, size)
+  claim rules.keeps_in_line(outline, style, grid, size)
+
+  // A grid that keeps within the line is left as it is.
+  claim if rules.keeps_in_line(outline, style, old grid, size) { identical(grid, old grid) }
+
+  // No other rule gives way.
+  claim is_legible(outline, style, grid, size)
+  claim identical(grid.x, (old grid).x) or rules.is_plain(grid.x, size)
+  claim rules.is_brought_in(outline, style, (old grid).y, grid.y, size)
+    or rules.is_plain(grid.y, size)
+
   hint.no_inline()  // This keeps its grids off the stack while the other steps have their own.
   if is_within(outline, style, grid) { return }
 
-  for side in Side.all { bring_in(outline, style, side, edit grid, edit sweep) }
+  for side in Side.all {
+    invariant is_legible(outline, style, grid, size) and identical(grid.x, (old grid).x)
+    invariant rules.is_brought_in(outline, style, (old grid).y, grid.y, size)
+
+    spec before = grid.y
+    bring_in(outline, style, side, edit grid, edit sweep)
+    proof rules.both_sides_chain(outline, style, (old grid).y, before, grid.y, size)
+  }
 
   if is_within(outline, style, grid) { return }
   grid = unsnapped(outline, style, grid.x, size, edit sweep)
 }
 
+// A grid for this size that spoils no accent, and joins none to its letter.
+spec fn is_legible(outline: Outline, style: Style, grid: Grid, size: FontSize) -> Bool {
+  grid.x.size == size
+    and grid.y.size == size
+    and rules.keeps_accents(outline, style, grid)
+    and rules.keeps_apart(outline, grid, size)
+}
+
 fn is_within(outline: Outline, style: Style, grid: Grid) -> Bool {
+  claim result == rules.keeps_in_line(outline, style, grid, grid.y.size)
+
   excess(outline, style, :top, grid) == 0 and excess(outline, style, :bottom, grid) == 0
 }
 
@@ -40,13 +70,21 @@ type Remedy = move_accent | shorten
 // If a side sticks out, this brings it in by whole rows, unless that would do harm. Nothing moves
 // sideways.
 fn bring_in(outline: Outline, style: Style, side: Side, edit grid: Grid, edit sweep: Sweep) {
+  spec size = (old grid).y.size
+
+  proved require is_legible(outline, style, grid, grid.y.size)
+  claim is_legible(outline, style, grid, size) and identical(grid.x, (old grid).x)
+  claim rules.is_brought_in(outline, style, (old grid).y, grid.y, size)
+
   hint.no_inline()  // This keeps the survey off the stack while an accent is fitted again.
   distance = Distance.of(excess(outline, style, side, grid) * pixel) else return
-  if distance == 0 { return }
+  if distance == 0 or grid.y.shift() == 0 { return }  // Rows that aren't snapped stay so.
 
   // Each is tried in place, since a whole grid takes a lot of stack.
   before = copy grid.y
   for remedy in Remedy.all {
+    invariant identical(Grid { ..grid, y: before }, old grid)
+
     grid.y = remedied(outline, style, side, remedy, distance, before, edit sweep) else continue
     if accents.are_unspoiled(outline, style, grid, before, edit sweep)
         and parting.keeps_apart(outline, grid, edit sweep) {
@@ -66,6 +104,10 @@ fn remedied(
   y: Warp,
   edit sweep: Sweep,
 ) -> Warp? {
+  claim if result is some(warp) {
+    warp.size == y.size and rules.keeps_stems(outline, style, y, warp, y.size)
+  }
+
   subject = Subject.of(try Survey.of(outline, :y, edit sweep), :y, style, y.size)
   match remedy {
     :move_accent => with_accent_moved(outline, subject, side, distance, y)
@@ -82,6 +124,8 @@ fn with_accent_moved(
   distance: Distance,
   y: Warp,
 ) -> Warp? {
+  claim if result is some(warp) { is_harmless(subject, y, warp) }
+
   (letter, all) = (try bands.letter(outline), bands.of(outline))
   for step in 1..all.size {
     upper = if side is :top { step } else { all.size - step }
@@ -101,6 +145,8 @@ fn with_accent_moved(
 // Takes `distance` out of one stretch between pins. That's the outermost that can spare it, so as
 // much as possible stays on the font's guides.
 fn shortened(subject: Subject, heights: Span, side: Side, distance: Distance, y: Warp) -> Warp? {
+  claim if result is some(warp) { is_harmless(subject, y, warp) }
+
   (below, above) = if side is :top { (0, -Int(distance)) } else { (Int(distance), 0) }
 
   // The baseline stays where it is.
@@ -136,11 +182,18 @@ fn is_harmless(subject: Subject, before: Warp, after: Warp) -> Bool {
 
 // Skips snapping up and down, or else both ways.
 fn unsnapped(outline: Outline, style: Style, x: Warp, size: FontSize, edit sweep: Sweep) -> Grid {
+  proved require x.size == size
+  claim is_legible(outline, style, result, size)
+    and rules.keeps_in_line(outline, style, result, size)
+  claim identical(result.x, x) or rules.is_plain(result.x, size)
+  claim rules.is_plain(result.y, size)
+
   if accents.refitted(outline, style, x, Warp.new(size), edit sweep) is some(grid)
       and is_within(outline, style, grid)
       and parting.keeps_apart(outline, grid, edit sweep) {
     return grid
   }
 
+  proof rules.plain_keeps_accents(outline, style, size)
   Grid.plain(size)
 }

@@ -49,6 +49,8 @@ pub fn part(outline: Outline, style: Style, size: FontSize, edit grid: Grid, edi
 
 // Returns true if a grid leaves nothing to part.
 pub fn keeps_apart(outline: Outline, grid: Grid, edit sweep: Sweep) -> Bool {
+  claim result == rules.keeps_apart(outline, grid, grid.y.size)
+
   if not least_size <= grid.y.size <= greatest_size { return true }
   anatomy = Anatomy.of(outline, edit sweep)
   not joins_any(outline, anatomy, grid, edit sweep)

@@ -6,7 +6,7 @@ import ./bands
 import ./contact
 import ./fit { Subject }
 import ./font { Style }
-import ./geometry { Axis, Bounds, Coordinate, Span, everywhere }
+import ./geometry { Axis, Bounds, Coordinate, Span, everywhere, font_unit, nowhere }
 import ./outline { Outline, PartCurve }
 import ./raster { Grid }
 import ./stems { Judgment }
@@ -282,7 +282,7 @@ pub spec fn is_suited(outline: Outline, heights: Span, x: Warp, y: Warp, size: F
 pub spec fn keeps_accents(outline: Outline, style: Style, grid: Grid) -> Bool {
   opaque
 
-  fits_only_accents(outline, style, grid, grid.y.size)
+  fits_only_accents(outline, style, grid, grid.x.size)
     and splits_no_contour(outline, grid)
     and spares_accents(outline, grid, grid.y.size)
     and serves_all_twins(outline, grid, grid.y.size)
@@ -293,6 +293,7 @@ pub spec fn fits_only_accents(outline: Outline, style: Style, grid: Grid, size: 
   every index, each in grid.accents {
     if each is some(own) {
       bands.accents(outline).items().get(index) == own.heights
+        and own.x.size == size
         and is_fitted_apart(outline, style, own.heights, own.x, size)
     }
   }
@@ -339,6 +340,47 @@ pub spec fn keeps_apart(outline: Outline, grid: Grid, size: FontSize) -> Bool {
   if 8 * 64 <= size <= 96 * 64 {
     every accent in anatomy.accents.items() { not joins(outline, anatomy, accent, grid, size) }
   }
+}
+
+// The bitmap only passes its line's ascent or descent if it does without snapping.
+pub spec fn keeps_in_line(outline: Outline, style: Style, grid: Grid, size: FontSize) -> Bool {
+  opaque
+
+  (frame, plain) = (grid.frame(outline), Grid.plain(size).frame(outline))
+  (top, bottom) = (rows_of(style.ascent, size), -rows_of(style.descent, size))
+  (plain.top > top or frame.top <= top) and (plain.bottom < bottom or frame.bottom >= bottom)
+}
+
+pub spec fn rows_of(units: u16, size: FontSize) -> Int {
+  scaled(Int(units) * font_unit, size).ceil_div(pixel)
+}
+
+// On the y axis, `y` keeps all that's found, and leaves each stem as thick as it was by `first`.
+pub spec fn keeps_stems(
+  outline: Outline,
+  style: Style,
+  first: Warp,
+  y: Warp,
+  size: FontSize,
+) -> Bool {
+  opaque
+
+  honors(outline, style, :y, y, size, nowhere, none)
+    and Survey.afresh(outline, :y) is some(survey)
+    and every stem in Subject.of(survey, :y, style, size).judgment.stems.items() {
+      y.width(stem.span) == first.width(stem.span)
+    }
+}
+
+// `y` is `first`, or else `first` was snapped, and `y` keeps its stems.
+pub spec fn is_brought_in(
+  outline: Outline,
+  style: Style,
+  first: Warp,
+  y: Warp,
+  size: FontSize,
+) -> Bool {
+  identical(y, first) or (not is_plain(first, size) and keeps_stems(outline, style, first, y, size))
 }
 
 // `grid` may take the place of `first`.
@@ -398,13 +440,50 @@ pub proof fn revisions_chain(
   claim is_revision(outline, style, first, third, size)
 }
 
+// Stems that keep their thickness match as well as they did.
+pub proof fn stems_stay_matched(
+  outline: Outline,
+  style: Style,
+  first: Warp,
+  y: Warp,
+  size: FontSize,
+  stretch: Span,
+) {
+  claim if is_brought_in(outline, style, first, y, size)
+      and honors(outline, style, :y, first, size, stretch, none) {
+    honors(outline, style, :y, y, size, stretch, none)
+  }
+}
+
+// A warp may be brought in on one side, and then on the other.
+pub proof fn both_sides_chain(
+  outline: Outline,
+  style: Style,
+  first: Warp,
+  second: Warp,
+  third: Warp,
+  size: FontSize,
+) {
+  require is_brought_in(outline, style, first, second, size)
+  require is_brought_in(outline, style, second, third, size)
+  claim is_brought_in(outline, style, first, third, size)
+}
+
 // Each of the four is quicker to prove by itself.
 pub proof fn accents_are_kept(outline: Outline, style: Style, grid: Grid) {
-  require fits_only_accents(outline, style, grid, grid.y.size)
+  require fits_only_accents(outline, style, grid, grid.x.size)
   require splits_no_contour(outline, grid)
   require spares_accents(outline, grid, grid.y.size)
   require serves_all_twins(outline, grid, grid.y.size)
   claim keeps_accents(outline, style, grid)
+}
+
+// Two of the four don't depend on the warp up and down.
+pub proof fn columns_are_kept(outline: Outline, style: Style, grid: Grid, first_y: Warp) {
+  require grid.x.size == grid.y.size and first_y.size == grid.y.size
+  require keeps_accents(outline, style, Grid { ..grid, y: first_y })
+  claim fits_only_accents(outline, style, grid, grid.x.size) and splits_no_contour(outline, grid)
+  claim every height: Coordinate { grid.x_at(height).size == grid.y.size }
 }
 
 // If the letter's warps suit every accent, no accent needs one of its own.

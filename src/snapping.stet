@@ -36,8 +36,12 @@ pub fn snap(outline: Outline, style: Style, size: FontSize, edit sweep: Sweep) -
   // No accent's dark pixels touch its letter's, unless they do without snapping.
   claim rules.keeps_apart(outline, result, size)
 
-  // The fits are only given up for an accent that they'd spoil, or join to its letter.
-  claim if rules.keeps_apart(outline, Grid { x: fitted_x, y: fitted_y }, size)
+  // The glyph keeps within its line, on each side where it does without snapping.
+  claim rules.keeps_in_line(outline, style, result, size)
+
+  // The fits are only given up if they'd leave the line, spoil an accent or join it to its letter.
+  claim if rules.keeps_in_line(outline, style, Grid { x: fitted_x, y: fitted_y }, size)
+      and rules.keeps_apart(outline, Grid { x: fitted_x, y: fitted_y }, size)
       and every heights in accent_heights {
         rules.is_suited(outline, heights, fitted_x, fitted_y, size)
       } {
@@ -48,9 +52,13 @@ pub fn snap(outline: Outline, style: Style, size: FontSize, edit sweep: Sweep) -
   y = fitted(outline, style, :y, size, edit sweep)
   var grid = accents.served(outline, style, x, y, size, edit sweep)
   parting.part(outline, style, size, edit grid, edit sweep)
+  spec parted_y = grid.y
   confining.confine(outline, style, size, edit grid, edit sweep)
+  spec letter = bands.letter(outline) else everywhere
+  proof rules.stems_stay_matched(outline, style, parted_y, grid.y, size, everywhere)
+  proof rules.stems_stay_matched(outline, style, parted_y, grid.y, size, letter)
   proof rules.heights_are_kept(outline, style, grid.y, size, everywhere)
-  proof rules.heights_are_kept(outline, style, grid.y, size, bands.letter(outline) else everywhere)
+  proof rules.heights_are_kept(outline, style, grid.y, size, letter)
   grid
 }
 
