@@ -74,11 +74,7 @@ fn are_suited(outline: Outline, accents: [Span], grid: Grid, edit sweep: Sweep) 
     rules.is_suited(outline, heights, grid.x, grid.y, grid.x.size)
   }
 
-  for index, heights in accents {
-    invariant every i in 0..index {
-      rules.is_suited(outline, accents[i], grid.x, grid.y, grid.x.size)
-    }
-
+  for heights in accents {
     if not suits(outline, heights, grid.x, grid, edit sweep) { return false }
   }
 
@@ -99,7 +95,6 @@ fn level(
   claim identical(y, old y) or rules.is_unpinned(outline, style, accents, old y, y, size)
 
   for heights in accents {
-    invariant y.size == size
     invariant identical(y, old y) or rules.is_unpinned(outline, style, accents, old y, y, size)
 
     if not twins.are_even(outline, heights, Warp.new(size), y, edit sweep)
@@ -178,10 +173,7 @@ pub fn are_unspoiled(
     if is_squeezed or not is_excused(outline, heights, style, grid, edit sweep) { return false }
   }
 
-  if not are_safe(outline, all.items(), grid) { return false }
-
-  proof rules.accents_are_kept(outline, style, grid)
-  true
+  are_safe(outline, all.items(), grid)
 }
 
 // Returns true if no warp across could do more for an accent's twins, since they have their

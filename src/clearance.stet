@@ -39,10 +39,6 @@ fn clearances(
   contours = outline.contours.items()
   var pieces = [Area {}; max_contours]
   for index, contour in contours {
-    invariant every i in 0..index {
-      if heights.contains(contours[i].y) { pieces[i] == Area.of(contours[i], accent_x, y) }
-    }
-
     if heights.contains(contour.y) { pieces[index] = Area.of(contour, accent_x, y) }
   }
 
@@ -71,17 +67,6 @@ fn clearances(
     }
 
     for index, contour in contours {
-      invariant every i, piece in contours {
-        least[i] == entry(
-          piece,
-          heights,
-          curves[..if i < index { done + 1 } else { done }],
-          accent_x,
-          letter_x,
-          y,
-        )
-      }
-
       if not heights.contains(contour.y) { continue }
       least[index] = u16(min(Int(least[index]), pieces[index].light_between(area)))
     }

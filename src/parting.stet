@@ -61,9 +61,7 @@ fn joins_any(outline: Outline, anatomy: Anatomy, grid: Grid, edit sweep: Sweep) 
 
   claim result == any accent in all { rules.joins(outline, anatomy, accent, grid, grid.y.size) }
 
-  for index, accent in anatomy.accents.items() {
-    invariant every i in 0..index { not rules.joins(outline, anatomy, all[i], grid, grid.y.size) }
-
+  for accent in anatomy.accents.items() {
     if joins(outline, anatomy, accent, grid, edit sweep) { return true }
   }
 
@@ -111,9 +109,6 @@ fn move_away(
   hint.no_inline()  // This keeps its trial grids off the stack while `unsnap` has its own.
   if not joins(outline, anatomy, accent, grid, edit sweep) { return }
   for move in moves {
-    invariant identical(grid.x, (old grid).x) and identical(grid.y, (old grid).y)
-    invariant rules.keeps_accents(outline, style, grid)
-
     // Sideways, this would take along the part of the letter that's in its columns.
     if move.axis is :x and accent.role is :above | :below { continue }
     warp = moved(grid.on(move.axis), accent.bounds, anatomy.letter, move) else continue

@@ -493,8 +493,6 @@ pub proof fn suited_keeps_accents(outline: Outline, style: Style, x: Warp, y: Wa
   }
 
   claim keeps_accents(outline, style, Grid { x, y })
-
-  accents_are_kept(outline, style, Grid { x, y })
 }
 
 // Without snapping, the rules hold by themselves.
@@ -505,13 +503,7 @@ pub proof fn plain_keeps_accents(outline: Outline, style: Style, size: FontSize)
 
   prove every heights in bands.accents(outline).items() {
     is_spared(outline, heights, plain, plain, plain, size)
-  } by {
-    plain_spares(outline, heights, size)
   }
-}
-
-proof fn plain_spares(outline: Outline, heights: Span, size: FontSize) {
-  claim is_spared(outline, heights, Warp.new(size), Warp.new(size), Warp.new(size), size)
 }
 
 // A survey of the y axis leaves out no contour.

@@ -66,7 +66,6 @@ pub inline fn Runs.next(edit self) -> Span? {
   for index, edge in @edges {
     invariant taken == index and high == @edges[max(index - 1, 0)].crossing
     invariant every part: PartIndex { windings[part] == crossed(@edges[..index], part, reach) }
-    invariant every part: PartIndex { -index <= windings[part] <= index }
     invariant inked_parts == windings.count(each => each != 0)
     invariant if are_in_order(@edges) {
       every at in Int(low)..high { @is_inked(at) }

@@ -54,6 +54,8 @@ pub fn snap(outline: Outline, style: Style, size: FontSize, edit sweep: Sweep) -
   parting.part(outline, style, size, edit grid, edit sweep)
   spec parted_y = grid.y
   confining.confine(outline, style, size, edit grid, edit sweep)
+
+  // The warp up and down matches all of its stems, or just the letter's. Each has its own steps.
   spec letter = bands.letter(outline) else everywhere
   proof rules.stems_stay_matched(outline, style, parted_y, grid.y, size, everywhere)
   proof rules.stems_stay_matched(outline, style, parted_y, grid.y, size, letter)

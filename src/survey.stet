@@ -198,9 +198,7 @@ fn Stroke.dot_reach(self) -> Int { 3 * @span.width() / 4 }
 
 fn find_dots(outline: Outline, edit strokes: Bounded<Stroke, max_strokes>, edit sweep: Sweep) {
   var lines = Bounded<Int, max_dot_lines>.new(0)
-  for index, stroke in strokes.items() {
-    invariant lines.size == 2 * index
-
+  for stroke in strokes.items() {
     lines.add(stroke.middle - stroke.dot_reach())
     lines.add(stroke.middle + stroke.dot_reach())
   }

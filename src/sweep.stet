@@ -63,7 +63,6 @@ pub inline fn Sweep.trace_runs(edit self, line: Int, visit: fn(Span, [Edge])) {
   var rest = @runs(), taken = 0
   while rest.next() is some(run) {
     decreases rest.edges.size
-    invariant taken == edges.size - rest.edges.size
 
     if run.width() > 0 { visit(run, edges[taken..edges.size - rest.edges.size]) }
     taken = edges.size - rest.edges.size

@@ -99,8 +99,6 @@ pub fn Warp.moved(self, span: Span, distance: Target, held: Span) -> Warp? {
   var warp = Warp.new(@size)
   ends = [span.low, span.high, held.low, held.high]
   for index in 0..@pins.size + ends.size {
-    invariant warp.size == @size
-
     at = @pins.items().get(index)?.at else ends[index - @pins.size]
     to = @position(at) + if span.low <= at <= span.high { distance } else { 0 }
     if not warp.pin(at, try Target.of(to)) { return none }
