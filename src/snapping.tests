@@ -143,3 +143,20 @@ test "a glyph keeps within the tightest line, and that joins no accent to its le
     if 8 * 64 <= size <= 96 * 64 { expect is_joined(font, plain) or not is_joined(font, grid) }
   }
 }
+
+test "a glyph that's within its line has the grid that it has in any taller one" (
+  layout: Layout,
+  sizes: Sizes,
+) {
+  roomy_bytes = layout.glyph().font(Face { ..face, ascent: 65535, descent: 65535 })
+  roomy = Font.open(roomy_bytes)
+  outline = Outline.of(roomy, 0)
+  for size in sizes.all() {
+    bytes = layout.glyph().tight_font(size)
+    free = grid_for(roomy, size)
+    (frame, plain) = (free.frame(outline), Grid.plain(size).frame(outline))
+    if frame.top <= max(plain.top, 0) and frame.bottom >= min(plain.bottom, 0) {
+      expect grid_for(Font.open(bytes), size) == free
+    }
+  }
+}

@@ -72,18 +72,36 @@ static double time_draw(const glyphs_Font *font, int glyph, int size) {
   return seconds_since(start);
 }
 
-static void time_glyph(const char *name, void (*design)(void)) {
-  font_begin((glyphs_Style){0});
+static glyphs_MutableBytes font_of(void (*design)(void), glyphs_Style style) {
+  font_begin(style);
   glyph_begin('a', 0);
   design();
-  glyphs_MutableBytes bytes = font_end();
-  glyphs_Font font = open_font(bytes);
+  return font_end();
+}
 
-  double reading = 0, largest = time_draw(&font, 0, glyphs_max_size);
-  for (int size = glyphs_min_size; size <= 48 * 64; size += 64) reading = fmax(reading, time_draw(&font, 0, size));
+// Returns the longer of two times. One is in a font whose lines have no rows. In the other they
+// have just those that the glyph needs without snapping, so it often has to be brought in.
+static double time_design(void (*design)(void), int size) {
+  glyphs_MutableBytes bytes = font_of(design, (glyphs_Style){0});
+  glyphs_Font font = open_font(bytes);
+  double seconds = time_draw(&font, 0, size);
+  glyphs_Metrics plain = glyphs_Renderer_measure(&renderer, &font, &(glyphs_Request){.size = size}).ok;
+  free(bytes.data);
+
+  double units = 2048.0 * 64 / size;
+  glyphs_Style tight = {.ascent = plain.top * units, .descent = (plain.height - plain.top) * units};
+  bytes = font_of(design, tight);
+  font = open_font(bytes);
+  seconds = fmax(seconds, time_draw(&font, 0, size));
+  free(bytes.data);
+  return seconds;
+}
+
+static void time_glyph(const char *name, void (*design)(void)) {
+  double reading = 0, largest = time_design(design, glyphs_max_size);
+  for (int size = glyphs_min_size; size <= 48 * 64; size += 64) reading = fmax(reading, time_design(design, size));
   printf("%s: %.1f ms up to 48 px, %.0f ms at 1,024 px\n", name, reading * 1e3, largest * 1e3);
   CHECK(reading < max_seconds / 10 && largest < max_seconds, "%s", name);
-  free(bytes.data);
 }
 
 // The most glyphs, out of order, each of which contains the next twice, in one long loop.
