@@ -22,7 +22,8 @@ pub data Request {
   glyph: u16,
   // In 64ths of a pixel to the em.
   size: Int,
-  // Whether to fit stems to the pixel grid.
+  // Whether to fit stems to the pixel grid. That never takes a bitmap past its line's ascent or
+  // descent, if it keeps within that otherwise.
   snap: Bool,
 }
 
