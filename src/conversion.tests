@@ -216,6 +216,21 @@ test "the capitals' guide comes from H, T or Н" {
   expect style_of(letters[first..]).3[1] == letters[first].0
 }
 
+test "a font of just E, O and w is measured, unless an x comes first" {
+  letters: List<(Int, Entry)> = [
+    ('E', simple([square(200, 0, 402, 1493)])),
+    ('O', simple([round(100, -29, 1100, 1521), round(916, 135, 284, 1357)])),
+    ('w', simple([square(100, 0, 1100, 1063)])),
+  ]
+  expect style_of(letters) == (202, 164, 29, [1063, 1493, 0, 0])
+  expect style_of(letters + [(Int('x'), simple([square(100, 0, 1100, 1100)]))])
+    == (202, 164, 29, [1100, 1493, 0, 0])
+
+  // This e is glyph 3.
+  expect style_of(letters[..2] + [(Int('e'), composite([Use { glyph: 3 }])), letters[2]])
+    == style_of(letters)
+}
+
 test "bad glyphs are found but refused, and the rest are drawn" {
   stem = simple([square(200, 0, 384, 1493)])
   glyphs: List<Entry> = [
