@@ -231,6 +231,43 @@ test "a font of just E, O and w is measured, unless an x comes first" {
     == style_of(letters)
 }
 
+// Each measure's letters, in the order of NOTES.md's table.
+const measured_letters: List<Text> = [
+  "xzхvwuκπ", "HTНELNΗΕ", "ldhbk", "pqрρμ", "oоecOCοΟ", "lnпhrHEηΗ",
+]
+
+type Fate = missing | blank | bad | kept
+
+test "each measure comes from the first of its letters that's left in a font" (fates: [Fate; 38]) {
+  all = Set.of(measured_letters.flat_map(letters => letters.char_list().map(c => Int(c))))
+    .keys()
+    .sorted()
+
+  // Each letter is a box, and no two have a side or a thickness in common.
+  var letters = List<(Int, Entry)>()
+  for i, letter in all {
+    match fates[i] {
+      :missing => {}
+      :blank => letters.push((letter, Entry {}))
+      :bad => letters.push((letter, simple([square(0, 0, 9000, 99)])))
+      :kept => letters.push((letter, simple([square(0, -1 - i, 101 + i, 1001 + i)])))
+    }
+  }
+
+  firsts = measured_letters.map(row => {
+    row.char_list().filter_map(c => all.find(Int(c))).first_where(i => fates[i] is :kept)
+  })
+
+  [x, capital, ascender, descender, bowl, stem] = firsts else panic("six measures")
+  (upright_stem, level_stem, overshoot, guides) = style_of(letters)
+  expect guides[..3].map(guide => Int(guide))
+    == [x, capital, ascender].map(first => first.map(i => 1001 + i) else 0)
+  expect guides[3] == (descender.map(i => -1 - i) else 0)
+  expect overshoot == (bowl.map(i => 1 + i) else 0)
+  expect level_stem == (bowl.map(i => 1002 + 2 * i) else 0)
+  expect upright_stem == (stem.map(i => 101 + i) else 0)
+}
+
 test "bad glyphs are found but refused, and the rest are drawn" {
   stem = simple([square(200, 0, 384, 1493)])
   glyphs: List<Entry> = [
