@@ -71,12 +71,12 @@ None.
 - Ascent, descent and line gap come from the horizontal header, with 0 for a wrong sign, and 65,535 units for one that comes to 32 ems or more.
 - Each other measure comes from the first of its letters that can be drawn and has an outline, or else is 0. Tops, bottoms and middles count control points. A stem may be off by two units, and is 0 if its line meets no ink.
 
-| Measure | Letters (Cyrillic last) | Value |
+| Measure | Letters, in order | Value |
 |-|-|-|
-| x-height | x, z, х | Top |
-| Capitals | H, T, Н | Top |
-| Ascenders | l, d | Top |
-| Descenders | p, q, р | Bottom |
-| Overshoot | o, о | Depth below the baseline, if any |
-| Upright stem | l, n, п | Leftmost run of ink, a third of the way from baseline to top |
-| Level stem | o, о | Lowest run of ink, midway across |
+| x-height | x, z, Cyrillic х, v, w, u, Greek κ and π | Top |
+| Capitals | H, T, Cyrillic Н, E, L, N, Greek Η and Ε | Top |
+| Ascenders | l, d, h, b, k | Top |
+| Descenders | p, q, Cyrillic р, Greek ρ and μ | Bottom |
+| Overshoot | o, Cyrillic о, e, c, O, C, Greek ο and Ο | Depth below the baseline, if any |
+| Upright stem | l, n, Cyrillic п, h, r, H, E, Greek η and Η | Leftmost run of ink, a third of the way from baseline to top |
+| Level stem | The same as for the overshoot | Lowest run of ink, midway across |

@@ -170,13 +170,13 @@ test "each character draws as its own glyph, however they're shared and nested" 
   numbers: [Number; 6],
 ) {
   pairs = List.filled_by(5, index => both_ways(designs[index], 900 + 100 * index))
-  runs = List.filled_by(6, index => one('A' + index, numbers[index]))
+  runs = List.filled_by(6, index => one('1' + index, numbers[index]))
   bytes = convert(File { glyphs: pairs.map(pair => pair.0), cmap: cmap(runs) }.bytes())
   no_measures = Face { upright_stem: 0, level_stem: 0, overshoot: 0, guides: [0; 4] }
   plain_bytes = font_of([Glyph {}] + pairs.map(pair => pair.1), no_measures)
   (font, plain) = (Font.open(bytes), Font.open(plain_bytes))
   for index, number in numbers {
-    character = u32('A' + index)
+    character = u32('1' + index)
     expect (font.find(character) is none) == (number is 0 | 6)
     if number is 0 | 6 { continue }
     expected = render(plain, u32('a' + number)) catch _ {
