@@ -102,6 +102,35 @@ test "components are placed, scaled and nested, and needn't have a character" {
   expect Font.open(bytes).find(each(0, 0x11_0000, 0xFFFE_0004, 0xFFFF_0004, 0xFFFF_FFFF)) is none
 }
 
+test "a component can cut a hole in another, unless the font is in the older format" {
+  (outer, hole) = (square(0, 0, 1024, 1024), square(768, 256, 256, 768))
+  glyphs: List<Entry> = [
+    simple([outer]),
+    simple([hole]),
+    simple([square(256, 256, 768, 768)]),
+    composite([Use { glyph: 1 }, Use { glyph: 2 }]),
+    composite([Use { glyph: 4 }]),
+    composite([Use { glyph: 1 }, Use { glyph: 3, x: 1024, scale: [-16384, 16384] }]),
+    composite([Use { glyph: 1 }, Use { glyph: 3 }]),
+    composite([Use { glyph: 2 }]),
+  ]
+  (bytes, snap) = (convert(lettered(glyphs).bytes()), each(false, true))
+  for (character, black) in [('D', 48), ('E', 48), ('F', 48), ('G', 64), ('H', 16)] {
+    (_, pixels) = render(Font.open(bytes), u32(character), 16, snap)
+    expect pixels.count(gray => gray == 255) == black and pixels.all(gray => gray is 0 | 255)
+  }
+
+  older = font_of(
+    [
+      Glyph { components: [builder.Component { glyph: 1 }, builder.Component { glyph: 2 }] },
+      block(1024, 0, 0, 1024),
+      block(256, 256, 768, 768),
+    ],
+    Face { guides: [0; 4] },
+  )
+  expect render(Font.open(older), 'a', 16, snap).1 == List.filled(64, u8(255))
+}
+
 fn three_glyphs(runs: [Run], format: Int = 12) -> List<u8> {
   glyphs = List.filled_by(3, index => simple([square(0, 0, 200 + 100 * index, 900)]))
   File { glyphs, cmap: cmap(runs, format) }.bytes()
