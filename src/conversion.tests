@@ -1,5 +1,5 @@
 import /glyphs { Metrics, Renderer, Request, converted_size }
-import ./builder { Face, Glyph, box, font_of, oval }
+import ./builder { Corners, Face, Glyph, box, font_of, oval }
 import ./truetype_builder {
   Dot, Entry, File, Run, Use, cmap, composite, file_of, longs, one, round, simple, square, words,
 }
@@ -129,6 +129,49 @@ test "a component can cut a hole in another, unless the font is in the older for
     Face { guides: [0; 4] },
   )
   expect render(Font.open(older), 'a', 16, snap).1 == List.filled(64, u8(255))
+}
+
+// How a component is placed in the square from (0, 0) to (1536, 1536).
+type Pose = upright | mirrored | upside_down | turned
+
+fn Pose.place(self, glyph: Int) -> Use {
+  match self {
+    :upright => Use { glyph }
+    :mirrored => Use { glyph, x: 1536, scale: [-16384, 16384] }
+    :upside_down => Use { glyph, y: 1536, scale: [16384, -16384] }
+    :turned => Use { glyph, x: 1536, scale: [0, 16384, -16384, 0] }
+  }
+}
+
+fn Pose.apply(self, dot: Dot) -> Dot {
+  match self {
+    :upright => dot
+    :mirrored => Dot { ..dot, x: 1536 - dot.x }
+    :upside_down => Dot { ..dot, y: 1536 - dot.y }
+    :turned => Dot { ..dot, x: 1536 - dot.y, y: dot.x }
+  }
+}
+
+data Figure { corners: Corners, is_round: Bool, pose: Pose, outer_pose: Pose }
+
+test "a glyph draws as one that has all of its components' contours as its own" (
+  figures: [Figure; 3],
+) {
+  // Each step takes the glyph so far as one component, and a new contour as the other.
+  var glyphs: List<Entry> = [Entry {}], contours = List<List<Dot>>()
+  for Figure { corners, is_round, pose, outer_pose } in figures {
+    dots = corners.map(((x, y)) => Dot { x: 256 * x, y: 256 * y, is_on: not is_round })
+    uses = [outer_pose.place(glyphs.size), pose.place(glyphs.size + 1)]
+    glyphs.extend([simple([dots]), composite(uses)])
+    contours = contours.map(contour => contour.map(dot => outer_pose.apply(dot)))
+    contours.push(dots.map(dot => pose.apply(dot)))
+  }
+
+  runs = [one('1', glyphs.size), one('2', glyphs.size + 1)]
+  bytes = convert(File { glyphs: glyphs + [simple(contours)], cmap: cmap(runs) }.bytes())
+  for snap in [false, true] {
+    expect render(Font.open(bytes), '1', 21, snap) == render(Font.open(bytes), '2', 21, snap)
+  }
 }
 
 fn three_glyphs(runs: [Run], format: Int = 12) -> List<u8> {
