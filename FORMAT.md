@@ -6,7 +6,7 @@ A font is a header, a directory straight after it, and a record for each glyph.
 ## Header (30 bytes)
 | Field | Type | |
 |-|-|-|
-| magic | 4 bytes | `EPF1` |
+| magic | 4 bytes | `EPF1` or `EPF2`, which only differ in how components are filled |
 | glyph count | u16 | |
 | ascent, descent, line gap | 3 × u16 | The room that a line needs above and below its baseline, and between lines |
 | upright stem, level stem | 2 × u16 | The usual thickness of vertical and of horizontal strokes, or 0 |
@@ -38,7 +38,9 @@ A **contour** is a starting point, a u16 count of pieces, and the pieces. A poin
 
 Contours are filled by the nonzero rule, so a hole runs the opposite way to the contour around it.
 
-A **component** is a glyph's number (u16), an offset (a point), and a matrix of four i16s in 4,096ths: xx, xy, yx and yy. It draws that glyph with (x, y) moved to (xx·x + xy·y, yx·x + yy·y), plus the offset. Components may have components. Each is filled by itself, and the glyph has ink wherever any of them does, so it doesn't matter which way their contours run.
+A **component** is a glyph's number (u16), an offset (a point), and a matrix of four i16s in 4,096ths: xx, xy, yx and yy. It draws that glyph with (x, y) moved to (xx·x + xy·y, yx·x + yy·y), plus the offset. Components may have components.
+- In an `EPF1` font, each is filled by itself, and the glyph has ink wherever any of them does. So it doesn't matter which way their contours run.
+- In an `EPF2` font, all of a glyph's contours are filled together, at any depth, as in TrueType. So one component can cut a hole in another, and one that's mirrored runs the other way. The library converts TrueType files to this.
 
 ## Limits
 A glyph is refused if it contains itself, or if with all of its components it has:

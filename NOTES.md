@@ -9,10 +9,10 @@ None.
 3. One bad glyph leaves the rest usable.
 4. Strokes judged to be matching stems come out equally thick in the bitmap, with or without serifs.
 5. Snapping never closes the hole in an e, or joins an accent to its letter, even at a corner.
-6. Overlapping parts join without seams.
+6. Overlapping parts join without seams. In a converted font, that's those that run the same way.
 7. Snapping never loses a piece of an accent, or makes twin dots lopsided. An open hole wins over equal dots.
 8. A bowl that's only a little thicker than the font's stems comes out as thick as they do, and matching strokes stay equal.
-9. A converted glyph has the TrueType glyph's own shape and advance, apart from rounding.
+9. A converted glyph has the TrueType glyph's own shape, holes included, and its advance, apart from rounding.
 10. Snapping never takes a glyph past its line's ascent or descent, if it keeps within that without snapping.
 11. A glyph that snapping leaves within those limits isn't changed for their sake.
 

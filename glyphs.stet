@@ -162,11 +162,13 @@ export fn Renderer.convert(edit self, truetype: [u8], edit font: [u8]) -> Int fa
   // A refusal leaves no mark.
   claim if fails { font == old font }
 
-  // Otherwise the font can be opened, and the rest of the buffer is left alone.
+  // Otherwise the font can be opened, and is filled as TrueType's are. The rest of the buffer is
+  // left alone.
   claim if succeeds {
     0 <= result <= font.size
       and font[result..] == (old font)[result..]
-      and Font.open(font[..result]) succeeds
+      and Font.open(font[..result]) returns opened
+      and opened.fills_together
   }
 
   roster = Roster.of(truetype)
@@ -196,7 +198,7 @@ spec fn placement(font: Font, request: Request) -> Placed fails Problem {
 // same outline and the same place, and so the same metrics and pixels, whatever has become of the
 // others.
 pub proof fn outlives_damage(font: Font, damaged: Font, untouched: [u16], request: Request) {
-  require damaged.style == font.style
+  require damaged.style == font.style and damaged.fills_together == font.fills_together
   require damage.are_kept(font, damaged, untouched) and untouched.has(request.glyph)
   claim if placement(font, request) returns placed {
     identical(placement(damaged, request), placed)

@@ -82,15 +82,26 @@ pub spec fn lineage(parts: [Part]) -> [u16] {
   }
 }
 
+// The part that a part's curves are filled with.
+spec fn filler(index: PartIndex, fills_together: Bool) -> PartIndex {
+  if fills_together { 0 } else { index }
+}
+
 // Adds what's in the body of one of its parts. Returns none if that's unsound, contains a glyph
 // that it's inside, or takes the whole over a limit.
-pub spec fn Assembly.with_body(self, body: [u8], index: PartIndex) -> Assembly? {
+pub spec fn Assembly.with_body(
+  self,
+  body: [u8],
+  index: PartIndex,
+  fills_together: Bool,
+) -> Assembly? {
+  part = filler(index, fills_together)
   transform = (try @parts.get(index)).transform
   components = parts_of(body, index, transform)
   next = Assembly {
     advance: if index == 0 { format.word(body, 0) } else { @advance },
     parts: @parts + components,
-    curves: with_contours(@curves, body, format.contour_count(body), index, transform),
+    curves: with_contours(@curves, body, format.contour_count(body), part, transform),
     contours: @contours + boxes(body, transform),
   }
 
@@ -117,7 +128,8 @@ pub spec fn first(font: Font, glyph: u16, count: Int) -> Assembly? {
 
   before = try first(font, glyph, count - 1)
   if count > min(before.parts.size, 64) { return before }
-  before.with_body(try body_of(font, before.parts[count - 1].glyph), PartIndex(count - 1))
+  body = try body_of(font, before.parts[count - 1].glyph)
+  before.with_body(body, PartIndex(count - 1), font.fills_together)
 }
 
 pub spec fn of(font: Font, glyph: u16) -> Assembly? { first(font, glyph, 64) }
@@ -162,7 +174,7 @@ pub proof fn is_closed(font: Font, glyph: u16, count: Int, level: Level) {
         before.curves,
         body,
         format.contour_count(body),
-        PartIndex(count - 1),
+        filler(PartIndex(count - 1), font.fills_together),
         part.transform,
         level,
       )

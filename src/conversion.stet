@@ -109,7 +109,7 @@ proof fn records_grow(roster: Roster, fewer: Int, count: Int) {
 
 pub fn write(roster: Roster, plan: Plan, edit outline: Outline, edit sweep: Sweep, edit out: [u8]) {
   proved require plan.is_exact(roster) and out.size == plan.size
-  claim Font.open(out) succeeds
+  claim Font.open(out) returns opened and opened.fills_together
 
   // Records need a table of their components' new numbers, which is too large for the stack. So
   // it's kept in the directory's code points, which are written last.
@@ -119,7 +119,13 @@ pub fn write(roster: Roster, plan: Plan, edit outline: Outline, edit sweep: Swee
   write_records(roster, ranks, plan.glyph_count, edit out[header_size..start], edit out[start..])
   write_code_points(roster, plan.glyph_count, edit out[header_size..start])
 
-  font = Font { bytes: out, glyph_count: plan.glyph_count, style: line_spacing(roster.file) }
+  font = Font {
+    bytes: out,
+    glyph_count: plan.glyph_count,
+    style: line_spacing(roster.file),
+    fills_together: true,
+  }
+
   style = measures.measured(font, edit outline, edit sweep)
   store_header(plan.glyph_count, style, edit out[..header_size])
 }

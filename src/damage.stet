@@ -83,7 +83,7 @@ proof fn queues_components(font: Font, glyph: u16, count: Int) {
 proof fn adds_components(font: Font, before: Assembly, after: Assembly, index: Int) {
   require 0 <= index < min(before.parts.size, 64) and are_read(font, before.parts, index)
   require body_of(font, before.parts[index].glyph) is some(body)
-    and before.with_body(body, u8(index)) == after
+    and before.with_body(body, u8(index), font.fills_together) == after
   claim are_read(font, after.parts, index + 1)
 }
 
@@ -110,6 +110,7 @@ pub spec fn are_kept(font: Font, other: Font, glyphs: [u16]) -> Bool {
 
 // Nothing else in a font makes any difference to those glyphs.
 pub proof fn others_are_ignored(font: Font, other: Font, glyphs: [u16], glyph: u16, count: Int) {
+  require other.fills_together == font.fills_together
   require are_kept(font, other, glyphs) and glyphs.has(glyph)
   decreases count
   claim first(other, glyph, count) == first(font, glyph, count)

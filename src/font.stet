@@ -27,7 +27,13 @@ pub data Style {
 }
 
 // An open font. It borrows the bytes, so keep them for as long as you use it.
-pub data Font { bytes: [u8], glyph_count: u16, style: Style }
+pub data Font {
+  bytes: [u8],
+  glyph_count: u16,
+  style: Style,
+  // Whether a glyph's components are filled together, as in TrueType, or each by itself.
+  fills_together: Bool,
+}
 
 // Checks a font's header. Each glyph is checked when it's measured or drawn.
 export fn Font.open(bytes: [u8]) -> Font fails Problem {
@@ -37,16 +43,18 @@ export fn Font.open(bytes: [u8]) -> Font fails Problem {
   // Only the header has to be intact, with room after it for the directory.
   claim succeeds
     == (bytes.size >= 30
-      and bytes[..4] == "EPF1".bytes
+      and (bytes[..4] == "EPF1".bytes or bytes[..4] == "EPF2".bytes)
       and crc.crc32(0, bytes[..26]) == bytes.load_be32(26)
       and bytes.size >= 30 + 10 * Int(bytes.load_be16(4)))
   claim if succeeds {
     result.bytes == bytes
       and result.glyph_count == bytes.load_be16(4)
       and result.style == style_of(bytes[..30])
+      and result.fills_together == (bytes[..4] == "EPF2".bytes)
   }
 
-  if not bytes.starts_with("EPF1") { fail :not_a_font }
+  fills_together = bytes.starts_with("EPF2")
+  if not (fills_together or bytes.starts_with("EPF1")) { fail :not_a_font }
   if bytes.size < header_size or crc.crc32(0, bytes[..26]) != bytes.load_be32(26) {
     fail :damaged_font
   }
@@ -54,7 +62,7 @@ export fn Font.open(bytes: [u8]) -> Font fails Problem {
   glyph_count = bytes.load_be16(4)
   if bytes.size < header_size + entry_size * Int(glyph_count) { fail :damaged_font }
 
-  Font { bytes, glyph_count, style: style_of(bytes[..header_size]) }
+  Font { bytes, glyph_count, style: style_of(bytes[..header_size]), fills_together }
 }
 
 fn style_of(header: [u8]) -> Style {
@@ -73,12 +81,13 @@ fn style_of(header: [u8]) -> Style {
   }
 }
 
+// This is for a converted font, whose components are filled together.
 pub fn store_header(glyph_count: u16, style: Style, edit header: [u8]) {
   require header.size == header_size
-  claim header[..4] == "EPF1".bytes and header.load_be16(4) == glyph_count
+  claim header[..4] == "EPF2".bytes and header.load_be16(4) == glyph_count
   claim crc.crc32(0, header[..26]) == header.load_be32(26)
 
-  header[..4].copy_from("EPF1")
+  header[..4].copy_from("EPF2")
   header.store_be16(4, glyph_count)
   header.store_be16(6, style.ascent)
   header.store_be16(8, style.descent)

@@ -5,7 +5,7 @@ fn five_glyphs() -> List<u8> { font_of_bodies(List.filled_by(5, glyph => [u8(gly
 test "the header is read" {
   bytes = five_glyphs()
   font = Font.open(bytes)
-  expect font.glyph_count == 5
+  expect font.glyph_count == 5 and not font.fills_together
   expect font.style == Style {
     ascent: 1900,
     descent: 500,
@@ -14,6 +14,17 @@ test "the header is read" {
     level_stem: 160,
     overshoot: 24,
     guides: [1050, 1450, 1550, -420],
+  }
+}
+
+test "the magic says how components are filled" {
+  var bytes = five_glyphs()
+  bytes[3] = each('0', '2', '3')
+  bytes.store_be32(26, crc.crc32(0, bytes[..26]))
+  if bytes[3] == '2' {
+    expect Font.open(bytes).fills_together
+  } else {
+    expect Font.open(bytes) fails :not_a_font
   }
 }
 

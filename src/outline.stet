@@ -22,6 +22,8 @@ pub type CurveIndex = u16 where it < max_curves
 // The glyph itself, which is the first part, or one use of a component in it.
 pub data Part { glyph: u16 = 0, parent: PartIndex = 0, transform: Transform = Transform {} }
 
+// A curve is filled together with the others of its `part`. In a font that fills all of a glyph's
+// contours together, they all count as the first part's.
 pub data PartCurve { curve: Curve = Curve {}, part: PartIndex = 0 }
 
 pub type Outline {
@@ -118,7 +120,7 @@ fn Outline.assemble(edit self, font: Font, glyph: u16) fails Problem {
 
     proof assembly.settles(font, glyph, index + 1, max_parts)
     part = @parts.items().get(index) else break
-    @read_part(font.body(part.glyph), PartIndex(index)) catch cursor.Error(_) {
+    @read_part(font.body(part.glyph), PartIndex(index), font.fills_together) catch cursor.Error(_) {
       fail :malformed_glyph
     }
   }
@@ -128,16 +130,21 @@ fn Outline.add_part(edit self, part: Part) {
   if not @parts.push(part) { fail Problem.too_complex }
 }
 
-fn Outline.read_part(edit self, bytes: [u8], part: PartIndex) {
+fn Outline.read_part(edit self, bytes: [u8], part: PartIndex, fills_together: Bool) {
   require part < @parts.size
-  claim if succeeds { (old self).contents().with_body(bytes, part) == @contents() }
-  claim if fails { (old self).contents().with_body(bytes, part) is none }
+  claim if succeeds {
+    (old self).contents().with_body(bytes, part, fills_together) == @contents()
+  }
+
+  claim if fails {
+    (old self).contents().with_body(bytes, part, fills_together) is none
+  }
 
   transform = copy @parts.items()[part].transform
   var body = cursor.new(bytes)
   advance = body.be16()
   if part == 0 { @advance = advance }
-  @read_contours(edit body, bytes, part, transform)
+  @read_contours(edit body, bytes, if fills_together { 0 } else { part }, transform)
   @read_components(edit body, bytes, part, transform)
   if not body.is_at_end() { fail Problem.malformed_glyph }
 }
