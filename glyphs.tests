@@ -1706,3 +1706,22 @@ test "a glyph with no row to spare skips snapping up and down, but not across" {
   expect bitmap.column_at(300, size) == face.draw(contours, size, false).column_at(300, size)
   expect_solid(bitmap.row_at(700, size), 1, 184, size)
 }
+
+fn Bitmap.row(self, y: Int) -> List<u8> { @between(y, y + 1) }
+
+// Returns the lowest and the highest row that have a dark pixel.
+fn Bitmap.dark_ends(self) -> (Int, Int) {
+  rows = List
+    .filled_by(@metrics.height, i => @bottom() + i)
+    .filter(y => @row(y).any(gray => gray >= 128))
+  (rows[0], rows[rows.size - 1])
+}
+
+test "a ring whose hole is off center has no spike" {
+  ring: List<Contour> = [oval(200, -29, 1200, 1147), oval(900, 127, 384, 991)]
+  bitmap = sans.draw(ring, each(30..=48) * 64)
+  (bottom, top) = bitmap.dark_ends()
+  for row in [bitmap.row(bottom), bitmap.row(top)] {
+    expect row.count(gray => gray > 0) >= 6 and row.any(gray => gray >= 224)
+  }
+}
