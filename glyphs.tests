@@ -1725,3 +1725,63 @@ test "a ring whose hole is off center has no spike" {
     expect row.count(gray => gray > 0) >= 6 and row.any(gray => gray >= 224)
   }
 }
+
+// How far a top or a bottom is beyond its guide. This reaches past the overshoot of 29.
+type Overshoot = Int where -25 <= it <= 55
+type Wall = Int where 90 <= it <= 240
+
+// A ring, whose hole may be off center.
+data Ring {
+  width: Int where 900 <= it <= 1400,
+  above: Overshoot,
+  below: Overshoot,
+  walls: [Wall; 2],
+  lean: Int where -90 <= it <= 90,
+}
+
+fn Ring.contours(self, left: Int) -> List<Contour> {
+  (bottom, right, top) = (-@below, left + @width, 1120 + @above)
+  [
+    oval(left, bottom, right, top),
+    oval(right - 184 + @lean, bottom + @walls[0], left + 184 + @lean, top - @walls[1]),
+  ]
+}
+
+// What stands to the right of a ring, and competes for its rows.
+type Neighbor = nothing | stem | bars | ring
+
+fn Neighbor.contours(self, like: Ring) -> List<Contour> {
+  (bottom, top) = (-like.below, 1120 + like.above)
+  match self {
+    :nothing => []
+    :stem => [box(2000, bottom, 2184, top)]
+    :bars => [
+      box(2000, bottom, 2900, bottom + like.walls[0]),
+      box(2000, top - like.walls[1], 2900, top),
+    ]
+    :ring => like.contours(2000)
+  }
+}
+
+test "a round top or bottom stays smooth, whatever else is near its height" (
+  ring: Ring,
+  neighbor: Neighbor,
+  other: Ring,
+  first_size: Nudge,
+) {
+  for size in 30 * 64 + first_size..=120 * 64 by 333 {
+    bitmap = sans.roomy().draw(ring.contours(0) + neighbor.contours(other), size)
+    columns = 1700 * size / 64 / 2048 - bitmap.metrics.left
+    rows = bitmap.rows()
+      .map(row => row.first_items(columns).list())
+      .filter(row => row.any(gray => gray >= 128))
+
+    // Each quarter of an oval is a parabola. An outermost row should be about as wide as it is a
+    // third of a pixel in.
+    pixels = F64(size) / 64.0 / 2048.0
+    least = 2.0 * F64(ring.width) * pixels / (3.0 * 620.0 * pixels).sqrt()
+    for row in [rows[0], rows[rows.size - 1]] {
+      expect F64(row.count(gray => gray > 0)) >= least - 1.0
+    }
+  }
+}
