@@ -15,6 +15,7 @@ None.
 9. A converted glyph has the TrueType glyph's own shape, holes included, and its advance, apart from rounding.
 10. Snapping never takes a glyph past its line's ascent or descent, if it keeps within that without snapping.
 11. A glyph that snapping leaves within those limits isn't changed for their sake.
+12. Snapping never puts a spike on a round letter.
 
 ## Other rules
 - An open hole wins over equal stems. Matching stems first give up whole pixels together, and stay equal. If even that would close a gap, the glyph keeps its designed shape on that axis.
@@ -28,6 +29,7 @@ None.
 - A dot that matches a longer stroke follows it to the font's usual width, so the dot of an ȯ can be narrower than a period.
 - If two strokes would claim the same columns or rows, as the bowls of a B do, only the longer is judged a stem. The other is snapped where it fits, and flush with a matching curved stem that's nearly in line.
 - A square end that's within a hundredth of an em and half a pixel of a snapped side is flush with it, or else isn't snapped.
+- A side that's that close to a curve's top or bottom goes to the same row, and the curve decides whether the overshoot is kept. A stroke that would stretch a curve's last hundredth of an em into a spike goes elsewhere, or isn't snapped. A hairline that's no thicker than that is still stretched to a pixel.
 - A serif is a stroke of its own, however close it is to its bar's thickness. It's snapped where it fits, and if it matches the bar, it comes out as thick.
 - A snapped stem is at least one pixel thick, and snapping never makes a stroke or an accent vanish. A stroke that slants or curves keeps half of its thickness on each axis, counting up to a pixel, even if stems have to skip snapping for it.
 - An accent that bends or slants, such as a tilde or a caron, isn't snapped into a flat bar. It gets at least two rows if it's over a pixel and a half tall. That goes for any band of ink up to a third of an em tall, such as a ~.
@@ -44,7 +46,7 @@ None.
 - A glyph that skips snapping keeps its designed shape, even off the guides.
 - Three evenly spaced vertical stems, as in an m, stay evenly spaced where they fit.
 - Letters share their rows at the font's guides, unless they have to skip snapping up and down, or are made shorter to fit their line. An overshoot of under half a pixel is dropped, and heights round up from a quarter of a pixel.
-- A glyph with more than 32 strokes, 32 square ends, 32 accents that bend or 256 gaps on an axis isn't snapped on that axis. Strokes whose sides are within a hundredth of an em count as one for this.
+- A glyph with more than 32 strokes, 32 square ends, 32 accents that bend, 64 heights where curves turn or 256 gaps on an axis isn't snapped on that axis. Strokes whose sides are within a hundredth of an em count as one for this.
 - Snapping doesn't change a glyph's advance. There's no kerning.
 - Curves are drawn to within a 32nd of a pixel, as long as that takes at most 2,048 straight steps for the whole glyph. Past that, they're all drawn more coarsely.
 - Grays are linear in the area covered. Any correction for the screen is the caller's.

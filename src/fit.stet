@@ -7,6 +7,7 @@ import ./font { Style }
 import ./gaps { stays_open }
 import ./geometry { Axis, Span, everywhere, font_unit }
 import ./marks { Mark, Skipped, all_skipped, family_bit, space_evenly }
+import ./peaks { stays_smooth }
 import ./rules
 import ./stems { Family, Judgment, Stem, judge }
 import ./survey { Survey, max_ends, max_strokes }
@@ -46,12 +47,14 @@ pub fn fit(subject: Subject) -> Warp? {
     }
   }
 
-  // Each gap keeps 7/8 of its light, no stroke or contour fades away, and no bend is flattened.
+  // Each gap keeps 7/8 of its light, no stroke or contour fades away, no bend is flattened, and no
+  // peak becomes a spike.
   claim if result is some(warp) {
     warp.size == subject.size
       and rules.keeps_gaps(subject.survey, warp, subject.size)
       and rules.keeps_ink(subject.survey, warp, subject.size)
       and rules.keeps_bends(subject.survey, warp, subject.size)
+      and rules.keeps_peaks(subject.survey, warp, subject.size)
   }
 
   // No gap is shut, and none that had a clear pixel is left without one that's nearly clear.
@@ -80,8 +83,8 @@ pub fn fit(subject: Subject) -> Warp? {
   refined(subject, all_skipped, warp)
 }
 
-// Gaps stay open, matching stems are equally thick, no stroke or contour fades away, and no bend is
-// flattened.
+// Gaps stay open, matching stems are equally thick, no stroke or contour fades away, no bend is
+// flattened, and no peak becomes a spike.
 fn is_sound(subject: Subject, warp: Warp) -> Bool { is_sound_within(subject, warp, everywhere) }
 
 // The same, except that only the stems within `stretch` have to be equally thick.
@@ -92,7 +95,8 @@ pub fn is_sound_within(subject: Subject, warp: Warp, stretch: Span) -> Bool {
       and rules.keeps_gaps(subject.survey, warp, subject.size)
       and rules.stems_match(subject.judgment, warp, stretch)
       and rules.keeps_ink(subject.survey, warp, subject.size)
-      and rules.keeps_bends(subject.survey, warp, subject.size))
+      and rules.keeps_bends(subject.survey, warp, subject.size)
+      and rules.keeps_peaks(subject.survey, warp, subject.size))
 
   stems = subject.judgment.stems.items()
   warp.size == subject.size
@@ -108,6 +112,7 @@ pub fn is_sound_within(subject: Subject, warp: Warp, stretch: Span) -> Bool {
     and not subject.survey.middles.items().any(middle => is_flattened(middle, warp))
     and subject.survey.bends.hollows.items().all(hollow => stays_visible(hollow, warp))
     and subject.survey.bends.heights.items().all(heights => stays_tall(heights, warp))
+    and subject.survey.peaks.items().all(peak => stays_smooth(peak, warp))
 }
 
 // One row can't show a bend, so what's nearer to two rows tall isn't rounded to one.
@@ -160,17 +165,15 @@ fn search(subject: Subject, skipped: Skipped) -> Outcome {
 
 fn marks_for(subject: Subject, skipped: Skipped) -> Bounded<Mark, max_marks> {
   var marks = Bounded<Mark, max_marks>.new(Mark {})
-  for stem in subject.judgment.stems.items() {
-    marks.add(Mark.of_stem(stem, skipped, subject.style, subject.size))
-  }
+  for stem in subject.judgment.stems.items() { marks.add(Mark.of_stem(stem, skipped, subject)) }
 
-  style = subject.style else {
+  if subject.style is none {
     if marks.size == 3 { space_evenly(edit marks.items(), subject.size) }
     return marks
   }
 
   for end in subject.survey.ends.items() {
-    mark = Mark.of_end(end, scaled(end.at, subject.size), style, subject.size)
+    mark = Mark.of_end(end, scaled(end.at, subject.size), subject)
     is_apart = subject.judgment.stems.items().all(stem => stem.span.distance_to(mark.span) > 0)
     if is_apart and mark.guide is not none { marks.add(mark) }
   }
@@ -212,7 +215,7 @@ fn refined(subject: Subject, skipped: Skipped, warp: Warp) -> Warp {
   var best = warp
   for other in subject.judgment.others.items() {
     if subject.judgment.stems.items().any(stem => follows(other, stem)) { continue }
-    var mark = Mark.of_stem(other, skipped, subject.style, subject.size)
+    var mark = Mark.of_stem(other, skipped, subject)
     for stem in subject.judgment.stems.items() {
       if stem.family == other.family { mark.allow_flush(stem.span, stem.is_curved, best) }
     }
@@ -220,9 +223,9 @@ fn refined(subject: Subject, skipped: Skipped, warp: Warp) -> Warp {
     best = with_mark(subject, mark, best)
   }
 
-  style = subject.style else return best
+  if subject.style is none { return best }
   for end in subject.survey.ends.items() {
-    var mark = Mark.of_end(end, best.position(end.at), style, subject.size)
+    var mark = Mark.of_end(end, best.position(end.at), subject)
     mark.hold_flush(best)
     best = with_mark(subject, mark, best)
   }

@@ -1,9 +1,9 @@
 // Lists the places on the grid where each stem or square end could go, best first.
 
 import ./bounded { Bounded }
-import ./font { Style }
+import ./fit { Subject }
 import ./geometry { Coordinate, Moderate, Span, reach }
-import ./guides { GuideKind, guided }
+import ./guides { GuideKind, Guided, guided }
 import ./stems { Family, Stem }
 import ./survey { End, same_place }
 import ./warp { FontSize, Position, Target, Warp, nearest_pixel, pixel, scaled }
@@ -26,8 +26,8 @@ pub data Mark {
   guide: GuideKind? = none,
 }
 
-// `style` is none on the axis that has no guides.
-pub fn Mark.of_stem(stem: Stem, skipped: Skipped, style: Style?, size: FontSize) -> Mark {
+pub fn Mark.of_stem(stem: Stem, skipped: Skipped, subject: Subject) -> Mark {
+  size = subject.size
   is_snapped = (skipped & family_bit(stem.family)) == 0
   thickness = if is_snapped { stem.whole_thickness(size) } else { stem.fine_thickness(size) }
   var mark = Mark {
@@ -36,14 +36,12 @@ pub fn Mark.of_stem(stem: Stem, skipped: Skipped, style: Style?, size: FontSize)
     snapped_family: if is_snapped { stem.family } else { none },
   }
 
-  if style is some(guides) {
-    if guided(guides, stem.span.low, false, size) is some(bottom) {
-      mark.places.add(bottom.position)
-      mark.guide = bottom.kind
-    } else if guided(guides, stem.span.high, true, size) is some(top) {
-      mark.places.add(top.position - thickness)
-      mark.guide = top.kind
-    }
+  if guide_for(End { at: stem.span.low, is_high: false }, subject) is some(bottom) {
+    mark.places.add(bottom.position)
+    mark.guide = bottom.kind
+  } else if guide_for(End { at: stem.span.high, is_high: true }, subject) is some(top) {
+    mark.places.add(top.position - thickness)
+    mark.guide = top.kind
   }
 
   centered = (scaled(stem.span.low, size) + scaled(stem.span.high, size) - thickness).floor_div(2)
@@ -55,9 +53,9 @@ pub fn Mark.of_stem(stem: Stem, skipped: Skipped, style: Style?, size: FontSize)
 }
 
 // `position` is where the end is if it isn't snapped.
-pub fn Mark.of_end(end: End, position: Position, style: Style, size: FontSize) -> Mark {
+pub fn Mark.of_end(end: End, position: Position, subject: Subject) -> Mark {
   var mark = Mark { span: Span { low: end.at, high: end.at } }
-  if guided(style, end.at, end.is_high, size) is some(guide) {
+  if guide_for(end, subject) is some(guide) {
     mark.places.add(guide.position)
     mark.guide = guide.kind
   }
@@ -67,6 +65,22 @@ pub fn Mark.of_end(end: End, position: Position, style: Style, size: FontSize) -
   mark.places.add(farther)
   mark.places.add(position)
   mark
+}
+
+// Returns where a side goes, if it's on a guide. A stroke may be measured a little short of its
+// peak, so a side goes with the outermost peak that's only a sliver beyond it.
+fn guide_for(side: End, subject: Subject) -> Guided? {
+  (style, size) = (try subject.style, subject.size)
+  var crest = side
+  for peak in subject.survey.peaks.items() {
+    if is_just_beyond(peak, side, size) and peak.rise_from(crest) > 0 { crest = peak }
+  }
+
+  guided(style, crest.at, side.is_high, size) else guided(style, side.at, side.is_high, size)
+}
+
+fn is_just_beyond(end: End, side: End, size: FontSize) -> Bool {
+  end.is_high == side.is_high and end.rise_from(side) > 0 and is_sliver(end.rise_from(side), size)
 }
 
 // Leaves only the first place, and as a last resort the unsnapped one.

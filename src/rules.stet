@@ -6,11 +6,11 @@ import ./bands
 import ./contact
 import ./fit { Subject }
 import ./font { Style }
-import ./geometry { Axis, Bounds, Coordinate, Span, everywhere, font_unit, nowhere }
+import ./geometry { Axis, Bounds, Coordinate, Span, em, everywhere, font_unit, nowhere, reach }
 import ./outline { Outline, PartCurve }
 import ./raster { Grid }
 import ./stems { Judgment }
-import ./survey { Survey }
+import ./survey { End, Survey }
 import ./twins { Piece }
 import ./warp { FontSize, Warp, pixel, scaled }
 
@@ -78,6 +78,23 @@ pub spec fn keeps_bends(survey: Survey, warp: Warp, size: FontSize) -> Bool {
     and every heights in survey.bends.heights.items() {
       3 * warp.width(heights) >= 2 * min(scaled(heights.width(), size), 2 * pixel)
     }
+}
+
+// The tip of a peak is its last 200th of an em, or its last quarter of a pixel if that's less. It
+// takes up at most 5/8 of a row.
+pub spec fn is_smooth(peak: End, warp: Warp, size: FontSize) -> Bool {
+  depth = min(em / 200, 16 * em / size)
+  tip = if peak.is_high {
+    Span { low: Coordinate(max(peak.at - depth, -reach)), high: peak.at }
+  } else {
+    Span { low: peak.at, high: Coordinate(min(peak.at + depth, reach)) }
+  }
+
+  warp.width(tip) <= 160
+}
+
+pub spec fn keeps_peaks(survey: Survey, warp: Warp, size: FontSize) -> Bool {
+  every peak in survey.peaks.items() { is_smooth(peak, warp, size) }
 }
 
 // The glyph keeps its designed shape on an axis, apart from moving by up to a pixel.
@@ -192,6 +209,7 @@ pub spec fn honors(
     and keeps_gaps(survey, warp, size)
     and keeps_ink(survey, warp, size)
     and keeps_bends(survey, warp, size)
+    and keeps_peaks(survey, warp, size)
     and stems_match(Subject.of(survey, axis, style, size).judgment, warp, stretch)
 }
 

@@ -20,8 +20,9 @@ pub fn snap(outline: Outline, style: Style, size: FontSize, edit sweep: Sweep) -
   spec fitted_x = best_fit(outline, style, :x, size)
   spec fitted_y = best_fit(outline, style, :y, size)
 
-  // An axis is drawn as it was designed, or else its gaps stay open, no ink fades away, and its
-  // matching stems are equally thick. Those of an accent are let off only for its twins' sake.
+  // An axis is drawn as it was designed, or else its gaps stay open, no ink fades away, it has no
+  // spike, and its matching stems are equally thick. Those of an accent are let off only for its
+  // twins' sake.
   claim is_plain(result.x, size) or honors(outline, style, :x, result.x, size, everywhere, none)
   claim is_plain(result.y, size)
     or honors(outline, style, :y, result.y, size, everywhere, none)

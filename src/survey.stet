@@ -9,6 +9,7 @@ import ./gaps { Gaps }
 import ./geometry { Axis, Bounds, Coordinate, Span, em }
 import ./order
 import ./outline { Outline, max_contours }
+import ./peaks { Peaks }
 import ./slants { Slants, no_slants }
 import ./sweep { Sweep }
 
@@ -75,13 +76,19 @@ fn Stroke.joined(self, later: Stroke) -> Stroke? {
 // A square end that isn't a stroke's side, such as the top of an l.
 pub data End { at: Coordinate = 0, is_high: Bool = false }
 
+// Returns how much further out this is than another, which faces the same way.
+pub fn End.rise_from(self, other: End) -> Int {
+  if @is_high { Int(@at) - other.at } else { Int(other.at) - @at }
+}
+
 pub data Survey {
   strokes: Bounded<Stroke, max_strokes> = Bounded.new(Stroke {}),
   ends: Bounded<End, max_ends> = Bounded.new(End {}),
   gaps: Gaps = Bounded.new(Span {}),
   slants: Slants = no_slants,
-  // Only the y axis has any.
+  // Only the y axis has any of these two.
   bends: Bends = Bends {},
+  peaks: Peaks = Bounded.new(End {}),
   // How far each contour reaches.
   extents: Bounded<Span, max_contours> = Bounded.new(Span {}),
   // The middle half of each that has to share this axis's warp.
@@ -165,7 +172,9 @@ fn take_survey(outline: Outline, axis: Axis, edit sweep: Sweep, only: Span?) -> 
     met.clear()
     for run in probe.items() {
       if not survey.note_ink(run, before.items(), after.items(), edit met) { return none }
-      if axis is :y and not survey.bends.note_run(run, all_bands.items()) { return none }
+      if axis is :x { continue }
+      if not survey.bends.note_run(run, all_bands.items()) { return none }
+      if not note_peaks(run, before.items(), after.items(), edit survey.peaks) { return none }
     }
 
     // The last probe has no ink after it, so it meets no stroke, and they've all been added by
@@ -189,6 +198,7 @@ fn take_survey(outline: Outline, axis: Axis, edit sweep: Sweep, only: Span?) -> 
 
   if not survey.add_hollows() { return none }
   if axis is :x { find_dots(outline, edit survey.strokes, edit sweep) }
+  for edit peak in survey.peaks.items() { peak = peaks.exact(peak, outline) }
   survey
 }
 
@@ -246,8 +256,23 @@ fn Survey.note_ink(edit self, run: Span, before: [Span], after: [Span], edit met
     and (high?.is_turning != true or @add_end(End { at: run.high, is_high: true }))
 }
 
-// A side is turning if it's flat, or at the peak of a curve.
-data Side { tilt: u16, is_turning: Bool }
+// Returns false if there's no room for what it found.
+fn note_peaks(run: Span, before: [Span], after: [Span], edit found: Peaks) -> Bool {
+  // A hairline is all tip, and has to be stretched to be seen.
+  if run.width() <= same_place { return true }
+
+  for (at, is_high) in [(run.low, false), (run.high, true)] {
+    side = square_side(run, is_high, before, after) else continue
+    if not side.is_turning or side.bend == 0 { continue }
+    peak = End { at, is_high: side.bend < 0 }
+    if not (found.items().has(peak) or found.push(peak)) { return false }
+  }
+
+  true
+}
+
+// A side is turning if it's flat, or at the peak of a curve. Its bend is negative if it falls away.
+data Side { tilt: u16, is_turning: Bool, bend: i32 }
 
 // Describes one side of a run, if it's square to the probes to within about 1 in 8.
 fn square_side(run: Span, is_high: Bool, before: [Span], after: [Span]) -> Side? {
@@ -255,7 +280,7 @@ fn square_side(run: Span, is_high: Bool, before: [Span], after: [Span]) -> Side?
   ahead = try shift(run, is_high, after)
   tilt = (Int(ahead) - back).abs()
   if tilt > 2 * probe_spacing / 8 { return none }
-  Side { tilt: u16(tilt), is_turning: Int(back) * ahead >= 0 }
+  Side { tilt: u16(tilt), is_turning: Int(back) * ahead >= 0, bend: i32(back) + ahead }
 }
 
 // Returns how far a run's side has moved by a neighboring probe, or none if it has gone or veered

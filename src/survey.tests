@@ -118,3 +118,12 @@ test "a breve bends and has a hollow, but a letter, a dot and a macron have neit
   expect bends.heights.items().map(sides) == [(1600, 1900)]
   expect bends.hollows.items().map(sides) == [(1700, 1900)]
 }
+
+test "an o has a peak at each end of its walls, wherever the probes fall, and an H has none" {
+  nudge = each(0..16)
+  letter = [oval(nudge, -29, 1000 + nudge, 1147), oval(700, 127, 184, 991)]
+  found = (try survey([letter], :y)).peaks.items().map(peak => (Int(peak.at), peak.is_high))
+  expect Set.of(found)
+    == Set.of([(-29 * 32, false), (127 * 32, false), (991 * 32, true), (1147 * 32, true)])
+  expect (try survey(letter_h(), :y)).peaks.size == 0
+}
