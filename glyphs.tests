@@ -1785,3 +1785,17 @@ test "a round top or bottom stays smooth, whatever else is near its height" (
     }
   }
 }
+
+test "h, k and l have the same rows, though l is a little taller" {
+  face = Face { ..sans, guides: [1120, 1493, 1567, -426] }
+  (l, k): (List<Contour>, List<Contour>) = ([box(200, 0, 384, 1567)], [box(200, 0, 384, 1556)])
+  h = k + [box(200, 964, 1000, 1120), box(816, 0, 1000, 1120)]
+  for size in 12 * 64..=48 * 64 by 64 {
+    expect face.draw(k, size).dark_ends() == face.draw(l, size).dark_ends()
+    expect face.draw(h, size).dark_ends() == face.draw(l, size).dark_ends()
+  }
+
+  for (size, rows) in [(12, 9), (22, 17), (37, 29), (43, 33)] {
+    expect face.draw(h, size * 64).dark_ends() == (0, rows - 1)
+  }
+}
