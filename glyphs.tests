@@ -1739,8 +1739,10 @@ data Ring {
   lean: Int where -90 <= it <= 90,
 }
 
-fn Ring.contours(self, left: Int) -> List<Contour> {
-  (bottom, right, top) = (-@below, left + @width, 1120 + @above)
+fn Ring.contours(self, left: Int) -> List<Contour> { @between(left, -@below, 1120 + @above) }
+
+fn Ring.between(self, left: Int, bottom: Int, top: Int) -> List<Contour> {
+  right = left + @width
   [
     oval(left, bottom, right, top),
     oval(right - 184 + @lean, bottom + @walls[0], left + 184 + @lean, top - @walls[1]),
@@ -1797,5 +1799,72 @@ test "h, k and l have the same rows, though l is a little taller" {
 
   for (size, rows) in [(12, 9), (22, 17), (37, 29), (43, 33)] {
     expect face.draw(h, size * 64).dark_ends() == (0, rows - 1)
+  }
+}
+
+type Build = stem | arched | round | barred | pointed | slanted | notched
+
+// Returns a letter that reaches from one height to another.
+fn Build.contours(self, bottom: Int, top: Int, ring: Ring) -> List<Contour> {
+  middle = (bottom + top) / 2 + ring.lean
+  match self {
+    :stem => [box(200, bottom, 384, top)]
+    :arched => [box(200, bottom, 384, top), box(200, 844, 1000, 1000), box(816, 100, 1000, 1000)]
+    :round => ring.between(0, bottom, top)
+    :barred => [
+      box(200, bottom, 384, top),
+      box(200, bottom, 900, bottom + ring.walls[0]),
+      box(200, top - ring.walls[1], 900, top),
+    ]
+    :pointed => [polygon([(500, bottom), (1000, middle), (500, top), (0, middle)])]
+    :slanted => [polygon([(0, bottom), (190, bottom), (500, top), (310, top - 60)])]
+
+    // The legs of this K part at a narrow notch, which has to stay as light as it was.
+    :notched => [
+      polygon([
+        (0, bottom),
+        (200, bottom),
+        (310, middle - 180),
+        (520, middle),
+        (820, bottom),
+        (1040, bottom),
+        (670, middle + 130),
+        (1400, top),
+        (1140, top),
+        (360, middle + 85),
+        (490, top),
+        (290, top),
+      ]),
+    ]
+  }
+}
+
+// Within a hundredth of an em of a guide, or of its overshoot of 29.
+type NearGuide = Int where -20 <= it <= 49
+
+test "letters of one height share a row, which is their guide's if that's near" (
+  above: NearGuide,
+  below: NearGuide,
+  ring: Ring,
+  sizes: [TextSize; 3],
+) {
+  face = Face { ..sans.roomy(), guides: [1120, 1400, 1556, -426] }
+  (low_guide, high_guide) = each((0, 1120), (0, 1556), (-426, 1120))
+  for size in sizes {
+    bitmaps = Build.all.map(
+      build => face.draw(build.contours(low_guide - below, high_guide + above, ring), size)
+    )
+    for bitmap in bitmaps {
+      expect bitmap.bottom() == bitmaps[0].bottom() and bitmap.metrics.top == bitmaps[0].metrics.top
+    }
+
+    guides = face.draw([box(200, low_guide, 384, high_guide)], size)
+    if above.abs() * size < 1024 * 64 { expect bitmaps[0].metrics.top == guides.metrics.top }
+    if below.abs() * size < 1024 * 64 { expect bitmaps[0].bottom() == guides.bottom() }
+
+    // A point may be too thin to darken its row.
+    for bitmap in bitmaps[..4] {
+      expect bitmap.dark_ends() == (bitmap.bottom(), bitmap.metrics.top - 1)
+    }
   }
 }
