@@ -16,6 +16,7 @@ None.
 10. Snapping never takes a glyph past its line's ascent or descent, if it keeps within that without snapping.
 11. A glyph that snapping leaves within those limits isn't changed for their sake.
 12. Snapping never puts a spike on a round letter.
+13. Letters that are designed to one height at a guide share a row. Open holes, the accents' rules and the line's limits win over that.
 
 ## Other rules
 - An open hole wins over equal stems. Matching stems first give up whole pixels together, and stay equal. If even that would close a gap, the glyph keeps its designed shape on that axis.
@@ -45,7 +46,9 @@ None.
 - An accent that snapping would join to its letter moves a pixel away. If it reaches over the letter's end, only the part beyond moves. If no move will do, the glyph skips snapping across, or else up and down, or else both ways. A glyph whose accents aren't joined isn't changed by this.
 - A glyph that skips snapping keeps its designed shape, even off the guides.
 - Three evenly spaced vertical stems, as in an m, stay evenly spaced where they fit.
-- Letters share their rows at the font's guides, unless they have to skip snapping up and down, or are made shorter to fit their line. An overshoot of under half a pixel is dropped, and heights round up from a quarter of a pixel.
+- A letter's top is at a guide if it's within a hundredth of an em of that or of its overshoot, whether it's flat, round, slanted or pointed. It takes the guide's row if it's under half a pixel from the guide, and otherwise goes as many whole rows from it as is nearest. The same goes for its bottom. Guides for heights round up from a quarter of a pixel. A thin point can be on its row without making a pixel dark.
+- Of two guides that a height is at, one that's under half a pixel away comes first, then one that it misses by at most 8 units besides the overshoot, and then the nearer.
+- To keep a letter's top and bottom on their rows, its level strokes skip snapping first, and then what's inside it leaves its guides, as the bar of an f may. They only leave their rows if a gap would still close or ink would fade, if the glyph skips snapping up and down, or if it's made shorter to fit its line.
 - A glyph with more than 32 strokes, 32 square ends, 32 accents that bend, 64 heights where curves turn or 256 gaps on an axis isn't snapped on that axis. Strokes whose sides are within a hundredth of an em count as one for this.
 - Snapping doesn't change a glyph's advance. There's no kerning.
 - Curves are drawn to within a 32nd of a pixel, as long as that takes at most 2,048 straight steps for the whole glyph. Past that, they're all drawn more coarsely.

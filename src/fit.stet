@@ -10,14 +10,15 @@ import ./marks { Mark, Skipped, all_skipped, family_bit, space_evenly }
 import ./peaks { stays_smooth }
 import ./rules
 import ./stems { Family, Judgment, Stem, judge }
-import ./survey { Survey, max_ends, max_strokes }
+import ./survey { End, Survey, max_ends, max_strokes }
 import ./warp { FontSize, Warp, pixel, scaled }
 
 // These limit the time that the search takes, whatever the glyph.
 const max_families_skipped = 3
 const max_steps = 160
 
-const max_marks = max_strokes + max_ends
+// The letter's own two ends come on top of those that were found.
+const max_marks = max_strokes + max_ends + 2
 
 // What's being fitted. `style` is none on the x axis, which has no guides. Its ends aren't snapped
 // either, since that would make the arms of a T unequal.
@@ -69,19 +70,26 @@ pub fn fit(subject: Subject) -> Warp? {
     }
   }
 
-  // A family gives up snapping as a whole, so that its stems stay equal.
-  var skipped: Skipped = 0
-  for _ in 0..max_families_skipped {
-    match search(subject, skipped) {
-      :found(warp) => return refined(subject, skipped, warp)
-      :stuck(some(family)) => skipped |= family_bit(family)
-      :stuck(none) => break
+  for leeway in Leeway.all {
+    if subject.style is none and leeway is :inner_guides { continue }
+
+    // A family gives up snapping as a whole, so that its stems stay equal.
+    var skipped: Skipped = if leeway is :inner_guides | :all_guides { all_skipped } else { 0 }
+    for _ in 0..max_families_skipped {
+      match search(subject, skipped, leeway) {
+        :found(warp) => return refined(subject, skipped, warp)
+        :stuck(some(family)) => skipped |= family_bit(family)
+        :stuck(none) => break
+      }
     }
   }
 
-  :found(warp) = search(subject, all_skipped) else return none
-  refined(subject, all_skipped, warp)
+  none
 }
+
+// What else may move, in order of preference. A letter's own top and bottom leave their guides
+// last.
+type Leeway = nothing | inner_guides | all_guides
 
 // Gaps stay open, matching stems are equally thick, no stroke or contour fades away, no bend is
 // flattened, and no peak becomes a spike.
@@ -135,10 +143,10 @@ pub fn stays_visible(ink: Span, warp: Warp) -> Bool {
 type Outcome = found(Warp) | stuck(Family?)
 
 // Places the marks from the lowest up, and goes back to try another place when one doesn't fit.
-fn search(subject: Subject, skipped: Skipped) -> Outcome {
+fn search(subject: Subject, skipped: Skipped, leeway: Leeway) -> Outcome {
   claim if result is :found(warp) { is_sound(subject, warp) }
 
-  list = marks_for(subject, skipped)
+  list = marks_for(subject, skipped, leeway)
   marks = list.items()
   var choices = [u8(0); max_marks + 1], depth = 0, deepest = 0
   for _ in 0..max_steps {
@@ -163,7 +171,7 @@ fn search(subject: Subject, skipped: Skipped) -> Outcome {
   :stuck(culprit?.snapped_family)
 }
 
-fn marks_for(subject: Subject, skipped: Skipped) -> Bounded<Mark, max_marks> {
+fn marks_for(subject: Subject, skipped: Skipped, leeway: Leeway) -> Bounded<Mark, max_marks> {
   var marks = Bounded<Mark, max_marks>.new(Mark {})
   for stem in subject.judgment.stems.items() { marks.add(Mark.of_stem(stem, skipped, subject)) }
 
@@ -172,22 +180,39 @@ fn marks_for(subject: Subject, skipped: Skipped) -> Bounded<Mark, max_marks> {
     return marks
   }
 
-  for end in subject.survey.ends.items() {
-    mark = Mark.of_end(end, scaled(end.at, subject.size), subject)
-    is_apart = subject.judgment.stems.items().all(stem => stem.span.distance_to(mark.span) > 0)
-    if is_apart and mark.guide is not none { marks.add(mark) }
+  if leeway is not :inner_guides {
+    for end in subject.survey.ends.items() { add_end(end, subject, edit marks) }
+  }
+
+  // The letter's ends may be pointed or slanted, so the probes needn't have found them.
+  for is_high in [false, true] {
+    end = subject.survey.letter_end(is_high) else break
+    if not marks.items().any(mark => mark.span.low == end.at) { add_end(end, subject, edit marks) }
   }
 
   sorted.sort_unstable(edit marks.items(), (a, b) => a.span.low < b.span.low)
 
-  // A letter keeps its baseline and its height. What's above it, such as an accent, may move to
-  // keep clear.
+  // A letter keeps its ends, its baseline and its first top, such as the arch of an h. The rest,
+  // such as an accent, may move to keep clear.
+  var is_past_top = false
   for edit mark in marks.items() {
-    if mark.guide is some(:baseline | :top) { mark.hold_to_guide(skipped == all_skipped) }
-    if mark.guide is some(:top) { break }
+    kind = mark.guide else continue
+    is_held = kind is :baseline | :top and not is_past_top and leeway is not :inner_guides
+    if mark.is_outermost or is_held { mark.hold_to_guide(leeway is :all_guides) }
+    if kind is :top { is_past_top = true }
   }
 
   marks
+}
+
+// Adds an end that's on a guide, unless it's in a stem.
+fn add_end(end: End, subject: Subject, edit marks: Bounded<Mark, max_marks>) {
+  require marks.size < max_marks
+  claim marks.size <= old marks.size + 1
+
+  mark = Mark.of_end(end, scaled(end.at, subject.size), subject)
+  is_apart = subject.judgment.stems.items().all(stem => stem.span.distance_to(mark.span) > 0)
+  if is_apart and mark.guide is not none { marks.add(mark) }
 }
 
 // Pins each mark at its chosen place. Returns none if that puts them out of order.

@@ -3,7 +3,7 @@
 import ./bounded { Bounded }
 import ./fit { Subject }
 import ./geometry { Coordinate, Moderate, Span, reach }
-import ./guides { GuideKind, Guided, guided }
+import ./guides { GuideKind, guided }
 import ./stems { Family, Stem }
 import ./survey { End, same_place }
 import ./warp { FontSize, Position, Target, Warp, nearest_pixel, pixel, scaled }
@@ -24,6 +24,8 @@ pub data Mark {
   snapped_family: Family? = none,
   // The kind of guide that its first place is on.
   guide: GuideKind? = none,
+  // Whether that's where its letter's top or bottom goes.
+  is_outermost: Bool = false,
 }
 
 pub fn Mark.of_stem(stem: Stem, skipped: Skipped, subject: Subject) -> Mark {
@@ -36,12 +38,9 @@ pub fn Mark.of_stem(stem: Stem, skipped: Skipped, subject: Subject) -> Mark {
     snapped_family: if is_snapped { stem.family } else { none },
   }
 
-  if guide_for(End { at: stem.span.low, is_high: false }, subject) is some(bottom) {
-    mark.places.add(bottom.position)
-    mark.guide = bottom.kind
-  } else if guide_for(End { at: stem.span.high, is_high: true }, subject) is some(top) {
-    mark.places.add(top.position - thickness)
-    mark.guide = top.kind
+  mark.add_guide(End { at: stem.span.low, is_high: false }, subject)
+  if mark.guide is none {
+    mark.add_guide(End { at: stem.span.high, is_high: true }, subject)
   }
 
   centered = (scaled(stem.span.low, size) + scaled(stem.span.high, size) - thickness).floor_div(2)
@@ -55,11 +54,7 @@ pub fn Mark.of_stem(stem: Stem, skipped: Skipped, subject: Subject) -> Mark {
 // `position` is where the end is if it isn't snapped.
 pub fn Mark.of_end(end: End, position: Position, subject: Subject) -> Mark {
   var mark = Mark { span: Span { low: end.at, high: end.at } }
-  if guide_for(end, subject) is some(guide) {
-    mark.places.add(guide.position)
-    mark.guide = guide.kind
-  }
-
+  mark.add_guide(end, subject)
   (nearer, farther) = on_grid(position, 0)
   mark.places.add(nearer)
   mark.places.add(farther)
@@ -67,16 +62,28 @@ pub fn Mark.of_end(end: End, position: Position, subject: Subject) -> Mark {
   mark
 }
 
-// Returns where a side goes, if it's on a guide. A stroke may be measured a little short of its
-// peak, so a side goes with the outermost peak that's only a sliver beyond it.
-fn guide_for(side: End, subject: Subject) -> Guided? {
-  (style, size) = (try subject.style, subject.size)
+// Adds the place that puts a side on its guide, if it has one. A stroke may be measured a little
+// short of its peak, so a side goes with the outermost peak or end of its letter that's only a
+// sliver beyond it.
+fn Mark.add_guide(edit self, side: End, subject: Subject) {
+  require @places.size == 0
+  claim @places.size <= 1
+
+  (style, size) = (subject.style else return, subject.size)
   var crest = side
   for peak in subject.survey.peaks.items() {
     if is_just_beyond(peak, side, size) and peak.rise_from(crest) > 0 { crest = peak }
   }
 
-  guided(style, crest.at, side.is_high, size) else guided(style, side.at, side.is_high, size)
+  letter_end = subject.survey.letter_end(side.is_high)
+  if letter_end is some(end) and is_just_beyond(end, side, size) { crest = end }
+
+  guide = guided(style, crest.at, side.is_high, size)
+    else guided(style, side.at, side.is_high, size)
+    else return
+  @places.add(guide.position - if side.is_high { @thickness } else { 0 })
+  @guide = guide.kind
+  @is_outermost = letter_end == crest
 }
 
 fn is_just_beyond(end: End, side: End, size: FontSize) -> Bool {

@@ -86,9 +86,10 @@ pub data Survey {
   ends: Bounded<End, max_ends> = Bounded.new(End {}),
   gaps: Gaps = Bounded.new(Span {}),
   slants: Slants = no_slants,
-  // Only the y axis has any of these two.
+  // Only the y axis has any of these three.
   bends: Bends = Bends {},
   peaks: Peaks = Bounded.new(End {}),
+  letter: Span? = none,
   // How far each contour reaches.
   extents: Bounded<Span, max_contours> = Bounded.new(Span {}),
   // The middle half of each that has to share this axis's warp.
@@ -100,6 +101,12 @@ pub data Survey {
 spec fn Survey.watches(self, contour: Bounds, axis: Axis) -> Bool {
   @extents.items().has(contour.on(axis))
     and (axis is :x or @middles.items().has(contour.y.middle_half()))
+}
+
+// Returns the letter's bottom or its top, whatever its shape.
+pub fn Survey.letter_end(self, is_high: Bool) -> End? {
+  letter = try @letter
+  End { at: if is_high { letter.high } else { letter.low }, is_high }
 }
 
 // The runs of ink along one line.
@@ -198,6 +205,7 @@ fn take_survey(outline: Outline, axis: Axis, edit sweep: Sweep, only: Span?) -> 
 
   if not survey.add_hollows() { return none }
   if axis is :x { find_dots(outline, edit survey.strokes, edit sweep) }
+  if axis is :y { survey.letter = bands.letter(outline) }
   for edit peak in survey.peaks.items() { peak = peaks.exact(peak, outline) }
   survey
 }
