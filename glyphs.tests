@@ -1819,20 +1819,15 @@ fn Build.contours(self, bottom: Int, top: Int, ring: Ring) -> List<Contour> {
     :pointed => [polygon([(500, bottom), (1000, middle), (500, top), (0, middle)])]
     :slanted => [polygon([(0, bottom), (190, bottom), (500, top), (310, top - 60)])]
 
-    // The legs of this K part at a narrow notch, which has to stay as light as it was.
+    // The strokes of this slanted V part at a narrow notch, which has to stay as light as it was.
     :notched => [
       polygon([
         (0, bottom),
-        (200, bottom),
-        (310, middle - 180),
-        (520, middle),
-        (820, bottom),
-        (1040, bottom),
-        (670, middle + 130),
+        (430, bottom),
         (1400, top),
-        (1140, top),
-        (360, middle + 85),
-        (490, top),
+        (1000, top),
+        (436, middle - 250),
+        (640, top),
         (290, top),
       ]),
     ]
