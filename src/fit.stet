@@ -71,7 +71,7 @@ pub fn fit(subject: Subject) -> Warp? {
   }
 
   for leeway in Leeway.all {
-    if subject.style is none and leeway is :inner_guides { continue }
+    if subject.style is none and leeway is :gaps | :inner_guides { continue }
 
     // A family gives up snapping as a whole, so that its stems stay equal.
     var skipped: Skipped = if leeway is :inner_guides | :all_guides { all_skipped } else { 0 }
@@ -89,7 +89,7 @@ pub fn fit(subject: Subject) -> Warp? {
 
 // What else may move, in order of preference. A letter's own top and bottom leave their guides
 // last.
-type Leeway = nothing | inner_guides | all_guides
+type Leeway = nothing | gaps | inner_guides | all_guides
 
 // Gaps stay open, matching stems are equally thick, no stroke or contour fades away, no bend is
 // flattened, and no peak becomes a spike.
@@ -153,7 +153,9 @@ fn search(subject: Subject, skipped: Skipped, leeway: Leeway) -> Outcome {
     if depth < marks.size and choices[depth] >= marks[depth].places.size {
       if depth == 0 { break }
       depth -= 1
-    } else if arrange(marks.first_items(depth + 1), choices, subject.size) is some(warp) {
+    } else if arrange(marks.first_items(depth + 1), choices, subject.size) is some(arranged) {
+      var warp = arranged
+      if leeway is :gaps | :inner_guides { reopen(subject.survey.gaps.items(), edit warp) }
       if depth + 1 >= marks.size {
         if is_sound(subject, warp) { return :found(warp) }
       } else if keeps_gaps_below(marks[depth].span, subject, warp) {
@@ -225,6 +227,22 @@ fn arrange(marks: [Mark], choices: [u8], size: FontSize) -> Warp? {
   }
 
   warp
+}
+
+// Pins each gap that a warp would dim, if there's a place for it. The notch where an arch leaves
+// its stem may only have fallen across two rows.
+fn reopen(gaps: [Span], edit warp: Warp) {
+  for gap in gaps {
+    if stays_open(gap, warp) { continue }
+    mark = Mark.of_gap(gap, warp)
+    for place in mark.places.items() {
+      var trial = copy warp
+      if mark.pin(place, edit trial) and stays_open(gap, trial) {
+        warp = trial
+        break
+      }
+    }
+  }
 }
 
 // Later marks can't move these gaps, so there's no use in going on if one has closed.

@@ -62,6 +62,22 @@ pub fn Mark.of_end(end: End, position: Position, subject: Subject) -> Mark {
   mark
 }
 
+// Gives a gap that a warp has dimmed its designed width again. One of its sides stays where it is,
+// or else goes to the nearest line of the grid.
+pub fn Mark.of_gap(gap: Span, warp: Warp) -> Mark {
+  thickness = scaled(gap.high, warp.size) - scaled(gap.low, warp.size)
+  (low, high) = (warp.position(gap.low), warp.position(gap.high))
+  by_low = nearest_pixel(i32(low)) * pixel
+  by_high = nearest_pixel(i32(high)) * pixel - thickness
+  is_low_nearer = (by_low - low).abs() <= (by_high - low).abs()
+  var mark = Mark { span: gap, thickness }
+  mark.places.add(low)
+  mark.places.add(high - thickness)
+  mark.places.add(if is_low_nearer { by_low } else { by_high })
+  mark.places.add(if is_low_nearer { by_high } else { by_low })
+  mark
+}
+
 // Adds the place that puts a side on its guide, if it has one. A stroke may be measured a little
 // short of its peak, so a side goes with the outermost peak or end of its letter that's only a
 // sliver beyond it.
