@@ -1863,3 +1863,18 @@ test "letters of one height share a row, which is their guide's if that's near" 
     }
   }
 }
+
+fn sans_o() -> List<Contour> { [oval(113, -29, 1141, 1147), oval(947, 127, 307, 991)] }
+
+test "the sides of an ö are as thick as those of its o" {
+  (size, low, high) = each((15 * 64, 2, 5), (24 * 64, 4, 8), (38 * 64, 6, 13))
+  dots: List<Contour> = [box(330, 1350, 533, 1552), box(721, 1350, 924, 1552)]
+  (bare, bitmap) = (sans.draw(sans_o(), size), sans.draw(sans_o() + dots, size))
+  for y in low..=high {
+    (before, after) = (stroke_inks(bare.row(y)), stroke_inks(bitmap.row(y)))
+    expect after.size == 2 and [0, 1].all(side => 4 * (after[side] - before[side]).abs() <= 255)
+  }
+
+  expect bitmap.dark_pieces() == 3
+  expect_twins(piece_inks(bitmap.column_inks(1280, 2000, size)))
+}
