@@ -1878,3 +1878,77 @@ test "the sides of an ö are as thick as those of its o" {
   expect bitmap.dark_pieces() == 3
   expect_twins(piece_inks(bitmap.column_inks(1280, 2000, size)))
 }
+
+type Base = o | bold_u | e
+
+fn Base.contours(self, bowl: Bowl) -> List<Contour> {
+  match self {
+    :o => Bowl { ..bowl, bottom: -29, height: 1176 }.contours()
+    :bold_u => bold_u()
+    :e => serif_e(bowl.ends[0] - 50)
+  }
+}
+
+// Returns the ink in the rows from one height to another, with its column and its row.
+fn Bitmap.spots(self, bottom: Int, top: Int) -> List<(Int, Int, u8)> {
+  var spots = List<(Int, Int, u8)>()
+  for y in bottom..top {
+    for x, gray in @row(y) {
+      if gray > 0 { spots.push((@metrics.left + x, y, gray)) }
+    }
+  }
+
+  spots
+}
+
+// Checks that an accent changes no pixel of its letter. `accent` is given its bottom.
+fn expect_undisturbed(
+  letter: List<Contour>,
+  is_below: Bool,
+  size: Int,
+  accent: fn(Int) -> List<Contour>,
+) {
+  // It's far enough away that none of the accents' rules has to win.
+  room = 3 * 2048 * 64 / size
+  bottom = if is_below { -600 - room } else { 1493 + room }
+  bare = sans.roomy().draw(letter, size)
+  bitmap = sans.roomy().draw(letter + accent(bottom), size)
+  (low, high) = (bare.bottom(), bare.metrics.top)
+  expect bitmap.spots(low, high) == bare.spots(low, high)
+}
+
+test "twin pieces above or below a letter change none of its pixels" (
+  base: Base,
+  bowl: Bowl,
+  twins: Twins,
+  sizes: [AccentSize; 3],
+) {
+  for size in sizes {
+    expect_undisturbed(base.contours(bowl), twins.is_below, size, bottom => {
+      [twins.left, twins.left + twins.width + 50 + twins.spread].map(
+        left => twins.shape.at(left, bottom, twins.width, twins.height)
+      )
+    })
+  }
+}
+
+test "no accent makes an even letter lopsided, however close it is" (
+  bowl: Bowl,
+  twins: Twins,
+  lift: Lift,
+  sizes: [ReadingSize; 3],
+) {
+  letter = Base.o.contours(Bowl { ..bowl, sides: [bowl.sides[0]; 2] })
+  bottom = if twins.is_below { -29 - lift - twins.height } else { 1147 + lift }
+  accent = [twins.left, twins.left + twins.width + 50 + twins.spread].map(
+    left => twins.shape.at(left, bottom, twins.width, twins.height)
+  )
+  for size in sizes {
+    (bare, bitmap) = (sans.draw(letter, size), sans.draw(letter + accent, size))
+    for y in bare.bottom() + 1..bare.metrics.top - 1 {
+      [left, right] = stroke_inks(bare.row(y)) else continue
+      [new_left, new_right] = stroke_inks(bitmap.row(y)) else continue
+      expect 4 * (left - right).abs() > 255 or 2 * (new_left - new_right).abs() <= 255
+    }
+  }
+}
