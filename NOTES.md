@@ -15,7 +15,7 @@ None.
 9. A converted glyph has the TrueType glyph's own shape, holes included, and its advance, apart from rounding.
 10. Snapping never takes a glyph past its line's ascent or descent, if it keeps within that without snapping.
 11. A glyph that snapping leaves within those limits isn't changed for their sake.
-12. Snapping never puts a spike on a round letter.
+12. Snapping never puts a spike on a round letter, or makes a letter lopsided under its accent.
 13. Letters that are designed to one height at a guide share a row. Open holes, the accents' rules and the line's limits win over that.
 
 ## Other rules
@@ -39,6 +39,7 @@ None.
 - Twins at different heights may miss 7/8, with or without snapping, if they or their walls are under half a pixel thick, or they're under a pixel tall.
 - Only pieces that stand side by side are twins, so a colon's dots aren't.
 - Twins win over matching level stems. Those of twins at different heights may not match the letter's.
+- A letter is snapped across as if it had no accent above or below it. Such an accent is snapped along with the letter's stems, so that it lines up with them, but the letter takes no notice of that.
 - If a letter's snapping would spoil an accent that's wholly above or below it, the accent is snapped by itself, or else keeps its designed widths. It may move up to a pixel sideways to stay clear. If its twins stand at different heights, it may skip snapping up and down too, and move up to two pixels away from its letter.
 - An accent that's snapped by itself matches its letter's stems only through the font's usual width.
 - If an accent would still lose a piece, or an eighth of its clearance from its letter, the whole glyph skips snapping across, and then up and down if that isn't enough.

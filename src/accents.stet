@@ -1,6 +1,6 @@
-// Looks after accents that are wholly above or below their letter. The pins for a letter's stems
-// stretch whatever is in the same columns, so an accent that they'd spoil gets a warp of its own.
-// The letter's stays as it was, and the bare paper between them means that there's no seam.
+// Looks after accents that are wholly above or below their letter. Pins stretch whatever is in the
+// same columns, so each has a warp across of its own, and is fitted by itself if the letter's pins
+// would spoil it. The bare paper between them means that there's no seam.
 
 import ./bands
 import ./clearance
@@ -23,59 +23,51 @@ const shifts: [i8; 9] = [0, -1, 1, -2, 2, -3, 3, -4, 4]
 // How far it may move up or down, away from its letter, in pixels.
 const max_lift = 2
 
-// Returns a grid that spoils no accent, and is as near as it can be to the warps that were fitted.
-pub fn served(
-  outline: Outline,
-  style: Style,
-  x: Warp,
-  y: Warp,
-  size: FontSize,
-  edit sweep: Sweep,
-) -> Grid {
+// Changes the warps that were fitted as little as it can, so that they spoil no accent.
+pub fn serve(outline: Outline, style: Style, size: FontSize, edit grid: Grid, edit sweep: Sweep) {
   spec all_heights = bands.accents(outline).items()
 
-  proved require x.size == size and y.size == size
-  claim result.x.size == size and result.y.size == size
-  claim rules.keeps_accents(outline, style, result)
-  claim identical(result.x, x) or rules.is_plain(result.x, size)
-  claim identical(result.y, y)
-    or rules.is_plain(result.y, size)
-    or rules.is_unpinned(outline, style, all_heights, y, result.y, size)
-  claim if every heights in all_heights { rules.is_suited(outline, heights, x, y, size) } {
-    identical(result, Grid { x, y })
-  }
+  proved require grid.x.size == size
+    and grid.y.size == size
+    and rules.fits_only_accents(outline, style, grid, size)
+  claim grid.x.size == size and grid.y.size == size
+  claim rules.keeps_accents(outline, style, grid)
+  claim identical(grid.x, (old grid).x) or rules.is_plain(grid.x, size)
+  claim identical(grid.y, (old grid).y)
+    or rules.is_plain(grid.y, size)
+    or rules.is_unpinned(outline, style, all_heights, (old grid).y, grid.y, size)
+  claim if rules.suits_accents(outline, old grid, size) { identical(grid, old grid) }
 
   all = bands.accents(outline)
-  if are_suited(outline, all.items(), Grid { x, y }, edit sweep) {
-    proof rules.suited_keeps_accents(outline, style, x, y)
-    return Grid { x, y }
+  if are_suited(outline, all.items(), grid, edit sweep) {
+    proof rules.suited_keeps_accents(outline, style, grid)
+    return
   }
 
-  var leveled = copy y
+  var leveled = copy grid.y
   level(outline, style, all.items(), size, edit leveled, edit sweep)
 
   // An open gap wins over equal twins. But a piece can't be lost or merge with its letter, so the
   // glyph skips snapping across, and then up and down if that isn't enough.
-  if refitted(outline, style, x, leveled, edit sweep) is some(grid) { return grid }
-
-  if unsnapped_across(outline, style, leveled) is some(grid) {
-    proof rules.accents_are_kept(outline, style, grid)
-    return grid
+  if refitted(outline, style, grid, grid.x, leveled, edit sweep) is some(found) {
+    grid = found
+  } else if unsnapped_across(outline, style, leveled) is some(found) {
+    grid = found
+  } else {
+    proof rules.plain_keeps_accents(outline, style, size)
+    grid = Grid.plain(size)
   }
-
-  proof rules.plain_keeps_accents(outline, style, size)
-  Grid.plain(size)
 }
 
-// Returns true if the warps that were fitted to the whole glyph spoil none of its accents.
+// Returns true if a grid spoils none of the accents.
 fn are_suited(outline: Outline, accents: [Span], grid: Grid, edit sweep: Sweep) -> Bool {
-  proved require grid.x.size == grid.y.size
+  proved require every heights in accents { grid.x_at(heights.low).size == grid.y.size }
   claim result == every heights in accents {
-    rules.is_suited(outline, heights, grid.x, grid.y, grid.x.size)
+    rules.is_suited(outline, heights, grid.x_at(heights.low), grid.x, grid.y, grid.y.size)
   }
 
   for heights in accents {
-    if not suits(outline, heights, grid.x, grid, edit sweep) { return false }
+    if not suits(outline, heights, grid.x_at(heights.low), grid, edit sweep) { return false }
   }
 
   true
@@ -107,10 +99,17 @@ fn level(
   }
 }
 
-// Returns a grid with these warps for the letter, and others for the accents that they'd spoil.
-// Returns none if an accent would still lose a piece or be crowded.
-pub fn refitted(outline: Outline, style: Style, x: Warp, y: Warp, edit sweep: Sweep) -> Grid? {
-  proved require x.size == y.size
+// Returns a grid with these warps for the letter. Each accent keeps the one that it had `before`,
+// if that still suits it. Returns none if an accent would still lose a piece or be crowded.
+pub fn refitted(
+  outline: Outline,
+  style: Style,
+  before: Grid,
+  x: Warp,
+  y: Warp,
+  edit sweep: Sweep,
+) -> Grid? {
+  proved require x.size == y.size and rules.fits_only_accents(outline, style, before, x.size)
   claim if result is some(grid) {
     identical(grid.x, x) and identical(grid.y, y) and rules.keeps_accents(outline, style, grid)
   }
@@ -118,11 +117,13 @@ pub fn refitted(outline: Outline, style: Style, x: Warp, y: Warp, edit sweep: Sw
   all = bands.accents(outline)
   var grid = Grid { x, y }
   if all.size > 0 {
-    grid.accents[0] = refit(outline, all.items()[0], style, grid, edit sweep)
+    heights = all.items()[0]
+    grid.accents[0] = refit(outline, heights, before.x_at(heights.low), style, grid, edit sweep)
   }
 
   if all.size > 1 {
-    grid.accents[1] = refit(outline, all.items()[1], style, grid, edit sweep)
+    heights = all.items()[1]
+    grid.accents[1] = refit(outline, heights, before.x_at(heights.low), style, grid, edit sweep)
   }
 
   if not are_safe(outline, all.items(), grid) { return none }
@@ -197,21 +198,24 @@ fn is_excused(
     or own_warp(outline, heights, style, grid, edit sweep) is none
 }
 
-// Returns a warp across for an accent that its letter's would spoil, if it can have one.
-fn refit(outline: Outline, heights: Span, style: Style, grid: Grid, edit sweep: Sweep) -> Accent? {
+// Returns an accent's warp across, which is `x` unless that would spoil it and another wouldn't.
+fn refit(
+  outline: Outline,
+  heights: Span,
+  x: Warp,
+  style: Style,
+  grid: Grid,
+  edit sweep: Sweep,
+) -> Accent {
   spec size = grid.x.size
 
-  proved require grid.x.size == grid.y.size
-  claim match result {
-    some(own) => own.heights == heights
-      and own.x.size == size
-      and rules.is_fitted_apart(outline, style, heights, own.x, size)
-      and rules.serves_twins(outline, heights, own.x, grid.x, grid.y, size)
-    none => rules.serves_twins(outline, heights, grid.x, grid.x, grid.y, size)
-  }
+  proved require grid.x.size == grid.y.size and rules.is_fitted(outline, style, heights, x, size)
+  claim result.heights == heights
+    and rules.is_fitted(outline, style, heights, result.x, size)
+    and rules.serves_twins(outline, heights, result.x, grid.x, grid.y, size)
 
-  if suits(outline, heights, grid.x, grid, edit sweep) { return none }
-  Accent { heights, x: try own_warp(outline, heights, style, grid, edit sweep) }
+  if suits(outline, heights, x, grid, edit sweep) { return Accent { heights, x } }
+  Accent { heights, x: own_warp(outline, heights, style, grid, edit sweep) else x }
 }
 
 // Returns true if no accent loses a piece or is crowded against its letter.

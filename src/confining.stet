@@ -42,7 +42,7 @@ pub fn confine(outline: Outline, style: Style, size: FontSize, edit grid: Grid, 
   }
 
   if is_within(outline, style, grid) { return }
-  grid = unsnapped(outline, style, grid.x, size, edit sweep)
+  grid = unsnapped(outline, style, grid, size, edit sweep)
 }
 
 // A grid for this size that spoils no accent, and joins none to its letter.
@@ -181,14 +181,20 @@ fn is_harmless(subject: Subject, before: Warp, after: Warp) -> Bool {
 }
 
 // Skips snapping up and down, or else both ways.
-fn unsnapped(outline: Outline, style: Style, x: Warp, size: FontSize, edit sweep: Sweep) -> Grid {
-  proved require x.size == size
+fn unsnapped(
+  outline: Outline,
+  style: Style,
+  before: Grid,
+  size: FontSize,
+  edit sweep: Sweep,
+) -> Grid {
+  proved require is_legible(outline, style, before, size)
   claim is_legible(outline, style, result, size)
     and rules.keeps_in_line(outline, style, result, size)
-  claim identical(result.x, x) or rules.is_plain(result.x, size)
+  claim identical(result.x, before.x) or rules.is_plain(result.x, size)
   claim rules.is_plain(result.y, size)
 
-  if accents.refitted(outline, style, x, Warp.new(size), edit sweep) is some(grid)
+  if accents.refitted(outline, style, before, before.x, Warp.new(size), edit sweep) is some(grid)
       and is_within(outline, style, grid)
       and parting.keeps_apart(outline, grid, edit sweep) {
     return grid

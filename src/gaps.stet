@@ -40,13 +40,18 @@ fn widest_beside(gap: Span, runs: [Span]) -> Int {
 
 // Adds the space from each contour down to the nearest one that this axis separates it from more
 // than the other axis does. No probe need cross both, as with the dots and the stem of an ï. Only
-// the contours within `across` on the other axis count. Returns false if there's no room.
-pub fn add_between_contours(edit gaps: Gaps, contours: [Bounds], axis: Axis, across: Span) -> Bool {
+// the contours within `heights` count. Returns false if there's no room.
+pub fn add_between_contours(
+  edit gaps: Gaps,
+  contours: [Bounds],
+  axis: Axis,
+  heights: Span,
+) -> Bool {
   for upper in contours {
-    if not across.contains(upper.on(axis.other())) { continue }
+    if not heights.contains(upper.y) { continue }
     var nearest: Span? = none
     for lower in contours {
-      if not across.contains(lower.on(axis.other())) { continue }
+      if not heights.contains(lower.y) { continue }
       gap = Span { low: lower.on(axis).high, high: upper.on(axis).low }
       sideways = lower.on(axis.other()).distance_to(upper.on(axis.other()))
       if gap.width() <= 0 or gap.width() < sideways { continue }

@@ -4,6 +4,7 @@
 import hint
 import ./accents
 import ./anatomy { Anatomy, Feature }
+import ./bands
 import ./contact
 import ./fit { Subject }
 import ./font { Style }
@@ -26,6 +27,11 @@ pub fn part(outline: Outline, style: Style, size: FontSize, edit grid: Grid, edi
   claim rules.keeps_apart(outline, grid, size)
   claim rules.is_revision(outline, style, old grid, grid, size)
 
+  // Only an accent beside the letter moves any of its columns.
+  claim rules.has_accent_beside(outline)
+    or identical(grid.x, (old grid).x)
+    or rules.is_plain(grid.x, size)
+
   // A grid that joins nothing is left as it is.
   claim if rules.keeps_apart(outline, old grid, size) { identical(grid, old grid) }
 
@@ -35,6 +41,7 @@ pub fn part(outline: Outline, style: Style, size: FontSize, edit grid: Grid, edi
 
   for accent in anatomy.accents.items() {
     invariant rules.is_revision(outline, style, old grid, grid, size)
+    invariant rules.has_accent_beside(outline) or identical(grid.x, (old grid).x)
 
     spec before = grid
     move_away(outline, style, anatomy, accent, size, edit grid, edit sweep)
@@ -105,6 +112,7 @@ fn move_away(
     and grid.y.size == size
     and rules.keeps_accents(outline, style, grid)
   claim rules.is_revision(outline, style, old grid, grid, size)
+  claim if accent.role is :above | :below { identical(grid.x, (old grid).x) }
 
   hint.no_inline()  // This keeps its trial grids off the stack while `unsnap` has its own.
   if not joins(outline, anatomy, accent, grid, edit sweep) { return }
@@ -118,7 +126,7 @@ fn move_away(
 
     x = if move.axis is :x { warp } else { grid.x }
     y = if move.axis is :y { warp } else { grid.y }
-    trial = accents.refitted(outline, style, x, y, edit sweep) else continue
+    trial = accents.refitted(outline, style, grid, x, y, edit sweep) else continue
     if not joins(outline, anatomy, accent, trial, edit sweep) {
       grid = trial
       return
@@ -150,11 +158,14 @@ fn is_harmless(
   edit sweep: Sweep,
 ) -> Bool {
   claim if result {
-    after.size == size and rules.honors(outline, style, axis, after, size, everywhere, none)
+    after.size == size
+      and rules.honors(outline, style, axis, after, size, everywhere, rules.scope(outline, axis))
   }
 
   hint.no_inline()  // This keeps the survey off the stack while the accent is fitted again.
-  subject = Subject.of(Survey.of(outline, axis, edit sweep) else return false, axis, style, size)
+  only = if axis is :x { bands.letter(outline) } else { none }
+  subject =
+    Subject.of(Survey.of(outline, axis, edit sweep, only) else return false, axis, style, size)
   subject.judgment.stems.items().all(stem => after.width(stem.span) == before.width(stem.span))
     and fit.is_sound_within(subject, after, everywhere)
 }
@@ -168,8 +179,11 @@ fn unsnap(
   edit grid: Grid,
   edit sweep: Sweep,
 ) {
-  proved require grid.x.size == size and grid.y.size == size
+  proved require grid.x.size == size
+    and grid.y.size == size
+    and rules.keeps_accents(outline, style, grid)
   claim rules.is_revision(outline, style, old grid, grid, size)
+  claim identical(grid.x, (old grid).x) or rules.is_plain(grid.x, size)
   claim every accent in anatomy.accents.items() {
     not rules.joins(outline, anatomy, accent, grid, size)
   }
@@ -179,7 +193,7 @@ fn unsnap(
 
     trial = match axis {
       :x => accents.unsnapped_across(outline, style, grid.y)
-      :y => accents.refitted(outline, style, grid.x, Warp.new(size), edit sweep)
+      :y => accents.refitted(outline, style, grid, grid.x, Warp.new(size), edit sweep)
     }
 
     if trial is some(found) and not joins_any(outline, anatomy, found, edit sweep) {

@@ -291,9 +291,22 @@ pub spec fn serves_twins(
     or is_hemmed_in(outline, heights, letter_x, y, size)
 }
 
-// An accent has no need of a warp of its own.
-pub spec fn is_suited(outline: Outline, heights: Span, x: Warp, y: Warp, size: FontSize) -> Bool {
-  is_spared(outline, heights, x, x, y, size) and twins_match(outline, heights, x, y)
+// An accent has no need of another warp across than `x`.
+pub spec fn is_suited(
+  outline: Outline,
+  heights: Span,
+  x: Warp,
+  letter_x: Warp,
+  y: Warp,
+  size: FontSize,
+) -> Bool {
+  is_spared(outline, heights, x, letter_x, y, size) and twins_match(outline, heights, x, y)
+}
+
+pub spec fn suits_accents(outline: Outline, grid: Grid, size: FontSize) -> Bool {
+  every heights in bands.accents(outline).items() {
+    is_suited(outline, heights, grid.x_at(heights.low), grid.x, grid.y, size)
+  }
 }
 
 // What a grid owes to the accents that are above and below a letter.
@@ -306,15 +319,29 @@ pub spec fn keeps_accents(outline: Outline, style: Style, grid: Grid) -> Bool {
     and serves_all_twins(outline, grid, grid.y.size)
 }
 
-// Only an accent has a warp of its own, and that keeps the accent's gaps and stems.
+// Only an accent has a warp of its own, and each accent's keeps its gaps and stems.
 pub spec fn fits_only_accents(outline: Outline, style: Style, grid: Grid, size: FontSize) -> Bool {
-  every index, each in grid.accents {
-    if each is some(own) {
-      bands.accents(outline).items().get(index) == own.heights
-        and own.x.size == size
-        and is_fitted_apart(outline, style, own.heights, own.x, size)
+  all = bands.accents(outline).items()
+  (every index, each in grid.accents {
+    if each is some(own) { all.get(index) == own.heights }
+  })
+    and every heights in all {
+      is_fitted(outline, style, heights, grid.x_at(heights.low), size)
     }
-  }
+}
+
+// An accent is drawn as it was designed, or is snapped along with the whole glyph, or by itself.
+pub spec fn is_fitted(
+  outline: Outline,
+  style: Style,
+  heights: Span,
+  x: Warp,
+  size: FontSize,
+) -> Bool {
+  x.size == size
+    and (is_plain(x, size)
+      or honors(outline, style, :x, x, size, everywhere, none)
+      or is_fitted_apart(outline, style, heights, x, size))
 }
 
 // A contour has one warp across at all of its heights, so parts that touch have the same one.
@@ -350,6 +377,10 @@ pub spec fn joins(
 ) -> Bool {
   contact.touches_afresh(outline, anatomy, accent, grid)
     and not contact.touches_afresh(outline, anatomy, accent, Grid.plain(size))
+}
+
+pub spec fn has_accent_beside(outline: Outline) -> Bool {
+  any accent in Anatomy.afresh(outline).accents.items() { accent.role is not :above | :below }
 }
 
 // From 8 to 96 pixels, no accent is joined to its letter, even at a corner.
@@ -426,7 +457,12 @@ spec fn may_replace(
   warp.size == size
     and (identical(warp, first)
       or is_plain(warp, size)
-      or honors(outline, style, axis, warp, size, everywhere, none))
+      or honors(outline, style, axis, warp, size, everywhere, scope(outline, axis)))
+}
+
+// The letter's warp across only answers for the letter's heights.
+pub spec fn scope(outline: Outline, axis: Axis) -> Span? {
+  if axis is :x { bands.letter(outline) } else { none }
 }
 
 // Some twins were lopsided by `fitted` on the y axis. `y` keeps all that it did, except that only
@@ -504,13 +540,11 @@ pub proof fn columns_are_kept(outline: Outline, style: Style, grid: Grid, first_
   claim every height: Coordinate { grid.x_at(height).size == grid.y.size }
 }
 
-// If the letter's warps suit every accent, no accent needs one of its own.
-pub proof fn suited_keeps_accents(outline: Outline, style: Style, x: Warp, y: Warp) {
-  require every heights in bands.accents(outline).items() {
-    is_suited(outline, heights, x, y, y.size)
-  }
-
-  claim keeps_accents(outline, style, Grid { x, y })
+// If the warps that were fitted suit every accent, none needs another.
+pub proof fn suited_keeps_accents(outline: Outline, style: Style, grid: Grid) {
+  require fits_only_accents(outline, style, grid, grid.x.size)
+  require suits_accents(outline, grid, grid.y.size)
+  claim keeps_accents(outline, style, grid)
 }
 
 // Without snapping, the rules hold by themselves.

@@ -1,15 +1,16 @@
 // Lays the pixel grid over a glyph, with snapping. This is the grid that's drawn, so snapping's
 // rules are claimed here.
 
+import hint
 import ./accents
 import ./bands
 import ./confining
 import ./fit { Subject }
 import ./font { Style }
-import ./geometry { Axis, everywhere }
+import ./geometry { Axis, Span, everywhere }
 import ./outline { Outline }
 import ./parting
-import ./raster { Grid }
+import ./raster { Accent, Grid }
 import ./rules { honors, is_plain }
 import ./survey { Survey }
 import ./sweep { Sweep }
@@ -17,16 +18,22 @@ import ./warp { FontSize, Warp }
 
 pub fn snap(outline: Outline, style: Style, size: FontSize, edit sweep: Sweep) -> Grid {
   spec accent_heights = bands.accents(outline).items()
-  spec fitted_x = best_fit(outline, style, :x, size)
-  spec fitted_y = best_fit(outline, style, :y, size)
+  spec best = best_grid(outline, style, size)
 
   // An axis is drawn as it was designed, or else its gaps stay open, no ink fades away, it has no
   // spike, and its matching stems are equally thick. Those of an accent are let off only for its
   // twins' sake.
-  claim is_plain(result.x, size) or honors(outline, style, :x, result.x, size, everywhere, none)
+  claim is_plain(result.x, size)
+    or honors(outline, style, :x, result.x, size, everywhere, bands.letter(outline))
   claim is_plain(result.y, size)
     or honors(outline, style, :y, result.y, size, everywhere, none)
-    or rules.is_unpinned(outline, style, accent_heights, fitted_y, result.y, size)
+    or rules.is_unpinned(outline, style, accent_heights, best.y, result.y, size)
+
+  // An accent above or below a letter puts no pin in the letter's columns. They're as they would be
+  // without it, or else as they were designed.
+  claim rules.has_accent_beside(outline)
+    or is_plain(result.x, size)
+    or identical(result.x, best_fit(outline, style, :x, size, bands.letter(outline)))
 
   // No contour is flattened.
   claim rules.keeps_heights(outline, result.y, size)
@@ -41,17 +48,14 @@ pub fn snap(outline: Outline, style: Style, size: FontSize, edit sweep: Sweep) -
   claim rules.keeps_in_line(outline, style, result, size)
 
   // The fits are only given up if they'd leave the line, spoil an accent or join it to its letter.
-  claim if rules.keeps_in_line(outline, style, Grid { x: fitted_x, y: fitted_y }, size)
-      and rules.keeps_apart(outline, Grid { x: fitted_x, y: fitted_y }, size)
-      and every heights in accent_heights {
-        rules.is_suited(outline, heights, fitted_x, fitted_y, size)
-      } {
-    identical(result, Grid { x: fitted_x, y: fitted_y })
+  claim if rules.keeps_in_line(outline, style, best, size)
+      and rules.keeps_apart(outline, best, size)
+      and rules.suits_accents(outline, best, size) {
+    identical(result, best)
   }
 
-  x = fitted(outline, style, :x, size, edit sweep)
-  y = fitted(outline, style, :y, size, edit sweep)
-  var grid = accents.served(outline, style, x, y, size, edit sweep)
+  var grid = fitted_grid(outline, style, size, edit sweep)
+  accents.serve(outline, style, size, edit grid, edit sweep)
   parting.part(outline, style, size, edit grid, edit sweep)
   spec parted_y = grid.y
   confining.confine(outline, style, size, edit grid, edit sweep)
@@ -74,17 +78,65 @@ pub fn snap_afresh(outline: Outline, style: Style, size: FontSize) -> Grid {
   snap(outline, style, size, edit sweep)
 }
 
-// Returns the warp that snaps one axis of the whole glyph, or a plain one if that has to be
-// skipped.
-fn fitted(outline: Outline, style: Style, axis: Axis, size: FontSize, edit sweep: Sweep) -> Warp {
-  claim identical(result, best_fit(outline, style, axis, size)) and result.size == size
-  claim is_plain(result, size) or honors(outline, style, axis, result, size, everywhere, none)
+// The letter's columns are fitted as if it had no accents, since their pins would dent its sides.
+// They get the fit for the whole glyph, which lines them up with its stems.
+fn fitted_grid(outline: Outline, style: Style, size: FontSize, edit sweep: Sweep) -> Grid {
+  claim identical(result, best_grid(outline, style, size))
+  claim result.x.size == size and result.y.size == size
+  claim rules.fits_only_accents(outline, style, result, size)
+  claim is_plain(result.x, size)
+    or honors(outline, style, :x, result.x, size, everywhere, bands.letter(outline))
+  claim is_plain(result.y, size) or honors(outline, style, :y, result.y, size, everywhere, none)
 
-  survey = Survey.of(outline, axis, edit sweep) else return Warp.new(size)
+  hint.no_inline()  // This keeps its warps off the stack while the other steps have their own.
+  x = fitted(outline, style, :x, size, bands.letter(outline), edit sweep)
+  y = fitted(outline, style, :y, size, none, edit sweep)
+  if bands.accents(outline).size == 0 { return Grid { x, y } }
+  accented(outline, x, y, fitted(outline, style, :x, size, none, edit sweep))
+}
+
+spec fn best_grid(outline: Outline, style: Style, size: FontSize) -> Grid {
+  x = best_fit(outline, style, :x, size, bands.letter(outline))
+  accented(
+    outline,
+    x,
+    best_fit(outline, style, :y, size, none),
+    best_fit(outline, style, :x, size, none),
+  )
+}
+
+fn accented(outline: Outline, x: Warp, y: Warp, accent_x: Warp) -> Grid {
+  all = bands.accents(outline)
+  var grid = Grid { x, y }
+  if all.size > 0 {
+    grid.accents[0] = Accent { heights: all.items()[0], x: accent_x }
+  }
+
+  if all.size > 1 {
+    grid.accents[1] = Accent { heights: all.items()[1], x: accent_x }
+  }
+
+  grid
+}
+
+// Returns the warp that snaps one axis, or a plain one if that has to be skipped. `only` limits it
+// to the ink at some heights.
+fn fitted(
+  outline: Outline,
+  style: Style,
+  axis: Axis,
+  size: FontSize,
+  only: Span?,
+  edit sweep: Sweep,
+) -> Warp {
+  claim identical(result, best_fit(outline, style, axis, size, only)) and result.size == size
+  claim is_plain(result, size) or honors(outline, style, axis, result, size, everywhere, only)
+
+  survey = Survey.of(outline, axis, edit sweep, only) else return Warp.new(size)
   fit.fit(Subject.of(survey, axis, style, size)) else Warp.new(size)
 }
 
-spec fn best_fit(outline: Outline, style: Style, axis: Axis, size: FontSize) -> Warp {
-  survey = Survey.afresh(outline, axis) else return Warp.new(size)
+spec fn best_fit(outline: Outline, style: Style, axis: Axis, size: FontSize, only: Span?) -> Warp {
+  survey = Survey.afresh(outline, axis, only) else return Warp.new(size)
   fit.fit(Subject.of(survey, axis, style, size)) else Warp.new(size)
 }

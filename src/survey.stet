@@ -6,7 +6,7 @@ import ./bands
 import ./bends { Bends }
 import ./bounded { Bounded }
 import ./gaps { Gaps }
-import ./geometry { Axis, Bounds, Coordinate, Span, em }
+import ./geometry { Axis, Bounds, Coordinate, Span, em, everywhere, nowhere }
 import ./order
 import ./outline { Outline, max_contours }
 import ./peaks { Peaks }
@@ -115,8 +115,8 @@ type Probe = Bounded<Span, max_runs>
 // The strokes that one probe meets, each as far as it has been followed.
 type Met = Bounded<Stroke, max_runs>
 
-// Returns none if the glyph is blank, or too intricate to snap. `only` limits it to a stretch of
-// the other axis.
+// Returns none if the glyph is blank, or too intricate to snap. `only` limits it to the ink at some
+// heights.
 pub fn Survey.of(outline: Outline, axis: Axis, edit sweep: Sweep, only: Span? = none) -> Survey? {
   claim identical(result, Survey.afresh(outline, axis, only))
 
@@ -141,23 +141,25 @@ fn take_survey(outline: Outline, axis: Axis, edit sweep: Sweep, only: Span?) -> 
     every contour in outline.contours.items() { survey.watches(contour, axis) }
   }
 
-  bounds = try outline.bounds()
-  across = only else bounds.on(axis.other())
+  heights = only else everywhere
   sweep.start(outline, axis, curve_tolerance)
 
-  var survey = Survey {}
+  var survey = Survey {}, bounds = Bounds { x: nowhere, y: nowhere }
   accents = bands.accents(outline)
   for index, contour in outline.contours.items() {
     invariant if only is none {
       every i in 0..index { survey.watches(outline.contours.items()[i], axis) }
     }
 
-    if not across.contains(contour.on(axis.other())) { continue }
+    if not heights.contains(contour.y) { continue }
+    bounds = bounds.joined(contour)
     survey.extents.add(contour.on(axis))
-    if axis is :x and accents.items().any(heights => heights.contains(contour.y)) { continue }
+    if axis is :x and accents.items().any(accent => accent.contains(contour.y)) { continue }
     survey.middles.add(contour.on(axis).middle_half())
   }
 
+  if survey.extents.size == 0 { return none }
+  (along, across) = (bounds.on(axis), bounds.on(axis.other()))
   all_bands = bands.of(outline)
   var before = Probe.new(Span {}), probe = Probe.new(Span {}), after = Probe.new(Span {})
   var met_before = Met.new(Stroke {}), met = Met.new(Stroke {})
@@ -166,8 +168,10 @@ fn take_survey(outline: Outline, axis: Axis, edit sweep: Sweep, only: Span?) -> 
     (before, probe) = (probe, after)
     after.clear()
     var has_room = true
-    sweep.each_run(step * probe_spacing + probe_spacing / 2, run => {
-      if not after.push(run) { has_room = false }
+    line = step * probe_spacing + probe_spacing / 2
+    sweep.each_run(line, run => {
+      height = if axis is :x { line } else { run.low + run.width() / 2 }
+      if heights.low <= height <= heights.high and not after.push(run) { has_room = false }
     })
 
     if not has_room { return none }
@@ -175,7 +179,7 @@ fn take_survey(outline: Outline, axis: Axis, edit sweep: Sweep, only: Span?) -> 
       return none
     }
 
-    slants.add(edit survey.slants, bounds.on(axis), before.items(), probe.items(), after.items())
+    slants.add(edit survey.slants, along, before.items(), probe.items(), after.items())
     met.clear()
     for run in probe.items() {
       if not survey.note_ink(run, before.items(), after.items(), edit met) { return none }
@@ -199,12 +203,12 @@ fn take_survey(outline: Outline, axis: Axis, edit sweep: Sweep, only: Span?) -> 
     for stroke in met.items() { met_before.add(stroke) }
   }
 
-  if not gaps.add_between_contours(edit survey.gaps, outline.contours.items(), axis, across) {
+  if not gaps.add_between_contours(edit survey.gaps, outline.contours.items(), axis, heights) {
     return none
   }
 
   if not survey.add_hollows() { return none }
-  if axis is :x { find_dots(outline, edit survey.strokes, edit sweep) }
+  if axis is :x { find_dots(outline, heights, edit survey.strokes, edit sweep) }
   if axis is :y { survey.letter = bands.letter(outline) }
   for edit peak in survey.peaks.items() { peak = peaks.exact(peak, outline) }
   survey
@@ -214,7 +218,12 @@ fn take_survey(outline: Outline, axis: Axis, edit sweep: Sweep, only: Span?) -> 
 // bowl is square to the probes no longer than a dot is, but its ink goes on.
 fn Stroke.dot_reach(self) -> Int { 3 * @span.width() / 4 }
 
-fn find_dots(outline: Outline, edit strokes: Bounded<Stroke, max_strokes>, edit sweep: Sweep) {
+fn find_dots(
+  outline: Outline,
+  heights: Span,
+  edit strokes: Bounded<Stroke, max_strokes>,
+  edit sweep: Sweep,
+) {
   var lines = Bounded<Int, max_dot_lines>.new(0)
   for stroke in strokes.items() {
     lines.add(stroke.middle - stroke.dot_reach())
@@ -232,7 +241,7 @@ fn find_dots(outline: Outline, edit strokes: Bounded<Stroke, max_strokes>, edit 
         if run.overlaps(stroke.span) { goes_on = true }
       })
 
-      if not goes_on { stroke.is_dot = true }
+      if not goes_on or not heights.low <= line <= heights.high { stroke.is_dot = true }
     }
   }
 }
