@@ -1952,3 +1952,31 @@ test "no accent makes an even letter lopsided, however close it is" (
     }
   }
 }
+
+type Topping = macron | ring | bent
+
+test "a bar, a ring or a bent accent changes none of its letter's pixels" (
+  base: Base,
+  bowl: Bowl,
+  topping: Topping,
+  bend: Bend,
+  is_below: Bool,
+  sizes: [AccentSize; 3],
+) {
+  for size in sizes {
+    expect_undisturbed(base.contours(bowl), is_below, size, bottom => match topping {
+      :macron => [box(0, bottom, 2 * bend.width, bottom + bend.thickness)]
+      :ring => [oval(300, bottom, 850, bottom + 550), oval(730, bottom + 120, 420, bottom + 430)]
+      :bent => [bend.shape.at(bottom, bend.width, bend.depth, bend.thickness)]
+    })
+  }
+}
+
+test "an accent with no room moves away, and leaves its letter crisp" {
+  (accent, size) =
+    each((Bent.tilde.at(1560, 720, 100, 120), 10 * 64), (box(300, 1560, 900, 1700), 9 * 64))
+  (bare, bitmap) =
+    (serif.draw(serif_e(120), size), serif.roomy().draw(serif_e(120) + [accent], size))
+  expect bitmap.spots(0, bare.metrics.top) == bare.spots(0, bare.metrics.top)
+  expect bitmap.bands().size == 2
+}
