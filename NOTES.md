@@ -40,6 +40,8 @@ None.
 - Only pieces that stand side by side are twins, so a colon's dots aren't.
 - Twins win over matching level stems. Those of twins at different heights may not match the letter's.
 - A letter is snapped across as if it had no accent above or below it. Such an accent is snapped along with the letter's stems, so that it lines up with them, but the letter takes no notice of that.
+- A letter that reaches the baseline is snapped up and down without its accents too. They're then fitted around it, and may move a pixel away or skip snapping. If there's still no room, the letter gives way.
+- An accent's level strokes take the thickness of the letter's that they match, even if they're longer. If they're curved, they may skip snapping without the letter, and aren't judged to match.
 - If a letter's snapping would spoil an accent that's wholly above or below it, the accent is snapped by itself, or else keeps its designed widths. It may move up to a pixel sideways to stay clear. If its twins stand at different heights, it may skip snapping up and down too, and move up to two pixels away from its letter.
 - An accent that's snapped by itself matches its letter's stems only through the font's usual width.
 - If an accent would still lose a piece, or an eighth of its clearance from its letter, the whole glyph skips snapping across, and then up and down if that isn't enough.

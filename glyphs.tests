@@ -1972,11 +1972,10 @@ test "a bar, a ring or a bent accent changes none of its letter's pixels" (
   }
 }
 
-test "an accent with no room moves away, and leaves its letter crisp" {
+test "an accent with no room leaves its letter crisp" {
   (accent, size) =
     each((Bent.tilde.at(1560, 720, 100, 120), 10 * 64), (box(300, 1560, 900, 1700), 9 * 64))
   (bare, bitmap) =
     (serif.draw(serif_e(120), size), serif.roomy().draw(serif_e(120) + [accent], size))
   expect bitmap.spots(0, bare.metrics.top) == bare.spots(0, bare.metrics.top)
-  expect bitmap.bands().size == 2
 }

@@ -25,6 +25,18 @@ pub fn Bounded.wipe(edit self, blank: T) {
 // Keeps at most the first `size` items.
 pub fn Bounded.truncate(edit self, size: Size) { @size = min(@size, size) }
 
+// Keeps just the items that pass a test, in their order.
+pub fn Bounded.retain(edit self, is_kept: fn(T) -> Bool) {
+  var kept = 0
+  for index in 0..@size {
+    if not is_kept(@slots[index]) { continue }
+    @slots[kept] = @slots[index]
+    kept += 1
+  }
+
+  @size = kept
+}
+
 pub fn Bounded.add(edit self, item: T) {
   require @size < n
   claim @size == old @size + 1
@@ -59,6 +71,8 @@ test "a full list refuses more, until it's cleared" {
   var list = Bounded<Int, 2>.new(0)
   expect list.push(5) and list.insert(0, 4) and not list.push(6) and not list.insert(1, 6)
   expect list.items() == [4, 5]
+  list.retain(item => item > 4)
+  expect list.items() == [5]
   list.clear()
   expect list.push(6) and list.items() == [6]
 }

@@ -5,8 +5,8 @@ import sorted
 import ./bounded { Bounded }
 import ./font { Style }
 import ./gaps { stays_open }
-import ./geometry { Axis, Span, everywhere, font_unit }
-import ./marks { Mark, Skipped, all_skipped, family_bit, space_evenly }
+import ./geometry { Axis, Span, everywhere, font_unit, nowhere }
+import ./marks { Mark, Shift, Skipped, all_skipped, family_bit, space_evenly }
 import ./peaks { stays_smooth }
 import ./rules
 import ./stems { Family, Judgment, Stem, judge }
@@ -29,12 +29,22 @@ pub fn Subject.of(take survey: Survey, axis: Axis, style: Style, size: FontSize)
   claim never panics
 
   usual_width = if axis is :x { style.upright_stem } else { style.level_stem }
-  judgment = judge(survey.strokes, Int(usual_width) * font_unit, axis, size)
+  judgment =
+    judge(survey.strokes, Int(usual_width) * font_unit, axis, size, survey.letter else everywhere)
   Subject { survey, judgment, style: if axis is :y { style } else { none }, size }
 }
 
+// A letter's own pins, to which a fit only adds those of its accents. They go `lift` rows further
+// away.
+pub data Settled { warp: Warp, heights: Span = nowhere, lift: u8 = 0 }
+
+// Returns how far from its designed place a span should go.
+fn Settled.shift(self, span: Span) -> Shift {
+  Int(@lift) * if span.is_before(@heights) { -pixel } else { pixel }
+}
+
 // Returns none if the axis has to be left as it was designed.
-pub fn fit(subject: Subject) -> Warp? {
+pub fn fit(subject: Subject, letter: Settled? = none) -> Warp? {
   claim terminates
   claim never panics
   claim if result is some(warp) { is_sound(subject, warp) }
@@ -70,14 +80,15 @@ pub fn fit(subject: Subject) -> Warp? {
     }
   }
 
+  settled = letter else Settled { warp: Warp.new(subject.size) }
   for leeway in Leeway.all {
     if subject.style is none and leeway is :gaps | :inner_guides { continue }
 
     // A family gives up snapping as a whole, so that its stems stay equal.
     var skipped: Skipped = if leeway is :inner_guides | :all_guides { all_skipped } else { 0 }
     for _ in 0..max_families_skipped {
-      match search(subject, skipped, leeway) {
-        :found(warp) => return refined(subject, skipped, warp)
+      match search(subject, settled, skipped, leeway) {
+        :found(warp) => return refined(subject, settled, skipped, warp)
         :stuck(some(family)) => skipped |= family_bit(family)
         :stuck(none) => break
       }
@@ -93,7 +104,7 @@ type Leeway = nothing | gaps | inner_guides | all_guides
 
 // Gaps stay open, matching stems are equally thick, no stroke or contour fades away, no bend is
 // flattened, and no peak becomes a spike.
-fn is_sound(subject: Subject, warp: Warp) -> Bool { is_sound_within(subject, warp, everywhere) }
+pub fn is_sound(subject: Subject, warp: Warp) -> Bool { is_sound_within(subject, warp, everywhere) }
 
 // The same, except that only the stems within `stretch` have to be equally thick.
 pub fn is_sound_within(subject: Subject, warp: Warp, stretch: Span) -> Bool {
@@ -143,17 +154,17 @@ pub fn stays_visible(ink: Span, warp: Warp) -> Bool {
 type Outcome = found(Warp) | stuck(Family?)
 
 // Places the marks from the lowest up, and goes back to try another place when one doesn't fit.
-fn search(subject: Subject, skipped: Skipped, leeway: Leeway) -> Outcome {
+fn search(subject: Subject, settled: Settled, skipped: Skipped, leeway: Leeway) -> Outcome {
   claim if result is :found(warp) { is_sound(subject, warp) }
 
-  list = marks_for(subject, skipped, leeway)
+  list = marks_for(subject, settled, skipped, leeway)
   marks = list.items()
   var choices = [u8(0); max_marks + 1], depth = 0, deepest = 0
   for _ in 0..max_steps {
     if depth < marks.size and choices[depth] >= marks[depth].places.size {
       if depth == 0 { break }
       depth -= 1
-    } else if arrange(marks.first_items(depth + 1), choices, subject.size) is some(arranged) {
+    } else if arrange(marks.first_items(depth + 1), choices, settled.warp) is some(arranged) {
       var warp = arranged
       if leeway is :gaps | :inner_guides { reopen(subject.survey.gaps.items(), edit warp) }
       if depth + 1 >= marks.size {
@@ -173,9 +184,16 @@ fn search(subject: Subject, skipped: Skipped, leeway: Leeway) -> Outcome {
   :stuck(culprit?.snapped_family)
 }
 
-fn marks_for(subject: Subject, skipped: Skipped, leeway: Leeway) -> Bounded<Mark, max_marks> {
+fn marks_for(
+  subject: Subject,
+  settled: Settled,
+  skipped: Skipped,
+  leeway: Leeway,
+) -> Bounded<Mark, max_marks> {
   var marks = Bounded<Mark, max_marks>.new(Mark {})
-  for stem in subject.judgment.stems.items() { marks.add(Mark.of_stem(stem, skipped, subject)) }
+  for stem in subject.judgment.stems.items() {
+    marks.add(Mark.of_stem(stem, skipped, settled.shift(stem.span), subject))
+  }
 
   if subject.style is none {
     if marks.size == 3 { space_evenly(edit marks.items(), subject.size) }
@@ -183,13 +201,15 @@ fn marks_for(subject: Subject, skipped: Skipped, leeway: Leeway) -> Bounded<Mark
   }
 
   if leeway is not :inner_guides {
-    for end in subject.survey.ends.items() { add_end(end, subject, edit marks) }
+    for end in subject.survey.ends.items() { add_end(end, subject, settled, edit marks) }
   }
 
   // The letter's ends may be pointed or slanted, so the probes needn't have found them.
   for is_high in [false, true] {
     end = subject.survey.letter_end(is_high) else break
-    if not marks.items().any(mark => mark.span.low == end.at) { add_end(end, subject, edit marks) }
+    if not marks.items().any(mark => mark.span.low == end.at) {
+      add_end(end, subject, settled, edit marks)
+    }
   }
 
   sorted.sort_unstable(edit marks.items(), (a, b) => a.span.low < b.span.low)
@@ -204,24 +224,26 @@ fn marks_for(subject: Subject, skipped: Skipped, leeway: Leeway) -> Bounded<Mark
     if kind is :top { is_past_top = true }
   }
 
+  marks.retain(mark => not settled.heights.contains(mark.span))
   marks
 }
 
 // Adds an end that's on a guide, unless it's in a stem.
-fn add_end(end: End, subject: Subject, edit marks: Bounded<Mark, max_marks>) {
+fn add_end(end: End, subject: Subject, settled: Settled, edit marks: Bounded<Mark, max_marks>) {
   require marks.size < max_marks
   claim marks.size <= old marks.size + 1
 
-  mark = Mark.of_end(end, scaled(end.at, subject.size), subject)
+  position = scaled(end.at, subject.size) + settled.shift(Span { low: end.at, high: end.at })
+  mark = Mark.of_end(end, position, subject)
   is_apart = subject.judgment.stems.items().all(stem => stem.span.distance_to(mark.span) > 0)
   if is_apart and mark.guide is not none { marks.add(mark) }
 }
 
 // Pins each mark at its chosen place. Returns none if that puts them out of order.
-fn arrange(marks: [Mark], choices: [u8], size: FontSize) -> Warp? {
+fn arrange(marks: [Mark], choices: [u8], settled: Warp) -> Warp? {
   require marks.size <= choices.size
 
-  var warp = Warp.new(size)
+  var warp = copy settled
   for index, mark in marks {
     if not mark.pin(try mark.places.items().get(choices[index]), edit warp) { return none }
   }
@@ -251,14 +273,15 @@ fn keeps_gaps_below(mark: Span, subject: Subject, warp: Warp) -> Bool {
 }
 
 // Snaps the other strokes and ends, wherever that does no harm.
-fn refined(subject: Subject, skipped: Skipped, warp: Warp) -> Warp {
+fn refined(subject: Subject, settled: Settled, skipped: Skipped, warp: Warp) -> Warp {
   proved require is_sound(subject, warp)
   claim is_sound(subject, result)
 
   var best = warp
   for other in subject.judgment.others.items() {
+    if settled.heights.contains(other.span) { continue }
     if subject.judgment.stems.items().any(stem => follows(other, stem)) { continue }
-    var mark = Mark.of_stem(other, skipped, subject)
+    var mark = Mark.of_stem(other, skipped, settled.shift(other.span), subject)
     for stem in subject.judgment.stems.items() {
       if stem.family == other.family { mark.allow_flush(stem.span, stem.is_curved, best) }
     }
@@ -269,6 +292,7 @@ fn refined(subject: Subject, skipped: Skipped, warp: Warp) -> Warp {
   if subject.style is none { return best }
   for end in subject.survey.ends.items() {
     var mark = Mark.of_end(end, best.position(end.at), subject)
+    if settled.heights.contains(mark.span) { continue }
     mark.hold_flush(best)
     best = with_mark(subject, mark, best)
   }

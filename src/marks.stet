@@ -28,7 +28,10 @@ pub data Mark {
   is_outermost: Bool = false,
 }
 
-pub fn Mark.of_stem(stem: Stem, skipped: Skipped, subject: Subject) -> Mark {
+// How far from its designed place a mark should go, unless it's on a guide.
+pub type Shift = Int where -256 * pixel <= it <= 256 * pixel
+
+pub fn Mark.of_stem(stem: Stem, skipped: Skipped, shift: Shift, subject: Subject) -> Mark {
   size = subject.size
   is_snapped = (skipped & family_bit(stem.family)) == 0
   thickness = if is_snapped { stem.whole_thickness(size) } else { stem.fine_thickness(size) }
@@ -43,7 +46,8 @@ pub fn Mark.of_stem(stem: Stem, skipped: Skipped, subject: Subject) -> Mark {
     mark.add_guide(End { at: stem.span.high, is_high: true }, subject)
   }
 
-  centered = (scaled(stem.span.low, size) + scaled(stem.span.high, size) - thickness).floor_div(2)
+  centered =
+    (scaled(stem.span.low, size) + scaled(stem.span.high, size) - thickness).floor_div(2) + shift
   (nearer, farther) = on_grid(centered, thickness)
   mark.places.add(nearer)
   mark.places.add(farther)

@@ -29,7 +29,7 @@ pub fn exact(met: End, outline: Outline) -> End {
 pub fn stays_smooth(peak: End, warp: Warp) -> Bool {
   claim result == rules.is_smooth(peak, warp, warp.size)
 
-  depth = min(same_place / 2, em * 64 / warp.size / 4)
+  depth = min(same_place / 2, em * 64 / 4 / warp.size)
   base = Coordinate((peak.at + if peak.is_high { -depth } else { depth }).clamp(-reach, reach))
   8 * warp.width(Span { low: min(base, peak.at), high: max(base, peak.at) }) <= 5 * pixel
 }

@@ -12,6 +12,7 @@ import ./outline { Outline }
 import ./parting
 import ./raster { Accent, Grid }
 import ./rules { honors, is_plain }
+import ./stacking
 import ./survey { Survey }
 import ./sweep { Sweep }
 import ./warp { FontSize, Warp }
@@ -90,19 +91,44 @@ fn fitted_grid(outline: Outline, style: Style, size: FontSize, edit sweep: Sweep
 
   hint.no_inline()  // This keeps its warps off the stack while the other steps have their own.
   x = fitted(outline, style, :x, size, bands.letter(outline), edit sweep)
-  y = fitted(outline, style, :y, size, none, edit sweep)
-  if bands.accents(outline).size == 0 { return Grid { x, y } }
+  if bands.accents(outline).size == 0 {
+    return Grid { x, y: fitted(outline, style, :y, size, none, edit sweep) }
+  }
+
+  letter_y = fitted(outline, style, :y, size, bands.letter(outline), edit sweep)
+  y = stacked(outline, style, size, letter_y, edit sweep)
   accented(outline, x, y, fitted(outline, style, :x, size, none, edit sweep))
 }
 
 spec fn best_grid(outline: Outline, style: Style, size: FontSize) -> Grid {
   x = best_fit(outline, style, :x, size, bands.letter(outline))
-  accented(
-    outline,
-    x,
-    best_fit(outline, style, :y, size, none),
-    best_fit(outline, style, :x, size, none),
-  )
+  if bands.accents(outline).size == 0 {
+    return Grid { x, y: best_fit(outline, style, :y, size, none) }
+  }
+
+  y = best_stack(outline, style, size, best_fit(outline, style, :y, size, bands.letter(outline)))
+  accented(outline, x, y, best_fit(outline, style, :x, size, none))
+}
+
+// Returns the warp up and down for a letter with accents, given the letter's own.
+fn stacked(
+  outline: Outline,
+  style: Style,
+  size: FontSize,
+  letter: Warp,
+  edit sweep: Sweep,
+) -> Warp {
+  claim identical(result, best_stack(outline, style, size, letter)) and result.size == size
+  claim is_plain(result, size) or honors(outline, style, :y, result, size, everywhere, none)
+
+  hint.no_inline()  // This keeps its survey off the stack while the other fits have their own.
+  survey = Survey.of(outline, :y, edit sweep) else return Warp.new(size)
+  stacking.stacked(Subject.of(survey, :y, style, size), letter) else Warp.new(size)
+}
+
+spec fn best_stack(outline: Outline, style: Style, size: FontSize, letter: Warp) -> Warp {
+  survey = Survey.afresh(outline, :y) else return Warp.new(size)
+  stacking.stacked(Subject.of(survey, :y, style, size), letter) else Warp.new(size)
 }
 
 fn accented(outline: Outline, x: Warp, y: Warp, accent_x: Warp) -> Grid {

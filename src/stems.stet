@@ -2,7 +2,7 @@
 
 import sorted
 import ./bounded { Bounded }
-import ./geometry { Axis, Length, Span, em }
+import ./geometry { Axis, Length, Span, em, everywhere }
 import ./raster { line_spacing }
 import ./survey { Stroke, max_strokes }
 import ./warp { FontSize, nearest_pixel, pixel, scaled }
@@ -31,17 +31,20 @@ pub data Judgment {
   others: Stems = Bounded.new(Stem {}),
 }
 
-// `usual_width` is the font's own for this axis, or 0.
+// `usual_width` is the font's own for this axis, or 0. The strokes outside `letter` are an
+// accent's, and are judged after the letter's.
 pub fn judge(
   strokes: Bounded<Stroke, max_strokes>,
   usual_width: Length,
   axis: Axis,
   size: FontSize,
+  letter: Span = everywhere,
 ) -> Judgment {
   var longest_first = copy strokes
   sorted.sort_unstable(
     edit longest_first.items(),
-    (a, b) => (a.length, b.span.low) > (b.length, a.span.low),
+    (a, b) => (letter.overlaps(a.span), a.length, b.span.low)
+      > (letter.overlaps(b.span), b.length, a.span.low),
   )
 
   var all = Stems.new(Stem {})
@@ -62,7 +65,7 @@ pub fn judge(
     } else {
       // This is the longest of those that match it, so it decides for them all.
       takes_usual = axis is :x and not stroke.is_dot and is_a_little_over(width, usual_width, size)
-      family = if takes_usual { 0 } else { index + 1 }
+      family = if takes_usual { 0 } else { all.size + 1 }
       all.add(Stem { ..stem, family: Family(family), usual_width: width })
     }
   }
@@ -70,6 +73,17 @@ pub fn judge(
   // Until now, those that take the font's width kept their own, for others to be matched with.
   for edit stem in all.items() {
     if stem.family == 0 { stem.usual_width = usual_width }
+  }
+
+  // An accent's curves get the thickness that they match, but can skip snapping without the letter.
+  for index in 0..all.size {
+    stem = all.items()[index]
+    if not stem.is_curved_accent(letter) { continue }
+    fellow = all.items()[..index]
+      .first_where(
+        each => each.is_curved_accent(letter) and each.usual_width == stem.usual_width
+      )?.family
+    all.items()[index].family = fellow else Family(index + 1)
   }
 
   var judgment = Judgment {}
@@ -85,6 +99,8 @@ pub fn judge(
   sorted.sort_unstable(edit judgment.stems.items(), (a, b) => a.span.low < b.span.low)
   judgment
 }
+
+fn Stem.is_curved_accent(self, letter: Span) -> Bool { @is_curved and not letter.overlaps(@span) }
 
 // Designers make round strokes up to about a tenth thicker, so that they look the same as straight
 // ones.

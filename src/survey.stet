@@ -89,6 +89,7 @@ pub data Survey {
   // Only the y axis has any of these three.
   bends: Bends = Bends {},
   peaks: Peaks = Bounded.new(End {}),
+  // The letter's heights, if it reaches the baseline. If not, it's only a part, as in a Ξ or a ÷.
   letter: Span? = none,
   // How far each contour reaches.
   extents: Bounded<Span, max_contours> = Bounded.new(Span {}),
@@ -209,7 +210,10 @@ fn take_survey(outline: Outline, axis: Axis, edit sweep: Sweep, only: Span?) -> 
 
   if not survey.add_hollows() { return none }
   if axis is :x { find_dots(outline, heights, edit survey.strokes, edit sweep) }
-  if axis is :y { survey.letter = bands.letter(outline) }
+  if axis is :y and bands.letter(outline) is some(letter) and letter.low <= same_place {
+    survey.letter = letter
+  }
+
   for edit peak in survey.peaks.items() { peak = peaks.exact(peak, outline) }
   survey
 }
