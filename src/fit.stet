@@ -7,6 +7,7 @@ import ./font { Style }
 import ./gaps { stays_open }
 import ./geometry { Axis, Span, everywhere, font_unit, nowhere }
 import ./marks { Mark, Shift, Skipped, all_skipped, family_bit, space_evenly }
+import ./outline { Outline }
 import ./peaks { stays_smooth }
 import ./rules
 import ./stems { Family, Judgment, Stem, judge }
@@ -32,6 +33,20 @@ pub fn Subject.of(take survey: Survey, axis: Axis, style: Style, size: FontSize)
   judgment =
     judge(survey.strokes, Int(usual_width) * font_unit, axis, size, survey.letter else everywhere)
   Subject { survey, judgment, style: if axis is :y { style } else { none }, size }
+}
+
+// Returns how an axis's stems are judged, with a survey of its own, for claims.
+pub fn judge_afresh(
+  outline: Outline,
+  axis: Axis,
+  style: Style,
+  size: FontSize,
+  only: Span?,
+) -> Judgment? {
+  claim terminates
+  claim never panics
+
+  Subject.of(try Survey.afresh(outline, axis, only), axis, style, size).judgment
 }
 
 // A letter's own pins, to which a fit only adds those of its accents. They go `lift` rows further

@@ -4,7 +4,7 @@
 import ./anatomy { Anatomy, Feature }
 import ./bands
 import ./contact
-import ./fit { Subject }
+import ./fit
 import ./font { Style }
 import ./geometry { Axis, Bounds, Coordinate, Span, em, everywhere, font_unit, nowhere, reach }
 import ./outline { Outline, PartCurve }
@@ -210,7 +210,8 @@ pub spec fn honors(
     and keeps_ink(survey, warp, size)
     and keeps_bends(survey, warp, size)
     and keeps_peaks(survey, warp, size)
-    and stems_match(Subject.of(survey, axis, style, size).judgment, warp, stretch)
+    and fit.judge_afresh(outline, axis, style, size, only) is some(judgment)
+    and stems_match(judgment, warp, stretch)
 }
 
 // An accent's own warp is snapped by the same rules as a letter's, or else keeps its designed
@@ -338,6 +339,8 @@ pub spec fn is_fitted(
   x: Warp,
   size: FontSize,
 ) -> Bool {
+  opaque
+
   x.size == size
     and (is_plain(x, size)
       or honors(outline, style, :x, x, size, everywhere, none)
@@ -415,10 +418,8 @@ pub spec fn keeps_stems(
   opaque
 
   honors(outline, style, :y, y, size, nowhere, none)
-    and Survey.afresh(outline, :y) is some(survey)
-    and every stem in Subject.of(survey, :y, style, size).judgment.stems.items() {
-      y.width(stem.span) == first.width(stem.span)
-    }
+    and fit.judge_afresh(outline, :y, style, size, none) is some(judgment)
+    and every stem in judgment.stems.items() { y.width(stem.span) == first.width(stem.span) }
 }
 
 // `y` is `first`, or else `first` was snapped, and `y` keeps its stems.
