@@ -387,6 +387,21 @@ test "a bar is snapped with a longer one that a guide has pulled aside" {
   expect_solid(bitmap.column_at(1600, 5900), 1, 160, 5900)
 }
 
+test "a bar is snapped with a longer one that's only just at a guide" {
+  bitmap = drawn([[box(0, 873, 900, 1032), box(1200, 848, 2000, 1008)]], 1180)
+  for x in [450, 1600] { expect_solid(bitmap.column_at(x, 1180), 1, 160, 1180) }
+}
+
+test "a bar is snapped with a shorter one that's its letter's bottom" {
+  (long, short, size) = each(
+    (box(0, 30, 900, 190), box(1200, 9, 2000, 167), 1197),
+    (box(0, 0, 900, 158), box(1200, -11, 2000, 158), 5958),
+  )
+
+  bitmap = drawn([[long, short]], size)
+  for x in [450, 1600] { expect_solid(bitmap.column_at(x, size), 1, 160, size) }
+}
+
 test "no serif changes a round stroke that it's in line with" (flare: Flare, size: TextSize) {
   bowl: List<Contour> = [oval(0, 0, 1400, 1400), oval(1220, 160, 180, 1240)]
   left = each(-800, 1600)

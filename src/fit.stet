@@ -207,7 +207,13 @@ fn marks_for(
 ) -> Bounded<Mark, max_marks> {
   var marks = Bounded<Mark, max_marks>.new(Mark {})
   for stem in subject.judgment.stems.items() {
-    marks.add(Mark.of_stem(stem, skipped, settled.shift(stem.span), subject))
+    var mark = Mark.of_stem(stem, skipped, settled.shift(stem.span), subject)
+    for other in subject.judgment.others.items() {
+      if other.family != stem.family or not other.span.overlaps(stem.span) { continue }
+      mark.keep_pace(Mark.of_stem(other, skipped, 0, subject), subject.size)
+    }
+
+    marks.add(mark)
   }
 
   if subject.style is none {

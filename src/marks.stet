@@ -19,7 +19,7 @@ pub data Mark {
   span: Span = Span {},
   thickness: Position = 0,
   // Where its low side could go.
-  places: Bounded<Moderate, 4> = Bounded.new(0),
+  places: Bounded<Moderate, 5> = Bounded.new(0),
   // The family that could make way for it, by skipping snapping.
   snapped_family: Family? = none,
   // The kind of guide that its first place is on.
@@ -125,8 +125,8 @@ pub fn Mark.hold_to_guide(edit self, is_last_resort: Bool) {
 pub fn Mark.allow_flush(edit self, stem: Span, is_curved: Bool, warp: Warp) {
   (low_step, high_step) = ((Int(@span.low) - stem.low).abs(), (Int(@span.high) - stem.high).abs())
   step = min(low_step, high_step)
-  if step > same_place { return }
-  place = if low_step <= same_place {
+  if step > same_place and scaled(step, warp.size) >= pixel / 2 { return }
+  place = if low_step <= max(step, same_place) {
     warp.position(stem.low)
   } else {
     warp.position(stem.high) - @thickness
@@ -134,6 +134,18 @@ pub fn Mark.allow_flush(edit self, stem: Span, is_curved: Bool, warp: Warp) {
 
   // Any other place would stretch a small step to a whole pixel, and put a bump on the curve.
   if is_curved and is_sliver(step, warp.size) { @prefer(place) } else { _ = @places.push(place) }
+}
+
+// Keeps a stem in step with a matching stroke in its rows, if that's at the letter's end. Placing
+// the stem by itself could leave that stroke no way to be as thick.
+pub fn Mark.keep_pace(edit self, other: Mark, size: FontSize) {
+  if not other.is_outermost { return }
+  place = other.places.items().first() else return
+  if other.span.contains(@span) {
+    @prefer(place)
+  } else if @guide is none {
+    @prefer(place + nearest_pixel(i32(scaled(Int(@span.low) - other.span.low, size))) * pixel)
+  }
 }
 
 // Leaves an end only the place of a pin that it's nearly in line with, if there is one. Any other
