@@ -1994,3 +1994,9 @@ test "an accent with no room leaves its letter crisp" {
     (serif.draw(serif_e(120), size), serif.roomy().draw(serif_e(120) + [accent], size))
   expect bitmap.spots(0, bare.metrics.top) == bare.spots(0, bare.metrics.top)
 }
+
+test "a pointed top is on its guide's row, even if its letter is off the baseline" {
+  size = each(12..=48) * 64
+  wedge = sans.draw([polygon([(0, 100), (900, 100), (450, 1120)])], size)
+  expect wedge.metrics.top == sans.draw([box(200, 0, 384, 1120)], size).metrics.top
+}

@@ -89,7 +89,7 @@ pub data Survey {
   // Only the y axis has any of these three.
   bends: Bends = Bends {},
   peaks: Peaks = Bounded.new(End {}),
-  // The letter's heights, if it reaches the baseline. If not, it's only a part, as in a Ξ or a ÷.
+  // The letter's heights. One of several bands that's off the baseline is only a part, as in a Ξ.
   letter: Span? = none,
   // How far each contour reaches.
   extents: Bounded<Span, max_contours> = Bounded.new(Span {}),
@@ -210,7 +210,9 @@ fn take_survey(outline: Outline, axis: Axis, edit sweep: Sweep, only: Span?) -> 
 
   if not survey.add_hollows() { return none }
   if axis is :x { find_dots(outline, heights, edit survey.strokes, edit sweep) }
-  if axis is :y and bands.letter(outline) is some(letter) and letter.low <= same_place {
+  if axis is :y
+      and bands.letter(outline) is some(letter)
+      and (letter.low <= same_place or accents.size == 0) {
     survey.letter = letter
   }
 
