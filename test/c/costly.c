@@ -63,6 +63,17 @@ static void crowded_accents(void) {
   line_to(-400, 0);
 }
 
+// Hundreds of narrow gaps in a letter and in the accents on both sides of it, which are tried in
+// many places before the rows are given up.
+static void crowded_rows(void) {
+  box(-300, 0, -100, 1500);
+  for (int i = 0; i < 240; i++) {
+    int column = i % 8, row = i / 8, x = column * 260;
+    int y = row * 106 + i * 7 % 13 - (row < 9 ? 1000 : row < 23 ? 954 : 890);
+    box(x, y, x + (column ? 30 : 200), y + 20 + i * 29 % 61);
+  }
+}
+
 static double time_draw(const glyphs_Font *font, int glyph, int size) {
   glyphs_Request request = {.glyph = glyph, .size = size, .snap = true};
   clock_t start = clock();
@@ -145,6 +156,7 @@ int main(void) {
   time_glyph("a tangle", tangle);
   time_glyph("crowded stems", crowded_stems);
   time_glyph("crowded accents", crowded_accents);
+  time_glyph("crowded rows", crowded_rows);
   time_largest_font();
   time_sample_font(16);
   time_sample_font(48);
