@@ -1,7 +1,7 @@
 # Notes
 
 ## Open questions
-None.
+- Should an overshoot of over half a pixel be dropped, so that a b has just as many rows as an h? Today it's kept. In DejaVu Sans Mono, their tops share a row at every size, but from 36 pixels the bowls of b and d dip a row below the baseline, as an o does.
 
 ## Rules that must always hold
 1. No font or TrueType file can crash my reader.
@@ -50,8 +50,9 @@ None.
 - A glyph that skips snapping keeps its designed shape, even off the guides.
 - Three evenly spaced vertical stems, as in an m, stay evenly spaced where they fit.
 - A letter's top is at a guide if it's within a hundredth of an em of that or of its overshoot, whether it's flat, round, slanted or pointed. It takes the guide's row if it's under half a pixel from the guide, and otherwise goes as many whole rows from it as is nearest. The same goes for its bottom. Guides for heights round up from a quarter of a pixel. A thin point can be on its row without making a pixel dark.
+- Only a letter's own top and bottom are held like that. If a glyph has several bands of ink and the tallest is off the baseline, as in a Ξ or a ÷, that band is just a part of it.
 - Of two guides that a height is at, one that's under half a pixel away comes first, then one that it misses by at most 8 units besides the overshoot, and then the nearer.
-- To keep a letter's top and bottom on their rows, its level strokes may skip snapping, a gap in it may move by a fraction of a pixel, and what's inside it may leave its guides, as the bar of an f does. They only leave their rows if a gap would still close or ink would fade, if the glyph skips snapping up and down, or if it's made shorter to fit its line.
+- To keep a letter's top and bottom on their rows, its level strokes may skip snapping, a gap in it may move by a fraction of a pixel, and what's inside it may leave its guides, as the bar of an f does. The top and bottom only leave their rows if a gap would still close or ink would fade, if the glyph skips snapping up and down, or if it's made shorter to fit its line.
 - A glyph with more than 32 strokes, 32 square ends, 32 accents that bend, 64 heights where curves turn or 256 gaps on an axis isn't snapped on that axis. Strokes whose sides are within a hundredth of an em count as one for this.
 - Snapping doesn't change a glyph's advance. There's no kerning.
 - Curves are drawn to within a 32nd of a pixel, as long as that takes at most 2,048 straight steps for the whole glyph. Past that, they're all drawn more coarsely.
