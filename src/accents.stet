@@ -39,10 +39,7 @@ pub fn serve(outline: Outline, style: Style, size: FontSize, edit grid: Grid, ed
   claim if rules.suits_accents(outline, old grid, size) { identical(grid, old grid) }
 
   all = bands.accents(outline)
-  if are_suited(outline, all.items(), grid, edit sweep) {
-    proof rules.suited_keeps_accents(outline, style, grid)
-    return
-  }
+  if are_suited(outline, all.items(), grid, edit sweep) { return }
 
   var leveled = copy grid.y
   level(outline, style, all.items(), size, edit leveled, edit sweep)
@@ -128,7 +125,6 @@ pub fn refitted(
 
   if not are_safe(outline, all.items(), grid) { return none }
 
-  proof rules.accents_are_kept(outline, style, grid)
   grid
 }
 

@@ -32,14 +32,7 @@ pub fn confine(outline: Outline, style: Style, size: FontSize, edit grid: Grid, 
   hint.no_inline()  // This keeps its grids off the stack while the other steps have their own.
   if is_within(outline, style, grid) { return }
 
-  for side in Side.all {
-    invariant is_legible(outline, style, grid, size) and identical(grid.x, (old grid).x)
-    invariant rules.is_brought_in(outline, style, (old grid).y, grid.y, size)
-
-    spec before = grid.y
-    bring_in(outline, style, side, edit grid, edit sweep)
-    proof rules.both_sides_chain(outline, style, (old grid).y, before, grid.y, size)
-  }
+  for side in Side.all { bring_in(outline, style, side, edit grid, edit sweep) }
 
   if is_within(outline, style, grid) { return }
   grid = unsnapped(outline, style, grid, size, edit sweep)
@@ -83,8 +76,6 @@ fn bring_in(outline: Outline, style: Style, side: Side, edit grid: Grid, edit sw
   // Each is tried in place, since a whole grid takes a lot of stack.
   before = copy grid.y
   for remedy in Remedy.all {
-    invariant identical(Grid { ..grid, y: before }, old grid)
-
     grid.y = remedied(outline, style, side, remedy, distance, before, edit sweep) else continue
     if accents.are_unspoiled(outline, style, grid, before, edit sweep)
         and parting.keeps_apart(outline, grid, edit sweep) {

@@ -41,17 +41,12 @@ pub fn part(outline: Outline, style: Style, size: FontSize, edit grid: Grid, edi
 
   for accent in anatomy.accents.items() {
     invariant rules.is_revision(outline, style, old grid, grid, size)
-    invariant rules.has_accent_beside(outline) or identical(grid.x, (old grid).x)
 
-    spec before = grid
     move_away(outline, style, anatomy, accent, size, edit grid, edit sweep)
-    proof rules.revisions_chain(outline, style, old grid, before, grid, size)
   }
 
   if not joins_any(outline, anatomy, grid, edit sweep) { return }
-  spec moved_grid = grid
   unsnap(outline, style, anatomy, size, edit grid, edit sweep)
-  proof rules.revisions_chain(outline, style, old grid, moved_grid, grid, size)
 }
 
 // Returns true if a grid leaves nothing to part.
@@ -189,8 +184,6 @@ fn unsnap(
   }
 
   for axis in Axis.all {
-    invariant identical(grid, old grid)
-
     trial = match axis {
       :x => accents.unsnapped_across(outline, style, grid.y)
       :y => accents.refitted(outline, style, grid, grid.x, Warp.new(size), edit sweep)

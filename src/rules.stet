@@ -481,20 +481,6 @@ pub spec fn is_unpinned(
     and honors(outline, style, :y, y, size, letter, none)
 }
 
-// A revision of a revision is one too.
-pub proof fn revisions_chain(
-  outline: Outline,
-  style: Style,
-  first: Grid,
-  second: Grid,
-  third: Grid,
-  size: FontSize,
-) {
-  require is_revision(outline, style, first, second, size)
-  require is_revision(outline, style, second, third, size)
-  claim is_revision(outline, style, first, third, size)
-}
-
 // Stems that keep their thickness match as well as they did.
 pub proof fn stems_stay_matched(
   outline: Outline,
@@ -510,42 +496,12 @@ pub proof fn stems_stay_matched(
   }
 }
 
-// A warp may be brought in on one side, and then on the other.
-pub proof fn both_sides_chain(
-  outline: Outline,
-  style: Style,
-  first: Warp,
-  second: Warp,
-  third: Warp,
-  size: FontSize,
-) {
-  require is_brought_in(outline, style, first, second, size)
-  require is_brought_in(outline, style, second, third, size)
-  claim is_brought_in(outline, style, first, third, size)
-}
-
-// Each of the four is quicker to prove by itself.
-pub proof fn accents_are_kept(outline: Outline, style: Style, grid: Grid) {
-  require fits_only_accents(outline, style, grid, grid.x.size)
-  require splits_no_contour(outline, grid)
-  require spares_accents(outline, grid, grid.y.size)
-  require serves_all_twins(outline, grid, grid.y.size)
-  claim keeps_accents(outline, style, grid)
-}
-
-// Two of the four don't depend on the warp up and down.
+// Two of the four rules in `keeps_accents` don't depend on the warp up and down.
 pub proof fn columns_are_kept(outline: Outline, style: Style, grid: Grid, first_y: Warp) {
   require grid.x.size == grid.y.size and first_y.size == grid.y.size
   require keeps_accents(outline, style, Grid { ..grid, y: first_y })
   claim fits_only_accents(outline, style, grid, grid.x.size) and splits_no_contour(outline, grid)
   claim every height: Coordinate { grid.x_at(height).size == grid.y.size }
-}
-
-// If the warps that were fitted suit every accent, none needs another.
-pub proof fn suited_keeps_accents(outline: Outline, style: Style, grid: Grid) {
-  require fits_only_accents(outline, style, grid, grid.x.size)
-  require suits_accents(outline, grid, grid.y.size)
-  claim keeps_accents(outline, style, grid)
 }
 
 // Without snapping, the rules hold by themselves.
