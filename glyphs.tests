@@ -1,4 +1,4 @@
-import ./src/builder {
+import ./tests/helpers/builder {
   Component, Contour, Face, Glyph, Piece, Shapes, box, font_of, font_of_parts, is_wound, oval,
   polygon,
 }

@@ -1,4 +1,4 @@
-import ./builder { box, font_of_parts }
+import /tests/helpers/builder { box, font_of_parts }
 import ./font { Font }
 
 // Each contour is its bottom and its top, in font units.

@@ -1,4 +1,6 @@
-import ./truetype_builder { Encoding, Run, cmap, cmap_of, format_12, format_4, one, words }
+import /tests/helpers/truetype_builder {
+  Encoding, Run, cmap, cmap_of, format_12, format_4, one, words,
+}
 
 // The font has glyphs 0 to 3.
 fn characters(bytes: [u8]) -> List<(Int, Int)> {

@@ -1,4 +1,4 @@
-import ./builder { Contour, box, font_of_parts }
+import /tests/helpers/builder { Contour, box, font_of_parts }
 import ./font { Font }
 
 // A pixel is 128 font units, and the letter is a stem that's 2 pixels by 8.

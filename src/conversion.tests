@@ -1,6 +1,6 @@
 import /glyphs { Metrics, Renderer, Request, converted_size }
-import ./builder { Corners, Face, Glyph, box, font_of, oval }
-import ./truetype_builder {
+import /tests/helpers/builder { Corners, Face, Glyph, box, font_of, oval }
+import /tests/helpers/truetype_builder {
   Dot, Entry, File, Run, Use, cmap, composite, file_of, longs, one, round, simple, square, words,
 }
 

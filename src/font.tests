@@ -1,4 +1,4 @@
-import ./builder { font_of_bodies }
+import /tests/helpers/builder { font_of_bodies }
 
 fn five_glyphs() -> List<u8> { font_of_bodies(List.filled_by(5, glyph => [u8(glyph), 7])) }
 

@@ -1,4 +1,4 @@
-import ./builder { Component, Contour, Glyph, box, font_of, oval, polygon }
+import /tests/helpers/builder { Component, Contour, Glyph, box, font_of, oval, polygon }
 
 // Every other letter from a to z is blank.
 fn style_of(letters: [(u8, Glyph)]) -> Style {

@@ -1,4 +1,6 @@
-import ./builder { Component, Contour, Glyph, box, font_of, font_of_bodies, oval, polygon }
+import /tests/helpers/builder {
+  Component, Contour, Glyph, box, font_of, font_of_bodies, oval, polygon,
+}
 import ./geometry { Span }
 
 fn load_body(body: List<u8>) -> Outline {

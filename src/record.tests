@@ -1,5 +1,7 @@
-import ./builder { Contour, Glyph, Piece }
-import ./truetype_builder { Dot, Entry, File, Use, composite, round, simple, square, words }
+import /tests/helpers/builder { Contour, Glyph, Piece }
+import /tests/helpers/truetype_builder {
+  Dot, Entry, File, Use, composite, round, simple, square, words,
+}
 
 // The glyph is number 1 of 2, and each number gains 10 in the new font.
 fn body(glyph: Entry, units_per_em: Int = 2048) -> List<u8> {

@@ -1,4 +1,4 @@
-import ./truetype_builder { Entry, File, Use, cmap, composite, one }
+import /tests/helpers/truetype_builder { Entry, File, Use, cmap, composite, one }
 
 fn made_of(glyphs: [Int]) -> Entry { composite(glyphs.map(glyph => Use { glyph })) }
 

@@ -1,4 +1,4 @@
-import ./builder { Contour, Face, Glyph, box, font_of, oval, polygon }
+import /tests/helpers/builder { Contour, Face, Glyph, box, font_of, oval, polygon }
 import ./font { Font }
 import ./raster { Frame }
 

@@ -1,4 +1,4 @@
-import ./builder { Contour, box, font_of_parts, oval, polygon }
+import /tests/helpers/builder { Contour, box, font_of_parts, oval, polygon }
 import ./font { Font }
 
 fn survey(parts: [List<Contour>], axis: Axis) -> Survey? {

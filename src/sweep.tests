@@ -1,4 +1,4 @@
-import ./builder { Contour, Shapes, box, font_of_parts, is_wound, oval, polygon }
+import /tests/helpers/builder { Contour, Shapes, box, font_of_parts, is_wound, oval, polygon }
 import ./font { Font }
 import ./geometry { Coordinate }
 

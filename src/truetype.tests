@@ -1,4 +1,4 @@
-import ./truetype_builder { Entry, File, file_of }
+import /tests/helpers/truetype_builder { Entry, File, file_of }
 
 fn three_glyphs() -> File {
   File {

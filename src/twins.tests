@@ -1,4 +1,4 @@
-import ./builder { Contour, box, font_of_parts, oval, polygon }
+import /tests/helpers/builder { Contour, box, font_of_parts, oval, polygon }
 import ./font { Font }
 
 // Weighs contours under a warp that doubles the width of what's left of x = 0.
