@@ -1,54 +1,50 @@
+import ./tests/helpers/bitmap {
+  Bitmap, dark, expect_solid, expect_twins, inks, runs, sides, sides_and_corners, thicknesses,
+  trimmed,
+}
+import ./tests/helpers/drawing { draw, draw_parts, line_of, render, roomy, tight }
+import ./tests/helpers/units { exact_pixels, stem_pixels, to_pixels, to_units }
 import ./tests/helpers/builder {
   Component, Contour, Face, Glyph, Piece, Shapes, box, font_of, font_of_parts, is_wound, oval,
   polygon,
 }
 
-data Bitmap { metrics: Metrics, pixels: List<u8> }
+const basic = Face {}
 
-fn Bitmap.rows(self) -> List<List<u8>> { @pixels.chunks(@metrics.width).map(row => copy row) }
-
-fn render(bytes: [u8], request: Request) -> Bitmap {
-  font = Font.open(bytes)
-  var renderer = Renderer.new()
-  metrics = renderer.measure(font, request)
-  var pixels = List.filled(metrics.width * metrics.height, u8(99))
-  expect renderer.draw(font, request, edit pixels) == metrics
-  Bitmap { metrics, pixels }
-}
-
-// By default, a pixel is 128 font units.
-fn plain(parts: [List<Contour>], pixels_per_em: Int = 16) -> Bitmap {
-  render(font_of_parts(parts), Request { glyph: 0, size: pixels_per_em * 64, snap: false })
-}
-
+// At 16 pixels to the em, a pixel is 128 font units.
 test "a pixel is as dark as the share of it that's covered" {
-  bitmap = plain([[box(-64, -128, 160, 64)]])
+  bitmap = draw(basic, [box(-64, -128, 160, 64)], 16 * 64, snap: false)
   expect bitmap.metrics
     == Metrics { width: 3, height: 2, left: -1, top: 1, advance: 9, exact_advance: 600 }
   expect bitmap.rows() == [[64, 128, 32], [128, 255, 64]]
 }
 
 test "a diagonal halves the pixels that it crosses" {
-  expect plain([[polygon([(0, 0), (256, 0), (0, 256)])]]).rows() == [[128, 0], [255, 128]]
+  expect draw(basic, [polygon([(0, 0), (256, 0), (0, 256)])], 16 * 64, snap: false).rows()
+    == [[128, 0], [255, 128]]
 }
 
 test "a blank glyph has spacing and no bitmap" {
-  expect plain([]).metrics
+  expect draw_parts([], 16 * 64, snap: false).metrics
     == Metrics { width: 0, height: 0, left: 0, top: 0, advance: 9, exact_advance: 600 }
 }
 
 test "a curved shape has the right amount of ink" {
   // These four parabolas enclose five sixths of their box, which is half an em by a quarter.
   size = each(16, 37, 200)
-  ink = plain([[oval(30, 50, 1054, 562)]], size).pixels.sum(gray => F64(gray) / 255.0)
+  ink = draw(basic, [oval(30, 50, 1054, 562)], size * 64, snap: false).pixels
+    .sum(gray => F64(gray) / 255.0)
   area = F64(size * size) / 8.0 * 5.0 / 6.0
   expect (ink - area).abs() <= F64(size) * 1.5 / 32.0  // That's its edge, moved a 32nd of a pixel.
 }
 
 test "each pixel is as dark as a grid of points in it says" (shapes: Shapes) {
   // A cell is half a pixel.
-  bitmap =
-    plain(shapes.map(corners => List.filled(1, polygon(corners.map(((x, y)) => (x * 64, y * 64))))))
+  bitmap = draw_parts(
+    shapes.map(corners => List.filled(1, polygon(corners.map(((x, y)) => (x * 64, y * 64))))),
+    16 * 64,
+    snap: false,
+  )
   var page = [[0; 3]; 3]
   for index, gray in bitmap.pixels {
     Metrics { left, top, width, .. } = bitmap.metrics
@@ -81,37 +77,39 @@ test "a shape that's cut in two looks like the whole" (
   left = polygon([(10, 10), (bottom + overlap, 10), (top + overlap, 700), (10, 700)])
   corners: List<(Int, Int)> = [(bottom, 10), (610, 10), (610, 700), (top, 700)]
   right = polygon(if is_reversed { corners.reversed() } else { corners })
-  expect plain([[left], [right]]) == plain([[box(10, 10, 610, 700)]])
+  expect draw_parts([[left], [right]], 16 * 64, snap: false)
+    == draw(basic, [box(10, 10, 610, 700)], 16 * 64, snap: false)
 }
 
 test "parts that meet in the middle of a row leave no seam" (cut: Cut) {
-  expect plain([[box(0, 0, 300, cut)], [box(0, cut, 300, 600)]]) == plain([[box(0, 0, 300, 600)]])
+  expect draw_parts([[box(0, 0, 300, cut)], [box(0, cut, 300, 600)]], 16 * 64, snap: false)
+    == draw(basic, [box(0, 0, 300, 600)], 16 * 64, snap: false)
 }
 
 test "a part that's drawn twice, or over its mirror image, is no darker or lighter" {
   ring = Glyph { contours: [oval(-300, 0, 300, 600), oval(200, 100, -200, 500)] }
   second = Component { glyph: 1, matrix: [each(4096, -4096), 0, 0, 4096] }
   bytes = font_of([Glyph { components: [Component { glyph: 1 }, second] }, ring])
-  twice = render(bytes, Request { glyph: 0, size: 1024, snap: false })
-  once = render(bytes, Request { glyph: 1, size: 1024, snap: false })
+  twice = render(bytes, 0, 16 * 64, snap: false)
+  once = render(bytes, 1, 16 * 64, snap: false)
   expect twice == once
 }
 
 test "the bands of a very wide glyph join without a seam" {
-  bitmap = plain([[box(-8191, 0, 8191, 2)]], 1024)
-  expect bitmap.rows() == [[u8(128)] + List.filled(8190, u8(255)) + [128]]
+  bitmap = draw(basic, [box(-8191, 0, 8191, 2)], 1024 * 64, snap: false)
+  expect bitmap.rows() == [[128] + List.filled(8190, 255) + [128]]
 }
 
 test "a size out of range is refused" {
   bytes = font_of([Glyph {}])
   size = each(Int.min_value(), 0, 63, 65537, Int.max_value())
-  expect render(bytes, Request { glyph: 0, size, snap: false }) fails :bad_size
+  expect render(bytes, 0, size, snap: false) fails :bad_size
   expect line_metrics(Font.open(bytes), size) fails :bad_size
 }
 
 test "a buffer may be too large, but not too small" {
   bytes = font_of([Glyph { contours: [box(0, 0, 256, 128)] }])
-  (font, request) = (Font.open(bytes), Request { glyph: 0, size: 1024, snap: false })
+  (font, request) = (Font.open(bytes), Request { glyph: 0, size: 16 * 64, snap: false })
   var renderer = Renderer.new(), pixels = [u8(7); 3]
   expect renderer.draw(font, request, edit pixels[..1]) fails :buffer_too_small
   expect renderer.draw(font, request, edit pixels).width == 2
@@ -119,38 +117,10 @@ test "a buffer may be too large, but not too small" {
 }
 
 test "lines have room for the ascent and the descent" {
-  bytes = font_of([])
-  expect line_metrics(Font.open(bytes), 1024) == LineMetrics { ascent: 15, descent: 4, height: 20 }
+  expect line_of(basic, 16 * 64) == LineMetrics { ascent: 15, descent: 4, height: 20 }
 }
 
 type ReadingSize = Int where 5 * 64 <= it <= 40 * 64
-
-fn drawn(parts: [List<Contour>], size: Int, snap: Bool = true) -> Bitmap {
-  render(font_of_parts(parts), Request { glyph: 0, size, snap })
-}
-
-// Returns the pixel that a point in font units is in, without snapping.
-fn Bitmap.gray_at(self, x: Int, y: Int, size: Int) -> u8 {
-  (column, row) = (x * size / 64 / 2048 - @metrics.left, @metrics.top - 1 - y * size / 64 / 2048)
-  @pixels[row * @metrics.width + column]
-}
-
-// These return the pixels along a line, which is given in font units.
-fn Bitmap.row_at(self, y: Int, size: Int) -> List<u8> {
-  @rows()[@metrics.top - 1 - y * size / 64 / 2048]
-}
-
-fn Bitmap.column_at(self, x: Int, size: Int) -> List<u8> {
-  @rows().map(row => row[x * size / 64 / 2048 - @metrics.left])
-}
-
-// Returns the ink in each stroke that a line of pixels crosses.
-fn stroke_inks(line: [u8]) -> List<Int> {
-  line
-    .split_where(gray => gray == 0)
-    .filter(run => run.size > 0)
-    .map(run => run.sum(gray => Int(gray)))
-}
 
 // Within an eighth of the test font's usual widths, which are 180 and 160.
 type StemWidth = Int where 158 <= it <= 180
@@ -167,11 +137,9 @@ test "matching stems are equally thick, and solid" (
     if is_level { box(0, low, 1400, low + width) } else { box(low, 0, low + width, 1400) }
   })
 
-  bitmap = drawn([contours], size)
-  line = if is_level { bitmap.column_at(700, size) } else { bitmap.row_at(700, size) }
-  usual_pixels = F64(if is_level { 160 } else { 180 }) * F64(size) / 64.0 / 2048.0
-  expect stroke_inks(line) == List.filled(3, 255 * max(usual_pixels.round().to_int(0, 9) else 0, 1))
-  expect line.all(gray => gray == 0 or gray == 255)
+  bitmap = draw(basic, contours, size)
+  line = if is_level { bitmap.column_at(700) } else { bitmap.row_at(700) }
+  expect_solid(line, 3, if is_level { 160 } else { 180 }, size)
 }
 
 // A squared e, with bars at 0, `middle` and 890.
@@ -181,50 +149,45 @@ fn letter_e(middle: Int) -> List<List<Contour>> {
 }
 
 test "an e is snapped when there's room" {
-  expect drawn(letter_e(450), 640).column_at(600, 640) == [255, 0, 255, 0, 255]
+  expect draw_parts(letter_e(450), 10 * 64).column_at(600) == [255, 0, 255, 0, 255]
 }
 
 test "an e that's too small to snap keeps its hole and its height, and its bars stay equal" {
   // Three whole bars would fill all of its 3 pixels, and each bar is really 7/16 of one.
-  expect drawn(letter_e(450), 384).column_at(600, 384) == [112, 112, 112]
+  expect draw_parts(letter_e(450), 6 * 64).column_at(600) == [112, 112, 112]
 }
 
 test "one crowded family of stems doesn't stop another from snapping" {
   thin = List.filled_by(6, i => box(i * 341, 0, i * 341 + 170, 1400))
-  row = drawn([thin, [box(3000, 0, 3420, 1400)]], 384).row_at(700, 384)
+  row = draw_parts([thin, [box(3000, 0, 3420, 1400)]], 6 * 64).row_at(700)
   expect row == [112, 112, 112, 112, 112, 112, 0, 0, 0, 255]
 }
 
 test "a stroke that overlaps a stem on the axis is snapped like it" (size: ReadingSize) {
-  bitmap = drawn([[box(100, 0, 280, 1400), box(190, 2500, 370, 3500)]], size)
-  expect stroke_inks(bitmap.row_at(3000, size)) == stroke_inks(bitmap.row_at(700, size))
+  bitmap = draw(basic, [box(100, 0, 280, 1400), box(190, 2500, 370, 3500)], size)
+  expect inks(bitmap.row_at(3000)) == inks(bitmap.row_at(700))
 }
 
 test "a glyph that's too intricate to snap is drawn as it was designed" {
   comb = List.filled_by(40, i => box(i * 200, 0, i * 200 + 90, 1300))
-  expect drawn([comb], 1500).row_at(700, 1500) == drawn([comb], 1500, false).row_at(700, 1500)
+  expect draw(basic, comb, 1500).row_at(700) == draw(basic, comb, 1500, snap: false).row_at(700)
 }
 
 test "the dot of an i stays centered on its stem" (size: ReadingSize) {
-  dot = drawn([[box(100, 0, 280, 1050), box(70, 2500, 310, 3000)]], size).row_at(2750, size)
-  for i, gray in dot { expect (Int(gray) - dot[dot.size - 1 - i]).abs() <= 1 }
+  dot = draw(basic, [box(100, 0, 280, 1050), box(70, 2500, 310, 3000)], size).row_at(2750)
+  for i, gray in dot { expect (gray - dot[dot.size - 1 - i]).abs() <= 1 }
 }
 
 test "the arches of an m are equally wide" (nudge: Nudge, size: ReadingSize) {
   legs = [0, 900, 1810].map(x => box(x + nudge, 0, x + nudge + 180, 1050))
-  [left, right] = drawn([legs], size)
-      .row_at(500, size)
-      .split_where(gray => gray > 0)
-      .filter(run => run.size > 0)
-      .map(run => run.size)
-    else panic("two arches")
-
-  expect left == right
+  row = draw(basic, legs, size).row_at(500)
+  [left, right] = runs(row, gray => gray == 0) else panic("two arches")
+  expect left.size == right.size
 }
 
 test "flat and round letters share their rows, and flat ends are sharp" (size: ReadingSize) {
-  flat = drawn([[box(0, 0, 180, 1050)]], size)
-  round = drawn([[oval(0, -24, 1100, 1074), oval(920, 136, 180, 914)]], size)
+  flat = draw(basic, [box(0, 0, 180, 1050)], size)
+  round = draw(basic, [oval(0, -24, 1100, 1074), oval(920, 136, 180, 914)], size)
   expect (flat.metrics.top, flat.metrics.height) == (round.metrics.top, round.metrics.height)
   expect flat.metrics.top == flat.metrics.height and flat.pixels.all(gray => gray == 255)
 }
@@ -232,21 +195,14 @@ test "flat and round letters share their rows, and flat ends are sharp" (size: R
 test "the dot of an i moves up to stay clear" {
   // At 9 pixels to the em, the stem's top snaps up from 4.6 to 5, which is where the dot is
   // nearest.
-  expect drawn([[box(0, 0, 180, 1050), box(0, 1180, 180, 1340)]], 576).pixels
+  expect draw(basic, [box(0, 0, 180, 1050), box(0, 1180, 180, 1340)], 9 * 64).pixels
     == [255, 0, 255, 255, 255, 255, 255]
 }
 
 test "stems that are too crowded to snap keep their gaps, and stay equal" {
   // At 6 pixels to the em, they're a pixel apart, so whole stems would leave no white.
   comb = List.filled_by(6, i => box(i * 341, 0, i * 341 + 160 + i * 4, 1400))
-  expect drawn([comb], 384).row_at(700, 384) == List.filled(6, u8(112))
-}
-
-// Returns the lightest pixel between the first and last that have ink.
-fn lightest_inside(line: [u8]) -> Int {
-  first = line.find_where(gray => gray > 0) else panic("there's ink")
-  last = line.find_last_where(gray => gray > 0) else panic("there's ink")
-  line[first..last + 1].min() else panic("there's ink")
+  expect draw(basic, comb, 6 * 64).row_at(700) == List.filled(6, 112)
 }
 
 type Lift = Int where 10 <= it <= 500
@@ -263,8 +219,8 @@ test "an accent that's clear of its letter stays clear" (
   ]
   accent = [box(600, nudge + 860 + lift, 1400, nudge + 1020 + lift)]
   parts: List<List<Contour>> = [letter, accent]
-  if lightest_inside(drawn(parts, size, false).column_at(1000, size)) == 0 {
-    expect lightest_inside(drawn(parts, size).column_at(1000, size)) <= 32
+  if trimmed(draw_parts(parts, size, snap: false).column_at(1000)).has(0) {
+    expect trimmed(draw_parts(parts, size).column_at(1000)).any(gray => gray <= 32)
   }
 }
 
@@ -273,9 +229,9 @@ test "snapping opens no seam" (top: Cut, bottom: Cut, size: ReadingSize) {
   stems = [box(200, 2500, 380, 3500), box(2500, 250, 3500, 410)]
   left = polygon([(-1000, -1000), (bottom, -1000), (top, 1600), (-1000, 1600)])
   right = polygon([(bottom, -1000), (1600, -1000), (1600, 1600), (top, 1600)])
-  bitmap = drawn([stems, [left], [right]], size)
+  bitmap = draw_parts([stems, [left], [right]], size)
   for y in 0..=600 by 200 {
-    for x in 0..=600 by 50 { expect bitmap.gray_at(x, y, size) == 255 }
+    for x in 0..=600 by 50 { expect bitmap.gray_at(x, y) == 255 }
   }
 }
 
@@ -283,7 +239,7 @@ test "snapping never flattens a small accent to nothing" (lift: Lift, size: Read
   // Its flat top and bottom are often nearest to the same row, and it's too slanted to be a stroke.
   (bottom, top) = (1600 + lift, 1750 + lift)
   accent = polygon([(2000, bottom), (2100, bottom), (2300, top), (2200, top)])
-  expect drawn([[accent]], size).pixels.any(gray => gray > 0)
+  expect draw(basic, [accent], size).pixels.any(gray => gray > 0)
 }
 
 const serif = Face {
@@ -291,17 +247,6 @@ const serif = Face {
   level_stem: 120,
   overshoot: 29,
   guides: [1063, 1493, 1556, -426],
-}
-
-fn Face.draw(self, contours: List<Contour>, size: Int, snap: Bool = true) -> Bitmap {
-  render(font_of([Glyph { contours }], self), Request { glyph: 0, size, snap })
-}
-
-// Checks that a line of pixels crosses `count` solid strokes, each as thick as `units` rounds to.
-fn expect_solid(line: [u8], count: Int, units: Int, size: Int) {
-  thickness = max((units * size + 64 * 1024) / (64 * 2048), 1)
-  expect stroke_inks(line) == List.filled(count, 255 * thickness)
-  expect line.all(gray => gray == 0 or gray == 255)
 }
 
 fn serif_e(serif_thickness: Int, is_mirrored: Bool = false) -> List<Contour> {
@@ -323,12 +268,12 @@ fn serif_e(serif_thickness: Int, is_mirrored: Bool = false) -> List<Contour> {
 
 test "a serif E's bars are equal and solid" {
   size = each(20, 29, 36) * 64
-  expect_solid(serif.draw(serif_e(102), size).column_at(800, size), 3, 120, size)
+  expect_solid(draw(serif, serif_e(102), size).column_at(800), 3, 120, size)
 }
 
 test "a serif E's bars keep their own width, even if its serifs have the font's usual one" {
-  bitmap = Face { ..serif, level_stem: 100 }.draw(serif_e(102), 29 * 64)
-  expect_solid(bitmap.column_at(800, 29 * 64), 3, 120, 29 * 64)
+  bitmap = draw(Face { ..serif, level_stem: 100 }, serif_e(102), 29 * 64)
+  expect_solid(bitmap.column_at(800), 3, 120, 29 * 64)
 }
 
 test "an E and its mirror image have the same bars, with any serifs and at any size" {
@@ -336,7 +281,7 @@ test "an E and its mirror image have the same bars, with any serifs and at any s
   for serif_thickness in 60..=180 {
     letter = serif_e(serif_thickness, is_mirrored)
     for size in 12 * 64..=96 * 64 by 64 {
-      column = serif.draw(letter, size).column_at(if is_mirrored { 610 } else { 800 }, size)
+      column = draw(serif, letter, size).column_at(if is_mirrored { 610 } else { 800 })
       expect_solid(column, 3, 120, size)
     }
   }
@@ -362,8 +307,8 @@ test "no serif changes how thick its stroke is" (
   }
 
   contours = boxes.map(((a, b, c, d)) => if is_level { box(a, b, c, d) } else { box(b, a, d, c) })
-  bitmap = Face { upright_stem: usual, level_stem: usual }.draw(contours, size)
-  line = if is_level { bitmap.column_at(1100, size) } else { bitmap.row_at(1100, size) }
+  bitmap = draw(Face { upright_stem: usual, level_stem: usual }, contours, size)
+  line = if is_level { bitmap.column_at(1100) } else { bitmap.row_at(1100) }
   expect_solid(line, 2, if usual == 0 { width } else { usual }, size)
 }
 
@@ -378,18 +323,18 @@ test "matching strokes that are nearly in line are equally thick, and solid" (
     box(1200, nudge + offset, 2000, nudge + offset + widths[1]),
   ]
 
-  bitmap = drawn([bars], size)
-  for x in [450, 1600] { expect_solid(bitmap.column_at(x, size), 1, 160, size) }
+  bitmap = draw(basic, bars, size)
+  for x in [450, 1600] { expect_solid(bitmap.column_at(x), 1, 160, size) }
 }
 
 test "a bar is snapped with a longer one that a guide has pulled aside" {
-  bitmap = drawn([[box(0, 3, 900, 180), box(1200, 20, 2000, 180)]], 5900)
-  expect_solid(bitmap.column_at(1600, 5900), 1, 160, 5900)
+  bitmap = draw(basic, [box(0, 3, 900, 180), box(1200, 20, 2000, 180)], 5900)
+  expect_solid(bitmap.column_at(1600), 1, 160, 5900)
 }
 
 test "a bar is snapped with a longer one that's only just at a guide" {
-  bitmap = drawn([[box(0, 873, 900, 1032), box(1200, 848, 2000, 1008)]], 1180)
-  for x in [450, 1600] { expect_solid(bitmap.column_at(x, 1180), 1, 160, 1180) }
+  bitmap = draw(basic, [box(0, 873, 900, 1032), box(1200, 848, 2000, 1008)], 1180)
+  for x in [450, 1600] { expect_solid(bitmap.column_at(x), 1, 160, 1180) }
 }
 
 test "a bar is snapped with a shorter one that's its letter's bottom" {
@@ -398,15 +343,15 @@ test "a bar is snapped with a shorter one that's its letter's bottom" {
     (box(0, 0, 900, 158), box(1200, -11, 2000, 158), 5958),
   )
 
-  bitmap = drawn([[long, short]], size)
-  for x in [450, 1600] { expect_solid(bitmap.column_at(x, size), 1, 160, size) }
+  bitmap = draw(basic, [long, short], size)
+  for x in [450, 1600] { expect_solid(bitmap.column_at(x), 1, 160, size) }
 }
 
 test "no serif changes a round stroke that it's in line with" (flare: Flare, size: TextSize) {
   bowl: List<Contour> = [oval(0, 0, 1400, 1400), oval(1220, 160, 180, 1240)]
   left = each(-800, 1600)
-  serifed = drawn([bowl, [box(left, 0, left + 150, 160 + flare)]], size).column_at(700, size)
-  [top, bottom] = stroke_inks(serifed) else panic("two strokes")
+  serifed = draw_parts([bowl, [box(left, 0, left + 150, 160 + flare)]], size).column_at(700)
+  [top, bottom] = inks(serifed) else panic("two strokes")
 
   // The two are mirror images, but the serif's pins may stretch the curve around one's peak.
   expect (top - bottom).abs() <= 16
@@ -426,26 +371,10 @@ fn bold_u() -> List<Contour> {
 
 fn bold_dots() -> List<Contour> { [oval(330, 1320, 620, 1610), oval(780, 1320, 1070, 1610)] }
 
-// Returns the ink in each column, in the rows from one height to another, in font units.
-fn Bitmap.column_inks(self, bottom: Int, top: Int, size: Int) -> List<Int> {
-  var inks = List.filled(@metrics.width, 0)
-  for index, gray in @pixels {
-    middle = (2 * (@metrics.top - index / @metrics.width) - 1) * 1024 * 64 / size
-    if bottom <= middle <= top { inks[index % @metrics.width] += gray }
-  }
-
-  inks
-}
-
-// Returns the ink in each run of columns that has any.
-fn piece_inks(columns: [Int]) -> List<Int> {
-  columns.split_where(ink => ink == 0).filter(run => run.size > 0).map(run => run.sum())
-}
-
 test "both dots of a bold ü show" {
   // Each has about 420 without snapping.
-  inks = piece_inks(bold_serif.draw(bold_u() + bold_dots(), 640).column_inks(1200, 2000, 640))
-  expect inks.size == 2 and inks.all(ink => ink >= 100)
+  dots = inks(draw(bold_serif, bold_u() + bold_dots(), 10 * 64).columns_within(1200, 2000))
+  expect dots.size == 2 and dots.all(ink => ink >= 100)
 }
 
 type Shape = dot | square | diamond | acute | wedge
@@ -491,9 +420,9 @@ test "a piece of an accent keeps its ink, wherever it is along its letter" {
     contours = if is_beside { upright.map(transposed) } else { upright }
     for size in 8 * 64..=16 * 64 by 64 {
       [plain_ink, ink] = [false, true].map(snap => {
-        bitmap = face.draw(contours, size, snap)
-        if not is_beside { return bitmap.column_inks(1700, 4000, size).sum() }
-        bitmap.column_inks(-1000, 4000, size)[1700 * size / 64 / 2048 - bitmap.metrics.left..].sum()
+        bitmap = draw(face, contours, size, snap)
+        if not is_beside { return bitmap.columns_within(1700, 4000).sum() }
+        bitmap.columns_within(-1000, 4000)[bitmap.index_at(1700)..].sum()
       }) else panic("two drawings")
 
       expect 100 * ink >= shape.least_ink(is_beside) * min(plain_ink, 255)
@@ -501,31 +430,25 @@ test "a piece of an accent keeps its ink, wherever it is along its letter" {
   }
 }
 
-fn expect_twins(inks: [Int]) {
-  expect inks.size == 2
-  expect 8 * min(inks[0], inks[1]) >= 7 * max(inks[0], inks[1])
-}
-
 fn serif_o() -> List<Contour> { [oval(102, -28, 1130, 1092), oval(916, 92, 316, 972)] }
 fn serif_dots() -> List<Contour> { [oval(304, 1336, 538, 1570), oval(694, 1336, 928, 1570)] }
 
 test "the dots of an ö are alike" {
   size = each(17, 19, 24, 36) * 64
-  expect_twins(piece_inks(serif.draw(serif_o() + serif_dots(), size).column_inks(1250, 2000, size)))
+  expect_twins(inks(draw(serif, serif_o() + serif_dots(), size).columns_within(1250, 2000)))
 }
 
 test "the sides of an ö still fill whole columns" {
-  row = serif.draw(serif_o() + serif_dots(), 19 * 64).row_at(532, 19 * 64)
-  expect row.split_where(gray => gray < 240).filter(run => run.size > 0).map(run => run.size)
-    == [2, 2]
+  row = draw(serif, serif_o() + serif_dots(), 19 * 64).row_at(532)
+  expect runs(row, gray => gray >= 240).map(run => run.size) == [2, 2]
   expect row.all(gray => gray <= 15 or gray >= 240)
 }
 
 test "the dots of a bold ü are alike, and its stems are solid" {
   size = each(8..=96) * 64
-  bitmap = bold_serif.draw(bold_u() + bold_dots(), size)
-  expect_twins(piece_inks(bitmap.column_inks(1200, 2000, size)))
-  expect_solid(bitmap.row_at(532, size), 2, 354, size)
+  bitmap = draw(bold_serif, bold_u() + bold_dots(), size)
+  expect_twins(inks(bitmap.columns_within(1200, 2000)))
+  expect_solid(bitmap.row_at(532), 2, 354, size)
 }
 
 test "dots look the same as a glyph's own contours, or as a component" {
@@ -533,14 +456,13 @@ test "dots look the same as a glyph's own contours, or as a component" {
   size = each(10, 17, 19, 24, 36) * 64
   whole = Glyph { contours: letter, components: [Component { glyph: 1 }] }
   bytes = font_of([whole, Glyph { contours: dots }], face)
-  expect render(bytes, Request { glyph: 0, size, snap: true }) == face.draw(letter + dots, size)
+  expect render(bytes, 0, size) == draw(face, letter + dots, size)
 }
 
 // Parts two pieces at the lightest column between them.
-fn expect_twins_across(columns: [Int]) {
-  first = columns.find_where(ink => ink > 0) else panic("there's ink")
-  last = columns.find_last_where(ink => ink > 0) else panic("there's ink")
-  parting = first + 1 + (columns[first + 1..last].find_min_by(ink => ink) else panic("a gap"))
+fn expect_twins_across(line: [Int]) {
+  columns = trimmed(line)
+  parting = 1 + (columns[1..columns.size - 1].find_min_by(ink => ink) else panic("a gap"))
   (left, right) = (columns[..parting].sum(), columns[parting + 1..].sum())
 
   // Any ink in the column between them could be either's.
@@ -580,13 +502,13 @@ test "twin pieces of an accent have nearly the same ink, over any stems" (
   var contours = legs_of(legs)
 
   // They're at least two pixels apart, so that their ink can be told apart.
-  pitch = twins.width + 2 * 2048 * 64 / size + twins.spread
+  pitch = twins.width + to_units(2, size) + twins.spread
   bottom = if twins.is_below { -1100 } else { 1800 }
   for i in 0..2 {
     contours.push(twins.shape.at(twins.left + i * pitch, bottom, twins.width, twins.height))
   }
 
-  columns = serif.draw(contours, size).column_inks(bottom - 400, bottom + 800, size)
+  columns = draw(serif, contours, size).columns_within(bottom - 400, bottom + 800)
   expect_twins_across(columns)
 }
 
@@ -603,9 +525,7 @@ test "a dot keeps half of its ink, over any stems" (
     bottom + twins.height,
   )
   [plain_ink, ink] = [false, true].map(snap => {
-    serif.draw(legs_of(legs) + [dot], size, snap)
-      .column_inks(bottom - 400, bottom + 800, size)
-      .sum()
+    draw(serif, legs_of(legs) + [dot], size, snap).columns_within(bottom - 400, bottom + 800).sum()
   }) else panic("two drawings")
 
   expect 2 * ink >= min(plain_ink, 255)
@@ -616,22 +536,22 @@ test "the strokes of a double acute are twins, though they overlap in their colu
   strokes =
     [300, 640].map(x => polygon([(x, 1300), (x + 150, 1300), (x + 400, 1700), (x + 250, 1700)]))
   size = each(36..=60) * 64
-  rows = serif.draw(serif_o() + strokes, size).rows()[1..size / 64 / 6].map(row => stroke_inks(row))
-  expect_twins([rows.sum(inks => inks[0]), rows.sum(inks => inks[1])])
+  rows = draw(serif, serif_o() + strokes, size).rows()[1..size / 64 / 6].map(row => inks(row))
+  expect_twins([rows.sum(pair => pair[0]), rows.sum(pair => pair[1])])
 }
 
 test "a dot that's clear of a stem only sideways stays clear, even if its twin isn't" {
   // Snapping the dots by themselves would put the right one against the stem's corner.
   letter: List<Contour> = [box(200, 0, 384, 1063), box(1350, 0, 1534, 1063), box(200, 0, 1534, 120)]
-  bitmap = serif.draw(letter + [oval(320, 1070, 620, 1370), oval(830, 1070, 1130, 1370)], 11 * 64)
-  expect bitmap.row_at(1000, 11 * 64).last_items(2) == [0, 255]
-  expect bitmap.column_inks(1150, 2000, 11 * 64).last_items(2).sum() <= 32
+  bitmap = draw(serif, letter + [oval(320, 1070, 620, 1370), oval(830, 1070, 1130, 1370)], 11 * 64)
+  expect bitmap.row_at(1000).last_items(2) == [0, 255]
+  expect bitmap.columns_within(1150, 2000).last_items(2).sum() <= 32
 }
 
 test "twin dots are alike even if one stands a little higher" {
   (rise, size) = (each(-60, -25, -3, 1, 10, 40, 90), each(8..=40) * 64)
   dots: List<Contour> = [oval(100, 1636, 334, 1870), oval(900, 1636 + rise, 1134, 1870 + rise)]
-  expect_twins_across(serif.draw(serif_o() + dots, size).column_inks(1300, 2400, size))
+  expect_twins_across(draw(serif, serif_o() + dots, size).columns_within(1300, 2400))
 }
 
 data Rings {
@@ -654,7 +574,7 @@ fn Rings.inks(self, size: Int, is_tight: Bool = false) -> List<Int> {
   shape: Shape = if @is_round { :dot } else { :square }
   wall = @thickness()
   var contours: List<Contour> = [box(200, 0, 1084, 1063), box(900, 120, 384, 943)]
-  (pitch, base) = (@width + 5 * 2048 * 64 / size, @lift + if @is_below { -2200 } else { 2200 })
+  (pitch, base) = (@width + to_units(5, size), @lift + if @is_below { -2200 } else { 2200 })
   for i in 0..2 {
     (left, bottom) = (@left + i * pitch, base + i * @rise * @height / 100)
     contours.push(shape.at(left, bottom, @width, @height))
@@ -663,16 +583,16 @@ fn Rings.inks(self, size: Int, is_tight: Bool = false) -> List<Int> {
     )
   }
 
-  face = if is_tight { serif.tight(contours, size) } else { serif }
-  bitmap = face.draw(contours, size)
-  columns = bitmap.column_inks(base - 1000, base + 1600, size)
-  parting = (@left + (@width + pitch) / 2) * size / 64 / 2048 - bitmap.metrics.left
+  face = if is_tight { tight(serif, contours, size) } else { serif }
+  bitmap = draw(face, contours, size)
+  columns = bitmap.columns_within(base - 1000, base + 1600)
+  parting = bitmap.index_at(@left + (@width + pitch) / 2)
   [columns[..parting].sum(), columns[parting..].sum()]
 }
 
 test "twin rings are alike, at any heights" (rings: Rings, size: AccentSize) {
   // Walls under half a pixel thick meet too few of the raster's lines, even without snapping.
-  if rings.rise != 0 and rings.thickness() * size < 1024 * 64 { return }
+  if rings.rise != 0 and exact_pixels(rings.thickness(), size) < 0.5 { return }
 
   expect_twins(rings.inks(size))
   expect_twins(rings.inks(size, is_tight: true))
@@ -726,42 +646,19 @@ fn Crowded.contours(self) -> List<Contour> {
   )
 }
 
-// Returns the darkest gray of each separate piece that the pixels from `level` up make.
-fn Bitmap.pieces_at(self, level: Int, steps: [(Int, Int)]) -> List<Int> {
-  Metrics { width, height, .. } = @metrics
-  var seen = List.filled(@pixels.size, false), pieces = List<Int>()
-  for start in 0..@pixels.size {
-    var pending: List<(Int, Int)> = [(start % width, start / width)], darkest = 0
-    while pending.pop() is some((x, y)) {
-      if not (0 <= x < width and 0 <= y < height) { continue }
-      index = y * width + x
-      if replace(edit seen[index], true) or @pixels[index] < level { continue }
-      darkest = max(darkest, Int(@pixels[index]))
-      for (right, down) in steps { pending.push((x + right, y + down)) }
-    }
-
-    if darkest > 0 { pieces.push(darkest) }
-  }
-
-  pieces
-}
-
 // Returns the most separate pieces, at any level of gray, that stand out from it by `contrast`.
 fn Bitmap.piece_count(self, contrast: Int, steps: [(Int, Int)]) -> Int {
   var most = 0
   for level in 1..=255 - contrast by 8 {
-    most = max(most, @pieces_at(level, steps).count(darkest => darkest >= level + contrast))
+    most = max(most, @pieces(level, steps).count(darkest => darkest >= level + contrast))
   }
 
   most
 }
 
-const sides: List<(Int, Int)> = [(1, 0), (-1, 0), (0, 1), (0, -1)]
-const sides_and_corners = sides + [(1, 1), (-1, 1), (1, -1), (-1, -1)]
-
 fn Crowded.expect_apart(self, size: Int, steps: [(Int, Int)]) {
-  expect serif.draw(@contours(), size).piece_count(64, steps)
-    >= serif.draw(@contours(), size, false).piece_count(192, sides_and_corners)
+  expect draw(serif, @contours(), size).piece_count(64, steps)
+    >= draw(serif, @contours(), size, snap: false).piece_count(192, sides_and_corners)
 }
 
 type SmallSize = Int where 6 * 64 <= it <= 24 * 64
@@ -814,22 +711,21 @@ fn Bowl.contours(self) -> List<Contour> {
 fn are_plainly_matched(walls: [Int; 2]) -> Bool { walls.all(wall => 160 <= wall <= 178) }
 
 // Checks the ink in the two walls that a line of pixels crosses.
-fn expect_equal_walls(line: [u8], walls: [Int; 2]) {
+fn expect_equal_walls(line: [Int], walls: [Int; 2]) {
   if not are_plainly_matched(walls) { return }
 
-  first = line.find_where(gray => gray > 0) else panic("there's ink")
-  last = line.find_last_where(gray => gray > 0) else panic("there's ink")
-  half = (last + 1 - first) / 2
-  inks = [first, last + 1 - half].map(start => line[start..start + half].sum(gray => Int(gray)))
+  across = trimmed(line)
+  half = across.size / 2
+  (first, last) = (across.first_items(half).sum(), across.last_items(half).sum())
 
   // A pixel that a wall curves through is a little lighter than one at its peak.
-  expect inks[0] >= 128 and (inks[0] - inks[1]).abs() <= 32
+  expect first >= dark and (first - last).abs() <= 32
 }
 
 fn Bowl.expect_even(self, size: Int) {
-  bitmap = drawn([@contours()], size)
-  expect_equal_walls(bitmap.row_at(@bottom + @height / 2, size), [@sides[0], @sides[1]])
-  expect_equal_walls(bitmap.column_at(@left + @width / 2, size), [@ends[0], @ends[1]])
+  bitmap = draw(basic, @contours(), size)
+  expect_equal_walls(bitmap.row_at(@bottom + @height / 2), [@sides[0], @sides[1]])
+  expect_equal_walls(bitmap.column_at(@left + @width / 2), [@ends[0], @ends[1]])
 }
 
 test "the opposite walls of a round letter are equally thick" (bowl: Bowl, size: TextSize) {
@@ -866,20 +762,16 @@ test "a bowl's walls fill as many rows, beside another that's nearly in line" (
   // The other is smaller, so the bowl's walls are the stems.
   (low, high) = (bowl.bottom + steps[0] / 3, bowl.bottom + bowl.height + steps[1] / 3)
   other: List<Contour> = [oval(2400, low, 3000, high), oval(2830, low + 170, 2570, high - 170)]
-  column = drawn([bowl.contours(), other], size).column_at(bowl.left + bowl.width / 2, size)
-  [top, bottom] = column
-      .split_where(gray => gray < 128)
-      .filter(run => run.size > 0)
-      .map(run => run.size)
-    else panic("two walls")
-  expect top == bottom
+  column = draw_parts([bowl.contours(), other], size).column_at(bowl.left + bowl.width / 2)
+  [top, bottom] = runs(column, gray => gray >= dark) else panic("two walls")
+  expect top.size == bottom.size
 }
 
 test "a bowl that's nearly in line puts no bump on another" {
   bowl = Bowl { left: 0, width: 800, bottom: 3, height: 1159, sides: [158, 158], ends: [175, 160] }
   other: List<Contour> = [oval(2400, 12, 3200, 1166), oval(3030, 182, 2570, 996)]
-  inks = drawn([bowl.contours(), other], 4042).rows().map(row => row.sum(gray => Int(gray)))
-  expect_twins([inks[0], inks[inks.size - 1]])
+  rows = draw_parts([bowl.contours(), other], 4042).rows()
+  expect_twins([rows[0].sum(), rows[rows.size - 1].sum()])
 }
 
 // Its level is a percentage of its letter's height.
@@ -913,35 +805,12 @@ fn Bowl.as_e(self, bar: Bar) -> List<List<Contour>> {
   [[curved], [polygon([(from, start), (to, end), (to, end + 160), (from, start + 160)])]]
 }
 
-// Returns the lightest pixel that's between two darker ones in its row, with ink above and below. A
-// thin bar may spread over two rows, so that ink needn't be darker.
-fn Bitmap.lightest_enclosed(self) -> Int {
-  rows = @rows()
-  var lightest = 255
-  for y, row in rows {
-    for x, gray in row {
-      if is_dip(row, x)
-          and rows[..y].any(other => other[x] > 0)
-          and rows[y + 1..].any(other => other[x] > 0) {
-        lightest = min(lightest, Int(gray))
-      }
-    }
-  }
-
-  lightest
-}
-
-fn is_dip(line: [u8], at: Int) -> Bool {
-  (line[..at].last_where(gray => gray != line[at]) else 0) > line[at]
-    and (line[at + 1..].first_where(gray => gray != line[at]) else 0) > line[at]
-}
-
 test "only the eye of a round e is enclosed" {
   bowl = Bowl { left: 0, width: 1000, bottom: 0, height: 1050, sides: [180, 180], ends: [160, 160] }
   var letter = bowl.as_e(Bar { level: 50, slant: 0 })
-  expect drawn(letter, 1536, false).lightest_enclosed() == 0
+  expect draw_parts(letter, 24 * 64, snap: false).lightest_enclosed() == 0
   letter.push([box(100, 450, 900, 950)])
-  expect drawn(letter, 1536, false).lightest_enclosed() == 255
+  expect draw_parts(letter, 24 * 64, snap: false).lightest_enclosed() == 255
 }
 
 test "the eye of a round e stays open, though its bar may slant" (bowl: Bowl, bar: Bar) {
@@ -950,8 +819,8 @@ test "the eye of a round e stays open, though its bar may slant" (bowl: Bowl, ba
   for size in 6 * 64..=24 * 64 by 16 {
     // If its middle is clear without snapping, it's never half dark with it. An eye that's snapped
     // to one pixel has ink in that pixel's corners, so it needn't stay quite clear.
-    if drawn(letter, size, false).gray_at(x, y, size) <= 32 {
-      expect drawn(letter, size).lightest_enclosed() < 128
+    if draw_parts(letter, size, snap: false).gray_at(x, y) <= 32 {
+      expect draw_parts(letter, size).lightest_enclosed() < dark
     }
   }
 }
@@ -964,12 +833,8 @@ test "the stems of an N are equally thick and solid, beside its diagonal" (
   (left, right) = (nudges[0], 1500 + nudges[1])
   stems = [box(left, 0, left + widths[0], 1450), box(right - widths[1], 0, right, 1450)]
   diagonal = polygon([(left, 1450), (right - 220, 0), (right, 0), (left + 220, 1450)])
-  [first, _, last] = drawn([stems, [diagonal]], size)
-      .row_at(725, size)
-      .split_where(gray => gray == 0)
-      .filter(run => run.size > 0)
-      .map(run => copy run)
-    else panic("three strokes")
+  row = draw_parts([stems, [diagonal]], size).row_at(725)
+  [first, _, last] = runs(row, gray => gray > 0) else panic("three strokes")
   expect_solid(first + [0] + last, 2, 180, size)
 }
 
@@ -1016,9 +881,9 @@ test "snapping opens no seam along a curve" (
     }
   }
 
-  bitmap = drawn([others, [left], [right]], size)
+  bitmap = draw_parts([others, [left], [right]], size)
   for y in 0..=600 by 200 {
-    for x in 0..=600 by 50 { expect bitmap.gray_at(x, y, size) == 255 }
+    for x in 0..=600 by 50 { expect bitmap.gray_at(x, y) == 255 }
   }
 }
 
@@ -1043,8 +908,8 @@ test "the thin arm of a serif ÿ stays joined to the rest" {
   ])
   dots: List<Contour> = [oval(242, 1335, 452, 1569), oval(592, 1335, 802, 1569)]
   (size, snap) = (each(10..=24) * 64, each(false, true))
-  bitmap = Face { ..serif, upright_stem: 166 }.draw([letter] + dots, size, snap)
-  expect bitmap.pieces_at(24, sides_and_corners).count(darkest => darkest >= 96) <= 3
+  bitmap = draw(Face { ..serif, upright_stem: 166 }, [letter] + dots, size, snap)
+  expect bitmap.pieces(24, sides_and_corners).count(darkest => darkest >= 96) <= 3
 }
 
 // A thin stroke from one block to another, and two stems that stand in its columns.
@@ -1086,22 +951,20 @@ test "snapping breaks no stroke, however it slants or curves" (link: Link, usual
   upright = link.stroke() + link.stems(is_accent)
   contours = if is_level { upright.map(transposed) } else { upright }
   face = Face { upright_stem: usual, level_stem: usual }
+  thinnest = link.thickness * min(link.lean, 1200) / link.lean
   for size in 8 * 64..=24 * 64 by 128 {
     // Snapping may halve the stroke on each axis, and it may fall between two pixels.
-    least =
-      255 * min(link.thickness * min(link.lean, 1200) / link.lean * size / 64, 2048) / 2048 / 8
-    solid = face.draw(contours, size).pieces_at(least, sides_and_corners).count(gray => gray == 255)
+    least = min(to_pixels(255 * thinnest, size), 255) / 8
+    solid = draw(face, contours, size).pieces(least, sides_and_corners).count(gray => gray == 255)
     expect solid <= if is_accent { 3 } else { 1 }
   }
 }
 
 // Checks that the rows which show a bar at one place show it all the way to another.
-fn Bitmap.expect_level(self, from: Int, to: Int, bottom: Int, top: Int, size: Int) {
-  [first, last] = [from, to].map(x => x * size / 64 / 2048 - @metrics.left) else panic("two")
-  for index, row in @rows() {
-    middle = (2 * (@metrics.top - index) - 1) * 1024 * 64 / size
-    if not bottom <= middle <= top { continue }
-    expect row[first..=last].all(gray => Int(gray) + 64 >= row[first])
+fn Bitmap.expect_level(self, from: Int, to: Int, bottom: Int, top: Int) {
+  (first, last) = (@index_at(from), @index_at(to))
+  for row in @rows_within(bottom, top) {
+    expect row[first..=last].all(gray => gray + 64 >= row[first])
   }
 }
 
@@ -1119,7 +982,7 @@ test "the bar of an e reaches its right side, though it's a unit out of level" {
     (84, 1092),
   ])
   size = each(10..=16) * 64
-  bold_serif.draw([letter, box(1250, 600, 438, 979)], size).expect_level(750, 1400, 500, 700, size)
+  draw(bold_serif, [letter, box(1250, 600, 438, 979)], size).expect_level(750, 1400, 500, 700)
 }
 
 // A bar with a block on its right half. The side that they share is a little out of level.
@@ -1147,14 +1010,14 @@ test "a side that's nearly level gets no step in it" (ledge: Ledge, is_crowded: 
   })
 
   for size in 8 * 64..=24 * 64 by 64 {
-    drawn([[shape], comb], size).expect_level(400, 2000, bottom - 400, bottom + 600, size)
+    draw_parts([[shape], comb], size).expect_level(400, 2000, bottom - 400, bottom + 600)
   }
 }
 
 // Returns how far the middle of the ink in a column rises and falls, in hundredths of a pixel. Only
 // the rows above `bottom` count.
-fn Bitmap.sway(self, bottom: Int, size: Int) -> Int {
-  rows = @rows().first_items(@metrics.top - bottom * size / 64 / 2048).list()
+fn Bitmap.sway(self, bottom: Int) -> Int {
+  rows = @rows().first_items(@metrics.top - to_pixels(bottom, @size)).list()
   var middles = List<Int>()
   for x in 0..@metrics.width {
     var ink = 0, moment = 0
@@ -1191,7 +1054,7 @@ fn Bent.at(self, bottom: Int, width: Int, depth: Int, thickness: Int) -> Contour
 test "the tilde of an õ isn't flattened into a macron" {
   size = each(12..=24) * 64
   tilde = Bent.tilde.at(1668, 720, 100, 120)
-  expect serif.draw(serif_o() + [tilde], size).sway(1400, size) >= 25
+  expect draw(serif, serif_o() + [tilde], size).sway(1400) >= 25
 }
 
 test "a caron isn't flattened into a macron" {
@@ -1204,7 +1067,7 @@ test "a caron isn't flattened into a macron" {
     (690, 1620),
     (510, 1620),
   ])
-  expect serif.draw(serif_o() + [caron], 11 * 64).sway(1400, 11 * 64) >= 25
+  expect draw(serif, serif_o() + [caron], 11 * 64).sway(1400) >= 25
 }
 
 data Bend {
@@ -1219,9 +1082,9 @@ test "no accent that bends or slants comes out flat" (bend: Bend) {
   accent = bend.shape.at(1600 + bend.lift, bend.width, bend.depth, bend.thickness)
   for size in 10 * 64..=32 * 64 by 64 {
     // One that's at most a pixel and a half tall may be rounded to a single row.
-    if (bend.depth + bend.thickness) * size <= 3 * 1024 * 64 + 4096 { continue }
+    if exact_pixels(bend.depth + bend.thickness, size) <= 1.5 + 1.0 / 32.0 { continue }
     [plain_sway, sway] = [false, true].map(
-      snap => serif.draw(serif_o() + [accent], size, snap).sway(1400, size)
+      snap => draw(serif, serif_o() + [accent], size, snap).sway(1400)
     ) else panic("two drawings")
     expect 4 * sway >= min(plain_sway, 100)
   }
@@ -1250,7 +1113,7 @@ test "parts that overlap along a curve have no seam, in a glyph of many pieces" 
     ],
   }
 
-  expect plain([[left], [right], ornaments(180)], 48).pixels.min() == 255
+  expect draw_parts([[left], [right], ornaments(180)], 48 * 64, snap: false).pixels.min() == 255
 }
 
 type OrnamentCount = Int where 0 <= it <= 250
@@ -1261,7 +1124,8 @@ test "pieces that are buried in a glyph don't change its curves" (
   size: TextSize,
 ) {
   letter: List<List<Contour>> = [bowl.contours(), [box(0, 0, 640, 640)]]
-  expect drawn(letter + [ornaments(count)], size, false) == drawn(letter, size, false)
+  expect draw_parts(letter + [ornaments(count)], size, snap: false)
+    == draw_parts(letter, size, snap: false)
 }
 
 // The last glyphs are refused, one of them after some of it has been read.
@@ -1291,15 +1155,9 @@ test "a renderer that has been used draws what a new one does" (calls: Calls) {
       continue
     }
 
-    expect Bitmap { metrics, pixels: pixels[..metrics.width * metrics.height] }
-      == render(bytes, request)
+    expect Bitmap.of(metrics, pixels[..metrics.width * metrics.height], size)
+      == render(bytes, glyph, size, snap)
   }
-}
-
-// Returns how many pixels thick each stroke is, to the nearest one, at a height in font units.
-fn Face.thicknesses(self, contours: List<Contour>, height: Int, pixels_per_em: Int) -> List<Int> {
-  size = pixels_per_em * 64
-  stroke_inks(@draw(contours, size).row_at(height, size)).map(ink => (ink + 127) / 255)
 }
 
 fn capital_d() -> List<Contour> {
@@ -1330,39 +1188,40 @@ fn capital_d() -> List<Contour> {
 
 test "the bowl of a D is as thick as its stem, until it's a pixel over the usual width" {
   (size, stem, bowl) = each((15, 1, 1), (16, 1, 1), (26, 2, 2), (36, 3, 3), (48, 4, 4), (80, 7, 8))
-  expect serif.thicknesses(capital_d(), 746, size) == [stem, bowl]
+  expect thicknesses(draw(serif, capital_d(), size * 64).row_at(746)) == [stem, bowl]
 }
 
 test "the sides of an o are as thick as the font's stems" {
   (size, side) = each((15, 1), (16, 1), (24, 2), (26, 2), (36, 3), (96, 10))
   letter: List<Contour> = [oval(102, -28, 1130, 1092), oval(915, 92, 317, 972)]
-  expect serif.thicknesses(letter, 532, size) == [side, side]
+  expect thicknesses(draw(serif, letter, size * 64).row_at(532)) == [side, side]
 }
 
 test "a stroke keeps its own width once it's a pixel or over a third thicker than usual" {
   (right, size, thickness) = each((416, 63, 6), (416, 64, 7), (445, 16, 1), (446, 16, 2))
-  expect serif.thicknesses([box(200, 0, right, 1493)], 500, size) == [thickness]
+  expect thicknesses(draw(serif, [box(200, 0, right, 1493)], size * 64).row_at(500)) == [thickness]
 }
 
 test "the longest of some matching strokes decides whether they all take the usual width" {
   strokes: List<Contour> = [box(200, 0, 431, 1493), box(900, 0, 1129, 1063)]
   for size in 12..=96 {
-    [long, short] = serif.thicknesses(strokes, 500, size) else panic("two strokes")
+    [long, short] =
+      thicknesses(draw(serif, strokes, size * 64).row_at(500)) else panic("two strokes")
     expect long == short
   }
 
   for (size, thickness) in [(16, 1), (43, 4), (44, 5), (45, 5)] {
-    expect serif.thicknesses(strokes, 500, size) == [thickness, thickness]
+    expect thicknesses(draw(serif, strokes, size * 64).row_at(500)) == [thickness, thickness]
   }
 }
 
 test "a dot keeps its own width, and so does a stroke in a font with no usual one" {
   no_usual = Face { ..serif, upright_stem: 0 }
-  dot = serif.draw([oval(200, 0, 434, 234)], 16 * 64)
-  expect dot.column_inks(-500, 500, 16 * 64).count(ink => ink > 0) == 2
+  dot = draw(serif, [oval(200, 0, 434, 234)], 16 * 64)
+  expect dot.columns_within(-500, 500).count(ink => ink > 0) == 2
   expect dot.rows().count(row => row.any(gray => gray > 0)) == 2
-  expect dot == no_usual.draw([oval(200, 0, 434, 234)], 16 * 64)
-  expect no_usual.thicknesses([box(200, 0, 416, 1493)], 500, 16) == [2]
+  expect dot == draw(no_usual, [oval(200, 0, 434, 234)], 16 * 64)
+  expect thicknesses(draw(no_usual, [box(200, 0, 416, 1493)], 16 * 64).row_at(500)) == [2]
 }
 
 // A stroke by itself, or as both sides of a round or a squared letter, which may be a small one.
@@ -1389,11 +1248,10 @@ fn Heavy.contours(self) -> List<Contour> {
 
 // Returns how many pixels thick an upright stroke should be, if nothing longer matches it.
 fn due_thickness(width: Int, usual: Int, size: Int) -> Int {
-  (extra, pixels_per_unit) = (F64(width - usual), F64(size) / 64.0 / 2048.0)
-  is_alike = extra.abs() <= F64(usual) / 8.0
-  is_a_little_thicker = 0.0 < extra <= F64(usual) / 3.0 and extra * pixels_per_unit < 1.0
-  due = F64(if is_alike or is_a_little_thicker { usual } else { width }) * pixels_per_unit
-  max(due.round().to_int(0, 99) else panic("a thickness"), 1)
+  extra = width - usual
+  is_alike = 8 * extra.abs() <= usual
+  is_a_little_thicker = 0 < 3 * extra <= usual and exact_pixels(extra, size) < 1.0
+  stem_pixels(if is_alike or is_a_little_thicker { usual } else { width }, size)
 }
 
 test "a stroke that's only a little thicker than the font's stems is as thick as they are" (
@@ -1402,7 +1260,7 @@ test "a stroke that's only a little thicker than the font's stems is as thick as
   face = Face { ..serif, upright_stem: heavy.usual, level_stem: heavy.usual }
   for size in 12 * 64..=96 * 64 by 176 {
     // An open hole wins, and a wall can't be measured beside one that's too small.
-    if heavy.hole * size < 5 * 2048 * 64 { continue }
+    if to_pixels(heavy.hole, size) < 5 { continue }
     due = due_thickness(heavy.width(), heavy.usual, size)
 
     // A curve is measured to about two font units, so one that's at a limit may go either way.
@@ -1411,9 +1269,7 @@ test "a stroke that's only a little thicker than the font's stems is as thick as
     if heavy.shape is :round and is_at_limit { continue }
 
     // The row that's nearest to a bowl's peak has the thinnest walls.
-    walls = face.draw(heavy.contours(), size)
-      .rows()
-      .map(row => stroke_inks(row).map(ink => (ink + 127) / 255))
+    walls = draw(face, heavy.contours(), size).rows().map(row => thicknesses(row))
     expect walls.has(List.filled(if heavy.shape is :straight { 1 } else { 2 }, due))
   }
 }
@@ -1431,7 +1287,7 @@ test "strokes that match stay equal, whichever of them is past a limit" (
 
   strokes: List<Contour> = [box(nudge, 0, nudge + width, 1493), box(1200, 0, 1200 + other, 1063)]
   for size in 12 * 64..=96 * 64 by 48 {
-    expect stroke_inks(serif.draw(strokes, size).row_at(500, size))
+    expect inks(draw(serif, strokes, size).row_at(500))
       == List.filled(2, 255 * due_thickness(width, 184, size))
   }
 }
@@ -1459,7 +1315,7 @@ test "no dot or level stroke is thinned to the font's stems" (
 ) {
   contours = each(Speck.all).contours(width, height)
   [with_usual, without] = [184, 0].map(
-    usual => Face { upright_stem: usual, level_stem: usual }.draw(contours, size)
+    usual => draw(Face { upright_stem: usual, level_stem: usual }, contours, size)
   ) else panic("two drawings")
   expect with_usual == without
 }
@@ -1479,22 +1335,20 @@ fn greek_epsilon(has_serifs: Bool) -> (List<Contour>, List<Contour>) {
   (letter + serifs, [polygon(corners.map(((x, y)) => (x - 190, y)))])
 }
 
-fn Bitmap.dark_pieces(self) -> Int { @pieces_at(128, sides_and_corners).size }
-
 test "the accent of an Έ doesn't touch its letter, even at a corner" {
   (has_serifs, sizes): (Bool, List<Int>) =
     each((false, [9, 12, 13, 14, 18, 19, 21]), (true, [10, 11, 12, 13, 17, 21, 24, 25]))
   (letter, accent) = greek_epsilon(has_serifs)
   for size in sizes {
-    expect serif.draw(letter + accent, size * 64, false).dark_pieces() >= 2
-    expect serif.draw(letter + accent, size * 64).dark_pieces() == 2
+    expect draw(serif, letter + accent, size * 64, snap: false).dark_pieces() >= 2
+    expect draw(serif, letter + accent, size * 64).dark_pieces() == 2
   }
 }
 
 test "the stem of a large Έ is solid" {
   (letter, accent) = greek_epsilon(each(false, true))
   for size in 48 * 64..=96 * 64 by 64 {
-    expect_solid(serif.draw(letter + accent, size).row_at(400, size), 1, 184, size)
+    expect_solid(draw(serif, letter + accent, size).row_at(400), 1, 184, size)
   }
 }
 
@@ -1503,8 +1357,7 @@ test "the accent of an Έ looks the same as the glyph's own contour, or as a com
   whole = Glyph { contours: letter, components: [Component { glyph: 1 }] }
   bytes = font_of([whole, Glyph { contours: accent }], serif)
   for size in 8 * 64..=96 * 64 by 64 {
-    expect render(bytes, Request { glyph: 0, size, snap: true })
-      == serif.draw(letter + accent, size)
+    expect render(bytes, 0, size) == draw(serif, letter + accent, size)
   }
 }
 
@@ -1518,23 +1371,6 @@ const sans = Face {
   guides: [1120, 1493, 1556, -426],
 }
 
-// Returns the same face, with lines so tall that no glyph can leave them.
-fn Face.roomy(self) -> Face { Face { ..self, ascent: 65535, descent: 65535 } }
-
-// The same, with just the rows that a glyph needs without snapping.
-fn Face.tight(self, contours: List<Contour>, size: Int) -> Face {
-  bitmap = @draw(contours, size, false)
-  (above, below) = (max(bitmap.metrics.top, 0), max(-bitmap.bottom(), 0))
-  Face { ..self, ascent: above * 2048 * 64 / size, descent: below * 2048 * 64 / size }
-}
-
-fn Face.line(self, size: Int) -> LineMetrics {
-  bytes = font_of([], self)
-  line_metrics(Font.open(bytes), size)
-}
-
-fn Bitmap.bottom(self) -> Int { @metrics.top - @metrics.height }
-
 fn capital_i() -> Contour { box(200, 0, 384, 1493) }
 
 fn high_acute() -> Contour {
@@ -1545,49 +1381,29 @@ fn capital_o() -> List<Contour> { [oval(100, -29, 1100, 1521), oval(916, 127, 28
 
 test "an Í that just reaches the ascent is left alone" {
   (size, ascent) = each((27 * 64, 26), (29 * 64, 27))
-  bitmap = sans.draw([capital_i(), high_acute()], size)
-  expect sans.line(size).ascent == ascent and bitmap.metrics.top == ascent
-  expect bitmap == sans.roomy().draw([capital_i(), high_acute()], size)
+  bitmap = draw(sans, [capital_i(), high_acute()], size)
+  expect line_of(sans, size).ascent == ascent and bitmap.metrics.top == ascent
+  expect bitmap == draw(roomy(sans), [capital_i(), high_acute()], size)
 }
 
 test "an Í that sticks out without snapping is left alone" {
   face = each(Face { ..sans, ascent: 1800 }, Face { ..sans, ascent: 0, descent: 0 })
-  bitmap = face.draw([capital_i(), high_acute()], 28 * 64)
-  expect face.line(28 * 64).ascent == if face.ascent == 0 { 0 } else { 25 }
-  expect face.draw([capital_i(), high_acute()], 28 * 64, false).metrics.top == 26
+  bitmap = draw(face, [capital_i(), high_acute()], 28 * 64)
+  expect line_of(face, 28 * 64).ascent == if face.ascent == 0 { 0 } else { 25 }
+  expect draw(face, [capital_i(), high_acute()], 28 * 64, snap: false).metrics.top == 26
   expect bitmap.metrics.top == 27
-  expect bitmap == sans.roomy().draw([capital_i(), high_acute()], 28 * 64)
+  expect bitmap == draw(roomy(sans), [capital_i(), high_acute()], 28 * 64)
 }
 
 test "an O is kept out of the line gap, and is still a whole ring" {
   (face, size) = (Face { ..sans, ascent: 1521, line_gap: 400 }, 43 * 64)
-  expect face.line(size) == LineMetrics { ascent: 32, descent: 11, height: 51 }
-  expect face.roomy().draw(capital_o(), size).metrics.top == 33
+  expect line_of(face, size) == LineMetrics { ascent: 32, descent: 11, height: 51 }
+  expect draw(roomy(face), capital_o(), size).metrics.top == 33
 
-  bitmap = face.draw(capital_o(), size)
-  walls = stroke_inks(bitmap.rows().map(row => row[12 - bitmap.metrics.left]))
+  bitmap = draw(face, capital_o(), size)
+  walls = thicknesses(bitmap.rows().map(row => row[12 - bitmap.metrics.left]))
   expect bitmap.metrics.top == 32 and bitmap.dark_pieces() == 1 and bitmap.lightest_enclosed() == 0
-  expect walls.map(ink => (ink + 127) / 255) == [3, 3]
-}
-
-// Returns the rows from one height to another, in pixels above the baseline.
-fn Bitmap.between(self, bottom: Int, top: Int) -> List<u8> {
-  copy @pixels[(@metrics.top - top) * @metrics.width..(@metrics.top - bottom) * @metrics.width]
-}
-
-// Returns the bottom and the top of each run of rows that have ink, from the lowest up.
-fn Bitmap.bands(self) -> List<(Int, Int)> {
-  var bands = List<(Int, Int)>()
-  for y in @bottom()..@metrics.top {
-    if @between(y, y + 1).all(gray => gray == 0) { continue }
-    if edit bands.last() is some(band) and band.1 == y {
-      band.1 += 1
-    } else {
-      bands.push((y, y + 1))
-    }
-  }
-
-  bands
+  expect walls == [3, 3]
 }
 
 // Checks that one band of ink has moved up by some rows, and that the others are just as they were.
@@ -1604,28 +1420,29 @@ fn Bitmap.expect_moved(self, before: Bitmap, band: Int, rows: Int) {
 
 test "the acute of an Í moves down into its line" {
   (size, bottom, ascent, stem) = each((28 * 64, 23, 26, 21), (47 * 64, 39, 44, 35))
-  bitmap = sans.draw([capital_i(), high_acute()], size)
-  expect sans.line(size).ascent == ascent and bitmap.metrics.top == ascent
+  bitmap = draw(sans, [capital_i(), high_acute()], size)
+  expect line_of(sans, size).ascent == ascent and bitmap.metrics.top == ascent
   expect bitmap.bands() == [(0, stem), (bottom, ascent)]
-  bitmap.expect_moved(sans.roomy().draw([capital_i(), high_acute()], size), 1, -1)
+  bitmap.expect_moved(draw(roomy(sans), [capital_i(), high_acute()], size), 1, -1)
 }
 
 test "an acute moves down, though its letter sticks out below" {
   face = Face { ..sans, descent: 200 }
   contours: List<Contour> = [box(200, -426, 384, 1493), high_acute()]
-  bitmap = face.draw(contours, 28 * 64)
-  expect face.line(28 * 64).descent == 3 and face.draw(contours, 28 * 64, false).bottom() == -6
+  bitmap = draw(face, contours, 28 * 64)
+  expect line_of(face, 28 * 64).descent == 3
+    and draw(face, contours, 28 * 64, snap: false).bottom() == -6
   expect bitmap.bands() == [(-6, 21), (23, 26)]
-  bitmap.expect_moved(face.roomy().draw(contours, 28 * 64), 1, -1)
+  bitmap.expect_moved(draw(roomy(face), contours, 28 * 64), 1, -1)
 }
 
 fn low_wedge() -> Contour { polygon([(300, -483), (420, -300), (180, -300)]) }
 
 test "an accent under its letter moves up into its line" {
-  bitmap = sans.draw([capital_i(), low_wedge()], 38 * 64)
-  expect sans.line(38 * 64).descent == 9 and bitmap.bottom() == -9
+  bitmap = draw(sans, [capital_i(), low_wedge()], 38 * 64)
+  expect line_of(sans, 38 * 64).descent == 9 and bitmap.bottom() == -9
   expect bitmap.bands() == [(-9, -5), (0, 28)]
-  bitmap.expect_moved(sans.roomy().draw([capital_i(), low_wedge()], 38 * 64), 0, 1)
+  bitmap.expect_moved(draw(roomy(sans), [capital_i(), low_wedge()], 38 * 64), 0, 1)
 }
 
 test "an accent with room moves in by just the rows it needs, and nothing else changes" (
@@ -1643,11 +1460,11 @@ test "an accent with room moves in by just the rows it needs, and nothing else c
 
   face = Face { ..sans, ascent: 2200 + twins.height, descent: 900 + twins.height }
   for size in 20 * 64 + first_size..=60 * 64 by 211 {
-    (bitmap, free) = (face.draw(contours, size), face.roomy().draw(contours, size))
+    (bitmap, free) = (draw(face, contours, size), draw(roomy(face), contours, size))
     if twins.is_below {
-      bitmap.expect_moved(free, 0, max(-face.line(size).descent - free.bottom(), 0))
+      bitmap.expect_moved(free, 0, max(-line_of(face, size).descent - free.bottom(), 0))
     } else {
-      bitmap.expect_moved(free, 1, min(face.line(size).ascent - free.metrics.top, 0))
+      bitmap.expect_moved(free, 1, min(line_of(face, size).ascent - free.metrics.top, 0))
     }
   }
 }
@@ -1657,7 +1474,7 @@ test "stacked accents move together, or else just the outer one does" {
   (macron, rows) = each((1560, 0), (1650, -1))
   acute = polygon([(200, 1993), (350, 1993), (600, 2194), (400, 2194)])
   contours: List<Contour> = [capital_i(), box(100, macron, 500, macron + 146), acute]
-  (bitmap, free) = (face.draw(contours, size), face.roomy().draw(contours, size))
+  (bitmap, free) = (draw(face, contours, size), draw(roomy(face), contours, size))
   bottom = if rows == 0 { 22 } else { 23 }
   expect free.bands() == [(0, 21), (bottom, bottom + 2), (28, 31)]
   expect bitmap.bands() == [(0, 21), (bottom + rows, bottom + rows + 2), (27, 30)]
@@ -1666,8 +1483,8 @@ test "stacked accents move together, or else just the outer one does" {
 
 test "an accent with no room to move is made shorter, and its letter is left alone" {
   contours: List<Contour> = [capital_i(), polygon([(200, 1640), (350, 1640), (600, 2040)])]
-  bitmap = Face { ..sans, ascent: 2040 }.draw(contours, 17 * 64)
-  free = sans.roomy().draw(contours, 17 * 64)
+  bitmap = draw(Face { ..sans, ascent: 2040 }, contours, 17 * 64)
+  free = draw(roomy(sans), contours, 17 * 64)
   expect free.bands() == [(0, 13), (14, 18)] and bitmap.bands() == [(0, 13), (14, 17)]
   expect bitmap.between(0, 13) == free.between(0, 13)
 }
@@ -1675,20 +1492,20 @@ test "an accent with no room to move is made shorter, and its letter is left alo
 fn e_with_macron() -> List<Contour> { serif_e(120) + [box(500, 1544, 1100, 1664)] }
 
 test "a letter gives up a row for an accent that can't" {
-  expect serif.roomy().draw(e_with_macron(), 16 * 64).bands() == [(0, 12), (13, 14)]
-  expect Face { ..serif, ascent: 1664 }.draw(e_with_macron(), 16 * 64).bands()
+  expect draw(roomy(serif), e_with_macron(), 16 * 64).bands() == [(0, 12), (13, 14)]
+  expect draw(Face { ..serif, ascent: 1664 }, e_with_macron(), 16 * 64).bands()
     == [(0, 11), (12, 13)]
 }
 
 test "in the tightest line, an Ē keeps its baseline, its gaps and its solid bars" {
   size = each(12..=96) * 64
-  face = serif.tight(e_with_macron(), size)
-  (bitmap, free) = (face.draw(e_with_macron(), size), face.roomy().draw(e_with_macron(), size))
-  expect bitmap.metrics.top <= face.line(size).ascent and bitmap.bottom() == 0
-  if free.metrics.top <= face.line(size).ascent {
+  face = tight(serif, e_with_macron(), size)
+  (bitmap, free) = (draw(face, e_with_macron(), size), draw(roomy(face), e_with_macron(), size))
+  expect bitmap.metrics.top <= line_of(face, size).ascent and bitmap.bottom() == 0
+  if free.metrics.top <= line_of(face, size).ascent {
     expect bitmap == free
   } else {
-    expect_solid(bitmap.column_at(800, size), 4, 120, size)
+    expect_solid(bitmap.column_at(800), 4, 120, size)
   }
 }
 
@@ -1698,8 +1515,8 @@ fn tail_with_wedge() -> List<Contour> {
 
 test "a descender gives up a row, and what's above the baseline is left alone" {
   contours = serif_e(120) + tail_with_wedge()
-  bitmap = Face { ..serif, descent: 580 }.draw(contours, 27 * 64)
-  free = serif.roomy().draw(contours, 27 * 64)
+  bitmap = draw(Face { ..serif, descent: 580 }, contours, 27 * 64)
+  free = draw(roomy(serif), contours, 27 * 64)
   expect free.bands() == [(-9, -7), (-6, 20)] and bitmap.bands() == [(-8, -6), (-5, 20)]
   expect bitmap.between(-8, -6) == free.between(-9, -7)
   expect bitmap.between(0, 20) == free.between(0, 20)
@@ -1707,34 +1524,24 @@ test "a descender gives up a row, and what's above the baseline is left alone" {
 
 test "a glyph that sticks out on both sides comes in on both" {
   (contours, size) = (e_with_macron() + tail_with_wedge(), 27 * 64)
-  bitmap = Face { ..serif, ascent: 1664, descent: 580 }.draw(contours, size)
-  expect serif.roomy().draw(contours, size).bands() == [(-9, -7), (-6, 20), (21, 23)]
+  bitmap = draw(Face { ..serif, ascent: 1664, descent: 580 }, contours, size)
+  expect draw(roomy(serif), contours, size).bands() == [(-9, -7), (-6, 20), (21, 23)]
   expect bitmap.bands() == [(-8, -6), (-5, 19), (20, 22)]
-  expect_solid(bitmap.column_at(800, size), 4, 120, size)
+  expect_solid(bitmap.column_at(800), 4, 120, size)
 }
 
 test "a glyph with no row to spare skips snapping up and down, but not across" {
   (face, size) = (Face { ..serif, descent: 250 }, 16 * 64)
   contours: List<Contour> = [capital_i(), box(200, -250, 384, -50)]
-  bitmap = face.draw(contours, size)
-  expect face.roomy().draw(contours, size).bottom() == -3 and bitmap.bottom() == -2
-  expect bitmap.column_at(300, size) == face.draw(contours, size, false).column_at(300, size)
-  expect_solid(bitmap.row_at(700, size), 1, 184, size)
-}
-
-fn Bitmap.row(self, y: Int) -> List<u8> { @between(y, y + 1) }
-
-// Returns the lowest and the highest row that have a dark pixel.
-fn Bitmap.dark_ends(self) -> (Int, Int) {
-  rows = List
-    .filled_by(@metrics.height, i => @bottom() + i)
-    .filter(y => @row(y).any(gray => gray >= 128))
-  (rows[0], rows[rows.size - 1])
+  bitmap = draw(face, contours, size)
+  expect draw(roomy(face), contours, size).bottom() == -3 and bitmap.bottom() == -2
+  expect bitmap.column_at(300) == draw(face, contours, size, snap: false).column_at(300)
+  expect_solid(bitmap.row_at(700), 1, 184, size)
 }
 
 test "a ring whose hole is off center has no spike" {
   ring: List<Contour> = [oval(200, -29, 1200, 1147), oval(900, 127, 384, 991)]
-  bitmap = sans.draw(ring, each(30..=48) * 64)
+  bitmap = draw(sans, ring, each(30..=48) * 64)
   (bottom, top) = bitmap.dark_ends()
   for row in [bitmap.row(bottom), bitmap.row(top)] {
     expect row.count(gray => gray > 0) >= 6 and row.any(gray => gray >= 224)
@@ -1787,16 +1594,15 @@ test "a round top or bottom stays smooth, whatever else is near its height" (
   first_size: Nudge,
 ) {
   for size in 30 * 64 + first_size..=120 * 64 by 333 {
-    bitmap = sans.roomy().draw(ring.contours(0) + neighbor.contours(other), size)
-    columns = 1700 * size / 64 / 2048 - bitmap.metrics.left
+    bitmap = draw(roomy(sans), ring.contours(0) + neighbor.contours(other), size)
+    columns = bitmap.index_at(1700)
     rows = bitmap.rows()
       .map(row => row.first_items(columns).list())
-      .filter(row => row.any(gray => gray >= 128))
+      .filter(row => row.any(gray => gray >= dark))
 
     // Each quarter of an oval is a parabola. An outermost row should be about as wide as it is a
     // third of a pixel in.
-    pixels = F64(size) / 64.0 / 2048.0
-    least = 2.0 * F64(ring.width) * pixels / (3.0 * 620.0 * pixels).sqrt()
+    least = 2.0 * exact_pixels(ring.width, size) / (3.0 * exact_pixels(620, size)).sqrt()
     for row in [rows[0], rows[rows.size - 1]] {
       expect F64(row.count(gray => gray > 0)) >= least - 1.0
     }
@@ -1808,12 +1614,12 @@ test "h, k and l have the same rows, though l is a little taller" {
   (l, k): (List<Contour>, List<Contour>) = ([box(200, 0, 384, 1567)], [box(200, 0, 384, 1556)])
   h = k + [box(200, 964, 1000, 1120), box(816, 0, 1000, 1120)]
   for size in 12 * 64..=48 * 64 by 64 {
-    expect face.draw(k, size).dark_ends() == face.draw(l, size).dark_ends()
-    expect face.draw(h, size).dark_ends() == face.draw(l, size).dark_ends()
+    expect draw(face, k, size).dark_ends() == draw(face, l, size).dark_ends()
+    expect draw(face, h, size).dark_ends() == draw(face, l, size).dark_ends()
   }
 
   for (size, rows) in [(12, 9), (22, 17), (37, 29), (43, 33)] {
-    expect face.draw(h, size * 64).dark_ends() == (0, rows - 1)
+    expect draw(face, h, size * 64).dark_ends() == (0, rows - 1)
   }
 }
 
@@ -1858,19 +1664,19 @@ test "letters of one height share a row, which is their guide's if that's near" 
   ring: Ring,
   sizes: [TextSize; 3],
 ) {
-  face = Face { ..sans.roomy(), guides: [1120, 1400, 1556, -426] }
+  face = Face { ..roomy(sans), guides: [1120, 1400, 1556, -426] }
   (low_guide, high_guide) = each((0, 1120), (0, 1556), (-426, 1120))
   for size in sizes {
     bitmaps = Build.all.map(
-      build => face.draw(build.contours(low_guide - below, high_guide + above, ring), size)
+      build => draw(face, build.contours(low_guide - below, high_guide + above, ring), size)
     )
     for bitmap in bitmaps {
       expect bitmap.bottom() == bitmaps[0].bottom() and bitmap.metrics.top == bitmaps[0].metrics.top
     }
 
-    guides = face.draw([box(200, low_guide, 384, high_guide)], size)
-    if above.abs() * size < 1024 * 64 { expect bitmaps[0].metrics.top == guides.metrics.top }
-    if below.abs() * size < 1024 * 64 { expect bitmaps[0].bottom() == guides.bottom() }
+    guides = draw(face, [box(200, low_guide, 384, high_guide)], size)
+    if exact_pixels(above.abs(), size) < 0.5 { expect bitmaps[0].metrics.top == guides.metrics.top }
+    if exact_pixels(below.abs(), size) < 0.5 { expect bitmaps[0].bottom() == guides.bottom() }
 
     // A point may be too thin to darken its row.
     for bitmap in bitmaps[..4] {
@@ -1884,14 +1690,14 @@ fn sans_o() -> List<Contour> { [oval(113, -29, 1141, 1147), oval(947, 127, 307, 
 test "the sides of an ö are as thick as those of its o" {
   (size, low, high) = each((15 * 64, 2, 5), (24 * 64, 4, 8), (38 * 64, 6, 13))
   dots: List<Contour> = [box(330, 1350, 533, 1552), box(721, 1350, 924, 1552)]
-  (bare, bitmap) = (sans.draw(sans_o(), size), sans.draw(sans_o() + dots, size))
+  (bare, bitmap) = (draw(sans, sans_o(), size), draw(sans, sans_o() + dots, size))
   for y in low..=high {
-    (before, after) = (stroke_inks(bare.row(y)), stroke_inks(bitmap.row(y)))
+    (before, after) = (inks(bare.row(y)), inks(bitmap.row(y)))
     expect after.size == 2 and [0, 1].all(side => 4 * (after[side] - before[side]).abs() <= 255)
   }
 
   expect bitmap.dark_pieces() == 3
-  expect_twins(piece_inks(bitmap.column_inks(1280, 2000, size)))
+  expect_twins(inks(bitmap.columns_within(1280, 2000)))
 }
 
 type Base = o | bold_u | e
@@ -1905,8 +1711,8 @@ fn Base.contours(self, bowl: Bowl) -> List<Contour> {
 }
 
 // Returns the ink in the rows from one height to another, with its column and its row.
-fn Bitmap.spots(self, bottom: Int, top: Int) -> List<(Int, Int, u8)> {
-  var spots = List<(Int, Int, u8)>()
+fn Bitmap.spots(self, bottom: Int, top: Int) -> List<(Int, Int, Int)> {
+  var spots = List<(Int, Int, Int)>()
   for y in bottom..top {
     for x, gray in @row(y) {
       if gray > 0 { spots.push((@metrics.left + x, y, gray)) }
@@ -1924,10 +1730,10 @@ fn expect_undisturbed(
   accent: fn(Int) -> List<Contour>,
 ) {
   // It's far enough away that none of the accents' rules has to win.
-  room = 3 * 2048 * 64 / size
+  room = to_units(3, size)
   bottom = if is_below { -600 - room } else { 1493 + room }
-  bare = sans.roomy().draw(letter, size)
-  bitmap = sans.roomy().draw(letter + accent(bottom), size)
+  bare = draw(roomy(sans), letter, size)
+  bitmap = draw(roomy(sans), letter + accent(bottom), size)
   (low, high) = (bare.bottom(), bare.metrics.top)
   expect bitmap.spots(low, high) == bare.spots(low, high)
 }
@@ -1959,10 +1765,10 @@ test "no accent makes an even letter lopsided, however close it is" (
     left => twins.shape.at(left, bottom, twins.width, twins.height)
   )
   for size in sizes {
-    (bare, bitmap) = (sans.draw(letter, size), sans.draw(letter + accent, size))
+    (bare, bitmap) = (draw(sans, letter, size), draw(sans, letter + accent, size))
     for y in bare.bottom() + 1..bare.metrics.top - 1 {
-      [left, right] = stroke_inks(bare.row(y)) else continue
-      [new_left, new_right] = stroke_inks(bitmap.row(y)) else continue
+      [left, right] = inks(bare.row(y)) else continue
+      [new_left, new_right] = inks(bitmap.row(y)) else continue
       expect 4 * (left - right).abs() > 255 or 2 * (new_left - new_right).abs() <= 255
     }
   }
@@ -1991,12 +1797,12 @@ test "an accent with no room leaves its letter crisp" {
   (accent, size) =
     each((Bent.tilde.at(1560, 720, 100, 120), 10 * 64), (box(300, 1560, 900, 1700), 9 * 64))
   (bare, bitmap) =
-    (serif.draw(serif_e(120), size), serif.roomy().draw(serif_e(120) + [accent], size))
+    (draw(serif, serif_e(120), size), draw(roomy(serif), serif_e(120) + [accent], size))
   expect bitmap.spots(0, bare.metrics.top) == bare.spots(0, bare.metrics.top)
 }
 
 test "a pointed top is on its guide's row, even if its letter is off the baseline" {
   size = each(12..=48) * 64
-  wedge = sans.draw([polygon([(0, 100), (900, 100), (450, 1120)])], size)
-  expect wedge.metrics.top == sans.draw([box(200, 0, 384, 1120)], size).metrics.top
+  wedge = draw(sans, [polygon([(0, 100), (900, 100), (450, 1120)])], size)
+  expect wedge.metrics.top == draw(sans, [box(200, 0, 384, 1120)], size).metrics.top
 }
