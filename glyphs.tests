@@ -1,3 +1,12 @@
+import ./tests/helpers/designs {
+  basic, bold_dots, bold_serif, bold_u, sans, serif, serif_dots, serif_e, serif_o,
+}
+import ./tests/helpers/ranges {
+  AccentSize, CrowdedSize, Flare, Lift, Nudge, ReadingSize, StemWidth, TextSize,
+}
+import ./tests/helpers/shapes {
+  Bend, Bent, Bowl, Shape, SolidShape, Twins, Walls, ring, transposed,
+}
 import ./tests/helpers/bitmap {
   Bitmap, dark, expect_solid, expect_twins, inks, runs, sides, sides_and_corners, thicknesses,
   trimmed,
@@ -8,8 +17,6 @@ import ./tests/helpers/builder {
   Component, Contour, Face, Glyph, Piece, Shapes, box, font_of, font_of_parts, is_wound, oval,
   polygon,
 }
-
-const basic = Face {}
 
 // At 16 pixels to the em, a pixel is 128 font units.
 test "a pixel is as dark as the share of it that's covered" {
@@ -38,10 +45,10 @@ test "a curved shape has the right amount of ink" {
   expect (ink - area).abs() <= F64(size) * 1.5 / 32.0  // That's its edge, moved a 32nd of a pixel.
 }
 
-test "each pixel is as dark as a grid of points in it says" (shapes: Shapes) {
+test "each pixel is as dark as a grid of points in it says" (polygons: Shapes) {
   // A cell is half a pixel.
   bitmap = draw_parts(
-    shapes.map(corners => List.filled(1, polygon(corners.map(((x, y)) => (x * 64, y * 64))))),
+    polygons.map(corners => List.filled(1, polygon(corners.map(((x, y)) => (x * 64, y * 64))))),
     16 * 64,
     snap: false,
   )
@@ -57,7 +64,7 @@ test "each pixel is as dark as a grid of points in it says" (shapes: Shapes) {
     for point in 0..256 {
       x = F64(column) + (F64(point % 16) + 0.499) / 16.0
       y = F64(row) + (F64(point / 16) + 0.5) / 16.0
-      inside += Int(shapes.any(corners => is_wound(corners, 2.0 * x, 2.0 * y)))
+      inside += Int(polygons.any(corners => is_wound(corners, 2.0 * x, 2.0 * y)))
     }
 
     // The points only place an edge to the nearest 16th of a pixel.
@@ -87,9 +94,9 @@ test "parts that meet in the middle of a row leave no seam" (cut: Cut) {
 }
 
 test "a part that's drawn twice, or over its mirror image, is no darker or lighter" {
-  ring = Glyph { contours: [oval(-300, 0, 300, 600), oval(200, 100, -200, 500)] }
+  part = Glyph { contours: [oval(-300, 0, 300, 600), oval(200, 100, -200, 500)] }
   second = Component { glyph: 1, matrix: [each(4096, -4096), 0, 0, 4096] }
-  bytes = font_of([Glyph { components: [Component { glyph: 1 }, second] }, ring])
+  bytes = font_of([Glyph { components: [Component { glyph: 1 }, second] }, part])
   twice = render(bytes, 0, 16 * 64, snap: false)
   once = render(bytes, 1, 16 * 64, snap: false)
   expect twice == once
@@ -119,12 +126,6 @@ test "a buffer may be too large, but not too small" {
 test "lines have room for the ascent and the descent" {
   expect line_of(basic, 16 * 64) == LineMetrics { ascent: 15, descent: 4, height: 20 }
 }
-
-type ReadingSize = Int where 5 * 64 <= it <= 40 * 64
-
-// Within an eighth of the test font's usual widths, which are 180 and 160.
-type StemWidth = Int where 158 <= it <= 180
-type Nudge = Int where 0 <= it <= 300
 
 test "matching stems are equally thick, and solid" (
   stems: [(StemWidth, Nudge); 3],
@@ -205,8 +206,6 @@ test "stems that are too crowded to snap keep their gaps, and stay equal" {
   expect draw(basic, comb, 6 * 64).row_at(700) == List.filled(6, 112)
 }
 
-type Lift = Int where 10 <= it <= 500
-
 test "an accent that's clear of its letter stays clear" (
   lift: Lift,
   nudge: Nudge,
@@ -242,30 +241,6 @@ test "snapping never flattens a small accent to nothing" (lift: Lift, size: Read
   expect draw(basic, [accent], size).pixels.any(gray => gray > 0)
 }
 
-const serif = Face {
-  upright_stem: 184,
-  level_stem: 120,
-  overshoot: 29,
-  guides: [1063, 1493, 1556, -426],
-}
-
-fn serif_e(serif_thickness: Int, is_mirrored: Bool = false) -> List<Contour> {
-  [
-    (300, 0, 484, 1493),
-    (300, 0, 1300, 120),
-    (300, 750, 1100, 870),
-    (300, 1373, 1300, 1493),
-    (110, 0, 300, serif_thickness),
-    (110, 1493 - serif_thickness, 300, 1493),
-  ].map(((left, bottom, right, top)) => {
-    if is_mirrored {
-      box(1410 - left, bottom, 1410 - right, top)
-    } else {
-      box(left, bottom, right, top)
-    }
-  })
-}
-
 test "a serif E's bars are equal and solid" {
   size = each(20, 29, 36) * 64
   expect_solid(draw(serif, serif_e(102), size).column_at(800), 3, 120, size)
@@ -289,8 +264,6 @@ test "an E and its mirror image have the same bars, with any serifs and at any s
 
 // A serif's length, and how far it sticks out past each side of its stroke.
 data Serif { length: Int where 0 <= it <= 900, low: Flare, high: Flare }
-type Flare = Int where -30 <= it <= 30
-type TextSize = Int where 12 * 64 <= it <= 96 * 64
 
 test "no serif changes how thick its stroke is" (
   strokes: [(Nudge, Serif, Serif); 2],
@@ -357,66 +330,28 @@ test "no serif changes a round stroke that it's in line with" (flare: Flare, siz
   expect (top - bottom).abs() <= 16
 }
 
-const bold_serif = Face { ..serif, upright_stem: 354 }
-
-fn bold_u() -> List<Contour> {
-  [
-    box(200, 0, 554, 1063),
-    box(914, 0, 1268, 1063),
-    box(200, 0, 1268, 120),
-    box(48, 942, 554, 1063),
-    box(784, 942, 1268, 1063),
-  ]
-}
-
-fn bold_dots() -> List<Contour> { [oval(330, 1320, 620, 1610), oval(780, 1320, 1070, 1610)] }
-
 test "both dots of a bold ü show" {
   // Each has about 420 without snapping.
   dots = inks(draw(bold_serif, bold_u() + bold_dots(), 10 * 64).columns_within(1200, 2000))
   expect dots.size == 2 and dots.all(ink => ink >= 100)
 }
 
-type Shape = dot | square | diamond | acute | wedge
-
-fn Shape.at(self, left: Int, bottom: Int, width: Int, height: Int) -> Contour {
-  (right, top) = (left + width, bottom + height)
-  (x, y) = (left + width / 2, bottom + height / 2)
-  match self {
-    :dot => oval(left, bottom, right, top)
-    :square => box(left, bottom, right, top)
-    :diamond => polygon([(x, bottom), (right, y), (x, top), (left, y)])
-    :acute => polygon([(left, bottom), (x, bottom), (right, top), (x, top)])
-    :wedge => polygon([(left, bottom), (right, bottom), (left, top)])
-  }
-}
-
-// Swaps x and y.
-fn transposed(contour: Contour) -> Contour {
-  pieces = contour.pieces.map(piece => match piece {
-    :line(x, y) => Piece.line(y, x)
-    :curve(control_x, control_y, x, y) => Piece.curve(control_y, control_x, y, x)
-  })
-
-  Contour { start: (contour.start.1, contour.start.0), pieces }
-}
-
-// The percentage of a pixel that a piece keeps at worst. A pointed one keeps less, since its tips
-// can be squeezed.
-fn Shape.least_ink(self, is_beside: Bool) -> Int {
-  match self {
-    :square => 100
-    :dot => 66
-    :diamond => if is_beside { 33 } else { 50 }
-    :acute | :wedge => 50
-  }
-}
-
 test "a piece of an accent keeps its ink, wherever it is along its letter" {
-  (shape, is_beside) = (each(Shape.all), each(false, true))
+  is_beside = each(false, true)
+
+  // This is the percentage of a pixel that it keeps at worst. A pointed one keeps less, since its
+  // tips can be squeezed.
+  (shape, least_ink) = each(
+    (Shape.square, 100),
+    (Shape.dot, 66),
+    (Shape.diamond, if is_beside { 33 } else { 50 }),
+    (Shape.acute, 50),
+    (Shape.wedge, 50),
+  )
+
   face = Face { ..bold_serif, level_stem: if is_beside { 354 } else { 120 } }
   for left in 0..1200 by 10 {
-    upright = bold_u() + [shape.at(left, 2200, 290, 290)]
+    upright = bold_u() + shape.at(left, 2200, 290, 290)
     contours = if is_beside { upright.map(transposed) } else { upright }
     for size in 8 * 64..=16 * 64 by 64 {
       [plain_ink, ink] = [false, true].map(snap => {
@@ -425,13 +360,10 @@ test "a piece of an accent keeps its ink, wherever it is along its letter" {
         bitmap.columns_within(-1000, 4000)[bitmap.index_at(1700)..].sum()
       }) else panic("two drawings")
 
-      expect 100 * ink >= shape.least_ink(is_beside) * min(plain_ink, 255)
+      expect 100 * ink >= least_ink * min(plain_ink, 255)
     }
   }
 }
-
-fn serif_o() -> List<Contour> { [oval(102, -28, 1130, 1092), oval(916, 92, 316, 972)] }
-fn serif_dots() -> List<Contour> { [oval(304, 1336, 538, 1570), oval(694, 1336, 928, 1570)] }
 
 test "the dots of an ö are alike" {
   size = each(17, 19, 24, 36) * 64
@@ -483,31 +415,15 @@ fn legs_of(legs: [Leg]) -> List<Contour> {
   contours
 }
 
-data Twins {
-  shape: Shape,
-  width: Int where 150 <= it <= 330,
-  height: Int where 150 <= it <= 330,
-  left: Int where 0 <= it <= 600,
-  spread: Nudge,
-  is_below: Bool,
-}
-
-type AccentSize = Int where 8 * 64 <= it <= 96 * 64
-
 test "twin pieces of an accent have nearly the same ink, over any stems" (
   legs: [Leg; 2],
   twins: Twins,
   size: AccentSize,
 ) {
-  var contours = legs_of(legs)
-
   // They're at least two pixels apart, so that their ink can be told apart.
   pitch = twins.width + to_units(2, size) + twins.spread
   bottom = if twins.is_below { -1100 } else { 1800 }
-  for i in 0..2 {
-    contours.push(twins.shape.at(twins.left + i * pitch, bottom, twins.width, twins.height))
-  }
-
+  contours = legs_of(legs) + twins.at(bottom, pitch)
   columns = draw(serif, contours, size).columns_within(bottom - 400, bottom + 800)
   expect_twins_across(columns)
 }
@@ -554,7 +470,8 @@ test "twin dots are alike even if one stands a little higher" {
   expect_twins_across(draw(serif, serif_o() + dots, size).columns_within(1300, 2400))
 }
 
-data Rings {
+// An accent of two rings, which may stand at different heights.
+data TwinRings {
   is_round: Bool,
   width: Int where 150 <= it <= 500,
   height: Int where 150 <= it <= 500,
@@ -567,20 +484,17 @@ data Rings {
 }
 
 // Returns how thick the walls are, which leaves room for a hole.
-fn Rings.thickness(self) -> Int { min(@wall, min(@width, @height) / 2 - 10) }
+fn TwinRings.thickness(self) -> Int { min(@wall, min(@width, @height) / 2 - 10) }
 
 // Draws two rings with a squared o, and returns the ink in each.
-fn Rings.inks(self, size: Int, is_tight: Bool = false) -> List<Int> {
+fn TwinRings.inks(self, size: Int, is_tight: Bool = false) -> List<Int> {
   shape: Shape = if @is_round { :dot } else { :square }
   wall = @thickness()
   var contours: List<Contour> = [box(200, 0, 1084, 1063), box(900, 120, 384, 943)]
   (pitch, base) = (@width + to_units(5, size), @lift + if @is_below { -2200 } else { 2200 })
   for i in 0..2 {
     (left, bottom) = (@left + i * pitch, base + i * @rise * @height / 100)
-    contours.push(shape.at(left, bottom, @width, @height))
-    contours.push(
-      shape.at(left + @width - wall, bottom + wall, 2 * wall - @width, @height - 2 * wall)
-    )
+    contours += ring(left, bottom, @width, @height, Walls.even(wall, wall), shape)
   }
 
   face = if is_tight { tight(serif, contours, size) } else { serif }
@@ -590,7 +504,7 @@ fn Rings.inks(self, size: Int, is_tight: Bool = false) -> List<Int> {
   [columns[..parting].sum(), columns[parting..].sum()]
 }
 
-test "twin rings are alike, at any heights" (rings: Rings, size: AccentSize) {
+test "twin rings are alike, at any heights" (rings: TwinRings, size: AccentSize) {
   // Walls under half a pixel thick meet too few of the raster's lines, even without snapping.
   if rings.rise != 0 and exact_pixels(rings.thickness(), size) < 0.5 { return }
 
@@ -610,7 +524,7 @@ test "twin rings that once came out lopsided are alike" {
     (true, 498, 210, 21, 10, 6, 0, 4981),
   )
 
-  rings = Rings { is_round, width, height, wall, rise, left, lift, is_below: each(false, true) }
+  rings = TwinRings { is_round, width, height, wall, rise, left, lift, is_below: each(false, true) }
   expect_twins(rings.inks(size))
 }
 
@@ -641,7 +555,7 @@ fn Crowded.contours(self) -> List<Contour> {
     (@nudge, 1063),
   ])
   shape: Shape = if @is_round { :dot } else { :square }
-  [letter] + [@left, @left + @piece_width + @spread].map(
+  [letter] + [@left, @left + @piece_width + @spread].flat_map(
     left => shape.at(left, 1063 + @lift, @piece_width, @piece_height)
   )
 }
@@ -661,11 +575,9 @@ fn Crowded.expect_apart(self, size: Int, steps: [(Int, Int)]) {
     >= draw(serif, @contours(), size, snap: false).piece_count(192, sides_and_corners)
 }
 
-type SmallSize = Int where 6 * 64 <= it <= 24 * 64
-
 test "a piece that's plainly apart from its letter stays apart" (
   crowded: Crowded,
-  size: SmallSize,
+  size: CrowdedSize,
 ) {
   // Gaps are kept open along each axis, so the slanting one at a round piece's corner may darken.
   crowded.expect_apart(size, if crowded.is_round { sides } else { sides_and_corners })
@@ -686,24 +598,6 @@ test "a piece stays apart from a short leg, though the letter's box is nearer to
   }
 
   crowded.expect_apart(1196, sides_and_corners)
-}
-
-// An o, whose walls are near the test font's usual widths.
-data Bowl {
-  left: Nudge,
-  width: Int where 800 <= it <= 1400,
-  bottom: Int where -40 <= it <= 200,
-  height: Int where 900 <= it <= 1500,
-  sides: [StemWidth; 2],
-  ends: [StemWidth; 2],
-}
-
-fn Bowl.contours(self) -> List<Contour> {
-  (right, top) = (@left + @width, @bottom + @height)
-  [
-    oval(@left, @bottom, right, top),
-    oval(right - @sides[1], @bottom + @ends[0], @left + @sides[0], top - @ends[1]),
-  ]
 }
 
 // A curve is measured to about a font unit on each side, so a wall that's right at the limit may
@@ -1028,29 +922,6 @@ fn Bitmap.sway(self, bottom: Int) -> Int {
   (middles.max() else 0) - (middles.min() else 0)
 }
 
-type Bent = tilde | breve | caron | circumflex | acute
-
-// Its stroke is `thickness` tall, and the whole is `depth` taller than that.
-fn Bent.at(self, bottom: Int, width: Int, depth: Int, thickness: Int) -> Contour {
-  (low, high, step) = (bottom, bottom + depth, width / 4)
-  under: List<(Int, Int)> = match self {
-    :tilde => [
-      (0, low),
-      (step / 2, high),
-      (3 * step / 2, high),
-      (5 * step / 2, low),
-      (7 * step / 2, low),
-      (width, high),
-    ]
-    :breve => [(0, high), (step, low), (3 * step, low), (width, high)]
-    :caron => [(0, high), (2 * step, low), (width, high)]
-    :circumflex => [(0, low), (2 * step, high), (width, low)]
-    :acute => [(0, low), (width, high)]
-  }
-
-  polygon(under + under.reversed().map(((x, y)) => (x, y + thickness)))
-}
-
 test "the tilde of an õ isn't flattened into a macron" {
   size = each(12..=24) * 64
   tilde = Bent.tilde.at(1668, 720, 100, 120)
@@ -1068,14 +939,6 @@ test "a caron isn't flattened into a macron" {
     (510, 1620),
   ])
   expect draw(serif, serif_o() + [caron], 11 * 64).sway(1400) >= 25
-}
-
-data Bend {
-  shape: Bent,
-  lift: Nudge,
-  width: Int where 700 <= it <= 1100,
-  depth: Int where 80 <= it <= 300,
-  thickness: Int where 80 <= it <= 240,
 }
 
 test "no accent that bends or slants comes out flat" (bend: Bend) {
@@ -1240,10 +1103,10 @@ data Heavy {
 fn Heavy.width(self) -> Int { @usual + @usual * @excess / 100 }
 
 fn Heavy.contours(self) -> List<Contour> {
-  (inner, top) = (@left + @width(), 2 * @usual + @hole)
-  if @shape is :straight { return [box(@left, 0, inner, top + 400)] }
+  top = 2 * @usual + @hole
+  if @shape is :straight { return [box(@left, 0, @left + @width(), top + 400)] }
   shape: Shape = if @shape is :round { :dot } else { :square }
-  [shape.at(@left, 0, 2 * @width() + @hole, top), shape.at(inner + @hole, @usual, -@hole, @hole)]
+  ring(@left, 0, 2 * @width() + @hole, top, Walls.even(@width(), @usual), shape)
 }
 
 // Returns how many pixels thick an upright stroke should be, if nothing longer matches it.
@@ -1361,16 +1224,6 @@ test "the accent of an Έ looks the same as the glyph's own contour, or as a com
   }
 }
 
-const sans = Face {
-  ascent: 1901,
-  descent: 483,
-  line_gap: 0,
-  upright_stem: 184,
-  level_stem: 156,
-  overshoot: 29,
-  guides: [1120, 1493, 1556, -426],
-}
-
 fn capital_i() -> Contour { box(200, 0, 384, 1493) }
 
 fn high_acute() -> Contour {
@@ -1447,16 +1300,14 @@ test "an accent under its letter moves up into its line" {
 
 test "an accent with room moves in by just the rows it needs, and nothing else changes" (
   twins: Twins,
-  letter_shape: Shape,
+  letter_shape: SolidShape,
   height: Nudge,
   first_size: Nudge,
 ) {
   // The letter's ends may be pointed, and off the guides.
   letter = letter_shape.at(100, -twins.spread, 900, 1000 + 2 * height)
   bottom = if twins.is_below { -900 - twins.height } else { 2200 }
-  contours = [letter] + [twins.left, twins.left + 500].map(
-    left => twins.shape.at(left, bottom, twins.width, twins.height)
-  )
+  contours = letter + twins.at(bottom, 500)
 
   face = Face { ..sans, ascent: 2200 + twins.height, descent: 900 + twins.height }
   for size in 20 * 64 + first_size..=60 * 64 by 211 {
@@ -1540,61 +1391,61 @@ test "a glyph with no row to spare skips snapping up and down, but not across" {
 }
 
 test "a ring whose hole is off center has no spike" {
-  ring: List<Contour> = [oval(200, -29, 1200, 1147), oval(900, 127, 384, 991)]
-  bitmap = draw(sans, ring, each(30..=48) * 64)
+  letter: List<Contour> = [oval(200, -29, 1200, 1147), oval(900, 127, 384, 991)]
+  bitmap = draw(sans, letter, each(30..=48) * 64)
   (bottom, top) = bitmap.dark_ends()
   for row in [bitmap.row(bottom), bitmap.row(top)] {
     expect row.count(gray => gray > 0) >= 6 and row.any(gray => gray >= 224)
   }
 }
 
-// How far a top or a bottom is beyond its guide. This reaches past the overshoot of 29.
-type Overshoot = Int where -25 <= it <= 55
-type Wall = Int where 90 <= it <= 240
-
-// A ring, whose hole may be off center.
-data Ring {
+// What varies between letters of one height. They lean by having one side thicker than the other.
+data Proportions {
   width: Int where 900 <= it <= 1400,
-  above: Overshoot,
-  below: Overshoot,
-  walls: [Wall; 2],
+  level_strokes: [LevelStroke; 2],
   lean: Int where -90 <= it <= 90,
 }
 
-fn Ring.contours(self, left: Int) -> List<Contour> { @between(left, -@below, 1120 + @above) }
+type LevelStroke = Int where 90 <= it <= 240
 
-fn Ring.between(self, left: Int, bottom: Int, top: Int) -> List<Contour> {
-  right = left + @width
-  [
-    oval(left, bottom, right, top),
-    oval(right - 184 + @lean, bottom + @walls[0], left + 184 + @lean, top - @walls[1]),
-  ]
+fn Proportions.bowl(self, left: Int, bottom: Int, top: Int) -> List<Contour> {
+  [low, high] = @level_strokes
+  walls = Walls { left: 184 + @lean, right: 184 - @lean, bottom: low, top: high }
+  ring(left, bottom, @width, top - bottom, walls)
 }
+
+fn Proportions.bars(self, left: Int, right: Int, bottom: Int, top: Int) -> List<Contour> {
+  [low, high] = @level_strokes
+  [box(left, bottom, right, bottom + low), box(left, top - high, right, top)]
+}
+
+// How far a top or a bottom is beyond its guide. This reaches past the overshoot of 29.
+type Overshoot = Int where -25 <= it <= 55
 
 // What stands to the right of a ring, and competes for its rows.
 type Neighbor = nothing | stem | bars | ring
 
-fn Neighbor.contours(self, like: Ring) -> List<Contour> {
-  (bottom, top) = (-like.below, 1120 + like.above)
+fn Neighbor.contours(self, bottom: Int, top: Int, like: Proportions) -> List<Contour> {
   match self {
     :nothing => []
     :stem => [box(2000, bottom, 2184, top)]
-    :bars => [
-      box(2000, bottom, 2900, bottom + like.walls[0]),
-      box(2000, top - like.walls[1], 2900, top),
-    ]
-    :ring => like.contours(2000)
+    :bars => like.bars(2000, 2900, bottom, top)
+    :ring => like.bowl(2000, bottom, top)
   }
 }
 
 test "a round top or bottom stays smooth, whatever else is near its height" (
-  ring: Ring,
+  round: Proportions,
   neighbor: Neighbor,
-  other: Ring,
+  other: Proportions,
+  below: [Overshoot; 2],
+  above: [Overshoot; 2],
   first_size: Nudge,
 ) {
+  contours =
+    round.bowl(0, -below[0], 1120 + above[0]) + neighbor.contours(-below[1], 1120 + above[1], other)
   for size in 30 * 64 + first_size..=120 * 64 by 333 {
-    bitmap = draw(roomy(sans), ring.contours(0) + neighbor.contours(other), size)
+    bitmap = draw(roomy(sans), contours, size)
     columns = bitmap.index_at(1700)
     rows = bitmap.rows()
       .map(row => row.first_items(columns).list())
@@ -1602,7 +1453,7 @@ test "a round top or bottom stays smooth, whatever else is near its height" (
 
     // Each quarter of an oval is a parabola. An outermost row should be about as wide as it is a
     // third of a pixel in.
-    least = 2.0 * exact_pixels(ring.width, size) / (3.0 * exact_pixels(620, size)).sqrt()
+    least = 2.0 * exact_pixels(round.width, size) / (3.0 * exact_pixels(620, size)).sqrt()
     for row in [rows[0], rows[rows.size - 1]] {
       expect F64(row.count(gray => gray > 0)) >= least - 1.0
     }
@@ -1626,17 +1477,13 @@ test "h, k and l have the same rows, though l is a little taller" {
 type Build = stem | arched | round | barred | pointed | slanted | notched
 
 // Returns a letter that reaches from one height to another.
-fn Build.contours(self, bottom: Int, top: Int, ring: Ring) -> List<Contour> {
-  middle = (bottom + top) / 2 + ring.lean
+fn Build.contours(self, bottom: Int, top: Int, like: Proportions) -> List<Contour> {
+  middle = (bottom + top) / 2 + like.lean
   match self {
     :stem => [box(200, bottom, 384, top)]
     :arched => [box(200, bottom, 384, top), box(200, 844, 1000, 1000), box(816, 100, 1000, 1000)]
-    :round => ring.between(0, bottom, top)
-    :barred => [
-      box(200, bottom, 384, top),
-      box(200, bottom, 900, bottom + ring.walls[0]),
-      box(200, top - ring.walls[1], 900, top),
-    ]
+    :round => like.bowl(0, bottom, top)
+    :barred => [box(200, bottom, 384, top)] + like.bars(200, 900, bottom, top)
     :pointed => [polygon([(500, bottom), (1000, middle), (500, top), (0, middle)])]
     :slanted => [polygon([(0, bottom), (190, bottom), (500, top), (310, top - 60)])]
 
@@ -1661,14 +1508,14 @@ type NearGuide = Int where -20 <= it <= 49
 test "letters of one height share a row, which is their guide's if that's near" (
   above: NearGuide,
   below: NearGuide,
-  ring: Ring,
+  like: Proportions,
   sizes: [TextSize; 3],
 ) {
   face = Face { ..roomy(sans), guides: [1120, 1400, 1556, -426] }
   (low_guide, high_guide) = each((0, 1120), (0, 1556), (-426, 1120))
   for size in sizes {
     bitmaps = Build.all.map(
-      build => draw(face, build.contours(low_guide - below, high_guide + above, ring), size)
+      build => draw(face, build.contours(low_guide - below, high_guide + above, like), size)
     )
     for bitmap in bitmaps {
       expect bitmap.bottom() == bitmaps[0].bottom() and bitmap.metrics.top == bitmaps[0].metrics.top
@@ -1746,9 +1593,7 @@ test "twin pieces above or below a letter change none of its pixels" (
 ) {
   for size in sizes {
     expect_undisturbed(base.contours(bowl), twins.is_below, size, bottom => {
-      [twins.left, twins.left + twins.width + 50 + twins.spread].map(
-        left => twins.shape.at(left, bottom, twins.width, twins.height)
-      )
+      twins.at(bottom, twins.width + 50 + twins.spread)
     })
   }
 }
@@ -1761,9 +1606,7 @@ test "no accent makes an even letter lopsided, however close it is" (
 ) {
   letter = Base.o.contours(Bowl { ..bowl, sides: [bowl.sides[0]; 2] })
   bottom = if twins.is_below { -29 - lift - twins.height } else { 1147 + lift }
-  accent = [twins.left, twins.left + twins.width + 50 + twins.spread].map(
-    left => twins.shape.at(left, bottom, twins.width, twins.height)
-  )
+  accent = twins.at(bottom, twins.width + 50 + twins.spread)
   for size in sizes {
     (bare, bitmap) = (draw(sans, letter, size), draw(sans, letter + accent, size))
     for y in bare.bottom() + 1..bare.metrics.top - 1 {
@@ -1787,7 +1630,7 @@ test "a bar, a ring or a bent accent changes none of its letter's pixels" (
   for size in sizes {
     expect_undisturbed(base.contours(bowl), is_below, size, bottom => match topping {
       :macron => [box(0, bottom, 2 * bend.width, bottom + bend.thickness)]
-      :ring => [oval(300, bottom, 850, bottom + 550), oval(730, bottom + 120, 420, bottom + 430)]
+      :ring => ring(300, bottom, 550, 550, Walls.even(120, 120))
       :bent => [bend.shape.at(bottom, bend.width, bend.depth, bend.thickness)]
     })
   }

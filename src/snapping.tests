@@ -1,20 +1,17 @@
-import /tests/helpers/builder { Contour, Face, Glyph, box, font_of, oval, polygon }
+import /tests/helpers/builder { Contour, Face, Glyph, box, font_of }
+import /tests/helpers/designs { serif }
+import /tests/helpers/drawing { roomy, tight }
+import /tests/helpers/ranges { LargeAccentSize, SmallAccentSize, TinySize }
+import /tests/helpers/shapes { Shape }
 import ./font { Font }
 import ./raster { Frame }
-
-const face = Face {
-  upright_stem: 184,
-  level_stem: 120,
-  overshoot: 29,
-  guides: [1063, 1493, 1556, -426],
-}
 
 // A glyph whose letter and accent are known.
 data Accented { letter: List<Contour>, accent: List<Contour> }
 
 // Returns a font with the whole glyph, and then its letter and its accent by themselves.
-fn Accented.font(self, style: Face = face) -> List<u8> {
-  font_of([@letter + @accent, @letter, @accent].map(contours => Glyph { contours }), style)
+fn Accented.font(self, face: Face = serif) -> List<u8> {
+  font_of([@letter + @accent, @letter, @accent].map(contours => Glyph { contours }), face)
 }
 
 fn grid_for(font: Font, size: FontSize) -> Grid {
@@ -45,7 +42,7 @@ fn is_joined(font: Font, grid: Grid) -> Bool {
   false
 }
 
-type Shape = acute | grave | dot | square | ring | two_dots
+type AccentShape = Shape where it is :thin_acute | :thin_grave | :dot | :square | :ring | :two_dots
 type Place = left | right | above | below | between_legs
 
 // A u or an n, with an accent near the end of a leg.
@@ -54,7 +51,7 @@ data Layout {
   leg_width: Int where 130 <= it <= 300,
   height: Int where 1000 <= it <= 1500,
   serif_length: Int where 0 <= it <= 190,
-  shape: Shape,
+  shape: AccentShape,
   place: Place,
   accent_width: Int where 150 <= it <= 450,
   accent_height: Int where 150 <= it <= 450,
@@ -63,33 +60,14 @@ data Layout {
   slide: Int where -250 <= it <= 250,
 }
 
-fn Shape.at(self, left: Int, bottom: Int, width: Int, height: Int) -> List<Contour> {
-  (right, top, third) = (left + width, bottom + height, width / 3)
-  match self {
-    :acute => [
-      polygon([(left, bottom), (left + third, bottom), (right, top), (right - third, top)]),
-    ]
-    :grave => [
-      polygon([(right - third, bottom), (right, bottom), (left + third, top), (left, top)]),
-    ]
-    :dot => [oval(left, bottom, right, top)]
-    :square => [box(left, bottom, right, top)]
-    :ring => [
-      oval(left, bottom, right, top),
-      oval(right - third, bottom + height / 3, left + third, top - height / 3),
-    ]
-    :two_dots => [oval(left, bottom, left + third, top), oval(right - third, bottom, right, top)]
-  }
-}
-
 fn Layout.glyph(self) -> Accented {
   (left, right, top) = (@nudge, @nudge + 1400, @height)
-  (bar, serif) = if @place is :below { (top - 120, 0) } else { (0, top - 102) }
+  (bar, tip) = if @place is :below { (top - 120, 0) } else { (0, top - 102) }
   letter: List<Contour> = [
     box(left, 0, left + @leg_width, top),
     box(right - @leg_width, 0, right, top),
     box(left, bar, right, bar + 120),
-    box(left - @serif_length, serif, left, serif + 102),
+    box(left - @serif_length, tip, left, tip + 102),
   ]
 
   beside = top - @accent_height / 2 + @slide
@@ -105,8 +83,7 @@ fn Layout.glyph(self) -> Accented {
 }
 
 // Most of these are small, since that's where an accent is nearest.
-data Sizes { small: [SmallSize; 6], large: Int where 28 * 64 <= it <= 96 * 64 }
-type SmallSize = Int where 8 * 64 <= it <= 28 * 64
+data Sizes { small: [SmallAccentSize; 6], large: LargeAccentSize }
 
 fn Sizes.all(self) -> List<Int> { @small.map(size => Int(size)) + [@large] }
 
@@ -118,15 +95,9 @@ test "snapping joins no accent to its letter, even at a corner" (layout: Layout,
   }
 }
 
-// Returns a font whose lines have just the rows that the glyph needs without snapping.
 fn Accented.tight_font(self, size: FontSize) -> List<u8> {
-  bytes = @font()
-  plain = Grid.plain(size).frame(Outline.of(Font.open(bytes), 0))
-  (above, below) = (max(plain.top, 0), max(-plain.bottom, 0))
-  @font(Face { ..face, ascent: above * 2048 * 64 / size, descent: below * 2048 * 64 / size })
+  @font(tight(serif, @letter + @accent, size))
 }
-
-type TinySize = Int where 64 <= it <= 8 * 64
 
 test "a glyph keeps within the tightest line, and that joins no accent to its letter" (
   layout: Layout,
@@ -148,12 +119,12 @@ test "a glyph that's within its line has the grid that it has in any taller one"
   layout: Layout,
   sizes: Sizes,
 ) {
-  roomy_bytes = layout.glyph().font(Face { ..face, ascent: 65535, descent: 65535 })
-  roomy = Font.open(roomy_bytes)
-  outline = Outline.of(roomy, 0)
+  roomy_bytes = layout.glyph().font(roomy(serif))
+  roomy_font = Font.open(roomy_bytes)
+  outline = Outline.of(roomy_font, 0)
   for size in sizes.all() {
     bytes = layout.glyph().tight_font(size)
-    free = grid_for(roomy, size)
+    free = grid_for(roomy_font, size)
     (frame, plain) = (free.frame(outline), Grid.plain(size).frame(outline))
     if frame.top <= max(plain.top, 0) and frame.bottom >= min(plain.bottom, 0) {
       expect grid_for(Font.open(bytes), size) == free
