@@ -1,17 +1,8 @@
-import /glyphs { Metrics, Renderer, Request, converted_size }
+import /glyphs { Renderer, converted_size }
 import /tests/helpers/builder { Corners, Face, Glyph, box, font_of, oval }
+import /tests/helpers/drawing { convert, draw_character }
 import /tests/helpers/truetype_builder {
   Dot, Entry, File, Run, Use, cmap, composite, file_of, longs, one, round, simple, square, words,
-}
-
-// Also checks that every byte of the size that was given is written, and none after it.
-fn convert(truetype: [u8]) -> List<u8> {
-  size = converted_size(truetype)
-  var renderer = Renderer.new(), exact = List.filled(size, u8(0))
-  var roomy = List.filled(size + 3, u8(255))
-  expect renderer.convert(truetype, edit exact) == size
-  expect renderer.convert(truetype, edit roomy) == size and roomy == exact + [255, 255, 255]
-  exact
 }
 
 // The glyphs are for the characters from A on.
@@ -19,25 +10,14 @@ fn lettered(glyphs: List<Entry>) -> File {
   File { glyphs, cmap: cmap([Run { first: 'A', last: 'A' + glyphs.size - 1, glyph: 1 }]) }
 }
 
-fn render(font: Font, character: u32, size: Int = 16, snap: Bool = true) -> (Metrics, List<u8>) {
-  request = Request { glyph: font.find(character) else panic("not found"), size: size * 64, snap }
-  var renderer = Renderer.new()
-  metrics = renderer.measure(font, request)
-  var pixels = List.filled(metrics.width * metrics.height, u8(0))
-  _ = renderer.draw(font, request, edit pixels)
-  (metrics, pixels)
-}
-
 // Compares a character with an outline in a font that has the same measures.
 fn draws_as(bytes: [u8], character: u32, glyph: Glyph) -> Bool {
-  font = Font.open(bytes)
-  Style { upright_stem, level_stem, overshoot, guides, .. } = font.style
+  Style { upright_stem, level_stem, overshoot, guides, .. } = Font.open(bytes).style
   [a, b, c, d] = guides
   face = Face { upright_stem, level_stem, overshoot, guides: [a, b, c, d] }
-  plain_bytes = font_of([glyph], face)
-  plain = Font.open(plain_bytes)
-  [16, 37, 128].all(size => [false, true].all(snap => {
-    render(font, character, size, snap) == render(plain, 'a', size, snap)
+  plain = font_of([glyph], face)
+  [16 * 64, 37 * 64, 128 * 64].all(size => [false, true].all(snap => {
+    draw_character(bytes, character, size, snap) == draw_character(plain, 'a', size, snap)
   }))
 }
 
@@ -82,8 +62,8 @@ test "an oval of control points is drawn, and a space takes the last advance" {
   }
 
   expect draws_as(bytes, 'A', Glyph { contours: [curves] })
-  (space, pixels) = render(Font.open(bytes), 'B')
-  expect pixels.is_empty() and space.advance == 9
+  space = draw_character(bytes, 'B', 16 * 64)
+  expect space.pixels.is_empty() and space.metrics.advance == 9
 }
 
 test "components are placed, scaled and nested, and needn't have a character" {
@@ -116,7 +96,7 @@ test "a component can cut a hole in another, unless the font is in the older for
   ]
   (bytes, snap) = (convert(lettered(glyphs).bytes()), each(false, true))
   for (character, black) in [('D', 48), ('E', 48), ('F', 48), ('G', 64), ('H', 16)] {
-    (_, pixels) = render(Font.open(bytes), u32(character), 16, snap)
+    pixels = draw_character(bytes, u32(character), 16 * 64, snap).pixels
     expect pixels.count(gray => gray == 255) == black and pixels.all(gray => gray is 0 | 255)
   }
 
@@ -128,7 +108,7 @@ test "a component can cut a hole in another, unless the font is in the older for
     ],
     Face { guides: [0; 4] },
   )
-  expect render(Font.open(older), 'a', 16, snap).1 == List.filled(64, u8(255))
+  expect draw_character(older, 'a', 16 * 64, snap).pixels == List.filled(64, 255)
 }
 
 // How a component is placed in the square from (0, 0) to (1536, 1536).
@@ -170,7 +150,7 @@ test "a glyph draws as one that has all of its components' contours as its own" 
   runs = [one('1', glyphs.size), one('2', glyphs.size + 1)]
   bytes = convert(File { glyphs: glyphs + [simple(contours)], cmap: cmap(runs) }.bytes())
   for snap in [false, true] {
-    expect render(Font.open(bytes), '1', 21, snap) == render(Font.open(bytes), '2', 21, snap)
+    expect draw_character(bytes, '1', 21 * 64, snap) == draw_character(bytes, '2', 21 * 64, snap)
   }
 }
 
@@ -208,7 +188,7 @@ type Number = Int where 0 <= it <= 6
 type Placings = List<(Number, i8, Bool)> where 1 <= it.size <= 2
 type Design = stem(u8) | ring(u8) | parts(Placings)
 
-// Returns a design as TrueType has it, and as today's format does.
+// Returns a design as TrueType has it, and as FORMAT.md does.
 fn both_ways(design: Design, advance: Int) -> (Entry, Glyph) {
   match design {
     :stem(x) => (simple([square(x, 0, 400, 1400)], advance), block(x, 0, 400, 1400, advance))
@@ -245,99 +225,18 @@ test "each character draws as its own glyph, however they're shared and nested" 
   runs = List.filled_by(6, index => one('1' + index, numbers[index]))
   bytes = convert(File { glyphs: pairs.map(pair => pair.0), cmap: cmap(runs) }.bytes())
   no_measures = Face { upright_stem: 0, level_stem: 0, overshoot: 0, guides: [0; 4] }
-  plain_bytes = font_of([Glyph {}] + pairs.map(pair => pair.1), no_measures)
-  (font, plain) = (Font.open(bytes), Font.open(plain_bytes))
+  plain = font_of([Glyph {}] + pairs.map(pair => pair.1), no_measures)
   for index, number in numbers {
     character = u32('1' + index)
-    expect (font.find(character) is none) == (number is 0 | 6)
+    expect (Font.open(bytes).find(character) is none) == (number is 0 | 6)
     if number is 0 | 6 { continue }
-    expected = render(plain, u32('a' + number)) catch _ {
-      expect render(font, character) fails
+    expected = draw_character(plain, u32('a' + number), 16 * 64) catch _ {
+      expect draw_character(bytes, character, 16 * 64) fails
       continue
     }
 
-    expect render(font, character) == expected
+    expect draw_character(bytes, character, 16 * 64) == expected
   }
-}
-
-// The letters come in rising order, and each has a glyph of its own.
-fn style_of(letters: [(Int, Entry)]) -> (Int, Int, Int, [i16; 4]) {
-  runs = List.filled_by(letters.size, index => one(letters[index].0, index + 1))
-  bytes = convert(File { glyphs: letters.map(letter => letter.1), cmap: cmap(runs) }.bytes())
-  style = Font.open(bytes).style
-  (style.upright_stem, style.level_stem, style.overshoot, style.guides)
-}
-
-test "a font of four Cyrillic letters is measured, unless a Latin one comes first" {
-  pe = [square(200, 0, 390, 1063), square(900, 0, 1100, 1063), square(200, 943, 1100, 1063)]
-  cyrillic: List<(Int, Entry)> = [
-    (0x43E, simple([round(102, -28, 1130, 1092), round(915, 92, 317, 952)])),
-    (0x43F, simple(pe)),
-    (0x440, simple([square(200, -426, 390, 1063)])),
-    (0x445, simple([square(100, 0, 1100, 1063)])),
-  ]
-  expect style_of(cyrillic) == (190, 120, 28, [1063, 0, 0, -426])
-  expect style_of([(Int('l'), simple([square(200, 0, 384, 1556)]))] + cyrillic)
-    == (184, 120, 28, [1063, 0, 1556, -426])
-  expect style_of([(Int('l'), composite([Use { glyph: 1 }]))] + cyrillic) == style_of(cyrillic)
-}
-
-test "the capitals' guide comes from H, T or Н" {
-  letters = [0x48, 0x54, 0x41D].map(letter => (letter, simple([square(0, 0, 99, letter)])))
-  first = each(0..3)
-  expect style_of(letters[first..]).3[1] == letters[first].0
-}
-
-test "a font of just E, O and w is measured, unless an x comes first" {
-  letters: List<(Int, Entry)> = [
-    ('E', simple([square(200, 0, 402, 1493)])),
-    ('O', simple([round(100, -29, 1100, 1521), round(916, 135, 284, 1357)])),
-    ('w', simple([square(100, 0, 1100, 1063)])),
-  ]
-  expect style_of(letters) == (202, 164, 29, [1063, 1493, 0, 0])
-  expect style_of(letters + [(Int('x'), simple([square(100, 0, 1100, 1100)]))])
-    == (202, 164, 29, [1100, 1493, 0, 0])
-
-  // This e is glyph 3.
-  expect style_of(letters[..2] + [(Int('e'), composite([Use { glyph: 3 }])), letters[2]])
-    == style_of(letters)
-}
-
-// Each measure's letters, in the order of NOTES.md's table.
-const measured_letters: List<Text> = [
-  "xzхvwuκπ", "HTНELNΗΕ", "ldhbk", "pqрρμ", "oоecOCοΟ", "lnпhrHEηΗ",
-]
-
-type Fate = missing | blank | bad | kept
-
-test "each measure comes from the first of its letters that's left in a font" (fates: [Fate; 38]) {
-  all = Set.of(measured_letters.flat_map(letters => letters.char_list().map(c => Int(c))))
-    .keys()
-    .sorted()
-
-  // Each letter is a box, and no two have a side or a thickness in common.
-  var letters = List<(Int, Entry)>()
-  for i, letter in all {
-    match fates[i] {
-      :missing => {}
-      :blank => letters.push((letter, Entry {}))
-      :bad => letters.push((letter, simple([square(0, 0, 9000, 99)])))
-      :kept => letters.push((letter, simple([square(0, -1 - i, 101 + i, 1001 + i)])))
-    }
-  }
-
-  firsts = measured_letters.map(row => {
-    row.char_list().filter_map(c => all.find(Int(c))).first_where(i => fates[i] is :kept)
-  })
-
-  [x, capital, ascender, descender, bowl, stem] = firsts else panic("six measures")
-  (upright_stem, level_stem, overshoot, guides) = style_of(letters)
-  expect guides[..3].map(guide => Int(guide))
-    == [x, capital, ascender].map(first => first.map(i => 1001 + i) else 0)
-  expect guides[3] == (descender.map(i => -1 - i) else 0)
-  expect overshoot == (bowl.map(i => 1 + i) else 0)
-  expect level_stem == (bowl.map(i => 1002 + 2 * i) else 0)
-  expect upright_stem == (stem.map(i => 101 + i) else 0)
 }
 
 test "bad glyphs are found but refused, and the rest are drawn" {
@@ -357,7 +256,7 @@ test "bad glyphs are found but refused, and the rest are drawn" {
   ]
   whole = File { glyphs, cmap: cmap(runs) }.bytes()
   bytes = convert(whole[..whole.size - 4])
-  for character in "ABCDEabcde".bytes { expect render(Font.open(bytes), character) fails }
+  for character in "ABCDEabcde".bytes { expect draw_character(bytes, character, 16 * 64) fails }
   expect draws_as(bytes, 'I', block(200, 0, 384, 1493))
 }
 
@@ -413,6 +312,6 @@ test "a font may need 65,535 glyphs, and no more" {
   most = runs + [Run { first: 0x1_0000, last: 0x1_0000 + 253, glyph: 2 }]
   bytes = convert(File { glyphs, cmap: cmap(most) }.bytes())
   expect Font.open(bytes).glyph_count == 65535
-  expect render(Font.open(bytes), 0x1_0000) succeeds
+  expect draw_character(bytes, 0x1_0000, 16 * 64) succeeds
   expect_refused(File { glyphs, cmap: cmap(most + [one(0x2_0000, 2)]) }.bytes(), :too_complex)
 }

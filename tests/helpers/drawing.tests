@@ -1,10 +1,20 @@
-// Draws glyphs through the library's own calls, as C would.
+// Converts fonts and draws glyphs through the library's own calls, as C would.
 
-import /glyphs { LineMetrics, Renderer, Request, line_metrics }
+import /glyphs { LineMetrics, Renderer, Request, converted_size, line_metrics }
 import /src/font { Font }
 import ./bitmap { Bitmap }
 import ./builder { Contour, Face, Glyph, font_of, font_of_parts }
 import ./units { to_units }
+
+// Also checks that every byte of the size that was given is written, and none after it.
+pub fn convert(truetype: [u8]) -> List<u8> {
+  size = converted_size(truetype)
+  var renderer = Renderer.new(), exact = List.filled(size, u8(0))
+  var roomy = List.filled(size + 3, u8(255))
+  expect renderer.convert(truetype, edit exact) == size
+  expect renderer.convert(truetype, edit roomy) == size and roomy == exact + [255, 255, 255]
+  exact
+}
 
 // Draws one glyph of a font, and checks that `measure` agrees with `draw`.
 pub fn render(bytes: [u8], glyph: u16, size: Int, snap: Bool = true) -> Bitmap {
@@ -14,6 +24,10 @@ pub fn render(bytes: [u8], glyph: u16, size: Int, snap: Bool = true) -> Bitmap {
   var pixels = List.filled(metrics.width * metrics.height, u8(99))
   expect renderer.draw(font, request, edit pixels) == metrics
   Bitmap.of(metrics, pixels, size)
+}
+
+pub fn draw_character(bytes: [u8], character: u32, size: Int, snap: Bool = true) -> Bitmap {
+  render(bytes, Font.open(bytes).find(character) else panic("not found"), size, snap)
 }
 
 // Draws a glyph that has these contours as its own.
