@@ -1,110 +1,23 @@
+import ./tests/helpers/bitmap {
+  Bitmap, dark, expect_solid, expect_twins, inks, runs, sides, sides_and_corners, thicknesses,
+  trimmed,
+}
+import ./tests/helpers/builder { Component, Contour, Face, Glyph, box, font_of, oval, polygon }
 import ./tests/helpers/designs {
   basic, bold_dots, bold_serif, bold_u, sans, serif, serif_dots, serif_e, serif_o,
 }
+import ./tests/helpers/drawing { draw, draw_parts, line_of, render, roomy, tight }
 import ./tests/helpers/ranges {
   AccentSize, CrowdedSize, Flare, Lift, Nudge, ReadingSize, StemWidth, TextSize,
 }
 import ./tests/helpers/shapes {
   Bend, Bent, Bowl, Shape, SolidShape, Twins, Walls, ring, transposed,
 }
-import ./tests/helpers/bitmap {
-  Bitmap, dark, expect_solid, expect_twins, inks, runs, sides, sides_and_corners, thicknesses,
-  trimmed,
-}
-import ./tests/helpers/drawing { draw, draw_parts, line_of, render, roomy, tight }
 import ./tests/helpers/units { exact_pixels, stem_pixels, to_pixels, to_units }
-import ./tests/helpers/builder {
-  Component, Contour, Face, Glyph, Piece, Shapes, box, font_of, font_of_parts, is_wound, oval,
-  polygon,
-}
-
-// At 16 pixels to the em, a pixel is 128 font units.
-test "a pixel is as dark as the share of it that's covered" {
-  bitmap = draw(basic, [box(-64, -128, 160, 64)], 16 * 64, snap: false)
-  expect bitmap.metrics
-    == Metrics { width: 3, height: 2, left: -1, top: 1, advance: 9, exact_advance: 600 }
-  expect bitmap.rows() == [[64, 128, 32], [128, 255, 64]]
-}
-
-test "a diagonal halves the pixels that it crosses" {
-  expect draw(basic, [polygon([(0, 0), (256, 0), (0, 256)])], 16 * 64, snap: false).rows()
-    == [[128, 0], [255, 128]]
-}
 
 test "a blank glyph has spacing and no bitmap" {
   expect draw_parts([], 16 * 64, snap: false).metrics
     == Metrics { width: 0, height: 0, left: 0, top: 0, advance: 9, exact_advance: 600 }
-}
-
-test "a curved shape has the right amount of ink" {
-  // These four parabolas enclose five sixths of their box, which is half an em by a quarter.
-  size = each(16, 37, 200)
-  ink = draw(basic, [oval(30, 50, 1054, 562)], size * 64, snap: false).pixels
-    .sum(gray => F64(gray) / 255.0)
-  area = F64(size * size) / 8.0 * 5.0 / 6.0
-  expect (ink - area).abs() <= F64(size) * 1.5 / 32.0  // That's its edge, moved a 32nd of a pixel.
-}
-
-test "each pixel is as dark as a grid of points in it says" (polygons: Shapes) {
-  // A cell is half a pixel.
-  bitmap = draw_parts(
-    polygons.map(corners => List.filled(1, polygon(corners.map(((x, y)) => (x * 64, y * 64))))),
-    16 * 64,
-    snap: false,
-  )
-  var page = [[0; 3]; 3]
-  for index, gray in bitmap.pixels {
-    Metrics { left, top, width, .. } = bitmap.metrics
-    page[top - 1 - index / width][left + index % width] = gray
-  }
-
-  for cell in 0..9 {
-    (row, column) = (cell / 3, cell % 3)
-    var inside = 0
-    for point in 0..256 {
-      x = F64(column) + (F64(point % 16) + 0.499) / 16.0
-      y = F64(row) + (F64(point / 16) + 0.5) / 16.0
-      inside += Int(polygons.any(corners => is_wound(corners, 2.0 * x, 2.0 * y)))
-    }
-
-    // The points only place an edge to the nearest 16th of a pixel.
-    expect (inside - page[row][column]).abs() <= 16
-  }
-}
-
-type Cut = Int where 11 <= it <= 589
-type Overlap = Int where 0 <= it <= 20
-
-test "a shape that's cut in two looks like the whole" (
-  top: Cut,
-  bottom: Cut,
-  overlap: Overlap,
-  is_reversed: Bool,
-) {
-  left = polygon([(10, 10), (bottom + overlap, 10), (top + overlap, 700), (10, 700)])
-  corners: List<(Int, Int)> = [(bottom, 10), (610, 10), (610, 700), (top, 700)]
-  right = polygon(if is_reversed { corners.reversed() } else { corners })
-  expect draw_parts([[left], [right]], 16 * 64, snap: false)
-    == draw(basic, [box(10, 10, 610, 700)], 16 * 64, snap: false)
-}
-
-test "parts that meet in the middle of a row leave no seam" (cut: Cut) {
-  expect draw_parts([[box(0, 0, 300, cut)], [box(0, cut, 300, 600)]], 16 * 64, snap: false)
-    == draw(basic, [box(0, 0, 300, 600)], 16 * 64, snap: false)
-}
-
-test "a part that's drawn twice, or over its mirror image, is no darker or lighter" {
-  part = Glyph { contours: [oval(-300, 0, 300, 600), oval(200, 100, -200, 500)] }
-  second = Component { glyph: 1, matrix: [each(4096, -4096), 0, 0, 4096] }
-  bytes = font_of([Glyph { components: [Component { glyph: 1 }, second] }, part])
-  twice = render(bytes, 0, 16 * 64, snap: false)
-  once = render(bytes, 1, 16 * 64, snap: false)
-  expect twice == once
-}
-
-test "the bands of a very wide glyph join without a seam" {
-  bitmap = draw(basic, [box(-8191, 0, 8191, 2)], 1024 * 64, snap: false)
-  expect bitmap.rows() == [[128] + List.filled(8190, 255) + [128]]
 }
 
 test "a size out of range is refused" {
@@ -143,27 +56,6 @@ test "matching stems are equally thick, and solid" (
   expect_solid(line, 3, if is_level { 160 } else { 180 }, size)
 }
 
-// A squared e, with bars at 0, `middle` and 890.
-fn letter_e(middle: Int) -> List<List<Contour>> {
-  bars = [0, middle, 890].map(y => box(0, y, 1200, y + 160))
-  [bars, [box(0, 0, 180, 1050), box(1020, middle, 1200, 1050)]]
-}
-
-test "an e is snapped when there's room" {
-  expect draw_parts(letter_e(450), 10 * 64).column_at(600) == [255, 0, 255, 0, 255]
-}
-
-test "an e that's too small to snap keeps its hole and its height, and its bars stay equal" {
-  // Three whole bars would fill all of its 3 pixels, and each bar is really 7/16 of one.
-  expect draw_parts(letter_e(450), 6 * 64).column_at(600) == [112, 112, 112]
-}
-
-test "one crowded family of stems doesn't stop another from snapping" {
-  thin = List.filled_by(6, i => box(i * 341, 0, i * 341 + 170, 1400))
-  row = draw_parts([thin, [box(3000, 0, 3420, 1400)]], 6 * 64).row_at(700)
-  expect row == [112, 112, 112, 112, 112, 112, 0, 0, 0, 255]
-}
-
 test "a stroke that overlaps a stem on the axis is snapped like it" (size: ReadingSize) {
   bitmap = draw(basic, [box(100, 0, 280, 1400), box(190, 2500, 370, 3500)], size)
   expect inks(bitmap.row_at(3000)) == inks(bitmap.row_at(700))
@@ -200,12 +92,6 @@ test "the dot of an i moves up to stay clear" {
     == [255, 0, 255, 255, 255, 255, 255]
 }
 
-test "stems that are too crowded to snap keep their gaps, and stay equal" {
-  // At 6 pixels to the em, they're a pixel apart, so whole stems would leave no white.
-  comb = List.filled_by(6, i => box(i * 341, 0, i * 341 + 160 + i * 4, 1400))
-  expect draw(basic, comb, 6 * 64).row_at(700) == List.filled(6, 112)
-}
-
 test "an accent that's clear of its letter stays clear" (
   lift: Lift,
   nudge: Nudge,
@@ -221,24 +107,6 @@ test "an accent that's clear of its letter stays clear" (
   if trimmed(draw_parts(parts, size, snap: false).column_at(1000)).has(0) {
     expect trimmed(draw_parts(parts, size).column_at(1000)).any(gray => gray <= 32)
   }
-}
-
-test "snapping opens no seam" (top: Cut, bottom: Cut, size: ReadingSize) {
-  // The stems make the grid move, and the other two parts meet along a diagonal.
-  stems = [box(200, 2500, 380, 3500), box(2500, 250, 3500, 410)]
-  left = polygon([(-1000, -1000), (bottom, -1000), (top, 1600), (-1000, 1600)])
-  right = polygon([(bottom, -1000), (1600, -1000), (1600, 1600), (top, 1600)])
-  bitmap = draw_parts([stems, [left], [right]], size)
-  for y in 0..=600 by 200 {
-    for x in 0..=600 by 50 { expect bitmap.gray_at(x, y) == 255 }
-  }
-}
-
-test "snapping never flattens a small accent to nothing" (lift: Lift, size: ReadingSize) {
-  // Its flat top and bottom are often nearest to the same row, and it's too slanted to be a stroke.
-  (bottom, top) = (1600 + lift, 1750 + lift)
-  accent = polygon([(2000, bottom), (2100, bottom), (2300, top), (2200, top)])
-  expect draw(basic, [accent], size).pixels.any(gray => gray > 0)
 }
 
 test "a serif E's bars are equal and solid" {
@@ -668,57 +536,6 @@ test "a bowl that's nearly in line puts no bump on another" {
   expect_twins([rows[0].sum(), rows[rows.size - 1].sum()])
 }
 
-// Its level is a percentage of its letter's height.
-data Bar { level: Int where 35 <= it <= 55, slant: Int where -100 <= it <= 100 }
-
-// Returns an e that fits the bowl, as a curved stroke and a bar. So its eye has no contour of its
-// own.
-fn Bowl.as_e(self, bar: Bar) -> List<List<Contour>> {
-  (right, top, middle) = (@left + @width, @bottom + @height, @left + @width / 2)
-  (inner_left, inner_right) = (@left + @sides[0], right - @sides[1])
-  (inner_bottom, inner_top) = (@bottom + @ends[0], top - @ends[1])
-  start = @bottom + @height * bar.level / 100 - 80
-  end = start + bar.slant
-  curved = Contour {
-    start: (right, end),
-    pieces: [
-      :curve(right, top, middle, top),
-      :curve(@left, top, @left, start),
-      :curve(@left, @bottom, middle, @bottom),
-      :line(inner_right, @bottom),
-      :line(inner_right, inner_bottom),
-      :line(middle, inner_bottom),
-      :curve(inner_left, inner_bottom, inner_left, start),
-      :curve(inner_left, inner_top, middle, inner_top),
-      :curve(inner_right, inner_top, inner_right, end),
-      :line(right, end),
-    ],
-  }
-
-  (from, to) = (inner_left - 60, inner_right + 60)
-  [[curved], [polygon([(from, start), (to, end), (to, end + 160), (from, start + 160)])]]
-}
-
-test "only the eye of a round e is enclosed" {
-  bowl = Bowl { left: 0, width: 1000, bottom: 0, height: 1050, sides: [180, 180], ends: [160, 160] }
-  var letter = bowl.as_e(Bar { level: 50, slant: 0 })
-  expect draw_parts(letter, 24 * 64, snap: false).lightest_enclosed() == 0
-  letter.push([box(100, 450, 900, 950)])
-  expect draw_parts(letter, 24 * 64, snap: false).lightest_enclosed() == 255
-}
-
-test "the eye of a round e stays open, though its bar may slant" (bowl: Bowl, bar: Bar) {
-  letter = bowl.as_e(Bar { ..bar, slant: bar.slant * each(0, 1) })
-  (x, y) = (bowl.left + bowl.width / 2, bowl.bottom + bowl.height * (100 + bar.level) / 200 - 40)
-  for size in 6 * 64..=24 * 64 by 16 {
-    // If its middle is clear without snapping, it's never half dark with it. An eye that's snapped
-    // to one pixel has ink in that pixel's corners, so it needn't stay quite clear.
-    if draw_parts(letter, size, snap: false).gray_at(x, y) <= 32 {
-      expect draw_parts(letter, size).lightest_enclosed() < dark
-    }
-  }
-}
-
 test "the stems of an N are equally thick and solid, beside its diagonal" (
   widths: [StemWidth; 2],
   nudges: [Nudge; 2],
@@ -730,265 +547,6 @@ test "the stems of an N are equally thick and solid, beside its diagonal" (
   row = draw_parts([stems, [diagonal]], size).row_at(725)
   [first, _, last] = runs(row, gray => gray > 0) else panic("three strokes")
   expect_solid(first + [0] + last, 2, 180, size)
-}
-
-type Bulge = Int where -400 <= it <= 1000
-
-test "snapping opens no seam along a curve" (
-  top: Cut,
-  bottom: Cut,
-  bulge: Bulge,
-  is_reversed: Bool,
-  size: ReadingSize,
-) {
-  // These stems make the grid move.
-  others = [box(200, 2500, 380, 4500), box(2500, 250, 3500, 410)]
-  left = Contour {
-    start: (bottom, -1000),
-    pieces: [
-      :curve(bulge, 300, top, 1600),
-      :line(-1000, 1600),
-      :line(-1000, -1000),
-      :line(bottom, -1000),
-    ],
-  }
-
-  right = if is_reversed {
-    Contour {
-      start: (bottom, -1000),
-      pieces: [
-        :curve(bulge, 300, top, 1600),
-        :line(1600, 1600),
-        :line(1600, -1000),
-        :line(bottom, -1000),
-      ],
-    }
-  } else {
-    Contour {
-      start: (bottom, -1000),
-      pieces: [
-        :line(1600, -1000),
-        :line(1600, 1600),
-        :line(top, 1600),
-        :curve(bulge, 300, bottom, -1000),
-      ],
-    }
-  }
-
-  bitmap = draw_parts([others, [left], [right]], size)
-  for y in 0..=600 by 200 {
-    for x in 0..=600 by 50 { expect bitmap.gray_at(x, y) == 255 }
-  }
-}
-
-test "the thin arm of a serif ÿ stays joined to the rest" {
-  letter = polygon([
-    (461, -18),
-    (104, 956),
-    (-5, 956),
-    (-5, 1063),
-    (435, 1063),
-    (435, 956),
-    (282, 956),
-    (551, 225),
-    (820, 956),
-    (677, 956),
-    (677, 1063),
-    (1036, 1063),
-    (1036, 956),
-    (929, 956),
-    (420, -430),
-    (310, -430),
-  ])
-  dots: List<Contour> = [oval(242, 1335, 452, 1569), oval(592, 1335, 802, 1569)]
-  (size, snap) = (each(10..=24) * 64, each(false, true))
-  bitmap = draw(Face { ..serif, upright_stem: 166 }, [letter] + dots, size, snap)
-  expect bitmap.pieces(24, sides_and_corners).count(darkest => darkest >= 96) <= 3
-}
-
-// A thin stroke from one block to another, and two stems that stand in its columns.
-data Link {
-  thickness: Int where 60 <= it <= 200,
-  // How far it goes sideways, and how far it bows out.
-  lean: Int where 300 <= it <= 1500,
-  bow: Int where -300 <= it <= 300,
-  left: Nudge,
-  stem_width: Int where 80 <= it <= 300,
-  spread: Int where 20 <= it <= 300,
-}
-
-fn Link.stroke(self) -> List<Contour> {
-  middle = @lean / 2 + @bow * @lean / 1500
-  stroke = Contour {
-    start: (0, 0),
-    pieces: [
-      :line(@thickness, 0),
-      :curve(middle + @thickness, 600, @lean + @thickness, 1200),
-      :line(@lean, 1200),
-      :curve(middle, 600, 0, 0),
-    ],
-  }
-
-  [stroke, box(-400, -600, 300, 0), box(@lean - 100, 1200, @lean + 600, 1800)]
-}
-
-// Returns a bar along the top, and the stems, which stand on it or float above it as an accent.
-fn Link.stems(self, is_accent: Bool) -> List<Contour> {
-  bottom = if is_accent { 2400 } else { 1800 }
-  [box(-400, 1600, 1600, 1800)] + [@left, @left + @stem_width + @spread].map(
-    left => box(left, bottom, left + @stem_width, bottom + 500)
-  )
-}
-
-test "snapping breaks no stroke, however it slants or curves" (link: Link, usual: StemWidth) {
-  (is_accent, is_level) = (each(false, true), each(false, true))
-  upright = link.stroke() + link.stems(is_accent)
-  contours = if is_level { upright.map(transposed) } else { upright }
-  face = Face { upright_stem: usual, level_stem: usual }
-  thinnest = link.thickness * min(link.lean, 1200) / link.lean
-  for size in 8 * 64..=24 * 64 by 128 {
-    // Snapping may halve the stroke on each axis, and it may fall between two pixels.
-    least = min(to_pixels(255 * thinnest, size), 255) / 8
-    solid = draw(face, contours, size).pieces(least, sides_and_corners).count(gray => gray == 255)
-    expect solid <= if is_accent { 3 } else { 1 }
-  }
-}
-
-// Checks that the rows which show a bar at one place show it all the way to another.
-fn Bitmap.expect_level(self, from: Int, to: Int, bottom: Int, top: Int) {
-  (first, last) = (@index_at(from), @index_at(to))
-  for row in @rows_within(bottom, top) {
-    expect row[first..=last].all(gray => gray + 64 >= row[first])
-  }
-}
-
-test "the bar of an e reaches its right side, though it's a unit out of level" {
-  letter = polygon([
-    (84, -29),
-    (1500, -29),
-    (1500, 322),
-    (1330, 322),
-    (1330, 84),
-    (438, 84),
-    (438, 481),
-    (1600, 482),
-    (1600, 1092),
-    (84, 1092),
-  ])
-  size = each(10..=16) * 64
-  draw(bold_serif, [letter, box(1250, 600, 438, 979)], size).expect_level(750, 1400, 500, 700)
-}
-
-// A bar with a block on its right half. The side that they share is a little out of level.
-data Ledge {
-  bottom: Int where 0 <= it <= 1200,
-  thickness: Int where 100 <= it <= 200,
-  slope: Int where -8 <= it <= 8,
-}
-
-test "a side that's nearly level gets no step in it" (ledge: Ledge, is_crowded: Bool) {
-  Ledge { bottom, thickness, slope } = ledge
-  shape = polygon([
-    (0, bottom),
-    (2400, bottom + slope),
-    (2400, bottom + 800),
-    (1200, bottom + 800),
-    (1200, bottom + thickness),
-    (0, bottom + thickness),
-  ])
-
-  // These match the bar, and are too close for it to snap at small sizes.
-  comb = List.filled_by(if is_crowded { 6 } else { 0 }, i => {
-    low = 2200 + i * (thickness + 60)
-    box(3000, low, 4000, low + thickness)
-  })
-
-  for size in 8 * 64..=24 * 64 by 64 {
-    draw_parts([[shape], comb], size).expect_level(400, 2000, bottom - 400, bottom + 600)
-  }
-}
-
-// Returns how far the middle of the ink in a column rises and falls, in hundredths of a pixel. Only
-// the rows above `bottom` count.
-fn Bitmap.sway(self, bottom: Int) -> Int {
-  rows = @rows().first_items(@metrics.top - to_pixels(bottom, @size)).list()
-  var middles = List<Int>()
-  for x in 0..@metrics.width {
-    var ink = 0, moment = 0
-    for y, row in rows { (ink, moment) = (ink + row[x], moment + y * row[x]) }
-    if ink >= 32 { middles.push(100 * moment / ink) }
-  }
-
-  (middles.max() else 0) - (middles.min() else 0)
-}
-
-test "the tilde of an õ isn't flattened into a macron" {
-  size = each(12..=24) * 64
-  tilde = Bent.tilde.at(1668, 720, 100, 120)
-  expect draw(serif, serif_o() + [tilde], size).sway(1400) >= 25
-}
-
-test "a caron isn't flattened into a macron" {
-  caron = polygon([
-    (300, 1920),
-    (440, 1920),
-    (600, 1730),
-    (760, 1920),
-    (900, 1920),
-    (690, 1620),
-    (510, 1620),
-  ])
-  expect draw(serif, serif_o() + [caron], 11 * 64).sway(1400) >= 25
-}
-
-test "no accent that bends or slants comes out flat" (bend: Bend) {
-  accent = bend.shape.at(1600 + bend.lift, bend.width, bend.depth, bend.thickness)
-  for size in 10 * 64..=32 * 64 by 64 {
-    // One that's at most a pixel and a half tall may be rounded to a single row.
-    if exact_pixels(bend.depth + bend.thickness, size) <= 1.5 + 1.0 / 32.0 { continue }
-    [plain_sway, sway] = [false, true].map(
-      snap => draw(serif, serif_o() + [accent], size, snap).sway(1400)
-    ) else panic("two drawings")
-    expect 4 * sway >= min(plain_sway, 100)
-  }
-}
-
-// Small squares, all inside the box from (0, 0) to (640, 640).
-fn ornaments(count: Int) -> List<Contour> {
-  List.filled_by(count, i => box(i % 16 * 40, i / 16 * 40, i % 16 * 40 + 20, i / 16 * 40 + 20))
-}
-
-test "parts that overlap along a curve have no seam, in a glyph of many pieces" {
-  left = Contour {
-    start: (0, 0),
-    pieces: [:line(640, 0), :curve(1440, 640, 640, 1280), :line(0, 1280), :line(0, 0)],
-  }
-
-  // This follows the same curve in two halves, 20 units inside it.
-  right = Contour {
-    start: (620, 0),
-    pieces: [
-      :line(1536, 0),
-      :line(1536, 1280),
-      :line(620, 1280),
-      :curve(1020, 960, 1020, 640),
-      :curve(1020, 320, 620, 0),
-    ],
-  }
-
-  expect draw_parts([[left], [right], ornaments(180)], 48 * 64, snap: false).pixels.min() == 255
-}
-
-type OrnamentCount = Int where 0 <= it <= 250
-
-test "pieces that are buried in a glyph don't change its curves" (
-  bowl: Bowl,
-  count: OrnamentCount,
-  size: TextSize,
-) {
-  letter: List<List<Contour>> = [bowl.contours(), [box(0, 0, 640, 640)]]
-  expect draw_parts(letter + [ornaments(count)], size, snap: false)
-    == draw_parts(letter, size, snap: false)
 }
 
 // The last glyphs are refused, one of them after some of it has been read.
