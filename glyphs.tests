@@ -1,19 +1,16 @@
 import ./tests/helpers/bitmap {
-  Bitmap, dark, expect_solid, expect_twins, inks, runs, sides, sides_and_corners, thicknesses,
-  trimmed,
+  Bitmap, expect_solid, expect_twins, inks, runs, sides, sides_and_corners, thicknesses, trimmed,
 }
 import ./tests/helpers/builder { Component, Contour, Face, Glyph, box, font_of, oval, polygon }
 import ./tests/helpers/designs {
   basic, bold_dots, bold_serif, bold_u, sans, serif, serif_dots, serif_e, serif_o,
 }
 import ./tests/helpers/drawing { draw, draw_parts, line_of, render, roomy, tight }
-import ./tests/helpers/ranges {
-  AccentSize, CrowdedSize, Flare, Lift, Nudge, ReadingSize, StemWidth, TextSize,
-}
+import ./tests/helpers/ranges { AccentSize, CrowdedSize, Lift, Nudge, ReadingSize }
 import ./tests/helpers/shapes {
   Bend, Bent, Bowl, Shape, SolidShape, Twins, Walls, ring, transposed,
 }
-import ./tests/helpers/units { exact_pixels, stem_pixels, to_pixels, to_units }
+import ./tests/helpers/units { exact_pixels, to_units }
 
 test "a blank glyph has spacing and no bitmap" {
   expect draw_parts([], 16 * 64, snap: false).metrics
@@ -40,51 +37,6 @@ test "lines have room for the ascent and the descent" {
   expect line_of(basic, 16 * 64) == LineMetrics { ascent: 15, descent: 4, height: 20 }
 }
 
-test "matching stems are equally thick, and solid" (
-  stems: [(StemWidth, Nudge); 3],
-  size: ReadingSize,
-  is_level: Bool,
-) {
-  contours = List.filled_by(3, i => {
-    (width, nudge) = stems[i]
-    low = 1500 * i + nudge
-    if is_level { box(0, low, 1400, low + width) } else { box(low, 0, low + width, 1400) }
-  })
-
-  bitmap = draw(basic, contours, size)
-  line = if is_level { bitmap.column_at(700) } else { bitmap.row_at(700) }
-  expect_solid(line, 3, if is_level { 160 } else { 180 }, size)
-}
-
-test "a stroke that overlaps a stem on the axis is snapped like it" (size: ReadingSize) {
-  bitmap = draw(basic, [box(100, 0, 280, 1400), box(190, 2500, 370, 3500)], size)
-  expect inks(bitmap.row_at(3000)) == inks(bitmap.row_at(700))
-}
-
-test "a glyph that's too intricate to snap is drawn as it was designed" {
-  comb = List.filled_by(40, i => box(i * 200, 0, i * 200 + 90, 1300))
-  expect draw(basic, comb, 1500).row_at(700) == draw(basic, comb, 1500, snap: false).row_at(700)
-}
-
-test "the dot of an i stays centered on its stem" (size: ReadingSize) {
-  dot = draw(basic, [box(100, 0, 280, 1050), box(70, 2500, 310, 3000)], size).row_at(2750)
-  for i, gray in dot { expect (gray - dot[dot.size - 1 - i]).abs() <= 1 }
-}
-
-test "the arches of an m are equally wide" (nudge: Nudge, size: ReadingSize) {
-  legs = [0, 900, 1810].map(x => box(x + nudge, 0, x + nudge + 180, 1050))
-  row = draw(basic, legs, size).row_at(500)
-  [left, right] = runs(row, gray => gray == 0) else panic("two arches")
-  expect left.size == right.size
-}
-
-test "flat and round letters share their rows, and flat ends are sharp" (size: ReadingSize) {
-  flat = draw(basic, [box(0, 0, 180, 1050)], size)
-  round = draw(basic, [oval(0, -24, 1100, 1074), oval(920, 136, 180, 914)], size)
-  expect (flat.metrics.top, flat.metrics.height) == (round.metrics.top, round.metrics.height)
-  expect flat.metrics.top == flat.metrics.height and flat.pixels.all(gray => gray == 255)
-}
-
 test "the dot of an i moves up to stay clear" {
   // At 9 pixels to the em, the stem's top snaps up from 4.6 to 5, which is where the dot is
   // nearest.
@@ -107,95 +59,6 @@ test "an accent that's clear of its letter stays clear" (
   if trimmed(draw_parts(parts, size, snap: false).column_at(1000)).has(0) {
     expect trimmed(draw_parts(parts, size).column_at(1000)).any(gray => gray <= 32)
   }
-}
-
-test "a serif E's bars are equal and solid" {
-  size = each(20, 29, 36) * 64
-  expect_solid(draw(serif, serif_e(102), size).column_at(800), 3, 120, size)
-}
-
-test "a serif E's bars keep their own width, even if its serifs have the font's usual one" {
-  bitmap = draw(Face { ..serif, level_stem: 100 }, serif_e(102), 29 * 64)
-  expect_solid(bitmap.column_at(800), 3, 120, 29 * 64)
-}
-
-test "an E and its mirror image have the same bars, with any serifs and at any size" {
-  is_mirrored = each(false, true)
-  for serif_thickness in 60..=180 {
-    letter = serif_e(serif_thickness, is_mirrored)
-    for size in 12 * 64..=96 * 64 by 64 {
-      column = draw(serif, letter, size).column_at(if is_mirrored { 610 } else { 800 })
-      expect_solid(column, 3, 120, size)
-    }
-  }
-}
-
-// A serif's length, and how far it sticks out past each side of its stroke.
-data Serif { length: Int where 0 <= it <= 900, low: Flare, high: Flare }
-
-test "no serif changes how thick its stroke is" (
-  strokes: [(Nudge, Serif, Serif); 2],
-  width: StemWidth,
-  size: TextSize,
-) {
-  (is_level, usual) = (each(true, false), each(0, 170))
-  var boxes = List<(Int, Int, Int, Int)>()
-  for i, (nudge, first, last) in strokes {
-    low = 1100 * i + nudge
-    boxes.push((400 - first.length, low - first.low, 400, low + width + first.high))
-    boxes.push((400, low, 1800, low + width))
-    boxes.push((1800, low - last.low, 1800 + last.length, low + width + last.high))
-  }
-
-  contours = boxes.map(((a, b, c, d)) => if is_level { box(a, b, c, d) } else { box(b, a, d, c) })
-  bitmap = draw(Face { upright_stem: usual, level_stem: usual }, contours, size)
-  line = if is_level { bitmap.column_at(1100) } else { bitmap.row_at(1100) }
-  expect_solid(line, 2, if usual == 0 { width } else { usual }, size)
-}
-
-test "matching strokes that are nearly in line are equally thick, and solid" (
-  widths: [StemWidth; 2],
-  nudge: Nudge,
-  offset: Flare,
-  size: TextSize,
-) {
-  bars = [
-    box(0, nudge, 900, nudge + widths[0]),
-    box(1200, nudge + offset, 2000, nudge + offset + widths[1]),
-  ]
-
-  bitmap = draw(basic, bars, size)
-  for x in [450, 1600] { expect_solid(bitmap.column_at(x), 1, 160, size) }
-}
-
-test "a bar is snapped with a longer one that a guide has pulled aside" {
-  bitmap = draw(basic, [box(0, 3, 900, 180), box(1200, 20, 2000, 180)], 5900)
-  expect_solid(bitmap.column_at(1600), 1, 160, 5900)
-}
-
-test "a bar is snapped with a longer one that's only just at a guide" {
-  bitmap = draw(basic, [box(0, 873, 900, 1032), box(1200, 848, 2000, 1008)], 1180)
-  for x in [450, 1600] { expect_solid(bitmap.column_at(x), 1, 160, 1180) }
-}
-
-test "a bar is snapped with a shorter one that's its letter's bottom" {
-  (long, short, size) = each(
-    (box(0, 30, 900, 190), box(1200, 9, 2000, 167), 1197),
-    (box(0, 0, 900, 158), box(1200, -11, 2000, 158), 5958),
-  )
-
-  bitmap = draw(basic, [long, short], size)
-  for x in [450, 1600] { expect_solid(bitmap.column_at(x), 1, 160, size) }
-}
-
-test "no serif changes a round stroke that it's in line with" (flare: Flare, size: TextSize) {
-  bowl: List<Contour> = [oval(0, 0, 1400, 1400), oval(1220, 160, 180, 1240)]
-  left = each(-800, 1600)
-  serifed = draw_parts([bowl, [box(left, 0, left + 150, 160 + flare)]], size).column_at(700)
-  [top, bottom] = inks(serifed) else panic("two strokes")
-
-  // The two are mirror images, but the serif's pins may stretch the curve around one's peak.
-  expect (top - bottom).abs() <= 16
 }
 
 test "both dots of a bold ü show" {
@@ -468,87 +331,6 @@ test "a piece stays apart from a short leg, though the letter's box is nearer to
   crowded.expect_apart(1196, sides_and_corners)
 }
 
-// A curve is measured to about a font unit on each side, so a wall that's right at the limit may
-// not be judged to match.
-fn are_plainly_matched(walls: [Int; 2]) -> Bool { walls.all(wall => 160 <= wall <= 178) }
-
-// Checks the ink in the two walls that a line of pixels crosses.
-fn expect_equal_walls(line: [Int], walls: [Int; 2]) {
-  if not are_plainly_matched(walls) { return }
-
-  across = trimmed(line)
-  half = across.size / 2
-  (first, last) = (across.first_items(half).sum(), across.last_items(half).sum())
-
-  // A pixel that a wall curves through is a little lighter than one at its peak.
-  expect first >= dark and (first - last).abs() <= 32
-}
-
-fn Bowl.expect_even(self, size: Int) {
-  bitmap = draw(basic, @contours(), size)
-  expect_equal_walls(bitmap.row_at(@bottom + @height / 2), [@sides[0], @sides[1]])
-  expect_equal_walls(bitmap.column_at(@left + @width / 2), [@ends[0], @ends[1]])
-}
-
-test "the opposite walls of a round letter are equally thick" (bowl: Bowl, size: TextSize) {
-  bowl.expect_even(size)
-}
-
-test "round letters that once had a spike on top are even" {
-  Bowl {
-    left: 209,
-    width: 1200,
-    bottom: 5,
-    height: 1410,
-    sides: [158, 171],
-    ends: [177, 173],
-  }.expect_even(1086)
-
-  Bowl {
-    left: 29,
-    width: 1320,
-    bottom: 18,
-    height: 926,
-    sides: [178, 158],
-    ends: [178, 178],
-  }.expect_even(768)
-}
-
-test "a bowl's walls fill as many rows, beside another that's nearly in line" (
-  bowl: Bowl,
-  steps: [Flare; 2],
-  size: TextSize,
-) {
-  if not are_plainly_matched([bowl.ends[0], bowl.ends[1]]) { return }
-
-  // The other is smaller, so the bowl's walls are the stems.
-  (low, high) = (bowl.bottom + steps[0] / 3, bowl.bottom + bowl.height + steps[1] / 3)
-  other: List<Contour> = [oval(2400, low, 3000, high), oval(2830, low + 170, 2570, high - 170)]
-  column = draw_parts([bowl.contours(), other], size).column_at(bowl.left + bowl.width / 2)
-  [top, bottom] = runs(column, gray => gray >= dark) else panic("two walls")
-  expect top.size == bottom.size
-}
-
-test "a bowl that's nearly in line puts no bump on another" {
-  bowl = Bowl { left: 0, width: 800, bottom: 3, height: 1159, sides: [158, 158], ends: [175, 160] }
-  other: List<Contour> = [oval(2400, 12, 3200, 1166), oval(3030, 182, 2570, 996)]
-  rows = draw_parts([bowl.contours(), other], 4042).rows()
-  expect_twins([rows[0].sum(), rows[rows.size - 1].sum()])
-}
-
-test "the stems of an N are equally thick and solid, beside its diagonal" (
-  widths: [StemWidth; 2],
-  nudges: [Nudge; 2],
-  size: TextSize,
-) {
-  (left, right) = (nudges[0], 1500 + nudges[1])
-  stems = [box(left, 0, left + widths[0], 1450), box(right - widths[1], 0, right, 1450)]
-  diagonal = polygon([(left, 1450), (right - 220, 0), (right, 0), (left + 220, 1450)])
-  row = draw_parts([stems, [diagonal]], size).row_at(725)
-  [first, _, last] = runs(row, gray => gray > 0) else panic("three strokes")
-  expect_solid(first + [0] + last, 2, 180, size)
-}
-
 // The last glyphs are refused, one of them after some of it has been read.
 fn mixed_font() -> List<u8> {
   font_of(
@@ -579,166 +361,6 @@ test "a renderer that has been used draws what a new one does" (calls: Calls) {
     expect Bitmap.of(metrics, pixels[..metrics.width * metrics.height], size)
       == render(bytes, glyph, size, snap)
   }
-}
-
-fn capital_d() -> List<Contour> {
-  outside = Contour {
-    start: (200, 0),
-    pieces: [
-      :line(700, 0),
-      :curve(1456, 0, 1456, 746),
-      :curve(1456, 1493, 700, 1493),
-      :line(200, 1493),
-      :line(200, 0),
-    ],
-  }
-
-  hole = Contour {
-    start: (402, 120),
-    pieces: [
-      :line(402, 1373),
-      :line(700, 1373),
-      :curve(1243, 1373, 1243, 746),
-      :curve(1243, 120, 700, 120),
-      :line(402, 120),
-    ],
-  }
-
-  [outside, hole]
-}
-
-test "the bowl of a D is as thick as its stem, until it's a pixel over the usual width" {
-  (size, stem, bowl) = each((15, 1, 1), (16, 1, 1), (26, 2, 2), (36, 3, 3), (48, 4, 4), (80, 7, 8))
-  expect thicknesses(draw(serif, capital_d(), size * 64).row_at(746)) == [stem, bowl]
-}
-
-test "the sides of an o are as thick as the font's stems" {
-  (size, side) = each((15, 1), (16, 1), (24, 2), (26, 2), (36, 3), (96, 10))
-  letter: List<Contour> = [oval(102, -28, 1130, 1092), oval(915, 92, 317, 972)]
-  expect thicknesses(draw(serif, letter, size * 64).row_at(532)) == [side, side]
-}
-
-test "a stroke keeps its own width once it's a pixel or over a third thicker than usual" {
-  (right, size, thickness) = each((416, 63, 6), (416, 64, 7), (445, 16, 1), (446, 16, 2))
-  expect thicknesses(draw(serif, [box(200, 0, right, 1493)], size * 64).row_at(500)) == [thickness]
-}
-
-test "the longest of some matching strokes decides whether they all take the usual width" {
-  strokes: List<Contour> = [box(200, 0, 431, 1493), box(900, 0, 1129, 1063)]
-  for size in 12..=96 {
-    [long, short] =
-      thicknesses(draw(serif, strokes, size * 64).row_at(500)) else panic("two strokes")
-    expect long == short
-  }
-
-  for (size, thickness) in [(16, 1), (43, 4), (44, 5), (45, 5)] {
-    expect thicknesses(draw(serif, strokes, size * 64).row_at(500)) == [thickness, thickness]
-  }
-}
-
-test "a dot keeps its own width, and so does a stroke in a font with no usual one" {
-  no_usual = Face { ..serif, upright_stem: 0 }
-  dot = draw(serif, [oval(200, 0, 434, 234)], 16 * 64)
-  expect dot.columns_within(-500, 500).count(ink => ink > 0) == 2
-  expect dot.rows().count(row => row.any(gray => gray > 0)) == 2
-  expect dot == draw(no_usual, [oval(200, 0, 434, 234)], 16 * 64)
-  expect thicknesses(draw(no_usual, [box(200, 0, 416, 1493)], 16 * 64).row_at(500)) == [2]
-}
-
-// A stroke by itself, or as both sides of a round or a squared letter, which may be a small one.
-type Upright = straight | round | squared
-
-data Heavy {
-  shape: Upright,
-  usual: Int where 120 <= it <= 300,
-  // How much thicker than usual it is, in hundredths.
-  excess: Int where 0 <= it <= 50,
-  left: Nudge,
-  // How wide and tall its hole is.
-  hole: Int where 200 <= it <= 1200,
-}
-
-fn Heavy.width(self) -> Int { @usual + @usual * @excess / 100 }
-
-fn Heavy.contours(self) -> List<Contour> {
-  top = 2 * @usual + @hole
-  if @shape is :straight { return [box(@left, 0, @left + @width(), top + 400)] }
-  shape: Shape = if @shape is :round { :dot } else { :square }
-  ring(@left, 0, 2 * @width() + @hole, top, Walls.even(@width(), @usual), shape)
-}
-
-// Returns how many pixels thick an upright stroke should be, if nothing longer matches it.
-fn due_thickness(width: Int, usual: Int, size: Int) -> Int {
-  extra = width - usual
-  is_alike = 8 * extra.abs() <= usual
-  is_a_little_thicker = 0 < 3 * extra <= usual and exact_pixels(extra, size) < 1.0
-  stem_pixels(if is_alike or is_a_little_thicker { usual } else { width }, size)
-}
-
-test "a stroke that's only a little thicker than the font's stems is as thick as they are" (
-  heavy: Heavy,
-) {
-  face = Face { ..serif, upright_stem: heavy.usual, level_stem: heavy.usual }
-  for size in 12 * 64..=96 * 64 by 176 {
-    // An open hole wins, and a wall can't be measured beside one that's too small.
-    if to_pixels(heavy.hole, size) < 5 { continue }
-    due = due_thickness(heavy.width(), heavy.usual, size)
-
-    // A curve is measured to about two font units, so one that's at a limit may go either way.
-    is_at_limit =
-      [-2, 2].any(error => due_thickness(heavy.width() + error, heavy.usual, size) != due)
-    if heavy.shape is :round and is_at_limit { continue }
-
-    // The row that's nearest to a bowl's peak has the thinnest walls.
-    walls = draw(face, heavy.contours(), size).rows().map(row => thicknesses(row))
-    expect walls.has(List.filled(if heavy.shape is :straight { 1 } else { 2 }, due))
-  }
-}
-
-type AnyWidth = Int where 140 <= it <= 290
-
-test "strokes that match stay equal, whichever of them is past a limit" (
-  width: AnyWidth,
-  difference: Flare,
-  nudge: Nudge,
-) {
-  // One that's within an eighth of the usual width matches that instead.
-  other = width + difference * width / 240
-  if [width, other].count(each => 161 <= each <= 207) == 1 { return }
-
-  strokes: List<Contour> = [box(nudge, 0, nudge + width, 1493), box(1200, 0, 1200 + other, 1063)]
-  for size in 12 * 64..=96 * 64 by 48 {
-    expect inks(draw(serif, strokes, size).row_at(500))
-      == List.filled(2, 255 * due_thickness(width, 184, size))
-  }
-}
-
-type Speck = round | square | colon | comma | turned_comma | level_stroke
-type SpeckWidth = Int where 210 <= it <= 245
-type SpeckHeight = Int where 210 <= it <= 290
-
-fn Speck.contours(self, width: Int, height: Int) -> List<Contour> {
-  comma = [(0, 80), (-50, -240), (80, -240), (width, 80), (width, height), (0, height)]
-  match self {
-    :round => [oval(0, 0, width, height)]
-    :square => [box(0, 0, width, height)]
-    :colon => [box(0, 0, width, height), box(0, 800, width, 800 + height)]
-    :comma => [polygon(comma)]
-    :turned_comma => [polygon(comma.map(((x, y)) => (-x, 1200 - y)))]
-    :level_stroke => [box(0, 600, 1200, 600 + width)]
-  }
-}
-
-test "no dot or level stroke is thinned to the font's stems" (
-  width: SpeckWidth,
-  height: SpeckHeight,
-  size: ReadingSize,
-) {
-  contours = each(Speck.all).contours(width, height)
-  [with_usual, without] = [184, 0].map(
-    usual => draw(Face { upright_stem: usual, level_stem: usual }, contours, size)
-  ) else panic("two drawings")
-  expect with_usual == without
 }
 
 // Returns an E, and the accent that stands beside it in a Greek Έ.
@@ -948,148 +570,6 @@ test "a glyph with no row to spare skips snapping up and down, but not across" {
   expect_solid(bitmap.row_at(700), 1, 184, size)
 }
 
-test "a ring whose hole is off center has no spike" {
-  letter: List<Contour> = [oval(200, -29, 1200, 1147), oval(900, 127, 384, 991)]
-  bitmap = draw(sans, letter, each(30..=48) * 64)
-  (bottom, top) = bitmap.dark_ends()
-  for row in [bitmap.row(bottom), bitmap.row(top)] {
-    expect row.count(gray => gray > 0) >= 6 and row.any(gray => gray >= 224)
-  }
-}
-
-// What varies between letters of one height. They lean by having one side thicker than the other.
-data Proportions {
-  width: Int where 900 <= it <= 1400,
-  level_strokes: [LevelStroke; 2],
-  lean: Int where -90 <= it <= 90,
-}
-
-type LevelStroke = Int where 90 <= it <= 240
-
-fn Proportions.bowl(self, left: Int, bottom: Int, top: Int) -> List<Contour> {
-  [low, high] = @level_strokes
-  walls = Walls { left: 184 + @lean, right: 184 - @lean, bottom: low, top: high }
-  ring(left, bottom, @width, top - bottom, walls)
-}
-
-fn Proportions.bars(self, left: Int, right: Int, bottom: Int, top: Int) -> List<Contour> {
-  [low, high] = @level_strokes
-  [box(left, bottom, right, bottom + low), box(left, top - high, right, top)]
-}
-
-// How far a top or a bottom is beyond its guide. This reaches past the overshoot of 29.
-type Overshoot = Int where -25 <= it <= 55
-
-// What stands to the right of a ring, and competes for its rows.
-type Neighbor = nothing | stem | bars | ring
-
-fn Neighbor.contours(self, bottom: Int, top: Int, like: Proportions) -> List<Contour> {
-  match self {
-    :nothing => []
-    :stem => [box(2000, bottom, 2184, top)]
-    :bars => like.bars(2000, 2900, bottom, top)
-    :ring => like.bowl(2000, bottom, top)
-  }
-}
-
-test "a round top or bottom stays smooth, whatever else is near its height" (
-  round: Proportions,
-  neighbor: Neighbor,
-  other: Proportions,
-  below: [Overshoot; 2],
-  above: [Overshoot; 2],
-  first_size: Nudge,
-) {
-  contours =
-    round.bowl(0, -below[0], 1120 + above[0]) + neighbor.contours(-below[1], 1120 + above[1], other)
-  for size in 30 * 64 + first_size..=120 * 64 by 333 {
-    bitmap = draw(roomy(sans), contours, size)
-    columns = bitmap.index_at(1700)
-    rows = bitmap.rows()
-      .map(row => row.first_items(columns).list())
-      .filter(row => row.any(gray => gray >= dark))
-
-    // Each quarter of an oval is a parabola. An outermost row should be about as wide as it is a
-    // third of a pixel in.
-    least = 2.0 * exact_pixels(round.width, size) / (3.0 * exact_pixels(620, size)).sqrt()
-    for row in [rows[0], rows[rows.size - 1]] {
-      expect F64(row.count(gray => gray > 0)) >= least - 1.0
-    }
-  }
-}
-
-test "h, k and l have the same rows, though l is a little taller" {
-  face = Face { ..sans, guides: [1120, 1493, 1567, -426] }
-  (l, k): (List<Contour>, List<Contour>) = ([box(200, 0, 384, 1567)], [box(200, 0, 384, 1556)])
-  h = k + [box(200, 964, 1000, 1120), box(816, 0, 1000, 1120)]
-  for size in 12 * 64..=48 * 64 by 64 {
-    expect draw(face, k, size).dark_ends() == draw(face, l, size).dark_ends()
-    expect draw(face, h, size).dark_ends() == draw(face, l, size).dark_ends()
-  }
-
-  for (size, rows) in [(12, 9), (22, 17), (37, 29), (43, 33)] {
-    expect draw(face, h, size * 64).dark_ends() == (0, rows - 1)
-  }
-}
-
-type Build = stem | arched | round | barred | pointed | slanted | notched
-
-// Returns a letter that reaches from one height to another.
-fn Build.contours(self, bottom: Int, top: Int, like: Proportions) -> List<Contour> {
-  middle = (bottom + top) / 2 + like.lean
-  match self {
-    :stem => [box(200, bottom, 384, top)]
-    :arched => [box(200, bottom, 384, top), box(200, 844, 1000, 1000), box(816, 100, 1000, 1000)]
-    :round => like.bowl(0, bottom, top)
-    :barred => [box(200, bottom, 384, top)] + like.bars(200, 900, bottom, top)
-    :pointed => [polygon([(500, bottom), (1000, middle), (500, top), (0, middle)])]
-    :slanted => [polygon([(0, bottom), (190, bottom), (500, top), (310, top - 60)])]
-
-    // The strokes of this slanted V part at a narrow notch, which has to stay as light as it was.
-    :notched => [
-      polygon([
-        (0, bottom),
-        (430, bottom),
-        (1400, top),
-        (1000, top),
-        (436, middle - 250),
-        (640, top),
-        (290, top),
-      ]),
-    ]
-  }
-}
-
-// Within a hundredth of an em of a guide, or of its overshoot of 29.
-type NearGuide = Int where -20 <= it <= 49
-
-test "letters of one height share a row, which is their guide's if that's near" (
-  above: NearGuide,
-  below: NearGuide,
-  like: Proportions,
-  sizes: [TextSize; 3],
-) {
-  face = Face { ..roomy(sans), guides: [1120, 1400, 1556, -426] }
-  (low_guide, high_guide) = each((0, 1120), (0, 1556), (-426, 1120))
-  for size in sizes {
-    bitmaps = Build.all.map(
-      build => draw(face, build.contours(low_guide - below, high_guide + above, like), size)
-    )
-    for bitmap in bitmaps {
-      expect bitmap.bottom() == bitmaps[0].bottom() and bitmap.metrics.top == bitmaps[0].metrics.top
-    }
-
-    guides = draw(face, [box(200, low_guide, 384, high_guide)], size)
-    if exact_pixels(above.abs(), size) < 0.5 { expect bitmaps[0].metrics.top == guides.metrics.top }
-    if exact_pixels(below.abs(), size) < 0.5 { expect bitmaps[0].bottom() == guides.bottom() }
-
-    // A point may be too thin to darken its row.
-    for bitmap in bitmaps[..4] {
-      expect bitmap.dark_ends() == (bitmap.bottom(), bitmap.metrics.top - 1)
-    }
-  }
-}
-
 fn sans_o() -> List<Contour> { [oval(113, -29, 1141, 1147), oval(947, 127, 307, 991)] }
 
 test "the sides of an ö are as thick as those of its o" {
@@ -1200,10 +680,4 @@ test "an accent with no room leaves its letter crisp" {
   (bare, bitmap) =
     (draw(serif, serif_e(120), size), draw(roomy(serif), serif_e(120) + [accent], size))
   expect bitmap.spots(0, bare.metrics.top) == bare.spots(0, bare.metrics.top)
-}
-
-test "a pointed top is on its guide's row, even if its letter is off the baseline" {
-  size = each(12..=48) * 64
-  wedge = draw(sans, [polygon([(0, 100), (900, 100), (450, 1120)])], size)
-  expect wedge.metrics.top == draw(sans, [box(200, 0, 384, 1120)], size).metrics.top
 }

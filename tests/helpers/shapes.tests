@@ -66,6 +66,26 @@ pub fn Bowl.contours(self) -> List<Contour> {
   ring(@left, @bottom, @width, @height, walls)
 }
 
+// What varies between letters of one height. They lean by having one side thicker than the other.
+pub data Proportions {
+  width: Int where 900 <= it <= 1400,
+  level_strokes: [LevelStroke; 2],
+  lean: Int where -90 <= it <= 90,
+}
+
+pub type LevelStroke = Int where 90 <= it <= 240
+
+pub fn Proportions.bowl(self, left: Int, bottom: Int, top: Int) -> List<Contour> {
+  [low, high] = @level_strokes
+  walls = Walls { left: 184 + @lean, right: 184 - @lean, bottom: low, top: high }
+  ring(left, bottom, @width, top - bottom, walls)
+}
+
+pub fn Proportions.bars(self, left: Int, right: Int, bottom: Int, top: Int) -> List<Contour> {
+  [low, high] = @level_strokes
+  [box(left, bottom, right, bottom + low), box(left, top - high, right, top)]
+}
+
 // An accent of two pieces that are alike.
 pub data Twins {
   shape: SolidShape,
