@@ -5,7 +5,7 @@ import ./helpers/builder { Contour, box, oval }
 import ./helpers/designs { sans }
 import ./helpers/drawing { draw, draw_parts, roomy }
 import ./helpers/ranges { Nudge }
-import ./helpers/shapes { Bowl, Proportions, ring }
+import ./helpers/shapes { Bowl, Proportions }
 import ./helpers/units { exact_pixels }
 
 test "a ring whose hole is off center has no spike" {

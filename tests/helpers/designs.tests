@@ -1,6 +1,6 @@
 // The faces and the letters that several files of tests draw.
 
-import ./builder { Contour, Face, box, oval }
+import ./builder { Contour, Face, box, oval, polygon }
 
 pub const basic = Face {}
 
@@ -55,3 +55,18 @@ pub fn bold_dots() -> List<Contour> { [oval(330, 1320, 620, 1610), oval(780, 132
 pub fn serif_o() -> List<Contour> { [oval(102, -28, 1130, 1092), oval(916, 92, 316, 972)] }
 
 pub fn serif_dots() -> List<Contour> { [oval(304, 1336, 538, 1570), oval(694, 1336, 928, 1570)] }
+
+// Returns an E, and the accent that stands beside it in a Greek Έ.
+pub fn greek_epsilon(has_serifs: Bool) -> (List<Contour>, List<Contour>) {
+  letter: List<Contour> = [
+    box(400, 0, 584, 1493),
+    box(400, 0, 1400, 120),
+    box(400, 750, 1200, 870),
+    box(400, 1373, 1400, 1493),
+  ]
+
+  corners: List<(Int, Int)> = [(-60, 1262), (90, 1262), (420, 1638), (220, 1638)]
+  if not has_serifs { return (letter, [polygon(corners)]) }
+  serifs: List<Contour> = [box(210, 0, 400, 102), box(210, 1391, 400, 1493)]
+  (letter + serifs, [polygon(corners.map(((x, y)) => (x - 190, y)))])
+}
