@@ -2,8 +2,8 @@
 // What they draw is tested in tests/, which has a file for each rule.
 
 import ./tests/helpers/bitmap { Bitmap }
-import ./tests/helpers/builder { Component, Glyph, box, font_of }
-import ./tests/helpers/designs { basic, bold_u, serif, serif_dots, serif_e, serif_o }
+import ./tests/helpers/builder { Component, Face, Glyph, box, font_of }
+import ./tests/helpers/designs { basic, bold_u, sans, serif, serif_dots, serif_e, serif_o }
 import ./tests/helpers/drawing { draw_parts, line_of, render }
 import ./tests/helpers/ranges { ReadingSize }
 
@@ -30,6 +30,32 @@ test "a buffer may be too large, but not too small" {
 
 test "lines have room for the ascent and the descent" {
   expect line_of(basic, 16 * 64) == LineMetrics { ascent: 15, descent: 4, height: 20 }
+}
+
+test "a line's ascent and descent round up, and its gap to the nearest pixel" {
+  usual = Face { ..sans, line_gap: 100 }
+  largest = Face { ..sans, ascent: 65535, descent: 65535, line_gap: 65535 }
+  (face, size, ascent, descent, height) = each(
+    (usual, 64, 1, 1, 2),
+    (usual, 20 * 64 + 32, 20, 5, 26),
+    (usual, 1024 * 64, 951, 242, 1243),
+    (largest, 1024 * 64, 32_768, 32_768, 98_304),
+  )
+
+  expect line_of(face, size) == LineMetrics { ascent, descent, height }
+}
+
+test "an advance is rounded to the nearest pixel and 64th, with snapping or without" {
+  (units, size, advance, exact_advance) = each(
+    (1024, 17 * 64, 9, 544),
+    (1024, 20 * 64 + 32, 10, 656),
+    (1023, 17 * 64, 8, 543),
+    (65535, 1024 * 64, 32_768, 2_097_120),
+  )
+
+  bytes = font_of([Glyph { contours: [box(200, 0, 384, 1493)], advance: units }], sans)
+  metrics = render(bytes, 0, size, snap: each(false, true)).metrics
+  expect metrics.advance == advance and metrics.exact_advance == exact_advance
 }
 
 // The last glyphs are refused, one of them after some of it has been read.

@@ -3,7 +3,7 @@
 
 import ./helpers/bitmap { Bitmap, sides, sides_and_corners, trimmed }
 import ./helpers/builder { Component, Contour, Glyph, box, font_of, oval, polygon }
-import ./helpers/designs { greek_epsilon, basic, serif }
+import ./helpers/designs { basic, greek_epsilon, serif }
 import ./helpers/drawing { draw, draw_parts, render }
 import ./helpers/ranges { CrowdedSize, Lift, Nudge, ReadingSize }
 import ./helpers/shapes { Shape }

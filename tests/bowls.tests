@@ -3,7 +3,7 @@
 
 import ./helpers/bitmap { dark, inks, runs, thicknesses, trimmed }
 import ./helpers/builder { Contour, Face, box, oval, polygon }
-import ./helpers/designs { basic, serif }
+import ./helpers/designs { basic, sans, serif }
 import ./helpers/drawing { draw, draw_parts }
 import ./helpers/ranges { Flare, Nudge, ReadingSize, TextSize }
 import ./helpers/shapes { Bowl, Shape, Walls, ring }
@@ -134,6 +134,13 @@ test "a dot keeps its own width, and so does a stroke in a font with no usual on
   expect thicknesses(draw(no_usual, [box(200, 0, 416, 1493)], 16 * 64).row_at(500)) == [2]
 }
 
+test "a dot follows a longer stroke that it matches to the usual width" {
+  (stroke, dot) = (box(200, 0, 416, 1120), box(200, 1300, 416, 1516))
+  both = draw(sans, [stroke, dot], 16 * 64)
+  expect inks(both.row_at(500)) == [255] and inks(both.row_at(1408)) == [255]
+  expect inks(draw(sans, [dot], 16 * 64).row_at(1408)) == [2 * 255]
+}
+
 // A stroke by itself, or as both sides of a round or a squared letter, which may be a small one.
 type Upright = straight | round | squared
 
@@ -203,9 +210,7 @@ test "strokes that match stay equal, whichever of them is past a limit" (
 }
 
 type Speck = round | square | colon | comma | turned_comma | level_stroke
-
 type SpeckWidth = Int where 210 <= it <= 245
-
 type SpeckHeight = Int where 210 <= it <= 290
 
 fn Speck.contours(self, width: Int, height: Int) -> List<Contour> {

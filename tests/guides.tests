@@ -1,5 +1,6 @@
 // Letters that are designed to one height at a guide share a row.
 
+import ./helpers/bitmap { expect_solid }
 import ./helpers/builder { Contour, Face, box, oval, polygon }
 import ./helpers/designs { basic, sans }
 import ./helpers/drawing { draw, roomy }
@@ -26,6 +27,25 @@ test "h, k and l have the same rows, though l is a little taller" {
   for (size, rows) in [(12, 9), (22, 17), (37, 29), (43, 33)] {
     expect draw(face, h, size * 64).dark_ends() == (0, rows - 1)
   }
+}
+
+test "a b keeps an overshoot of half a pixel, so it may have a row more than an h" {
+  stem = box(200, 0, 384, 1556)
+  b: List<Contour> = [stem, oval(200, -29, 1200, 1147), oval(1016, 127, 384, 991)]
+  h: List<Contour> = [stem, box(200, 964, 1000, 1120), box(816, 0, 1000, 1120)]
+  size = each(12..=48) * 64
+  (bottom, top) = draw(sans, h, size).dark_ends()
+  expect bottom == 0
+  expect draw(sans, b, size).dark_ends() == (if size < 36 * 64 { 0 } else { -1 }, top)
+}
+
+test "a Ξ has the rows of a capital, though its tallest bar is the middle one" {
+  xi: List<Contour> = [box(100, 0, 1200, 156), box(250, 700, 1050, 870), box(100, 1337, 1200, 1493)]
+  size = each(12..=48) * 64
+  bitmap = draw(sans, xi, size)
+  [(bottom, _), _, (_, top)] = bitmap.bands() else panic("three bars")
+  expect draw(sans, [box(200, 0, 384, 1493)], size).bands() == [(bottom, top)]
+  expect_solid(bitmap.column_at(650), 3, 156, size)
 }
 
 type Build = stem | arched | round | barred | pointed | slanted | notched

@@ -1,13 +1,12 @@
 // Parts that overlap or touch join without seams, with or without snapping.
 
-import ./helpers/builder { Component, Contour, Glyph, box, font_of, oval, polygon }
-import ./helpers/designs { basic }
+import ./helpers/builder { Component, Contour, Face, Glyph, box, font_of, oval, polygon }
+import ./helpers/designs { basic, sans }
 import ./helpers/drawing { draw, draw_parts, render }
 import ./helpers/ranges { ReadingSize, TextSize }
 import ./helpers/shapes { Bowl }
 
 type Cut = Int where 11 <= it <= 589
-
 type Overlap = Int where 0 <= it <= 20
 
 test "a shape that's cut in two looks like the whole" (
@@ -35,6 +34,15 @@ test "a part that's drawn twice, or over its mirror image, is no darker or light
   twice = render(bytes, 0, 16 * 64, snap: false)
   once = render(bytes, 1, 16 * 64, snap: false)
   expect twice == once
+}
+
+test "a mirrored part cancels one that it overlaps, but only in an EPF2 font" {
+  (magic, overlap) = each(("EPF1", 255), ("EPF2", 0))
+  mirrored = Component { glyph: 1, x: 1536, matrix: [-4096, 0, 0, 4096] }
+  whole = Glyph { components: [Component { glyph: 1 }, mirrored] }
+  bytes = font_of([whole, Glyph { contours: [box(0, 0, 1024, 1024)] }], Face { ..sans, magic })
+  row = [255, overlap, 255].flat_map(gray => [gray; 4])
+  expect render(bytes, 0, 16 * 64, snap: false).rows() == List.filled(8, row)
 }
 
 test "the bands of a very wide glyph join without a seam" {

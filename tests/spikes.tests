@@ -5,7 +5,7 @@ import ./helpers/builder { Contour, box, oval }
 import ./helpers/designs { sans }
 import ./helpers/drawing { draw, draw_parts, roomy }
 import ./helpers/ranges { Nudge }
-import ./helpers/shapes { Bowl, Proportions }
+import ./helpers/shapes { Bowl, Proportions, Walls, ring }
 import ./helpers/units { exact_pixels }
 
 test "a ring whose hole is off center has no spike" {
@@ -63,4 +63,16 @@ test "a bowl that's nearly in line puts no bump on another" {
   other: List<Contour> = [oval(2400, 12, 3200, 1166), oval(3030, 182, 2570, 996)]
   rows = draw_parts([bowl.contours(), other], 4042).rows()
   expect_twins([rows[0].sum(), rows[rows.size - 1].sum()])
+}
+
+// Each ring turns at four heights of its own.
+fn staggered_rings(count: Int) -> List<Contour> {
+  List.filled_by(count, k => k).flat_map(k => ring(448 * k, k, 432, 1100, Walls.even(100, 156)))
+}
+
+test "a glyph with over 64 heights where curves turn isn't snapped" {
+  (most, too_many, size) = (staggered_rings(16), staggered_rings(17), 24 * 64)
+  expect draw(sans, most, size).bands() == [(0, 13)]
+  expect draw(sans, most, size, snap: false).bands() == [(0, 14)]
+  expect draw(sans, too_many, size) == draw(sans, too_many, size, snap: false)
 }

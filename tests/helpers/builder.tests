@@ -7,6 +7,7 @@ pub fn put_numbers(edit out: List<u8>, numbers: [Int]) {
 }
 
 pub data Face {
+  magic: Text = "EPF1",
   ascent: Int = 1900,
   descent: Int = 500,
   line_gap: Int = 100,
@@ -18,7 +19,7 @@ pub data Face {
 
 // Returns a font whose glyphs are for the code points from 'a' on.
 pub fn font_of_bodies(bodies: [List<u8>], face: Face = Face {}) -> List<u8> {
-  var font = copy "EPF1".bytes, records = List<u8>()
+  var font = copy face.magic.bytes, records = List<u8>()
   put_numbers(edit font, [bodies.size, face.ascent, face.descent, face.line_gap])
   put_numbers(edit font, [face.upright_stem, face.level_stem, face.overshoot])
   put_numbers(edit font, face.guides)
