@@ -268,7 +268,8 @@ fn unpinned(
   // Whole pixels from where it was designed, an accent has the gaps that it has without snapping.
   // The letter's side is pinned first, so that it doesn't follow.
   (side, away) = if heights.low > letter.high { (letter.high, pixel) } else { (letter.low, -pixel) }
-  held = try y.evened(Span { low: side, high: side })
+  var held = copy y
+  if not held.hold(side) { return none }
   for lift in 0..=max_lift {
     if held.released(heights, lift * away) is some(warp)
         and fit.is_sound_within(subject, warp, letter) {

@@ -26,8 +26,8 @@ pub fn stacked(subject: Subject, letter: Warp) -> Warp? {
 
 fn settled(letter: Warp, heights: Span, lift: u8?) -> Settled? {
   // Its ends are pinned, so that they don't follow an accent's pins.
-  var warp = try letter.evened(Span { ..heights, high: heights.low })
-  warp = try warp.evened(Span { ..heights, low: heights.high })
+  var warp = copy letter
+  if not (warp.hold(heights.low) and warp.hold(heights.high)) { return none }
   rows = lift else return Settled { warp, heights }
 
   // If the letter has been snapped past one of these, that side goes on riding.

@@ -1,5 +1,7 @@
 // Maps one axis of a glyph's design to the pixel grid. Pins fix chosen coordinates, such as the
-// sides of a stem, and everything between them stretches evenly.
+// sides of a stem, and everything between them stretches evenly. A drop then takes a stretch out of
+// the grid. The two are independent: a method that changes pins places them as if nothing were
+// dropped, and keeps the drops.
 //
 // Snapping moves the grid's lines over the design, and never the outline's points. So parts that
 // overlap or touch still do, however the pins are placed.
@@ -44,8 +46,7 @@ pub type Distance = i32 where 0 <= it <= 1 << 22
 pub type Warp {
   pub readonly size: FontSize,
   pins: Bounded<Pin, max_pins>,
-  // These apply after the pins, in this order. Make them last, since `evened`, `released` and
-  // `moved` don't keep them.
+  // These apply after the pins, in this order.
   upper_drop: Drop = Drop {},
   lower_drop: Drop = Drop {},
 }
@@ -81,9 +82,15 @@ pub fn Warp.pin(edit self, at: Coordinate, to: Target) -> Bool {
   @pins.insert(index, Pin { at, to: Pinned(to) })
 }
 
+// Pins a coordinate where it is, so that it won't follow later pins. Returns false, and changes
+// nothing, if it can't be pinned.
+pub fn Warp.hold(edit self, at: Coordinate) -> Bool {
+  @pin(at, Target.of(@pinned_position(at)) else return false)
+}
+
 // Returns a warp that stretches a span evenly, and keeps its ends where they are.
 pub fn Warp.evened(self, span: Span) -> Warp? {
-  @with_ends(span, @position(span.low), @position(span.high))
+  @with_ends(span, @pinned_position(span.low), @pinned_position(span.high))
 }
 
 // Returns a warp that puts a span where it is without snapping, and then moves it.
@@ -96,15 +103,53 @@ pub fn Warp.released(self, span: Span, distance: Target) -> Warp? {
 pub fn Warp.moved(self, span: Span, distance: Target, held: Span) -> Warp? {
   claim if result is some(warp) { warp.size == @size }
 
-  var warp = Warp.new(@size)
-  ends = [span.low, span.high, held.low, held.high]
-  for index in 0..@pins.size + ends.size {
-    at = @pins.items().get(index)?.at else ends[index - @pins.size]
-    to = @position(at) + if span.low <= at <= span.high { distance } else { 0 }
-    if not warp.pin(at, try Target.of(to)) { return none }
+  @with_pins_moved(
+    [span.low, span.high, held.low, held.high],
+    at => if span.low <= at <= span.high { distance } else { 0 },
+  )
+}
+
+// Returns a warp that moves all that's below a span by one distance, and all that's above it by
+// another. It's for a span with no pins inside, which stretches evenly.
+pub fn Warp.shifted_around(self, span: Span, below: Target, above: Target) -> Warp? {
+  @with_pins_moved([span.low, span.high], at => if at <= span.low { below } else { above })
+}
+
+// Replaces the pins in a span with one at each of its ends.
+fn Warp.with_ends(self, span: Span, low: Int, high: Int) -> Warp? {
+  claim if result is some(warp) { warp.differs_only_in_pins(self) }
+
+  var warp = @without_pins()
+  for pin in @pins.items() {
+    if not span.low <= pin.at <= span.high and not warp.pin(pin.at, pin.to) { return none }
+  }
+
+  if not warp.pin(span.low, try Target.of(low)) { return none }
+  if not warp.pin(span.high, try Target.of(high)) { return none }
+  warp
+}
+
+// Pins some more coordinates, and moves each pin by its own distance.
+inline fn Warp.with_pins_moved(
+  self,
+  more: [Coordinate],
+  distance: fn(Coordinate) -> Target,
+) -> Warp? {
+  claim if result is some(warp) { warp.differs_only_in_pins(self) }
+
+  var warp = @without_pins()
+  for index in 0..@pins.size + more.size {
+    at = @pins.items().get(index)?.at else more[index - @pins.size]
+    if not warp.pin(at, try Target.of(@pinned_position(at) + distance(at))) { return none }
   }
 
   warp
+}
+
+fn Warp.without_pins(self) -> Warp { Warp { ..self, pins: Bounded.new(Pin {}) } }
+
+spec fn Warp.differs_only_in_pins(self, other: Warp) -> Bool {
+  @size == other.size and @upper_drop == other.upper_drop and @lower_drop == other.lower_drop
 }
 
 // Returns a warp that lowers all that's above a coordinate, by dropping the next stretch of the
@@ -118,20 +163,6 @@ pub fn Warp.raised_below(self, at: Coordinate, distance: Distance) -> Warp? {
   Warp { ..self, lower_drop: Drop { from: try Pinned.of(@position(at)), distance } }
 }
 
-// Returns a warp that moves all that's below a span by one distance, and all that's above it by
-// another. It's for a span with no pins inside, which stretches evenly.
-pub fn Warp.shifted_around(self, span: Span, below: Target, above: Target) -> Warp? {
-  var warp = Warp { ..self, pins: Bounded.new(Pin {}) }
-  ends = [span.low, span.high]
-  for index in 0..@pins.size + ends.size {
-    at = @pins.items().get(index)?.at else ends[index - @pins.size]
-    to = @pinned_position(at) + if at <= span.low { below } else { above }
-    if not warp.pin(at, try Target.of(to)) { return none }
-  }
-
-  warp
-}
-
 // Returns how far a warp from `new` or `shifted` moves everything, or none for any other.
 pub fn Warp.shift(self) -> Int? {
   claim if result is some(distance) {
@@ -143,18 +174,6 @@ pub fn Warp.shift(self) -> Int? {
 }
 
 fn Warp.has_drops(self) -> Bool { @upper_drop.distance + @lower_drop.distance > 0 }
-
-// Replaces the pins in a span with one at each of its ends.
-fn Warp.with_ends(self, span: Span, low: Int, high: Int) -> Warp? {
-  var warp = Warp.new(@size)
-  for pin in @pins.items() {
-    if not span.low <= pin.at <= span.high and not warp.pin(pin.at, pin.to) { return none }
-  }
-
-  if not warp.pin(span.low, try Target.of(low)) { return none }
-  if not warp.pin(span.high, try Target.of(high)) { return none }
-  warp
-}
 
 // Returns how many pins are at or below a coordinate.
 fn Warp.pins_up_to(self, at: Coordinate) -> Int {

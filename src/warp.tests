@@ -33,6 +33,12 @@ test "pins hold, and nothing changes places" (pins: [(i8, i8)], size: FontSize) 
   }
 }
 
+test "a held coordinate doesn't follow a later pin" {
+  var warp = Warp.new(ten_pixels)
+  expect warp.hold(em) and warp.pin(2 * em, 25 * pixel) and warp.hold(em)
+  expect warp.position(em) == 10 * pixel
+}
+
 test "an evened span loses its pins, and nothing outside it moves" {
   var warp = Warp.new(ten_pixels)
   expect warp.pin(0, 0) and warp.pin(200, 400) and warp.pin(400, 400)
@@ -72,4 +78,19 @@ test "a drop brings in what's beyond it, and rounds nothing" (size: FontSize, at
   if not (low - 2 * pixel <= position < low or high < position <= high + pixel) {
     expect dropped.coordinate(position + rise) == warp.coordinate(position)
   }
+}
+
+test "changing a warp's pins keeps its drops" {
+  var warp = Warp.new(ten_pixels)
+  expect warp.pin(0, 0) and warp.pin(em / 4, 3 * pixel) and warp.pin(em, 10 * pixel)
+  dropped = try (try warp.lowered_above(2 * em, pixel)).raised_below(-em, pixel)
+  span = Span { low: em / 8, high: em / 2 }
+  changed = try each(
+    dropped.evened(span),
+    dropped.released(span, pixel),
+    dropped.moved(span, pixel, Span { high: em }),
+    dropped.shifted_around(span, 0, 0),
+  )
+
+  expect changed.position(3 * em) == 29 * pixel and changed.position(-2 * em) == -19 * pixel
 }
