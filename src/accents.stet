@@ -255,12 +255,11 @@ fn unpinned(
   edit sweep: Sweep,
 ) -> Warp? {
   claim if result is some(warp) {
-    bands.letter(outline) is some(letter)
-      and rules.honors(outline, style, :y, warp, size, letter, none)
+    rules.honors_stems_within(outline, style, warp, size, bands.letter_heights(outline))
   }
 
   subject = Subject.of(try Survey.of(outline, :y, edit sweep), :y, style, size)
-  letter = try bands.letter(outline)
+  letter = bands.letter_heights(outline)
   if evened(outline, heights, y) is some(warp) and fit.is_sound_within(subject, warp, letter) {
     return warp
   }

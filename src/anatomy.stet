@@ -17,7 +17,7 @@ pub data Feature { role: Role = :letter, bounds: Bounds = Bounds {} }
 pub data Anatomy {
   // There's one for each curve.
   roles: [Role; max_curves] = [:letter; max_curves],
-  letter: Bounds = Bounds {},
+  letter_box: Bounds = Bounds {},
   accents: Bounded<Feature, 4> = Bounded.new(Feature {}),
 }
 
@@ -41,7 +41,7 @@ fn dissect(outline: Outline, edit sweep: Sweep) -> Anatomy {
   var anatomy = Anatomy {}
   if outline.contours.size < 2 { return anatomy }
 
-  band = bands.letter(outline) else return anatomy
+  band = bands.letter_heights(outline)
   curves = outline.curves.items()
   pieces = Pieces.of(outline, band, edit sweep)
   var tallest = Bounds {}
@@ -49,7 +49,7 @@ fn dissect(outline: Outline, edit sweep: Sweep) -> Anatomy {
     if band.overlaps(bounds.y) and bounds.y.width() > tallest.y.width() { tallest = bounds }
   })
 
-  anatomy.letter = tallest
+  anatomy.letter_box = tallest
   pieces.each(curves, (first, bounds) => {
     role = role_of(bounds, outline, band, tallest)
     anatomy.add(Feature { role, bounds })
@@ -77,7 +77,7 @@ fn role_of(piece: Bounds, outline: Outline, band: Span, tallest: Bounds) -> Role
 
 fn Anatomy.add(edit self, piece: Feature) {
   if piece.role is :letter {
-    @letter = @letter.joined(piece.bounds)
+    @letter_box = @letter_box.joined(piece.bounds)
   } else if edit @accents.items().first_where(each => each.role == piece.role) is some(accent) {
     accent.bounds = accent.bounds.joined(piece.bounds)
   } else {

@@ -1,7 +1,7 @@
 // Tells a letter from the accents that are wholly above or below it, by the heights that they fill.
 
 import ./bounded { Bounded }
-import ./geometry { Span }
+import ./geometry { Span, nowhere }
 import ./order
 import ./outline { Outline, max_contours }
 
@@ -58,8 +58,10 @@ fn merged(spans: [Span]) -> Bounded<Span, max_contours> {
   bands
 }
 
-// Returns the letter's heights, or none if the glyph is blank. The letter is the tallest band.
-pub fn letter(outline: Outline) -> Span? { of(outline).items().max_by(band => band.width()) }
+// The letter is the tallest band. A blank glyph's is nowhere.
+pub fn letter_heights(outline: Outline) -> Span {
+  of(outline).items().max_by(band => band.width()) else nowhere
+}
 
 // Returns the heights of all that's below the letter, and of all that's above it.
 pub fn accents(outline: Outline) -> Bounded<Span, 2> {

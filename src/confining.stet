@@ -117,7 +117,7 @@ fn with_accent_moved(
 ) -> Warp? {
   claim if result is some(warp) { is_harmless(subject, y, warp) }
 
-  (letter, all) = (try bands.letter(outline), bands.of(outline))
+  (letter, all) = (bands.letter_heights(outline), bands.of(outline))
   for step in 1..all.size {
     upper = if side is :top { step } else { all.size - step }
     gap = Span { low: all.items()[upper - 1].high, high: all.items()[upper].low }

@@ -50,7 +50,7 @@ fn look(
   edit sweep: Sweep,
 ) -> Bool {
   hint.no_inline()  // Its rows would otherwise stay on the stack while an accent is fitted.
-  window = between(accent.bounds, anatomy.letter, grid) else return false
+  window = between(accent.bounds, anatomy.letter_box, grid) else return false
   if window.width() > max_width { return true }
 
   sweep.start(outline, :x, tolerance(grid.x.size))

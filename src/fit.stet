@@ -30,8 +30,13 @@ pub fn Subject.of(take survey: Survey, axis: Axis, style: Style, size: FontSize)
   claim never panics
 
   usual_width = if axis is :x { style.upright_stem } else { style.level_stem }
-  judgment =
-    judge(survey.strokes, Int(usual_width) * font_unit, axis, size, survey.letter else everywhere)
+  judgment = judge(
+    survey.strokes,
+    Int(usual_width) * font_unit,
+    axis,
+    size,
+    survey.whole_letter else everywhere,
+  )
   Subject { survey, judgment, style: if axis is :y { style } else { none }, size }
 }
 
@@ -41,12 +46,12 @@ pub fn judge_afresh(
   axis: Axis,
   style: Style,
   size: FontSize,
-  only: Span?,
+  heights: Span,
 ) -> Judgment? {
   claim terminates
   claim never panics
 
-  Subject.of(try Survey.afresh(outline, axis, only), axis, style, size).judgment
+  Subject.of(try Survey.afresh(outline, axis, heights), axis, style, size).judgment
 }
 
 // A letter's own pins, to which a fit only adds those of its accents. They go `lift` rows further
@@ -121,13 +126,13 @@ type Leeway = nothing | gaps | inner_guides | all_guides
 // flattened, and no peak becomes a spike.
 pub fn is_sound(subject: Subject, warp: Warp) -> Bool { is_sound_within(subject, warp, everywhere) }
 
-// The same, except that only the stems within `stretch` have to be equally thick.
-pub fn is_sound_within(subject: Subject, warp: Warp, stretch: Span) -> Bool {
+// The same, except that only the stems within `matched` have to be equally thick.
+pub fn is_sound_within(subject: Subject, warp: Warp, matched: Span) -> Bool {
   // It asks for all that the rules do, and for no more.
   claim result
     == (warp.size == subject.size
       and rules.keeps_gaps(subject.survey, warp, subject.size)
-      and rules.stems_match(subject.judgment, warp, stretch)
+      and rules.stems_match(subject.judgment, warp, matched)
       and rules.keeps_ink(subject.survey, warp, subject.size)
       and rules.keeps_bends(subject.survey, warp, subject.size)
       and rules.keeps_peaks(subject.survey, warp, subject.size))
@@ -137,7 +142,7 @@ pub fn is_sound_within(subject: Subject, warp: Warp, stretch: Span) -> Bool {
     and subject.survey.gaps.items().all(gap => stays_open(gap, warp))
     and stems.all(a => stems.all(b => {
       a.family != b.family
-        or not (stretch.contains(a.span) and stretch.contains(b.span))
+        or not (matched.contains(a.span) and matched.contains(b.span))
         or warp.width(a.span) == warp.width(b.span)
     }))
     and subject.survey.strokes.items().all(stroke => stays_visible(stroke.span, warp))

@@ -31,6 +31,7 @@ pub fn Point.on(self, axis: Axis) -> Coordinate {
 // A stretch of one axis.
 pub data Span { low: Coordinate = 0, high: Coordinate = 0 }
 
+// A limit on an axis is always a span. These two let in everything, and nothing.
 pub const everywhere = Span { low: -reach, high: reach }
 pub const nowhere = Span { low: reach, high: -reach }
 

@@ -114,7 +114,7 @@ fn move_away(
   for move in moves {
     // Sideways, this would take along the part of the letter that's in its columns.
     if move.axis is :x and accent.role is :above | :below { continue }
-    warp = moved(grid.on(move.axis), accent.bounds, anatomy.letter, move) else continue
+    warp = moved(grid.on(move.axis), accent.bounds, anatomy.letter_box, move) else continue
     if not is_harmless(outline, style, move.axis, grid.on(move.axis), warp, size, edit sweep) {
       continue
     }
@@ -154,13 +154,13 @@ fn is_harmless(
 ) -> Bool {
   claim if result {
     after.size == size
-      and rules.honors(outline, style, axis, after, size, everywhere, rules.scope(outline, axis))
+      and rules.honors_ink_within(outline, style, axis, after, size, rules.scope(outline, axis))
   }
 
   hint.no_inline()  // This keeps the survey off the stack while the accent is fitted again.
-  only = if axis is :x { bands.letter(outline) } else { none }
+  heights = if axis is :x { bands.letter_heights(outline) } else { everywhere }
   subject =
-    Subject.of(Survey.of(outline, axis, edit sweep, only) else return false, axis, style, size)
+    Subject.of(Survey.of(outline, axis, edit sweep, heights) else return false, axis, style, size)
   subject.judgment.stems.items().all(stem => after.width(stem.span) == before.width(stem.span))
     and fit.is_sound_within(subject, after, everywhere)
 }

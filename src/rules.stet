@@ -47,11 +47,11 @@ pub spec fn keeps_gaps(survey: Survey, warp: Warp, size: FontSize) -> Bool {
   every gap in survey.gaps.items() { is_open(gap, warp, size) }
 }
 
-// Matching stems are equally thick, if both are within `stretch`.
-pub spec fn stems_match(judgment: Judgment, warp: Warp, stretch: Span) -> Bool {
+// Matching stems are equally thick, if both are within `matched`.
+pub spec fn stems_match(judgment: Judgment, warp: Warp, matched: Span) -> Bool {
   every a in judgment.stems.items() {
     every b in judgment.stems.items() {
-      if a.family == b.family and stretch.contains(a.span) and stretch.contains(b.span) {
+      if a.family == b.family and matched.contains(a.span) and matched.contains(b.span) {
         warp.width(a.span) == warp.width(b.span)
       }
     }
@@ -191,27 +191,55 @@ spec fn are_twins(a: Piece, b: Piece) -> Bool {
 
 pub spec fn is_plain(warp: Warp, size: FontSize) -> Bool { identical(warp, Warp.new(size)) }
 
-// A warp keeps all that's found on an axis, though only the stems within `stretch` have to match.
-// `only` limits the survey to a stretch of the other axis.
-pub spec fn honors(
+// A warp keeps all that's found on an axis of the whole glyph.
+pub spec fn honors(outline: Outline, style: Style, axis: Axis, warp: Warp, size: FontSize) -> Bool {
+  honors_ink_within(outline, style, axis, warp, size, everywhere)
+}
+
+// The same, as if the glyph had no ink outside some heights.
+pub spec fn honors_ink_within(
   outline: Outline,
   style: Style,
   axis: Axis,
   warp: Warp,
   size: FontSize,
-  stretch: Span,
-  only: Span?,
+  heights: Span,
+) -> Bool {
+  keeps_findings(outline, style, axis, warp, size, surveyed: heights, matched: everywhere)
+}
+
+// A warp up and down keeps all that's found in the whole glyph, except that only the stems within
+// some heights have to match.
+pub spec fn honors_stems_within(
+  outline: Outline,
+  style: Style,
+  y: Warp,
+  size: FontSize,
+  heights: Span,
+) -> Bool {
+  keeps_findings(outline, style, :y, y, size, surveyed: everywhere, matched: heights)
+}
+
+// `surveyed` is always heights, and `matched` is a stretch of `axis`.
+spec fn keeps_findings(
+  outline: Outline,
+  style: Style,
+  axis: Axis,
+  warp: Warp,
+  size: FontSize,
+  surveyed: Span,
+  matched: Span,
 ) -> Bool {
   opaque
 
-  Survey.afresh(outline, axis, only) is some(survey)
+  Survey.afresh(outline, axis, surveyed) is some(survey)
     and warp.size == size
     and keeps_gaps(survey, warp, size)
     and keeps_ink(survey, warp, size)
     and keeps_bends(survey, warp, size)
     and keeps_peaks(survey, warp, size)
-    and fit.judge_afresh(outline, axis, style, size, only) is some(judgment)
-    and stems_match(judgment, warp, stretch)
+    and fit.judge_afresh(outline, axis, style, size, surveyed) is some(judgment)
+    and stems_match(judgment, warp, matched)
 }
 
 // An accent's own warp is snapped by the same rules as a letter's, or else keeps its designed
@@ -225,7 +253,7 @@ pub spec fn is_fitted_apart(
 ) -> Bool {
   opaque
 
-  honors(outline, style, :x, x, size, everywhere, heights)
+  honors_ink_within(outline, style, :x, x, size, heights)
     or (is_rigid(x, size)
       and Survey.afresh(outline, :x, heights) is some(survey)
       and keeps_gaps(survey, x, size))
@@ -343,7 +371,7 @@ pub spec fn is_fitted(
 
   x.size == size
     and (is_plain(x, size)
-      or honors(outline, style, :x, x, size, everywhere, none)
+      or honors(outline, style, :x, x, size)
       or is_fitted_apart(outline, style, heights, x, size))
 }
 
@@ -417,8 +445,8 @@ pub spec fn keeps_stems(
 ) -> Bool {
   opaque
 
-  honors(outline, style, :y, y, size, nowhere, none)
-    and fit.judge_afresh(outline, :y, style, size, none) is some(judgment)
+  honors_stems_within(outline, style, y, size, nowhere)
+    and fit.judge_afresh(outline, :y, style, size, everywhere) is some(judgment)
     and every stem in judgment.stems.items() { y.width(stem.span) == first.width(stem.span) }
 }
 
@@ -458,12 +486,12 @@ spec fn may_replace(
   warp.size == size
     and (identical(warp, first)
       or is_plain(warp, size)
-      or honors(outline, style, axis, warp, size, everywhere, scope(outline, axis)))
+      or honors_ink_within(outline, style, axis, warp, size, scope(outline, axis)))
 }
 
 // The letter's warp across only answers for the letter's heights.
-pub spec fn scope(outline: Outline, axis: Axis) -> Span? {
-  if axis is :x { bands.letter(outline) } else { none }
+pub spec fn scope(outline: Outline, axis: Axis) -> Span {
+  if axis is :x { bands.letter_heights(outline) } else { everywhere }
 }
 
 // Some twins were lopsided by `fitted` on the y axis. `y` keeps all that it did, except that only
@@ -477,8 +505,7 @@ pub spec fn is_unpinned(
   size: FontSize,
 ) -> Bool {
   (any heights in accents { not twins_match(outline, heights, Warp.new(size), fitted) })
-    and bands.letter(outline) is some(letter)
-    and honors(outline, style, :y, y, size, letter, none)
+    and honors_stems_within(outline, style, y, size, bands.letter_heights(outline))
 }
 
 // Stems that keep their thickness match as well as they did.
@@ -488,11 +515,11 @@ pub proof fn stems_stay_matched(
   first: Warp,
   y: Warp,
   size: FontSize,
-  stretch: Span,
+  matched: Span,
 ) {
   claim if is_brought_in(outline, style, first, y, size)
-      and honors(outline, style, :y, first, size, stretch, none) {
-    honors(outline, style, :y, y, size, stretch, none)
+      and honors_stems_within(outline, style, first, size, matched) {
+    honors_stems_within(outline, style, y, size, matched)
   }
 }
 
@@ -521,8 +548,8 @@ pub proof fn heights_are_kept(
   style: Style,
   y: Warp,
   size: FontSize,
-  stretch: Span,
+  matched: Span,
 ) {
   claim if is_plain(y, size) { keeps_heights(outline, y, size) }
-  claim if honors(outline, style, :y, y, size, stretch, none) { keeps_heights(outline, y, size) }
+  claim if honors_stems_within(outline, style, y, size, matched) { keeps_heights(outline, y, size) }
 }

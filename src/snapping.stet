@@ -11,7 +11,7 @@ import ./geometry { Axis, Span, everywhere }
 import ./outline { Outline }
 import ./parting
 import ./raster { Accent, Grid }
-import ./rules { honors, is_plain }
+import ./rules { honors, honors_ink_within, is_plain }
 import ./stacking
 import ./survey { Survey }
 import ./sweep { Sweep }
@@ -25,16 +25,16 @@ pub fn snap(outline: Outline, style: Style, size: FontSize, edit sweep: Sweep) -
   // spike, and its matching stems are equally thick. Those of an accent are let off only for its
   // twins' sake.
   claim is_plain(result.x, size)
-    or honors(outline, style, :x, result.x, size, everywhere, bands.letter(outline))
+    or honors_ink_within(outline, style, :x, result.x, size, bands.letter_heights(outline))
   claim is_plain(result.y, size)
-    or honors(outline, style, :y, result.y, size, everywhere, none)
+    or honors(outline, style, :y, result.y, size)
     or rules.is_unpinned(outline, style, accent_heights, best.y, result.y, size)
 
   // An accent above or below a letter puts no pin in the letter's columns. They're as they would be
   // without it, or else as they were designed.
   claim rules.has_accent_beside(outline)
     or is_plain(result.x, size)
-    or identical(result.x, best_fit(outline, style, :x, size, bands.letter(outline)))
+    or identical(result.x, best_fit(outline, style, :x, size, bands.letter_heights(outline)))
 
   // No contour is flattened.
   claim rules.keeps_heights(outline, result.y, size)
@@ -62,7 +62,7 @@ pub fn snap(outline: Outline, style: Style, size: FontSize, edit sweep: Sweep) -
   confining.confine(outline, style, size, edit grid, edit sweep)
 
   // The warp up and down matches all of its stems, or just the letter's. Each has its own steps.
-  spec letter = bands.letter(outline) else everywhere
+  spec letter = bands.letter_heights(outline)
   proof rules.stems_stay_matched(outline, style, parted_y, grid.y, size, everywhere)
   proof rules.stems_stay_matched(outline, style, parted_y, grid.y, size, letter)
   proof rules.heights_are_kept(outline, style, grid.y, size, everywhere)
@@ -86,28 +86,33 @@ fn fitted_grid(outline: Outline, style: Style, size: FontSize, edit sweep: Sweep
   claim result.x.size == size and result.y.size == size
   claim rules.fits_only_accents(outline, style, result, size)
   claim is_plain(result.x, size)
-    or honors(outline, style, :x, result.x, size, everywhere, bands.letter(outline))
-  claim is_plain(result.y, size) or honors(outline, style, :y, result.y, size, everywhere, none)
+    or honors_ink_within(outline, style, :x, result.x, size, bands.letter_heights(outline))
+  claim is_plain(result.y, size) or honors(outline, style, :y, result.y, size)
 
   hint.no_inline()  // This keeps its warps off the stack while the other steps have their own.
-  x = fitted(outline, style, :x, size, bands.letter(outline), edit sweep)
+  x = fitted(outline, style, :x, size, bands.letter_heights(outline), edit sweep)
   if bands.accents(outline).size == 0 {
-    return Grid { x, y: fitted(outline, style, :y, size, none, edit sweep) }
+    return Grid { x, y: fitted(outline, style, :y, size, everywhere, edit sweep) }
   }
 
-  letter_y = fitted(outline, style, :y, size, bands.letter(outline), edit sweep)
+  letter_y = fitted(outline, style, :y, size, bands.letter_heights(outline), edit sweep)
   y = stacked(outline, style, size, letter_y, edit sweep)
-  accented(outline, x, y, fitted(outline, style, :x, size, none, edit sweep))
+  accented(outline, x, y, fitted(outline, style, :x, size, everywhere, edit sweep))
 }
 
 spec fn best_grid(outline: Outline, style: Style, size: FontSize) -> Grid {
-  x = best_fit(outline, style, :x, size, bands.letter(outline))
+  x = best_fit(outline, style, :x, size, bands.letter_heights(outline))
   if bands.accents(outline).size == 0 {
-    return Grid { x, y: best_fit(outline, style, :y, size, none) }
+    return Grid { x, y: best_fit(outline, style, :y, size, everywhere) }
   }
 
-  y = best_stack(outline, style, size, best_fit(outline, style, :y, size, bands.letter(outline)))
-  accented(outline, x, y, best_fit(outline, style, :x, size, none))
+  y = best_stack(
+    outline,
+    style,
+    size,
+    best_fit(outline, style, :y, size, bands.letter_heights(outline)),
+  )
+  accented(outline, x, y, best_fit(outline, style, :x, size, everywhere))
 }
 
 // Returns the warp up and down for a letter with accents, given the letter's own.
@@ -119,7 +124,7 @@ fn stacked(
   edit sweep: Sweep,
 ) -> Warp {
   claim identical(result, best_stack(outline, style, size, letter)) and result.size == size
-  claim is_plain(result, size) or honors(outline, style, :y, result, size, everywhere, none)
+  claim is_plain(result, size) or honors(outline, style, :y, result, size)
 
   hint.no_inline()  // This keeps its survey off the stack while the other fits have their own.
   survey = Survey.of(outline, :y, edit sweep) else return Warp.new(size)
@@ -145,24 +150,30 @@ fn accented(outline: Outline, x: Warp, y: Warp, accent_x: Warp) -> Grid {
   grid
 }
 
-// Returns the warp that snaps one axis, or a plain one if that has to be skipped. `only` limits it
-// to the ink at some heights.
+// Returns the warp that snaps one axis, or a plain one if that has to be skipped. It only looks at
+// the ink within `heights`.
 fn fitted(
   outline: Outline,
   style: Style,
   axis: Axis,
   size: FontSize,
-  only: Span?,
+  heights: Span,
   edit sweep: Sweep,
 ) -> Warp {
-  claim identical(result, best_fit(outline, style, axis, size, only)) and result.size == size
-  claim is_plain(result, size) or honors(outline, style, axis, result, size, everywhere, only)
+  claim identical(result, best_fit(outline, style, axis, size, heights)) and result.size == size
+  claim is_plain(result, size) or honors_ink_within(outline, style, axis, result, size, heights)
 
-  survey = Survey.of(outline, axis, edit sweep, only) else return Warp.new(size)
+  survey = Survey.of(outline, axis, edit sweep, heights) else return Warp.new(size)
   fit.fit(Subject.of(survey, axis, style, size)) else Warp.new(size)
 }
 
-spec fn best_fit(outline: Outline, style: Style, axis: Axis, size: FontSize, only: Span?) -> Warp {
-  survey = Survey.afresh(outline, axis, only) else return Warp.new(size)
+spec fn best_fit(
+  outline: Outline,
+  style: Style,
+  axis: Axis,
+  size: FontSize,
+  heights: Span,
+) -> Warp {
+  survey = Survey.afresh(outline, axis, heights) else return Warp.new(size)
   fit.fit(Subject.of(survey, axis, style, size)) else Warp.new(size)
 }

@@ -16,7 +16,7 @@ pub fn stacked(subject: Subject, letter: Warp) -> Warp? {
   claim never panics
   claim if result is some(warp) { fit.is_sound(subject, warp) }
 
-  heights = subject.survey.letter else return fit.fit(subject)
+  heights = subject.survey.whole_letter else return fit.fit(subject)
   for lift in lifts {
     if fit.fit(subject, settled(letter, heights, lift) else continue) is some(warp) { return warp }
   }

@@ -89,8 +89,9 @@ pub data Survey {
   // Only the y axis has any of these three.
   bends: Bends = Bends {},
   peaks: Peaks = Bounded.new(End {}),
-  // The letter's heights. One of several bands that's off the baseline is only a part, as in a Ξ.
-  letter: Span? = none,
+  // The tallest band's heights, unless it's only a part of its letter. It is if it's off the
+  // baseline and there are others, as in a Ξ.
+  whole_letter: Span? = none,
   // How far each contour reaches.
   extents: Bounded<Span, max_contours> = Bounded.new(Span {}),
   // The middle half of each that has to share this axis's warp.
@@ -106,7 +107,7 @@ spec fn Survey.watches(self, contour: Bounds, axis: Axis) -> Bool {
 
 // Returns the letter's bottom or its top, whatever its shape.
 pub fn Survey.letter_end(self, is_high: Bool) -> End? {
-  letter = try @letter
+  letter = try @whole_letter
   End { at: if is_high { letter.high } else { letter.low }, is_high }
 }
 
@@ -116,39 +117,43 @@ type Probe = Bounded<Span, max_runs>
 // The strokes that one probe meets, each as far as it has been followed.
 type Met = Bounded<Stroke, max_runs>
 
-// Returns none if the glyph is blank, or too intricate to snap. `only` limits it to the ink at some
-// heights.
-pub fn Survey.of(outline: Outline, axis: Axis, edit sweep: Sweep, only: Span? = none) -> Survey? {
-  claim identical(result, Survey.afresh(outline, axis, only))
+// Returns none if the glyph is blank, or too intricate to snap. Only the ink within `heights` is
+// surveyed, whichever the axis.
+pub fn Survey.of(
+  outline: Outline,
+  axis: Axis,
+  edit sweep: Sweep,
+  heights: Span = everywhere,
+) -> Survey? {
+  claim identical(result, Survey.afresh(outline, axis, heights))
 
   sweep.wipe()
-  take_survey(outline, axis, edit sweep, only)
+  take_survey(outline, axis, edit sweep, heights)
 }
 
 // The same with a sweep of its own, for claims.
-pub fn Survey.afresh(outline: Outline, axis: Axis, only: Span? = none) -> Survey? {
+pub fn Survey.afresh(outline: Outline, axis: Axis, heights: Span = everywhere) -> Survey? {
   claim terminates
   claim never panics
-  claim if only is none and result is some(survey) {
+  claim if heights == everywhere and result is some(survey) {
     every contour in outline.contours.items() { survey.watches(contour, axis) }
   }
 
   var sweep = Sweep.new()
-  take_survey(outline, axis, edit sweep, only)
+  take_survey(outline, axis, edit sweep, heights)
 }
 
-fn take_survey(outline: Outline, axis: Axis, edit sweep: Sweep, only: Span?) -> Survey? {
-  claim if only is none and result is some(survey) {
+fn take_survey(outline: Outline, axis: Axis, edit sweep: Sweep, heights: Span) -> Survey? {
+  claim if heights == everywhere and result is some(survey) {
     every contour in outline.contours.items() { survey.watches(contour, axis) }
   }
 
-  heights = only else everywhere
   sweep.start(outline, axis, curve_tolerance)
 
   var survey = Survey {}, bounds = Bounds { x: nowhere, y: nowhere }
   accents = bands.accents(outline)
   for index, contour in outline.contours.items() {
-    invariant if only is none {
+    invariant if heights == everywhere {
       every i in 0..index { survey.watches(outline.contours.items()[i], axis) }
     }
 
@@ -210,10 +215,9 @@ fn take_survey(outline: Outline, axis: Axis, edit sweep: Sweep, only: Span?) -> 
 
   if not survey.add_hollows() { return none }
   if axis is :x { find_dots(outline, heights, edit survey.strokes, edit sweep) }
-  if axis is :y
-      and bands.letter(outline) is some(letter)
-      and (letter.low <= same_place or accents.size == 0) {
-    survey.letter = letter
+  if axis is :y {
+    letter = bands.letter_heights(outline)
+    if letter.low <= same_place or accents.size == 0 { survey.whole_letter = letter }
   }
 
   for edit peak in survey.peaks.items() { peak = peaks.exact(peak, outline) }
