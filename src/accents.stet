@@ -4,14 +4,14 @@
 
 import ./bands
 import ./clearance
-import ./fit { Subject, stays_visible }
+import ./fit
 import ./font { Style }
 import ./gaps { stays_open }
 import ./geometry { Span }
 import ./outline { Outline }
 import ./raster { Accent, Grid }
 import ./rules
-import ./survey { Survey }
+import ./subject { Subject, stays_visible }
 import ./sweep { Sweep }
 import ./twins
 import ./warp { FontSize, Warp, pixel }
@@ -258,9 +258,9 @@ fn unpinned(
     rules.honors_stems_within(outline, style, warp, size, bands.letter_heights(outline))
   }
 
-  subject = Subject.of(try Survey.of(outline, :y, edit sweep), :y, style, size)
+  subject = try Subject.of(outline, :y, style, size, edit sweep)
   letter = bands.letter_heights(outline)
-  if evened(outline, heights, y) is some(warp) and fit.is_sound_within(subject, warp, letter) {
+  if evened(outline, heights, y) is some(warp) and subject.allows_within(warp, letter) {
     return warp
   }
 
@@ -270,8 +270,7 @@ fn unpinned(
   var held = copy y
   if not held.hold(side) { return none }
   for lift in 0..=max_lift {
-    if held.released(heights, lift * away) is some(warp)
-        and fit.is_sound_within(subject, warp, letter) {
+    if held.released(heights, lift * away) is some(warp) and subject.allows_within(warp, letter) {
       return warp
     }
   }
@@ -303,7 +302,7 @@ fn own_warp(outline: Outline, heights: Span, style: Style, grid: Grid, edit swee
     none => rules.is_hemmed_in(outline, heights, grid.x, grid.y, size)
   }
 
-  subject = Subject.of(try Survey.of(outline, :x, edit sweep, heights), :x, style, grid.x.size)
+  subject = try Subject.of(outline, :x, style, grid.x.size, edit sweep, heights)
   if fit.fit(subject) is some(snapped) and suits(outline, heights, snapped, grid, edit sweep) {
     return snapped
   }

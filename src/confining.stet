@@ -4,7 +4,6 @@
 import hint
 import ./accents
 import ./bands
-import ./fit { Subject }
 import ./font { Style }
 import ./geometry { Span, nowhere }
 import ./outline { Outline }
@@ -12,6 +11,7 @@ import ./parting
 import ./raster { Grid }
 import ./rules
 import ./strip { Side, Strip }
+import ./subject { Subject }
 import ./survey { Survey }
 import ./sweep { Sweep }
 import ./warp { Distance, FontSize, Warp, pixel }
@@ -86,6 +86,7 @@ fn bring_in(outline: Outline, style: Style, side: Side, edit grid: Grid, edit sw
   grid.y = before
 }
 
+// Stems that keep their thickness match as well as they did, so the remedies compare none.
 fn remedied(
   outline: Outline,
   style: Style,
@@ -99,7 +100,7 @@ fn remedied(
     warp.size == y.size and rules.keeps_stems(outline, style, y, warp, y.size)
   }
 
-  subject = Subject.of(try Survey.of(outline, :y, edit sweep), :y, style, y.size)
+  subject = try Subject.of(outline, :y, style, y.size, edit sweep)
   match remedy {
     :move_accent => with_accent_moved(outline, subject, side, distance, y)
     :shorten => shortened(subject, (try outline.bounds()).y, side, distance, y)
@@ -115,7 +116,7 @@ fn with_accent_moved(
   distance: Distance,
   y: Warp,
 ) -> Warp? {
-  claim if result is some(warp) { is_harmless(subject, y, warp) }
+  claim if result is some(warp) { subject.allows_change(y, warp, matched: nowhere) }
 
   (letter, all) = (bands.letter_heights(outline), bands.of(outline))
   for step in 1..all.size {
@@ -127,7 +128,7 @@ fn with_accent_moved(
       :bottom => try y.raised_below(gap.high, distance)
     }
 
-    if is_harmless(subject, y, moved) { return moved }
+    if subject.allows_change(y, moved, matched: nowhere) { return moved }
   }
 
   none
@@ -136,7 +137,7 @@ fn with_accent_moved(
 // Takes `distance` out of one stretch between pins. That's the outermost that can spare it, so as
 // much as possible stays on the font's guides.
 fn shortened(subject: Subject, heights: Span, side: Side, distance: Distance, y: Warp) -> Warp? {
-  claim if result is some(warp) { is_harmless(subject, y, warp) }
+  claim if result is some(warp) { subject.allows_change(y, warp, matched: nowhere) }
 
   (below, above) = if side is :top { (0, -Int(distance)) } else { (Int(distance), 0) }
 
@@ -149,7 +150,7 @@ fn shortened(subject: Subject, heights: Span, side: Side, distance: Distance, y:
     low = stretch.high
     if can_spare(subject.survey, stretch, distance, y)
         and y.shifted_around(stretch, below, above) is some(warp)
-        and is_harmless(subject, y, warp) {
+        and subject.allows_change(y, warp, matched: nowhere) {
       found = warp
       if side is :bottom { break }
     }
@@ -162,13 +163,6 @@ fn shortened(subject: Subject, heights: Span, side: Side, distance: Distance, y:
 fn can_spare(survey: Survey, stretch: Span, distance: Distance, y: Warp) -> Bool {
   y.width(stretch) >= 3 * Int(distance)
     and not survey.strokes.items().any(stroke => stroke.span.overlaps(stretch))
-}
-
-// Returns false if a change alters a stem's thickness, closes a gap or does any other harm. Stems
-// that keep their thickness match as well as they did, so none need be compared.
-fn is_harmless(subject: Subject, before: Warp, after: Warp) -> Bool {
-  subject.judgment.stems.items().all(stem => after.width(stem.span) == before.width(stem.span))
-    and fit.is_sound_within(subject, after, nowhere)
 }
 
 // Skips snapping up and down, or else both ways.

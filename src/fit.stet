@@ -1,18 +1,17 @@
-// Fits a glyph's stems to the pixel grid on one axis. A search proposes pins, and `is_sound`
-// decides whether they may be used, so the search can change without putting the rules at risk.
+// Fits a glyph's stems to the pixel grid on one axis. A search proposes pins, and its
+// subject decides whether they may be used, so the search can change without putting the rules at
+// risk.
 
 import sorted
 import ./bounded { Bounded }
-import ./font { Style }
 import ./gaps { stays_open }
-import ./geometry { Axis, Span, everywhere, font_unit, nowhere }
+import ./geometry { Span, nowhere }
 import ./marks { Mark, Shift, Skipped, all_skipped, family_bit, space_evenly }
-import ./outline { Outline }
-import ./peaks { stays_smooth }
 import ./rules
-import ./stems { Family, Judgment, Stem, judge }
-import ./survey { End, Survey, max_ends, max_strokes }
-import ./warp { FontSize, Warp, pixel, scaled }
+import ./stems { Family, Stem }
+import ./subject { Subject }
+import ./survey { End, max_ends, max_strokes }
+import ./warp { Warp, pixel, scaled }
 
 // These limit the time that the search takes, whatever the glyph.
 const max_families_skipped = 3
@@ -20,39 +19,6 @@ const max_steps = 160
 
 // The letter's own two ends come on top of those that were found.
 const max_marks = max_strokes + max_ends + 2
-
-// What's being fitted. `style` is none on the x axis, which has no guides. Its ends aren't snapped
-// either, since that would make the arms of a T unequal.
-pub data Subject { survey: Survey, judgment: Judgment, style: Style?, size: FontSize }
-
-pub fn Subject.of(take survey: Survey, axis: Axis, style: Style, size: FontSize) -> Subject {
-  claim terminates
-  claim never panics
-
-  usual_width = if axis is :x { style.upright_stem } else { style.level_stem }
-  judgment = judge(
-    survey.strokes,
-    Int(usual_width) * font_unit,
-    axis,
-    size,
-    survey.whole_letter else everywhere,
-  )
-  Subject { survey, judgment, style: if axis is :y { style } else { none }, size }
-}
-
-// Returns how an axis's stems are judged, with a survey of its own, for claims.
-pub fn judge_afresh(
-  outline: Outline,
-  axis: Axis,
-  style: Style,
-  size: FontSize,
-  heights: Span,
-) -> Judgment? {
-  claim terminates
-  claim never panics
-
-  Subject.of(try Survey.afresh(outline, axis, heights), axis, style, size).judgment
-}
 
 // A letter's own pins, to which a fit only adds those of its accents. They go `lift` rows further
 // away.
@@ -67,7 +33,7 @@ fn Settled.shift(self, span: Span) -> Shift {
 pub fn fit(subject: Subject, letter: Settled? = none) -> Warp? {
   claim terminates
   claim never panics
-  claim if result is some(warp) { is_sound(subject, warp) }
+  claim if result is some(warp) { subject.allows(warp) }
 
   // Matching stems are equally thick.
   claim if result is some(warp) {
@@ -102,7 +68,7 @@ pub fn fit(subject: Subject, letter: Settled? = none) -> Warp? {
 
   settled = letter else Settled { warp: Warp.new(subject.size) }
   for leeway in Leeway.all {
-    if subject.style is none and leeway is :gaps | :inner_guides { continue }
+    if subject.axis is :x and leeway is :gaps | :inner_guides { continue }
 
     // A family gives up snapping as a whole, so that its stems stay equal.
     var skipped: Skipped = if leeway is :inner_guides | :all_guides { all_skipped } else { 0 }
@@ -122,60 +88,12 @@ pub fn fit(subject: Subject, letter: Settled? = none) -> Warp? {
 // last.
 type Leeway = nothing | gaps | inner_guides | all_guides
 
-// Gaps stay open, matching stems are equally thick, no stroke or contour fades away, no bend is
-// flattened, and no peak becomes a spike.
-pub fn is_sound(subject: Subject, warp: Warp) -> Bool { is_sound_within(subject, warp, everywhere) }
-
-// The same, except that only the stems within `matched` have to be equally thick.
-pub fn is_sound_within(subject: Subject, warp: Warp, matched: Span) -> Bool {
-  // It asks for all that the rules do, and for no more.
-  claim result
-    == (warp.size == subject.size
-      and rules.keeps_gaps(subject.survey, warp, subject.size)
-      and rules.stems_match(subject.judgment, warp, matched)
-      and rules.keeps_ink(subject.survey, warp, subject.size)
-      and rules.keeps_bends(subject.survey, warp, subject.size)
-      and rules.keeps_peaks(subject.survey, warp, subject.size))
-
-  stems = subject.judgment.stems.items()
-  warp.size == subject.size
-    and subject.survey.gaps.items().all(gap => stays_open(gap, warp))
-    and stems.all(a => stems.all(b => {
-      a.family != b.family
-        or not (matched.contains(a.span) and matched.contains(b.span))
-        or warp.width(a.span) == warp.width(b.span)
-    }))
-    and subject.survey.strokes.items().all(stroke => stays_visible(stroke.span, warp))
-    and subject.survey.slants.all(run => run.width() == 0 or stays_visible(run, warp))
-    and subject.survey.extents.items().all(extent => stays_visible(extent, warp))
-    and not subject.survey.middles.items().any(middle => is_flattened(middle, warp))
-    and subject.survey.bends.hollows.items().all(hollow => stays_visible(hollow, warp))
-    and subject.survey.bends.heights.items().all(heights => stays_tall(heights, warp))
-    and subject.survey.peaks.items().all(peak => stays_smooth(peak, warp))
-}
-
-// One row can't show a bend, so what's nearer to two rows tall isn't rounded to one.
-fn stays_tall(heights: Span, warp: Warp) -> Bool {
-  3 * warp.width(heights) >= 2 * min(scaled(heights.width(), warp.size), 2 * pixel)
-}
-
-// A contour's edges may have next to no ink, however far they're stretched. So its middle has to
-// keep a quarter of its width too.
-fn is_flattened(middle: Span, warp: Warp) -> Bool {
-  4 * warp.width(middle) < min(scaled(middle.width(), warp.size), pixel)
-}
-
-// Ink stays visible if it keeps half of its width, counting no more than a pixel.
-pub fn stays_visible(ink: Span, warp: Warp) -> Bool {
-  2 * warp.width(ink) >= min(scaled(ink.width(), warp.size), pixel)
-}
-
 // A search that's stuck names the family that's most likely in the way.
 type Outcome = found(Warp) | stuck(Family?)
 
 // Places the marks from the lowest up, and goes back to try another place when one doesn't fit.
 fn search(subject: Subject, settled: Settled, skipped: Skipped, leeway: Leeway) -> Outcome {
-  claim if result is :found(warp) { is_sound(subject, warp) }
+  claim if result is :found(warp) { subject.allows(warp) }
 
   list = marks_for(subject, settled, skipped, leeway)
   marks = list.items()
@@ -188,7 +106,7 @@ fn search(subject: Subject, settled: Settled, skipped: Skipped, leeway: Leeway) 
       var warp = arranged
       if leeway is :gaps | :inner_guides { reopen(subject.survey.gaps.items(), edit warp) }
       if depth + 1 >= marks.size {
-        if is_sound(subject, warp) { return :found(warp) }
+        if subject.allows(warp) { return :found(warp) }
       } else if keeps_gaps_below(marks[depth].span, subject, warp) {
         depth += 1
         deepest = max(deepest, depth)
@@ -221,7 +139,7 @@ fn marks_for(
     marks.add(mark)
   }
 
-  if subject.style is none {
+  if subject.axis is :x {
     if marks.size == 3 { space_evenly(edit marks.items(), subject.size) }
     return marks
   }
@@ -300,8 +218,8 @@ fn keeps_gaps_below(mark: Span, subject: Subject, warp: Warp) -> Bool {
 
 // Snaps the other strokes and ends, wherever that does no harm.
 fn refined(subject: Subject, settled: Settled, skipped: Skipped, warp: Warp) -> Warp {
-  proved require is_sound(subject, warp)
-  claim is_sound(subject, result)
+  proved require subject.allows(warp)
+  claim subject.allows(result)
 
   var best = warp
   for other in subject.judgment.others.items() {
@@ -315,7 +233,7 @@ fn refined(subject: Subject, settled: Settled, skipped: Skipped, warp: Warp) -> 
     best = with_mark(subject, mark, best)
   }
 
-  if subject.style is none { return best }
+  if subject.axis is :x { return best }
   for end in subject.survey.ends.items() {
     var mark = Mark.of_end(end, best.position(end.at), subject)
     if settled.heights.contains(mark.span) { continue }
@@ -334,12 +252,12 @@ fn follows(other: Stem, stem: Stem) -> Bool {
 
 // Adds a mark at the first of its places that's sound, if any is.
 fn with_mark(subject: Subject, mark: Mark, warp: Warp) -> Warp {
-  proved require is_sound(subject, warp)
-  claim is_sound(subject, result)
+  proved require subject.allows(warp)
+  claim subject.allows(result)
 
   for place in mark.places.items() {
     var trial = copy warp
-    if mark.pin(place, edit trial) and is_sound(subject, trial) { return trial }
+    if mark.pin(place, edit trial) and subject.allows(trial) { return trial }
   }
 
   warp

@@ -1,10 +1,10 @@
 // Lists the places on the grid where each stem or square end could go, best first.
 
 import ./bounded { Bounded }
-import ./fit { Subject }
 import ./geometry { Coordinate, Moderate, Span, reach }
 import ./guides { GuideKind, guided }
 import ./stems { Family, Stem }
+import ./subject { Subject }
 import ./survey { End, same_place }
 import ./warp { FontSize, Position, Target, Warp, nearest_pixel, pixel, scaled }
 
@@ -89,7 +89,8 @@ fn Mark.add_guide(edit self, side: End, subject: Subject) {
   require @places.size == 0
   claim @places.size <= 1
 
-  (style, size) = (subject.style else return, subject.size)
+  if subject.axis is :x { return }  // Guides are heights.
+  Subject { style, size, .. } = subject
   var crest = side
   for peak in subject.survey.peaks.items() {
     if is_just_beyond(peak, side, size) and peak.rise_from(crest) > 0 { crest = peak }

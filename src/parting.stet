@@ -6,13 +6,12 @@ import ./accents
 import ./anatomy { Anatomy, Feature }
 import ./bands
 import ./contact
-import ./fit { Subject }
 import ./font { Style }
 import ./geometry { Axis, Bounds, Span, everywhere }
 import ./outline { Outline }
 import ./raster { Grid }
 import ./rules
-import ./survey { Survey }
+import ./subject { Subject }
 import ./sweep { Sweep }
 import ./warp { FontSize, Warp, pixel }
 
@@ -115,7 +114,7 @@ fn move_away(
     // Sideways, this would take along the part of the letter that's in its columns.
     if move.axis is :x and accent.role is :above | :below { continue }
     warp = moved(grid.on(move.axis), accent.bounds, anatomy.letter_box, move) else continue
-    if not is_harmless(outline, style, move.axis, grid.on(move.axis), warp, size, edit sweep) {
+    if not may_move(outline, style, move.axis, grid.on(move.axis), warp, size, edit sweep) {
       continue
     }
 
@@ -143,7 +142,7 @@ fn overhang(accent: Span, letter: Span) -> Span {
 }
 
 // Returns false if a move changes a stem's thickness, closes a gap or does any other harm.
-fn is_harmless(
+fn may_move(
   outline: Outline,
   style: Style,
   axis: Axis,
@@ -159,10 +158,8 @@ fn is_harmless(
 
   hint.no_inline()  // This keeps the survey off the stack while the accent is fitted again.
   heights = if axis is :x { bands.letter_heights(outline) } else { everywhere }
-  subject =
-    Subject.of(Survey.of(outline, axis, edit sweep, heights) else return false, axis, style, size)
-  subject.judgment.stems.items().all(stem => after.width(stem.span) == before.width(stem.span))
-    and fit.is_sound_within(subject, after, everywhere)
+  subject = Subject.of(outline, axis, style, size, edit sweep, heights) else return false
+  subject.allows_change(before, after, matched: everywhere)
 }
 
 // Skips snapping across, or else up and down, or else both ways.

@@ -4,12 +4,12 @@
 import ./anatomy { Anatomy, Feature }
 import ./bands
 import ./contact
-import ./fit
 import ./font { Style }
 import ./geometry { Axis, Bounds, Coordinate, Span, em, everywhere, font_unit, nowhere, reach }
 import ./outline { Outline, PartCurve }
 import ./raster { Grid }
 import ./stems { Judgment }
+import ./subject { Subject }
 import ./survey { End, Survey }
 import ./twins { Piece }
 import ./warp { FontSize, Warp, pixel, scaled }
@@ -238,8 +238,8 @@ spec fn keeps_findings(
     and keeps_ink(survey, warp, size)
     and keeps_bends(survey, warp, size)
     and keeps_peaks(survey, warp, size)
-    and fit.judge_afresh(outline, axis, style, size, surveyed) is some(judgment)
-    and stems_match(judgment, warp, matched)
+    and Subject.afresh(outline, axis, style, size, surveyed) is some(subject)
+    and stems_match(subject.judgment, warp, matched)
 }
 
 // An accent's own warp is snapped by the same rules as a letter's, or else keeps its designed
@@ -446,8 +446,10 @@ pub spec fn keeps_stems(
   opaque
 
   honors_stems_within(outline, style, y, size, nowhere)
-    and fit.judge_afresh(outline, :y, style, size, everywhere) is some(judgment)
-    and every stem in judgment.stems.items() { y.width(stem.span) == first.width(stem.span) }
+    and Subject.afresh(outline, :y, style, size) is some(subject)
+    and every stem in subject.judgment.stems.items() {
+      y.width(stem.span) == first.width(stem.span)
+    }
 }
 
 // `y` is `first`, or else `first` was snapped, and `y` keeps its stems.

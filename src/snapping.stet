@@ -5,7 +5,7 @@ import hint
 import ./accents
 import ./bands
 import ./confining
-import ./fit { Subject }
+import ./fit
 import ./font { Style }
 import ./geometry { Axis, Span, everywhere }
 import ./outline { Outline }
@@ -13,7 +13,7 @@ import ./parting
 import ./raster { Accent, Grid }
 import ./rules { honors, honors_ink_within, is_plain }
 import ./stacking
-import ./survey { Survey }
+import ./subject { Subject }
 import ./sweep { Sweep }
 import ./warp { FontSize, Warp }
 
@@ -127,13 +127,13 @@ fn stacked(
   claim is_plain(result, size) or honors(outline, style, :y, result, size)
 
   hint.no_inline()  // This keeps its survey off the stack while the other fits have their own.
-  survey = Survey.of(outline, :y, edit sweep) else return Warp.new(size)
-  stacking.stacked(Subject.of(survey, :y, style, size), letter) else Warp.new(size)
+  subject = Subject.of(outline, :y, style, size, edit sweep) else return Warp.new(size)
+  stacking.stacked(subject, letter) else Warp.new(size)
 }
 
 spec fn best_stack(outline: Outline, style: Style, size: FontSize, letter: Warp) -> Warp {
-  survey = Survey.afresh(outline, :y) else return Warp.new(size)
-  stacking.stacked(Subject.of(survey, :y, style, size), letter) else Warp.new(size)
+  subject = Subject.afresh(outline, :y, style, size) else return Warp.new(size)
+  stacking.stacked(subject, letter) else Warp.new(size)
 }
 
 fn accented(outline: Outline, x: Warp, y: Warp, accent_x: Warp) -> Grid {
@@ -163,8 +163,8 @@ fn fitted(
   claim identical(result, best_fit(outline, style, axis, size, heights)) and result.size == size
   claim is_plain(result, size) or honors_ink_within(outline, style, axis, result, size, heights)
 
-  survey = Survey.of(outline, axis, edit sweep, heights) else return Warp.new(size)
-  fit.fit(Subject.of(survey, axis, style, size)) else Warp.new(size)
+  subject = Subject.of(outline, axis, style, size, edit sweep, heights) else return Warp.new(size)
+  fit.fit(subject) else Warp.new(size)
 }
 
 spec fn best_fit(
@@ -174,6 +174,6 @@ spec fn best_fit(
   size: FontSize,
   heights: Span,
 ) -> Warp {
-  survey = Survey.afresh(outline, axis, heights) else return Warp.new(size)
-  fit.fit(Subject.of(survey, axis, style, size)) else Warp.new(size)
+  subject = Subject.afresh(outline, axis, style, size, heights) else return Warp.new(size)
+  fit.fit(subject) else Warp.new(size)
 }

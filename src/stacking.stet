@@ -1,8 +1,9 @@
 // Fits the rows of a glyph's accents around its letter's, so that they make the letter no less
 // crisp than it is without them.
 
-import ./fit { Settled, Subject }
+import ./fit { Settled }
 import ./geometry { Coordinate, Span }
+import ./subject { Subject }
 import ./warp { Warp, pixel, scaled }
 
 // An accent first rides on its letter's end, as the rest of a warp does. Or else it's where it was
@@ -14,7 +15,7 @@ const lifts: [u8?; 3] = [none, 0, 1]
 pub fn stacked(subject: Subject, letter: Warp) -> Warp? {
   claim terminates
   claim never panics
-  claim if result is some(warp) { fit.is_sound(subject, warp) }
+  claim if result is some(warp) { subject.allows(warp) }
 
   heights = subject.survey.whole_letter else return fit.fit(subject)
   for lift in lifts {
