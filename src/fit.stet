@@ -6,7 +6,7 @@ import sorted
 import ./bounded { Bounded }
 import ./gaps { stays_open }
 import ./geometry { Span, nowhere }
-import ./marks { Mark, Shift, Skipped, all_skipped, family_bit, space_evenly }
+import ./marks { Hold, Mark, Shift, Skipped, all_skipped, family_bit, space_evenly }
 import ./rules
 import ./stems { Family, Stem }
 import ./subject { Subject }
@@ -19,6 +19,7 @@ const max_steps = 160
 
 // The letter's own two ends come on top of those that were found.
 const max_marks = max_strokes + max_ends + 2
+type Marks = Bounded<Mark, max_marks>
 
 // A letter's own pins, to which a fit only adds those of its accents. They go `lift` rows further
 // away.
@@ -27,6 +28,19 @@ pub data Settled { warp: Warp, heights: Span = nowhere, lift: u8 = 0 }
 // Returns how far from its designed place a span should go.
 fn Settled.shift(self, span: Span) -> Shift {
   Int(@lift) * if span.is_before(@heights) { -pixel } else { pixel }
+}
+
+// What may give way for a fit, in order of preference. A letter's own top and bottom leave their
+// guides last. The columns say:
+// - whether it's tried on the x axis too
+// - whether stems take whole pixels, as far as they can, or all skip snapping
+// - whether a gap that has been dimmed may be pinned by itself
+// - how the marks inside a letter keep to their guides, and how its own top and bottom do
+table Leeway   | is_for_x: Bool | snaps_stems: Bool | moves_gaps: Bool | inner: Hold | outer: Hold {
+  nothing      | true           | true              | false            | :firm       | :firm
+  gaps         | false          | true              | true             | :firm       | :firm
+  inner_guides | false          | false             | true             | :free       | :firm
+  all_guides   | true           | false             | false            | :loose      | :loose
 }
 
 // Returns none if the axis has to be left as it was designed.
@@ -68,10 +82,10 @@ pub fn fit(subject: Subject, letter: Settled? = none) -> Warp? {
 
   settled = letter else Settled { warp: Warp.new(subject.size) }
   for leeway in Leeway.all {
-    if subject.axis is :x and leeway is :gaps | :inner_guides { continue }
+    if subject.axis is :x and not leeway.is_for_x { continue }
 
     // A family gives up snapping as a whole, so that its stems stay equal.
-    var skipped: Skipped = if leeway is :inner_guides | :all_guides { all_skipped } else { 0 }
+    var skipped: Skipped = if leeway.snaps_stems { 0 } else { all_skipped }
     for _ in 0..max_families_skipped {
       match search(subject, settled, skipped, leeway) {
         :found(warp) => return refined(subject, settled, skipped, warp)
@@ -83,10 +97,6 @@ pub fn fit(subject: Subject, letter: Settled? = none) -> Warp? {
 
   none
 }
-
-// What else may move, in order of preference. A letter's own top and bottom leave their guides
-// last.
-type Leeway = nothing | gaps | inner_guides | all_guides
 
 // A search that's stuck names the family that's most likely in the way.
 type Outcome = found(Warp) | stuck(Family?)
@@ -104,7 +114,7 @@ fn search(subject: Subject, settled: Settled, skipped: Skipped, leeway: Leeway) 
       depth -= 1
     } else if arrange(marks.first_items(depth + 1), choices, settled.warp) is some(arranged) {
       var warp = arranged
-      if leeway is :gaps | :inner_guides { reopen(subject.survey.gaps.items(), edit warp) }
+      if leeway.moves_gaps { reopen(subject.survey.gaps.items(), edit warp) }
       if depth + 1 >= marks.size {
         if subject.allows(warp) { return :found(warp) }
       } else if keeps_gaps_below(marks[depth].span, subject, warp) {
@@ -122,29 +132,41 @@ fn search(subject: Subject, settled: Settled, skipped: Skipped, leeway: Leeway) 
   :stuck(culprit?.snapped_family)
 }
 
-fn marks_for(
-  subject: Subject,
-  settled: Settled,
-  skipped: Skipped,
-  leeway: Leeway,
-) -> Bounded<Mark, max_marks> {
-  var marks = Bounded<Mark, max_marks>.new(Mark {})
+// Lists what a search has to place, from the lowest up.
+fn marks_for(subject: Subject, settled: Settled, skipped: Skipped, leeway: Leeway) -> Marks {
+  var marks = Marks.new(Mark {})
   for stem in subject.judgment.stems.items() {
-    var mark = Mark.of_stem(stem, skipped, settled.shift(stem.span), subject)
-    for other in subject.judgment.others.items() {
-      if other.family != stem.family or not other.span.overlaps(stem.span) { continue }
-      mark.keep_pace(Mark.of_stem(other, skipped, 0, subject), subject.size)
+    marks.add(stem_mark(stem, subject, settled, skipped))
+  }
+
+  match subject.axis {
+    // This axis has no guides. Its ends aren't snapped, since the arms of a T would be unequal.
+    :x => if marks.size == 3 { space_evenly(edit marks.items(), subject.size) }
+    :y => {
+      add_ends(subject, settled, leeway, edit marks)
+      sorted.sort_unstable(edit marks.items(), (a, b) => a.span.low < b.span.low)
+      hold_to_guides(edit marks.items(), leeway)
+      marks.retain(mark => not settled.heights.contains(mark.span))
     }
-
-    marks.add(mark)
   }
 
-  if subject.axis is :x {
-    if marks.size == 3 { space_evenly(edit marks.items(), subject.size) }
-    return marks
+  marks
+}
+
+fn stem_mark(stem: Stem, subject: Subject, settled: Settled, skipped: Skipped) -> Mark {
+  var mark = Mark.of_stem(stem, skipped, settled.shift(stem.span), subject)
+  for other in subject.judgment.others.items() {
+    if other.family != stem.family or not other.span.overlaps(stem.span) { continue }
+    mark.keep_pace(Mark.of_stem(other, skipped, 0, subject), subject.size)
   }
 
-  if leeway is not :inner_guides {
+  mark
+}
+
+fn add_ends(subject: Subject, settled: Settled, leeway: Leeway, edit marks: Marks) {
+  require marks.size <= max_strokes
+
+  if leeway.inner is not :free {
     for end in subject.survey.ends.items() { add_end(end, subject, settled, edit marks) }
   }
 
@@ -155,25 +177,10 @@ fn marks_for(
       add_end(end, subject, settled, edit marks)
     }
   }
-
-  sorted.sort_unstable(edit marks.items(), (a, b) => a.span.low < b.span.low)
-
-  // A letter keeps its ends, its baseline and its first top, such as the arch of an h. The rest,
-  // such as an accent, may move to keep clear.
-  var is_past_top = false
-  for edit mark in marks.items() {
-    kind = mark.guide else continue
-    is_held = kind is :baseline | :top and not is_past_top and leeway is not :inner_guides
-    if mark.is_outermost or is_held { mark.hold_to_guide(leeway is :all_guides) }
-    if kind is :top { is_past_top = true }
-  }
-
-  marks.retain(mark => not settled.heights.contains(mark.span))
-  marks
 }
 
 // Adds an end that's on a guide, unless it's in a stem.
-fn add_end(end: End, subject: Subject, settled: Settled, edit marks: Bounded<Mark, max_marks>) {
+fn add_end(end: End, subject: Subject, settled: Settled, edit marks: Marks) {
   require marks.size < max_marks
   claim marks.size <= old marks.size + 1
 
@@ -181,6 +188,22 @@ fn add_end(end: End, subject: Subject, settled: Settled, edit marks: Bounded<Mar
   mark = Mark.of_end(end, position, subject)
   is_apart = subject.judgment.stems.items().all(stem => stem.span.distance_to(mark.span) > 0)
   if is_apart and mark.guide is not none { marks.add(mark) }
+}
+
+// A letter keeps its ends, its baseline and its first top, such as the arch of an h. The rest, such
+// as an accent, may move to keep clear.
+fn hold_to_guides(edit marks: [Mark], leeway: Leeway) {
+  var is_past_top = false
+  for edit mark in marks {
+    kind = mark.guide else continue
+    if mark.is_outermost {
+      mark.hold_to_guide(leeway.outer)
+    } else if kind is :baseline | :top and not is_past_top {
+      mark.hold_to_guide(leeway.inner)
+    }
+
+    if kind is :top { is_past_top = true }
+  }
 }
 
 // Pins each mark at its chosen place. Returns none if that puts them out of order.
@@ -233,7 +256,7 @@ fn refined(subject: Subject, settled: Settled, skipped: Skipped, warp: Warp) -> 
     best = with_mark(subject, mark, best)
   }
 
-  if subject.axis is :x { return best }
+  if subject.axis is :x { return best }  // No end is snapped across.
   for end in subject.survey.ends.items() {
     var mark = Mark.of_end(end, best.position(end.at), subject)
     if settled.heights.contains(mark.span) { continue }

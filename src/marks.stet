@@ -111,13 +111,18 @@ fn is_just_beyond(end: End, side: End, size: FontSize) -> Bool {
   end.is_high == side.is_high and end.rise_from(side) > 0 and is_sliver(end.rise_from(side), size)
 }
 
-// Leaves only the first place, and as a last resort the unsnapped one.
-pub fn Mark.hold_to_guide(edit self, is_last_resort: Bool) {
-  if is_last_resort and @places.size >= 2 {
-    @places.items().swap(1, @places.size - 1)
-    @places.truncate(2)
-  } else {
-    @places.truncate(1)
+// How a mark keeps to its guide. A firm one stays on it, a loose one may go unsnapped as a last
+// resort, and a free one may take any of its places.
+pub type Hold = firm | loose | free
+
+pub fn Mark.hold_to_guide(edit self, hold: Hold) {
+  match hold {
+    :firm => @places.truncate(1)
+    :loose => if @places.size >= 2 {
+      @places.items().swap(1, @places.size - 1)
+      @places.truncate(2)
+    }
+    :free => {}
   }
 }
 
