@@ -5,7 +5,7 @@ import ./bands
 import ./bounded { Bounded }
 import ./geometry { Axis, Bounds, Span }
 import ./outline { CurveIndex, Outline, PartCurve, max_curves }
-import ./survey { curve_tolerance, probe_spacing }
+import ./probes { curve_tolerance, probe_spacing }
 import ./sweep { Sweep }
 
 // All the pieces on one side of the letter count as one accent.

@@ -9,8 +9,9 @@ import ./geometry { Span, nowhere }
 import ./marks { Hold, Mark, Shift, Skipped, all_skipped, family_bit, space_evenly }
 import ./rules
 import ./stems { Family, Stem }
+import ./strokes { max_strokes }
 import ./subject { Subject }
-import ./survey { End, max_ends, max_strokes }
+import ./survey { End, max_ends }
 import ./warp { Warp, pixel, scaled }
 
 // These limit the time that the search takes, whatever the glyph.

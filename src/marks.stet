@@ -4,8 +4,9 @@ import ./bounded { Bounded }
 import ./geometry { Coordinate, Moderate, Span, reach }
 import ./guides { GuideKind, guided }
 import ./stems { Family, Stem }
+import ./strokes { same_place }
 import ./subject { Subject }
-import ./survey { End, same_place }
+import ./survey { End }
 import ./warp { FontSize, Position, Target, Warp, nearest_pixel, pixel, scaled }
 
 // A bit for each family of stems that skips snapping.

@@ -4,12 +4,29 @@
 import ./bounded { Bounded }
 import ./geometry { Coordinate, Span, em, reach }
 import ./outline { Outline }
+import ./probes { Probes, curve_tolerance }
 import ./rules
-import ./survey { End, curve_tolerance, same_place }
+import ./strokes { same_place }
+import ./survey { End }
 import ./warp { Warp, pixel }
 
 // A peak is high if it points up, whether it's of ink or of a hole.
 pub type Peaks = Bounded<End, 64>
+
+// Adds each side of a probe's run that's where a curve turns. Returns false if there's no room.
+pub fn add(edit found: Peaks, run: Span, probes: Probes) -> Bool {
+  // A hairline is all tip, and has to be stretched to be seen.
+  if run.width() <= same_place { return true }
+
+  for (at, is_high) in [(run.low, false), (run.high, true)] {
+    side = probes.square_side(run, is_high) else continue
+    if not side.is_turning or side.bend == 0 { continue }
+    peak = End { at, is_high: side.bend < 0 }
+    if not (found.items().has(peak) or found.push(peak)) { return false }
+  }
+
+  true
+}
 
 // Returns the height that a curve really reaches. A probe falls a little short of it, which could
 // round its overshoot the other way.

@@ -4,7 +4,7 @@ import sorted
 import ./bounded { Bounded }
 import ./geometry { Axis, Length, Span, em, everywhere }
 import ./raster { line_spacing }
-import ./survey { Stroke, max_strokes }
+import ./strokes { Stroke, max_strokes }
 import ./warp { FontSize, nearest_pixel, pixel, scaled }
 
 // Stems of one family match. Family 0 is for those that take the font's usual width.

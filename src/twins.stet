@@ -4,9 +4,9 @@
 import ./bounded { Bounded }
 import ./geometry { Coordinate, Span, em }
 import ./outline { Outline }
+import ./probes { max_runs }
 import ./raster { tolerance }
 import ./rules
-import ./survey { max_runs }
 import ./sweep { Sweep }
 import ./warp { Warp }
 
