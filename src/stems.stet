@@ -4,17 +4,25 @@ import sorted
 import ./bounded { Bounded }
 import ./geometry { Axis, Length, Span, em, everywhere }
 import ./raster { line_spacing }
-import ./strokes { Stroke, max_strokes }
+import ./strokes { Stroke, Strokes, max_strokes }
 import ./warp { FontSize, nearest_pixel, pixel, scaled }
 
 // Stems of one family match. Family 0 is for those that take the font's usual width.
 pub type Family = u8 where it <= max_strokes
 
+// Any other family is named for the stem that leads it, by its place in the order of judging. No
+// two families have one leader, so no two get one number.
+fn family_led_by(place: Int) -> Family {
+  require 0 <= place < max_strokes
+
+  Family(place + 1)
+}
+
 pub data Stem {
   span: Span = Span {},
   family: Family = 0,
-  // The width that the family is judged by.
-  usual_width: Length = 0,
+  // The width that the family is snapped to, which is the font's or its leader's.
+  family_width: Length = 0,
   // The width of its thinnest stem.
   least_width: Length = 0,
   is_short: Bool = false,
@@ -34,7 +42,7 @@ pub data Judgment {
 // `usual_width` is the font's own for this axis, or 0. The strokes outside `letter` are an
 // accent's, and are judged after the letter's.
 pub fn judge(
-  strokes: Bounded<Stroke, max_strokes>,
+  strokes: Strokes,
   usual_width: Length,
   axis: Axis,
   size: FontSize,
@@ -47,45 +55,60 @@ pub fn judge(
       > (letter.overlaps(b.span), b.length, a.span.low),
   )
 
-  var all = Stems.new(Stem {})
-  for index, stroke in longest_first.items() {
-    if longest_first.items()[..index].any(peak => stroke.is_flank_of(peak)) { continue }
+  var all = in_families(longest_first, usual_width, axis, size)
+  part_curved_accents(edit all, letter)
+  without_overlaps(all)
+}
+
+// A stroke matches the font's usual width, or else an earlier stroke that matched nothing, and so
+// leads those that match it.
+fn in_families(strokes: Strokes, usual_width: Length, axis: Axis, size: FontSize) -> Stems {
+  var all = Stems.new(Stem {}), leaders = Stems.new(Stem {})
+  for index, stroke in strokes.items() {
+    if strokes.items()[..index].any(peak => stroke.is_flank_of(peak)) { continue }
     width = stroke.span.width()
-    stem = Stem {
+    usual = Stem {
       span: stroke.span,
+      family: 0,
+      family_width: usual_width,
       least_width: width,
       is_short: stroke.is_short(),
       is_curved: stroke.is_curved,
     }
 
     if is_near(width, usual_width) {
-      all.add(Stem { ..stem, family: 0, usual_width })
-    } else if all.items().first_where(each => is_near(width, each.usual_width)) is some(relative) {
-      all.add(Stem { ..stem, family: relative.family, usual_width: relative.usual_width })
+      all.add(usual)
+    } else if leaders.items().first_where(each => is_near(width, each.span.width()))
+        is some(leader) {
+      all.add(Stem { ..usual, family: leader.family, family_width: leader.family_width })
     } else {
       // This is the longest of those that match it, so it decides for them all.
       takes_usual = axis is :x and not stroke.is_dot and is_a_little_over(width, usual_width, size)
-      family = if takes_usual { 0 } else { all.size + 1 }
-      all.add(Stem { ..stem, family: Family(family), usual_width: width })
+      own = Stem { ..usual, family: family_led_by(all.size), family_width: width }
+      leader = if takes_usual { usual } else { own }
+      leaders.add(leader)
+      all.add(leader)
     }
   }
 
-  // Until now, those that take the font's width kept their own, for others to be matched with.
-  for edit stem in all.items() {
-    if stem.family == 0 { stem.usual_width = usual_width }
-  }
+  all
+}
 
-  // An accent's curves get the thickness that they match, but can skip snapping without the letter.
+// An accent's curves get the thickness that they match, but can skip snapping without the letter.
+// So the first of each width leads a family of its own. If it led one already, that's the same one,
+// and it has none of the letter's stems, since those were judged first.
+fn part_curved_accents(edit all: Stems, letter: Span) {
   for index in 0..all.size {
     stem = all.items()[index]
     if not stem.is_curved_accent(letter) { continue }
     fellow = all.items()[..index]
-      .first_where(
-        each => each.is_curved_accent(letter) and each.usual_width == stem.usual_width
-      )?.family
-    all.items()[index].family = fellow else Family(index + 1)
+      .first_where(each => each.is_curved_accent(letter) and each.family_width == stem.family_width)
+    all.items()[index].family = fellow?.family else family_led_by(index)
   }
+}
 
+// Of those that overlap on the axis, the one that was judged first is the stem.
+fn without_overlaps(all: Stems) -> Judgment {
   var judgment = Judgment {}
   for each in all.items() {
     stem = Stem { ..each, least_width: least_width(all.items(), each) }
@@ -130,7 +153,7 @@ fn least_width(stems: [Stem], stem: Stem) -> Length {
 
 // Returns the thickness of a snapped stem on the grid. It's never less than a pixel.
 pub fn Stem.whole_thickness(self, size: FontSize) -> Int {
-  max(nearest_pixel(i32(scaled(@usual_width, size))), 1) * pixel
+  max(nearest_pixel(i32(scaled(@family_width, size))), 1) * pixel
 }
 
 // Returns the thickness of a stem whose family skips snapping. No stem grows by it, unless it's a

@@ -2,7 +2,7 @@ import ./geometry { Coordinate }
 
 // Each stroke is its low side, its width and its length. The font's usual width is 5,760.
 fn judged(strokes: [(Int, Int, u16)]) -> Judgment {
-  var list = Bounded<Stroke, max_strokes>.new(Stroke {})
+  var list = Strokes.new(Stroke {})
   for (low, width, length) in strokes {
     list.add(Stroke { span: Span { low: Coordinate(low), high: Coordinate(low + width) }, length })
   }
@@ -22,7 +22,7 @@ test "stems match if they're within an eighth of the font's width, or else of th
   [a, b, c, d, e] = stems.items() else panic("five stems")
   expect a.family == b.family and c.family == d.family
   expect a.family != c.family and a.family != e.family and c.family != e.family
-  expect b.usual_width == 5760 and b.least_width == 5040 and c.usual_width == 8000
+  expect b.family_width == 5760 and b.least_width == 5040 and c.family_width == 8000
 }
 
 test "a stroke that's a little over the font's width joins its family, with those that match it" {
@@ -30,7 +30,7 @@ test "a stroke that's a little over the font's width joins its family, with thos
   expect stems.items().map(stem => stem.family == 0) == [true, true, false, false]
 
   followers = judged([(10_000, 7680, 20), (20_000, 8400, 9)]).stems
-  expect followers.items().all(stem => stem.family == 0 and stem.usual_width == 5760)
+  expect followers.items().all(stem => stem.family == 0 and stem.family_width == 5760)
 }
 
 test "of two strokes that overlap, the longer is the stem" {
@@ -52,4 +52,26 @@ test "a hairline snaps to a whole pixel" {
 
 test "a serif doesn't thin a stem that skips snapping" {
   expect judged([(0, 5760, 40), (0, 5200, 9)]).stems.items()[0].least_width == 5760
+}
+
+// There are few widths, so that strokes often match.
+data Level { width: Int where 40 <= it <= 90, length: u8, is_curved: Bool }
+
+test "a family has one width, and an accent's curves share none with its letter" (
+  levels: [Level; 8],
+) {
+  var list = Strokes.new(Stroke {})
+  for index, Level { width, length, is_curved } in levels {
+    span = Span { low: Coordinate(10_000 * index), high: Coordinate(10_000 * index + 100 * width) }
+    list.add(Stroke { span, length, is_curved })
+  }
+
+  letter = Span { high: 30_000 }
+  stems = judge(list, 5760, :y, 17 * 64, letter).stems
+  for a in stems.items() {
+    for b in stems.items().filter(other => other.family == a.family) {
+      expect a.family_width == b.family_width
+      expect not (letter.contains(a.span) and b.is_curved and not letter.contains(b.span))
+    }
+  }
 }
