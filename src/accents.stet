@@ -1,6 +1,9 @@
 // Looks after accents that are wholly above or below their letter. Pins stretch whatever is in the
 // same columns, so each has a warp across of its own, and is fitted by itself if the letter's pins
 // would spoil it. The bare paper between them means that there's no seam.
+//
+// An accent is whole if it loses no piece, clear if it isn't crowded against its letter, and even
+// if its twins are alike. It always has to be whole and clear, and is even where it can be.
 
 import ./bands
 import ./clearance
@@ -36,17 +39,17 @@ pub fn serve(outline: Outline, style: Style, size: FontSize, edit grid: Grid, ed
   claim identical(grid.y, (old grid).y)
     or rules.is_plain(grid.y, size)
     or rules.is_unpinned(outline, style, all_heights, (old grid).y, grid.y, size)
-  claim if rules.suits_accents(outline, old grid, size) { identical(grid, old grid) }
+  claim if rules.are_whole_clear_and_even(outline, old grid, size) { identical(grid, old grid) }
 
   all = bands.accents(outline)
-  if are_suited(outline, all.items(), grid, edit sweep) { return }
+  if are_whole_clear_and_even(outline, all.items(), grid, edit sweep) { return }
 
   var leveled = copy grid.y
   level(outline, style, all.items(), size, edit leveled, edit sweep)
 
   // An open gap wins over equal twins. But a piece can't be lost or merge with its letter, so the
   // glyph skips snapping across, and then up and down if that isn't enough.
-  if refitted(outline, style, grid, grid.x, leveled, edit sweep) is some(found) {
+  if grid_around(outline, style, grid, grid.x, leveled, edit sweep) is some(found) {
     grid = found
   } else if unsnapped_across(outline, style, leveled) is some(found) {
     grid = found
@@ -54,20 +57,6 @@ pub fn serve(outline: Outline, style: Style, size: FontSize, edit grid: Grid, ed
     proof rules.plain_keeps_accents(outline, style, size)
     grid = Grid.plain(size)
   }
-}
-
-// Returns true if a grid spoils none of the accents.
-fn are_suited(outline: Outline, accents: [Span], grid: Grid, edit sweep: Sweep) -> Bool {
-  proved require every heights in accents { grid.x_at(heights.low).size == grid.y.size }
-  claim result == every heights in accents {
-    rules.is_suited(outline, heights, grid.x_at(heights.low), grid.x, grid.y, grid.y.size)
-  }
-
-  for heights in accents {
-    if not suits(outline, heights, grid.x_at(heights.low), grid, edit sweep) { return false }
-  }
-
-  true
 }
 
 // Unpins each accent whose twins are lopsided by the warp on the y axis, if it can.
@@ -97,8 +86,8 @@ fn level(
 }
 
 // Returns a grid with these warps for the letter. Each accent keeps the one that it had `before`,
-// if that still suits it. Returns none if an accent would still lose a piece or be crowded.
-pub fn refitted(
+// unless that spoils it. Returns none if an accent still wouldn't be whole and clear.
+pub fn grid_around(
   outline: Outline,
   style: Style,
   before: Grid,
@@ -115,15 +104,17 @@ pub fn refitted(
   var grid = Grid { x, y }
   if all.size > 0 {
     heights = all.items()[0]
-    grid.accents[0] = refit(outline, heights, before.x_at(heights.low), style, grid, edit sweep)
+    grid.accents[0] =
+      kept_or_own_warp(outline, heights, before.x_at(heights.low), style, grid, edit sweep)
   }
 
   if all.size > 1 {
     heights = all.items()[1]
-    grid.accents[1] = refit(outline, heights, before.x_at(heights.low), style, grid, edit sweep)
+    grid.accents[1] =
+      kept_or_own_warp(outline, heights, before.x_at(heights.low), style, grid, edit sweep)
   }
 
-  if not are_safe(outline, all.items(), grid) { return none }
+  if not are_whole_and_clear(outline, all.items(), grid) { return none }
 
   grid
 }
@@ -137,12 +128,12 @@ pub fn unsnapped_across(outline: Outline, style: Style, y: Warp) -> Grid? {
   }
 
   grid = Grid { x: Warp.new(y.size), y }
-  if are_safe(outline, bands.accents(outline).items(), grid) { grid } else { none }
+  if are_whole_and_clear(outline, bands.accents(outline).items(), grid) { grid } else { none }
 }
 
 // Returns true if a grid's warps across still serve every accent, now that its warp up and down has
 // replaced `before`.
-pub fn are_unspoiled(
+pub fn survive_new_rows(
   outline: Outline,
   style: Style,
   grid: Grid,
@@ -167,15 +158,17 @@ pub fn are_unspoiled(
 
     // Squeezing twins that stand at different heights can make them lopsided, at any widths.
     is_squeezed = grid.y.width(heights) != before.width(heights)
-    if is_squeezed or not is_excused(outline, heights, style, grid, edit sweep) { return false }
+    if is_squeezed or not are_twins_past_help(outline, heights, style, grid, edit sweep) {
+      return false
+    }
   }
 
-  are_safe(outline, all.items(), grid)
+  are_whole_and_clear(outline, all.items(), grid)
 }
 
 // Returns true if no warp across could do more for an accent's twins, since they have their
 // designed widths, or else can't have them.
-fn is_excused(
+fn are_twins_past_help(
   outline: Outline,
   heights: Span,
   style: Style,
@@ -195,7 +188,7 @@ fn is_excused(
 }
 
 // Returns an accent's warp across, which is `x` unless that would spoil it and another wouldn't.
-fn refit(
+fn kept_or_own_warp(
   outline: Outline,
   heights: Span,
   x: Warp,
@@ -210,38 +203,8 @@ fn refit(
     and rules.is_fitted(outline, style, heights, result.x, size)
     and rules.serves_twins(outline, heights, result.x, grid.x, grid.y, size)
 
-  if suits(outline, heights, x, grid, edit sweep) { return Accent { heights, x } }
+  if is_whole_clear_and_even(outline, heights, x, grid, edit sweep) { return Accent { heights, x } }
   Accent { heights, x: own_warp(outline, heights, style, grid, edit sweep) else x }
-}
-
-// Returns true if no accent loses a piece or is crowded against its letter.
-fn are_safe(outline: Outline, accents: [Span], grid: Grid) -> Bool {
-  spec size = grid.y.size
-
-  proved require every heights in accents { grid.x_at(heights.low).size == size }
-  claim result == every heights in accents {
-    rules.is_spared(outline, heights, grid.x_at(heights.low), grid.x, grid.y, size)
-  }
-
-  accents.all(heights => is_safe(outline, heights, grid.x_at(heights.low), grid))
-}
-
-// Returns true if the accent at `heights` may be drawn with `x` as its warp across.
-fn is_safe(outline: Outline, heights: Span, x: Warp, grid: Grid) -> Bool {
-  claim if x.size == grid.y.size {
-    result == rules.is_spared(outline, heights, x, grid.x, grid.y, x.size)
-  }
-
-  keeps_pieces(outline, heights, x) and clearance.is_kept(outline, heights, x, grid.x, grid.y)
-}
-
-fn suits(outline: Outline, heights: Span, x: Warp, grid: Grid, edit sweep: Sweep) -> Bool {
-  is_safe(outline, heights, x, grid) and twins.are_even(outline, heights, x, grid.y, edit sweep)
-}
-
-fn keeps_pieces(outline: Outline, heights: Span, x: Warp) -> Bool {
-  outline.contours.items()
-    .all(contour => not heights.contains(contour.y) or stays_visible(contour.x.middle_half(), x))
 }
 
 // Twins at different heights can be lopsided by the pins on the y axis, so this takes an accent's
@@ -303,7 +266,8 @@ fn own_warp(outline: Outline, heights: Span, style: Style, grid: Grid, edit swee
   }
 
   subject = try Subject.of(outline, :x, style, grid.x.size, edit sweep, heights)
-  if fit.fit(subject) is some(snapped) and suits(outline, heights, snapped, grid, edit sweep) {
+  if fit.fit(subject) is some(snapped)
+      and is_whole_clear_and_even(outline, heights, snapped, grid, edit sweep) {
     return snapped
   }
 
@@ -314,7 +278,7 @@ fn own_warp(outline: Outline, heights: Span, style: Style, grid: Grid, edit swee
 
     shifted = Warp.shifted(grid.x.size, Int(quarters) * pixel / 4)
     if subject.survey.gaps.items().all(gap => stays_open(gap, shifted))
-        and is_safe(outline, heights, shifted, grid) {
+        and is_whole_and_clear(outline, heights, shifted, grid) {
       return shifted
     }
   }
@@ -326,4 +290,66 @@ fn own_warp(outline: Outline, heights: Span, style: Style, grid: Grid, edit swee
   }
 
   none
+}
+
+fn are_whole_clear_and_even(
+  outline: Outline,
+  accents: [Span],
+  grid: Grid,
+  edit sweep: Sweep,
+) -> Bool {
+  proved require every heights in accents { grid.x_at(heights.low).size == grid.y.size }
+  claim result == every heights in accents {
+    rules.is_whole_clear_and_even(
+      outline,
+      heights,
+      grid.x_at(heights.low),
+      grid.x,
+      grid.y,
+      grid.y.size,
+    )
+  }
+
+  for heights in accents {
+    x = grid.x_at(heights.low)
+    if not is_whole_clear_and_even(outline, heights, x, grid, edit sweep) { return false }
+  }
+
+  true
+}
+
+fn are_whole_and_clear(outline: Outline, accents: [Span], grid: Grid) -> Bool {
+  spec size = grid.y.size
+
+  proved require every heights in accents { grid.x_at(heights.low).size == size }
+  claim result == every heights in accents {
+    rules.is_whole_and_clear(outline, heights, grid.x_at(heights.low), grid.x, grid.y, size)
+  }
+
+  accents.all(heights => is_whole_and_clear(outline, heights, grid.x_at(heights.low), grid))
+}
+
+// These two are about the accent at `heights`, with `x` as its warp across.
+fn is_whole_clear_and_even(
+  outline: Outline,
+  heights: Span,
+  x: Warp,
+  grid: Grid,
+  edit sweep: Sweep,
+) -> Bool {
+  is_whole_and_clear(outline, heights, x, grid)
+    and twins.are_even(outline, heights, x, grid.y, edit sweep)
+}
+
+fn is_whole_and_clear(outline: Outline, heights: Span, x: Warp, grid: Grid) -> Bool {
+  claim if x.size == grid.y.size {
+    result == rules.is_whole_and_clear(outline, heights, x, grid.x, grid.y, x.size)
+  }
+
+  keeps_pieces(outline, heights, x) and clearance.is_kept(outline, heights, x, grid.x, grid.y)
+}
+
+fn keeps_pieces(outline: Outline, heights: Span, x: Warp) -> Bool {
+  outline.contours.items()
+    .all(contour => not heights.contains(contour.y) or stays_visible(contour.x.middle_half(), x))
 }

@@ -77,7 +77,7 @@ fn bring_in(outline: Outline, style: Style, side: Side, edit grid: Grid, edit sw
   before = copy grid.y
   for remedy in Remedy.all {
     grid.y = remedied(outline, style, side, remedy, distance, before, edit sweep) else continue
-    if accents.are_unspoiled(outline, style, grid, before, edit sweep)
+    if accents.survive_new_rows(outline, style, grid, before, edit sweep)
         and parting.keeps_apart(outline, grid, edit sweep) {
       return
     }
@@ -179,7 +179,7 @@ fn unsnapped(
   claim identical(result.x, before.x) or rules.is_plain(result.x, size)
   claim rules.is_plain(result.y, size)
 
-  if accents.refitted(outline, style, before, before.x, Warp.new(size), edit sweep) is some(grid)
+  if accents.grid_around(outline, style, before, before.x, Warp.new(size), edit sweep) is some(grid)
       and is_within(outline, style, grid)
       and parting.keeps_apart(outline, grid, edit sweep) {
     return grid

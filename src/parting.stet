@@ -120,7 +120,7 @@ fn move_away(
 
     x = if move.axis is :x { warp } else { grid.x }
     y = if move.axis is :y { warp } else { grid.y }
-    trial = accents.refitted(outline, style, grid, x, y, edit sweep) else continue
+    trial = accents.grid_around(outline, style, grid, x, y, edit sweep) else continue
     if not joins(outline, anatomy, accent, trial, edit sweep) {
       grid = trial
       return
@@ -183,7 +183,7 @@ fn unsnap(
   for axis in Axis.all {
     trial = match axis {
       :x => accents.unsnapped_across(outline, style, grid.y)
-      :y => accents.refitted(outline, style, grid, grid.x, Warp.new(size), edit sweep)
+      :y => accents.grid_around(outline, style, grid, grid.x, Warp.new(size), edit sweep)
     }
 
     if trial is some(found) and not joins_any(outline, anatomy, found, edit sweep) {

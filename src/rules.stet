@@ -260,7 +260,7 @@ pub spec fn is_fitted_apart(
 }
 
 // With `x` as its warp across, an accent loses no piece and stays clear of its letter.
-pub spec fn is_spared(
+pub spec fn is_whole_and_clear(
   outline: Outline,
   heights: Span,
   x: Warp,
@@ -303,7 +303,7 @@ pub spec fn is_blocked(
 
   shifted = Warp.shifted(size, quarters * pixel / 4)
   not (keeps_gaps(survey, shifted, size)
-    and is_spared(outline, heights, shifted, letter_x, y, size))
+    and is_whole_and_clear(outline, heights, shifted, letter_x, y, size))
 }
 
 // Twins are alike, or have their designed widths, unless an open gap wins over them.
@@ -321,7 +321,7 @@ pub spec fn serves_twins(
 }
 
 // An accent has no need of another warp across than `x`.
-pub spec fn is_suited(
+pub spec fn is_whole_clear_and_even(
   outline: Outline,
   heights: Span,
   x: Warp,
@@ -329,12 +329,12 @@ pub spec fn is_suited(
   y: Warp,
   size: FontSize,
 ) -> Bool {
-  is_spared(outline, heights, x, letter_x, y, size) and twins_match(outline, heights, x, y)
+  is_whole_and_clear(outline, heights, x, letter_x, y, size) and twins_match(outline, heights, x, y)
 }
 
-pub spec fn suits_accents(outline: Outline, grid: Grid, size: FontSize) -> Bool {
+pub spec fn are_whole_clear_and_even(outline: Outline, grid: Grid, size: FontSize) -> Bool {
   every heights in bands.accents(outline).items() {
-    is_suited(outline, heights, grid.x_at(heights.low), grid.x, grid.y, size)
+    is_whole_clear_and_even(outline, heights, grid.x_at(heights.low), grid.x, grid.y, size)
   }
 }
 
@@ -344,7 +344,7 @@ pub spec fn keeps_accents(outline: Outline, style: Style, grid: Grid) -> Bool {
 
   fits_only_accents(outline, style, grid, grid.x.size)
     and splits_no_contour(outline, grid)
-    and spares_accents(outline, grid, grid.y.size)
+    and are_whole_and_clear(outline, grid, grid.y.size)
     and serves_all_twins(outline, grid, grid.y.size)
 }
 
@@ -385,9 +385,9 @@ pub spec fn splits_no_contour(outline: Outline, grid: Grid) -> Bool {
 }
 
 // No accent loses a piece, or merges with its letter.
-pub spec fn spares_accents(outline: Outline, grid: Grid, size: FontSize) -> Bool {
+pub spec fn are_whole_and_clear(outline: Outline, grid: Grid, size: FontSize) -> Bool {
   every heights in bands.accents(outline).items() {
-    is_spared(outline, heights, grid.x_at(heights.low), grid.x, grid.y, size)
+    is_whole_and_clear(outline, heights, grid.x_at(heights.low), grid.x, grid.y, size)
   }
 }
 
@@ -540,7 +540,7 @@ pub proof fn plain_keeps_accents(outline: Outline, style: Style, size: FontSize)
   claim keeps_accents(outline, style, Grid.plain(size))
 
   prove every heights in bands.accents(outline).items() {
-    is_spared(outline, heights, plain, plain, plain, size)
+    is_whole_and_clear(outline, heights, plain, plain, plain, size)
   }
 }
 

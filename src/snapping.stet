@@ -51,7 +51,7 @@ pub fn snap(outline: Outline, style: Style, size: FontSize, edit sweep: Sweep) -
   // The fits are only given up if they'd leave the line, spoil an accent or join it to its letter.
   claim if rules.keeps_in_line(outline, style, best, size)
       and rules.keeps_apart(outline, best, size)
-      and rules.suits_accents(outline, best, size) {
+      and rules.are_whole_clear_and_even(outline, best, size) {
     identical(result, best)
   }
 
