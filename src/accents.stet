@@ -12,7 +12,7 @@ import ./font { Style }
 import ./gaps { stays_open }
 import ./geometry { Span }
 import ./outline { Outline }
-import ./raster { Accent, Grid }
+import ./raster { Grid }
 import ./rules
 import ./subject { Subject, stays_visible }
 import ./sweep { Sweep }
@@ -101,22 +101,11 @@ pub fn grid_around(
   }
 
   all = bands.accents(outline)
-  var grid = Grid { x, y }
-  if all.size > 0 {
-    heights = all.items()[0]
-    grid.accents[0] =
-      kept_or_own_warp(outline, heights, before.x_at(heights.low), style, grid, edit sweep)
-  }
+  grid = Grid.accented(x, y, all, heights => {
+    kept_or_own_warp(outline, style, heights, before.x_at(heights.low), x, y, edit sweep)
+  })
 
-  if all.size > 1 {
-    heights = all.items()[1]
-    grid.accents[1] =
-      kept_or_own_warp(outline, heights, before.x_at(heights.low), style, grid, edit sweep)
-  }
-
-  if not are_whole_and_clear(outline, all.items(), grid) { return none }
-
-  grid
+  if are_whole_and_clear(outline, all.items(), grid) { grid } else { none }
 }
 
 // The same for a glyph that skips snapping across. The style is only for the claim.
@@ -184,27 +173,27 @@ fn are_twins_past_help(
   }
 
   (grid.x_at(heights.low).shift() is some(distance) and distance.abs() <= pixel)
-    or own_warp(outline, heights, style, grid, edit sweep) is none
+    or own_warp(outline, style, heights, grid.x, grid.y, edit sweep) is none
 }
 
 // Returns an accent's warp across, which is `x` unless that would spoil it and another wouldn't.
 fn kept_or_own_warp(
   outline: Outline,
+  style: Style,
   heights: Span,
   x: Warp,
-  style: Style,
-  grid: Grid,
+  letter_x: Warp,
+  y: Warp,
   edit sweep: Sweep,
-) -> Accent {
-  spec size = grid.x.size
+) -> Warp {
+  spec size = y.size
 
-  proved require grid.x.size == grid.y.size and rules.is_fitted(outline, style, heights, x, size)
-  claim result.heights == heights
-    and rules.is_fitted(outline, style, heights, result.x, size)
-    and rules.serves_twins(outline, heights, result.x, grid.x, grid.y, size)
+  proved require letter_x.size == size and rules.is_fitted(outline, style, heights, x, size)
+  claim rules.is_fitted(outline, style, heights, result, size)
+    and rules.serves_twins(outline, heights, result, letter_x, y, size)
 
-  if is_whole_clear_and_even(outline, heights, x, grid, edit sweep) { return Accent { heights, x } }
-  Accent { heights, x: own_warp(outline, heights, style, grid, edit sweep) else x }
+  if is_whole_clear_and_even(outline, heights, x, letter_x, y, edit sweep) { return x }
+  own_warp(outline, style, heights, letter_x, y, edit sweep) else x
 }
 
 // Twins at different heights can be lopsided by the pins on the y axis, so this takes an accent's
@@ -254,37 +243,44 @@ fn evened(outline: Outline, heights: Span, y: Warp) -> Warp? {
 
 // Snaps an accent by itself, or else keeps its designed widths. Returns none if either would crowd
 // its letter.
-fn own_warp(outline: Outline, heights: Span, style: Style, grid: Grid, edit sweep: Sweep) -> Warp? {
-  spec size = grid.x.size
+fn own_warp(
+  outline: Outline,
+  style: Style,
+  heights: Span,
+  letter_x: Warp,
+  y: Warp,
+  edit sweep: Sweep,
+) -> Warp? {
+  spec size = letter_x.size
 
-  proved require grid.y.size == grid.x.size
+  proved require y.size == letter_x.size
   claim match result {
     some(x) => x.size == size
       and rules.is_fitted_apart(outline, style, heights, x, size)
-      and (rules.twins_match(outline, heights, x, grid.y) or rules.is_rigid(x, size))
-    none => rules.is_hemmed_in(outline, heights, grid.x, grid.y, size)
+      and (rules.twins_match(outline, heights, x, y) or rules.is_rigid(x, size))
+    none => rules.is_hemmed_in(outline, heights, letter_x, y, size)
   }
 
-  subject = try Subject.of(outline, :x, style, grid.x.size, edit sweep, heights)
+  subject = try Subject.of(outline, :x, style, letter_x.size, edit sweep, heights)
   if fit.fit(subject) is some(snapped)
-      and is_whole_clear_and_even(outline, heights, snapped, grid, edit sweep) {
+      and is_whole_clear_and_even(outline, heights, snapped, letter_x, y, edit sweep) {
     return snapped
   }
 
   for index, quarters in shifts {
     invariant every i in 0..index {
-      rules.is_blocked(outline, heights, subject.survey, shifts[i], grid.x, grid.y, size)
+      rules.is_blocked(outline, heights, subject.survey, shifts[i], letter_x, y, size)
     }
 
-    shifted = Warp.shifted(grid.x.size, Int(quarters) * pixel / 4)
+    shifted = Warp.shifted(letter_x.size, Int(quarters) * pixel / 4)
     if subject.survey.gaps.items().all(gap => stays_open(gap, shifted))
-        and is_whole_and_clear(outline, heights, shifted, grid) {
+        and is_whole_and_clear(outline, heights, shifted, letter_x, y) {
       return shifted
     }
   }
 
   prove every quarters in -4..=4 {
-    rules.is_blocked(outline, heights, subject.survey, quarters, grid.x, grid.y, size)
+    rules.is_blocked(outline, heights, subject.survey, quarters, letter_x, y, size)
   } by {
     prove shifts[if quarters < 0 { -2 * quarters - 1 } else { 2 * quarters }] == quarters
   }
@@ -312,7 +308,7 @@ fn are_whole_clear_and_even(
 
   for heights in accents {
     x = grid.x_at(heights.low)
-    if not is_whole_clear_and_even(outline, heights, x, grid, edit sweep) { return false }
+    if not is_whole_clear_and_even(outline, heights, x, grid.x, grid.y, edit sweep) { return false }
   }
 
   true
@@ -326,27 +322,30 @@ fn are_whole_and_clear(outline: Outline, accents: [Span], grid: Grid) -> Bool {
     rules.is_whole_and_clear(outline, heights, grid.x_at(heights.low), grid.x, grid.y, size)
   }
 
-  accents.all(heights => is_whole_and_clear(outline, heights, grid.x_at(heights.low), grid))
+  accents.all(
+    heights => is_whole_and_clear(outline, heights, grid.x_at(heights.low), grid.x, grid.y)
+  )
 }
 
-// These two are about the accent at `heights`, with `x` as its warp across.
+// These two are about the accent at `heights`, with `x` as its own warp across.
 fn is_whole_clear_and_even(
   outline: Outline,
   heights: Span,
   x: Warp,
-  grid: Grid,
+  letter_x: Warp,
+  y: Warp,
   edit sweep: Sweep,
 ) -> Bool {
-  is_whole_and_clear(outline, heights, x, grid)
-    and twins.are_even(outline, heights, x, grid.y, edit sweep)
+  is_whole_and_clear(outline, heights, x, letter_x, y)
+    and twins.are_even(outline, heights, x, y, edit sweep)
 }
 
-fn is_whole_and_clear(outline: Outline, heights: Span, x: Warp, grid: Grid) -> Bool {
-  claim if x.size == grid.y.size {
-    result == rules.is_whole_and_clear(outline, heights, x, grid.x, grid.y, x.size)
+fn is_whole_and_clear(outline: Outline, heights: Span, x: Warp, letter_x: Warp, y: Warp) -> Bool {
+  claim if x.size == y.size {
+    result == rules.is_whole_and_clear(outline, heights, x, letter_x, y, x.size)
   }
 
-  keeps_pieces(outline, heights, x) and clearance.is_kept(outline, heights, x, grid.x, grid.y)
+  keeps_pieces(outline, heights, x) and clearance.is_kept(outline, heights, x, letter_x, y)
 }
 
 fn keeps_pieces(outline: Outline, heights: Span, x: Warp) -> Bool {

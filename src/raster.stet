@@ -1,6 +1,7 @@
 // Works out how much of each pixel an outline covers. Each row of pixels is measured along 16
 // lines, and each line's runs of ink to a 256th of a pixel.
 
+import ./bounded { Bounded }
 import ./edges { Tolerance }
 import ./geometry { Axis, Span, em, reach }
 import ./outline { Outline }
@@ -29,6 +30,26 @@ pub data Grid { x: Warp, y: Warp, accents: [Accent?; 2] = [none, none] }
 
 // Returns the grid that only scales.
 pub fn Grid.plain(size: FontSize) -> Grid { Grid { x: Warp.new(size), y: Warp.new(size) } }
+
+// Returns a grid with these warps for the letter. `across` gives the warp for each accent's
+// heights.
+pub inline fn Grid.accented(
+  x: Warp,
+  y: Warp,
+  accents: Bounded<Span, 2>,
+  across: fn(Span) -> Warp,
+) -> Grid {
+  var grid = Grid { x, y }
+  if accents.items().get(0) is some(heights) {
+    grid.accents[0] = Accent { heights, x: across(heights) }
+  }
+
+  if accents.items().get(1) is some(heights) {
+    grid.accents[1] = Accent { heights, x: across(heights) }
+  }
+
+  grid
+}
 
 // Returns the letter's warp on an axis.
 pub fn Grid.on(self, axis: Axis) -> read Warp {

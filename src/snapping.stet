@@ -10,7 +10,7 @@ import ./font { Style }
 import ./geometry { Axis, Span, everywhere }
 import ./outline { Outline }
 import ./parting
-import ./raster { Accent, Grid }
+import ./raster { Grid }
 import ./rules { honors, honors_ink_within, is_plain }
 import ./stacking
 import ./subject { Subject }
@@ -137,17 +137,7 @@ spec fn best_stack(outline: Outline, style: Style, size: FontSize, letter: Warp)
 }
 
 fn accented(outline: Outline, x: Warp, y: Warp, accent_x: Warp) -> Grid {
-  all = bands.accents(outline)
-  var grid = Grid { x, y }
-  if all.size > 0 {
-    grid.accents[0] = Accent { heights: all.items()[0], x: accent_x }
-  }
-
-  if all.size > 1 {
-    grid.accents[1] = Accent { heights: all.items()[1], x: accent_x }
-  }
-
-  grid
+  Grid.accented(x, y, bands.accents(outline), _ => accent_x)
 }
 
 // Returns the warp that snaps one axis, or a plain one if that has to be skipped. It only looks at
