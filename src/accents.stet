@@ -5,6 +5,7 @@
 // An accent is whole if it loses no piece, clear if it isn't crowded against its letter, and even
 // if its twins are alike. It always has to be whole and clear, and is even where it can be.
 
+import hint
 import ./bands
 import ./clearance
 import ./fit
@@ -17,6 +18,7 @@ import ./rules
 import ./subject { Subject, stays_visible }
 import ./sweep { Sweep }
 import ./twins
+import ./unsnapping
 import ./warp { FontSize, Warp, pixel }
 
 // How far an accent that isn't snapped may move to keep clear of its letter, in quarters of a
@@ -41,21 +43,18 @@ pub fn serve(outline: Outline, style: Style, size: FontSize, edit grid: Grid, ed
     or rules.is_unpinned(outline, style, all_heights, (old grid).y, grid.y, size)
   claim if rules.are_whole_clear_and_even(outline, old grid, size) { identical(grid, old grid) }
 
+  hint.no_inline()  // This keeps its grids off the stack while the other steps have their own.
   all = bands.accents(outline)
   if are_whole_clear_and_even(outline, all.items(), grid, edit sweep) { return }
 
-  var leveled = copy grid.y
-  level(outline, style, all.items(), size, edit leveled, edit sweep)
+  level(outline, style, all.items(), size, edit grid.y, edit sweep)
 
   // An open gap wins over equal twins. But a piece can't be lost or merge with its letter, so the
   // glyph skips snapping across, and then up and down if that isn't enough.
-  if grid_around(outline, style, grid, grid.x, leveled, edit sweep) is some(found) {
-    grid = found
-  } else if unsnapped_across(outline, style, leveled) is some(found) {
+  if grid_around(outline, style, grid, grid.x, grid.y, edit sweep) is some(found) {
     grid = found
   } else {
-    proof rules.plain_keeps_accents(outline, style, size)
-    grid = Grid.plain(size)
+    unsnapping.skip(outline, style, size, [:x], edit grid, edit sweep, (_, edit _) => true)
   }
 }
 

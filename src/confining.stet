@@ -14,6 +14,7 @@ import ./strip { Side, Strip }
 import ./subject { Subject }
 import ./survey { Survey }
 import ./sweep { Sweep }
+import ./unsnapping
 import ./warp { Distance, FontSize, Warp, pixel }
 
 pub fn confine(outline: Outline, style: Style, size: FontSize, edit grid: Grid, edit sweep: Sweep) {
@@ -35,7 +36,7 @@ pub fn confine(outline: Outline, style: Style, size: FontSize, edit grid: Grid, 
   for side in Side.all { bring_in(outline, style, side, edit grid, edit sweep) }
 
   if is_within(outline, style, grid) { return }
-  grid = unsnapped(outline, style, grid, size, edit sweep)
+  unsnap(outline, style, size, edit grid, edit sweep)
 }
 
 // A grid for this size that spoils no accent, and joins none to its letter.
@@ -166,25 +167,14 @@ fn can_spare(survey: Survey, stretch: Span, distance: Distance, y: Warp) -> Bool
 }
 
 // Skips snapping up and down, or else both ways.
-fn unsnapped(
-  outline: Outline,
-  style: Style,
-  before: Grid,
-  size: FontSize,
-  edit sweep: Sweep,
-) -> Grid {
-  proved require is_legible(outline, style, before, size)
-  claim is_legible(outline, style, result, size)
-    and rules.keeps_in_line(outline, style, result, size)
-  claim identical(result.x, before.x) or rules.is_plain(result.x, size)
-  claim rules.is_plain(result.y, size)
+fn unsnap(outline: Outline, style: Style, size: FontSize, edit grid: Grid, edit sweep: Sweep) {
+  proved require is_legible(outline, style, grid, size)
+  claim is_legible(outline, style, grid, size) and rules.keeps_in_line(outline, style, grid, size)
+  claim identical(grid.x, (old grid).x) or rules.is_plain(grid.x, size)
+  claim rules.is_plain(grid.y, size)
 
-  if accents.grid_around(outline, style, before, before.x, Warp.new(size), edit sweep) is some(grid)
-      and is_within(outline, style, grid)
-      and parting.keeps_apart(outline, grid, edit sweep) {
-    return grid
-  }
-
-  proof rules.plain_keeps_accents(outline, style, size)
-  Grid.plain(size)
+  hint.no_inline()  // This keeps its trial grid off the stack while `bring_in` has its own.
+  unsnapping.skip(outline, style, size, [:y], edit grid, edit sweep, (trial, edit scratch) => {
+    is_within(outline, style, trial) and parting.keeps_apart(outline, trial, edit scratch)
+  })
 }

@@ -1,6 +1,7 @@
 // Converts a TrueType file to FORMAT.md's format. Each record is made twice, first only to add up
 // the sizes, so nothing is written until it's known to fit.
 
+import hint
 import ./font {
   Font, Style, entry_size, header_size, store_header, unlisted_entry, unlisted_record,
 }
@@ -140,6 +141,7 @@ fn number_at(glyph: u16, ranks: Ranks, directory: [u8]) -> Int? {
 }
 
 fn write_numbers(roster: Roster, ranks: Ranks, edit directory: [u8]) {
+  hint.no_inline()  // This keeps its slots off the stack while the records have their own.
   var slots = roster.slots()
   for number in 0..max_glyphs {
     slot = slots.next() else break
@@ -185,6 +187,7 @@ fn write_records(
 fn write_code_points(roster: Roster, glyph_count: u16, edit directory: [u8]) {
   require directory.size == entry_size * Int(glyph_count)
 
+  hint.no_inline()  // This keeps its slots off the stack while the records have their own.
   var slots = roster.slots()
   for number in 0..Int(glyph_count) {
     code_point = slots.next()?.code_point else u32(unlisted_entry + number)

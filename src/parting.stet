@@ -13,6 +13,7 @@ import ./raster { Grid }
 import ./rules
 import ./subject { Subject }
 import ./sweep { Sweep }
+import ./unsnapping
 import ./warp { FontSize, Warp, pixel }
 
 // The sizes of text, in 64ths of a pixel.
@@ -180,18 +181,7 @@ fn unsnap(
     not rules.joins(outline, anatomy, accent, grid, size)
   }
 
-  for axis in Axis.all {
-    trial = match axis {
-      :x => accents.unsnapped_across(outline, style, grid.y)
-      :y => accents.grid_around(outline, style, grid, grid.x, Warp.new(size), edit sweep)
-    }
-
-    if trial is some(found) and not joins_any(outline, anatomy, found, edit sweep) {
-      grid = found
-      return
-    }
-  }
-
-  proof rules.plain_keeps_accents(outline, style, size)
-  grid = Grid.plain(size)
+  unsnapping.skip(outline, style, size, [:x, :y], edit grid, edit sweep, (trial, edit scratch) => {
+    not joins_any(outline, anatomy, trial, edit scratch)
+  })
 }
