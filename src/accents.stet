@@ -12,6 +12,7 @@ import ./fit
 import ./font { Style }
 import ./gaps { stays_open }
 import ./geometry { Span }
+import ./lemmas
 import ./outline { Outline }
 import ./raster { Grid }
 import ./rules
@@ -135,7 +136,7 @@ pub fn survive_new_rows(
     and before.size == size
   claim if result { rules.keeps_accents(outline, style, grid) }
 
-  proof rules.columns_are_kept(outline, style, grid, before)
+  proof lemmas.columns_are_kept(outline, style, grid, before)
   all = bands.accents(outline)
   for index, heights in all.items() {
     invariant every done in all.items()[..index] {

@@ -6,6 +6,7 @@ import ./accents
 import ./bands
 import ./font { Style }
 import ./geometry { Span, nowhere }
+import ./lemmas
 import ./outline { Outline }
 import ./parting
 import ./raster { Grid }
@@ -27,7 +28,7 @@ pub fn confine(outline: Outline, style: Style, size: FontSize, edit grid: Grid, 
   // No other rule gives way.
   claim is_legible(outline, style, grid, size)
   claim identical(grid.x, (old grid).x) or rules.is_plain(grid.x, size)
-  claim rules.is_brought_in(outline, style, (old grid).y, grid.y, size)
+  claim lemmas.is_brought_in(outline, style, (old grid).y, grid.y, size)
     or rules.is_plain(grid.y, size)
 
   hint.no_inline()  // This keeps its grids off the stack while the other steps have their own.
@@ -68,7 +69,7 @@ fn bring_in(outline: Outline, style: Style, side: Side, edit grid: Grid, edit sw
 
   proved require is_legible(outline, style, grid, grid.y.size)
   claim is_legible(outline, style, grid, size) and identical(grid.x, (old grid).x)
-  claim rules.is_brought_in(outline, style, (old grid).y, grid.y, size)
+  claim lemmas.is_brought_in(outline, style, (old grid).y, grid.y, size)
 
   hint.no_inline()  // This keeps the survey off the stack while an accent is fitted again.
   distance = Distance.of(excess(outline, style, side, grid) * pixel) else return
@@ -98,7 +99,7 @@ fn remedied(
   edit sweep: Sweep,
 ) -> Warp? {
   claim if result is some(warp) {
-    warp.size == y.size and rules.keeps_stems(outline, style, y, warp, y.size)
+    warp.size == y.size and lemmas.keeps_stems(outline, style, y, warp, y.size)
   }
 
   subject = try Subject.of(outline, :y, style, y.size, edit sweep)

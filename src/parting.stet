@@ -8,6 +8,7 @@ import ./bands
 import ./contact
 import ./font { Style }
 import ./geometry { Axis, Bounds, Span, everywhere }
+import ./lemmas
 import ./outline { Outline }
 import ./raster { Grid }
 import ./rules
@@ -25,7 +26,7 @@ pub fn part(outline: Outline, style: Style, size: FontSize, edit grid: Grid, edi
     and grid.y.size == size
     and rules.keeps_accents(outline, style, grid)
   claim rules.keeps_apart(outline, grid, size)
-  claim rules.is_revision(outline, style, old grid, grid, size)
+  claim lemmas.is_revision(outline, style, old grid, grid, size)
 
   // Only an accent beside the letter moves any of its columns.
   claim rules.has_accent_beside(outline)
@@ -40,7 +41,7 @@ pub fn part(outline: Outline, style: Style, size: FontSize, edit grid: Grid, edi
   if not joins_any(outline, anatomy, grid, edit sweep) { return }
 
   for accent in anatomy.accents.items() {
-    invariant rules.is_revision(outline, style, old grid, grid, size)
+    invariant lemmas.is_revision(outline, style, old grid, grid, size)
 
     move_away(outline, style, anatomy, accent, size, edit grid, edit sweep)
   }
@@ -106,7 +107,7 @@ fn move_away(
   proved require grid.x.size == size
     and grid.y.size == size
     and rules.keeps_accents(outline, style, grid)
-  claim rules.is_revision(outline, style, old grid, grid, size)
+  claim lemmas.is_revision(outline, style, old grid, grid, size)
   claim if accent.role is :above | :below { identical(grid.x, (old grid).x) }
 
   hint.no_inline()  // This keeps its trial grids off the stack while `unsnap` has its own.
@@ -154,7 +155,7 @@ fn may_move(
 ) -> Bool {
   claim if result {
     after.size == size
-      and rules.honors_ink_within(outline, style, axis, after, size, rules.scope(outline, axis))
+      and rules.honors_ink_within(outline, style, axis, after, size, lemmas.scope(outline, axis))
   }
 
   hint.no_inline()  // This keeps the survey off the stack while the accent is fitted again.
@@ -175,7 +176,7 @@ fn unsnap(
   proved require grid.x.size == size
     and grid.y.size == size
     and rules.keeps_accents(outline, style, grid)
-  claim rules.is_revision(outline, style, old grid, grid, size)
+  claim lemmas.is_revision(outline, style, old grid, grid, size)
   claim identical(grid.x, (old grid).x) or rules.is_plain(grid.x, size)
   claim every accent in anatomy.accents.items() {
     not rules.joins(outline, anatomy, accent, grid, size)

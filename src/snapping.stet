@@ -8,6 +8,7 @@ import ./confining
 import ./fit
 import ./font { Style }
 import ./geometry { Axis, Span, everywhere }
+import ./lemmas
 import ./outline { Outline }
 import ./parting
 import ./raster { Grid }
@@ -63,10 +64,10 @@ pub fn snap(outline: Outline, style: Style, size: FontSize, edit sweep: Sweep) -
 
   // The warp up and down matches all of its stems, or just the letter's. Each has its own steps.
   spec letter = bands.letter_heights(outline)
-  proof rules.stems_stay_matched(outline, style, parted_y, grid.y, size, everywhere)
-  proof rules.stems_stay_matched(outline, style, parted_y, grid.y, size, letter)
-  proof rules.heights_are_kept(outline, style, grid.y, size, everywhere)
-  proof rules.heights_are_kept(outline, style, grid.y, size, letter)
+  proof lemmas.stems_stay_matched(outline, style, parted_y, grid.y, size, everywhere)
+  proof lemmas.stems_stay_matched(outline, style, parted_y, grid.y, size, letter)
+  proof lemmas.heights_are_kept(outline, style, grid.y, size, everywhere)
+  proof lemmas.heights_are_kept(outline, style, grid.y, size, letter)
   grid
 }
 

@@ -3,9 +3,9 @@
 import ./accents
 import ./font { Style }
 import ./geometry { Axis }
+import ./lemmas
 import ./outline { Outline }
 import ./raster { Grid }
-import ./rules
 import ./sweep { Sweep }
 import ./warp { FontSize, Warp }
 
@@ -32,6 +32,6 @@ pub inline fn skip(
     }
   }
 
-  proof rules.plain_keeps_accents(outline, style, size)
+  proof lemmas.plain_keeps_accents(outline, style, size)
   grid = Grid.plain(size)
 }
