@@ -6,6 +6,7 @@ import ./geometry { Axis }
 import ./lemmas
 import ./outline { Outline }
 import ./raster { Grid }
+import ./rules
 import ./sweep { Sweep }
 import ./warp { FontSize, Warp }
 
@@ -20,6 +21,8 @@ pub inline fn skip(
   edit sweep: Sweep,
   is_enough: fn(Grid, edit Sweep) -> Bool,
 ) {
+  proved require grid.x.size == size and rules.fits_only_accents(outline, style, grid, size)
+
   for axis in axes {
     trial = match axis {
       :x => accents.unsnapped_across(outline, style, grid.y)
