@@ -81,7 +81,7 @@ pub fn snap_afresh(outline: Outline, style: Style, size: FontSize) -> Grid {
 }
 
 // The letter's columns are fitted as if it had no accents, since their pins would dent its sides.
-// They get the fit for the whole glyph, which lines them up with its stems.
+// They get the fit for the whole glyph, which lines them up with its stems where the two agree.
 fn fitted_grid(outline: Outline, style: Style, size: FontSize, edit sweep: Sweep) -> Grid {
   claim identical(result, best_grid(outline, style, size))
   claim result.x.size == size and result.y.size == size
