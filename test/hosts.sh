@@ -25,6 +25,8 @@ for source in test/c/*.c; do
 done
 
 compile reader demo/reader.c demo/screen.c
+sed -n '/^```c$/,/^```$/{/^```/!p;}' README.md > $out/example.c
+compile example $out/example.c
 cd $out
 rm -f ./*.png
 ./reader > printed
@@ -41,3 +43,7 @@ test "$(./reader made-up.ttf)" = "truetype.png: 0 of 52 glyphs are bad"
 test -s truetype.png
 test "$(./reader page.png 2>&1 || echo "exit $?")" = "page.png: not a TrueType font
 exit 1"
+
+# README.md's example draws a letter.
+./example < made-up.ttf > letter
+grep -q '#' letter
