@@ -41,6 +41,7 @@ pub fn part(outline: Outline, style: Style, size: FontSize, edit grid: Grid, edi
   if not joins_any(outline, anatomy, grid, edit sweep) { return }
 
   for accent in anatomy.accents.items() {
+    // No move undoes what the earlier steps saw to.
     invariant lemmas.is_revision(outline, style, old grid, grid, size)
 
     move_away(outline, style, anatomy, accent, size, edit grid, edit sweep)
