@@ -100,6 +100,7 @@ pub fn grid_around(
     identical(grid.x, x) and identical(grid.y, y) and rules.keeps_accents(outline, style, grid)
   }
 
+  hint.no_inline()  // Three steps call this, and one copy of it keeps the firmware smaller.
   all = bands.accents(outline)
   grid = Grid.accented(x, y, all, heights => {
     kept_or_own_warp(outline, style, heights, before.x_at(heights.low), x, y, edit sweep)
